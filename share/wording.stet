@@ -1,0 +1,28 @@
+// How dates and amounts are written, so that the screens and the server's refusals agree.
+import time { Date }
+import ./days { Span }
+import ./price { Dollars, Price }
+
+pub fn month(date: Date) -> Str { time.month_names[date.month - 1].first_bytes(3) }
+
+pub fn day(date: Date) -> Text { "{date.day} {month(date)} {date.year}" }
+
+pub fn span(days: Span) -> Text {
+  Span { first, last } = days
+  if first == last { return day(first) }
+  if first.year != last.year { return "{day(first)} to {day(last)}" }
+  "{first.day} {month(first)} to {day(last)}"
+}
+
+pub fn dollars(amount: Dollars) -> Text { "${amount.text().with_commas()}" }
+
+pub fn rate(asked: Price) -> Text { "{dollars(asked.amount)} {asked.basis.label}" }
+
+fn parsed(first: Str, last: Str) -> Span {
+  Span { first: Date.parse(first) else never, last: Date.parse(last) else never }
+}
+
+expect span(parsed("2027-03-05", "2027-03-05")) == "5 Mar 2027"
+expect span(parsed("2027-03-05", "2027-12-31")) == "5 Mar to 31 Dec 2027"
+expect span(parsed("2027-12-05", "2028-01-02")) == "5 Dec 2027 to 2 Jan 2028"
+expect dollars(12_345.60) == "$12,345.60"

@@ -1,0 +1,42 @@
+// The paddocks that a landholder has offered.
+import icons { Icon }
+import ../../share/wording
+import ../../src/paddocks { OwnPaddock }
+import ./layout { Fact, Shell }
+
+view Home() at "/" in Shell { <a href="/paddocks">"Go to your paddocks"</a> }
+
+view MyPaddocks() at "/paddocks" in Shell {
+  live mine = await Server.paddocks.mine()
+
+  <title>"My paddocks"</title>
+  <header>
+    <hgroup>
+      <h1>"My paddocks"</h1><p>"The feed you've offered, and how much is spoken for."</p>
+    </hgroup>
+    <a class="button primary" href="/paddocks/new"><Icon name={icons.plus}/>"Offer a paddock"</a>
+  </header>
+  if @mine.is_empty() {
+    <div class="empty">
+      <Icon name={icons.fence}/>
+      <h2>"Got more grass than cattle?"</h2>
+      <p>"Offer a paddock with your estimate of its feed. Nothing is booked until you agree."</p>
+    </div>
+  }
+  <div class="cards">
+    for paddock in @mine { <PaddockCard paddock={paddock}/> }
+  </div>
+}
+
+view PaddockCard(paddock: OwnPaddock) {
+  offered = paddock.listing
+
+  <article class="card stack">
+    <hgroup><h2>{offered.name}</h2><p>{offered.location}</p></hgroup>
+    <dl class="facts">
+      <Fact label="Feed">"{offered.feed.with_commas()} grazing days"</Fact>
+      <Fact label="Open">{wording.span(offered.open)}</Fact>
+      <Fact label="Price">{wording.rate(offered.price)}</Fact>
+    </dl>
+  </article>
+}

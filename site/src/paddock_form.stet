@@ -1,0 +1,65 @@
+// Offering a paddock.
+import editing { Draft }
+import router
+import ../../share/listing { Listing }
+import ../../share/price { Basis }
+import ../../src/paddocks
+import ./layout { Field, Shell }
+
+view NewPaddock() at "/paddocks/new" in Shell {
+  var draft = Draft<Listing>.blank()
+
+  <title>"Offer a paddock"</title>
+  <h1>"Offer a paddock"</h1>
+  <form
+    class="card long-form"
+    edits={edit @draft}
+    key={1}
+    on.submit={
+      _ = await Server.paddocks.offer(form)
+      router.push("/paddocks")
+    }
+  >
+    <ListingFields draft={edit @draft}/>
+    <footer>
+      <button class="primary">"Put it on the board"</button>
+      <button type="button" on.click={router.push("/paddocks")}>"Cancel"</button>
+    </footer>
+  </form>
+}
+
+view ListingFields(edit draft: Draft<Listing>) {
+  <div class="field-row">
+    <Field label="Paddock name" value={edit @draft.name} placeholder="Bore Paddock" required/>
+    <Field
+      label="Property and district"
+      value={edit @draft.location}
+      placeholder="Coolibah Downs, Boulia, Qld"
+      required
+    />
+  </div>
+  <Field
+    label="Feed, in grazing days"
+    hint="One grazing day is a day's feed for a standard adult animal. Grass that would carry 200 cows for 60 days is 12,000."
+    inputmode="numeric"
+    value={edit @draft.feed}
+    required
+  />
+  <div class="field-row">
+    <Field label="Open from" type="date" value={edit @draft.open.first} required/>
+    <Field label="Open until" type="date" value={edit @draft.open.last} required/>
+  </div>
+  <div class="field-row">
+    <Field label="Price ($)" inputmode="decimal" value={edit @draft.price.amount} required/>
+    <label>
+      "Charged"
+      <select value={edit @draft.price.basis}>
+        for basis in Basis.all { <option value={basis.name}>{basis.label}</option> }
+      </select>
+    </label>
+  </div>
+  <label>
+    "Water, fences, yards and truck access"
+    <textarea rows="3" value={edit @draft.description}></textarea>
+  </label>
+}
