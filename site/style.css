@@ -17,6 +17,7 @@ h1, h2, dd { overflow-wrap: anywhere }
 /* Cards and facts */
 .cards { display: grid; gap: 1rem; grid-template-columns: repeat(auto-fill, minmax(min(20rem, 100%), 1fr)) }
 .cards > .card { align-content: start }
+.card-title { display: flex; justify-content: space-between; align-items: start; gap: 1rem }
 .facts { display: grid; gap: 0.4rem; margin: 0 }
 .facts > div { display: flex; justify-content: space-between; gap: 1rem }
 .facts dt { color: var(--muted-foreground); font-weight: 400 }

@@ -1,28 +1,65 @@
 // A landholder's own paddocks.
-import calls
+import calls { Edit }
 import unicode
-import server/backend { Now, Tx, User }
+import server/backend { Tx, User }
 import ../share/days
 import ../share/listing { Listing }
 import ./access
 import ./state { Paddock, State }
 
-pub data OwnPaddock { key id: Text, listing: Listing }
+pub data OwnPaddock { key id: Text, listing: Listing, is_on_board: Bool }
+
+fn shown(id: Str, paddock: Paddock) -> OwnPaddock {
+  OwnPaddock { id, listing: paddock.listing, is_on_board: paddock.is_on_board }
+}
 
 export query mine(user: User, db: State) -> List<OwnPaddock> {
-  access.own_paddocks(db, user).map(((id, paddock)) => OwnPaddock { id, listing: paddock.listing })
+  access.own_paddocks(db, user).map(((id, paddock)) => shown(id, paddock))
+}
+
+export query one(user: User, db: State, id: Text) -> OwnPaddock {
+  shown(id, access.own_paddock(db, user, id))
 }
 
 // Returns the new paddock's id.
 export mutation offer(user: User, edit db: State, edit tx: Tx, offered: Listing) -> Text {
-  if offered.open.last < days.day_at(tx.now) {
-    fail calls.invalid("That day has already passed.", field: "open.last")
-  }
-
+  check_not_over(offered, tx.now)
   id = tx.new_id()
   check_not_listed_twice(db, user, id, offered)
   db.paddocks.insert(id, Paddock { holder_id: tx.user_id, listing: offered })
   id
+}
+
+export mutation update(
+  user: User,
+  edit db: State,
+  edit tx: Tx,
+  id: Text,
+  change: Edit<Listing>,
+) -> Listing {
+  saved = access.own_paddock(db, user, id)
+  offered = change.over(saved.listing)
+  if offered.open != saved.listing.open { check_not_over(offered, tx.now) }
+  check_not_listed_twice(db, user, id, offered)
+  db.paddocks.put(id, Paddock { ..saved, listing: offered })
+  offered
+}
+
+export mutation set_on_board(user: User, edit db: State, id: Text, is_on_board: Bool) {
+  db.paddocks.put(id, Paddock { ..access.own_paddock(db, user, id), is_on_board })
+}
+
+// For a landholder who can no longer sign in to answer requests.
+pub fn take_all_off_board(edit db: State, holder_id: Str) {
+  for id in db.paddocks.all_with_key(it => it.holder, holder_id).keys() {
+    _ = db.paddocks.update(id, paddock => { paddock.is_on_board = false })
+  }
+}
+
+fn check_not_over(offered: Listing, now: Moment) {
+  if offered.open.last < days.day_at(now) {
+    fail calls.invalid("That day has already passed.", field: "open.last")
+  }
 }
 
 // Each listing has a calendar of its own, so two for the same ground could put two owners on it.

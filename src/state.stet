@@ -10,7 +10,7 @@ import ./roles { Role }
 pub type UserName = Text
   where not it.is_blank() and it.char_count() <= 100, "Enter a name of up to 100 characters."
 
-pub data Paddock { holder_id: Text, listing: Listing }
+pub data Paddock { holder_id: Text, listing: Listing, is_on_board: Bool = true }
 
 pub data PaddockIndexes { holder: store.Index<Text> }
 
@@ -56,8 +56,14 @@ pub State is saved_state.Stored {
       only_own_name or tx.role >= Role.staff.rank(),
     )
 
+    // Staff can take a paddock off the board, as they do when they disable its landholder.
+    is_staff = tx.role >= Role.staff.rank()
     only_own_paddocks = paddocks.all_changes(before.paddocks, (_, was, now) => {
-      now?.holder_id == tx.user_id and (was is none or was?.holder_id == tx.user_id)
+      paddock = now else return false
+      previous = was else return paddock.holder_id == tx.user_id
+      paddock.holder_id == previous.holder_id
+        and (paddock.holder_id == tx.user_id
+          or (is_staff and paddock == Paddock { ..previous, is_on_board: false }))
     })
 
     kept_paddocks =

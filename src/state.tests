@@ -35,3 +35,11 @@ test "only its landholder offers or edits a paddock" {
   )
   expect not is_allowed(each("ann", "bo"), current => current.paddocks.remove("bore"))
 }
+
+test "all that staff can do to a paddock is take it off the board" {
+  staff = Role.staff.rank()
+  taken_off = Paddock { ..paddock_of("ann"), is_on_board: false }
+  expect is_allowed("bo", staff, current => current.paddocks.put("bore", taken_off))
+  expect not is_allowed("bo", current => current.paddocks.put("bore", taken_off))
+  expect not is_allowed("bo", staff, current => current.paddocks.put("bore", paddock_of("ann", 5)))
+}

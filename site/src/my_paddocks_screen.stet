@@ -32,11 +32,25 @@ view PaddockCard(paddock: OwnPaddock) {
   offered = paddock.listing
 
   <article class="card stack">
-    <hgroup><h2>{offered.name}</h2><p>{offered.location}</p></hgroup>
+    <header class="card-title">
+      <hgroup><h2>{offered.name}</h2><p>{offered.location}</p></hgroup>
+      if not paddock.is_on_board { <span class="badge">"Off the board"</span> }
+    </header>
     <dl class="facts">
       <Fact label="Feed">"{offered.feed.with_commas()} grazing days"</Fact>
       <Fact label="Open">{wording.span(offered.open)}</Fact>
       <Fact label="Price">{wording.rate(offered.price)}</Fact>
     </dl>
+    <footer class="row">
+      <a class="button" href="/paddocks/{paddock.id}/edit" aria-label="Edit {offered.name}">
+        "Edit"
+      </a>
+      <button
+        class="ghost"
+        on.click={await Server.paddocks.set_on_board(paddock.id, not paddock.is_on_board)}
+      >
+        if paddock.is_on_board { "Take off the board" } else { "Put back on the board" }
+      </button>
+    </footer>
   </article>
 }

@@ -1,4 +1,4 @@
-// Offering a paddock.
+// Offering a paddock, and editing the offer.
 import editing { Draft }
 import router
 import ../../share/listing { Listing }
@@ -23,6 +23,29 @@ view NewPaddock() at "/paddocks/new" in Shell {
     <ListingFields draft={edit @draft}/>
     <footer>
       <button class="primary">"Put it on the board"</button>
+      <button type="button" on.click={router.push("/paddocks")}>"Cancel"</button>
+    </footer>
+  </form>
+}
+
+view EditPaddock(id: Text) at "/paddocks/{id}/edit" in Shell {
+  live paddock = await Server.paddocks.one(id)
+  var draft = Draft.of(@paddock.listing)
+
+  <title>"Edit {@paddock.listing.name}"</title>
+  <h1>"Edit {@paddock.listing.name}"</h1>
+  <form
+    class="card long-form"
+    edits={edit @draft}
+    key={id}
+    on.submit={
+      await Server.paddocks.update(id, form)
+      router.push("/paddocks")
+    }
+  >
+    <ListingFields draft={edit @draft}/>
+    <footer>
+      <button class="primary">"Save"</button>
       <button type="button" on.click={router.push("/paddocks")}>"Cancel"</button>
     </footer>
   </form>
