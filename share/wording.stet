@@ -1,6 +1,7 @@
 // How dates and amounts are written, so that the screens and the server's refusals agree.
 import time { Date }
 import ./days { Span }
+import ./feed { Feed }
 import ./price { Dollars, Price }
 
 pub fn month(date: Date) -> Str { time.month_names[date.month - 1].first_bytes(3) }
@@ -14,7 +15,13 @@ pub fn span(days: Span) -> Text {
   "{first.day} {month(first)} to {day(last)}"
 }
 
-pub fn dollars(amount: Dollars) -> Text { "${amount.text().with_commas()}" }
+pub fn amount(eaten: Feed) -> Text { eaten.text().without_trailing_zeros().with_commas() }
+
+pub fn grazing_days(eaten: Feed) -> Text {
+  if eaten == 1 { "1 grazing day" } else { "{amount(eaten)} grazing days" }
+}
+
+pub fn dollars(money: Dollars) -> Text { "${money.text().with_commas()}" }
 
 pub fn rate(asked: Price) -> Text { "{dollars(asked.amount)} {asked.basis.label}" }
 
@@ -26,3 +33,4 @@ expect span(parsed("2027-03-05", "2027-03-05")) == "5 Mar 2027"
 expect span(parsed("2027-03-05", "2027-12-31")) == "5 Mar to 31 Dec 2027"
 expect span(parsed("2027-12-05", "2028-01-02")) == "5 Dec 2027 to 2 Jan 2028"
 expect dollars(12_345.60) == "$12,345.60"
+expect grazing_days(12_000.50) == "12,000.5 grazing days"

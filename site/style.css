@@ -26,6 +26,7 @@ h1, h2, dd { overflow-wrap: anywhere }
 /* Forms */
 .short-form { max-width: 28rem }
 .long-form { max-width: 44rem }
+.tally { padding: 0.75rem 1rem; border-radius: var(--radius); background: var(--muted); font-weight: 600 }
 .field { display: grid; gap: 0.3rem; align-content: start }
 .field-row { display: grid; gap: 1rem; align-items: start; grid-template-columns: repeat(auto-fit, minmax(9rem, 1fr)) }
 

@@ -2,7 +2,8 @@
 // test the user themselves.
 import calls
 import server/backend { User }
-import ./state { Paddock, State }
+import server/private_rows { Private }
+import ./state { Herd, Paddock, State }
 
 // ## Paddocks
 
@@ -14,4 +15,27 @@ pub fn own_paddocks(db: State, user: User) -> List<(Text, Paddock)> {
 pub fn own_paddock(db: State, user: User, id: Str) -> Paddock {
   if db.paddocks.get(id) is some(paddock) and paddock.holder_id == user.id { return paddock }
   fail calls.not_found("That isn't one of your paddocks.")
+}
+
+// ## Herds
+
+// This is the only way to look inside a saved herd. It returns none for someone else's.
+pub fn open_herd(user: User, stored: Private<Herd>) -> Herd? {
+  claim (result is not none) == (stored.owner == user.id)
+
+  stored.read(private_rows.read_as(user.id))
+}
+
+// The user's herds, each with its id.
+pub fn own_herds(db: State, user: User) -> List<(Text, Herd)> {
+  rows = db.herds.all().under(user.id).to_list()
+  rows.filter_map((((_, id), stored)) => (id, try open_herd(user, stored)))
+}
+
+pub fn find_own_herd(db: State, user: User, id: Str) -> Herd? {
+  open_herd(user, try db.herds.get((user.id, id)))
+}
+
+pub fn own_herd(db: State, user: User, id: Str) -> Herd {
+  find_own_herd(db, user, id) else fail calls.not_found("That isn't one of your herds.")
 }

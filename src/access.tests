@@ -1,7 +1,9 @@
 import server/access_test { Customer }
 import server/scenarios { anonymous }
 import server/two_worlds
+import ../share/feed { mob_of }
 import ./account { joined, signed_in }
+import ./fixtures { add_herd }
 import ./main { play }
 import ./people { invited }
 
@@ -44,6 +46,7 @@ fn set_up_users(name: Str) -> Customer {
   expect signed_out.post("/_calls/sign_out", "").status() == 204
   ((clerk, _), (leaver, leaver_id)) =
     (invited("clerk-{name}", :staff), invited("left-{name}", :staff))
+  _ = add_herd(user, "{name}'s breeders", mob_of(0, 10, 0))
   Customer {
     people: [user],
     staff: [copy admin, copy clerk],  // They may see every user's data.

@@ -2,8 +2,10 @@
 import time { Date }
 import server/scenarios { TestClient }
 import ../share/days { Span }
+import ../share/feed { Mob }
 import ../share/listing { Listing }
 import ../share/price { Price }
+import ./herds { HerdDetails }
 import ./paddocks
 
 // Takes a day in 2027, such as "03-15".
@@ -25,4 +27,9 @@ pub fn sample_listing(name: Str, feed: Int) -> Listing {
 // Returns the paddock's id.
 pub fn offer_paddock(holder: TestClient, name: Str, feed: Int) -> Text {
   holder.send(Server.paddocks.offer(sample_listing(name, feed)))
+}
+
+// Returns the herd's id.
+pub fn add_herd(owner: TestClient, name: Str, mob: Mob) -> Text {
+  owner.send(Server.herds.add(HerdDetails { name, mob }))
 }

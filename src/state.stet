@@ -1,9 +1,11 @@
 // What the server saves, and the rules that it follows. Rows are held in memory, and each change is
 // synced to a log on disk before the reply is sent.
 import server/members
+import server/private_rows { Private }
 import server/saved_state
 import server/store
-import ../share/listing { Listing }
+import ../share/feed { Mob }
+import ../share/listing { Listing, Name }
 import ./roles { Role }
 
 // A form shows the message that follows each `where`.
@@ -18,10 +20,13 @@ pub PaddockIndexes is store.Indexes<Text, Paddock> {
   fn add_keys(edit self, _id: Text, paddock: Paddock) { @holder.add(paddock.holder_id) }
 }
 
+pub data Herd { name: Name, mob: Mob }
+
 pub type State {
   // By user id. Show these to others, and not email addresses.
   pub names: store.Table<Text, UserName> = store.Table(),
   pub paddocks: store.Table<Text, Paddock, store.InMemory, PaddockIndexes> = store.Table(),
+  pub herds: store.Table<(Text, Text), Private<Herd>> = store.Table(),  // by owner and id
 }
 
 pub State is store.Tables
@@ -48,7 +53,7 @@ pub State is saved_state.Stored {
   // nothing is saved.
   fn rules(before: State, after: State, edit tx: saved_state.Tx) {
     // A new table won't compile until it's listed here. Give it a rule, or write `name: _`.
-    State { names, paddocks } = after
+    State { names, paddocks, herds } = after
 
     only_own_name = names.all_changes(before.names, (member_id, _, _) => member_id == tx.user_id)
     tx.guard_rule(
@@ -69,5 +74,12 @@ pub State is saved_state.Stored {
     kept_paddocks =
       tx.keeps_rule("only its landholder offers or edits a paddock", only_own_paddocks)
     proved require kept_paddocks
+
+    only_own_herds = herds.all_changes(before.herds, (key, _, now) => {
+      key.0 == tx.user_id and (now is none or now?.owner == tx.user_id)
+    })
+
+    kept_herds = tx.keeps_rule("only its owner enters or edits a herd", only_own_herds)
+    proved require kept_herds
   }
 }

@@ -1,5 +1,6 @@
 // These tests break each rule in `State.rules` on purpose. The mutations never do, so nothing else
 // would notice if a rule were weakened or removed.
+import ../share/feed { mob_of }
 import ./fixtures
 
 // Returns whether the rules let `user_id` make this edit, starting from a State in which Ann has
@@ -42,4 +43,14 @@ test "all that staff can do to a paddock is take it off the board" {
   expect is_allowed("bo", staff, current => current.paddocks.put("bore", taken_off))
   expect not is_allowed("bo", current => current.paddocks.put("bore", taken_off))
   expect not is_allowed("bo", staff, current => current.paddocks.put("bore", paddock_of("ann", 5)))
+}
+
+test "only its owner enters or edits a herd" {
+  herd = Herd { name: "Breeders", mob: mob_of(0, 10, 0) }
+  expect is_allowed("bo", current => current.herds.put(("bo", "1"), Private("bo", herd)))
+  expect not is_allowed(
+    "cy",
+    current => current.herds.put(("bo", "1"), Private(each("bo", "cy"), herd)),
+  )
+  expect not is_allowed("cy", current => current.herds.put(("cy", "1"), Private("bo", herd)))
 }

@@ -4,6 +4,8 @@ import calls { CallError }
 import site
 import ./layout { Layout }
 import ./account_screen
+import ./herd_form
+import ./herds_screen
 import ./my_paddocks_screen
 import ./paddock_form
 import ./people_screen

@@ -2,6 +2,7 @@
 import avatar { Avatar }
 import icons { Icon }
 import router
+import widgets/dialog
 import ../../src/account
 import ./sign_in { SignInAgain }
 
@@ -31,6 +32,10 @@ pub view Shell(children: view()) in Layout {
     <header>
       <a class="brand" href="/"><Icon name={icons.wheat}/>"Grass Until When"</a>
       <nav>
+        <a href="/herds" aria-current={if is_in("herds") { "page" }}>
+          <Icon name={icons.tags}/>
+          "My herds"
+        </a>
         <a href="/paddocks" aria-current={if is_in("paddocks") { "page" }}>
           <Icon name={icons.fence}/>
           "My paddocks"
@@ -43,6 +48,7 @@ pub view Shell(children: view()) in Layout {
     </header>
     <main class="flow">children()</main>
   </div>
+  <dialog.ConfirmDialog/>
 }
 
 fn is_in(section: Str) -> Bool { (router.segments().first() else "") == section }

@@ -1,0 +1,66 @@
+// A cattle owner's herds.
+import calls
+import icons { Icon }
+import widgets/dialog
+import ../../share/feed { Group }
+import ../../share/wording
+import ../../src/herds { OwnHerd }
+import ./layout { Fact, Shell }
+
+view MyHerds() at "/herds" in Shell {
+  live mine = await Server.herds.mine()
+
+  <title>"My herds"</title>
+  <header>
+    <hgroup>
+      <h1>"My herds"</h1><p>"Only you see these. A landholder sees the numbers in a request."</p>
+    </hgroup>
+    <a class="button primary" href="/herds/new"><Icon name={icons.plus}/>"Add a herd"</a>
+  </header>
+  if @mine.is_empty() {
+    <div class="empty">
+      <Icon name={icons.tags}/>
+      <h2>"No herds yet"</h2>
+      <p>
+        "Enter your calves, cows and bulls, and the board will show how long each paddock would feed them."
+      </p>
+    </div>
+  }
+  <div class="cards">
+    for herd in @mine { <HerdCard herd={herd}/> }
+  </div>
+}
+
+view HerdCard(herd: OwnHerd) {
+  live decision = calls.deciding_on(herd)
+
+  (name, mob) = (herd.details.name, herd.details.mob)
+
+  <article class="card stack">
+    <hgroup><h2>{name}</h2><p>"{mob.head().with_commas()} head"</p></hgroup>
+    <dl class="facts">
+      <GroupFact label="Calves" group={mob.calves}/>
+      <GroupFact label="Cows" group={mob.cows}/>
+      <GroupFact label="Bulls" group={mob.bulls}/>
+      <Fact label="Eats each day"><strong>{wording.grazing_days(mob.daily_feed())}</strong></Fact>
+    </dl>
+    <footer class="row">
+      <a class="button" href="/herds/{herd.id}" aria-label="Edit {name}">"Edit"</a>
+      <button
+        class="ghost"
+        aria-label="Remove {name}"
+        on.click={
+          if await dialog.confirm("Remove {name}?", accept: "Remove", is_destructive: true) {
+            await Server.herds.remove(@decision.seen)
+          }
+        }
+      >
+        "Remove"
+      </button>
+    </footer>
+  </article>
+}
+
+view GroupFact(label: Str, group: Group) {
+  <Fact label={label}>"{group.head.with_commas()} × {wording.amount(group.weighting)}"</Fact>
+}

@@ -1,0 +1,53 @@
+// A cattle owner's herds, which nobody else can see.
+import calls { Edit, Seen }
+import server/backend { Tx, User }
+import server/private_rows { Private }
+import ../share/feed { Mob }
+import ../share/listing { Name }
+import ./access
+import ./state { Herd, State }
+
+pub data HerdDetails { name: Name, mob: Mob }
+pub data OwnHerd { key id: Text, details: HerdDetails }
+
+fn shown(id: Str, herd: Herd) -> OwnHerd {
+  OwnHerd { id, details: HerdDetails { name: herd.name, mob: herd.mob } }
+}
+
+export query mine(user: User, db: State) -> List<OwnHerd> {
+  access.own_herds(db, user).map(((id, herd)) => shown(id, herd))
+}
+
+export query one(user: User, db: State, id: Text) -> OwnHerd {
+  shown(id, access.own_herd(db, user, id))
+}
+
+// Returns the new herd's id.
+export mutation add(edit db: State, edit tx: Tx, details: HerdDetails) -> Text {
+  id = tx.new_id()
+  save(edit db, tx, id, Herd { name: details.name, mob: details.mob })
+  id
+}
+
+export mutation update(
+  user: User,
+  edit db: State,
+  edit tx: Tx,
+  id: Text,
+  change: Edit<HerdDetails>,
+) -> HerdDetails {
+  saved = access.own_herd(db, user, id)
+  details = change.over(shown(id, saved).details)
+  save(edit db, tx, id, Herd { ..saved, name: details.name, mob: details.mob })
+  details
+}
+
+export mutation remove(user: User, edit db: State, edit tx: Tx, seen: Seen<OwnHerd>) {
+  id = seen.value.id
+  seen.check_unchanged(shown(id, access.own_herd(db, user, id)))
+  db.herds.remove((tx.user_id, id))
+}
+
+fn save(edit db: State, tx: Tx, id: Str, take herd: Herd) {
+  db.herds.put((tx.user_id, id), Private(tx.user_id, herd))
+}
