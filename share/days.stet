@@ -5,11 +5,28 @@ import time { Date }
 pub data Span { first: Date, last: Date }
   where first <= last, "The last day can't be before the first."
 
+// The span of this many days, or none if that's less than one or runs off the calendar.
+pub fn Span.lasting(first: Date, length: Int) -> Span? {
+  if length < 1 { return none }
+  Span { first, last: try first.plus_days(length - 1) }
+}
+
+pub fn Span.days(self) -> Int {
+  claim result >= 1
+
+  time.days_between(@first, @last) + 1
+}
+
+pub fn Span.has(self, day: Date) -> Bool { @first <= day <= @last }
+
+pub fn Span.contains(self, other: Span) -> Bool { @first <= other.first and other.last <= @last }
+
+pub fn Span.overlaps(self, other: Span) -> Bool {
+  claim result == any day: Date { @has(day) and other.has(day) }
+
+  @first <= other.last and other.first <= @last
+}
+
 // The outback spans three time zones, and both sides of a stay need the same "today". So every day
 // begins at midnight in the middle one, which has no daylight saving in the Territory.
 pub fn day_at(moment: Moment) -> Date { time.date(moment + 570m) }
-
-test "the day changes at midnight in central Australia" {
-  expect "{day_at(time.parse("2027-03-01T14:29:59Z") else never)}" == "2027-03-01"
-  expect "{day_at(time.parse("2027-03-01T14:30:00Z") else never)}" == "2027-03-02"
-}

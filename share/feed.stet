@@ -1,4 +1,5 @@
 // How much cattle eat, and how long feed lasts them.
+import ./days { Span }
 
 // In grazing days, where one is a day's feed for a standard adult animal. It's exact, since a float
 // could round a stay up by a day.
@@ -27,6 +28,8 @@ pub fn Mob.daily_feed(self) -> Feed {
 
   @calves.daily_feed() + @cows.daily_feed() + @bulls.daily_feed()
 }
+
+pub fn Mob.feed_for(self, span: Span) -> Feed { @daily_feed() * span.days() }
 
 // How many whole days `feed` lasts this mob.
 pub fn Mob.days_on(self, feed: Feed) -> Int {

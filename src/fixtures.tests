@@ -1,17 +1,11 @@
 // Sample data for the tests. A scene starts on 1 March 2027.
-import time { Date }
 import server/scenarios { TestClient }
-import ../share/days { Span }
+import ../share/days { between }
 import ../share/feed { Mob }
 import ../share/listing { Listing }
 import ../share/price { Price }
 import ./herds { HerdDetails }
 import ./paddocks
-
-// Takes a day in 2027, such as "03-15".
-pub fn on(month_and_day: Str) -> Date { Date.parse("2027-{month_and_day}") else never }
-
-pub fn between(first: Str, last: Str) -> Span { Span { first: on(first), last: on(last) } }
 
 // It's open from March to August, at $7 per head per week, which is $1 per head per day.
 pub fn sample_listing(name: Str, feed: Int) -> Listing {

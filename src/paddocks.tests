@@ -1,7 +1,7 @@
 import test_tabs { BrowserTab, css }
 import server/scenarios { anonymous }
 import ./account { joined, signed_in }
-import ./fixtures { between, offer_paddock, sample_listing }
+import ./fixtures { offer_paddock, sample_listing }
 import ./main { play }
 import ./people { invited }
 
