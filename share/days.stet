@@ -27,6 +27,12 @@ pub fn Span.overlaps(self, other: Span) -> Bool {
   @first <= other.last and other.first <= @last
 }
 
+// The part that comes before `day`, if there's any.
+pub fn Span.before(self, day: Date) -> Span? {
+  if day <= @first { return none }
+  Span { first: @first, last: min(@last, day.plus_days(-1) else never) }
+}
+
 // The outback spans three time zones, and both sides of a stay need the same "today". So every day
 // begins at midnight in the middle one, which has no daylight saving in the Territory.
 pub fn day_at(moment: Moment) -> Date { time.date(moment + 570m) }

@@ -3,7 +3,9 @@ import calls { Edit }
 import unicode
 import server/backend { Tx, User }
 import ../share/days
+import ../share/feed { Feed }
 import ../share/listing { Listing }
+import ../share/wording
 import ./access
 import ./state { Paddock, State }
 
@@ -41,6 +43,7 @@ export mutation update(
   offered = change.over(saved.listing)
   if offered.open != saved.listing.open { check_not_over(offered, tx.now) }
   check_not_listed_twice(db, user, id, offered)
+  check_covers_stays(db, id, offered)
   db.paddocks.put(id, Paddock { ..saved, listing: offered })
   offered
 }
@@ -53,6 +56,16 @@ export mutation set_on_board(user: User, edit db: State, id: Text, is_on_board: 
 pub fn take_all_off_board(edit db: State, holder_id: Str) {
   for id in db.paddocks.all_with_key(it => it.holder, holder_id).keys() {
     _ = db.paddocks.update(id, paddock => { paddock.is_on_board = false })
+  }
+}
+
+fn check_covers_stays(db: State, id: Str, offered: Listing) {
+  booked = db.booked_in(id)
+  if Feed(offered.feed) < booked {
+    fail calls.invalid(
+      "Accepted stays use {wording.grazing_days(booked)}, so you can't offer less.",
+      field: "feed",
+    )
   }
 }
 

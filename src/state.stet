@@ -4,9 +4,12 @@ import server/members
 import server/private_rows { Private }
 import server/saved_state
 import server/store
-import ../share/feed { Mob }
+import ../share/days { Span }
+import ../share/feed { Feed, Mob }
 import ../share/listing { Listing, Name }
 import ./roles { Role }
+import ./stay { Stay }
+import ./stay_rules
 
 // A form shows the message that follows each `where`.
 pub type UserName = Text
@@ -22,11 +25,30 @@ pub PaddockIndexes is store.Indexes<Text, Paddock> {
 
 pub data Herd { name: Name, mob: Mob }
 
+pub data StayIndexes {
+  paddock: store.Index<Text>,
+  herd: store.Index<Text>,
+  person: store.Index<Text>,
+}
+
+pub StayIndexes is store.Indexes<Text, Stay> {
+  fn add_keys(edit self, _id: Text, row: Stay) {
+    @paddock.add(row.request.paddock_id)
+    @herd.add(row.request.herd_id)
+    @person.add(row.request.owner_id)
+    @person.add(row.request.holder_id)
+  }
+}
+
 pub type State {
   // By user id. Show these to others, and not email addresses.
   pub names: store.Table<Text, UserName> = store.Table(),
   pub paddocks: store.Table<Text, Paddock, store.InMemory, PaddockIndexes> = store.Table(),
   pub herds: store.Table<(Text, Text), Private<Herd>> = store.Table(),  // by owner and id
+  pub stays: store.Table<Text, Stay, store.InMemory, StayIndexes> = store.Table(),
+
+  // By paddock id. It's what the agreed stays there use, whether they're past or still to come.
+  pub feed_booked: store.Table<Text, Feed> = store.Table(),
 }
 
 pub State is store.Tables
@@ -53,7 +75,7 @@ pub State is saved_state.Stored {
   // nothing is saved.
   fn rules(before: State, after: State, edit tx: saved_state.Tx) {
     // A new table won't compile until it's listed here. Give it a rule, or write `name: _`.
-    State { names, paddocks, herds } = after
+    State { names, paddocks, herds, stays, feed_booked: _ } = after
 
     only_own_name = names.all_changes(before.names, (member_id, _, _) => member_id == tx.user_id)
     tx.guard_rule(
@@ -81,5 +103,131 @@ pub State is saved_state.Stored {
 
     kept_herds = tx.keeps_rule("only its owner enters or edits a herd", only_own_herds)
     proved require kept_herds
+
+    only_its_people = stays.all_changes(before.stays, (_, was, now) => {
+      changed = now else return false
+      match was {
+        some(previous) => changed.request == previous.request
+          and (tx.user_id == previous.request.owner_id or tx.user_id == previous.request.holder_id)
+        none => paddocks.get(changed.request.paddock_id) is some(paddock)
+          and stay_rules.is_fair_request(changed, paddock, tx.user_id)
+      }
+    })
+
+    kept_people =
+      tx.keeps_rule("only its two sides change a stay, and never its price", only_its_people)
+    proved require kept_people
+
+    both_agree = stays.all_changes(before.stays, (_, was, now) => {
+      changed = now else return true
+      stay_rules.is_own_proposal(was, changed, tx.user_id)
+        and (was is none
+          or was is some(previous) and stay_rules.is_agreed_by_both(previous, changed, tx.user_id))
+    })
+
+    kept_agreement =
+      tx.keeps_rule("nothing is booked or enlarged unless both sides agree", both_agree)
+    proved require kept_agreement
+
+    today = days.day_at(tx.now)
+    past_is_fixed = stays.all_changes(before.stays, (_, was, now) => {
+      (some(previous), some(changed)) = (was, now) else return true
+      stay_rules.leaves_the_past_alone(previous, changed, today)
+    })
+
+    kept_past = tx.keeps_rule("days that have passed can't be changed", past_is_fixed)
+    proved require kept_past
   }
+
+  // These run after every change too, and a new release tests them on all the rows that it finds.
+  fn invariants(before: State, after: State, edit checks: saved_state.Checks) {
+    State { paddocks, stays, feed_booked, .. } = after
+
+    feed_adds_up = stays.totals_match(
+      before.stays,
+      key: row => row.request.paddock_id,
+      amount: row => row.feed_used.units,
+      totals: feed_booked,
+      totals_before: before.feed_booked,
+      total: total => total.units,
+    )
+    kept_totals = checks.keeps_rule("a paddock's booked feed is the sum of its stays", feed_adds_up)
+    proved require kept_totals
+
+    // Either a stay or a lower estimate could break this, so it looks at both tables.
+    feed_is_enough = feed_booked.all_changes(before.feed_booked, (id, was, now) => {
+      (now else 0) <= (was else 0) or after.is_within_feed(id)
+    })
+      and paddocks.all_changes(before.paddocks, (id, was, now) => {
+        (now?.listing.feed else 0) >= (was?.listing.feed else 0) or after.is_within_feed(id)
+      })
+
+    kept_feed =
+      checks.keeps_rule("accepted stays never use more feed than was offered", feed_is_enough)
+    proved require kept_feed
+
+    owners_are_apart = stays.all_changes(before.stays, (_, was, now) => {
+      changed = now else return true
+      request = changed.request
+      stay_rules.all_new_days(
+        was,
+        changed,
+        span => not after.has_other_owner(request.paddock_id, request.owner_id, span),
+      )
+    })
+
+    kept_apart = checks.keeps_rule("two owners' herds never share a paddock", owners_are_apart)
+    proved require kept_apart
+
+    herds_are_whole = stays.all_changes(before.stays, (id, was, now) => {
+      changed = now else return true
+      stay_rules.all_new_days(
+        was,
+        changed,
+        span => not after.has_other_stay(changed.request.herd_id, id, span),
+      )
+    })
+
+    kept_whole = checks.keeps_rule("a herd is never in two places on one day", herds_are_whole)
+    proved require kept_whole
+  }
+}
+
+pub fn State.booked_in(self, paddock_id: Str) -> Feed { @feed_booked.get(paddock_id) else 0 }
+
+fn State.is_within_feed(self, paddock_id: Str) -> Bool {
+  @booked_in(paddock_id) <= Feed(@paddocks.get(paddock_id)?.listing.feed else 0)
+}
+
+// Whether someone other than this owner has the paddock on any of these days.
+pub fn State.has_other_owner(self, paddock_id: Str, owner_id: Str, span: Span) -> Bool {
+  claim result == any id: Text {
+    @stays.row(id) is some(other)
+      and other.request.paddock_id == paddock_id
+      and other.request.owner_id != owner_id
+      and other.holds_any(span)
+  }
+
+  for row in @stays.all_with_key(it => it.paddock, paddock_id) {
+    other = row.value()
+    if other.request.owner_id != owner_id and other.holds_any(span) { return true }
+  }
+
+  false
+}
+
+// Whether a stay other than this one has the herd on any of these days.
+pub fn State.has_other_stay(self, herd_id: Str, stay_id: Str, span: Span) -> Bool {
+  claim result == any id: Text {
+    id != stay_id
+      and @stays.row(id) is some(other)
+      and other.request.herd_id == herd_id
+      and other.holds_any(span)
+  }
+
+  for row in @stays.all_with_key(it => it.herd, herd_id) {
+    if row.key() != stay_id and row.value().holds_any(span) { return true }
+  }
+
+  false
 }

@@ -1,0 +1,121 @@
+// These tests break each rule about stays on purpose. The mutations never do, so nothing else would
+// notice if one were weakened.
+import server/saved_state
+import ../share/days { on }
+import ../share/legs { cows }
+import ../share/price { Price }
+import ./fixtures { sample_listing }
+import ./state { State }
+import ./stay { Proposal, Request, Side }
+
+fn asked_by(owner_id: Str, leg: Leg, herd_id: Str = "") -> Stay {
+  request = Request {
+    paddock_id: "bore",
+    holder_id: "ann",
+    owner_id,
+    herd_id: "{owner_id}{herd_id}",
+    herd_name: "Breeders",
+    price: Price { amount: 7 },
+    leg,
+  }
+
+  Stay { request, proposal: Proposal { by: :owner, leg } }
+}
+
+// Saves a stay with none of the mutations' checks, but keeps the total right.
+fn force(edit db: State, id: Str, take forced: Stay) {
+  db.stays.put(id, forced)
+  db.feed_booked.put("bore", db.stays.all().values().sum(row => row.feed_used))
+}
+
+fn agree(edit db: State, id: Str, take agreed: List<Leg>) {
+  force(edit db, id, (db.stays.get(id) else never).settled_on(agreed))
+}
+
+// It's 5 March. Ann has offered 1,000 grazing days, and Bo's 10 cows have the first ten days of the
+// month. `pending` is saved as the stay "new", or in place of Bo's if it has Bo's herd.
+fn broken_rule(user_id: Str, pending: Stay? = none, make_edit: fn(edit State)) -> Text {
+  var before = State {}
+  before.paddocks.insert("bore", Paddock {
+    holder_id: "ann",
+    listing: sample_listing("Bore", 1_000),
+  })
+
+  force(edit before, "bo", bos_stay(none))
+  if pending is some(row) {
+    force(edit before, if row.agreed.is_empty() { "new" } else { "bo" }, row)
+  }
+
+  var after = copy before, tx = saved_state.fake_tx(user_id, on("03-05").start_of_day())
+  make_edit(edit after)
+  saved_state.run_rules(before, after, edit tx)
+  tx.broken_rule.map(error => "{error.text()}") else ""
+}
+
+fn bos_stay(proposal: Proposal?) -> Stay {
+  leg = cows(10, "03-01", "03-10")
+  Stay { ..asked_by("bo", leg).settled_on([leg]), proposal }
+}
+
+// Has Ann accept this request.
+fn accepting(owner_id: Str, leg: Leg, herd_id: Str = "") -> Text {
+  broken_rule("ann", asked_by(owner_id, leg, herd_id), db => agree(edit db, "new", [leg]))
+}
+
+test "accepted stays never use more feed than was offered" {
+  expect accepting("cy", cows(90, "04-01", "04-10")) == ""
+  expect accepting("cy", cows(901, "04-01", "04-01")).contains("more feed")
+
+  lowered = Paddock { holder_id: "ann", listing: sample_listing("Bore", 99) }
+  expect broken_rule("ann", db => db.paddocks.put("bore", lowered)).contains("more feed")
+  expect broken_rule("ann", db => db.feed_booked.put("bore", 0)).contains("sum of its stays")
+}
+
+test "two owners never share a day, but one owner's two herds may" {
+  expect accepting("cy", cows(1, "03-11", "03-20")) == ""
+  expect accepting("cy", cows(1, "03-10", "03-20")).contains("never share")
+  expect accepting("bo", cows(1, "03-10", "03-20"), "weaners") == ""
+  expect accepting("bo", cows(1, "03-10", "03-20")).contains("two places")
+}
+
+test "nobody accepts their own proposal, or anything but what was proposed" {
+  leg = cows(1, "04-01", "04-10")
+  asked = asked_by("cy", leg)
+  expect broken_rule("cy", asked, db => agree(edit db, "new", [leg])).contains("both sides agree")
+  expect broken_rule("ann", asked, db => agree(edit db, "new", [cows(1, "04-01", "04-09")]))
+    .contains("both sides agree")
+
+  forged = Stay { ..asked, proposal: Proposal { by: :holder, leg } }
+  expect broken_rule("cy", each(none, some(asked)), db => force(edit db, "new", forged))
+    .contains("both sides agree")
+}
+
+test "a herd grows only when the landholder accepts that" {
+  larger = cows(11, "03-06", "03-10")
+  asking = bos_stay(Proposal { by: :owner, leg: larger })
+  enlarged: List<Leg> = [cows(10, "03-01", "03-05"), larger]
+  expect broken_rule("ann", asking, db => agree(edit db, "bo", enlarged)) == ""
+  expect broken_rule("bo", asking, db => agree(edit db, "bo", enlarged))
+    .contains("both sides agree")
+  expect broken_rule("ann", db => agree(edit db, "bo", enlarged)).contains("both sides agree")
+}
+
+test "days that have passed can't be booked or given back" {
+  expect broken_rule("bo", db => agree(edit db, "bo", [cows(10, "03-01", "03-04")])) == ""
+  expect broken_rule("bo", db => agree(edit db, "bo", [cows(10, "03-01", "03-03")]))
+    .contains("passed")
+  expect accepting("bo", cows(1, "03-04", "03-06"), "weaners").contains("passed")
+}
+
+test "only its two sides change a stay, and never its price" {
+  asked = asked_by("cy", cows(1, "04-01", "04-10"))
+  cheaper = Stay { ..asked, request: Request { ..asked.request, price: Price { amount: 1 } } }
+  expect broken_rule("cy", db => force(edit db, "new", asked)) == ""
+  expect broken_rule("cy", each(none, some(asked)), db => force(edit db, "new", cheaper))
+    .contains("two sides")
+  expect broken_rule("bo", db => force(edit db, "new", asked)).contains("two sides")
+  expect broken_rule("ann", db => force(edit db, "new", asked_by("ann", asked.request.leg)))
+    .contains("two sides")
+  expect broken_rule("bo", asked, db => agree(edit db, "new", [])).contains("two sides")
+  expect broken_rule("cy", asked, db => db.stays.remove("new")).contains("two sides")
+}
