@@ -1,7 +1,7 @@
 // How dates and amounts are written, so that the screens and the server's refusals agree.
 import time { Date }
 import ./days { Span }
-import ./feed { Feed }
+import ./feed { Feed, Mob }
 import ./price { Dollars, Price }
 
 pub fn month(date: Date) -> Str { time.month_names[date.month - 1].first_bytes(3) }
@@ -15,10 +15,18 @@ pub fn span(days: Span) -> Text {
   "{first.day} {month(first)} to {day(last)}"
 }
 
+pub fn day_count(count: Int) -> Text {
+  if count == 1 { "1 day" } else { "{count.with_commas()} days" }
+}
+
 pub fn amount(eaten: Feed) -> Text { eaten.text().without_trailing_zeros().with_commas() }
 
 pub fn grazing_days(eaten: Feed) -> Text {
   if eaten == 1 { "1 grazing day" } else { "{amount(eaten)} grazing days" }
+}
+
+pub fn appetite(mob: Mob) -> Text {
+  "{mob.head().with_commas()} head, eating {grazing_days(mob.daily_feed())} each day"
 }
 
 pub fn dollars(money: Dollars) -> Text { "${money.text().with_commas()}" }

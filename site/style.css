@@ -23,6 +23,24 @@ h1, h2, dd { overflow-wrap: anywhere }
 .facts dt { color: var(--muted-foreground); font-weight: 400 }
 .facts dd { margin: 0; text-align: end; font-variant-numeric: tabular-nums }
 
+/* The board */
+.search { display: grid; gap: 1rem; grid-template-columns: 1.4fr 1fr 1fr; align-items: start }
+.two-lines { display: grid; gap: 0.2rem; padding-block: 0.5rem }
+.two-lines small { color: var(--muted-foreground) }
+.until strong, .per-day strong { font-family: var(--font-heading); font-size: 1.2rem }
+.length { min-width: 10rem; text-align: start }
+.per-day { justify-items: end }
+.quote { display: inline-grid; gap: 0.2rem; justify-items: end }
+.quote .input { width: 8.5rem }
+.quote input { text-align: end; min-width: 0 }
+.gauge { display: flex; height: 0.55rem; border-radius: 1rem; background: var(--muted); overflow: hidden }
+.gauge > div { background: var(--grass); border-radius: inherit }
+
+@media (max-width: 40rem) {
+  .search { grid-template-columns: 1fr 1fr }
+  .search > :first-child { grid-column: 1 / -1 }
+}
+
 /* Forms */
 .short-form { max-width: 28rem }
 .long-form { max-width: 44rem }

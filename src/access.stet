@@ -1,6 +1,7 @@
 // Who may see and do what. Queries and mutations get their rows from these functions, and don't
 // test the user themselves.
 import calls
+import time { Date }
 import server/backend { User }
 import server/private_rows { Private }
 import ./state { Herd, Paddock, State }
@@ -15,6 +16,29 @@ pub fn own_paddocks(db: State, user: User) -> List<(Text, Paddock)> {
 pub fn own_paddock(db: State, user: User, id: Str) -> Paddock {
   if db.paddocks.get(id) is some(paddock) and paddock.holder_id == user.id { return paddock }
   fail calls.not_found("That isn't one of your paddocks.")
+}
+
+// The board, which has other people's paddocks that are still open.
+pub fn paddocks_on_offer(db: State, user: User, today: Date) -> List<(Text, Paddock)> {
+  db.paddocks.all().to_list().filter(((_, paddock)) => {
+    paddock.is_on_board and paddock.holder_id != user.id and paddock.listing.open.last >= today
+  })
+}
+
+// A paddock that's off the board stays visible to the owners who have asked for it.
+pub fn offered_paddock(db: State, user: User, id: Str) -> Paddock {
+  if db.paddocks.get(id) is some(paddock) and (paddock.is_on_board or has_asked_for(db, user, id)) {
+    return paddock
+  }
+
+  fail calls.not_found("That paddock isn't on the board.")
+}
+
+fn has_asked_for(db: State, user: User, paddock_id: Str) -> Bool {
+  db.stays
+    .all_with_key(it => it.person, user.id)
+    .values()
+    .any(stay => stay.request.paddock_id == paddock_id)
 }
 
 // ## Herds

@@ -14,6 +14,8 @@ test "each route keeps users apart" with scenarios {
   access_test.run(play, set_up_users, [
     :shared("/_calls/account/join"),
     :shared("/_calls/reset/*"),
+    :shared_reply("/_calls/board/all"),
+    :shared_input("/_calls/board/set_quote", "paddock_id"),
   ])
 }
 

@@ -10,7 +10,7 @@ import ./state { Herd, State }
 pub data HerdDetails { name: Name, mob: Mob }
 pub data OwnHerd { key id: Text, details: HerdDetails }
 
-fn shown(id: Str, herd: Herd) -> OwnHerd {
+pub fn shown(id: Str, herd: Herd) -> OwnHerd {
   OwnHerd { id, details: HerdDetails { name: herd.name, mob: herd.mob } }
 }
 
@@ -48,6 +48,6 @@ export mutation remove(user: User, edit db: State, edit tx: Tx, seen: Seen<OwnHe
   db.herds.remove((tx.user_id, id))
 }
 
-fn save(edit db: State, tx: Tx, id: Str, take herd: Herd) {
+pub fn save(edit db: State, tx: Tx, id: Str, take herd: Herd) {
   db.herds.put((tx.user_id, id), Private(tx.user_id, herd))
 }

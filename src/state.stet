@@ -7,6 +7,7 @@ import server/store
 import ../share/days { Span }
 import ../share/feed { Feed, Mob }
 import ../share/listing { Listing, Name }
+import ../share/price { Quote }
 import ./roles { Role }
 import ./stay { Stay }
 import ./stay_rules
@@ -23,7 +24,8 @@ pub PaddockIndexes is store.Indexes<Text, Paddock> {
   fn add_keys(edit self, _id: Text, paddock: Paddock) { @holder.add(paddock.holder_id) }
 }
 
-pub data Herd { name: Name, mob: Mob }
+// `quotes` has what its owner was quoted to truck it there and back, by paddock id.
+pub data Herd { name: Name, mob: Mob, quotes: Map<Text, Quote> = Map() }
 
 pub data StayIndexes {
   paddock: store.Index<Text>,

@@ -64,9 +64,7 @@ view HerdFields(edit draft: Draft<HerdDetails>) {
   <GroupFields plural="Cows" singular="Cow" group={edit @draft.mob.cows}/>
   <GroupFields plural="Bulls" singular="Bull" group={edit @draft.mob.bulls}/>
   if @draft.mob.value() is some(mob) {
-    <output class="tally">
-      "{mob.head().with_commas()} head, eating {wording.grazing_days(mob.daily_feed())} each day"
-    </output>
+    <output class="tally">{wording.appetite(mob)}</output>
   }
 }
 

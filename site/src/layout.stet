@@ -32,6 +32,10 @@ pub view Shell(children: view()) in Layout {
     <header>
       <a class="brand" href="/"><Icon name={icons.wheat}/>"Grass Until When"</a>
       <nav>
+        <a href="/" aria-current={if is_in("") { "page" }}>
+          <Icon name={icons.sprout}/>
+          "Find grass"
+        </a>
         <a href="/herds" aria-current={if is_in("herds") { "page" }}>
           <Icon name={icons.tags}/>
           "My herds"

@@ -4,8 +4,6 @@ import ../../share/wording
 import ../../src/paddocks { OwnPaddock }
 import ./layout { Fact, Shell }
 
-view Home() at "/" in Shell { <a href="/paddocks">"Go to your paddocks"</a> }
-
 view MyPaddocks() at "/paddocks" in Shell {
   live mine = await Server.paddocks.mine()
 
