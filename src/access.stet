@@ -5,6 +5,7 @@ import time { Date }
 import server/backend { User }
 import server/private_rows { Private }
 import ./state { Herd, Paddock, State }
+import ./stay { Side, Stay }
 
 // ## Paddocks
 
@@ -32,6 +33,16 @@ pub fn offered_paddock(db: State, user: User, id: Str) -> Paddock {
   }
 
   fail calls.not_found("That paddock isn't on the board.")
+}
+
+pub fn paddock_to_request(db: State, user: User, id: Str) -> Paddock {
+  paddock = offered_paddock(db, user, id)
+  if paddock.holder_id == user.id { fail calls.forbidden("That's your own paddock.") }
+  if not paddock.is_on_board {
+    fail calls.forbidden("That paddock has been taken off the board.")
+  }
+
+  paddock
 }
 
 fn has_asked_for(db: State, user: User, paddock_id: Str) -> Bool {
@@ -62,4 +73,43 @@ pub fn find_own_herd(db: State, user: User, id: Str) -> Herd? {
 
 pub fn own_herd(db: State, user: User, id: Str) -> Herd {
   find_own_herd(db, user, id) else fail calls.not_found("That isn't one of your herds.")
+}
+
+// ## Stays
+
+// Which side of a stay the user is on, if either.
+fn side_in(saved: Stay, user: User) -> Side? {
+  claim (result is none)
+    == (user.id != saved.request.owner_id and user.id != saved.request.holder_id)
+
+  if user.id == saved.request.owner_id { return :owner }
+  if user.id == saved.request.holder_id { :holder } else { none }
+}
+
+pub fn own_stay(db: State, user: User, id: Str) -> (Stay, Side) {
+  if db.stays.get(id) is some(saved) and side_in(saved, user) is some(side) { return (saved, side) }
+  fail calls.not_found("That isn't one of your stays.")
+}
+
+// Each stay that the user is on a side of, with its id and that side, oldest first.
+pub fn own_stays(db: State, user: User) -> List<(Text, Stay, Side)> {
+  rows = db.stays.all_with_key(it => it.person, user.id).to_list()
+  rows.filter_map(((id, saved)) => (id, saved, try side_in(saved, user)))
+}
+
+pub type Move = accept | decline | withdraw | offer_shorter
+
+// Returns why this side can't make a move now, or none if they can. The screens ask this too, so
+// they offer only what the server would allow.
+pub fn move_refusal(saved: Stay, side: Side, move: Move, today: Date) -> Str? {
+  proposer = saved.open_proposal(today)?.by else return "There's nothing waiting for an answer."
+  answer_refusal(move, side, is_own: proposer == side)
+}
+
+// The first row that matches wins.
+table answer_refusal(move: Move, side: Side, is_own: Bool) -> Str? {
+  :accept or :decline | _      | true  => "It's the other side's turn to answer."
+  :withdraw           | _      | false => "You can only withdraw what you've proposed."
+  :offer_shorter      | :owner | _     => "Only the landholder can offer a shorter stay."
+  _                   | _      | _     => none
 }

@@ -1,11 +1,13 @@
 import server/access_test { Customer }
-import server/scenarios { anonymous }
+import server/scenarios { TestClient, anonymous }
 import server/two_worlds
+import ../share/days { between }
 import ../share/feed { mob_of }
 import ./account { joined, signed_in }
-import ./fixtures { add_herd }
+import ./fixtures { accept_stay, add_herd, ask_for, offer_paddock, seen_by }
 import ./main { play }
 import ./people { invited }
+import ./moves
 
 // This fails if a user can see or change what's another's, or use what's only for staff. It finds
 // each export by itself, and this lists what the app is meant to share.
@@ -16,6 +18,7 @@ test "each route keeps users apart" with scenarios {
     :shared("/_calls/reset/*"),
     :shared_reply("/_calls/board/all"),
     :shared_input("/_calls/board/set_quote", "paddock_id"),
+    :shared_input("/_calls/moves/request", "paddock_id"),
   ])
 }
 
@@ -48,7 +51,9 @@ fn set_up_users(name: Str) -> Customer {
   expect signed_out.post("/_calls/sign_out", "").status() == 204
   ((clerk, _), (leaver, leaver_id)) =
     (invited("clerk-{name}", :staff), invited("left-{name}", :staff))
-  _ = add_herd(user, "{name}'s breeders", mob_of(0, 10, 0))
+  neighbour = joined("near-{name}")
+  set_up_stays(name, user, neighbour)
+  set_up_stays(name, neighbour, user)
   Customer {
     people: [user],
     staff: [copy admin, copy clerk],  // They may see every user's data.
@@ -56,4 +61,15 @@ fn set_up_users(name: Str) -> Customer {
     refused: [(signed_out, "/_calls/account/my_name"), (clerk, only_for_admins)],
     leavers: [(leaver, admin.new_call(Server.people.set_disabled(leaver_id, true)))],
   }
+}
+
+// Makes each move once, and leaves one stay agreed and one waiting for an answer.
+fn set_up_stays(name: Str, owner: TestClient, holder: TestClient) {
+  paddock = offer_paddock(holder, "{name}'s bore", 10_000)
+  herd = add_herd(owner, "{name}'s breeders", mob_of(0, 10, 0))
+  accept_stay(holder, ask_for(owner, paddock, herd, between("03-05", "03-14")))
+  _ = ask_for(owner, paddock, herd, between("04-05", "04-14"))
+  id = ask_for(owner, paddock, herd, between("05-05", "05-14"))
+  holder.send(Server.moves.offer_shorter(seen_by(holder, id), between("05-05", "05-06")))
+  holder.send(Server.moves.withdraw(seen_by(holder, id)))
 }

@@ -1,11 +1,15 @@
 // Sample data for the tests. A scene starts on 1 March 2027.
+import calls { Seen }
 import server/scenarios { TestClient }
-import ../share/days { between }
-import ../share/feed { Mob }
+import ../share/days { Span, between }
+import ../share/feed { Feed, Mob }
 import ../share/listing { Listing }
 import ../share/price { Price }
+import ./board
 import ./herds { HerdDetails }
+import ./moves { Asking, Version }
 import ./paddocks
+import ./stays { ShownStay }
 
 // It's open from March to August, at $7 per head per week, which is $1 per head per day.
 pub fn sample_listing(name: Str, feed: Int) -> Listing {
@@ -26,4 +30,32 @@ pub fn offer_paddock(holder: TestClient, name: Str, feed: Int) -> Text {
 // Returns the herd's id.
 pub fn add_herd(owner: TestClient, name: Str, mob: Mob) -> Text {
   owner.send(Server.herds.add(HerdDetails { name, mob }))
+}
+
+// Returns the stay's id.
+pub fn ask_for(
+  owner: TestClient,
+  paddock_id: Str,
+  herd_id: Str,
+  span: Span,
+  price: Price = Price { amount: 7 },
+) -> Text {
+  herd = owner.send(Server.herds.one(herd_id))
+  owner.send(Server.moves.request(Seen.of(Asking { paddock_id, price }), Seen.of(herd), span))
+}
+
+pub fn stay_of(person: TestClient, id: Str) -> ShownStay { person.send(Server.stays.one(id)) }
+
+pub fn seen_by(person: TestClient, id: Str) -> Seen<Version> {
+  Seen.of(stay_of(person, id).version)
+}
+
+pub fn accept_stay(person: TestClient, id: Str) {
+  person.send(Server.moves.accept(seen_by(person, id)))
+}
+
+// As it's shown on this owner's board.
+pub fn feed_left(owner: TestClient, paddock_id: Str) -> Feed {
+  offers = owner.send(Server.board.all(none)).offers
+  offers.first_where(offer => offer.id == paddock_id)?.feed_left else panic("it isn't on the board")
 }

@@ -5,10 +5,12 @@ import ./account
 import ./account_mail
 import ./board
 import ./herds
+import ./moves
 import ./paddocks
 import ./people
 import ./reset
 import ./state { database }
+import ./stays
 
 // To keep one user from filling the server, add `calls_per_tenant` (`stet doc OVERLOAD`).
 pub fn config() -> http.Config {
@@ -22,9 +24,11 @@ pub fn add(edit router: backend.Router) {
   account.add_routes(edit router)
   board.add_routes(edit router)
   herds.add_routes(edit router)
+  moves.add_routes(edit router)
   paddocks.add_routes(edit router)
   people.add_routes(edit router)
   reset.add_routes(edit router)
+  stays.add_routes(edit router)
   backend.add_sign_out(edit router, database)
   router.background(() => account_mail.send_codes(database))
   router.background(() => account_mail.send_links(database))

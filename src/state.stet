@@ -195,6 +195,10 @@ pub State is saved_state.Stored {
   }
 }
 
+pub fn State.paddock_of(self, row: Stay) -> Paddock {
+  @paddocks.get(row.request.paddock_id) else panic("a paddock is never removed")
+}
+
 pub fn State.booked_in(self, paddock_id: Str) -> Feed { @feed_booked.get(paddock_id) else 0 }
 
 fn State.is_within_feed(self, paddock_id: Str) -> Bool {

@@ -51,4 +51,33 @@ pub fn Side.other(self) -> Side {
 // Whether any of these days has been agreed.
 pub fn Stay.holds_any(self, span: Span) -> Bool { @agreed.any(leg => leg.span.overlaps(span)) }
 
-pub fn Stay.has_begun(self, today: Date) -> Bool { @agreed.any(leg => leg.span.first <= today) }
+// Turning down a change leaves the agreement as it was, and turning down a request ends the stay.
+pub fn Stay.without_proposal(self, ending: Ending) -> Stay {
+  Stay { ..self, proposal: none, ending: if @agreed.is_empty() { ending } else { none } }
+}
+
+// A proposal lapses once all of its days have passed.
+pub fn Stay.open_proposal(self, today: Date) -> Proposal? {
+  if @proposal is some(made) and made.leg.span.last >= today { made } else { none }
+}
+
+pub type Stage = requested | offered | booked | grazing | finished | lapsed | ended(Ending)
+
+pub fn Stay.stage(self, today: Date) -> Stage {
+  if @ending is some(how) { return :ended(how) }
+  if legs.whole_span(@agreed) is some(span) {
+    return if today < span.first {
+      :booked
+    } else if today <= span.last {
+      :grazing
+    } else {
+      :finished
+    }
+  }
+
+  match @open_proposal(today)?.by {
+    some(:owner) => :requested
+    some(:holder) => :offered
+    none => :lapsed
+  }
+}

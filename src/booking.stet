@@ -1,0 +1,57 @@
+// Whether a stay's proposal could be agreed as things stand, and saving what has been.
+import time { Date }
+import ../share/days { Span }
+import ../share/feed { Feed }
+import ../share/legs { Leg }
+import ../share/wording
+import ./state { Paddock, State }
+import ./stay { Stay }
+
+pub type Obstacle = passed | closed(Span) | taken | herd_elsewhere | short_of_feed(days: Int)
+
+// Returns why `leg` can't be agreed for this stay, or none if it can.
+pub fn obstacle_to(
+  db: State,
+  id: Str,
+  current: Stay,
+  paddock: Paddock,
+  leg: Leg,
+  today: Date,
+) -> Obstacle? {
+  (request, span) = (current.request, leg.span)
+  if span.first < today { return :passed }
+  if not paddock.listing.open.contains(span) { return :closed(paddock.listing.open) }
+  if db.has_other_owner(request.paddock_id, request.owner_id, span) { return :taken }
+  if db.has_other_stay(request.herd_id, id, span) { return :herd_elsewhere }
+
+  spare = spare_feed(db, current, paddock, span.first)
+  if leg.feed() > spare { return :short_of_feed(leg.mob.days_on(spare)) }
+  none
+}
+
+// The feed that a stay could have from `day` on, including what it already holds for those days.
+pub fn spare_feed(db: State, current: Stay, paddock: Paddock, day: Date) -> Feed {
+  given_back = current.feed_used - legs.total_feed(legs.before(current.agreed, day))
+  Feed(paddock.listing.feed) - db.booked_in(current.request.paddock_id) + given_back
+}
+
+pub fn Obstacle.explained(self) -> Text {
+  match self {
+    :passed => "The first day has already passed."
+    :closed(open) => "The paddock is only open {wording.span(open)}."
+    :taken => "Another owner's herd has the paddock on some of those days."
+    :herd_elsewhere => "This herd is already booked on some of those days."
+    :short_of_feed(0) => "There's less than a day's feed left for this herd."
+    :short_of_feed(count) =>
+      "The feed that's left would only last this herd {wording.day_count(count)}."
+  }
+}
+
+// Saves a stay's next revision, and moves its paddock's total by as much as the stay's feed moved.
+pub fn save(edit db: State, id: Str, was: Stay, now: Stay) {
+  db.stays.put(id, Stay { ..now, revision: was.revision + 1 })
+  if now.feed_used != was.feed_used {
+    paddock_id = was.request.paddock_id
+    db.feed_booked.put(paddock_id, db.booked_in(paddock_id) - was.feed_used + now.feed_used)
+  }
+}

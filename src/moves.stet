@@ -1,0 +1,136 @@
+// The moves that an owner and a landholder make on a stay. Each takes the version that the person
+// was looking at, so nobody answers terms that they haven't seen.
+import calls { Seen }
+import server/backend { Tx, User }
+import ../share/days { Span }
+import ../share/legs { Leg }
+import ../share/price { Price }
+import ../share/wording
+import ./access { Move }
+import ./booking
+import ./herds { OwnHerd }
+import ./state { State }
+import ./stay { Proposal, Request, Side, Stay }
+
+pub data Version { id: Text, revision: Int }
+pub data Asking { paddock_id: Text, price: Price }
+
+// Returns the new stay's id.
+export mutation request(
+  user: User,
+  edit db: State,
+  edit tx: Tx,
+  asking: Seen<Asking>,
+  herd: Seen<OwnHerd>,
+  span: Span,
+) -> Text {
+  paddock_id = asking.value.paddock_id
+  paddock = access.paddock_to_request(db, user, paddock_id)
+  price = paddock.listing.price
+  asking.check_unchanged(
+    Asking { paddock_id, price },
+    "The price has changed. Check it, and ask again.",
+  )
+  OwnHerd { id: herd_id, details } = herd_as_seen(db, user, herd)
+
+  leg = Leg { span, mob: details.mob }
+  asked = Request {
+    paddock_id,
+    holder_id: paddock.holder_id,
+    owner_id: user.id,
+    herd_id,
+    herd_name: details.name,
+    price,
+    leg,
+  }
+
+  added = Stay { request: asked, proposal: Proposal { by: :owner, leg } }
+  id = tx.new_id()
+  check_possible(db, tx, id, added, leg)
+  check_not_asked_twice(db, asked)
+  db.stays.insert(id, added)
+  id
+}
+
+export mutation accept(user: User, edit db: State, edit tx: Tx, seen: Seen<Version>) {
+  Turn { id, current, .. } = begin(db, user, tx, seen, :accept)
+  leg = proposed_leg(current)
+
+  // A proposal holds nothing, so the days or the feed may have gone since it was made.
+  check_possible(db, tx, id, current, leg)
+  booking.save(edit db, id, current, current.settled_on(legs.followed_by(current.agreed, leg)))
+}
+
+export mutation offer_shorter(
+  user: User,
+  edit db: State,
+  edit tx: Tx,
+  seen: Seen<Version>,
+  span: Span,
+) {
+  Turn { id, current, side } = begin(db, user, tx, seen, :offer_shorter)
+  longer = proposed_leg(current)
+  if span == longer.span {
+    fail calls.invalid("That's the whole stay. Take at least a day off it.")
+  }
+
+  if not longer.span.contains(span) {
+    fail calls.invalid("A shorter stay has to be part of {wording.span(longer.span)}.")
+  }
+
+  leg = Leg { span, mob: longer.mob }
+  check_possible(db, tx, id, current, leg)
+  booking.save(edit db, id, current, Stay { ..current, proposal: Proposal { by: side, leg } })
+}
+
+export mutation decline(user: User, edit db: State, edit tx: Tx, seen: Seen<Version>) {
+  Turn { id, current, .. } = begin(db, user, tx, seen, :decline)
+  booking.save(edit db, id, current, current.without_proposal(:declined))
+}
+
+export mutation withdraw(user: User, edit db: State, edit tx: Tx, seen: Seen<Version>) {
+  Turn { id, current, .. } = begin(db, user, tx, seen, :withdraw)
+  booking.save(edit db, id, current, current.without_proposal(:withdrawn))
+}
+
+// A stay on which the user may make a move, and which side of it they're on.
+data Turn { id: Text, current: Stay, side: Side }
+
+fn begin(db: State, user: User, tx: Tx, seen: Seen<Version>, move: Move) -> Turn {
+  id = seen.value.id
+  (current, side) = access.own_stay(db, user, id)
+  seen.check_unchanged(Version { id, revision: current.revision })
+  if access.move_refusal(current, side, move, days.day_at(tx.now)) is some(reason) {
+    fail calls.forbidden(reason)
+  }
+
+  Turn { id, current, side }
+}
+
+fn proposed_leg(current: Stay) -> Leg {
+  current.proposal?.leg else panic("this move is refused unless there's a proposal")
+}
+
+fn herd_as_seen(db: State, user: User, seen: Seen<OwnHerd>) -> OwnHerd {
+  saved = herds.shown(seen.value.id, access.own_herd(db, user, seen.value.id))
+  seen.check_unchanged(saved, "Your herd has changed. Check its numbers, and ask again.")
+  saved
+}
+
+fn check_possible(db: State, tx: Tx, id: Str, current: Stay, leg: Leg) {
+  paddock = db.paddock_of(current)
+  if booking.obstacle_to(db, id, current, paddock, leg, days.day_at(tx.now)) is some(obstacle) {
+    fail calls.invalid(obstacle.explained())
+  }
+}
+
+fn check_not_asked_twice(db: State, asked: Request) {
+  for other in db.stays.all_with_key(it => it.herd, asked.herd_id).values() {
+    proposal = other.proposal else continue
+    if other.request.paddock_id == asked.paddock_id and proposal.leg.span.overlaps(asked.leg.span) {
+      fail calls.invalid(
+        "You've already asked for some of those days. You'll find it in your stays."
+      )
+    }
+  }
+}

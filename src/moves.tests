@@ -1,0 +1,211 @@
+// These call the server directly, as anyone could.
+import tasks
+import server/scenarios { kill, start, wait }
+import ../share/days { between }
+import ../share/feed { mob_of }
+import ../share/legs { cows }
+import ./account { joined, signed_in }
+import ./fixtures {
+  accept_stay, add_herd, ask_for, feed_left, offer_paddock, sample_listing, seen_by, stay_of,
+}
+import ./main { play }
+import ./paddocks
+import ./stays
+
+with scenarios
+
+test "a request holds nothing until it's accepted" {
+  play(() => {
+    (ann, bo) = (joined("ann"), joined("bo"))
+    bore = offer_paddock(ann, "Bore", 1_000)
+    id = ask_for(bo, bore, add_herd(bo, "Cows", mob_of(0, 10, 0)), between("03-05", "03-14"))
+    expect feed_left(bo, bore) == 1_000 and stay_of(ann, id).stage is :requested
+    accept_stay(ann, id)
+    expect feed_left(bo, bore) == 900 and stay_of(bo, id).agreed == [cows(10, "03-05", "03-14")]
+    expect stay_of(bo, id).stage is :booked
+  })
+}
+
+test "a request that can't be met is refused, with the reason" {
+  play(() => {
+    (ann, bo) = (joined("ann"), joined("bo"))
+    (bore, herd) = (offer_paddock(ann, "Bore", 109), add_herd(bo, "Cows", mob_of(0, 10, 0)))
+    expect ask_for(bo, bore, herd, between("03-01", "03-11")) fails e
+      and e.message == "The feed that's left would only last this herd 10 days."
+    expect ask_for(bo, bore, herd, between("02-28", "03-02")) fails e
+      and e.message.contains("already passed")
+    expect ask_for(bo, bore, herd, between("08-31", "09-01")) fails e
+      and e.message == "The paddock is only open 1 Mar to 31 Aug 2027."
+
+    _ = ask_for(bo, bore, herd, between("03-01", "03-10"))
+    expect ask_for(bo, bore, herd, between("03-10", "03-11")) fails e
+      and e.message.contains("already asked")
+    expect ask_for(
+      ann,
+      bore,
+      add_herd(ann, "Own", mob_of(0, 1, 0)),
+      between("04-01", "04-02"),
+    ) fails e and e.message == "That's your own paddock."
+    ann.send(Server.paddocks.set_on_board(bore, false))
+    expect ask_for(bo, bore, herd, between("04-01", "04-02")) fails e
+      and e.message.contains("off the board")
+  })
+}
+
+test "a request isn't made at a price, or for a herd, that the owner didn't see" {
+  play(() => {
+    (ann, bo) = (joined("ann"), joined("bo"))
+    paddock_id = offer_paddock(ann, "Bore", 1_000)
+    herd = bo.send(Server.herds.one(add_herd(bo, "Cows", mob_of(0, 10, 0))))
+    (span, asking) = (between("03-05", "03-06"), Asking { paddock_id, price: Price { amount: 7 } })
+    cheaper = Asking { paddock_id, price: Price { amount: 1 } }
+    expect bo.send(Server.moves.request(Seen.of(cheaper), Seen.of(herd), span)) fails e
+      and e.message.contains("price has changed")
+    var fewer = copy herd
+    fewer.details.mob = mob_of(0, 1, 0)
+    expect bo.send(Server.moves.request(Seen.of(asking), Seen.of(fewer), span)) fails e
+      and e.message.contains("herd has changed")
+  })
+}
+
+test "the next owner can arrive the day after, and the same owner's herds can share" {
+  play(() => {
+    (ann, bo, cy) = (joined("ann"), joined("bo"), joined("cy"))
+    (bore, cys) = (offer_paddock(ann, "Bore", 1_000), add_herd(cy, "Cows", mob_of(0, 1, 0)))
+    clashing = ask_for(cy, bore, cys, between("03-01", "03-05"))
+    for name in ["Cows", "Heifers"] {
+      accept_stay(
+        ann,
+        ask_for(bo, bore, add_herd(bo, name, mob_of(0, 10, 0)), between("03-05", "03-14")),
+      )
+    }
+
+    expect accept_stay(ann, clashing) fails e and e.message.contains("Another owner's herd")
+    expect ask_for(cy, bore, cys, between("03-14", "03-15")) fails e
+      and e.message.contains("Another owner's herd")
+    accept_stay(ann, ask_for(cy, bore, cys, between("03-15", "03-15")))
+    expect feed_left(cy, bore) == 799
+  })
+}
+
+test "of two landholders who are asked for the same days, the first to accept gets the herd" {
+  play(() => {
+    (ann, bo, di) = (joined("ann"), joined("bo"), joined("di"))
+    (herd, span) = (add_herd(bo, "Cows", mob_of(0, 10, 0)), between("03-05", "03-14"))
+    at_anns = ask_for(bo, offer_paddock(ann, "Bore", 1_000), herd, span)
+    accept_stay(di, ask_for(bo, offer_paddock(di, "Creek", 1_000), herd, span))
+    expect accept_stay(ann, at_anns) fails e and e.message.contains("already booked")
+  })
+}
+
+test "a shorter stay is part of the request, and is booked only if the owner accepts it" {
+  play(() => {
+    (ann, bo) = (joined("ann"), joined("bo"))
+    bore = offer_paddock(ann, "Bore", 1_000)
+    id = ask_for(bo, bore, add_herd(bo, "Cows", mob_of(0, 10, 0)), between("03-05", "03-14"))
+    expect ann.send(Server.moves.offer_shorter(seen_by(ann, id), between("03-05", "03-14"))) fails e
+      and e.message.contains("the whole stay")
+    for span in [between("03-04", "03-06"), between("03-14", "03-15")] {
+      expect ann.send(Server.moves.offer_shorter(seen_by(ann, id), span)) fails e
+        and e.message.contains("has to be part of")
+    }
+
+    ann.send(Server.moves.offer_shorter(seen_by(ann, id), between("03-06", "03-12")))
+    expect accept_stay(ann, id) fails e and e.kind is :forbidden
+
+    // Bo hasn't seen the second offer.
+    first_offer = seen_by(bo, id)
+    ann.send(Server.moves.offer_shorter(seen_by(ann, id), between("03-06", "03-08")))
+    expect bo.send(Server.moves.accept(first_offer)) fails e and e.code == "changed_elsewhere"
+    accept_stay(bo, id)
+    expect stay_of(ann, id).agreed == [cows(10, "03-06", "03-08")] and feed_left(bo, bore) == 970
+  })
+}
+
+test "a request that's answered late can only be shortened, and then lapses" {
+  play(() => {
+    (ann, bo) = (joined("ann"), joined("bo"))
+    id = ask_for(
+      bo,
+      offer_paddock(ann, "Bore", 1_000),
+      add_herd(bo, "Cows", mob_of(0, 10, 0)),
+      between("03-01", "03-02"),
+    )
+    wait(6h)
+    expect accept_stay(ann, id) fails e and e.message == "The first day has already passed."
+    ann.send(Server.moves.offer_shorter(seen_by(ann, id), between("03-02", "03-02")))
+    wait(24h)
+    expect stay_of(bo, id).stage is :lapsed and stay_of(bo, id).moves.is_empty()
+  })
+}
+
+test "a landholder can lower the estimate to what's booked, and no further" {
+  play(() => {
+    (ann, bo) = (joined("ann"), joined("bo"))
+    (bore, herd) = (offer_paddock(ann, "Bore", 1_000), add_herd(bo, "Cows", mob_of(0, 10, 0)))
+    accept_stay(ann, ask_for(bo, bore, herd, between("03-05", "03-14")))
+    waiting = ask_for(bo, bore, herd, between("04-01", "04-01"))
+    was = sample_listing("Bore", 1_000)
+    expect ann.send(
+      Server.paddocks.update(bore, calls.Edit.of(was, sample_listing("Bore", 99)))
+    ) fails e and e.message == "Accepted stays use 100 grazing days, so you can't offer less."
+    _ = ann.send(Server.paddocks.update(bore, calls.Edit.of(was, sample_listing("Bore", 100))))
+    expect accept_stay(ann, waiting) fails e and e.message.contains("less than a day's feed")
+  })
+}
+
+test "strangers and admins can't see or answer a request, and its owner can't accept it" {
+  play(() => {
+    (ann, bo) = (joined("ann"), joined("bo"))
+    id = ask_for(
+      bo,
+      offer_paddock(ann, "Bore", 1_000),
+      add_herd(bo, "Cows", mob_of(0, 10, 0)),
+      between("03-05", "03-14"),
+    )
+    for stranger in [joined("mal"), signed_in("admin")] {
+      expect stay_of(stranger, id) fails e and e.kind is :not_found
+      expect stranger.send(Server.moves.accept(seen_by(ann, id))) fails e and e.kind is :not_found
+      expect stranger.send(Server.stays.mine()).is_empty()
+    }
+
+    expect accept_stay(bo, id) fails e and e.kind is :forbidden
+  })
+}
+
+test "requests that are accepted at the same moment can't take the same days or the same feed" {
+  play(() => {
+    simulate(only: [], () => {
+      ann = joined("ann")
+      (bore, creek) = (offer_paddock(ann, "Bore", 1_000), offer_paddock(ann, "Creek", 250))
+      var for_same_days = List<Seen<Version>>(), for_same_feed = List<Seen<Version>>()
+      for i, name in ["bo", "cy", "di"] {
+        owner = joined(name)
+        herd = add_herd(owner, "Cows", mob_of(0, 10, 0))
+        for_same_days.push(seen_by(ann, ask_for(owner, bore, herd, between("03-05", "03-14"))))
+        for_same_feed.push(
+          seen_by(ann, ask_for(owner, creek, herd, between("0{i + 4}-01", "0{i + 4}-10")))
+        )
+      }
+
+      versions = for_same_days + for_same_feed
+      statuses = tasks.map_index(6, i => ann.post_call(Server.moves.accept(versions[i])).status())
+      expect statuses[..3].sorted() == [200, 400, 400] and statuses[3..].sorted() == [200, 200, 400]
+    })
+  })
+}
+
+test "an acceptance takes its feed once, even if the server crashes or its disk fails" {
+  play(() => {
+    (ann, bo) = (joined("ann"), joined("bo"))
+    bore = offer_paddock(ann, "Bore", 1_000)
+    id = ask_for(bo, bore, add_herd(bo, "Cows", mob_of(0, 10, 0)), between("03-05", "03-14"))
+    (same_call, accepting) =
+      (ann.with_header("idempotency-key", "k1"), Server.moves.accept(seen_by(ann, id)))
+    _ = simulate(() => same_call.post_call(accepting))
+    same_call.send(accepting)
+    kill()
+    start([])
+    expect feed_left(bo, bore) == 900 and stay_of(bo, id).stage is :booked
+  })
+}
