@@ -33,6 +33,11 @@ pub fn Span.before(self, day: Date) -> Span? {
   Span { first: @first, last: min(@last, day.plus_days(-1) else never) }
 }
 
+// The part from `day` on, if there's any.
+pub fn Span.from(self, day: Date) -> Span? {
+  if day > @last { none } else { Span { first: max(@first, day), last: @last } }
+}
+
 // The outback spans three time zones, and both sides of a stay need the same "today". So every day
 // begins at midnight in the middle one, which has no daylight saving in the Territory.
 pub fn day_at(moment: Moment) -> Date { time.date(moment + 570m) }

@@ -6,22 +6,30 @@
 :root {
   --font-heading: "Iowan Old Style", Charter, "Bitstream Charter", Georgia, serif;
   --font-size: 16px;
+  --straw: light-dark(#efe4c4, #3d3626);
   --grass: light-dark(#5b7a2b, #9dbb61);
 }
 
 .brand { font-family: var(--font-heading); font-size: 1.15rem }
-.brand svg { color: var(--grass) }
 .account-link { color: inherit; text-decoration: none; --gap: 0.5rem }
 h1, h2, dd { overflow-wrap: anywhere }
 
 /* Cards and facts */
 .cards { display: grid; gap: 1rem; grid-template-columns: repeat(auto-fill, minmax(min(20rem, 100%), 1fr)) }
 .cards > .card { align-content: start }
+.beside { display: grid; gap: 1.5rem; grid-template-columns: minmax(0, 5fr) minmax(0, 3fr); align-items: start }
+.beside form { max-width: none }
+.typed { white-space: pre-line; overflow-wrap: anywhere }
+.figure { font-family: var(--font-heading); font-size: 1.3rem }
 .card-title { display: flex; justify-content: space-between; align-items: start; gap: 1rem }
 .facts { display: grid; gap: 0.4rem; margin: 0 }
-.facts > div { display: flex; justify-content: space-between; gap: 1rem }
+.facts > div { display: flex; align-items: baseline; justify-content: space-between; gap: 1rem }
 .facts dt { color: var(--muted-foreground); font-weight: 400 }
 .facts dd { margin: 0; text-align: end; font-variant-numeric: tabular-nums }
+
+@media (max-width: 56rem) {
+  .beside { grid-template-columns: minmax(0, 1fr) }
+}
 
 /* The board */
 .search { display: grid; gap: 1rem; grid-template-columns: 1.4fr 1fr 1fr; align-items: start }
@@ -30,7 +38,7 @@ h1, h2, dd { overflow-wrap: anywhere }
 .until strong, .per-day strong { font-family: var(--font-heading); font-size: 1.2rem }
 .length { min-width: 10rem; text-align: start }
 .per-day { justify-items: end }
-.quote { display: inline-grid; gap: 0.2rem; justify-items: end }
+.quote { display: inline-grid; gap: 0.2rem; justify-self: start }
 .quote .input { width: 8.5rem }
 .quote input { text-align: end; min-width: 0 }
 .gauge { display: flex; height: 0.55rem; border-radius: 1rem; background: var(--muted); overflow: hidden }
@@ -39,12 +47,14 @@ h1, h2, dd { overflow-wrap: anywhere }
 @media (max-width: 40rem) {
   .search { grid-template-columns: 1fr 1fr }
   .search > :first-child { grid-column: 1 / -1 }
+  .two-lines { padding-block: 0 }
+  .per-day { justify-items: start }
 }
 
 /* Forms */
 .short-form { max-width: 28rem }
 .long-form { max-width: 44rem }
-.tally { padding: 0.75rem 1rem; border-radius: var(--radius); background: var(--muted); font-weight: 600 }
+.tally { padding: 0.75rem 1rem; border-radius: var(--radius); background: var(--muted) }
 .field { display: grid; gap: 0.3rem; align-content: start }
 .field-row { display: grid; gap: 1rem; align-items: start; grid-template-columns: repeat(auto-fit, minmax(9rem, 1fr)) }
 

@@ -16,7 +16,8 @@ test "each route keeps users apart" with scenarios {
   access_test.run(play, set_up_users, [
     :shared("/_calls/account/join"),
     :shared("/_calls/reset/*"),
-    :shared_reply("/_calls/board/all"),
+    :shared_reply("/_calls/board/all /_calls/board/one"),
+    :shared_input("/_calls/board/one", "id"),
     :shared_input("/_calls/board/set_quote", "paddock_id"),
     :shared_input("/_calls/moves/request", "paddock_id"),
   ])
@@ -55,7 +56,7 @@ fn set_up_users(name: Str) -> Customer {
   set_up_stays(name, user, neighbour)
   set_up_stays(name, neighbour, user)
   Customer {
-    people: [user],
+    people: [user, neighbour],
     staff: [copy admin, copy clerk],  // They may see every user's data.
     staff_only: ["/_calls/people/*"],
     refused: [(signed_out, "/_calls/account/my_name"), (clerk, only_for_admins)],
@@ -72,4 +73,7 @@ fn set_up_stays(name: Str, owner: TestClient, holder: TestClient) {
   id = ask_for(owner, paddock, herd, between("05-05", "05-14"))
   holder.send(Server.moves.offer_shorter(seen_by(holder, id), between("05-05", "05-06")))
   holder.send(Server.moves.withdraw(seen_by(holder, id)))
+  holder.send(
+    Server.moves.decline(seen_by(holder, ask_for(owner, paddock, herd, between("05-05", "05-14"))))
+  )
 }

@@ -35,6 +35,17 @@ export query all(user: User, db: State, now: Now, herd_id: Text?) -> Board {
   Board { shopper, offers }
 }
 
+pub data ChosenOffer { shopper: Shopper, offer: Offer }
+
+export query one(user: User, db: State, now: Now, id: Text, herd_id: Text?) -> ChosenOffer {
+  shopper = shopper_for(db, user, now, herd_id)
+  quote = quotes_for(db, user, shopper).get(id)
+  ChosenOffer {
+    offer: offer_of(db, user, id, access.offered_paddock(db, user, id), quote),
+    shopper,
+  }
+}
+
 // With no quote, this forgets the saved one.
 export mutation set_quote(
   user: User,

@@ -4,9 +4,10 @@ import ../share/days { between }
 import ../share/feed { mob_of }
 import ../share/price { Price }
 import ./account { joined }
-import ./fixtures { add_herd, offer_paddock, sample_listing }
+import ./fixtures { accept_stay, add_herd, ask_for, offer_paddock, sample_listing }
 import ./main { play }
 import ./paddocks
+import ./stays
 
 with scenarios
 
@@ -96,5 +97,40 @@ test "the board leaves out your own paddocks, and those that are withdrawn or ov
     tab.close()
     wait(6h)
     expect bo.send(Server.board.all(none)).offers.map(offer => offer.listing.name) == ["Bore"]
+  })
+}
+
+test "an owner sees what's taken, is told what would fit, and requests it" with test_tabs {
+  play(() => {
+    (ann, bo, cy) = (joined("ann"), joined("bo"), joined("cy"))
+    bore = offer_paddock(ann, "Bore", 1_000)
+    accept_stay(
+      ann,
+      ask_for(cy, bore, add_herd(cy, "Steers", mob_of(0, 20, 0)), between("03-01", "03-10")),
+    )
+    _ = add_herd(bo, "Calves", mob_of(10, 0, 0))
+    herd = add_herd(bo, "Cows", mob_of(0, 30, 0))
+
+    // Cy's stay leaves 800, which is 26 whole days for 30 cows.
+    tab = bo.open_tab("/?herd={herd}&from=2027-03-05")
+    expect tab.texts(css(".length span")) == ["26 days from 11 Mar"]
+    tab.click("Bore")
+    expect tab.is_visible("The feed would last Cows 26 days")
+    expect (tab.value("First day"), tab.value("Last day")) == ("2027-03-11", "2027-04-05")
+    expect tab.attribute(css(".band.taken"), "aria-label") == "Another owner: 1 Mar to 10 Mar 2027"
+
+    tab.type("First day", "2027-03-10")
+    expect tab.is_visible("Those dates don't fit. The nearest that do are 11 Mar to 5 Apr 2027.")
+    tab.click("Request these dates")
+    expect tab.is_visible("Another owner's herd has the paddock on some of those days.")
+
+    tab.type("First day", "2027-03-30")
+    tab.type("Trucking quote", "1,000")
+    tab.focus("Last day")
+    expect tab.texts(css(".tally dd"))
+      == ["7 days, using 210 grazing days", "$210.00", "$1,000.00", "$1,210.00", "$172.86"]
+    tab.click("Request these dates")
+    expect bo.send(Server.stays.mine()).map(stay => stay.requested.span)
+      == [between("03-30", "04-05")]
   })
 }

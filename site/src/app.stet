@@ -8,6 +8,7 @@ import ./board_screen
 import ./herd_form
 import ./herds_screen
 import ./my_paddocks_screen
+import ./offer_screen
 import ./paddock_form
 import ./people_screen
 import ./reset_screens

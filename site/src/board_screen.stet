@@ -82,7 +82,10 @@ view Comparison(herd_id: Str, rows: List<Prospect>) {
     view cell(row, field) {
       match field {
         "name" => <div class="two-lines paddock">
-          <strong>{row.name}</strong><small>{row.location}</small>
+          <a href={link_to(row, herd_id)}>
+            <strong>{row.name}</strong>
+          </a>
+          <small>{row.location}</small>
         </div>
         "last" => <GrassUntil row={row}/>
         "days" => <StayLength row={row} longest={@longest}/>
@@ -100,6 +103,11 @@ view Comparison(herd_id: Str, rows: List<Prospect>) {
     }
   </data_table.Table>
   if @table.page_count > 1 { <data_table.Footer table={@table}/> }
+}
+
+fn link_to(row: Prospect, herd_id: Str) -> Href {
+  (some(first), some(last)) = (row.first, row.last) else return "/grass/{row.id}?herd={herd_id}"
+  "/grass/{row.id}?herd={herd_id}&from={first}&until={last}"
 }
 
 view GrassUntil(row: Prospect) {
@@ -170,7 +178,9 @@ view Welcome() {
 
 view OfferCard(offer: Offer) {
   <article class="card stack">
-    <hgroup><h2>{offer.listing.name}</h2><p>{offer.listing.location}</p></hgroup>
+    <hgroup>
+      <h2><a href="/grass/{offer.id}">{offer.listing.name}</a></h2><p>{offer.listing.location}</p>
+    </hgroup>
     <dl class="facts">
       <Fact label="Feed left">{wording.grazing_days(offer.feed_left)}</Fact>
       <Fact label="Open">{wording.span(offer.listing.open)}</Fact>

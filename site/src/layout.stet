@@ -1,8 +1,10 @@
 // What the screens share.
 import avatar { Avatar }
+import editing { Draft }
 import icons { Icon }
 import router
 import widgets/dialog
+import ../../share/days { Span }
 import ../../src/account
 import ./sign_in { SignInAgain }
 
@@ -63,6 +65,13 @@ pub view Field(label: Str, hint: Str = "", ...input) {
   <div class="field">
     <label>{label} <input .../></label>
     if not hint.is_empty() { <small class="muted">{hint}</small> }
+  </div>
+}
+
+pub view SpanFields(edit span: Draft<Span>, first_label: Str = "First day") {
+  <div class="field-row">
+    <Field label={first_label} type="date" value={edit @span.first} required/>
+    <Field label="Last day" type="date" value={edit @span.last} required/>
   </div>
 }
 
