@@ -1,7 +1,7 @@
 // How dates and amounts are written, so that the screens and the server's refusals agree.
 import time { Date }
 import ./days { Span }
-import ./feed { Feed, Mob }
+import ./feed { Feed, Group, Mob }
 import ./price { Dollars, Price }
 
 pub fn month(date: Date) -> Str { time.month_names[date.month - 1].first_bytes(3) }
@@ -23,6 +23,21 @@ pub fn amount(eaten: Feed) -> Text { eaten.text().without_trailing_zeros().with_
 
 pub fn grazing_days(eaten: Feed) -> Text {
   if eaten == 1 { "1 grazing day" } else { "{amount(eaten)} grazing days" }
+}
+
+// Each kind of animal that's there, with its weighting.
+pub fn make_up(mob: Mob) -> Text {
+  kinds = [
+    group(mob.calves, "calf", "calves"),
+    group(mob.cows, "cow", "cows"),
+    group(mob.bulls, "bull", "bulls"),
+  ]
+  kinds.filter_map(kind => kind).join(", ")
+}
+
+fn group(animals: Group, one: Str, many: Str) -> Text? {
+  if animals.head == 0 { return none }
+  "{animals.head.with_commas()} {if animals.head == 1 { one } else { many }} at {amount(animals.weighting)}"
 }
 
 pub fn appetite(mob: Mob) -> Text {

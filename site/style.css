@@ -51,6 +51,19 @@ h1, h2, dd { overflow-wrap: anywhere }
   .per-day { justify-items: start }
 }
 
+/* Stays */
+main.flow > section { border: 0; padding-block-start: 0 }
+.stay-list { padding-block: 0.25rem }
+.stay-list li { position: relative; padding-block: 0.8rem }
+.stay-list a { color: inherit; text-decoration: none }
+.stay-list a::after { content: ""; position: absolute; inset: 0 }
+.stay-list li:hover a { color: var(--primary-text); text-decoration: underline }
+.badges { --gap: 0.4rem }
+.proposal { border-color: var(--primary); border-inline-start-width: 4px }
+.legs { display: grid; gap: 0.9rem; margin: 0; padding: 0; list-style: none }
+.legs li { display: grid; gap: 0.15rem; margin: 0 }
+.legs strong { font-family: var(--font-heading); font-size: 1.25rem }
+
 /* Forms */
 .short-form { max-width: 28rem }
 .long-form { max-width: 44rem }

@@ -2,8 +2,10 @@
 import time { Date }
 import ../share/days { Span }
 import ../share/feed { Feed }
+import ../share/forecast { Pasture }
 import ../share/legs { Leg }
 import ../share/wording
+import ./availability
 import ./state { Paddock, State }
 import ./stay { Stay }
 
@@ -30,9 +32,24 @@ pub fn obstacle_to(
 }
 
 // The feed that a stay could have from `day` on, including what it already holds for those days.
-pub fn spare_feed(db: State, current: Stay, paddock: Paddock, day: Date) -> Feed {
+fn spare_feed(db: State, current: Stay, paddock: Paddock, day: Date) -> Feed {
   given_back = current.feed_used - legs.total_feed(legs.before(current.agreed, day))
   Feed(paddock.listing.feed) - db.booked_in(current.request.paddock_id) + given_back
+}
+
+// What a landholder could offer in place of the open proposal.
+pub fn part_that_fits(db: State, id: Str, current: Stay, today: Date) -> Span? {
+  (request, paddock, leg) =
+    (current.request, db.paddock_of(current), (try current.open_proposal(today)).leg)
+  first = max(leg.span.first, today)
+  pasture = Pasture {
+    feed_left: spare_feed(db, current, paddock, first),
+    open: paddock.listing.open,
+    taken: availability.taken_by_others(db, request.paddock_id, request.owner_id)
+      + availability.herd_bookings(db, request.herd_id, apart_from: id),
+  }
+
+  pasture.longest_stay(leg.mob, first, leg.span.last)?.span
 }
 
 pub fn Obstacle.explained(self) -> Text {

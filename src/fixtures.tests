@@ -44,7 +44,7 @@ pub fn ask_for(
   owner.send(Server.moves.request(Seen.of(Asking { paddock_id, price }), Seen.of(herd), span))
 }
 
-pub fn stay_of(person: TestClient, id: Str) -> ShownStay { person.send(Server.stays.one(id)) }
+pub fn stay_of(person: TestClient, id: Str) -> ShownStay { person.send(Server.stays.one(id)).stay }
 
 pub fn seen_by(person: TestClient, id: Str) -> Seen<Version> {
   Seen.of(stay_of(person, id).version)

@@ -2,14 +2,17 @@
 import time { Date }
 import server/backend { Now, User }
 import ../share/legs { Leg }
-import ../share/price { Price }
+import ../share/price { Price, Quote }
 import ./access { Move }
 import ./account
+import ./availability
 import ./booking
+import ./herds { OwnHerd }
 import ./moves { Version }
 import ./state { State }
 import ./stay { Proposal, Side, Stage, Stay }
-import ../share/days
+import ../share/days { Span }
+import ../share/feed { Feed }
 
 // `side` is the user's, and `obstacle` says why the proposal can't be accepted as it stands.
 pub data ShownStay {
@@ -37,9 +40,41 @@ export query mine(user: User, db: State, now: Now) -> List<ShownStay> {
     .map(((id, saved, side)) => shown(db, id, saved, side, today))
 }
 
-export query one(user: User, db: State, now: Now, id: Text) -> ShownStay {
+export query waiting_count(user: User, db: State, now: Now) -> Int {
+  today = days.day_at(now)
+  access.own_stays(db, user)
+    .count(((_, saved, side)) => saved.open_proposal(today)?.by == side.other())
+}
+
+// - `open`, `taken` and `feed_left` are the paddock's, as the board has them.
+// - `what_fits` is the longest run of the proposal's days, from the first free one, that could be
+//   agreed.
+// - `herd` and `quote` are as the owner has them now, and are none for the landholder.
+pub data StayDetail {
+  stay: ShownStay,
+  today: Date,
+  open: Span,
+  taken: List<Span>,
+  feed_left: Feed,
+  what_fits: Span?,
+  herd: OwnHerd?,
+  quote: Quote?,
+}
+
+export query one(user: User, db: State, now: Now, id: Text) -> StayDetail {
   (saved, side) = access.own_stay(db, user, id)
-  shown(db, id, saved, side, days.day_at(now))
+  (today, paddock, request) = (days.day_at(now), db.paddock_of(saved), saved.request)
+  herd = access.find_own_herd(db, user, request.herd_id)
+  StayDetail {
+    stay: shown(db, id, saved, side, today),
+    today,
+    open: paddock.listing.open,
+    taken: availability.taken_by_others(db, request.paddock_id, request.owner_id),
+    feed_left: availability.feed_left(db, request.paddock_id, paddock),
+    what_fits: booking.part_that_fits(db, id, saved, today),
+    herd: herd.map(own => herds.shown(request.herd_id, own)),
+    quote: if herd is some(own) { own.quotes.get(request.paddock_id) } else { none },
+  }
 }
 
 fn shown(db: State, id: Str, saved: Stay, side: Side, today: Date) -> ShownStay {

@@ -13,6 +13,8 @@ import ./paddock_form
 import ./people_screen
 import ./reset_screens
 import ./sign_in { SignInForm }
+import ./stay_screen
+import ./stays_screen
 
 // The page's settings, which an ordinary app leaves as they are.
 const config = site.Config {}

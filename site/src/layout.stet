@@ -6,6 +6,7 @@ import router
 import widgets/dialog
 import ../../share/days { Span }
 import ../../src/account
+import ../../src/stays
 import ./sign_in { SignInAgain }
 
 // Goes around every screen.
@@ -26,6 +27,7 @@ pub view Plain(children: view()) in Layout { <main class="flow narrow">children(
 // Goes around the screens that need an account.
 pub view Shell(children: view()) in Layout {
   live name = await Server.account.my_name()
+  live waiting = await Server.stays.waiting_count()
 
   // Shows what other people have done meanwhile.
   task live { await Server.follow_changes() }
@@ -34,17 +36,19 @@ pub view Shell(children: view()) in Layout {
     <header>
       <a class="brand" href="/"><Icon name={icons.wheat}/>"Grass Until When"</a>
       <nav>
-        <a href="/" aria-current={if is_in("") { "page" }}>
-          <Icon name={icons.sprout}/>
-          "Find grass"
+        <a href="/" aria-current={current(["", "grass"])}>
+          <Icon name={icons.sprout}/>"Find grass"
         </a>
-        <a href="/herds" aria-current={if is_in("herds") { "page" }}>
-          <Icon name={icons.tags}/>
-          "My herds"
+        <a href="/stays" aria-current={current(["stays"])}>
+          <Icon name={icons.calendar_range}/>
+          "Stays"
+          if @waiting > 0 {
+            <span class="badge primary" title="Waiting for your answer">"{@waiting}"</span>
+          }
         </a>
-        <a href="/paddocks" aria-current={if is_in("paddocks") { "page" }}>
-          <Icon name={icons.fence}/>
-          "My paddocks"
+        <a href="/herds" aria-current={current(["herds"])}><Icon name={icons.tags}/>"My herds"</a>
+        <a href="/paddocks" aria-current={current(["paddocks"])}>
+          <Icon name={icons.fence}/>"My paddocks"
         </a>
       </nav>
       <a class="row account-link" href="/account" aria-label="Your account">
@@ -57,7 +61,10 @@ pub view Shell(children: view()) in Layout {
   <dialog.ConfirmDialog/>
 }
 
-fn is_in(section: Str) -> Bool { (router.segments().first() else "") == section }
+// A link's `aria-current`, given the first segments of the paths that it stands for.
+fn current(sections: [Str]) -> Literal? {
+  if sections.has(router.segments().first() else "") { "page" } else { none }
+}
 
 // An input and its label. If what's typed is refused, Stet puts the reason after the label, inside
 // the div.

@@ -78,8 +78,8 @@ view RequestForm(offer: Offer, shopper: Shopper, herd: OwnHerd, suggested: Span?
     edits={edit @draft}
     key={herd.id}
     on.submit={
-      _ = await Server.moves.request(@asking.seen, Seen.of(herd), form)
-      router.push("/")
+      id = await Server.moves.request(@asking.seen, Seen.of(herd), form)
+      router.push("/stays/{id}")
     }
   >
     <hgroup>

@@ -17,6 +17,16 @@ pub fn shaded(spans: List<Span>, shade: Shade) -> List<Band> {
   spans.map(span => Band { span, shade })
 }
 
+// The window, stretched if need be so that all of the spans are in it.
+pub fn widened(window: Span, spans: [Span]) -> Span {
+  var wider = copy window
+  for span in spans {
+    wider = Span { first: min(wider.first, span.first), last: max(wider.last, span.last) }
+  }
+
+  wider
+}
+
 pub view Timeline(window: Span, bands: List<Band>) {
   live visible = bands.filter(band => band.span.overlaps(window))
 

@@ -1,0 +1,70 @@
+// Stays in a list, each a link to its own screen.
+import ../../share/legs { Leg }
+import ../../share/wording
+import ../../src/stay { Stage }
+import ../../src/stays { ShownStay }
+
+// Draws nothing if there are no stays.
+pub view StaySection(title: Str, rows: List<ShownStay>) {
+  if rows.is_empty() { return }
+  <section aria-label={title} class="stack">
+    <h2>{title}</h2>
+    <ul class="list card stay-list">
+      for row in rows key row.version.id { <StayRow row={row}/> }
+    </ul>
+  </section>
+}
+
+view StayRow(row: ShownStay) {
+  terms = terms_of(row)
+  (span, latest) = (legs.whole_span(terms) else row.requested.span, terms.last() else row.requested)
+
+  <li>
+    <div>
+      <a href="/stays/{row.version.id}"><strong>{title_of(row)}</strong></a>
+      <small>
+        "{wording.span(span)} · {latest.mob.head().with_commas()} head · {counterpart(row)}"
+      </small>
+      if row.obstacle is some(reason) { <small class="warning">{reason}</small> }
+    </div>
+    <StageBadges row={row}/>
+  </li>
+}
+
+pub view StageBadges(row: ShownStay) {
+  <span class="row badges">
+    <span class="badge {tone(row.stage)}">{label(row.stage)}</span>
+    if row.proposal is not none and not row.agreed.is_empty() {
+      <span class="badge warning">"Change proposed"</span>
+    }
+  </span>
+}
+
+pub fn title_of(row: ShownStay) -> Text { "{row.herd_name} at {row.paddock_name}" }
+
+pub fn counterpart(row: ShownStay) -> Text {
+  if row.side is :owner { "on {row.other_person}'s land" } else { "{row.other_person}'s cattle" }
+}
+
+// What's agreed, or else what's proposed, or else what was first requested.
+fn terms_of(row: ShownStay) -> List<Leg> {
+  if row.agreed.is_empty() { [row.proposal?.leg else row.requested] } else { row.agreed }
+}
+
+table label(stage: Stage) -> Str {
+  :requested         => "Requested"
+  :offered           => "Shorter stay offered"
+  :booked            => "Booked"
+  :grazing           => "Grazing now"
+  :finished          => "Finished"
+  :lapsed            => "Lapsed"
+  :ended(:declined)  => "Declined"
+  :ended(:withdrawn) => "Withdrawn"
+  :ended(:cancelled) => "Cancelled"
+}
+
+table tone(stage: Stage) -> Literal {
+  :requested or :offered => "warning"
+  :booked or :grazing    => "success"
+  _                      => ""
+}

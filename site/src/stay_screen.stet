@@ -1,0 +1,71 @@
+// One stay, as either of its sides sees it.
+import calls
+import ../../share/days { Span }
+import ../../share/wording
+import ../../src/stays { StayDetail }
+import ./layout { Fact, Shell }
+import ./proposal_card { ProposalCard }
+import ./stay_list { StageBadges }
+import ./terms { Terms }
+import ./timeline { Timeline, shaded }
+
+view StayScreen(id: Text) at "/stays/{id}" in Shell {
+  live detail = await Server.stays.one(id)
+  live row = @detail.stay
+
+  // This is here, and not in the cards, so that it also notices a change that replaces a card.
+  live decision = calls.deciding_on(@row.version)
+
+  <title>{stay_list.title_of(@row)}</title>
+  <header>
+    <hgroup>
+      <h1>{stay_list.title_of(@row)}</h1>
+      <p>"{@row.location} · {stay_list.counterpart(@row)}"</p>
+    </hgroup>
+    <StageBadges row={@row}/>
+  </header>
+  <div class="beside">
+    <div class="stack">
+      if @row.proposal is some(proposal) {
+        <ProposalCard detail={@detail} proposal={proposal} seen={@decision.seen}/>
+      }
+      if not @row.agreed.is_empty() {
+        <article class="card stack" aria-label="Agreement">
+          <h2>"What's agreed"</h2>
+          <Terms detail={@detail} terms={@row.agreed}/>
+        </article>
+      } else if @row.proposal is none {
+        <article class="card stack">
+          <hgroup><h2>"What was requested"</h2><p>"Nothing is booked."</p></hgroup>
+          <Terms detail={@detail} terms={[@row.requested]}/>
+        </article>
+      }
+    </div>
+    <div class="stack">
+      <PaddockCard detail={@detail}/>
+    </div>
+  </div>
+}
+
+view PaddockCard(detail: StayDetail) {
+  row = detail.stay
+  agreed = row.agreed.map(leg => leg.span)
+  proposed: List<Span> = if row.proposal is some(proposal) { [proposal.leg.span] } else { [] }
+
+  <aside class="card stack">
+    <h2>
+      if row.side is :owner {
+        <a href="/grass/{row.paddock_id}">{row.paddock_name}</a>
+      } else {
+        {row.paddock_name}
+      }
+    </h2>
+    <Timeline
+      window={timeline.widened(detail.open, agreed + proposed)}
+      bands={shaded(detail.taken, :taken) + shaded(agreed, :agreed) + shaded(proposed, :proposed)}
+    />
+    <dl class="facts">
+      <Fact label="Feed not yet booked">{wording.grazing_days(detail.feed_left)}</Fact>
+    </dl>
+  </aside>
+}

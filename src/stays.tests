@@ -1,0 +1,114 @@
+// The stay screens, with both sides looking at once.
+import test_tabs { css }
+import server/scenarios { becomes_true, wait }
+import ../share/days { between }
+import ../share/feed { mob_of }
+import ./account { joined }
+import ./fixtures { accept_stay, add_herd, ask_for, feed_left, offer_paddock, seen_by, stay_of }
+import ./main { play }
+import ./board
+
+with scenarios, test_tabs
+
+test "a landholder accepts a request, and each side sees its own figures" {
+  play(() => {
+    (ann, bo) = (joined("ann"), joined("bo"))
+    (bore, herd) = (offer_paddock(ann, "Bore", 2_000), add_herd(bo, "Breeders", mob_of(41, 100, 3)))
+    bo.send(Server.board.set_quote(herd, bore, 555))
+    holder = ann.open_tab("/stays")
+    expect holder.is_visible("No stays yet")
+    owner = bo.open_tab("/stays/{ask_for(bo, bore, herd, between("03-05", "03-14"))}")
+    expect owner.is_visible("You've requested these dates") and not owner.is_visible("Accept")
+
+    expect becomes_true(15s, () => holder.texts(css("nav .badge")) == ["1"])
+    expect holder.texts(css("li small")) == ["5 Mar to 14 Mar 2027 · 144 head · bo's cattle"]
+    holder.click("Breeders at Bore")
+    expect holder.is_visible("41 calves at 0.5, 100 cows at 1, 3 bulls at 1.5")
+    holder.set_network(each(:ok, :lost_reply(1)))
+    holder.click("Accept")
+    wait(45s)
+    expect holder.count(css("nav .badge")) == 0
+      and holder.texts(css("aside dd")) == ["750 grazing days"]
+
+    stay: List<Text> = ["10 days, using 1,250 grazing days", "$7.00 per head per week", "$1,440.00"]
+    expect holder.texts(css(".tally dd")) == stay
+    expect owner.texts(css(".tally dd")) == stay + ["$555.00", "$1,995.00", "$199.50"]
+    expect owner.is_visible("Booked") and owner.is_visible("What's agreed")
+  })
+}
+
+test "when a request no longer fits, the landholder is offered the part that does" {
+  play(() => {
+    (ann, bo, cy) = (joined("ann"), joined("bo"), joined("cy"))
+    bore = offer_paddock(ann, "Bore", 1_000)
+    id = ask_for(bo, bore, add_herd(bo, "Cows", mob_of(0, 30, 0)), between("03-05", "03-31"))
+    accept_stay(
+      ann,
+      ask_for(cy, bore, add_herd(cy, "Steers", mob_of(0, 100, 0)), between("03-01", "03-06")),
+    )
+
+    holder = ann.open_tab("/stays/{id}")
+    expect holder.has_text(css(".alert"), "Another owner's herd")
+      and not holder.is_visible("Accept")
+    holder.click("Offer a shorter stay")
+    expect (holder.value("First day"), holder.value("Last day")) == ("2027-03-07", "2027-03-19")
+    expect holder.is_visible("13 days, using 390 grazing days, for $390.00")
+    holder.click("Send the offer")
+    expect holder.is_visible("You've offered a shorter stay") and holder.count(css("dialog")) == 0
+
+    owner = bo.open_tab("/stays/{id}")
+    expect owner.is_visible(
+      "The request was for 5 Mar to 31 Mar 2027. Nothing is booked until you accept."
+    )
+    owner.click("Accept")
+    expect owner.texts(css(".legs strong")) == ["7 Mar to 19 Mar 2027"]
+      and feed_left(bo, bore) == 10
+  })
+}
+
+test "Accept is stopped once if the offer changed under the owner's eyes" {
+  play(() => {
+    (ann, bo) = (joined("ann"), joined("bo"))
+    id = ask_for(
+      bo,
+      offer_paddock(ann, "Bore", 1_000),
+      add_herd(bo, "Cows", mob_of(0, 1, 0)),
+      between("03-05", "03-31"),
+    )
+    ann.send(Server.moves.offer_shorter(seen_by(ann, id), between("03-05", "03-30")))
+    tab = bo.open_tab("/stays/{id}")
+    ann.send(Server.moves.offer_shorter(seen_by(ann, id), between("03-05", "03-06")))
+    wait(15s)
+    tab.click("Accept")
+    expect tab.has_text(css("body"), "has changed since") and stay_of(bo, id).agreed.is_empty()
+    tab.click("Accept")
+    expect stay_of(bo, id).stage is :booked
+  })
+}
+
+test "stays are listed by whose turn it is, and can be declined or withdrawn" {
+  play(() => {
+    (ann, bo) = (joined("ann"), joined("bo"))
+    bore = offer_paddock(ann, "Bore", 1_000)
+    ids = ["A", "B", "C", "D", "E"].map(
+      name => ask_for(bo, bore, add_herd(bo, name, mob_of(0, 1, 0)), between("03-01", "03-09"))
+    )
+    accept_stay(ann, ids[0])
+    ann.send(Server.moves.offer_shorter(seen_by(ann, ids[1]), between("03-01", "03-02")))
+    holder = ann.open_tab("/stays/{ids[2]}")
+    holder.click("Decline")
+    holder.click("Yes, decline")
+    owner = bo.open_tab("/stays/{ids[3]}")
+    owner.click("Withdraw")
+    owner.click("Yes, withdraw")
+    expect owner.is_visible("Nothing is booked.")
+
+    owner.visit("/stays")
+    expect owner.texts(css("section h2, li strong, li .badge")) == [
+      "Waiting for your answer", "B at Bore", "Shorter stay offered",
+      "Waiting for their answer", "E at Bore", "Requested",
+      "Agreed", "A at Bore", "Grazing now",
+      "Past", "D at Bore", "Withdrawn", "C at Bore", "Declined",
+    ]
+  })
+}
