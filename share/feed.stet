@@ -29,6 +29,14 @@ pub fn Mob.daily_feed(self) -> Feed {
   @calves.daily_feed() + @cows.daily_feed() + @bulls.daily_feed()
 }
 
+// Whether it has more of any kind of animal, or eats more.
+pub fn Mob.is_larger_than(self, other: Mob) -> Bool {
+  @calves.head > other.calves.head
+    or @cows.head > other.cows.head
+    or @bulls.head > other.bulls.head
+    or @daily_feed() > other.daily_feed()
+}
+
 pub fn Mob.feed_for(self, span: Span) -> Feed { @daily_feed() * span.days() }
 
 // How many whole days `feed` lasts this mob.

@@ -22,3 +22,10 @@ test "weightings that a float can't hold don't lose a day" {
   poddies = Mob { ..mob_of(3, 0, 0), calves: Group { head: 3, weighting: 0.1 } }
   expect poddies.days_on(3) == 10
 }
+
+test "a herd is larger if it has more of one kind, or the same animals eat more" {
+  herd = mob_of(10, 10, 10)
+  expect each(mob_of(11, 0, 0), mob_of(0, 11, 0), mob_of(0, 0, 11)).is_larger_than(herd)
+  expect Mob { ..herd, cows: Group { head: 10, weighting: 1.01 } }.is_larger_than(herd)
+  expect not each(herd, mob_of(9, 10, 10)).is_larger_than(herd)
+}

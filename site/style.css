@@ -24,6 +24,7 @@ h1, h2, dd { overflow-wrap: anywhere }
 .card-title { display: flex; justify-content: space-between; align-items: start; gap: 1rem }
 .facts { display: grid; gap: 0.4rem; margin: 0 }
 .facts > div { display: flex; align-items: baseline; justify-content: space-between; gap: 1rem }
+.card > footer:empty { display: none }
 .facts dt { color: var(--muted-foreground); font-weight: 400 }
 .facts dd { margin: 0; text-align: end; font-variant-numeric: tabular-nums }
 

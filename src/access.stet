@@ -5,7 +5,7 @@ import time { Date }
 import server/backend { User }
 import server/private_rows { Private }
 import ./state { Herd, Paddock, State }
-import ./stay { Side, Stay }
+import ./stay { Side, Stage, Stay }
 
 // ## Paddocks
 
@@ -97,13 +97,21 @@ pub fn own_stays(db: State, user: User) -> List<(Text, Stay, Side)> {
   rows.filter_map(((id, saved)) => (id, saved, try side_in(saved, user)))
 }
 
-pub type Move = accept | decline | withdraw | offer_shorter
+pub type Move = accept | decline | withdraw | offer_shorter | ask_change
 
 // Returns why this side can't make a move now, or none if they can. The screens ask this too, so
 // they offer only what the server would allow.
 pub fn move_refusal(saved: Stay, side: Side, move: Move, today: Date) -> Str? {
-  proposer = saved.open_proposal(today)?.by else return "There's nothing waiting for an answer."
-  answer_refusal(move, side, is_own: proposer == side)
+  proposer = saved.open_proposal(today)?.by
+  match move {
+    :accept | :decline | :withdraw | :offer_shorter => if proposer is none {
+      "There's nothing waiting for an answer."
+    } else {
+      answer_refusal(move, side, is_own: proposer == side)
+    }
+    :ask_change =>
+      agreement_refusal(move, side, saved.stage(today), has_proposal: proposer is not none)
+  }
 }
 
 // The first row that matches wins.
@@ -112,4 +120,11 @@ table answer_refusal(move: Move, side: Side, is_own: Bool) -> Str? {
   :withdraw           | _      | false => "You can only withdraw what you've proposed."
   :offer_shorter      | :owner | _     => "Only the landholder can offer a shorter stay."
   _                   | _      | _     => none
+}
+
+table agreement_refusal(move: Move, side: Side, stage: Stage, has_proposal: Bool) -> Str? {
+  :ask_change | :holder | _                   | _    => "Only the herd's owner can ask for a change."
+  :ask_change | _       | _                   | true => "There's already something waiting for an answer."
+  _           | _       | :booked or :grazing | _    => none
+  _           | _       | _                   | _    => "This stay isn't booked, or is over."
 }

@@ -4,7 +4,7 @@ import server/two_worlds
 import ../share/days { between }
 import ../share/feed { mob_of }
 import ./account { joined, signed_in }
-import ./fixtures { accept_stay, add_herd, ask_for, offer_paddock, seen_by }
+import ./fixtures { accept_stay, add_herd, ask_change, ask_for, offer_paddock, seen_by }
 import ./main { play }
 import ./people { invited }
 import ./moves
@@ -68,7 +68,9 @@ fn set_up_users(name: Str) -> Customer {
 fn set_up_stays(name: Str, owner: TestClient, holder: TestClient) {
   paddock = offer_paddock(holder, "{name}'s bore", 10_000)
   herd = add_herd(owner, "{name}'s breeders", mob_of(0, 10, 0))
-  accept_stay(holder, ask_for(owner, paddock, herd, between("03-05", "03-14")))
+  agreed = ask_for(owner, paddock, herd, between("03-05", "03-14"))
+  accept_stay(holder, agreed)
+  ask_change(owner, agreed, between("03-15", "03-16"))
   _ = ask_for(owner, paddock, herd, between("04-05", "04-14"))
   id = ask_for(owner, paddock, herd, between("05-05", "05-14"))
   holder.send(Server.moves.offer_shorter(seen_by(holder, id), between("05-05", "05-06")))

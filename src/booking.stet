@@ -9,7 +9,7 @@ import ./availability
 import ./state { Paddock, State }
 import ./stay { Stay }
 
-pub type Obstacle = passed | closed(Span) | taken | herd_elsewhere | short_of_feed(days: Int)
+pub type Obstacle = passed | gap | closed(Span) | taken | herd_elsewhere | short_of_feed(days: Int)
 
 // Returns why `leg` can't be agreed for this stay, or none if it can.
 pub fn obstacle_to(
@@ -22,7 +22,12 @@ pub fn obstacle_to(
 ) -> Obstacle? {
   (request, span) = (current.request, leg.span)
   if span.first < today { return :passed }
-  if not paddock.listing.open.contains(span) { return :closed(paddock.listing.open) }
+  agreed = legs.whole_span(current.agreed)
+  if agreed is some(held) and time.days_between(held.last, span.first) > 1 { return :gap }
+
+  // Days that are already agreed stay open to this herd, whatever the listing says now.
+  is_open = paddock.listing.open.contains(span) or agreed?.contains(span) == true
+  if not is_open { return :closed(paddock.listing.open) }
   if db.has_other_owner(request.paddock_id, request.owner_id, span) { return :taken }
   if db.has_other_stay(request.herd_id, id, span) { return :herd_elsewhere }
 
@@ -49,12 +54,19 @@ pub fn part_that_fits(db: State, id: Str, current: Stay, today: Date) -> Span? {
       + availability.herd_bookings(db, request.herd_id, apart_from: id),
   }
 
-  pasture.longest_stay(leg.mob, first, leg.span.last)?.span
+  // A change that has to start later may leave a gap, or less feed.
+  span = (try pasture.longest_stay(leg.mob, first, leg.span.last)).span
+  if obstacle_to(db, id, current, paddock, Leg { span, mob: leg.mob }, today) is none {
+    span
+  } else {
+    none
+  }
 }
 
 pub fn Obstacle.explained(self) -> Text {
   match self {
     :passed => "The first day has already passed."
+    :gap => "A change has to begin by the day after the stay ends, so that there's no gap."
     :closed(open) => "The paddock is only open {wording.span(open)}."
     :taken => "Another owner's herd has the paddock on some of those days."
     :herd_elsewhere => "This herd is already booked on some of those days."

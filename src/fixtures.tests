@@ -1,5 +1,5 @@
 // Sample data for the tests. A scene starts on 1 March 2027.
-import calls { Seen }
+import calls { Edit, Seen }
 import server/scenarios { TestClient }
 import ../share/days { Span, between }
 import ../share/feed { Feed, Mob }
@@ -58,4 +58,15 @@ pub fn accept_stay(person: TestClient, id: Str) {
 pub fn feed_left(owner: TestClient, paddock_id: Str) -> Feed {
   offers = owner.send(Server.board.all(none)).offers
   offers.first_where(offer => offer.id == paddock_id)?.feed_left else panic("it isn't on the board")
+}
+
+pub fn resize_herd(owner: TestClient, id: Str, mob: Mob) {
+  was = owner.send(Server.herds.one(id)).details
+  _ = owner.send(Server.herds.update(id, Edit.of(was, HerdDetails { ..was, mob })))
+}
+
+// Proposes the stay's herd as it is now.
+pub fn ask_change(owner: TestClient, id: Str, span: Span) {
+  herd = owner.send(Server.herds.one(stay_of(owner, id).herd_id))
+  owner.send(Server.moves.ask_change(seen_by(owner, id), Seen.of(herd), span))
 }

@@ -93,6 +93,34 @@ export mutation withdraw(user: User, edit db: State, edit tx: Tx, seen: Seen<Ver
   booking.save(edit db, id, current, current.without_proposal(:withdrawn))
 }
 
+// Proposes the herd as it is now, in place of whatever is agreed from the span's first day on.
+export mutation ask_change(
+  user: User,
+  edit db: State,
+  edit tx: Tx,
+  seen: Seen<Version>,
+  herd: Seen<OwnHerd>,
+  span: Span,
+) {
+  Turn { id, current, side } = begin(db, user, tx, seen, :ask_change)
+  if herd.value.id != current.request.herd_id {
+    fail calls.invalid("This stay is for a different herd.")
+  }
+
+  leg = Leg { span, mob: herd_as_seen(db, user, herd).details.mob }
+  if current.agreed.last() is some(last)
+      and last.mob == leg.mob
+      and last.span.has(span.first)
+      and last.span.last == span.last {
+    fail calls.invalid(
+      "That's what is already agreed. Edit the herd first, or choose another last day."
+    )
+  }
+
+  check_possible(db, tx, id, current, leg)
+  booking.save(edit db, id, current, Stay { ..current, proposal: Proposal { by: side, leg } })
+}
+
 // A stay on which the user may make a move, and which side of it they're on.
 data Turn { id: Text, current: Stay, side: Side }
 

@@ -1,7 +1,7 @@
 // A stay as it's saved: what one cattle owner and one landholder have proposed and agreed.
 import time { Date }
 import ../share/days { Span }
-import ../share/feed { Feed }
+import ../share/feed { Feed, Mob }
 import ../share/legs { Leg }
 import ../share/listing { Name }
 import ../share/price { Price }
@@ -59,6 +59,12 @@ pub fn Stay.without_proposal(self, ending: Ending) -> Stay {
 // A proposal lapses once all of its days have passed.
 pub fn Stay.open_proposal(self, today: Date) -> Proposal? {
   if @proposal is some(made) and made.leg.span.last >= today { made } else { none }
+}
+
+// The mob that the landholder was last told about, unless the stay is over.
+pub fn Stay.latest_mob(self, today: Date) -> Mob? {
+  if @open_proposal(today) is some(open) { return open.leg.mob }
+  if @agreed.last() is some(leg) and leg.span.last >= today { leg.mob } else { none }
 }
 
 pub type Stage = requested | offered | booked | grazing | finished | lapsed | ended(Ending)

@@ -14,7 +14,9 @@ import ./stay { Proposal, Side, Stage, Stay }
 import ../share/days { Span }
 import ../share/feed { Feed }
 
-// `side` is the user's, and `obstacle` says why the proposal can't be accepted as it stands.
+// - `side` is the user's.
+// - `obstacle` says why the proposal can't be accepted as it stands.
+// - `is_outgrown` tells the owner that their herd is now larger than the landholder knows.
 pub data ShownStay {
   version: Version,
   side: Side,
@@ -22,6 +24,7 @@ pub data ShownStay {
   paddock_id: Text,
   paddock_name: Text,
   location: Text,
+  herd_id: Text,
   herd_name: Text,
   price: Price,
   stage: Stage,
@@ -29,6 +32,7 @@ pub data ShownStay {
   agreed: List<Leg>,
   proposal: Proposal?,
   obstacle: Text?,
+  is_outgrown: Bool,
   moves: List<Move>,
 }
 
@@ -37,7 +41,7 @@ export query mine(user: User, db: State, now: Now) -> List<ShownStay> {
   today = days.day_at(now)
   access.own_stays(db, user)
     .reversed()
-    .map(((id, saved, side)) => shown(db, id, saved, side, today))
+    .map(((id, saved, side)) => shown(db, user, id, saved, side, today))
 }
 
 export query waiting_count(user: User, db: State, now: Now) -> Int {
@@ -66,7 +70,7 @@ export query one(user: User, db: State, now: Now, id: Text) -> StayDetail {
   (today, paddock, request) = (days.day_at(now), db.paddock_of(saved), saved.request)
   herd = access.find_own_herd(db, user, request.herd_id)
   StayDetail {
-    stay: shown(db, id, saved, side, today),
+    stay: shown(db, user, id, saved, side, today),
     today,
     open: paddock.listing.open,
     taken: availability.taken_by_others(db, request.paddock_id, request.owner_id),
@@ -77,7 +81,7 @@ export query one(user: User, db: State, now: Now, id: Text) -> StayDetail {
   }
 }
 
-fn shown(db: State, id: Str, saved: Stay, side: Side, today: Date) -> ShownStay {
+fn shown(db: State, user: User, id: Str, saved: Stay, side: Side, today: Date) -> ShownStay {
   (paddock, proposal) = (db.paddock_of(saved), saved.open_proposal(today))
   obstacle = if proposal is some(open) {
     booking.obstacle_to(db, id, saved, paddock, open.leg, today)
@@ -92,6 +96,7 @@ fn shown(db: State, id: Str, saved: Stay, side: Side, today: Date) -> ShownStay 
     paddock_id: saved.request.paddock_id,
     paddock_name: paddock.listing.name,
     location: paddock.listing.location,
+    herd_id: saved.request.herd_id,
     herd_name: saved.request.herd_name,
     price: saved.request.price,
     stage: saved.stage(today),
@@ -99,6 +104,12 @@ fn shown(db: State, id: Str, saved: Stay, side: Side, today: Date) -> ShownStay 
     agreed: saved.agreed,
     proposal,
     obstacle: obstacle.map(it => it.explained()),
+    is_outgrown: is_outgrown(db, user, saved, today),
     moves: Move.all.filter(move => access.move_refusal(saved, side, move, today) is none),
   }
+}
+
+fn is_outgrown(db: State, user: User, saved: Stay, today: Date) -> Bool {
+  herd = access.find_own_herd(db, user, saved.request.herd_id) else return false
+  saved.latest_mob(today) is some(known) and herd.mob.is_larger_than(known)
 }

@@ -37,7 +37,14 @@ view EditHerd(id: Text) at "/herds/{id}" in Shell {
   var draft = Draft.of(@herd.details)
 
   <title>"Edit {@herd.details.name}"</title>
-  <h1>"Edit {@herd.details.name}"</h1>
+  <header>
+    <hgroup>
+      <h1>"Edit {@herd.details.name}"</h1>
+      <p>
+        "Its stays keep the numbers that were agreed. More cattle need the landholder's fresh agreement."
+      </p>
+    </hgroup>
+  </header>
   <form
     class="card long-form"
     edits={edit @draft}

@@ -5,10 +5,12 @@ import widgets/dialog
 import ../../share/feed { Group }
 import ../../share/wording
 import ../../src/herds { OwnHerd }
+import ../../src/stays { ShownStay }
 import ./layout { Fact, Shell }
 
 view MyHerds() at "/herds" in Shell {
   live mine = await Server.herds.mine()
+  live all_stays = await Server.stays.mine()
 
   <title>"My herds"</title>
   <header>
@@ -27,11 +29,13 @@ view MyHerds() at "/herds" in Shell {
     </div>
   }
   <div class="cards">
-    for herd in @mine { <HerdCard herd={herd}/> }
+    for herd in @mine {
+      <HerdCard herd={herd} its_stays={@all_stays.filter(row => row.herd_id == herd.id)}/>
+    }
   </div>
 }
 
-view HerdCard(herd: OwnHerd) {
+view HerdCard(herd: OwnHerd, its_stays: List<ShownStay>) {
   live decision = calls.deciding_on(herd)
 
   (name, mob) = (herd.details.name, herd.details.mob)
@@ -44,8 +48,15 @@ view HerdCard(herd: OwnHerd) {
       <GroupFact label="Bulls" group={mob.bulls}/>
       <Fact label="Eats each day"><strong>{wording.grazing_days(mob.daily_feed())}</strong></Fact>
     </dl>
+    for row in its_stays if row.is_outgrown key row.version.id {
+      <div class="alert warning two-lines">
+        <span>"This herd has outgrown its stay at {row.paddock_name}."</span>
+        <a href="/stays/{row.version.id}">"See the stay"</a>
+      </div>
+    }
     <footer class="row">
-      <a class="button" href="/herds/{herd.id}" aria-label="Edit {name}">"Edit"</a>
+      <a class="button" href="/?herd={herd.id}" aria-label="Find grass for {name}">"Find grass"</a>
+      <a class="button ghost" href="/herds/{herd.id}" aria-label="Edit {name}">"Edit"</a>
       <button
         class="ghost"
         aria-label="Remove {name}"

@@ -25,6 +25,9 @@ view StayRow(row: ShownStay) {
       <small>
         "{wording.span(span)} · {latest.mob.head().with_commas()} head · {counterpart(row)}"
       </small>
+      if row.is_outgrown {
+        <small class="warning">"Your herd has outgrown this stay."</small>
+      }
       if row.obstacle is some(reason) { <small class="warning">{reason}</small> }
     </div>
     <StageBadges row={row}/>

@@ -1,8 +1,10 @@
 // One stay, as either of its sides sees it.
 import calls
 import ../../share/days { Span }
+import ../../share/legs
 import ../../share/wording
 import ../../src/stays { StayDetail }
+import ./agreement_card { AgreementCard }
 import ./layout { Fact, Shell }
 import ./proposal_card { ProposalCard }
 import ./stay_list { StageBadges }
@@ -24,16 +26,18 @@ view StayScreen(id: Text) at "/stays/{id}" in Shell {
     </hgroup>
     <StageBadges row={@row}/>
   </header>
+  if @row.is_outgrown {
+    <p class="alert warning">
+      "Your herd is now larger than the one below. The extra cattle aren't covered unless you ask again and {@row.other_person} agrees."
+    </p>
+  }
   <div class="beside">
     <div class="stack">
       if @row.proposal is some(proposal) {
         <ProposalCard detail={@detail} proposal={proposal} seen={@decision.seen}/>
       }
-      if not @row.agreed.is_empty() {
-        <article class="card stack" aria-label="Agreement">
-          <h2>"What's agreed"</h2>
-          <Terms detail={@detail} terms={@row.agreed}/>
-        </article>
+      if legs.whole_span(@row.agreed) is some(agreed) {
+        <AgreementCard detail={@detail} agreed={agreed} seen={@decision.seen}/>
       } else if @row.proposal is none {
         <article class="card stack">
           <hgroup><h2>"What was requested"</h2><p>"Nothing is booked."</p></hgroup>

@@ -1,0 +1,76 @@
+// What both sides have agreed, with the ways to change it.
+import calls { Seen }
+import editing { Draft }
+import widgets/dialog
+import ../../share/days { Span }
+import ../../share/wording
+import ../../src/herds { OwnHerd }
+import ../../src/moves { Version }
+import ../../src/stays { StayDetail }
+import ./layout { SpanFields }
+import ./terms { Terms }
+
+pub view AgreementCard(detail: StayDetail, agreed: Span, seen: Seen<Version>) {
+  var is_changing = false
+  live row = detail.stay
+
+  <article class="card stack" aria-label="Agreement">
+    <h2>"What's agreed"</h2>
+    <Terms detail={detail} terms={@row.agreed}/>
+    <footer class="row">
+      if @row.moves.has(:ask_change) {
+        <button class.primary={@row.is_outgrown} on.click={@is_changing = true}>
+          "Ask for a change"
+        </button>
+      }
+    </footer>
+    if @is_changing and detail.herd is some(herd) {
+      <ChangeRequest
+        detail={detail}
+        herd={herd}
+        agreed={agreed}
+        seen={seen}
+        on.close={@is_changing = false}
+      />
+    }
+  </article>
+}
+
+view ChangeRequest(detail: StayDetail, herd: OwnHerd, agreed: Span, seen: Seen<Version>, on.close) {
+  // Starting tomorrow leaves the landholder time to answer.
+  var draft = Draft<Span>.blank().preset((edit new) => {
+    new.set(
+      agreed.from(detail.today.plus_days(1) else detail.today)
+        else agreed.from(detail.today)
+        else agreed
+    )
+  })
+
+  <dialog.Dialog aria-label="Change" on.close={on.close()}>
+    <form
+      edits={edit @draft}
+      key={1}
+      on.submit={
+        await Server.moves.ask_change(seen, Seen.of(herd), form)
+        on.close()
+      }
+    >
+      <hgroup>
+        <h2>"Ask for a change"</h2>
+        <p>
+          "To bring a different number of cattle, or to stay longer. {detail.stay.other_person} has to agree first."
+        </p>
+      </hgroup>
+      <div class="tally two-lines">
+        <strong>{wording.make_up(herd.details.mob)}</strong>
+        <small>{wording.appetite(herd.details.mob)}</small>
+        <a href="/herds/{herd.id}">"Edit the herd"</a>
+      </div>
+      <SpanFields span={edit @draft} first_label="Change from"/>
+      <footer>
+        <button class="primary">"Ask {detail.stay.other_person}"</button>
+        <button type="button" on.click={on.close()}>"Close"</button>
+      </footer>
+    </form>
+  </dialog.Dialog>
+}

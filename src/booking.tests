@@ -1,0 +1,134 @@
+// Changing a stay after it has been agreed.
+import calls { Edit, Seen }
+import test_tabs { css }
+import server/scenarios { TestClient, wait }
+import ../share/days { Span, between }
+import ../share/feed { mob_of }
+import ../share/legs { cows }
+import ./account { joined }
+import ./fixtures {
+  accept_stay, add_herd, ask_change, ask_for, feed_left, offer_paddock, resize_herd, seen_by,
+  stay_of,
+}
+import ./main { play }
+import ./moves
+import ./herds
+import ./paddocks
+
+with scenarios
+
+// Bo's 10 cows have Ann's paddock from 1 to 20 March, which leaves 800 of its 1,000 grazing days.
+data Agreed { ann: TestClient, bo: TestClient, bore: Text, herd: Text, id: Text }
+
+fn agreed_stay() -> Agreed {
+  (ann, bo) = (joined("ann"), joined("bo"))
+  (bore, herd) = (offer_paddock(ann, "Bore", 1_000), add_herd(bo, "Cows", mob_of(0, 10, 0)))
+  id = ask_for(bo, bore, herd, between("03-01", "03-20"))
+  accept_stay(ann, id)
+  Agreed { ann, bo, bore, herd, id }
+}
+
+test "a larger herd isn't covered until the landholder accepts it" with test_tabs {
+  play(() => {
+    Agreed { ann, bo, bore, herd, id } = agreed_stay()
+    owner = bo.open_tab("/herds/{herd}")
+    owner.type("Cows", "30")
+    owner.click("Save herd")
+    expect owner.is_visible("This herd has outgrown its stay at Bore.")
+    expect stay_of(ann, id).agreed == [cows(10, "03-01", "03-20")]
+      and not stay_of(ann, id).is_outgrown
+
+    owner.click("See the stay")
+    expect owner.has_text(css(".alert"), "larger than")
+    owner.click("Ask for a change")
+    expect (owner.value("Change from"), owner.value("Last day")) == ("2027-03-02", "2027-03-20")
+    owner.type("Change from", "2027-03-11")
+    owner.click("Ask ann")
+    expect owner.is_visible("You've asked for a change")
+    expect accept_stay(bo, id) fails e and e.kind is :forbidden
+    expect feed_left(bo, bore) == 800
+
+    holder = ann.open_tab("/stays/{id}")
+    expect holder.texts(css(".proposal .legs span")) == ["10 cows at 1", "30 cows at 1"]
+    holder.click("Accept")
+    expect holder.texts(css(".legs strong")) == ["1 Mar to 10 Mar 2027", "11 Mar to 20 Mar 2027"]
+    expect holder.texts(css(".tally dd"))
+      == ["20 days, using 400 grazing days", "$7.00 per head per week", "$400.00"]
+    expect feed_left(bo, bore) == 600 and not stay_of(bo, id).is_outgrown
+  })
+}
+
+test "enlarging a herd doesn't enlarge a request that's waiting" {
+  play(() => {
+    Agreed { ann, bo, bore, herd, .. } = agreed_stay()
+    waiting = ask_for(bo, bore, herd, between("04-01", "04-02"))
+    resize_herd(bo, herd, mob_of(0, 11, 0))
+    accept_stay(ann, waiting)
+    expect stay_of(bo, waiting).agreed == [cows(10, "04-01", "04-02")]
+      and stay_of(bo, waiting).is_outgrown
+  })
+}
+
+test "a larger herd can use the feed that its stay already holds, and no more" {
+  play(() => {
+    Agreed { ann, bo, bore, herd, id } = agreed_stay()
+    resize_herd(bo, herd, mob_of(0, 100, 0))
+    expect ask_change(bo, id, between("03-11", "03-20")) fails e
+      and e.message.contains("last this herd 9 days")
+    ask_change(bo, id, between("03-11", "03-19"))
+    ann.send(Server.moves.offer_shorter(seen_by(ann, id), between("03-11", "03-15")))
+    accept_stay(bo, id)
+    expect stay_of(bo, id).agreed == [cows(10, "03-01", "03-10"), cows(100, "03-11", "03-15")]
+    expect feed_left(bo, bore) == 400
+  })
+}
+
+test "a change that's declined leaves the agreement as it was" {
+  play(() => {
+    Agreed { ann, bo, bore, id, .. } = agreed_stay()
+    ask_change(bo, id, between("03-21", "03-25"))
+    expect ask_change(bo, id, between("03-21", "03-26")) fails e and e.kind is :forbidden
+    ann.send(Server.moves.decline(seen_by(ann, id)))
+    expect stay_of(bo, id).stage is :grazing and feed_left(bo, bore) == 800
+  })
+}
+
+test "a change can't leave a gap, reach into the past or take another owner's days" {
+  play(() => {
+    Agreed { ann, bo, bore, id, .. } = agreed_stay()
+    cy = joined("cy")
+    accept_stay(
+      ann,
+      ask_for(cy, bore, add_herd(cy, "Steers", mob_of(0, 1, 0)), between("03-25", "03-26")),
+    )
+    expect ask_change(bo, id, between("03-22", "03-23")) fails e and e.message.contains("no gap")
+    expect ask_change(bo, id, between("02-28", "03-23")) fails e and e.message.contains("passed")
+    expect ask_change(bo, id, between("03-21", "03-25")) fails e
+      and e.message.contains("Another owner")
+    expect ask_change(bo, id, between("03-05", "03-20")) fails e
+      and e.message.contains("already agreed")
+    other_herd = Seen.of(bo.send(Server.herds.one(add_herd(bo, "Bulls", mob_of(0, 0, 1)))))
+    expect bo.send(
+      Server.moves.ask_change(seen_by(bo, id), other_herd, between("03-05", "03-20"))
+    ) fails e and e.message.contains("different herd")
+
+    ask_change(bo, id, between("03-21", "03-24"))
+    accept_stay(ann, id)
+    expect legs.whole_span(stay_of(bo, id).agreed) == between("03-01", "03-24")
+  })
+}
+
+test "a new price or new dates on the listing don't alter a stay" {
+  play(() => {
+    Agreed { ann, bo, bore, herd, id } = agreed_stay()
+    was = ann.send(Server.paddocks.one(bore)).listing
+    var edited = copy was
+    edited.price.amount = 70
+    edited.open = between("06-01", "06-30")
+    _ = ann.send(Server.paddocks.update(bore, Edit.of(was, edited)))
+    resize_herd(bo, herd, mob_of(0, 11, 0))
+    ask_change(bo, id, between("03-11", "03-20"))
+    accept_stay(ann, id)
+    expect stay_of(bo, id).price.amount == 7
+  })
+}
