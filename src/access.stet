@@ -97,7 +97,7 @@ pub fn own_stays(db: State, user: User) -> List<(Text, Stay, Side)> {
   rows.filter_map(((id, saved)) => (id, saved, try side_in(saved, user)))
 }
 
-pub type Move = accept | decline | withdraw | offer_shorter | ask_change
+pub type Move = accept | decline | withdraw | offer_shorter | ask_change | cancel | leave_early
 
 // Returns why this side can't make a move now, or none if they can. The screens ask this too, so
 // they offer only what the server would allow.
@@ -109,7 +109,7 @@ pub fn move_refusal(saved: Stay, side: Side, move: Move, today: Date) -> Str? {
     } else {
       answer_refusal(move, side, is_own: proposer == side)
     }
-    :ask_change =>
+    :ask_change | :cancel | :leave_early =>
       agreement_refusal(move, side, saved.stage(today), has_proposal: proposer is not none)
   }
 }
@@ -123,8 +123,10 @@ table answer_refusal(move: Move, side: Side, is_own: Bool) -> Str? {
 }
 
 table agreement_refusal(move: Move, side: Side, stage: Stage, has_proposal: Bool) -> Str? {
-  :ask_change | :holder | _                   | _    => "Only the herd's owner can ask for a change."
-  :ask_change | _       | _                   | true => "There's already something waiting for an answer."
-  _           | _       | :booked or :grazing | _    => none
-  _           | _       | _                   | _    => "This stay isn't booked, or is over."
+  :ask_change  | :holder | _                   | _    => "Only the herd's owner can ask for a change."
+  :ask_change  | _       | _                   | true => "There's already something waiting for an answer."
+  :leave_early | :holder | _                   | _    => "Only the herd's owner can end a stay early."
+  :cancel      | _       | :grazing            | _    => "The stay has begun, so it can't be cancelled."
+  _            | _       | :booked or :grazing | _    => none
+  _            | _       | _                   | _    => "This stay isn't booked, or is over."
 }

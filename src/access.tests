@@ -1,7 +1,7 @@
 import server/access_test { Customer }
 import server/scenarios { TestClient, anonymous }
 import server/two_worlds
-import ../share/days { between }
+import ../share/days { between, on }
 import ../share/feed { mob_of }
 import ./account { joined, signed_in }
 import ./fixtures { accept_stay, add_herd, ask_change, ask_for, offer_paddock, seen_by }
@@ -70,7 +70,8 @@ fn set_up_stays(name: Str, owner: TestClient, holder: TestClient) {
   herd = add_herd(owner, "{name}'s breeders", mob_of(0, 10, 0))
   agreed = ask_for(owner, paddock, herd, between("03-05", "03-14"))
   accept_stay(holder, agreed)
-  ask_change(owner, agreed, between("03-15", "03-16"))
+  owner.send(Server.moves.leave_early(seen_by(owner, agreed), on("03-13")))
+  ask_change(owner, agreed, between("03-14", "03-16"))
   _ = ask_for(owner, paddock, herd, between("04-05", "04-14"))
   id = ask_for(owner, paddock, herd, between("05-05", "05-14"))
   holder.send(Server.moves.offer_shorter(seen_by(holder, id), between("05-05", "05-06")))

@@ -2,7 +2,7 @@
 import calls { Edit, Seen }
 import test_tabs { css }
 import server/scenarios { TestClient, wait }
-import ../share/days { Span, between }
+import ../share/days { between, on }
 import ../share/feed { mob_of }
 import ../share/legs { cows }
 import ./account { joined }
@@ -130,5 +130,69 @@ test "a new price or new dates on the listing don't alter a stay" {
     ask_change(bo, id, between("03-11", "03-20"))
     accept_stay(ann, id)
     expect stay_of(bo, id).price.amount == 7
+  })
+}
+
+test "an owner who leaves early gives back the rest, but not what's been eaten" with test_tabs {
+  play(() => {
+    Agreed { ann, bo, bore, id, .. } = agreed_stay()
+    wait(96h)
+    expect ann.send(Server.moves.leave_early(seen_by(ann, id), on("03-10"))) fails e
+      and e.kind is :forbidden
+    expect each(ann, bo).send(Server.moves.cancel(seen_by(bo, id))) fails e
+      and e.message.contains("has begun")
+
+    tab = bo.open_tab("/stays/{id}")
+    expect not tab.is_visible("Cancel the stay")
+    tab.click("Leave early")
+    for (day, problem) in [
+      ("03-04", "That day has already passed."),
+      ("03-20", "Choose a day of the stay that's before 20 Mar 2027."),
+    ] {
+      tab.type("New last day", "2027-{day}")
+      tab.click("Give up the rest")
+      expect tab.is_visible(problem)
+    }
+
+    tab.type("New last day", "2027-03-05")
+    tab.click("Give up the rest")
+    expect tab.texts(css(".legs strong")) == ["1 Mar to 5 Mar 2027"] and feed_left(bo, bore) == 950
+    tab.close()
+    wait(6h)
+    expect stay_of(bo, id).stage is :finished and stay_of(bo, id).moves.is_empty()
+    expect feed_left(bo, bore) == 950
+  })
+}
+
+test "either side can cancel before the first day, which frees the days and the feed"
+    with test_tabs {
+  play(() => {
+    Agreed { ann, bo, bore, herd, .. } = agreed_stay()
+    id = ask_for(bo, bore, herd, between("04-01", "04-10"))
+    accept_stay(ann, id)
+    ask_change(bo, id, between("04-11", "04-12"))
+    tab = each(ann, bo).open_tab("/stays/{id}")
+    tab.click("Cancel the stay")
+    tab.click("Yes, cancel it")
+    expect tab.is_visible("Cancelled") and stay_of(ann, id).moves.is_empty()
+
+    cy = joined("cy")
+    accept_stay(
+      ann,
+      ask_for(cy, bore, add_herd(cy, "Steers", mob_of(0, 80, 0)), between("04-01", "04-10")),
+    )
+    expect feed_left(bo, bore) == 0
+  })
+}
+
+test "a herd can't be removed until its stay is over, and the stay outlives it" {
+  play(() => {
+    Agreed { bo, herd, id, .. } = agreed_stay()
+    removing = Server.herds.remove(Seen.of(bo.send(Server.herds.one(herd))))
+    bo.send(Server.moves.leave_early(seen_by(bo, id), on("03-01")))
+    expect bo.send(removing) fails e and e.message.contains("isn't over")
+    wait(6h)
+    bo.send(removing)
+    expect stay_of(bo, id).herd_name == "Cows"
   })
 }

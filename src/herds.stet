@@ -2,6 +2,7 @@
 import calls { Edit, Seen }
 import server/backend { Tx, User }
 import server/private_rows { Private }
+import ../share/days
 import ../share/feed { Mob }
 import ../share/listing { Name }
 import ./access
@@ -45,6 +46,16 @@ export mutation update(
 export mutation remove(user: User, edit db: State, edit tx: Tx, seen: Seen<OwnHerd>) {
   id = seen.value.id
   seen.check_unchanged(shown(id, access.own_herd(db, user, id)))
+  today = days.day_at(tx.now)
+  if db.stays
+      .all_with_key(it => it.herd, id)
+      .values()
+      .any(stay => stay.latest_mob(today) is not none) {
+    fail calls.invalid(
+      "This herd has a request or a stay that isn't over, so it can't be removed yet."
+    )
+  }
+
   db.herds.remove((tx.user_id, id))
 }
 

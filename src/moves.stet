@@ -1,6 +1,7 @@
 // The moves that an owner and a landholder make on a stay. Each takes the version that the person
 // was looking at, so nobody answers terms that they haven't seen.
 import calls { Seen }
+import time { Date }
 import server/backend { Tx, User }
 import ../share/days { Span }
 import ../share/legs { Leg }
@@ -119,6 +120,36 @@ export mutation ask_change(
 
   check_possible(db, tx, id, current, leg)
   booking.save(edit db, id, current, Stay { ..current, proposal: Proposal { by: side, leg } })
+}
+
+export mutation cancel(user: User, edit db: State, edit tx: Tx, seen: Seen<Version>) {
+  Turn { id, current, .. } = begin(db, user, tx, seen, :cancel)
+  booking.save(edit db, id, current, Stay { ..current.settled_on([]), ending: :cancelled })
+}
+
+// Gives back the days after `last_day`, and their feed.
+export mutation leave_early(
+  user: User,
+  edit db: State,
+  edit tx: Tx,
+  seen: Seen<Version>,
+  last_day: Date,
+) {
+  Turn { id, current, .. } = begin(db, user, tx, seen, :leave_early)
+  agreed = legs.whole_span(current.agreed) else panic("this move is refused unless it's booked")
+  if last_day < days.day_at(tx.now) {
+    fail calls.invalid("That day has already passed.", field: "last_day")
+  }
+
+  if not (agreed.first <= last_day < agreed.last) {
+    fail calls.invalid(
+      "Choose a day of the stay that's before {wording.day(agreed.last)}.",
+      field: "last_day",
+    )
+  }
+
+  day_after = last_day.plus_days(1) else never
+  booking.save(edit db, id, current, current.settled_on(legs.before(current.agreed, day_after)))
 }
 
 // A stay on which the user may make a move, and which side of it they're on.

@@ -7,11 +7,12 @@ import ../../share/wording
 import ../../src/herds { OwnHerd }
 import ../../src/moves { Version }
 import ../../src/stays { StayDetail }
-import ./layout { SpanFields }
+import ./layout { Field, SpanFields }
 import ./terms { Terms }
 
 pub view AgreementCard(detail: StayDetail, agreed: Span, seen: Seen<Version>) {
   var is_changing = false
+  var is_leaving = false
   live row = detail.stay
 
   <article class="card stack" aria-label="Agreement">
@@ -23,7 +24,33 @@ pub view AgreementCard(detail: StayDetail, agreed: Span, seen: Seen<Version>) {
           "Ask for a change"
         </button>
       }
+      if @row.moves.has(:leave_early) and agreed.last > max(agreed.first, detail.today) {
+        <button on.click={@is_leaving = true}>"Leave early"</button>
+      }
+      if @row.moves.has(:cancel) {
+        <button
+          class="ghost"
+          on.click={
+            warning: Text =
+              "{@row.other_person} will be told, and the days and the feed go back on the board."
+            if await dialog.confirm(
+              "Cancel this stay?",
+              warning,
+              accept: "Yes, cancel it",
+              decline: "Keep it",
+              is_destructive: true,
+            ) {
+              await Server.moves.cancel(seen)
+            }
+          }
+        >
+          "Cancel the stay"
+        </button>
+      }
     </footer>
+    if @is_leaving {
+      <LeavingEarly agreed={agreed} seen={seen} on.close={@is_leaving = false}/>
+    }
     if @is_changing and detail.herd is some(herd) {
       <ChangeRequest
         detail={detail}
@@ -37,6 +64,8 @@ pub view AgreementCard(detail: StayDetail, agreed: Span, seen: Seen<Version>) {
 }
 
 view ChangeRequest(detail: StayDetail, herd: OwnHerd, agreed: Span, seen: Seen<Version>, on.close) {
+  live sending = calls.deciding_on(herd)
+
   // Starting tomorrow leaves the landholder time to answer.
   var draft = Draft<Span>.blank().preset((edit new) => {
     new.set(
@@ -51,7 +80,7 @@ view ChangeRequest(detail: StayDetail, herd: OwnHerd, agreed: Span, seen: Seen<V
       edits={edit @draft}
       key={1}
       on.submit={
-        await Server.moves.ask_change(seen, Seen.of(herd), form)
+        await Server.moves.ask_change(seen, @sending.seen, form)
         on.close()
       }
     >
@@ -69,6 +98,29 @@ view ChangeRequest(detail: StayDetail, herd: OwnHerd, agreed: Span, seen: Seen<V
       <SpanFields span={edit @draft} first_label="Change from"/>
       <footer>
         <button class="primary">"Ask {detail.stay.other_person}"</button>
+        <button type="button" on.click={on.close()}>"Close"</button>
+      </footer>
+    </form>
+  </dialog.Dialog>
+}
+
+view LeavingEarly(agreed: Span, seen: Seen<Version>, on.close) {
+  <dialog.Dialog aria-label="Leaving early" on.close={on.close()}>
+    <form
+      on.submit={
+        await Server.moves.leave_early(seen, form)
+        on.close()
+      }
+    >
+      <hgroup>
+        <h2>"Leave early"</h2>
+        <p>
+          "The stay runs to {wording.day(agreed.last)}. The days that you give up go back on the board, with their feed."
+        </p>
+      </hgroup>
+      <Field label="New last day" name="last_day" type="date" required/>
+      <footer>
+        <button class="primary">"Give up the rest"</button>
         <button type="button" on.click={on.close()}>"Close"</button>
       </footer>
     </form>

@@ -1,5 +1,5 @@
 // One paddock from the board, with the form that requests it.
-import calls { Seen }
+import calls
 import editing { Draft }
 import icons { Icon }
 import router
@@ -71,6 +71,7 @@ view About(offer: Offer) {
 view RequestForm(offer: Offer, shopper: Shopper, herd: OwnHerd, suggested: Span?) {
   var draft = Draft<Span>.blank().preset((edit new) => if suggested is some(span) { new.set(span) })
   live asking = calls.deciding_on(Asking { paddock_id: offer.id, price: offer.listing.price })
+  live sending = calls.deciding_on(herd)
   live mob = herd.details.mob
 
   <form
@@ -78,7 +79,7 @@ view RequestForm(offer: Offer, shopper: Shopper, herd: OwnHerd, suggested: Span?
     edits={edit @draft}
     key={herd.id}
     on.submit={
-      id = await Server.moves.request(@asking.seen, Seen.of(herd), form)
+      id = await Server.moves.request(@asking.seen, @sending.seen, form)
       router.push("/stays/{id}")
     }
   >
