@@ -4,7 +4,7 @@ import calls
 import time { Date }
 import server/backend { User }
 import server/private_rows { Private }
-import ./state { Herd, Paddock, State }
+import ./state { Event, Herd, Paddock, State }
 import ./stay { Side, Stage, Stay }
 
 // ## Paddocks
@@ -95,6 +95,18 @@ pub fn own_stay(db: State, user: User, id: Str) -> (Stay, Side) {
 pub fn own_stays(db: State, user: User) -> List<(Text, Stay, Side)> {
   rows = db.stays.all_with_key(it => it.person, user.id).to_list()
   rows.filter_map(((id, saved)) => (id, saved, try side_in(saved, user)))
+}
+
+// This is the only way to look inside a stay's history. Each event comes with its id.
+pub fn open_history(db: State, user: User, stay_id: Str) -> List<(Text, Event)> {
+  claim if succeeds {
+    db.stays.row(stay_id) is some(saved) and saved.has_side(user.id)
+  }
+
+  _ = own_stay(db, user, stay_id)
+  reader = private_rows.read_as(stay_id)
+  rows = db.history.all().under(stay_id).to_list()
+  rows.filter_map((((_, id), stored)) => (id, try stored.read(reader)))
 }
 
 pub type Move = accept | decline | withdraw | offer_shorter | ask_change | cancel | leave_early

@@ -17,9 +17,9 @@ import ./people
 import ./routes
 import ./state { database }
 
-// Only access.open_herd can look inside a saved herd. This doesn't cover the numbers that its owner
-// puts in a request.
-claim never uses private_rows.read_as except [access.open_herd]
+// Only these can look inside a saved herd or a stay's history. This doesn't cover the numbers that
+// an owner puts in a request.
+claim never uses private_rows.read_as except [access.open_herd, access.open_history]
 
 fn main() {
   system.private_file_modes()  // so that this machine's other users can't read what it saves

@@ -6,10 +6,12 @@ import server/backend { Tx, User }
 import ../share/days { Span }
 import ../share/legs { Leg }
 import ../share/price { Price }
+import ../share/steps { Step }
 import ../share/wording
 import ./access { Move }
 import ./booking
 import ./herds { OwnHerd }
+import ./history
 import ./state { State }
 import ./stay { Proposal, Request, Side, Stay }
 
@@ -50,16 +52,24 @@ export mutation request(
   check_possible(db, tx, id, added, leg)
   check_not_asked_twice(db, asked)
   db.stays.insert(id, added)
+  history.record(edit db, edit tx, id, :owner, :requested(leg))
   id
 }
 
 export mutation accept(user: User, edit db: State, edit tx: Tx, seen: Seen<Version>) {
-  Turn { id, current, .. } = begin(db, user, tx, seen, :accept)
+  turn = begin(db, user, tx, seen, :accept)
+  current = turn.current
   leg = proposed_leg(current)
 
   // A proposal holds nothing, so the days or the feed may have gone since it was made.
-  check_possible(db, tx, id, current, leg)
-  booking.save(edit db, id, current, current.settled_on(legs.followed_by(current.agreed, leg)))
+  check_possible(db, tx, turn.id, current, leg)
+  finish(
+    edit db,
+    edit tx,
+    turn,
+    :accepted(leg),
+    current.settled_on(legs.followed_by(current.agreed, leg)),
+  )
 }
 
 export mutation offer_shorter(
@@ -69,7 +79,8 @@ export mutation offer_shorter(
   seen: Seen<Version>,
   span: Span,
 ) {
-  Turn { id, current, side } = begin(db, user, tx, seen, :offer_shorter)
+  turn = begin(db, user, tx, seen, :offer_shorter)
+  current = turn.current
   longer = proposed_leg(current)
   if span == longer.span {
     fail calls.invalid("That's the whole stay. Take at least a day off it.")
@@ -80,18 +91,21 @@ export mutation offer_shorter(
   }
 
   leg = Leg { span, mob: longer.mob }
-  check_possible(db, tx, id, current, leg)
-  booking.save(edit db, id, current, Stay { ..current, proposal: Proposal { by: side, leg } })
+  check_possible(db, tx, turn.id, current, leg)
+  finish(edit db, edit tx, turn, :offered(leg), Stay {
+    ..current,
+    proposal: Proposal { by: turn.side, leg },
+  })
 }
 
 export mutation decline(user: User, edit db: State, edit tx: Tx, seen: Seen<Version>) {
-  Turn { id, current, .. } = begin(db, user, tx, seen, :decline)
-  booking.save(edit db, id, current, current.without_proposal(:declined))
+  turn = begin(db, user, tx, seen, :decline)
+  finish(edit db, edit tx, turn, :declined, turn.current.without_proposal(:declined))
 }
 
 export mutation withdraw(user: User, edit db: State, edit tx: Tx, seen: Seen<Version>) {
-  Turn { id, current, .. } = begin(db, user, tx, seen, :withdraw)
-  booking.save(edit db, id, current, current.without_proposal(:withdrawn))
+  turn = begin(db, user, tx, seen, :withdraw)
+  finish(edit db, edit tx, turn, :withdrew, turn.current.without_proposal(:withdrawn))
 }
 
 // Proposes the herd as it is now, in place of whatever is agreed from the span's first day on.
@@ -103,7 +117,8 @@ export mutation ask_change(
   herd: Seen<OwnHerd>,
   span: Span,
 ) {
-  Turn { id, current, side } = begin(db, user, tx, seen, :ask_change)
+  turn = begin(db, user, tx, seen, :ask_change)
+  current = turn.current
   if herd.value.id != current.request.herd_id {
     fail calls.invalid("This stay is for a different herd.")
   }
@@ -118,13 +133,17 @@ export mutation ask_change(
     )
   }
 
-  check_possible(db, tx, id, current, leg)
-  booking.save(edit db, id, current, Stay { ..current, proposal: Proposal { by: side, leg } })
+  check_possible(db, tx, turn.id, current, leg)
+  finish(edit db, edit tx, turn, :asked_change(leg), Stay {
+    ..current,
+    proposal: Proposal { by: turn.side, leg },
+  })
 }
 
 export mutation cancel(user: User, edit db: State, edit tx: Tx, seen: Seen<Version>) {
-  Turn { id, current, .. } = begin(db, user, tx, seen, :cancel)
-  booking.save(edit db, id, current, Stay { ..current.settled_on([]), ending: :cancelled })
+  turn = begin(db, user, tx, seen, :cancel)
+  current = turn.current
+  finish(edit db, edit tx, turn, :cancelled, Stay { ..current.settled_on([]), ending: :cancelled })
 }
 
 // Gives back the days after `last_day`, and their feed.
@@ -135,7 +154,8 @@ export mutation leave_early(
   seen: Seen<Version>,
   last_day: Date,
 ) {
-  Turn { id, current, .. } = begin(db, user, tx, seen, :leave_early)
+  turn = begin(db, user, tx, seen, :leave_early)
+  current = turn.current
   agreed = legs.whole_span(current.agreed) else panic("this move is refused unless it's booked")
   if last_day < days.day_at(tx.now) {
     fail calls.invalid("That day has already passed.", field: "last_day")
@@ -149,7 +169,13 @@ export mutation leave_early(
   }
 
   day_after = last_day.plus_days(1) else never
-  booking.save(edit db, id, current, current.settled_on(legs.before(current.agreed, day_after)))
+  finish(
+    edit db,
+    edit tx,
+    turn,
+    :left_early(last_day),
+    current.settled_on(legs.before(current.agreed, day_after)),
+  )
 }
 
 // A stay on which the user may make a move, and which side of it they're on.
@@ -164,6 +190,11 @@ fn begin(db: State, user: User, tx: Tx, seen: Seen<Version>, move: Move) -> Turn
   }
 
   Turn { id, current, side }
+}
+
+fn finish(edit db: State, edit tx: Tx, turn: Turn, step: Step, next: Stay) {
+  booking.save(edit db, turn.id, turn.current, next)
+  history.record(edit db, edit tx, turn.id, turn.side, step)
 }
 
 fn proposed_leg(current: Stay) -> Leg {

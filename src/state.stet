@@ -8,8 +8,9 @@ import ../share/days { Span }
 import ../share/feed { Feed, Mob }
 import ../share/listing { Listing, Name }
 import ../share/price { Quote }
+import ../share/steps { Step }
 import ./roles { Role }
-import ./stay { Stay }
+import ./stay { Side, Stay }
 import ./stay_rules
 
 // A form shows the message that follows each `where`.
@@ -42,6 +43,8 @@ pub StayIndexes is store.Indexes<Text, Stay> {
   }
 }
 
+pub data Event { at: Moment, by: Side, step: Step }
+
 pub type State {
   // By user id. Show these to others, and not email addresses.
   pub names: store.Table<Text, UserName> = store.Table(),
@@ -51,6 +54,9 @@ pub type State {
 
   // By paddock id. It's what the agreed stays there use, whether they're past or still to come.
   pub feed_booked: store.Table<Text, Feed> = store.Table(),
+
+  // By stay id and then in order. Each row's owner is its stay.
+  pub history: store.Table<(Text, Text), Private<Event>> = store.Table(),
 }
 
 pub State is store.Tables
@@ -77,7 +83,7 @@ pub State is saved_state.Stored {
   // nothing is saved.
   fn rules(before: State, after: State, edit tx: saved_state.Tx) {
     // A new table won't compile until it's listed here. Give it a rule, or write `name: _`.
-    State { names, paddocks, herds, stays, feed_booked: _ } = after
+    State { names, paddocks, herds, stays, feed_booked: _, history } = after
 
     only_own_name = names.all_changes(before.names, (member_id, _, _) => member_id == tx.user_id)
     tx.guard_rule(
@@ -109,8 +115,7 @@ pub State is saved_state.Stored {
     only_its_people = stays.all_changes(before.stays, (_, was, now) => {
       changed = now else return false
       match was {
-        some(previous) => changed.request == previous.request
-          and (tx.user_id == previous.request.owner_id or tx.user_id == previous.request.holder_id)
+        some(previous) => changed.request == previous.request and previous.has_side(tx.user_id)
         none => paddocks.get(changed.request.paddock_id) is some(paddock)
           and stay_rules.is_fair_request(changed, paddock, tx.user_id)
       }
@@ -139,6 +144,16 @@ pub State is saved_state.Stored {
 
     kept_past = tx.keeps_rule("days that have passed can't be changed", past_is_fixed)
     proved require kept_past
+
+    only_added_to = history.all_changes(before.history, ((stay_id, _), was, _) => {
+      was is none and stays.get(stay_id) is some(row) and row.has_side(tx.user_id)
+    })
+
+    kept_history = tx.keeps_rule(
+      "only its two sides add to a stay's history, and nobody edits it",
+      only_added_to,
+    )
+    proved require kept_history
   }
 
   // These run after every change too, and a new release tests them on all the rows that it finds.

@@ -44,6 +44,10 @@ pub fn Stay.person_on(self, side: Side) -> Text {
   if side is :owner { @request.owner_id } else { @request.holder_id }
 }
 
+pub fn Stay.has_side(self, user_id: Str) -> Bool {
+  user_id == @request.owner_id or user_id == @request.holder_id
+}
+
 pub fn Side.other(self) -> Side {
   if self is :owner { :holder } else { :owner }
 }

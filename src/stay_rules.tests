@@ -1,11 +1,12 @@
 // These tests break each rule about stays on purpose. The mutations never do, so nothing else would
 // notice if one were weakened.
+import server/private_rows { Private }
 import server/saved_state
 import ../share/days { on }
 import ../share/legs { cows }
 import ../share/price { Price }
 import ./fixtures { sample_listing }
-import ./state { State }
+import ./state { Event, State }
 import ./stay { Proposal, Request, Side }
 
 fn asked_by(owner_id: Str, leg: Leg, herd_id: Str = "") -> Stay {
@@ -42,6 +43,7 @@ fn broken_rule(user_id: Str, pending: Stay? = none, make_edit: fn(edit State)) -
   })
 
   force(edit before, "bo", bos_stay(none))
+  write(edit before, "1", "Hello")
   if pending is some(row) {
     force(edit before, if row.agreed.is_empty() { "new" } else { "bo" }, row)
   }
@@ -50,6 +52,11 @@ fn broken_rule(user_id: Str, pending: Stay? = none, make_edit: fn(edit State)) -
   make_edit(edit after)
   saved_state.run_rules(before, after, edit tx)
   tx.broken_rule.map(error => "{error.text()}") else ""
+}
+
+fn write(edit db: State, event_id: Str, message: Str) {
+  event = Event { at: Moment.epoch(), by: :owner, step: :wrote(message) }
+  db.history.put(("bo", event_id), Private("bo", event))
 }
 
 fn bos_stay(proposal: Proposal?) -> Stay {
@@ -118,4 +125,10 @@ test "only its two sides change a stay, and never its price" {
     .contains("two sides")
   expect broken_rule("bo", asked, db => agree(edit db, "new", [])).contains("two sides")
   expect broken_rule("cy", asked, db => db.stays.remove("new")).contains("two sides")
+}
+
+test "only its two sides add to a stay's history, and nobody edits it" {
+  expect broken_rule(each("ann", "bo"), db => write(edit db, "2", "More")) == ""
+  expect broken_rule("cy", db => write(edit db, "2", "More")).contains("history")
+  expect broken_rule("bo", db => write(edit db, "1", "Edited")).contains("history")
 }

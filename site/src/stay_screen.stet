@@ -3,8 +3,10 @@ import calls
 import ../../share/days { Span }
 import ../../share/legs
 import ../../share/wording
+import ../../src/history
 import ../../src/stays { StayDetail }
 import ./agreement_card { AgreementCard }
+import ./history_card { HistoryCard }
 import ./layout { Fact, Shell }
 import ./proposal_card { ProposalCard }
 import ./stay_list { StageBadges }
@@ -13,6 +15,7 @@ import ./timeline { Timeline, shaded }
 
 view StayScreen(id: Text) at "/stays/{id}" in Shell {
   live detail = await Server.stays.one(id)
+  live events = await Server.history.of_stay(id)
   live row = @detail.stay
 
   // This is here, and not in the cards, so that it also notices a change that replaces a card.
@@ -47,6 +50,7 @@ view StayScreen(id: Text) at "/stays/{id}" in Shell {
     </div>
     <div class="stack">
       <PaddockCard detail={@detail}/>
+      <HistoryCard stay_id={id} other_person={@row.other_person} events={@events}/>
     </div>
   </div>
 }

@@ -1,0 +1,27 @@
+// Each stay's record of who did what, with the messages between its two sides.
+import server/backend { Tx, User }
+import server/private_rows { Private }
+import ../share/steps { Message, Step }
+import ./access
+import ./state { Event, State }
+import ./stay { Side }
+
+pub data ShownEvent { key id: Text, at: Moment, is_own: Bool, step: Step }
+
+// Oldest first.
+export query of_stay(user: User, db: State, id: Text) -> List<ShownEvent> {
+  (_, side) = access.own_stay(db, user, id)
+  access.open_history(db, user, id).map(((event_id, event)) => {
+    ShownEvent { id: event_id, at: event.at, is_own: event.by == side, step: event.step }
+  })
+}
+
+// A message doesn't change the stay's revision, so it doesn't get in the way of an answer.
+export mutation write(user: User, edit db: State, edit tx: Tx, id: Text, message: Message) {
+  (_, side) = access.own_stay(db, user, id)
+  record(edit db, edit tx, id, side, :wrote(message))
+}
+
+pub fn record(edit db: State, edit tx: Tx, stay_id: Str, by: Side, step: Step) {
+  db.history.insert((stay_id, tx.new_id()), Private(stay_id, Event { at: tx.now, by, step }))
+}
