@@ -5,6 +5,7 @@ import ../share/steps { Message, Step }
 import ./access
 import ./state { Event, State }
 import ./stay { Side }
+import ./stay_mail
 
 pub data ShownEvent { key id: Text, at: Moment, is_own: Bool, step: Step }
 
@@ -19,9 +20,21 @@ export query of_stay(user: User, db: State, id: Text) -> List<ShownEvent> {
 // A message doesn't change the stay's revision, so it doesn't get in the way of an answer.
 export mutation write(user: User, edit db: State, edit tx: Tx, id: Text, message: Message) {
   (_, side) = access.own_stay(db, user, id)
-  record(edit db, edit tx, id, side, :wrote(message))
+
+  // Someone who writes several messages in a row has only the first of them mailed.
+  is_follow_up = access.open_history(db, user, id).last() is some((_, last))
+    and last.by == side
+    and tx.now - last.at < 1h
+  append(edit db, edit tx, id, side, :wrote(message))
+  if not is_follow_up { stay_mail.queue(db, edit tx, id, side, :wrote(message)) }
 }
 
+// Adds a move to the history, and tells the other side.
 pub fn record(edit db: State, edit tx: Tx, stay_id: Str, by: Side, step: Step) {
+  append(edit db, edit tx, stay_id, by, step)
+  stay_mail.queue(db, edit tx, stay_id, by, step)
+}
+
+fn append(edit db: State, edit tx: Tx, stay_id: Str, by: Side, step: Step) {
   db.history.insert((stay_id, tx.new_id()), Private(stay_id, Event { at: tx.now, by, step }))
 }
