@@ -7,20 +7,26 @@ import ../share/feed { Feed }
 import ../share/listing { Listing }
 import ../share/wording
 import ./access
+import ./availability
 import ./state { Paddock, State }
 
-pub data OwnPaddock { key id: Text, listing: Listing, is_on_board: Bool }
+pub data OwnPaddock { key id: Text, listing: Listing, is_on_board: Bool, feed_left: Feed }
 
-fn shown(id: Str, paddock: Paddock) -> OwnPaddock {
-  OwnPaddock { id, listing: paddock.listing, is_on_board: paddock.is_on_board }
+fn shown(db: State, id: Str, paddock: Paddock) -> OwnPaddock {
+  OwnPaddock {
+    id,
+    listing: paddock.listing,
+    is_on_board: paddock.is_on_board,
+    feed_left: availability.feed_left(db, id, paddock),
+  }
 }
 
 export query mine(user: User, db: State) -> List<OwnPaddock> {
-  access.own_paddocks(db, user).map(((id, paddock)) => shown(id, paddock))
+  access.own_paddocks(db, user).map(((id, paddock)) => shown(db, id, paddock))
 }
 
 export query one(user: User, db: State, id: Text) -> OwnPaddock {
-  shown(id, access.own_paddock(db, user, id))
+  shown(db, id, access.own_paddock(db, user, id))
 }
 
 // Returns the new paddock's id.

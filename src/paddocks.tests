@@ -1,7 +1,9 @@
 import test_tabs { BrowserTab, css }
 import server/scenarios { anonymous }
+import ../share/days { between }
+import ../share/feed { mob_of }
 import ./account { joined, signed_in }
-import ./fixtures { offer_paddock, sample_listing }
+import ./fixtures { accept_stay, add_herd, ask_for, offer_paddock, sample_listing }
 import ./main { play }
 import ./people { invited }
 
@@ -10,7 +12,7 @@ with scenarios
 fn fill_in_paddock(tab: BrowserTab) {
   tab.type("Paddock name", "Bore Paddock")
   tab.type("Property and district", "Boulia, Qld")
-  tab.type("Feed, in grazing days", "12000")
+  tab.type("Feed, in grazing days", "12,000")
   tab.type("Open from", "2027-03-10")
   tab.type("Open until", "2027-08-31")
   tab.type("Price ($)", "6.50")
@@ -62,14 +64,18 @@ test "a landholder edits a paddock, and takes it off the board and back" with te
     ann = joined("ann")
     _ = offer_paddock(ann, "Bore", 100)
     tab = ann.open_tab("/paddocks")
-    tab.click("Edit Bore")
+    tab.click("Bore")
+    tab.click("Edit")
     tab.type("Price ($)", "1.20")
     tab.type("Charged", "grazing_day")
     tab.click("Save")
     expect tab.is_visible("$1.20 per grazing day")
     tab.click("Take off the board")
+    tab.click("My paddocks")
     expect tab.is_visible("Off the board")
+    tab.click("Bore")
     tab.click("Put back on the board")
+    tab.click("My paddocks")
     expect not tab.is_visible("Off the board")
   })
 }
@@ -95,5 +101,33 @@ test "disabling a landholder takes their paddocks off the board" {
     id = offer_paddock(ann, "Bore", 100)
     for is_disabled in [true, false] { admin.send(Server.people.set_disabled(ann_id, is_disabled)) }
     expect not signed_in("ann").send(Server.paddocks.one(id)).is_on_board
+  })
+}
+
+test "a landholder sees the feed that's left, the calendar and the income of each paddock"
+    with test_tabs {
+  play(() => {
+    (ann, bo) = (joined("ann"), joined("bo"))
+    bore = ann.send(Server.paddocks.offer(Listing {
+      ..sample_listing("Bore", 1_000),
+      open: between("03-01", "04-09"),
+    }))
+
+    (creek, herd) = (offer_paddock(ann, "Creek", 500), add_herd(bo, "Cows", mob_of(10, 20, 0)))
+    accept_stay(ann, ask_for(bo, bore, herd, between("03-11", "03-20")))
+    accept_stay(ann, ask_for(bo, creek, herd, between("05-01", "05-01")))
+    _ = ask_for(bo, bore, herd, between("03-31", "04-01"))
+
+    tab = ann.open_tab("/paddocks")
+    expect tab.texts(css(".feed p"))
+      == ["750 of 1,000 grazing days left", "475 of 500 grazing days left"]
+    expect tab.texts(css("main .badge")) == ["1 to answer"]
+    tab.click("Bore")
+    expect tab.texts(css("aside dd")).last() == "$300.00" and tab.count(css(".stay-list li")) == 2
+    expect tab.attribute(css(".gauge div"), "style") == "width: 75%;"
+    expect tab.attribute(css(".band.agreed"), "style") == "left: 25%; width: 25%;"
+    expect tab.attribute(css(".band.proposed"), "style") == "left: 75%; width: 5%;"
+    tab.click("Edit")
+    expect tab.has_text(css(".tally"), "use 250 grazing days")
   })
 }

@@ -10,6 +10,7 @@ import ./herds_screen
 import ./my_paddocks_screen
 import ./offer_screen
 import ./paddock_form
+import ./paddock_screen
 import ./people_screen
 import ./reset_screens
 import ./sign_in { SignInForm }

@@ -6,6 +6,7 @@ import ../../share/forecast { Limit }
 import ../../share/price { Dollars }
 import ../../share/wording
 import ../../src/board { Offer, Shopper }
+import ./feed_gauge { FeedGauge }
 import ./layout { Fact, Field, Shell }
 import ./prospects { Prospect }
 import ./quote_field { QuoteField }
@@ -181,8 +182,8 @@ view OfferCard(offer: Offer) {
     <hgroup>
       <h2><a href="/grass/{offer.id}">{offer.listing.name}</a></h2><p>{offer.listing.location}</p>
     </hgroup>
+    <FeedGauge offered={offer.listing.feed} left={offer.feed_left}/>
     <dl class="facts">
-      <Fact label="Feed left">{wording.grazing_days(offer.feed_left)}</Fact>
       <Fact label="Open">{wording.span(offer.listing.open)}</Fact>
       <Fact label="Price">{wording.rate(offer.listing.price)}</Fact>
     </dl>

@@ -2,10 +2,13 @@
 import icons { Icon }
 import ../../share/wording
 import ../../src/paddocks { OwnPaddock }
+import ../../src/stays
+import ./feed_gauge { FeedGauge }
 import ./layout { Fact, Shell }
 
 view MyPaddocks() at "/paddocks" in Shell {
   live mine = await Server.paddocks.mine()
+  live all_stays = await Server.stays.mine()
 
   <title>"My paddocks"</title>
   <header>
@@ -22,33 +25,32 @@ view MyPaddocks() at "/paddocks" in Shell {
     </div>
   }
   <div class="cards">
-    for paddock in @mine { <PaddockCard paddock={paddock}/> }
+    for paddock in @mine {
+      waiting = @all_stays.count(row => row.paddock_id == paddock.id and row.proposal?.by == :owner)
+      <PaddockCard paddock={paddock} waiting={waiting}/>
+    }
   </div>
 }
 
-view PaddockCard(paddock: OwnPaddock) {
+view PaddockCard(paddock: OwnPaddock, waiting: Int) {
   offered = paddock.listing
 
   <article class="card stack">
     <header class="card-title">
-      <hgroup><h2>{offered.name}</h2><p>{offered.location}</p></hgroup>
-      if not paddock.is_on_board { <span class="badge">"Off the board"</span> }
+      <hgroup>
+        <h2><a href="/paddocks/{paddock.id}">{offered.name}</a></h2>
+        <p>{offered.location}</p>
+      </hgroup>
+      if waiting > 0 {
+        <span class="badge warning">"{waiting} to answer"</span>
+      } else if not paddock.is_on_board {
+        <span class="badge">"Off the board"</span>
+      }
     </header>
+    <FeedGauge offered={offered.feed} left={paddock.feed_left}/>
     <dl class="facts">
-      <Fact label="Feed">"{offered.feed.with_commas()} grazing days"</Fact>
       <Fact label="Open">{wording.span(offered.open)}</Fact>
       <Fact label="Price">{wording.rate(offered.price)}</Fact>
     </dl>
-    <footer class="row">
-      <a class="button" href="/paddocks/{paddock.id}/edit" aria-label="Edit {offered.name}">
-        "Edit"
-      </a>
-      <button
-        class="ghost"
-        on.click={await Server.paddocks.set_on_board(paddock.id, not paddock.is_on_board)}
-      >
-        if paddock.is_on_board { "Take off the board" } else { "Put back on the board" }
-      </button>
-    </footer>
   </article>
 }

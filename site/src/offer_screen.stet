@@ -10,6 +10,7 @@ import ../../src/board { Offer, Shopper }
 import ../../src/herds { OwnHerd }
 import ../../src/moves { Asking }
 import ./cost_facts { CostFacts }
+import ./feed_gauge { FeedGauge }
 import ./layout { Fact, Shell, SpanFields }
 import ./prospects
 import ./quote_field { QuoteField }
@@ -56,8 +57,8 @@ view OfferScreen(
 view About(offer: Offer) {
   <aside class="card stack">
     <h2>"About the paddock"</h2>
+    <FeedGauge offered={offer.listing.feed} left={offer.feed_left}/>
     <dl class="facts">
-      <Fact label="Feed left">{wording.grazing_days(offer.feed_left)}</Fact>
       <Fact label="Open">{wording.span(offer.listing.open)}</Fact>
       <Fact label="Price">{wording.rate(offer.listing.price)}</Fact>
     </dl>

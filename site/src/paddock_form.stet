@@ -1,8 +1,10 @@
 // Offering a paddock, and editing the offer.
 import editing { Draft }
 import router
+import ../../share/feed { Feed }
 import ../../share/listing { Listing }
 import ../../share/price { Basis }
+import ../../share/wording
 import ../../src/paddocks
 import ./layout { Field, Shell }
 
@@ -16,8 +18,8 @@ view NewPaddock() at "/paddocks/new" in Shell {
     edits={edit @draft}
     key={1}
     on.submit={
-      _ = await Server.paddocks.offer(form)
-      router.push("/paddocks")
+      id = await Server.paddocks.offer(form)
+      router.push("/paddocks/{id}")
     }
   >
     <ListingFields draft={edit @draft}/>
@@ -33,25 +35,30 @@ view EditPaddock(id: Text) at "/paddocks/{id}/edit" in Shell {
   var draft = Draft.of(@paddock.listing)
 
   <title>"Edit {@paddock.listing.name}"</title>
-  <h1>"Edit {@paddock.listing.name}"</h1>
+  <header>
+    <hgroup>
+      <h1>"Edit {@paddock.listing.name}"</h1>
+      <p>"Stays keep the dates and the price that they were requested at."</p>
+    </hgroup>
+  </header>
   <form
     class="card long-form"
     edits={edit @draft}
     key={id}
     on.submit={
       await Server.paddocks.update(id, form)
-      router.push("/paddocks")
+      router.push("/paddocks/{id}")
     }
   >
-    <ListingFields draft={edit @draft}/>
+    <ListingFields draft={edit @draft} booked={Feed(@paddock.listing.feed) - @paddock.feed_left}/>
     <footer>
       <button class="primary">"Save"</button>
-      <button type="button" on.click={router.push("/paddocks")}>"Cancel"</button>
+      <button type="button" on.click={router.push("/paddocks/{id}")}>"Cancel"</button>
     </footer>
   </form>
 }
 
-view ListingFields(edit draft: Draft<Listing>) {
+view ListingFields(edit draft: Draft<Listing>, booked: Feed = 0) {
   <div class="field-row">
     <Field label="Paddock name" value={edit @draft.name} placeholder="Bore Paddock" required/>
     <Field
@@ -68,6 +75,11 @@ view ListingFields(edit draft: Draft<Listing>) {
     value={edit @draft.feed}
     required
   />
+  if booked > 0 {
+    <p class="tally">
+      "Accepted stays, past and to come, use {wording.grazing_days(booked)}. Include those in your figure."
+    </p>
+  }
   <div class="field-row">
     <Field label="Open from" type="date" value={edit @draft.open.first} required/>
     <Field label="Open until" type="date" value={edit @draft.open.last} required/>

@@ -1,11 +1,31 @@
-// Stays in a list, each a link to its own screen.
+// Stays in lists, by whose turn it is. Each is a link to its own screen.
 import ../../share/legs { Leg }
 import ../../share/wording
 import ../../src/stay { Stage }
 import ../../src/stays { ShownStay }
 
-// Draws nothing if there are no stays.
-pub view StaySection(title: Str, rows: List<ShownStay>) {
+table Heading | title: Str {
+  yours       | "Waiting for your answer"
+  theirs      | "Waiting for their answer"
+  agreed      | "Agreed"
+  past        | "Past"
+}
+
+fn heading_for(row: ShownStay) -> Heading {
+  if row.proposal is some(proposal) {
+    return if proposal.by == row.side { :theirs } else { :yours }
+  }
+
+  if row.stage is :booked | :grazing { :agreed } else { :past }
+}
+
+pub view StaySections(rows: List<ShownStay>) {
+  for heading in Heading.all {
+    <StaySection title={heading.title} rows={rows.filter(row => heading_for(row) == heading)}/>
+  }
+}
+
+view StaySection(title: Str, rows: List<ShownStay>) {
   if rows.is_empty() { return }
   <section aria-label={title} class="stack">
     <h2>{title}</h2>

@@ -65,7 +65,7 @@ view PaddockCard(detail: StayDetail) {
       if row.side is :owner {
         <a href="/grass/{row.paddock_id}">{row.paddock_name}</a>
       } else {
-        {row.paddock_name}
+        <a href="/paddocks/{row.paddock_id}">{row.paddock_name}</a>
       }
     </h2>
     <Timeline

@@ -1,23 +1,8 @@
 // All of the user's stays, as a landholder and as an owner, with those that need an answer first.
 import icons { Icon }
-import ../../src/stays { ShownStay }
+import ../../src/stays
 import ./layout { Shell }
-import ./stay_list { StaySection }
-
-table Heading | title: Str {
-  yours       | "Waiting for your answer"
-  theirs      | "Waiting for their answer"
-  agreed      | "Agreed"
-  past        | "Past"
-}
-
-fn heading_for(row: ShownStay) -> Heading {
-  if row.proposal is some(proposal) {
-    return if proposal.by == row.side { :theirs } else { :yours }
-  }
-
-  if row.stage is :booked | :grazing { :agreed } else { :past }
-}
+import ./stay_list { StaySections }
 
 view StaysScreen() at "/stays" in Shell {
   live mine = await Server.stays.mine()
@@ -36,7 +21,5 @@ view StaysScreen() at "/stays" in Shell {
       <a class="button" href="/">"Find grass"</a>
     </div>
   }
-  for heading in Heading.all {
-    <StaySection title={heading.title} rows={@mine.filter(row => heading_for(row) == heading)}/>
-  }
+  <StaySections rows={@mine}/>
 }

@@ -1,0 +1,15 @@
+// How much of a paddock's feed is spoken for.
+import ../../share/feed { Feed }
+import ../../share/wording
+
+pub view FeedGauge(offered: Int, left: Feed) {
+  <div class="two-lines feed">
+    <p>
+      <strong class="figure">{wording.amount(left)}</strong>
+      " of {wording.grazing_days(Feed(offered))} left"
+    </p>
+    <div class="gauge" aria-hidden="true">
+      <div style.width="{100.0 * F64(left) / F64(offered)}%"></div>
+    </div>
+  </div>
+}
