@@ -22,7 +22,7 @@ pub fn Step.told(self) -> Text {
   match self {
     :requested(leg) => "requested {terms(leg)}"
     :offered(leg) => "offered a shorter stay of {terms(leg)}"
-    :asked_change(leg) => "asked for a change to {terms(leg)}"
+    :asked_change(leg) => "asked for a change: {terms(leg)}"
     :accepted(leg) => "accepted {terms(leg)}"
     :declined => "declined"
     :withdrew => "withdrew the proposal"

@@ -11,12 +11,14 @@
 }
 
 .brand { font-family: var(--font-heading); font-size: 1.15rem }
+.shell nav .badge { background: var(--primary); color: var(--primary-foreground); border-radius: 1rem }
 .account-link { color: inherit; text-decoration: none; --gap: 0.5rem }
 h1, h2, dd { overflow-wrap: anywhere }
 
 /* Cards and facts */
 .cards { display: grid; gap: 1rem; grid-template-columns: repeat(auto-fill, minmax(min(20rem, 100%), 1fr)) }
-.cards > .card { align-content: start }
+.cards > .card { display: flex; flex-direction: column }
+.cards > .card > footer.row { margin-block-start: auto }
 .beside { display: grid; gap: 1.5rem; grid-template-columns: minmax(0, 5fr) minmax(0, 3fr); align-items: start }
 .beside form { max-width: none }
 .typed { white-space: pre-line; overflow-wrap: anywhere }
@@ -24,6 +26,8 @@ h1, h2, dd { overflow-wrap: anywhere }
 .card-title { display: flex; justify-content: space-between; align-items: start; gap: 1rem }
 .facts { display: grid; gap: 0.4rem; margin: 0 }
 .facts > div { display: flex; align-items: baseline; justify-content: space-between; gap: 1rem }
+.card > footer.row { justify-content: start; margin: 0; padding-block-start: 0 }
+p.alert { max-width: none }
 .card > footer:empty { display: none }
 .facts dt { color: var(--muted-foreground); font-weight: 400 }
 .facts dd { margin: 0; text-align: end; font-variant-numeric: tabular-nums }
@@ -35,6 +39,9 @@ h1, h2, dd { overflow-wrap: anywhere }
 /* The board */
 .search { display: grid; gap: 1rem; grid-template-columns: 1.4fr 1fr 1fr; align-items: start }
 .two-lines { display: grid; gap: 0.2rem; padding-block: 0.5rem }
+.two-lines > p { margin: 0 }
+.two-lines.feed { padding: 0; gap: 0.4rem }
+.two-lines.alert { padding: 0.6rem 0.8rem }
 .two-lines small { color: var(--muted-foreground) }
 .until strong, .per-day strong { font-family: var(--font-heading); font-size: 1.2rem }
 .length { min-width: 10rem; text-align: start }
@@ -59,6 +66,7 @@ main.flow > section { border: 0; padding-block-start: 0 }
 .stay-list a { color: inherit; text-decoration: none }
 .stay-list a::after { content: ""; position: absolute; inset: 0 }
 .stay-list li:hover a { color: var(--primary-text); text-decoration: underline }
+.has-grass { display: flex; gap: 0.5rem; align-items: center; color: var(--grass); font-weight: 600 }
 .badges { --gap: 0.4rem }
 .proposal { border-color: var(--primary); border-inline-start-width: 4px }
 .legs { display: grid; gap: 0.9rem; margin: 0; padding: 0; list-style: none }

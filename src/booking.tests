@@ -43,6 +43,7 @@ test "a larger herd isn't covered until the landholder accepts it" with test_tab
     owner.click("Ask for a change")
     expect (owner.value("Change from"), owner.value("Last day")) == ("2027-03-02", "2027-03-20")
     owner.type("Change from", "2027-03-11")
+    expect owner.is_visible("The whole stay would use 400 grazing days, for $400.00 in agistment.")
     owner.click("Ask ann")
     expect owner.is_visible("You've asked for a change")
     expect accept_stay(bo, id) fails e and e.kind is :forbidden
@@ -54,6 +55,8 @@ test "a larger herd isn't covered until the landholder accepts it" with test_tab
     expect holder.texts(css(".legs strong")) == ["1 Mar to 10 Mar 2027", "11 Mar to 20 Mar 2027"]
     expect holder.texts(css(".tally dd"))
       == ["20 days, using 400 grazing days", "$7.00 per head per week", "$400.00"]
+    owner.visit("/herds")
+    expect owner.texts(css(".has-grass")) == ["Bore, 1 Mar to 20 Mar 2027"]
     expect feed_left(bo, bore) == 600 and not stay_of(bo, id).is_outgrown
   })
 }

@@ -35,7 +35,7 @@ test "the history tells each step and message, in each side's own words" with te
       "bo sent a message",
       "You offered a shorter stay of 5 Mar to 15 Mar 2027 for 12 head",
       "bo accepted 5 Mar to 15 Mar 2027 for 12 head",
-      "bo asked for a change to 10 Mar to 15 Mar 2027 for 22 head",
+      "bo asked for a change: 10 Mar to 15 Mar 2027 for 22 head",
       "You declined",
       "bo brought the last day forward to 9 Mar 2027",
       "You cancelled the stay",

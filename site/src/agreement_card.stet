@@ -3,6 +3,7 @@ import calls { Seen }
 import editing { Draft }
 import widgets/dialog
 import ../../share/days { Span }
+import ../../share/legs { Leg }
 import ../../share/wording
 import ../../src/herds { OwnHerd }
 import ../../src/moves { Version }
@@ -96,6 +97,12 @@ view ChangeRequest(detail: StayDetail, herd: OwnHerd, agreed: Span, seen: Seen<V
         <a href="/herds/{herd.id}">"Edit the herd"</a>
       </div>
       <SpanFields span={edit @draft} first_label="Change from"/>
+      if @draft.value() is some(span) {
+        changed = legs.followed_by(detail.stay.agreed, Leg { span, mob: herd.details.mob })
+        <output>
+          "The whole stay would use {wording.grazing_days(legs.total_feed(changed))}, for {wording.dollars(legs.total_agistment(changed, detail.stay.price))} in agistment."
+        </output>
+      }
       <footer>
         <button class="primary">"Ask {detail.stay.other_person}"</button>
         <button type="button" on.click={on.close()}>"Close"</button>

@@ -20,8 +20,8 @@ view NewHerd() at "/herds/new" in Shell {
     edits={edit @draft}
     key={1}
     on.submit={
-      _ = await Server.herds.add(form)
-      router.push("/herds")
+      id = await Server.herds.add(form)
+      router.push("/?herd={id}")
     }
   >
     <HerdFields draft={edit @draft}/>

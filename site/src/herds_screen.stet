@@ -3,6 +3,7 @@ import calls
 import icons { Icon }
 import widgets/dialog
 import ../../share/feed { Group }
+import ../../share/legs
 import ../../share/wording
 import ../../src/herds { OwnHerd }
 import ../../src/stays { ShownStay }
@@ -15,7 +16,8 @@ view MyHerds() at "/herds" in Shell {
   <title>"My herds"</title>
   <header>
     <hgroup>
-      <h1>"My herds"</h1><p>"Only you see these. A landholder sees the numbers in a request."</p>
+      <h1>"My herds"</h1>
+      <p>"Only you see these. A landholder sees just the herd that you ask about."</p>
     </hgroup>
     <a class="button primary" href="/herds/new"><Icon name={icons.plus}/>"Add a herd"</a>
   </header>
@@ -48,6 +50,13 @@ view HerdCard(herd: OwnHerd, its_stays: List<ShownStay>) {
       <GroupFact label="Bulls" group={mob.bulls}/>
       <Fact label="Eats each day"><strong>{wording.grazing_days(mob.daily_feed())}</strong></Fact>
     </dl>
+    for row in its_stays.reversed() if row.stage is :booked | :grazing key row.version.id {
+      span = legs.whole_span(row.agreed) else continue
+      <a class="has-grass" href="/stays/{row.version.id}">
+        <Icon name={icons.sprout}/>
+        "{row.paddock_name}, {wording.span(span)}"
+      </a>
+    }
     for row in its_stays if row.is_outgrown key row.version.id {
       <div class="alert warning two-lines">
         <span>"This herd has outgrown its stay at {row.paddock_name}."</span>

@@ -35,7 +35,12 @@ pub view ProposalCard(detail: StayDetail, proposal: Proposal, seen: Seen<Version
         <button
           class="ghost"
           on.click={
-            if await dialog.confirm("Decline this?", accept: "Yes, decline", decline: "Not yet") {
+            if await dialog.confirm(
+              "Decline this?",
+              consequence(@row),
+              accept: "Yes, decline",
+              decline: "Not yet",
+            ) {
               await Server.moves.decline(seen)
             }
           }
@@ -47,7 +52,12 @@ pub view ProposalCard(detail: StayDetail, proposal: Proposal, seen: Seen<Version
         <button
           class="ghost"
           on.click={
-            if await dialog.confirm("Withdraw this?", accept: "Yes, withdraw", decline: "Keep it") {
+            if await dialog.confirm(
+              "Withdraw this?",
+              consequence(@row),
+              accept: "Yes, withdraw",
+              decline: "Keep it",
+            ) {
               await Server.moves.withdraw(seen)
             }
           }
@@ -86,6 +96,14 @@ fn explanation(row: ShownStay, proposal: Proposal) -> Text {
 
   if proposal.by is :owner { return "Nothing is booked {until}." }
   "The request was for {wording.span(row.requested.span)}. Nothing is booked {until}."
+}
+
+fn consequence(row: ShownStay) -> Str {
+  if row.agreed.is_empty() {
+    "That ends the request, with nothing booked."
+  } else {
+    "The stay goes on as it was agreed."
+  }
 }
 
 view ShorterOffer(detail: StayDetail, proposal: Proposal, seen: Seen<Version>, on.close) {

@@ -63,7 +63,7 @@ view PaddockCard(detail: StayDetail) {
   <aside class="card stack">
     <h2>
       if row.side is :owner {
-        <a href="/grass/{row.paddock_id}">{row.paddock_name}</a>
+        <a href="/grass/{row.paddock_id}?herd={row.herd_id}">{row.paddock_name}</a>
       } else {
         <a href="/paddocks/{row.paddock_id}">{row.paddock_name}</a>
       }
