@@ -35,13 +35,14 @@ pub fn offered_paddock(db: State, user: User, id: Str) -> Paddock {
   fail calls.not_found("That paddock isn't on the board.")
 }
 
+pub fn request_refusal(user: User, paddock: Paddock) -> Str? {
+  if paddock.holder_id == user.id { return "That's your own paddock." }
+  if paddock.is_on_board { none } else { "That paddock has been taken off the board." }
+}
+
 pub fn paddock_to_request(db: State, user: User, id: Str) -> Paddock {
   paddock = offered_paddock(db, user, id)
-  if paddock.holder_id == user.id { fail calls.forbidden("That's your own paddock.") }
-  if not paddock.is_on_board {
-    fail calls.forbidden("That paddock has been taken off the board.")
-  }
-
+  if request_refusal(user, paddock) is some(reason) { fail calls.forbidden(reason) }
   paddock
 }
 

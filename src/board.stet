@@ -35,14 +35,16 @@ export query all(user: User, db: State, now: Now, herd_id: Text?) -> Board {
   Board { shopper, offers }
 }
 
-pub data ChosenOffer { shopper: Shopper, offer: Offer }
+// `refusal` says why the user can't request this paddock, if they can't.
+pub data ChosenOffer { shopper: Shopper, offer: Offer, refusal: Text? }
 
 export query one(user: User, db: State, now: Now, id: Text, herd_id: Text?) -> ChosenOffer {
-  shopper = shopper_for(db, user, now, herd_id)
-  quote = quotes_for(db, user, shopper).get(id)
+  (paddock, shopper) = (access.offered_paddock(db, user, id), shopper_for(db, user, now, herd_id))
+  offer = offer_of(db, user, id, paddock, quotes_for(db, user, shopper).get(id))
   ChosenOffer {
-    offer: offer_of(db, user, id, access.offered_paddock(db, user, id), quote),
     shopper,
+    offer,
+    refusal: access.request_refusal(user, paddock).map(reason => Text(reason)),
   }
 }
 

@@ -126,11 +126,26 @@ test "an owner sees what's taken, is told what would fit, and requests it" with 
 
     tab.type("First day", "2027-03-30")
     tab.type("Trucking quote", "1,000")
-    tab.focus("Last day")
+    tab.press("enter")
+    expect bo.send(Server.stays.mine()).is_empty()
     expect tab.texts(css(".tally dd"))
       == ["7 days, using 210 grazing days", "$210.00", "$1,000.00", "$1,210.00", "$172.86"]
     tab.click("Request these dates")
     expect bo.send(Server.stays.mine()).map(stay => stay.requested.span)
       == [between("03-30", "04-05")]
+  })
+}
+
+test "a paddock that's off the board is shown only to those who asked for it, with no form"
+    with test_tabs {
+  play(() => {
+    (ann, bo) = (joined("ann"), joined("bo"))
+    bore = offer_paddock(ann, "Bore", 1_000)
+    _ = ask_for(bo, bore, add_herd(bo, "Cows", mob_of(0, 1, 0)), between("03-01", "03-10"))
+    ann.send(Server.paddocks.set_on_board(bore, false))
+    tab = bo.open_tab("/grass/{bore}")
+    expect tab.is_visible("That paddock has been taken off the board.")
+      and not tab.is_visible("Request these dates")
+    expect joined("cy").open_tab("/grass/{bore}").is_visible("That paddock isn't on the board.")
   })
 }

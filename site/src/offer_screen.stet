@@ -37,13 +37,18 @@ view OfferScreen(
     </button>
   </header>
   <div class="beside">
-    if @found.shopper.herd is some(chosen) {
-      <RequestForm
-        offer={@offer}
-        shopper={@found.shopper}
-        herd={chosen}
-        suggested={prospects.best_stay(@offer, @found.shopper, from, until)?.span}
-      />
+    if @found.refusal is some(reason) {
+      <p class="alert">{reason}</p>
+    } else if @found.shopper.herd is some(chosen) {
+      <div class="card stack">
+        <Outlook offer={@offer} herd={chosen}/>
+        <RequestForm
+          offer={@offer}
+          shopper={@found.shopper}
+          herd={chosen}
+          suggested={prospects.best_stay(@offer, @found.shopper, from, until)?.span}
+        />
+      </div>
     } else {
       <div class="empty">
         <h2>"How long would it feed your herd?"</h2>
@@ -69,6 +74,30 @@ view About(offer: Offer) {
   </aside>
 }
 
+// The quote is outside the request's form, so that pressing Enter in it doesn't send the request.
+view Outlook(offer: Offer, herd: OwnHerd) {
+  (name, mob) = (herd.details.name, herd.details.mob)
+
+  <hgroup>
+    <h2>"The feed would last {name} {wording.day_count(mob.days_on(offer.feed_left))}"</h2>
+    <p>{wording.appetite(mob)}</p>
+  </hgroup>
+  <div class="row">
+    <div class="field">
+      <span>"Trucking quote, there and back"</span>
+      <small class="muted">"Only you see this."</small>
+    </div>
+    <div class="end">
+      <QuoteField
+        herd_id={herd.id}
+        paddock_id={offer.id}
+        label="Trucking quote"
+        saved={offer.quote}
+      />
+    </div>
+  </div>
+}
+
 view RequestForm(offer: Offer, shopper: Shopper, herd: OwnHerd, suggested: Span?) {
   var draft = Draft<Span>.blank().preset((edit new) => if suggested is some(span) { new.set(span) })
   live asking = calls.deciding_on(Asking { paddock_id: offer.id, price: offer.listing.price })
@@ -76,7 +105,6 @@ view RequestForm(offer: Offer, shopper: Shopper, herd: OwnHerd, suggested: Span?
   live mob = herd.details.mob
 
   <form
-    class="card"
     edits={edit @draft}
     key={herd.id}
     on.submit={
@@ -84,24 +112,8 @@ view RequestForm(offer: Offer, shopper: Shopper, herd: OwnHerd, suggested: Span?
       router.push("/stays/{id}")
     }
   >
-    <hgroup>
-      <h2>
-        "The feed would last {herd.details.name} {wording.day_count(@mob.days_on(offer.feed_left))}"
-      </h2>
-      <p>{wording.appetite(@mob)}</p>
-    </hgroup>
     <Calendar offer={offer} shopper={shopper} chosen={@draft.value()}/>
     <SpanFields span={edit @draft}/>
-    <div class="field">
-      <span>"Trucking quote, there and back"</span>
-      <QuoteField
-        herd_id={herd.id}
-        paddock_id={offer.id}
-        label="Trucking quote"
-        saved={offer.quote}
-      />
-      <small class="muted">"Only you see this."</small>
-    </div>
     if @draft.value() is some(span) {
       if prospects.best_stay(offer, shopper, span.first, span.last)?.span != span {
         <p class="alert warning">{advice(offer, shopper, span)}</p>
