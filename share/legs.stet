@@ -90,6 +90,18 @@ spec fn feed_units(legs: [Leg]) -> Int { legs.sum(leg => leg.feed().units) }
 
 // The legs once `next` has taken the place of everything from its first day on.
 pub fn followed_by(legs: [Leg], next: Leg) -> List<Leg> {
+  claim every part in result {
+    part == next or any leg in legs { is_start_of(part, leg, next.span.first) }
+  }
+
+  claim every leg in legs {
+    if leg.span.first < next.span.first {
+      any part in result { is_start_of(part, leg, next.span.first) }
+    }
+  }
+
+  claim result.last() == next
+
   var joined = before(legs, next.span.first)
   joined.push(next)
   joined

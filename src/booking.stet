@@ -20,6 +20,20 @@ pub fn obstacle_to(
   leg: Leg,
   today: Date,
 ) -> Obstacle? {
+  spec asked = current.request
+  spec is_free = leg.span.first >= today
+    and not db.has_other_owner(asked.paddock_id, asked.owner_id, leg.span)
+    and not db.has_other_stay(asked.herd_id, id, leg.span)
+  claim if result is none { is_free }
+
+  // The rules would all hold if everything were refused, so this says when a new request isn't.
+  claim if current.agreed.is_empty() {
+    (result is none)
+      == (is_free
+        and paddock.listing.open.contains(leg.span)
+        and db.booked_in(asked.paddock_id) + leg.feed() <= Feed(paddock.listing.feed))
+  }
+
   (request, span) = (current.request, leg.span)
   if span.first < today { return :passed }
   agreed = legs.whole_span(current.agreed)

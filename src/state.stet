@@ -10,8 +10,8 @@ import ../share/listing { Listing, Name }
 import ../share/price { Quote }
 import ../share/steps { Step }
 import ./roles { Role }
+import ./rules
 import ./stay { Side, Stay }
-import ./stay_rules
 
 // A form shows the message that follows each `where`.
 pub type UserName = Text
@@ -69,7 +69,7 @@ pub const store_options: saved_state.Options = saved_state.Options {
     token_transport: :cookie,
     names: :confirmed_emails,
     // So that an admin who leaves can be removed by another. Any admin can then demote or disable
-    // the rest, so say that in your README.
+    // the rest.
     top_role: Role.admin.rank(),
   },
 }
@@ -82,131 +82,75 @@ pub State is saved_state.Stored {
   // This runs after every change, whichever mutation, job or sign-up made it. If a rule is broken,
   // nothing is saved.
   fn rules(before: State, after: State, edit tx: saved_state.Tx) {
-    // A new table won't compile until it's listed here. Give it a rule, or write `name: _`.
-    State { names, paddocks, herds, stays, feed_booked: _, history } = after
+    // A new table won't compile until it's listed here, as a reminder to give it a rule.
+    State { names, paddocks: _, herds: _, stays: _, feed_booked: _, history: _ } = after
+    is_staff = tx.role >= Role.staff.rank()
 
     only_own_name = names.all_changes(before.names, (member_id, _, _) => member_id == tx.user_id)
-    tx.guard_rule(
-      "only staff can set someone else's name",
-      only_own_name or tx.role >= Role.staff.rank(),
+    tx.guard_rule("only staff can set someone else's name", only_own_name or is_staff)
+
+    kept_paddocks = tx.keeps_rule(
+      "only its landholder offers or edits a paddock",
+      rules.only_own_paddocks(before, after, tx.user_id, is_staff),
     )
-
-    // Staff can take a paddock off the board, as they do when they disable its landholder.
-    is_staff = tx.role >= Role.staff.rank()
-    only_own_paddocks = paddocks.all_changes(before.paddocks, (_, was, now) => {
-      paddock = now else return false
-      previous = was else return paddock.holder_id == tx.user_id
-      paddock.holder_id == previous.holder_id
-        and (paddock.holder_id == tx.user_id
-          or (is_staff and paddock == Paddock { ..previous, is_on_board: false }))
-    })
-
-    kept_paddocks =
-      tx.keeps_rule("only its landholder offers or edits a paddock", only_own_paddocks)
     proved require kept_paddocks
 
-    only_own_herds = herds.all_changes(before.herds, (key, _, now) => {
-      key.0 == tx.user_id and (now is none or now?.owner == tx.user_id)
-    })
-
-    kept_herds = tx.keeps_rule("only its owner enters or edits a herd", only_own_herds)
+    kept_herds = tx.keeps_rule(
+      "only its owner enters or edits a herd",
+      rules.only_own_herds(before, after, tx.user_id),
+    )
     proved require kept_herds
 
-    only_its_people = stays.all_changes(before.stays, (_, was, now) => {
-      changed = now else return false
-      match was {
-        some(previous) => changed.request == previous.request and previous.has_side(tx.user_id)
-        none => paddocks.get(changed.request.paddock_id) is some(paddock)
-          and stay_rules.is_fair_request(changed, paddock, tx.user_id)
-      }
-    })
-
-    kept_people =
-      tx.keeps_rule("only its two sides change a stay, and never its price", only_its_people)
-    proved require kept_people
-
-    both_agree = stays.all_changes(before.stays, (_, was, now) => {
-      changed = now else return true
-      stay_rules.is_own_proposal(was, changed, tx.user_id)
-        and (was is none
-          or was is some(previous) and stay_rules.is_agreed_by_both(previous, changed, tx.user_id))
-    })
-
-    kept_agreement =
-      tx.keeps_rule("nothing is booked or enlarged unless both sides agree", both_agree)
-    proved require kept_agreement
-
-    today = days.day_at(tx.now)
-    past_is_fixed = stays.all_changes(before.stays, (_, was, now) => {
-      (some(previous), some(changed)) = (was, now) else return true
-      stay_rules.leaves_the_past_alone(previous, changed, today)
-    })
-
-    kept_past = tx.keeps_rule("days that have passed can't be changed", past_is_fixed)
-    proved require kept_past
-
-    only_added_to = history.all_changes(before.history, ((stay_id, _), was, _) => {
-      was is none and stays.get(stay_id) is some(row) and row.has_side(tx.user_id)
-    })
+    kept_stays = tx.keeps_rule(
+      "only its two sides change a stay, and never its price",
+      rules.only_own_stays(before, after, tx.user_id),
+    )
+    proved require kept_stays
 
     kept_history = tx.keeps_rule(
       "only its two sides add to a stay's history, and nobody edits it",
-      only_added_to,
+      rules.history_only_grows(before, after, tx.user_id),
     )
     proved require kept_history
+
+    kept_agreement = tx.keeps_rule(
+      "nothing is booked or enlarged unless both sides agree",
+      rules.both_sides_agree(before, after, tx.user_id),
+    )
+    proved require kept_agreement
+
+    kept_past = tx.keeps_rule(
+      "days that have passed can't be changed",
+      rules.past_is_fixed(before, after, days.day_at(tx.now)),
+    )
+    proved require kept_past
   }
 
   // These run after every change too, and a new release tests them on all the rows that it finds.
   fn invariants(before: State, after: State, edit checks: saved_state.Checks) {
-    State { paddocks, stays, feed_booked, .. } = after
-
-    feed_adds_up = stays.totals_match(
-      before.stays,
-      key: row => row.request.paddock_id,
-      amount: row => row.feed_used.units,
-      totals: feed_booked,
-      totals_before: before.feed_booked,
-      total: total => total.units,
+    kept_totals = checks.keeps_rule(
+      "a paddock's booked feed is the sum of its stays",
+      rules.feed_adds_up(before, after),
     )
-    kept_totals = checks.keeps_rule("a paddock's booked feed is the sum of its stays", feed_adds_up)
     proved require kept_totals
 
-    // Either a stay or a lower estimate could break this, so it looks at both tables.
-    feed_is_enough = feed_booked.all_changes(before.feed_booked, (id, was, now) => {
-      (now else 0) <= (was else 0) or after.is_within_feed(id)
-    })
-      and paddocks.all_changes(before.paddocks, (id, was, now) => {
-        (now?.listing.feed else 0) >= (was?.listing.feed else 0) or after.is_within_feed(id)
-      })
-
-    kept_feed =
-      checks.keeps_rule("accepted stays never use more feed than was offered", feed_is_enough)
+    kept_feed = checks.keeps_rule(
+      "accepted stays never use more feed than was offered",
+      rules.feed_is_enough(before, after),
+    )
     proved require kept_feed
 
-    owners_are_apart = stays.all_changes(before.stays, (_, was, now) => {
-      changed = now else return true
-      request = changed.request
-      stay_rules.all_new_days(
-        was,
-        changed,
-        span => not after.has_other_owner(request.paddock_id, request.owner_id, span),
-      )
-    })
-
-    kept_apart = checks.keeps_rule("two owners' herds never share a paddock", owners_are_apart)
+    kept_apart = checks.keeps_rule(
+      "two owners' herds never share a paddock",
+      rules.owners_are_apart(before, after),
+    )
     proved require kept_apart
 
-    herds_are_whole = stays.all_changes(before.stays, (id, was, now) => {
-      changed = now else return true
-      stay_rules.all_new_days(
-        was,
-        changed,
-        span => not after.has_other_stay(changed.request.herd_id, id, span),
-      )
-    })
-
-    kept_whole = checks.keeps_rule("a herd is never in two places on one day", herds_are_whole)
-    proved require kept_whole
+    kept_in_one_place = checks.keeps_rule(
+      "a herd is never in two places on one day",
+      rules.herds_are_in_one_place(before, after),
+    )
+    proved require kept_in_one_place
   }
 }
 
@@ -215,10 +159,6 @@ pub fn State.paddock_of(self, row: Stay) -> Paddock {
 }
 
 pub fn State.booked_in(self, paddock_id: Str) -> Feed { @feed_booked.get(paddock_id) else 0 }
-
-fn State.is_within_feed(self, paddock_id: Str) -> Bool {
-  @booked_in(paddock_id) <= Feed(@paddocks.get(paddock_id)?.listing.feed else 0)
-}
 
 // Whether someone other than this owner has the paddock on any of these days.
 pub fn State.has_other_owner(self, paddock_id: Str, owner_id: Str, span: Span) -> Bool {

@@ -6,7 +6,7 @@ import ../share/days { on }
 import ../share/legs { cows }
 import ../share/price { Price }
 import ./fixtures { sample_listing }
-import ./state { Event, State }
+import ./state { Event }
 import ./stay { Proposal, Request, Side }
 
 fn asked_by(owner_id: Str, leg: Leg, herd_id: Str = "") -> Stay {

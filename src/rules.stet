@@ -1,0 +1,159 @@
+// What every change to the saved data has to keep true, whichever mutation or job makes it.
+// state.stet applies each of these. They're written apart from the mutations, so that one slip
+// can't alter both.
+import time { Date }
+import ../share/days { Span }
+import ../share/feed { Feed }
+import ../share/legs { Leg }
+import ./state { Paddock, State }
+import ./stay { Stay }
+
+// ## Who may change what
+
+// Staff can take a paddock off the board, as they do when they disable its landholder.
+pub fn only_own_paddocks(before: State, after: State, user_id: Str, is_staff: Bool) -> Bool {
+  after.paddocks.all_changes(before.paddocks, (_, was, now) => {
+    paddock = now else return false
+    previous = was else return paddock.holder_id == user_id
+    is_taken_off = paddock == Paddock { ..previous, is_on_board: false }
+    paddock.holder_id == previous.holder_id
+      and (paddock.holder_id == user_id or (is_staff and is_taken_off))
+  })
+}
+
+pub fn only_own_herds(before: State, after: State, user_id: Str) -> Bool {
+  after.herds.all_changes(before.herds, ((owner_id, _), _, now) => {
+    owner_id == user_id and (now is none or now?.owner == user_id)
+  })
+}
+
+pub fn only_own_stays(before: State, after: State, user_id: Str) -> Bool {
+  after.stays.all_changes(before.stays, (_, was, now) => {
+    changed = now else return false
+    previous = was else return is_fair_request(after, changed, user_id)
+    changed.request == previous.request and previous.has_side(user_id)
+  })
+}
+
+// A stay begins as an owner's request for someone else's paddock, at the price on its listing.
+fn is_fair_request(db: State, added: Stay, user_id: Str) -> Bool {
+  request = added.request
+  db.paddocks.get(request.paddock_id) is some(paddock)
+    and request.owner_id == user_id
+    and request.holder_id == paddock.holder_id
+    and request.holder_id != user_id
+    and request.price == paddock.listing.price
+    and added.agreed.is_empty()
+}
+
+pub fn history_only_grows(before: State, after: State, user_id: Str) -> Bool {
+  after.history.all_changes(before.history, ((stay_id, _), was, _) => {
+    was is none and after.stays.get(stay_id) is some(row) and row.has_side(user_id)
+  })
+}
+
+// ## Agreement
+
+pub fn both_sides_agree(before: State, after: State, user_id: Str) -> Bool {
+  after.stays.all_changes(before.stays, (_, was, now) => {
+    changed = now else return true
+    is_own_proposal(was, changed, user_id)
+      and (was is none or was is some(previous) and is_agreed_by_both(previous, changed, user_id))
+  })
+}
+
+// Nobody can put a proposal in the other side's mouth, and then accept it.
+fn is_own_proposal(was: Stay?, now: Stay, user_id: Str) -> Bool {
+  proposal = now.proposal else return true
+  was?.proposal == proposal or now.person_on(proposal.by) == user_id
+}
+
+// Each leg was agreed already, for the same herd and at least those days, or it's exactly what one
+// side proposed and the other is now accepting. So a herd can't grow without the landholder.
+fn is_agreed_by_both(was: Stay, now: Stay, user_id: Str) -> Bool {
+  now.agreed.all(leg => {
+    was.agreed.any(earlier => earlier.mob == leg.mob and earlier.span.contains(leg.span))
+      or is_accepting(was, leg, user_id)
+  })
+}
+
+fn is_accepting(was: Stay, leg: Leg, user_id: Str) -> Bool {
+  was.proposal is some(proposal)
+    and proposal.leg == leg
+    and was.person_on(proposal.by.other()) == user_id
+}
+
+// The same herds are on the same days before today, so feed that's been eaten can't be given back.
+pub fn past_is_fixed(before: State, after: State, today: Date) -> Bool {
+  after.stays.all_changes(before.stays, (_, was, now) => {
+    (some(previous), some(changed)) = (was, now) else return true
+    past_is_in(previous.agreed, changed.agreed, today)
+      and past_is_in(changed.agreed, previous.agreed, today)
+  })
+}
+
+fn past_is_in(legs: [Leg], others: [Leg], today: Date) -> Bool {
+  legs.all(leg => {
+    past = leg.span.before(today) else return true
+    others.any(other => other.mob == leg.mob and other.span.contains(past))
+  })
+}
+
+// ## Feed
+
+pub fn feed_adds_up(before: State, after: State) -> Bool {
+  after.stays.totals_match(
+    before.stays,
+    key: row => row.request.paddock_id,
+    amount: row => row.feed_used.units,
+    totals: after.feed_booked,
+    totals_before: before.feed_booked,
+    total: total => total.units,
+  )
+}
+
+// Either a stay or a lower estimate could break this, so it looks at both tables.
+pub fn feed_is_enough(before: State, after: State) -> Bool {
+  bookings_fit = after.feed_booked.all_changes(before.feed_booked, (id, was, now) => {
+    (now else 0) <= (was else 0) or is_within_feed(after, id)
+  })
+
+  estimates_cover = after.paddocks.all_changes(before.paddocks, (id, was, now) => {
+    (now?.listing.feed else 0) >= (was?.listing.feed else 0) or is_within_feed(after, id)
+  })
+
+  bookings_fit and estimates_cover
+}
+
+fn is_within_feed(db: State, paddock_id: Str) -> Bool {
+  (db.feed_booked.get(paddock_id) else 0) <= Feed(db.paddocks.get(paddock_id)?.listing.feed else 0)
+}
+
+// ## Days
+
+pub fn owners_are_apart(before: State, after: State) -> Bool {
+  after.stays.all_changes(before.stays, (_, was, now) => {
+    changed = now else return true
+    (paddock_id, owner_id) = (changed.request.paddock_id, changed.request.owner_id)
+    changed.agreed.all(leg => {
+      was_held(was, changed, leg.span) or not after.has_other_owner(paddock_id, owner_id, leg.span)
+    })
+  })
+}
+
+pub fn herds_are_in_one_place(before: State, after: State) -> Bool {
+  after.stays.all_changes(before.stays, (id, was, now) => {
+    changed = now else return true
+    changed.agreed.all(leg => {
+      was_held(was, changed, leg.span)
+        or not after.has_other_stay(changed.request.herd_id, id, leg.span)
+    })
+  })
+}
+
+// Days that a stay already held can't make a new clash.
+fn was_held(was: Stay?, now: Stay, span: Span) -> Bool {
+  was is some(previous)
+    and previous.request == now.request
+    and previous.agreed.any(leg => leg.span.contains(span))
+}
