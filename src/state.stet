@@ -9,6 +9,7 @@ import ../share/feed { Feed, Mob }
 import ../share/listing { Listing, Name }
 import ../share/price { Quote }
 import ../share/steps { Step }
+import ./harms
 import ./roles { Role }
 import ./rules
 import ./stay { Side, Stay }
@@ -124,6 +125,12 @@ pub State is saved_state.Stored {
       rules.past_is_fixed(before, after, days.day_at(tx.now)),
     )
     proved require kept_past
+
+    // The `if` leaves out the tests that break a rule on purpose.
+    if not tx.skips_proof {
+      proved require if harms.no_mixed_herds(before) { harms.no_mixed_herds(after) }
+      proved require if harms.no_overgrazing(before) { harms.no_overgrazing(after) }
+    }
   }
 
   // These run after every change too, and a new release tests them on all the rows that it finds.
