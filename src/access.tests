@@ -1,13 +1,19 @@
 import server/access_test { Customer }
-import server/scenarios { TestClient, anonymous }
+import server/request_search
+import server/scenarios { Reply, TestClient, anonymous }
 import server/two_worlds
 import ../share/days { between, on }
 import ../share/feed { mob_of }
 import ./account { joined, signed_in }
-import ./fixtures { accept_stay, add_herd, ask_change, ask_for, offer_paddock, seen_by }
+import ./fixtures {
+  accept_stay, add_herd, ask_change, ask_for, offer_paddock, resize_herd, seen_by,
+}
 import ./main { play }
 import ./people { invited }
 import ./moves
+import ./board
+import ./history
+import ./herds
 
 // This fails if a user can see or change what's another's, or use what's only for staff. It finds
 // each export by itself, and this lists what the app is meant to share.
@@ -23,9 +29,16 @@ test "each route keeps users apart" with scenarios {
   ])
 }
 
-// The test above lets a `:shared` route send anything. This one plays a scene twice, changing only
-// a secret, and fails if any route then sends an outsider something different. Copy it for each
-// thing that your app hides, such as a private title or a bid.
+// This sends generated requests, moves the clock and restarts the server. It fails on a panic, or
+// if a rule has to stop something that a mutation should have refused in words.
+// It has one seed, since each takes half a minute to find its requests.
+test "no request breaks a rule" with scenarios {
+  set_time_limit(5m)
+  request_search.run(play, 1, set_up_users)
+}
+
+// The first test lets a `:shared` route send anything. Each of these plays a scene twice, changing
+// only a secret, and fails if any route then sends an outsider something different.
 test "only staff can tell what a member's email address is" with scenarios {
   set_time_limit(5m)
   two_worlds.run(play, worlds => {
@@ -36,7 +49,60 @@ test "only staff can tell what a member's email address is" with scenarios {
       () => admin.post_call(Server.people.invite("Ann", "ann@example.com", :member)),
       () => admin.post_call(Server.people.invite("Ann", "amy@example.com", :member)),
     )
+    use_herd_routes(bo, admin)
   })
+}
+
+test "nobody else can tell what an owner was quoted, or that their herd has grown" with scenarios {
+  set_time_limit(5m)
+  two_worlds.run(play, worlds => {
+    (ann, bo) = (joined("ann"), joined("bo"))
+    (bore, herd) = (offer_paddock(ann, "Bore", 1_000), add_herd(bo, "Cows", mob_of(0, 10, 0)))
+    accept_stay(ann, ask_for(bo, bore, herd, between("03-05", "03-14")))
+    _ = worlds.secretly(owner: bo, outsiders: [ann], () => {
+      resize_herd(bo, herd, mob_of(0, 20, 0))
+      bo.post_call(Server.board.set_quote(herd, bore, 4_200))
+    })
+
+    use_herd_routes(ann, bo)
+  })
+}
+
+test "a third owner can't tell whose herd has the paddock, or what's said about it" with scenarios {
+  set_time_limit(5m)
+  two_worlds.run(play, worlds => {
+    (ann, bo, cy, di) = (joined("ann"), joined("bo"), joined("cy"), joined("di"))
+    bore = offer_paddock(ann, "Bore", 1_000)
+    (bos, cys) = (add_herd(bo, "Cows", mob_of(0, 10, 0)), add_herd(cy, "Calves", mob_of(20, 0, 0)))
+    _ = worlds.secretly_either(
+      owner: ann,
+      outsiders: [di],
+      () => book_and_write(ann, ask_for(bo, bore, bos, between("03-05", "03-14")), "Hello, Bo"),
+      () => book_and_write(ann, ask_for(cy, bore, cys, between("03-05", "03-14")), "Hello, Cy"),
+    )
+    use_herd_routes(di, ann)
+  })
+}
+
+fn book_and_write(holder: TestClient, id: Str, message: Str) -> Reply {
+  accept_stay(holder, id)
+  holder.post_call(Server.history.write(id, message))
+}
+
+// two_worlds can't make up a valid herd, so an outsider calls the exports that take one here.
+fn use_herd_routes(outsider: TestClient, holder: TestClient) {
+  herd = add_herd(outsider, "Steers", mob_of(0, 1, 0))
+  id = ask_for(outsider, offer_paddock(holder, "Creek", 99), herd, between("04-01", "04-02"))
+  accept_stay(holder, id)
+  resize_herd(outsider, herd, mob_of(0, 2, 0))
+  outsider.send(Server.moves.leave_early(seen_by(outsider, id), on("04-01")))
+  ask_change(outsider, id, between("04-01", "04-02"))
+  _ = outsider.post_call(
+    Server.moves.offer_shorter(seen_by(outsider, id), between("04-01", "04-01"))
+  )
+  _ = outsider.post_call(Server.moves.decline(seen_by(outsider, id)))
+  spare = outsider.send(Server.herds.one(add_herd(outsider, "Spare", mob_of(1, 0, 0))))
+  outsider.send(Server.herds.remove(calls.Seen.of(spare)))
 }
 
 // List what a lower role may use after `except`, so that a route that's added later is refused too.

@@ -1,6 +1,6 @@
 // The stay screens, with both sides looking at once.
 import test_tabs { css }
-import server/scenarios { becomes_true, wait }
+import server/scenarios { TestClient, becomes_true, wait }
 import ../share/days { between }
 import ../share/feed { mob_of }
 import ./account { joined }
@@ -110,5 +110,47 @@ test "stays are listed by whose turn it is, and can be declined or withdrawn" {
       "Agreed", "A at Bore", "Grazing now",
       "Past", "D at Bore", "Withdrawn", "C at Bore", "Declined",
     ]
+  })
+}
+
+// Bo has asked Ann for a paddock, and also offers one. Returns the addresses of Bo's screens.
+fn bos_screens(ann: TestClient, bo: TestClient) -> List<Text> {
+  name = "The long paddock behind the old shearing shed on the river"
+  (bore, herd) =
+    (offer_paddock(ann, name, 100_000_000), add_herd(bo, name, mob_of(50_000, 50_000, 50_000)))
+  id = ask_for(bo, bore, herd, between("03-05", "08-31"))
+  accept_stay(ann, id)
+  [
+    "/",
+    "/grass/{bore}",
+    "/stays",
+    "/stays/{id}",
+    "/herds",
+    "/herds/{herd}",
+    "/paddocks",
+    "/paddocks/{offer_paddock(bo, name, 5)}",
+    "/paddocks/new",
+  ]
+}
+
+test "every screen fits a phone, even with long names and the largest numbers" {
+  set_time_limit(2m)
+  play(() => {
+    (ann, bo) = (joined("ann"), joined("bo"))
+    tab = bo.open_tab("/account")
+    tab.resize(360, 740)
+    for address in bos_screens(ann, bo) {
+      tab.visit(address)
+      expect tab.count(css("main h1")) == 1 and tab.is_visible("Your account")
+      expect not tab.overflows_horizontally(css("html"))
+    }
+  })
+}
+
+test "clicking and typing at random breaks no screen" {
+  set_time_limit(2m)
+  play(() => {
+    (ann, bo) = (joined("ann"), joined("bo"))
+    bo.open_tab(bos_screens(ann, bo)[each(0..9)]).run_random_steps(30)
   })
 }
