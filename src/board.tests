@@ -149,3 +149,19 @@ test "a paddock that's off the board is shown only to those who asked for it, wi
     expect joined("cy").open_tab("/grass/{bore}").is_visible("That paddock isn't on the board.")
   })
 }
+
+test "a herd that's booked somewhere is shown its next paddock from the day after" with test_tabs {
+  play(() => {
+    (ann, bo) = (joined("ann"), joined("bo"))
+    (bore, herd) = (offer_paddock(ann, "Bore", 200), add_herd(bo, "Cows", mob_of(0, 10, 0)))
+    _ = offer_paddock(ann, "Creek", 400)
+    accept_stay(ann, ask_for(bo, bore, herd, between("03-01", "03-10")))
+    tab = bo.open_tab("/")
+    expect tab.texts(css(".length span")) == ["40 days from 11 Mar", "10 days from 11 Mar"]
+    expect tab.attribute(css("tr:has([aria-label='Trucking to Bore']) .gauge div"), "style")
+      == "width: 25%;"
+    tab.click("Creek")
+    expect tab.attribute(css(".band.elsewhere"), "aria-label")
+      == "Your herd is booked: 1 Mar to 10 Mar 2027"
+  })
+}

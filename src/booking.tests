@@ -14,6 +14,7 @@ import ./main { play }
 import ./moves
 import ./herds
 import ./paddocks
+import ./stays
 
 with scenarios
 
@@ -55,6 +56,8 @@ test "a larger herd isn't covered until the landholder accepts it" with test_tab
     expect holder.texts(css(".legs strong")) == ["1 Mar to 10 Mar 2027", "11 Mar to 20 Mar 2027"]
     expect holder.texts(css(".tally dd"))
       == ["20 days, using 400 grazing days", "$7.00 per head per week", "$400.00"]
+    holder.visit("/stays")
+    expect holder.texts(css("li small")) == ["1 Mar to 20 Mar 2027 · 30 head · bo's cattle"]
     owner.visit("/herds")
     expect owner.texts(css(".has-grass")) == ["Bore, 1 Mar to 20 Mar 2027"]
     expect feed_left(bo, bore) == 600 and not stay_of(bo, id).is_outgrown
@@ -79,6 +82,7 @@ test "a larger herd can use the feed that its stay already holds, and no more" {
     expect ask_change(bo, id, between("03-11", "03-20")) fails e
       and e.message.contains("last this herd 9 days")
     ask_change(bo, id, between("03-11", "03-19"))
+    expect ann.send(Server.stays.one(id)).what_fits == between("03-11", "03-19")
     ann.send(Server.moves.offer_shorter(seen_by(ann, id), between("03-11", "03-15")))
     accept_stay(bo, id)
     expect stay_of(bo, id).agreed == [cows(10, "03-01", "03-10"), cows(100, "03-11", "03-15")]

@@ -1,10 +1,11 @@
 import server/scenarios { Checkpoint, checkpoint, last_as_reply, wait }
 import ../share/days { between }
 import ../share/feed { mob_of }
-import ./account { joined }
+import ./account { joined, signed_in }
 import ./fixtures { accept_stay, add_herd, ask_for, offer_paddock }
 import ./history
 import ./main { play }
+import ./people { invited }
 
 with scenarios
 
@@ -54,5 +55,22 @@ test "a run of messages makes one mail, which doesn't quote them" {
     ann.send(Server.history.write(id, "Are you still coming?"))
     wait(30s)
     expect mails_to("bo", since) == 2
+  })
+}
+
+test "someone whose account is disabled gets no more mail" {
+  play(() => {
+    (ann, (bo, bo_id)) = (joined("ann"), invited("bo"))
+    id = ask_for(
+      bo,
+      offer_paddock(ann, "Bore", 99),
+      add_herd(bo, "Cows", mob_of(0, 9, 0)),
+      between("03-05", "03-06"),
+    )
+    signed_in("admin").send(Server.people.set_disabled(bo_id, true))
+    since = checkpoint()
+    accept_stay(ann, id)
+    wait(30s)
+    expect mails_to("bo", since) == 0
   })
 }

@@ -50,6 +50,8 @@ test "when a request no longer fits, the landholder is offered the part that doe
     holder = ann.open_tab("/stays/{id}")
     expect holder.has_text(css(".alert"), "Another owner's herd")
       and not holder.is_visible("Accept")
+    expect holder.attribute(css(".band.taken"), "aria-label")
+      == "Another owner: 1 Mar to 6 Mar 2027"
     holder.click("Offer a shorter stay")
     expect (holder.value("First day"), holder.value("Last day")) == ("2027-03-07", "2027-03-19")
     expect holder.is_visible("13 days, using 390 grazing days, for $390.00")
@@ -104,6 +106,7 @@ test "stays are listed by whose turn it is, and can be declined or withdrawn" {
     expect owner.is_visible("Nothing is booked.")
 
     owner.visit("/stays")
+    expect owner.texts(css("nav .badge")) == ["1"]
     expect owner.texts(css("section h2, li strong, li .badge")) == [
       "Waiting for your answer", "B at Bore", "Shorter stay offered",
       "Waiting for their answer", "E at Bore", "Requested",
