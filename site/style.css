@@ -10,7 +10,7 @@
   --grass: light-dark(#5b7a2b, #9dbb61);
 }
 
-.brand { font-family: var(--font-heading); font-size: 1.15rem }
+.brand { font-family: var(--font-heading); font-size: 1.15rem; white-space: nowrap }
 .shell nav .badge { background: var(--primary); color: var(--primary-foreground); border-radius: 1rem }
 .account-link { color: inherit; text-decoration: none; --gap: 0.5rem }
 h1, h2, dd { overflow-wrap: anywhere }
@@ -23,7 +23,8 @@ h1, h2, dd { overflow-wrap: anywhere }
 .beside form { max-width: none }
 .typed { white-space: pre-line; overflow-wrap: anywhere }
 .figure { font-family: var(--font-heading); font-size: 1.3rem }
-.card-title { display: flex; justify-content: space-between; align-items: start; gap: 1rem }
+.empty > .row { margin-block-start: 0.75rem }
+.card-title { margin: 0; display: flex; justify-content: space-between; align-items: start; gap: 1rem }
 .facts { display: grid; gap: 0.4rem; margin: 0 }
 .facts > div { display: flex; align-items: baseline; justify-content: space-between; gap: 1rem }
 .card > footer.row { justify-content: start; margin: 0; padding-block-start: 0 }
@@ -44,7 +45,8 @@ p.alert { max-width: none }
 .two-lines.alert { padding: 0.6rem 0.8rem }
 .two-lines small { color: var(--muted-foreground) }
 .until strong, .per-day strong { font-family: var(--font-heading); font-size: 1.2rem }
-.length { min-width: 10rem; text-align: start }
+.until small { white-space: normal }
+.length { min-width: 9rem; text-align: start }
 .per-day { justify-items: end }
 .quote { display: inline-grid; gap: 0.2rem; justify-self: start }
 .quote .input { width: 8.5rem }
@@ -52,10 +54,18 @@ p.alert { max-width: none }
 .gauge { display: flex; height: 0.55rem; border-radius: 1rem; background: var(--muted); overflow: hidden }
 .gauge > div { background: var(--grass); border-radius: inherit }
 
-@media (max-width: 40rem) {
+/* On a tablet, the cost of a day matters more than the column that leads up to it. */
+@media (48rem < width < 62rem) {
+  .board :is(th, td):nth-child(4), .account-link > .wide-only, .shell nav a > svg { display: none }
+  .quote .input { width: 7.5rem }
+  .length { min-width: 6rem; white-space: normal }
+  .per-day small { white-space: normal }
+}
+
+@media (width <= 48rem) {
   .search { grid-template-columns: 1fr 1fr }
   .search > :first-child { grid-column: 1 / -1 }
-  .two-lines { padding-block: 0 }
+  .board .two-lines { padding-block: 0 0.4rem }
   .per-day { justify-items: start }
 }
 
@@ -66,7 +76,7 @@ main.flow > section { border: 0; padding-block-start: 0 }
 .stay-list a { color: inherit; text-decoration: none }
 .stay-list a::after { content: ""; position: absolute; inset: 0 }
 .stay-list li:hover a { color: var(--primary-text); text-decoration: underline }
-.has-grass { display: flex; gap: 0.5rem; align-items: center; color: var(--grass); font-weight: 600 }
+.has-grass { display: flex; gap: 0.5rem; align-items: center; color: var(--grass); font-weight: 600; text-decoration: none }
 .badges { --gap: 0.4rem }
 .proposal { border-color: var(--primary); border-inline-start-width: 4px }
 .legs { display: grid; gap: 0.9rem; margin: 0; padding: 0; list-style: none }

@@ -163,5 +163,10 @@ test "a herd that's booked somewhere is shown its next paddock from the day afte
     tab.click("Creek")
     expect tab.attribute(css(".band.elsewhere"), "aria-label")
       == "Your herd is booked: 1 Mar to 10 Mar 2027"
+
+    tab.click("Back to the board")
+    expect tab.has_text(css(".alert"), "This herd is booked for 1 Mar to 10 Mar 2027,")
+    tab.click("Look from 11 Mar 2027")
+    expect tab.value("Arriving from") == "2027-03-11" and tab.count(css(".alert")) == 0
   })
 }
