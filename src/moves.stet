@@ -63,13 +63,8 @@ export mutation accept(user: User, edit db: State, edit tx: Tx, seen: Seen<Versi
 
   // A proposal holds nothing, so the days or the feed may have gone since it was made.
   check_possible(db, tx, turn.id, current, leg)
-  finish(
-    edit db,
-    edit tx,
-    turn,
-    :accepted(leg),
-    current.settled_on(legs.followed_by(current.agreed, leg)),
-  )
+  agreed = legs.followed_by(current.agreed, leg)
+  finish(edit db, edit tx, turn, :accepted(leg), current.settled_on(agreed))
 }
 
 export mutation offer_shorter(
@@ -92,10 +87,7 @@ export mutation offer_shorter(
 
   leg = Leg { span, mob: longer.mob }
   check_possible(db, tx, turn.id, current, leg)
-  finish(edit db, edit tx, turn, :offered(leg), Stay {
-    ..current,
-    proposal: Proposal { by: turn.side, leg },
-  })
+  finish(edit db, edit tx, turn, :offered(leg), current.proposing(turn.side, leg))
 }
 
 export mutation decline(user: User, edit db: State, edit tx: Tx, seen: Seen<Version>) {
@@ -124,20 +116,14 @@ export mutation ask_change(
   }
 
   leg = Leg { span, mob: herd_as_seen(db, user, herd).details.mob }
-  if current.agreed.last() is some(last)
-      and last.mob == leg.mob
-      and last.span.has(span.first)
-      and last.span.last == span.last {
+  if current.already_ends_with(leg) {
     fail calls.invalid(
       "That's what is already agreed. Edit the herd first, or choose another last day."
     )
   }
 
   check_possible(db, tx, turn.id, current, leg)
-  finish(edit db, edit tx, turn, :asked_change(leg), Stay {
-    ..current,
-    proposal: Proposal { by: turn.side, leg },
-  })
+  finish(edit db, edit tx, turn, :asked_change(leg), current.proposing(turn.side, leg))
 }
 
 export mutation cancel(user: User, edit db: State, edit tx: Tx, seen: Seen<Version>) {
@@ -168,14 +154,8 @@ export mutation leave_early(
     )
   }
 
-  day_after = last_day.plus_days(1) else never
-  finish(
-    edit db,
-    edit tx,
-    turn,
-    :left_early(last_day),
-    current.settled_on(legs.before(current.agreed, day_after)),
-  )
+  kept = legs.before(current.agreed, last_day.plus_days(1) else never)
+  finish(edit db, edit tx, turn, :left_early(last_day), current.settled_on(kept))
 }
 
 // A stay on which the user may make a move, and which side of it they're on.

@@ -55,6 +55,17 @@ pub fn Side.other(self) -> Side {
 // Whether any of these days has been agreed.
 pub fn Stay.holds_any(self, span: Span) -> Bool { @agreed.any(leg => leg.span.overlaps(span)) }
 
+pub fn Stay.already_ends_with(self, leg: Leg) -> Bool {
+  @agreed.last() is some(last)
+    and last.mob == leg.mob
+    and last.span.has(leg.span.first)
+    and last.span.last == leg.span.last
+}
+
+pub fn Stay.proposing(self, by: Side, leg: Leg) -> Stay {
+  Stay { ..self, proposal: Proposal { by, leg } }
+}
+
 // Turning down a change leaves the agreement as it was, and turning down a request ends the stay.
 pub fn Stay.without_proposal(self, ending: Ending) -> Stay {
   Stay { ..self, proposal: none, ending: if @agreed.is_empty() { ending } else { none } }

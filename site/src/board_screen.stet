@@ -44,7 +44,9 @@ view BoardScreen(
       />
     </div>
     <AlreadyBooked
-      bookings={@shopper.herd_bookings.filter(span => span.last >= max(@from else @shopper.today, @shopper.today))}
+      bookings={@shopper.herd_bookings.filter(
+        span => span.last >= max(@from else @shopper.today, @shopper.today)
+      )}
       on.look_from={(@from, @until) = (value, none)}
     />
     <Comparison
@@ -66,6 +68,7 @@ view BoardScreen(
 view AlreadyBooked(bookings: List<Span>, on.look_from: Date) {
   last = bookings.map(span => span.last).max() else return
   dates = bookings.sorted_by(span => span.first).map(wording.span).join(" and ")
+
   <div class="alert row">
     <span>"This herd is booked for {dates}, so the stays below leave those days out."</span>
     if last.plus_days(1) is some(day) {

@@ -49,7 +49,9 @@ pub view Comparison(herd_id: Str, rows: List<Prospect>) {
       }
     }
   </data_table.Table>
-  <small class="muted">"Enter each trucking quote as the total, there and back. Only you see your quotes."</small>
+  <small class="muted">
+    "Enter each trucking quote as the total, there and back. Only you see your quotes."
+  </small>
   if @table.page_count > 1 { <data_table.Footer table={@table}/> }
 }
 
