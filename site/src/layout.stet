@@ -4,6 +4,7 @@ import editing { Draft }
 import icons { Icon }
 import router
 import widgets/dialog
+import widgets/tooltips
 import ../../share/days { Span }
 import ../../src/account
 import ../../src/stays
@@ -43,7 +44,7 @@ pub view Shell(children: view()) in Layout {
           <Icon name={icons.calendar_range}/>
           "Stays"
           if @waiting > 0 {
-            <span class="badge primary" title="Waiting for your answer">"{@waiting}"</span>
+            <span class="badge primary" data-tip="Waiting for your answer">"{@waiting}"</span>
           }
         </a>
         <a href="/herds" aria-current={current(["herds"])}><Icon name={icons.tags}/>"My herds"</a>
@@ -59,6 +60,7 @@ pub view Shell(children: view()) in Layout {
     <main class="flow">children()</main>
   </div>
   <dialog.ConfirmDialog/>
+  <tooltips.Tooltips/>
 }
 
 // A link's `aria-current`, given the first segments of the paths that it stands for.

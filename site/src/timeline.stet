@@ -39,7 +39,7 @@ pub view Timeline(window: Span, bands: List<Band>) {
           class="band {band.shade.name}"
           role="img"
           aria-label={words}
-          title={words}
+          data-tip={words}
           style.left="{left}%"
           style.width="{width}%"
         ></div>
