@@ -12,6 +12,7 @@ pub fn Span.lasting(first: Date, length: Int) -> Span? {
 }
 
 pub fn Span.days(self) -> Int {
+  claim result == @last.day_number() - @first.day_number() + 1
   claim result >= 1
 
   time.days_between(@first, @last) + 1

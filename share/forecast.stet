@@ -44,7 +44,7 @@ pub fn Pasture.longest_stay(self, mob: Mob, earliest: Date, latest: Date?) -> Fo
     stay.span.first >= earliest
       and @open.contains(stay.span)
       and not @taken.any(span => span.overlaps(stay.span))
-      and mob.feed_for(stay.span) <= @feed_left
+      and mob.daily_feed() * stay.span.days() <= @feed_left
       and (latest is none or latest is some(day) and stay.span.last <= day)
   }
 

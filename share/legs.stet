@@ -9,6 +9,7 @@ import ./price { Dollars, Price }
 pub data Leg { span: Span, mob: Mob }
 
 pub fn Leg.feed(self) -> Feed {
+  claim result == @mob.daily_feed() * @span.days()
   claim result > 0
 
   @mob.feed_for(@span)

@@ -16,7 +16,11 @@ pub data Price { amount: UnitPrice, basis: Basis = :head_week }
 // What the landholder charges for this mob on these days, to the nearest cent.
 pub fn Price.agistment(self, mob: Mob, span: Span) -> Dollars {
   claim match @basis {
-    :head_week => is_nearest(result.units, @amount.units * mob.head() * span.days(), 7)
+    :head_week => is_nearest(
+      result.units,
+      @amount.units * (mob.calves.head + mob.cows.head + mob.bulls.head) * span.days(),
+      7,
+    )
     :grazing_day =>
       is_nearest(result.units, @amount.units * mob.daily_feed().units * span.days(), 100)
   }

@@ -65,7 +65,8 @@ pub fn both_sides_agree(before: State, after: State, user_id: Str) -> Bool {
 // Nobody can put a proposal in the other side's mouth, and then accept it.
 fn is_own_proposal(was: Stay?, now: Stay, user_id: Str) -> Bool {
   proposal = now.proposal else return true
-  was?.proposal == proposal or now.person_on(proposal.by) == user_id
+  proposer = if proposal.by is :owner { now.request.owner_id } else { now.request.holder_id }
+  was?.proposal == proposal or proposer == user_id
 }
 
 // Each leg was agreed already, for the same herd and at least those days, or it's exactly what one
@@ -78,9 +79,9 @@ fn is_agreed_by_both(was: Stay, now: Stay, user_id: Str) -> Bool {
 }
 
 fn is_accepting(was: Stay, leg: Leg, user_id: Str) -> Bool {
-  was.proposal is some(proposal)
-    and proposal.leg == leg
-    and was.person_on(proposal.by.other()) == user_id
+  proposal = was.proposal else return false
+  answerer = if proposal.by is :owner { was.request.holder_id } else { was.request.owner_id }
+  proposal.leg == leg and answerer == user_id
 }
 
 // The same herds are on the same days before today, so feed that's been eaten can't be given back.
