@@ -7,6 +7,7 @@ The brief leaves these open. Each says what the app does until the owner decides
 - **How is a paddock priced?** The landholder chooses between a price per head per week and a price per grazing day, in Australian dollars. The app takes no payments.
 - **May one owner's two herds share a paddock?** Yes, since the brief only keeps two owners apart. Both herds' feed is counted.
 - **Does a smaller herd need agreement too?** Yes. It changes what the landholder is paid, so every change to an agreed herd goes to them.
+- **Does grass grow back?** Not by itself. A paddock's feed is one total, which past stays count against, so after rain its landholder raises the figure.
 - **When does a day begin?** At midnight in central Australia (UTC+9:30, all year), for everyone.
 
 ## Rules that must always hold
@@ -16,10 +17,10 @@ Anyone can join, and the same person can be both a landholder and a cattle owner
 
 - **A visitor** sees nothing but the welcome page.
 - **Every member** sees the paddocks on the board, who offers them, how much feed is left and which days are taken. They don't see who took those days.
-- **A landholder** offers paddocks, and only they can change their own. They accept a request, decline it or offer a shorter stay. They see a herd only as it was put to them in a request.
+- **A landholder** offers paddocks, and only they can change their own. They accept a request, decline it or offer a shorter stay. They see a herd only as it was put to them in a request, and whether it's booked on the days that were asked for.
 - **A cattle owner** enters herds and trucking quotes, which nobody else can see or change. They request dates, answer a shorter offer, ask to change a stay, and can leave early.
 - **A stay** and its messages are seen only by its landholder and its cattle owner.
-- **Staff and admins** manage accounts. They see no more of herds, quotes or stays than any other member does.
+- **Staff and admins** manage accounts, and disabling someone takes their paddocks off the board. They see no more of herds, quotes or stays than any other member does.
 
 ### Feed and days
 - A herd's stay is rounded down to whole days.
@@ -33,3 +34,20 @@ Anyone can join, and the same person can be both a landholder and a cattle owner
 - A stay keeps the price at which it was requested.
 - Days that have passed can't be booked, changed or given back.
 - Nobody books their own paddock.
+
+## Other rules that a user would notice
+- The board shows the first free run of days from the chosen date, even if a later one is longer. It leaves out the days on which the herd is already booked.
+- A trucking quote is the total there and back, for one herd and one paddock. A stay shows the quote as it is now.
+- "Cheapest" compares only the paddocks that have a quote, once there are two.
+- A request holds no days and no feed. An owner can ask several landholders for the same days, and the first to accept gets the herd.
+- A herd can't have two waiting requests for the same days in one paddock.
+- A request whose first day has passed can't be accepted, but a shorter stay can still be offered. It lapses after its last day.
+- A shorter stay is any part of the days that were proposed, so it may start later as well as end sooner.
+- Declining or withdrawing ends a request. For a change, it leaves the agreement as it was.
+- A change replaces the stay from its first day on, and can't leave a gap.
+- Editing a herd changes none of its stays or requests. Its owner is warned while it has more of any kind of animal, or eats more, than the landholder was told.
+- Either side can cancel until the day before a stay begins. After that only the owner can end it early, and today is the earliest last day.
+- A herd can't be removed while it has a waiting request or a stay that isn't over.
+- A paddock is never deleted. Off the board it gets no new requests, and its stays and waiting requests go on.
+- A landholder can't list two paddocks with the same name and location.
+- Each move is mailed to the other side. So is a message, without its text, unless its writer was the last to act in that stay, within the hour.
