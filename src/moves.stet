@@ -14,6 +14,7 @@ import ./herds { OwnHerd }
 import ./history
 import ./state { State }
 import ./stay { Proposal, Request, Side, Stay }
+import ./rules
 
 pub data Version { id: Text, revision: Int }
 pub data Asking { paddock_id: Text, price: Price }
@@ -64,6 +65,17 @@ export mutation accept(user: User, edit db: State, edit tx: Tx, seen: Seen<Versi
   // A proposal holds nothing, so the days or the feed may have gone since it was made.
   check_possible(db, tx, turn.id, current, leg)
   agreed = legs.followed_by(current.agreed, leg)
+
+  // Only the new leg can clash with another stay, and it leaves the past alone.
+  spec today = days.day_at(tx.now)
+  prove every part in agreed {
+    part == leg or any earlier in current.agreed {
+      earlier.mob == part.mob and earlier.span.contains(part.span)
+    }
+  }
+
+  prove rules.past_is_in(current.agreed, agreed, today)
+  prove rules.past_is_in(agreed, current.agreed, today)
   finish(edit db, edit tx, turn, :accepted(leg), current.settled_on(agreed))
 }
 

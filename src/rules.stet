@@ -93,7 +93,7 @@ pub fn past_is_fixed(before: State, after: State, today: Date) -> Bool {
   })
 }
 
-fn past_is_in(legs: [Leg], others: [Leg], today: Date) -> Bool {
+pub fn past_is_in(legs: [Leg], others: [Leg], today: Date) -> Bool {
   legs.all(leg => {
     past = leg.span.before(today) else return true
     others.any(other => other.mob == leg.mob and other.span.contains(past))
