@@ -170,3 +170,22 @@ test "a herd that's booked somewhere is shown its next paddock from the day afte
     expect tab.value("Arriving from") == "2027-03-11" and tab.count(css(".alert")) == 0
   })
 }
+
+test "a long board has pages, and can be searched by district" with test_tabs {
+  play(() => {
+    (ann, bo) = (joined("ann"), joined("bo"))
+    for number in 1..=200 { _ = offer_paddock(ann, "Paddock {number}", 100 + number) }
+    _ = ann.send(Server.paddocks.offer(Listing {
+      ..sample_listing("Gidgee", 10),
+      location: "Winton, Qld",
+    }))
+
+    _ = add_herd(bo, "Cows", mob_of(0, 2, 0))
+    tab = bo.open_tab("/")
+    expect tab.count(css(".paddock")) < 200
+      and tab.texts(css(".paddock strong"))[0] == "Paddock 200"
+    tab.type(css("input[type=search]"), "winton")
+    wait(1s)
+    expect tab.texts(css(".paddock strong")) == ["Gidgee"]
+  })
+}

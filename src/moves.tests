@@ -175,20 +175,20 @@ test "strangers and admins can't see or answer a request, and its owner can't ac
 
 test "requests that are accepted at the same moment can't take the same days or the same feed" {
   play(() => {
-    simulate(only: [], () => {
-      ann = joined("ann")
-      (bore, creek) = (offer_paddock(ann, "Bore", 1_000), offer_paddock(ann, "Creek", 250))
-      var for_same_days = List<Seen<Version>>(), for_same_feed = List<Seen<Version>>()
-      for i, name in ["bo", "cy", "di"] {
-        owner = joined(name)
-        herd = add_herd(owner, "Cows", mob_of(0, 10, 0))
-        for_same_days.push(seen_by(ann, ask_for(owner, bore, herd, between("03-05", "03-14"))))
-        for_same_feed.push(
-          seen_by(ann, ask_for(owner, creek, herd, between("0{i + 4}-01", "0{i + 4}-10")))
-        )
-      }
+    ann = joined("ann")
+    (bore, creek) = (offer_paddock(ann, "Bore", 1_000), offer_paddock(ann, "Creek", 250))
+    var for_same_days = List<Seen<Version>>(), for_same_feed = List<Seen<Version>>()
+    for i, name in ["bo", "cy", "di"] {
+      owner = joined(name)
+      herd = add_herd(owner, "Cows", mob_of(0, 10, 0))
+      for_same_days.push(seen_by(ann, ask_for(owner, bore, herd, between("03-05", "03-14"))))
+      for_same_feed.push(
+        seen_by(ann, ask_for(owner, creek, herd, between("0{i + 4}-01", "0{i + 4}-10")))
+      )
+    }
 
-      versions = for_same_days + for_same_feed
+    versions = for_same_days + for_same_feed
+    simulate(only: [], () => {
       statuses = tasks.map_index(6, i => ann.post_call(Server.moves.accept(versions[i])).status())
       expect statuses[..3].sorted() == [200, 400, 400] and statuses[3..].sorted() == [200, 200, 400]
     })
