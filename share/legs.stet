@@ -25,10 +25,21 @@ pub fn total_agistment(legs: [Leg], asked: Price) -> Dollars {
   legs.sum(leg => asked.agistment(leg.mob, leg.span))
 }
 
+// Each leg begins on the day after the one before it ends, so no day is missed or counted twice.
+pub spec fn run_on(legs: [Leg]) -> Bool {
+  every i in 1..legs.size {
+    legs[i].span.first.day_number() == legs[i - 1].span.last.day_number() + 1
+  }
+}
+
 // From the first day to the last, or none if nothing is agreed.
 pub fn whole_span(legs: [Leg]) -> Span? {
   claim (result is none) == legs.is_empty()
   claim every leg in legs { result is some(whole) and whole.contains(leg.span) }
+  claim if result is some(whole) {
+    (any leg in legs { leg.span.first == whole.first })
+      and (any leg in legs { leg.span.last == whole.last })
+  }
 
   earliest = try legs.min_by(leg => leg.span.first.day_number())
   latest = try legs.max_by(leg => leg.span.last.day_number())
@@ -49,6 +60,11 @@ pub fn before(legs: [Leg], day: Date) -> List<Leg> {
   }
 
   claim feed_units(result) <= feed_units(legs)
+  claim if run_on(legs) { run_on(result) }
+  claim if run_on(legs) and result.last() is some(part) {
+    part.span.last.day_number() + 1 == day.day_number()
+      or every leg in legs { leg.span.last <= part.span.last }
+  }
 
   var kept = List<Leg>()
   for done, leg in legs {
@@ -63,6 +79,18 @@ pub fn before(legs: [Leg], day: Date) -> List<Leg> {
     }
 
     invariant feed_units(kept) <= feed_units(legs[..done])
+    invariant if run_on(legs) {
+      run_on(kept)
+        and (done == 0
+          or legs[done - 1].span.first >= day
+          or kept.last() is some(part) and is_start_of(part, legs[done - 1], day))
+    }
+
+    invariant if run_on(legs) and kept.last() is some(part) {
+      part.span.last.day_number() + 1 == day.day_number()
+        or legs[done - 1].span.first < day
+          and every other in legs[..done] { other.span.last <= part.span.last }
+    }
 
     if leg.before(day) is some(part) { kept.push(part) }
   }
@@ -89,6 +117,11 @@ spec fn is_start_of(part: Leg, leg: Leg, day: Date) -> Bool {
 
 spec fn feed_units(legs: [Leg]) -> Int { legs.sum(leg => leg.feed().units) }
 
+pub spec fn leaves_no_gap(legs: [Leg], next: Leg) -> Bool {
+  legs.is_empty()
+    or any leg in legs { next.span.first.day_number() <= leg.span.last.day_number() + 1 }
+}
+
 // The legs once `next` has taken the place of everything from its first day on.
 pub fn followed_by(legs: [Leg], next: Leg) -> List<Leg> {
   claim every part in result {
@@ -102,8 +135,13 @@ pub fn followed_by(legs: [Leg], next: Leg) -> List<Leg> {
   }
 
   claim result.last() == next
+  claim if run_on(legs) and leaves_no_gap(legs, next) { run_on(result) }
 
   var joined = before(legs, next.span.first)
+  prove if run_on(legs) and leaves_no_gap(legs, next) and joined.last() is some(part) {
+    part.span.last.day_number() + 1 == next.span.first.day_number()
+  }
+
   joined.push(next)
   joined
 }

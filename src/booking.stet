@@ -24,7 +24,7 @@ pub fn obstacle_to(
   spec is_free = leg.span.first >= today
     and not db.has_other_owner(asked.paddock_id, asked.owner_id, leg.span)
     and not db.has_other_stay(asked.herd_id, id, leg.span)
-  claim if result is none { is_free }
+  claim if result is none { is_free and legs.leaves_no_gap(current.agreed, leg) }
 
   // The rules would all hold if everything were refused, so this says when a new request isn't.
   claim if current.agreed.is_empty() {

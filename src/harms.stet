@@ -2,11 +2,22 @@
 // new server starts out free of these harms, and state.stet proves that no change brings one about.
 import time { Date }
 import ../share/feed { Feed }
+import ../share/legs
 import ./state { State }
 import ./stay { Stay }
 
 spec fn is_grazing(row: Stay, day: Date) -> Bool {
   any leg in row.agreed { leg.span.has(day) }
+}
+
+pub spec fn is_whole(row: Stay) -> Bool {
+  legs.run_on(row.agreed) and (row.ending is none or row.agreed.is_empty() and row.proposal is none)
+}
+
+pub spec fn no_broken_stays(db: State) -> Bool {
+  every id: Text {
+    if db.stays.row(id) is some(row) { is_whole(row) }
+  }
 }
 
 // No truck arrives to find someone else's cattle in the paddock.
@@ -34,5 +45,5 @@ pub spec fn no_overgrazing(db: State) -> Bool {
 }
 
 pub proof fn a_new_server_is_harmless() {
-  claim no_mixed_herds(State {}) and no_overgrazing(State {})
+  claim no_mixed_herds(State {}) and no_overgrazing(State {}) and no_broken_stays(State {})
 }

@@ -5,6 +5,7 @@ import time { Date }
 import ../share/days { Span }
 import ../share/feed { Feed }
 import ../share/legs { Leg }
+import ./harms
 import ./state { Paddock, State }
 import ./stay { Stay }
 
@@ -131,6 +132,25 @@ fn is_within_feed(db: State, paddock_id: Str) -> Bool {
 }
 
 // ## Days
+
+// A stay is one unbroken run of days, with one herd on each. A start tests every saved row, so
+// `was` is never broken. It's only here because a proof begins from any rows at all.
+pub fn stays_are_whole(before: State, after: State) -> Bool {
+  after.stays.all_changes(before.stays, (_, was, now) => {
+    changed = now else return true
+    is_whole(changed) or was is some(previous) and not is_whole(previous)
+  })
+}
+
+// A stay that has ended holds nothing, or it would show as cancelled while its herd was grazing.
+fn is_whole(row: Stay) -> Bool {
+  claim result == harms.is_whole(row)
+
+  (row.ending is none or row.agreed.is_empty() and row.proposal is none)
+    and every i in 1..row.agreed.size {
+      time.days_between(row.agreed[i - 1].span.last, row.agreed[i].span.first) == 1
+    }
+}
 
 pub fn owners_are_apart(before: State, after: State) -> Bool {
   after.stays.all_changes(before.stays, (_, was, now) => {

@@ -107,6 +107,43 @@ test "a herd grows only when the landholder accepts that" {
   expect broken_rule("ann", db => agree(edit db, "bo", enlarged)).contains("both sides agree")
 }
 
+test "no day of a stay is counted twice" {
+  leg = cows(10, "03-01", "03-10")
+  twice = each(leg, cows(10, "03-10", "03-10"))
+  expect broken_rule(each("ann", "bo"), db => agree(edit db, "bo", [leg, twice]))
+    .contains("unbroken")
+
+  asked = cows(1, "04-01", "04-10")
+  expect broken_rule("ann", asked_by("cy", asked), db => agree(edit db, "new", [asked, asked]))
+    .contains("unbroken")
+}
+
+// Has Ann accept this change to Bo's stay, and save these legs.
+fn changing(proposed: Leg, agreed: [Leg]) -> Text {
+  asking = bos_stay(Proposal { by: :owner, leg: proposed })
+  broken_rule("ann", asking, db => agree(edit db, "bo", agreed))
+}
+
+test "a stay has no hole in it, and its legs are in order" {
+  leg = cows(10, "03-01", "03-10")
+  (next, late) = (cows(10, "03-11", "03-20"), cows(10, "03-12", "03-20"))
+  expect changing(next, [leg, next]) == ""
+  expect changing(late, [leg, late]).contains("unbroken")
+  expect changing(next, [next, leg]) != ""
+
+  holed: List<Leg> = [cows(10, "03-01", "03-06"), cows(10, "03-08", "03-10")]
+  expect broken_rule("bo", db => agree(edit db, "bo", holed)) != ""
+}
+
+test "a stay isn't marked as ended while it has days, or a proposal" {
+  grazing = Stay { ..bos_stay(none), ending: :cancelled }
+  expect broken_rule("ann", db => force(edit db, "bo", grazing)).contains("unbroken")
+
+  asked = asked_by("cy", cows(1, "04-01", "04-10"))
+  expect broken_rule("ann", asked, db => force(edit db, "new", Stay { ..asked, ending: :declined }))
+    .contains("unbroken")
+}
+
 test "days that have passed can't be booked or given back" {
   expect broken_rule("bo", db => agree(edit db, "bo", [cows(10, "03-01", "03-04")])) == ""
   expect broken_rule("bo", db => agree(edit db, "bo", [cows(10, "03-01", "03-03")]))

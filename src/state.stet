@@ -135,6 +135,11 @@ pub State is saved_state.Stored {
 
   // These run after every change too, and a new release tests them on all the rows that it finds.
   fn invariants(before: State, after: State, edit checks: saved_state.Checks) {
+    are_whole = rules.stays_are_whole(before, after)
+    kept_whole =
+      checks.keeps_rule("a stay is one unbroken run of days, or has ended with none", are_whole)
+    proved require kept_whole
+
     kept_totals = checks.keeps_rule(
       "a paddock's booked feed is the sum of its stays",
       rules.feed_adds_up(before, after),
@@ -158,6 +163,12 @@ pub State is saved_state.Stored {
       rules.herds_are_in_one_place(before, after),
     )
     proved require kept_in_one_place
+
+    // These cover the rows that a start finds too. The first line is a step toward the second.
+    proved require if checks.have_passed() { are_whole }
+    proved require if harms.no_broken_stays(before) and checks.have_passed() {
+      harms.no_broken_stays(after)
+    }
   }
 }
 
