@@ -2,12 +2,12 @@
 // new server starts out free of these harms, and state.stet proves that no change brings one about.
 import time { Date }
 import ../share/feed { Feed }
-import ../share/legs
+import ../share/legs { Leg }
 import ./state { State }
 import ./stay { Stay }
 
-spec fn is_grazing(row: Stay, day: Date) -> Bool {
-  any leg in row.agreed { leg.span.has(day) }
+pub spec fn has_day(agreed: [Leg], day: Date) -> Bool {
+  any leg in agreed { leg.span.first <= day <= leg.span.last }
 }
 
 pub spec fn is_whole(row: Stay) -> Bool {
@@ -28,8 +28,8 @@ pub spec fn no_mixed_herds(db: State) -> Bool {
         if db.stays.row(one_id) is some(one)
             and db.stays.row(other_id) is some(other)
             and one.request.paddock_id == other.request.paddock_id
-            and is_grazing(one, day)
-            and is_grazing(other, day) {
+            and has_day(one.agreed, day)
+            and has_day(other.agreed, day) {
           one.request.owner_id == other.request.owner_id
         }
       }
@@ -41,6 +41,22 @@ pub spec fn no_mixed_herds(db: State) -> Bool {
 pub spec fn no_overgrazing(db: State) -> Bool {
   every id: Text {
     (db.feed_booked.row(id) else 0) <= Feed(db.paddocks.row(id)?.listing.feed else 0)
+  }
+}
+
+// Once a herd has arrived, it loses none of its days unless its owner acts, or has asked for a
+// change that begins by that day.
+pub spec fn no_herd_turned_out(before: State, after: State, user_id: Str, today: Date) -> Bool {
+  every id: Text {
+    every day: Date {
+      if before.stays.row(id) is some(was)
+          and user_id != was.request.owner_id
+          and (any leg in was.agreed { leg.span.first <= today })
+          and not (was.proposal is some(asked) and asked.by is :owner and asked.leg.span.first <= day)
+          and has_day(was.agreed, day) {
+        after.stays.row(id) is some(now) and has_day(now.agreed, day)
+      }
+    }
   }
 }
 

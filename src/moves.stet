@@ -74,8 +74,9 @@ export mutation accept(user: User, edit db: State, edit tx: Tx, seen: Seen<Versi
     }
   }
 
-  prove rules.past_is_in(current.agreed, agreed, today)
-  prove rules.past_is_in(agreed, current.agreed, today)
+  prove rules.keeps_days_before(current.agreed, agreed, today)
+  prove rules.keeps_days_before(agreed, current.agreed, today)
+  prove rules.keeps_days_before(current.agreed, agreed, leg.span.first)
   finish(edit db, edit tx, turn, :accepted(leg), current.settled_on(agreed))
 }
 
@@ -167,6 +168,10 @@ export mutation leave_early(
   }
 
   kept = legs.before(current.agreed, last_day.plus_days(1) else never)
+  spec today = days.day_at(tx.now)
+  prove rules.keeps_days_before(current.agreed, kept, today)
+  prove rules.keeps_days_before(kept, current.agreed, today)
+  prove rules.is_cut_short(current.agreed, kept, today)
   finish(edit db, edit tx, turn, :left_early(last_day), current.settled_on(kept))
 }
 

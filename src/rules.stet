@@ -85,6 +85,41 @@ fn is_accepting(was: Stay, leg: Leg, user_id: Str) -> Bool {
   proposal.leg == leg and answerer == user_id
 }
 
+// What's agreed changes in only three ways, so a landholder can't turn out a herd that's grazing.
+pub fn agreements_stand(before: State, after: State, user_id: Str, today: Date) -> Bool {
+  after.stays.all_changes(before.stays, (_, was, now) => {
+    (some(previous), some(changed)) = (was, now) else return true
+    changed.agreed == previous.agreed
+      or is_replaced_as_proposed(previous, changed, user_id)
+      or is_cancelled_in_time(previous.agreed, changed.agreed, today)
+      or user_id == previous.request.owner_id
+        and is_cut_short(previous.agreed, changed.agreed, today)
+  })
+}
+
+// An accepted proposal is used up, and takes the place of nothing before its first day.
+fn is_replaced_as_proposed(was: Stay, now: Stay, user_id: Str) -> Bool {
+  now.agreed.last() is some(leg)
+    and is_accepting(was, leg, user_id)
+    and now.proposal is none
+    and past_is_in(was.agreed, now.agreed, leg.span.first)
+}
+
+fn is_cancelled_in_time(was: [Leg], now: [Leg], today: Date) -> Bool {
+  now.is_empty() and was.all(leg => leg.span.first > today)
+}
+
+// Only the end has gone. The stay keeps its first day, and today if it had that.
+pub fn is_cut_short(was: [Leg], now: [Leg], today: Date) -> Bool {
+  now.all(part => was.any(leg => is_start_of(part, leg)))
+    and was.all(leg => now.any(part => part.span.first <= leg.span.first))
+    and was.all(leg => not leg.span.has(today) or now.any(part => part.span.has(today)))
+}
+
+fn is_start_of(part: Leg, leg: Leg) -> Bool {
+  part.mob == leg.mob and part.span.first == leg.span.first and part.span.last <= leg.span.last
+}
+
 // The same herds are on the same days before today, so feed that's been eaten can't be given back.
 pub fn past_is_fixed(before: State, after: State, today: Date) -> Bool {
   after.stays.all_changes(before.stays, (_, was, now) => {
@@ -94,7 +129,30 @@ pub fn past_is_fixed(before: State, after: State, today: Date) -> Bool {
   })
 }
 
-pub fn past_is_in(legs: [Leg], others: [Leg], today: Date) -> Bool {
+// What `past_is_in` tests. It's opaque, since the proofs of the moves get lost if they look inside.
+pub spec fn keeps_days_before(legs: [Leg], others: [Leg], day: Date) -> Bool {
+  opaque
+
+  claim if result {
+    every earlier: Date {
+      if earlier < day and harms.has_day(legs, earlier) { harms.has_day(others, earlier) }
+    }
+  }
+
+  every leg in legs {
+    if leg.span.first < day {
+      any other in others {
+        other.mob == leg.mob
+          and other.span.first <= leg.span.first
+          and other.span.last.day_number() >= min(leg.span.last.day_number(), day.day_number() - 1)
+      }
+    }
+  }
+}
+
+fn past_is_in(legs: [Leg], others: [Leg], today: Date) -> Bool {
+  claim result == keeps_days_before(legs, others, today)
+
   legs.all(leg => {
     past = leg.span.before(today) else return true
     others.any(other => other.mob == leg.mob and other.span.contains(past))

@@ -109,9 +109,12 @@ test "a herd grows only when the landholder accepts that" {
 
 test "no day of a stay is counted twice" {
   leg = cows(10, "03-01", "03-10")
-  twice = each(leg, cows(10, "03-10", "03-10"))
-  expect broken_rule(each("ann", "bo"), db => agree(edit db, "bo", [leg, twice]))
-    .contains("unbroken")
+  expect broken_rule("bo", db => agree(edit db, "bo", [leg, leg])).contains("unbroken")
+  expect broken_rule("ann", db => agree(edit db, "bo", [leg, leg])).contains("given up")
+  expect broken_rule(each("ann", "bo"), db => agree(edit db, "bo", [
+    leg,
+    cows(10, "03-10", "03-10"),
+  ])).contains("given up")
 
   asked = cows(1, "04-01", "04-10")
   expect broken_rule("ann", asked_by("cy", asked), db => agree(edit db, "new", [asked, asked]))
@@ -129,10 +132,12 @@ test "a stay has no hole in it, and its legs are in order" {
   (next, late) = (cows(10, "03-11", "03-20"), cows(10, "03-12", "03-20"))
   expect changing(next, [leg, next]) == ""
   expect changing(late, [leg, late]).contains("unbroken")
-  expect changing(next, [next, leg]) != ""
+  expect changing(next, [leg, next, next]).contains("unbroken")
 
-  holed: List<Leg> = [cows(10, "03-01", "03-06"), cows(10, "03-08", "03-10")]
-  expect broken_rule("bo", db => agree(edit db, "bo", holed)) != ""
+  two_legs = bos_stay(none).settled_on([leg, next])
+  expect broken_rule("bo", two_legs, db => agree(edit db, "bo", [next, leg])).contains("unbroken")
+  expect broken_rule("bo", two_legs, db => agree(edit db, "bo", [cows(10, "03-01", "03-09"), next]))
+    .contains("unbroken")
 }
 
 test "a stay isn't marked as ended while it has days, or a proposal" {
@@ -144,8 +149,51 @@ test "a stay isn't marked as ended while it has days, or a proposal" {
     .contains("unbroken")
 }
 
+test "only its owner ends a stay that has begun, and today is the earliest last day" {
+  until = cows(10, "03-01", each("03-05", "03-09"))
+  expect broken_rule("bo", db => agree(edit db, "bo", [until])) == ""
+  expect broken_rule("ann", db => agree(edit db, "bo", [until])).contains("given up")
+  expect broken_rule(each("ann", "bo"), db => agree(edit db, "bo", [cows(10, "03-01", "03-04")]))
+    .contains("given up")
+}
+
+// Has this person change the legs of a stay of Bo's.
+fn replacing(user_id: Str, was: [Leg], now: [Leg]) -> Text {
+  broken_rule(user_id, bos_stay(none).settled_on(was), db => agree(edit db, "bo", now))
+}
+
+test "either side cancels a whole stay until the day before it begins" {
+  expect replacing(each("ann", "bo"), [cows(10, "03-06", "03-10")], []) == ""
+  expect replacing(each("ann", "bo"), [cows(10, "03-05", "03-10")], []).contains("given up")
+  expect replacing("ann", [cows(10, "03-06", "03-10")], [cows(10, "03-06", "03-09")])
+    .contains("given up")
+}
+
+test "an owner can't arrive late, or split a leg so that its bill is rounded twice" {
+  whole = cows(10, "04-01", "04-10")
+  (start, end) = (cows(10, "04-01", "04-05"), cows(10, "04-06", "04-10"))
+  expect replacing("bo", [start, end], [start]) == ""
+  expect replacing("bo", [start, end], [end]).contains("given up")
+  expect replacing("bo", [whole], [end]).contains("given up")
+  expect replacing("bo", [whole], [start, end]).contains("given up")
+}
+
+test "accepting a change replaces the stay from that day on, and uses up the proposal" {
+  (start, end) = (cows(10, "04-01", "04-05"), cows(10, "04-06", "04-10"))
+  larger = cows(11, "04-03", "04-05")
+  kept = cows(10, "04-01", "04-02")
+  asking = bos_stay(none).settled_on([start, end]).proposing(:owner, larger)
+  expect broken_rule("ann", asking, db => agree(edit db, "bo", [kept, larger])) == ""
+  expect broken_rule("ann", asking, db => agree(edit db, "bo", [larger])).contains("given up")
+  expect broken_rule("ann", asking, db => agree(edit db, "bo", [kept, larger, end]))
+    .contains("given up")
+
+  still_asking = asking.settled_on([kept, larger]).proposing(:owner, larger)
+  expect broken_rule("ann", asking, db => force(edit db, "bo", still_asking)).contains("given up")
+}
+
 test "days that have passed can't be booked or given back" {
-  expect broken_rule("bo", db => agree(edit db, "bo", [cows(10, "03-01", "03-04")])) == ""
+  expect broken_rule("bo", db => agree(edit db, "bo", [cows(10, "03-01", "03-05")])) == ""
   expect broken_rule("bo", db => agree(edit db, "bo", [cows(10, "03-01", "03-03")]))
     .contains("passed")
   expect accepting("bo", cows(1, "03-04", "03-06"), "weaners").contains("passed")

@@ -126,10 +126,17 @@ pub State is saved_state.Stored {
     )
     proved require kept_past
 
+    kept_days = tx.keeps_rule(
+      "agreed days are only given up by agreement, by cancelling in time or by leaving early",
+      rules.agreements_stand(before, after, tx.user_id, days.day_at(tx.now)),
+    )
+    proved require kept_days
+
     // The `if` leaves out the tests that break a rule on purpose.
     if not tx.skips_proof {
       proved require if harms.no_mixed_herds(before) { harms.no_mixed_herds(after) }
       proved require if harms.no_overgrazing(before) { harms.no_overgrazing(after) }
+      proved require harms.no_herd_turned_out(before, after, tx.user_id, days.day_at(tx.now))
     }
   }
 
