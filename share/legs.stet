@@ -118,8 +118,9 @@ spec fn is_start_of(part: Leg, leg: Leg, day: Date) -> Bool {
 spec fn feed_units(legs: [Leg]) -> Int { legs.sum(leg => leg.feed().units) }
 
 pub spec fn leaves_no_gap(legs: [Leg], next: Leg) -> Bool {
-  legs.is_empty()
-    or any leg in legs { next.span.first.day_number() <= leg.span.last.day_number() + 1 }
+  legs.is_empty() or any leg in legs {
+    next.span.first.day_number() <= leg.span.last.day_number() + 1
+  }
 }
 
 // The legs once `next` has taken the place of everything from its first day on.

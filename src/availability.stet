@@ -18,8 +18,8 @@ pub fn taken_by_others(db: State, paddock_id: Str, owner_id: Str) -> List<Span> 
 }
 
 // The days on which the herd is booked anywhere, leaving out one stay if its id is given.
-pub fn herd_bookings(db: State, herd_id: Str, apart_from: Str = "") -> List<Span> {
-  stays = db.stays.all_with_key(it => it.herd, herd_id).to_list()
+pub fn herd_bookings(db: State, owner_id: Str, herd_id: Str, apart_from: Str = "") -> List<Span> {
+  stays = db.stays.all_with_key(it => it.herd, (owner_id, herd_id)).to_list()
   stays
     .filter(((id, _)) => id != apart_from)
     .filter_map(((_, stay)) => legs.whole_span(stay.agreed))

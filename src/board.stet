@@ -71,7 +71,12 @@ export mutation set_quote(
 fn shopper_for(db: State, user: User, now: Moment, herd_id: Text?) -> Shopper {
   own = access.own_herds(db, user).map(((id, herd)) => herds.shown(id, herd))
   herd: OwnHerd? = own.first_where(it => it.id == herd_id) else own.first()
-  herd_bookings = if herd is some(chosen) { availability.herd_bookings(db, chosen.id) } else { [] }
+  herd_bookings = if herd is some(chosen) {
+    availability.herd_bookings(db, user.id, chosen.id)
+  } else {
+    []
+  }
+
   Shopper { today: days.day_at(now), herds: own, herd, herd_bookings }
 }
 

@@ -6,6 +6,7 @@ import ../share/forecast { Pasture }
 import ../share/legs { Leg }
 import ../share/wording
 import ./availability
+import ./rules
 import ./state { Paddock, State }
 import ./stay { Stay }
 
@@ -23,8 +24,12 @@ pub fn obstacle_to(
   spec asked = current.request
   spec is_free = leg.span.first >= today
     and not db.has_other_owner(asked.paddock_id, asked.owner_id, leg.span)
-    and not db.has_other_stay(asked.herd_id, id, leg.span)
-  claim if result is none { is_free and legs.leaves_no_gap(current.agreed, leg) }
+    and not db.has_other_stay(asked.owner_id, asked.herd_id, id, leg.span)
+  claim if result is none {
+    is_free
+      and legs.leaves_no_gap(current.agreed, leg)
+      and (paddock.listing.open.contains(leg.span) or rules.is_within(leg.span, current.agreed))
+  }
 
   // The rules would all hold if everything were refused, so this says when a new request isn't.
   claim if current.agreed.is_empty() {
@@ -43,7 +48,7 @@ pub fn obstacle_to(
   is_open = paddock.listing.open.contains(span) or agreed?.contains(span) == true
   if not is_open { return :closed(paddock.listing.open) }
   if db.has_other_owner(request.paddock_id, request.owner_id, span) { return :taken }
-  if db.has_other_stay(request.herd_id, id, span) { return :herd_elsewhere }
+  if db.has_other_stay(request.owner_id, request.herd_id, id, span) { return :herd_elsewhere }
 
   spare = spare_feed(db, current, paddock, span.first)
   if leg.feed() > spare { return :short_of_feed(leg.mob.days_on(spare)) }
@@ -65,7 +70,7 @@ pub fn part_that_fits(db: State, id: Str, current: Stay, today: Date) -> Span? {
     feed_left: spare_feed(db, current, paddock, first),
     open: paddock.listing.open,
     taken: availability.taken_by_others(db, request.paddock_id, request.owner_id)
-      + availability.herd_bookings(db, request.herd_id, apart_from: id),
+      + availability.herd_bookings(db, request.owner_id, request.herd_id, apart_from: id),
   }
 
   // A change that has to start later may leave a gap, or less feed.

@@ -52,7 +52,9 @@ pub spec fn no_herd_turned_out(before: State, after: State, user_id: Str, today:
       if before.stays.row(id) is some(was)
           and user_id != was.request.owner_id
           and (any leg in was.agreed { leg.span.first <= today })
-          and not (was.proposal is some(asked) and asked.by is :owner and asked.leg.span.first <= day)
+          and not (was.proposal is some(asked)
+            and asked.by is :owner
+            and asked.leg.span.first <= day)
           and has_day(was.agreed, day) {
         after.stays.row(id) is some(now) and has_day(now.agreed, day)
       }

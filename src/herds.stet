@@ -48,7 +48,7 @@ export mutation remove(user: User, edit db: State, edit tx: Tx, seen: Seen<OwnHe
   seen.check_unchanged(shown(id, access.own_herd(db, user, id)))
   today = days.day_at(tx.now)
   if db.stays
-      .all_with_key(it => it.herd, id)
+      .all_with_key(it => it.herd, (user.id, id))
       .values()
       .any(stay => stay.latest_mob(today) is not none) {
     fail calls.invalid(

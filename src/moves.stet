@@ -212,7 +212,7 @@ fn check_possible(db: State, tx: Tx, id: Str, current: Stay, leg: Leg) {
 }
 
 fn check_not_asked_twice(db: State, asked: Request) {
-  for other in db.stays.all_with_key(it => it.herd, asked.herd_id).values() {
+  for other in db.stays.all_with_key(it => it.herd, (asked.owner_id, asked.herd_id)).values() {
     proposal = other.proposal else continue
     if other.request.paddock_id == asked.paddock_id and proposal.leg.span.overlaps(asked.leg.span) {
       fail calls.invalid(

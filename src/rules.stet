@@ -36,11 +36,14 @@ pub fn only_own_stays(before: State, after: State, user_id: Str) -> Bool {
   })
 }
 
-// A stay begins as an owner's request for someone else's paddock, at the price on its listing.
+// A stay begins as an owner's request, for a herd of their own and someone else's paddock on the
+// board, at the price on its listing.
 fn is_fair_request(db: State, added: Stay, user_id: Str) -> Bool {
   request = added.request
   db.paddocks.get(request.paddock_id) is some(paddock)
+    and paddock.is_on_board
     and request.owner_id == user_id
+    and db.herds.has((user_id, request.herd_id))
     and request.holder_id == paddock.holder_id
     and request.holder_id != user_id
     and request.price == paddock.listing.price
@@ -118,6 +121,21 @@ pub fn is_cut_short(was: [Leg], now: [Leg], today: Date) -> Bool {
 
 fn is_start_of(part: Leg, leg: Leg) -> Bool {
   part.mob == leg.mob and part.span.first == leg.span.first and part.span.last <= leg.span.last
+}
+
+// Days that a stay already holds are its own, whatever the listing says now.
+pub fn new_days_are_open(before: State, after: State) -> Bool {
+  after.stays.all_changes(before.stays, (_, was, now) => {
+    (some(previous), some(changed)) = (was, now) else return true
+    open = after.paddocks.get(changed.request.paddock_id)?.listing.open
+    changed.agreed.all(
+      leg => open?.contains(leg.span) == true or is_within(leg.span, previous.agreed)
+    )
+  })
+}
+
+pub fn is_within(span: Span, legs: [Leg]) -> Bool {
+  legs.any(leg => leg.span.first <= span.first) and legs.any(leg => span.last <= leg.span.last)
 }
 
 // The same herds are on the same days before today, so feed that's been eaten can't be given back.
@@ -225,7 +243,7 @@ pub fn herds_are_in_one_place(before: State, after: State) -> Bool {
     changed = now else return true
     changed.agreed.all(leg => {
       was_held(was, changed, leg.span)
-        or not after.has_other_stay(changed.request.herd_id, id, leg.span)
+        or not after.has_other_stay(changed.request.owner_id, changed.request.herd_id, id, leg.span)
     })
   })
 }

@@ -2,11 +2,12 @@
 // notice if one were weakened.
 import server/private_rows { Private }
 import server/saved_state
-import ../share/days { on }
+import ../share/days { between, on }
+import ../share/feed { mob_of }
 import ../share/legs { cows }
 import ../share/price { Price }
 import ./fixtures { sample_listing }
-import ./state { Event }
+import ./state { Event, Herd }
 import ./stay { Proposal, Request, Side }
 
 fn asked_by(owner_id: Str, leg: Leg, herd_id: Str = "") -> Stay {
@@ -34,13 +35,19 @@ fn agree(edit db: State, id: Str, take agreed: List<Leg>) {
 }
 
 // It's 5 March. Ann has offered 1,000 grazing days, and Bo's 10 cows have the first ten days of the
-// month. `pending` is saved as the stay "new", or in place of Bo's if it has Bo's herd.
+// month. Everyone has a herd whose id is their name. `pending` is saved as the stay "new", or in
+// place of Bo's if it has agreed days.
 fn broken_rule(user_id: Str, pending: Stay? = none, make_edit: fn(edit State)) -> Text {
   var before = State {}
   before.paddocks.insert("bore", Paddock {
     holder_id: "ann",
     listing: sample_listing("Bore", 1_000),
   })
+
+  for owner_id in ["ann", "bo", "cy"] {
+    herd = Herd { name: "Breeders", mob: mob_of(0, 10, 0) }
+    before.herds.insert((owner_id, owner_id), Private(owner_id, herd))
+  }
 
   force(edit before, "bo", bos_stay(none))
   write(edit before, "1", "Hello")
@@ -210,6 +217,49 @@ test "only its two sides change a stay, and never its price" {
     .contains("two sides")
   expect broken_rule("bo", asked, db => agree(edit db, "new", [])).contains("two sides")
   expect broken_rule("cy", asked, db => db.stays.remove("new")).contains("two sides")
+}
+
+test "a request is for the owner's own herd, and for a paddock that's on the board" {
+  asked = asked_by("cy", cows(1, "04-01", "04-10"))
+  misnamed = Stay { ..asked, request: Request { ..asked.request, herd_id: each("bo", "unknown") } }
+  expect broken_rule("cy", db => force(edit db, "new", misnamed)).contains("two sides")
+
+  var before = State {}
+  before.herds.insert(("cy", "cy"), Private("cy", Herd { name: "Cows", mob: mob_of(0, 1, 0) }))
+  is_on_board = each(true, false)
+  before.paddocks.insert("bore", Paddock {
+    holder_id: "ann",
+    listing: sample_listing("Bore", 99),
+    is_on_board,
+  })
+
+  var after = copy before
+  force(edit after, "new", asked)
+  expect only_own_stays(before, after, "cy") == is_on_board
+}
+
+test "another owner's herd with the same id blocks none of this herd's days" {
+  var db = State {}
+  force(edit db, "bo", bos_stay(none))
+  expect db.has_other_stay("bo", "bo", "new", between("03-10", "03-11"))
+  expect not db.has_other_stay("cy", "bo", "new", between("03-10", "03-11"))
+}
+
+test "a stay is only agreed for days on which the paddock is open" {
+  expect accepting("cy", cows(1, "08-30", "08-31")) == ""
+  expect accepting("cy", cows(1, each("08-31", "09-01"), "09-01")).contains("open dates")
+
+  (leg, longer) = (cows(10, "03-01", "03-10"), cows(1, "03-11", "09-01"))
+  expect changing(longer, [leg, longer]).contains("open dates")
+}
+
+test "days that a stay holds can be changed after the paddock has closed for them" {
+  held = cows(10, "09-01", "09-10")
+  last = each("09-10", "09-11")
+  larger = cows(11, "09-01", last)
+  asking = bos_stay(none).settled_on([held]).proposing(:owner, larger)
+  broken = broken_rule("ann", asking, db => agree(edit db, "bo", [larger]))
+  expect if last == "09-10" { broken == "" } else { broken.contains("open dates") }
 }
 
 test "only its two sides add to a stay's history, and nobody edits it" {

@@ -31,14 +31,14 @@ pub data Herd { name: Name, mob: Mob, quotes: Map<Text, Quote> = Map() }
 
 pub data StayIndexes {
   paddock: store.Index<Text>,
-  herd: store.Index<Text>,
+  herd: store.Index<(Text, Text)>,  // by owner and id, since an id is only unique for its owner
   person: store.Index<Text>,
 }
 
 pub StayIndexes is store.Indexes<Text, Stay> {
   fn add_keys(edit self, _id: Text, row: Stay) {
     @paddock.add(row.request.paddock_id)
-    @herd.add(row.request.herd_id)
+    @herd.add((row.request.owner_id, row.request.herd_id))
     @person.add(row.request.owner_id)
     @person.add(row.request.holder_id)
   }
@@ -132,6 +132,12 @@ pub State is saved_state.Stored {
     )
     proved require kept_days
 
+    kept_open = tx.keeps_rule(
+      "no day is booked outside the paddock's open dates",
+      rules.new_days_are_open(before, after),
+    )
+    proved require kept_open
+
     // The `if` leaves out the tests that break a rule on purpose.
     if not tx.skips_proof {
       proved require if harms.no_mixed_herds(before) { harms.no_mixed_herds(after) }
@@ -203,15 +209,16 @@ pub fn State.has_other_owner(self, paddock_id: Str, owner_id: Str, span: Span) -
 }
 
 // Whether a stay other than this one has the herd on any of these days.
-pub fn State.has_other_stay(self, herd_id: Str, stay_id: Str, span: Span) -> Bool {
+pub fn State.has_other_stay(self, owner_id: Str, herd_id: Str, stay_id: Str, span: Span) -> Bool {
   claim result == any id: Text {
     id != stay_id
       and @stays.row(id) is some(other)
+      and other.request.owner_id == owner_id
       and other.request.herd_id == herd_id
       and other.holds_any(span)
   }
 
-  for row in @stays.all_with_key(it => it.herd, herd_id) {
+  for row in @stays.all_with_key(it => it.herd, (owner_id, herd_id)) {
     if row.key() != stay_id and row.value().holds_any(span) { return true }
   }
 
