@@ -17,9 +17,13 @@ import ./people
 import ./routes
 import ./state { database }
 
-// Only these can look inside a saved herd or a stay's history. This doesn't cover the numbers that
-// an owner puts in a request.
-claim never uses private_rows.read_as except [access.open_herd, access.open_history]
+// Only these can look inside a saved herd or a stay's history, and the rules reply to nobody.
+// This doesn't cover the numbers that an owner puts in a request.
+claim never uses private_rows.read_as except [
+  access.open_herd,
+  access.open_history,
+  state.State.rules,
+]
 
 fn main() {
   system.private_file_modes()  // so that this machine's other users can't read what it saves

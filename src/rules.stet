@@ -2,6 +2,7 @@
 // state.stet applies each of these. They're written apart from the mutations, so that one slip
 // can't alter both.
 import time { Date }
+import server/private_rows
 import ../share/days { Span }
 import ../share/feed { Feed }
 import ../share/legs { Leg }
@@ -50,10 +51,32 @@ fn is_fair_request(db: State, added: Stay, user_id: Str) -> Bool {
     and added.agreed.is_empty()
 }
 
-pub fn history_only_grows(before: State, after: State, user_id: Str) -> Bool {
-  after.history.all_changes(before.history, ((stay_id, _), was, _) => {
-    was is none and after.stays.get(stay_id) is some(row) and row.has_side(user_id)
+// Each event is in the name of whoever added it, and has the time at which they did. This reads
+// private rows, so main.stet lets nothing but `State.rules` call it.
+pub fn history_only_grows(before: State, after: State, user_id: Str, now: Moment) -> Bool {
+  after.history.all_changes(before.history, ((stay_id, _), was, added) => {
+    (none, some(stored), some(row)) = (was, added, after.stays.get(stay_id)) else return false
+    event = stored.read(private_rows.read_as(stay_id)) else return false
+    author = if event.by is :owner { row.request.owner_id } else { row.request.holder_id }
+    author == user_id and event.at == now
   })
+}
+
+// A stay doesn't change behind the other side's back: the change is in its history, and an answer
+// from a screen that hasn't shown it has the wrong revision. Nor is a step told that wasn't taken.
+pub fn moves_are_recorded(before: State, after: State) -> Bool {
+  are_told = after.stays.all_changes(before.stays, (id, was, now) => {
+    after.history.count_under(id) > before.history.count_under(id)
+      and (now?.revision else 0) > (was?.revision else 0)
+  })
+
+  were_taken = after.history.all_changes(before.history, ((stay_id, _), _, added) => {
+    stored = added else return true
+    stored.read(private_rows.read_as(stay_id))?.step is some(:wrote(_))
+      or after.stays.get(stay_id)?.revision != before.stays.get(stay_id)?.revision
+  })
+
+  are_told and were_taken
 }
 
 // ## Agreement

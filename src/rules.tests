@@ -6,6 +6,7 @@ import ../share/days { between, on }
 import ../share/feed { mob_of }
 import ../share/legs { cows }
 import ../share/price { Price }
+import ../share/steps { Step }
 import ./fixtures { sample_listing }
 import ./state { Event, Herd }
 import ./stay { Proposal, Request, Side }
@@ -37,7 +38,7 @@ fn agree(edit db: State, id: Str, take agreed: List<Leg>) {
 // It's 5 March. Ann has offered 1,000 grazing days, and Bo's 10 cows have the first ten days of the
 // month. Everyone has a herd whose id is their name. `pending` is saved as the stay "new", or in
 // place of Bo's if it has agreed days.
-fn broken_rule(user_id: Str, pending: Stay? = none, make_edit: fn(edit State)) -> Text {
+fn broken_by_bare_edit(user_id: Str, pending: Stay? = none, make_edit: fn(edit State)) -> Text {
   var before = State {}
   before.paddocks.insert("bore", Paddock {
     holder_id: "ann",
@@ -50,20 +51,34 @@ fn broken_rule(user_id: Str, pending: Stay? = none, make_edit: fn(edit State)) -
   }
 
   force(edit before, "bo", bos_stay(none))
-  write(edit before, "1", "Hello")
+  tell(edit before, "bo", "1", :owner, :wrote("Hello"))
   if pending is some(row) {
     force(edit before, if row.agreed.is_empty() { "new" } else { "bo" }, row)
   }
 
-  var after = copy before, tx = saved_state.fake_tx(user_id, on("03-05").start_of_day())
+  var after = copy before, tx = saved_state.fake_tx(user_id, this_moment())
   make_edit(edit after)
   saved_state.run_rules(before, after, edit tx)
   tx.broken_rule.map(error => "{error.text()}") else ""
 }
 
-fn write(edit db: State, event_id: Str, message: Str) {
-  event = Event { at: Moment.epoch(), by: :owner, step: :wrote(message) }
-  db.history.put(("bo", event_id), Private("bo", event))
+// The same, but an edit of a stay gets a new revision and a step in the history, as a move's does.
+fn broken_rule(user_id: Str, pending: Stay? = none, make_edit: fn(edit State)) -> Text {
+  broken_by_bare_edit(user_id, pending, db => {
+    was = copy db.stays
+    make_edit(edit db)
+    for (id, row) in db.stays.all().to_list() {
+      if was.get(id) == row { continue }
+      db.stays.put(id, Stay { ..row, revision: row.revision + 1 })
+      tell(edit db, id, "2", if user_id == "ann" { :holder } else { :owner }, :declined)
+    }
+  })
+}
+
+fn this_moment() -> Moment { on("03-05").start_of_day() }
+
+fn tell(edit db: State, id: Str, event_id: Str, by: Side, step: Step, at: Moment = this_moment()) {
+  db.history.put((id, event_id), Private(id, Event { at, by, step }))
 }
 
 fn bos_stay(proposal: Proposal?) -> Stay {
@@ -263,7 +278,37 @@ test "days that a stay holds can be changed after the paddock has closed for the
 }
 
 test "only its two sides add to a stay's history, and nobody edits it" {
-  expect broken_rule(each("ann", "bo"), db => write(edit db, "2", "More")) == ""
-  expect broken_rule("cy", db => write(edit db, "2", "More")).contains("history")
-  expect broken_rule("bo", db => write(edit db, "1", "Edited")).contains("history")
+  (user_id, side) = each(("ann", Side.holder), ("bo", Side.owner))
+  expect broken_rule(user_id, db => tell(edit db, "bo", "2", side, :wrote("More"))) == ""
+  expect broken_rule("cy", db => tell(edit db, "bo", "2", side, :wrote("More"))).contains("history")
+  expect broken_rule(user_id, db => tell(edit db, "bo", "1", side, :wrote("Edited")))
+    .contains("history")
+  expect broken_rule(user_id, db => db.history.remove(("bo", "1"))).contains("history")
+}
+
+test "nobody adds to the history in the other side's name, or backdates what they add" {
+  (user_id, side) = each(("ann", Side.holder), ("bo", Side.owner))
+  step = each(Step.wrote("I agree"), Step.cancelled)
+  expect broken_rule(user_id, db => tell(edit db, "bo", "2", side.other(), step))
+    .contains("own name")
+  expect broken_rule(user_id, db => tell(edit db, "bo", "2", side, step, at: this_moment() - 1h))
+    .contains("own name")
+
+  // Neither side could read this one.
+  hidden = Private("another stay", Event { at: this_moment(), by: side, step })
+  expect broken_rule(user_id, db => db.history.put(("bo", "2"), hidden)).contains("own name")
+}
+
+test "a stay changes only with a step and a new revision, and a step only with a change" {
+  asking = bos_stay(Proposal { by: :owner, leg: cows(11, "03-06", "03-10") })
+  (is_saved, revision, is_told) = (each(true, false), each(1, 2), each(true, false))
+  broken = broken_by_bare_edit("bo", db => {
+    if is_saved { force(edit db, "bo", Stay { ..asking, revision }) }
+    if is_told {
+      tell(edit db, "bo", "2", :owner, :asked_change(cows(11, "03-06", "03-10")))
+    }
+  })
+
+  is_fair = if is_saved { revision == 2 and is_told } else { not is_told }
+  expect if is_fair { broken == "" } else { broken.contains("a step is recorded") }
 }

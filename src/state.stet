@@ -109,8 +109,8 @@ pub State is saved_state.Stored {
     proved require kept_stays
 
     kept_history = tx.keeps_rule(
-      "only its two sides add to a stay's history, and nobody edits it",
-      rules.history_only_grows(before, after, tx.user_id),
+      "each side adds to a stay's history in their own name, and nobody edits it",
+      rules.history_only_grows(before, after, tx.user_id, tx.now),
     )
     proved require kept_history
 
@@ -137,6 +137,12 @@ pub State is saved_state.Stored {
       rules.new_days_are_open(before, after),
     )
     proved require kept_open
+
+    kept_record = tx.keeps_rule(
+      "a step is recorded when a stay changes, and only then",
+      rules.moves_are_recorded(before, after),
+    )
+    proved require kept_record
 
     // The `if` leaves out the tests that break a rule on purpose.
     if not tx.skips_proof {
