@@ -58,6 +58,15 @@ export mutation request(
 }
 
 export mutation accept(user: User, edit db: State, edit tx: Tx, seen: Seen<Version>) {
+  // What's booked is the proposal in the very revision that the person was looking at.
+  claim if succeeds {
+    (old db).stays.row(seen.value.id) is some(was)
+      and was.revision == seen.value.revision
+      and was.proposal is some(shown)
+      and db.stays.row(seen.value.id) is some(now)
+      and now.agreed.last() == shown.leg
+  }
+
   turn = begin(db, user, tx, seen, :accept)
   current = turn.current
   leg = proposed_leg(current)

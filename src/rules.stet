@@ -8,7 +8,7 @@ import ../share/feed { Feed }
 import ../share/legs { Leg }
 import ./harms
 import ./state { Paddock, State }
-import ./stay { Stay }
+import ./stay { Proposal, Stay }
 
 // ## Who may change what
 
@@ -109,6 +109,33 @@ fn is_accepting(was: Stay, leg: Leg, user_id: Str) -> Bool {
   proposal = was.proposal else return false
   answerer = if proposal.by is :owner { was.request.holder_id } else { was.request.owner_id }
   proposal.leg == leg and answerer == user_id
+}
+
+// A landholder proposes nothing but a shorter stay for the same herd. A request is withdrawn only
+// by the side whose proposal is waiting, and declined only by the other.
+pub fn answers_are_fair(before: State, after: State, user_id: Str) -> Bool {
+  after.stays.all_changes(before.stays, (_, was, now) => {
+    changed = now else return true
+    waiting = was?.proposal
+    is_fair_offer(waiting, changed.proposal)
+      and (changed.ending == was?.ending or is_fair_ending(waiting, changed, user_id))
+  })
+}
+
+fn is_fair_offer(waiting: Proposal?, now: Proposal?) -> Bool {
+  offer = now else return true
+  if offer.by is :owner or waiting == offer { return true }
+  longer = waiting?.leg else return false
+  offer.leg.mob == longer.mob
+    and offer.leg.span != longer.span
+    and longer.span.contains(offer.leg.span)
+}
+
+fn is_fair_ending(waiting: Proposal?, now: Stay, user_id: Str) -> Bool {
+  if now.ending is none or now.ending is some(:cancelled) { return true }
+  proposal = waiting else return false
+  is_owners_turn = (proposal.by is :owner) == (now.ending is some(:withdrawn))
+  user_id == if is_owners_turn { now.request.owner_id } else { now.request.holder_id }
 }
 
 // What's agreed changes in only three ways, so a landholder can't turn out a herd that's grazing.

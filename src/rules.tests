@@ -119,6 +119,38 @@ test "nobody accepts their own proposal, or anything but what was proposed" {
     .contains("both sides agree")
 }
 
+test "a landholder offers only part of the days that were proposed, for the same herd" {
+  asked = asked_by("cy", cows(10, "04-01", "04-10"))
+  shorter = asked.proposing(:holder, cows(10, "04-02", "04-10"))
+  expect broken_rule("ann", asked, db => force(edit db, "new", shorter)) == ""
+
+  unfair = each(
+    cows(10, "04-01", "04-10"),
+    cows(10, "03-31", "04-02"),
+    cows(10, "04-09", "04-11"),
+    cows(9, "04-02", "04-10"),
+  )
+  expect broken_rule("ann", asked, db => force(edit db, "new", asked.proposing(:holder, unfair)))
+    .contains("is shorter")
+
+  unasked = bos_stay(Proposal { by: :holder, leg: cows(10, "03-06", "03-07") })
+  expect broken_rule("ann", db => force(edit db, "bo", unasked)).contains("is shorter")
+}
+
+test "a proposal is withdrawn by the side that made it, and declined by the other" {
+  (by, proposer, answerer) = each((Side.owner, "cy", "ann"), (Side.holder, "ann", "cy"))
+  leg = cows(10, "04-01", "04-10")
+  waiting = asked_by("cy", leg).proposing(by, leg)
+  (withdrawn, declined) =
+    (waiting.without_proposal(:withdrawn), waiting.without_proposal(:declined))
+  expect broken_rule(proposer, waiting, db => force(edit db, "new", withdrawn)) == ""
+  expect broken_rule(answerer, waiting, db => force(edit db, "new", declined)) == ""
+  expect broken_rule(answerer, waiting, db => force(edit db, "new", withdrawn))
+    .contains("own answers")
+  expect broken_rule(proposer, waiting, db => force(edit db, "new", declined))
+    .contains("own answers")
+}
+
 test "a herd grows only when the landholder accepts that" {
   larger = cows(11, "03-06", "03-10")
   asking = bos_stay(Proposal { by: :owner, leg: larger })

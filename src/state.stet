@@ -132,6 +132,12 @@ pub State is saved_state.Stored {
     )
     proved require kept_days
 
+    kept_answers = tx.keeps_rule(
+      "a shorter offer is shorter, and each side gives only its own answers",
+      rules.answers_are_fair(before, after, tx.user_id),
+    )
+    proved require kept_answers
+
     kept_open = tx.keeps_rule(
       "no day is booked outside the paddock's open dates",
       rules.new_days_are_open(before, after),
