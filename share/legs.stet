@@ -48,18 +48,8 @@ pub fn whole_span(legs: [Leg]) -> Span? {
 
 // The part of the legs that comes before `day`.
 pub fn before(legs: [Leg], day: Date) -> List<Leg> {
-  // Nothing is added or enlarged, and nothing from before that day is lost.
-  claim every part in result {
-    any leg in legs { is_start_of(part, leg, day) }
-  }
-
-  claim every leg in legs {
-    if leg.span.first < day {
-      any part in result { is_start_of(part, leg, day) }
-    }
-  }
-
-  claim feed_units(result) <= feed_units(legs)
+  claim is_all_before(result, legs, day)
+  claim feed_units(result) == feed_units_before(legs, day) <= feed_units(legs)
   claim if run_on(legs) { run_on(result) }
   claim if run_on(legs) and result.last() is some(part) {
     part.span.last.day_number() + 1 == day.day_number()
@@ -78,7 +68,7 @@ pub fn before(legs: [Leg], day: Date) -> List<Leg> {
       }
     }
 
-    invariant feed_units(kept) <= feed_units(legs[..done])
+    invariant feed_units(kept) == feed_units_before(legs[..done], day) <= feed_units(legs[..done])
     invariant if run_on(legs) {
       run_on(kept)
         and (done == 0
@@ -98,11 +88,25 @@ pub fn before(legs: [Leg], day: Date) -> List<Leg> {
   kept
 }
 
+// Nothing is added or enlarged, and nothing from before that day is lost. It's opaque, since the
+// proofs of the server's rules go round in circles if they look inside.
+pub spec fn is_all_before(parts: [Leg], legs: [Leg], day: Date) -> Bool {
+  opaque
+  (every part in parts {
+    any leg in legs { is_start_of(part, leg, day) }
+  })
+    and every leg in legs {
+      if leg.span.first < day {
+        any part in parts { is_start_of(part, leg, day) }
+      }
+    }
+}
+
 fn Leg.before(self, day: Date) -> Leg? {
   claim if result is some(part) {
-    is_start_of(part, self, day) and part.feed() <= @feed()
+    is_start_of(part, self, day) and part.feed().units == eaten_before(self, day) <= @feed().units
   } else {
-    @span.first >= day
+    @span.first >= day and eaten_before(self, day) == 0
   }
 
   Leg { span: try @span.before(day), mob: @mob }
@@ -117,6 +121,17 @@ spec fn is_start_of(part: Leg, leg: Leg, day: Date) -> Bool {
 
 spec fn feed_units(legs: [Leg]) -> Int { legs.sum(leg => leg.feed().units) }
 
+// What the legs use before `day`, in hundredths of a grazing day.
+pub spec fn feed_units_before(legs: [Leg], day: Date) -> Int {
+  legs.sum(leg => eaten_before(leg, day))
+}
+
+spec fn eaten_before(leg: Leg, day: Date) -> Int {
+  opaque
+  end = min(leg.span.last.day_number() + 1, day.day_number())
+  leg.mob.daily_feed().units * max(end - leg.span.first.day_number(), 0)
+}
+
 pub spec fn leaves_no_gap(legs: [Leg], next: Leg) -> Bool {
   legs.is_empty() or any leg in legs {
     next.span.first.day_number() <= leg.span.last.day_number() + 1
@@ -125,17 +140,8 @@ pub spec fn leaves_no_gap(legs: [Leg], next: Leg) -> Bool {
 
 // The legs once `next` has taken the place of everything from its first day on.
 pub fn followed_by(legs: [Leg], next: Leg) -> List<Leg> {
-  claim every part in result {
-    part == next or any leg in legs { is_start_of(part, leg, next.span.first) }
-  }
-
-  claim every leg in legs {
-    if leg.span.first < next.span.first {
-      any part in result { is_start_of(part, leg, next.span.first) }
-    }
-  }
-
-  claim result.last() == next
+  claim result.last() == next and is_all_before(result[..result.size - 1], legs, next.span.first)
+  claim feed_units(result) == feed_units_before(legs, next.span.first) + next.feed().units
   claim if run_on(legs) and leaves_no_gap(legs, next) { run_on(result) }
 
   var joined = before(legs, next.span.first)

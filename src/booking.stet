@@ -25,19 +25,17 @@ pub fn obstacle_to(
   spec is_free = leg.span.first >= today
     and not db.has_other_owner(asked.paddock_id, asked.owner_id, leg.span)
     and not db.has_other_stay(asked.owner_id, asked.herd_id, id, leg.span)
-  claim if result is none {
-    is_free
-      and legs.leaves_no_gap(current.agreed, leg)
-      and (paddock.listing.open.contains(leg.span) or rules.is_within(leg.span, current.agreed))
-  }
+  spec is_offered =
+    paddock.listing.open.contains(leg.span) or rules.is_within(leg.span, current.agreed)
+  spec feed_needed = legs.feed_units_before(current.agreed, leg.span.first) + leg.feed().units
+  spec feed_for_others = db.booked_in(asked.paddock_id).units - current.feed_used.units
 
-  // The rules would all hold if everything were refused, so this says when a new request isn't.
-  claim if current.agreed.is_empty() {
-    (result is none)
-      == (is_free
-        and paddock.listing.open.contains(leg.span)
-        and db.booked_in(asked.paddock_id) + leg.feed() <= Feed(paddock.listing.feed))
-  }
+  // The rules would all hold if everything were refused, so this also says when nothing is.
+  claim (result is none)
+    == (is_free
+      and is_offered
+      and legs.leaves_no_gap(current.agreed, leg)
+      and feed_for_others + feed_needed <= paddock.listing.feed * 100)
 
   (request, span) = (current.request, leg.span)
   if span.first < today { return :passed }

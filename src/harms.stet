@@ -37,6 +37,43 @@ pub spec fn no_mixed_herds(db: State) -> Bool {
   }
 }
 
+// No landholder holds days for a herd that's going to another paddock.
+pub spec fn no_herd_in_two_places(db: State) -> Bool {
+  every one_id: Text {
+    every other_id: Text {
+      every day: Date {
+        if db.stays.row(one_id) is some(one)
+            and db.stays.row(other_id) is some(other)
+            and one.request.owner_id == other.request.owner_id
+            and one.request.herd_id == other.request.herd_id
+            and has_day(one.agreed, day)
+            and has_day(other.agreed, day) {
+          one_id == other_id
+        }
+      }
+    }
+  }
+}
+
+// In hundredths of a grazing day, added up from the stays themselves.
+pub spec fn feed_promised(db: State, paddock_id: Str) -> Int {
+  db.stays.sum(row => if row.request.paddock_id == paddock_id { row.feed_used.units } else { 0 })
+}
+
+// The running totals, which the board and the checks go by, never drift from the stays.
+pub spec fn no_wrong_totals(db: State) -> Bool {
+  every id: Text {
+    (db.feed_booked.row(id)?.units else 0) == feed_promised(db, id)
+  }
+}
+
+pub spec fn totals_follow_stays(before: State, after: State) -> Bool {
+  every id: Text {
+    (after.feed_booked.row(id)?.units else 0) - (before.feed_booked.row(id)?.units else 0)
+      == feed_promised(after, id) - feed_promised(before, id)
+  }
+}
+
 // No paddock has promised feed that it doesn't have.
 pub spec fn no_overgrazing(db: State) -> Bool {
   every id: Text {
@@ -63,5 +100,7 @@ pub spec fn no_herd_turned_out(before: State, after: State, user_id: Str, today:
 }
 
 pub proof fn a_new_server_is_harmless() {
-  claim no_mixed_herds(State {}) and no_overgrazing(State {}) and no_broken_stays(State {})
+  claim no_broken_stays(State {})
+  claim no_mixed_herds(State {}) and no_herd_in_two_places(State {})
+  claim no_wrong_totals(State {}) and no_overgrazing(State {})
 }

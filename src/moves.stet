@@ -12,9 +12,9 @@ import ./access { Move }
 import ./booking
 import ./herds { OwnHerd }
 import ./history
+import ./lemmas
 import ./state { State }
 import ./stay { Proposal, Request, Side, Stay }
-import ./rules
 
 pub data Version { id: Text, revision: Int }
 pub data Asking { paddock_id: Text, price: Price }
@@ -74,18 +74,7 @@ export mutation accept(user: User, edit db: State, edit tx: Tx, seen: Seen<Versi
   // A proposal holds nothing, so the days or the feed may have gone since it was made.
   check_possible(db, tx, turn.id, current, leg)
   agreed = legs.followed_by(current.agreed, leg)
-
-  // Only the new leg can clash with another stay, and it leaves the past alone.
-  spec today = days.day_at(tx.now)
-  prove every part in agreed {
-    part == leg or any earlier in current.agreed {
-      earlier.mob == part.mob and earlier.span.contains(part.span)
-    }
-  }
-
-  prove rules.keeps_days_before(current.agreed, agreed, today)
-  prove rules.keeps_days_before(agreed, current.agreed, today)
-  prove rules.keeps_days_before(current.agreed, agreed, leg.span.first)
+  proof lemmas.accepting(current.agreed, agreed, days.day_at(tx.now), leg)
   finish(edit db, edit tx, turn, :accepted(leg), current.settled_on(agreed))
 }
 
@@ -177,10 +166,12 @@ export mutation leave_early(
   }
 
   kept = legs.before(current.agreed, last_day.plus_days(1) else never)
-  spec today = days.day_at(tx.now)
-  prove rules.keeps_days_before(current.agreed, kept, today)
-  prove rules.keeps_days_before(kept, current.agreed, today)
-  prove rules.is_cut_short(current.agreed, kept, today)
+  proof lemmas.leaving_early(
+    current.agreed,
+    kept,
+    days.day_at(tx.now),
+    last_day.plus_days(1) else never,
+  )
   finish(edit db, edit tx, turn, :left_early(last_day), current.settled_on(kept))
 }
 

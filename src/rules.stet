@@ -163,10 +163,24 @@ fn is_cancelled_in_time(was: [Leg], now: [Leg], today: Date) -> Bool {
 }
 
 // Only the end has gone. The stay keeps its first day, and today if it had that.
-pub fn is_cut_short(was: [Leg], now: [Leg], today: Date) -> Bool {
+fn is_cut_short(was: [Leg], now: [Leg], today: Date) -> Bool {
+  claim result == loses_only_its_end(was, now, today)
+
   now.all(part => was.any(leg => is_start_of(part, leg)))
     and was.all(leg => now.any(part => part.span.first <= leg.span.first))
     and was.all(leg => not leg.span.has(today) or now.any(part => part.span.has(today)))
+}
+
+// What `is_cut_short` tests, kept opaque for the proofs of the moves.
+pub spec fn loses_only_its_end(was: [Leg], now: [Leg], today: Date) -> Bool {
+  opaque
+  (every part in now {
+    any leg in was { is_start_of(part, leg) }
+  })
+    and (every leg in was {
+      any part in now { part.span.first <= leg.span.first }
+    })
+    and (harms.has_day(now, today) or not harms.has_day(was, today))
 }
 
 fn is_start_of(part: Leg, leg: Leg) -> Bool {

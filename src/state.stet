@@ -153,29 +153,40 @@ pub State is saved_state.Stored {
     // The `if` leaves out the tests that break a rule on purpose.
     if not tx.skips_proof {
       proved require if harms.no_mixed_herds(before) { harms.no_mixed_herds(after) }
-      proved require if harms.no_overgrazing(before) { harms.no_overgrazing(after) }
+      proved require if harms.no_herd_in_two_places(before) { harms.no_herd_in_two_places(after) }
       proved require harms.no_herd_turned_out(before, after, tx.user_id, days.day_at(tx.now))
     }
   }
 
   // These run after every change too, and a new release tests them on all the rows that it finds.
+  // The lines with `have_passed` show that a harm is absent from all the rows, even after a start.
+  // Those that don't name a harm are steps, which the proof of a start needs.
   fn invariants(before: State, after: State, edit checks: saved_state.Checks) {
     are_whole = rules.stays_are_whole(before, after)
     kept_whole =
       checks.keeps_rule("a stay is one unbroken run of days, or has ended with none", are_whole)
     proved require kept_whole
+    proved require if checks.have_passed() { are_whole }
+    proved require if harms.no_broken_stays(before) and checks.have_passed() {
+      harms.no_broken_stays(after)
+    }
 
-    kept_totals = checks.keeps_rule(
-      "a paddock's booked feed is the sum of its stays",
-      rules.feed_adds_up(before, after),
-    )
+    adds_up = rules.feed_adds_up(before, after)
+    kept_totals = checks.keeps_rule("a paddock's booked feed is the sum of its stays", adds_up)
     proved require kept_totals
+    proved require if checks.have_passed() { adds_up }
+    proved require if checks.have_passed() { harms.totals_follow_stays(before, after) }
+    proved require if harms.no_wrong_totals(before) and checks.have_passed() {
+      harms.no_wrong_totals(after)
+    }
 
-    kept_feed = checks.keeps_rule(
-      "accepted stays never use more feed than was offered",
-      rules.feed_is_enough(before, after),
-    )
+    is_enough = rules.feed_is_enough(before, after)
+    kept_feed = checks.keeps_rule("accepted stays never use more feed than was offered", is_enough)
     proved require kept_feed
+    proved require if checks.have_passed() { is_enough }
+    proved require if harms.no_overgrazing(before) and checks.have_passed() {
+      harms.no_overgrazing(after)
+    }
 
     kept_apart = checks.keeps_rule(
       "two owners' herds never share a paddock",
@@ -188,12 +199,6 @@ pub State is saved_state.Stored {
       rules.herds_are_in_one_place(before, after),
     )
     proved require kept_in_one_place
-
-    // These cover the rows that a start finds too. The first line is a step toward the second.
-    proved require if checks.have_passed() { are_whole }
-    proved require if harms.no_broken_stays(before) and checks.have_passed() {
-      harms.no_broken_stays(after)
-    }
   }
 }
 
