@@ -39,6 +39,10 @@ pub fn Span.from(self, day: Date) -> Span? {
   if day > @last { none } else { Span { first: max(@first, day), last: @last } }
 }
 
+pub spec fn covers(spans: [Span], day: Date) -> Bool {
+  any span in spans { span.first <= day <= span.last }
+}
+
 // The outback spans three time zones, and both sides of a stay need the same "today". So every day
 // begins at midnight in the middle one, which has no daylight saving in the Territory.
 pub fn day_at(moment: Moment) -> Date { time.date(moment + 570m) }

@@ -36,14 +36,40 @@ pub spec fn run_on(legs: [Leg]) -> Bool {
 pub fn whole_span(legs: [Leg]) -> Span? {
   claim (result is none) == legs.is_empty()
   claim every leg in legs { result is some(whole) and whole.contains(leg.span) }
+  claim every day: Date {
+    if run_on(legs) and result is some(whole) and whole.first <= day <= whole.last {
+      any leg in legs { leg.span.first <= day <= leg.span.last }
+    }
+  }
+
   claim if result is some(whole) {
     (any leg in legs { leg.span.first == whole.first })
       and (any leg in legs { leg.span.last == whole.last })
   }
 
+  prove every day: Date {
+    if run_on(legs)
+        and (any leg in legs { leg.span.first <= day })
+        and (any leg in legs { day <= leg.span.last }) {
+      any leg in legs { leg.span.first <= day <= leg.span.last }
+    }
+  } by {
+    no_day_is_missed(legs, day)
+  }
+
   earliest = try legs.min_by(leg => leg.span.first.day_number())
   latest = try legs.max_by(leg => leg.span.last.day_number())
   Span { first: earliest.span.first, last: latest.span.last }
+}
+
+// Legs that run on have every day from the first to the last.
+proof fn no_day_is_missed(legs: [Leg], day: Date) {
+  require run_on(legs)
+  require any leg in legs { leg.span.first <= day }
+  require any leg in legs { day <= leg.span.last }
+  claim any leg in legs { leg.span.first <= day <= leg.span.last }
+
+  if legs.size > 1 and legs[0].span.last < day { no_day_is_missed(legs[1..], day) }
 }
 
 // The part of the legs that comes before `day`.
