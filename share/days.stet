@@ -43,6 +43,10 @@ pub spec fn covers(spans: [Span], day: Date) -> Bool {
   any span in spans { span.first <= day <= span.last }
 }
 
+pub spec fn meets(spans: [Span], other: Span) -> Bool {
+  any day: Date { other.first <= day <= other.last and covers(spans, day) }
+}
+
 // The outback spans three time zones, and both sides of a stay need the same "today". So every day
 // begins at midnight in the middle one, which has no daylight saving in the Territory.
 pub fn day_at(moment: Moment) -> Date { time.date(moment + 570m) }

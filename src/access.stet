@@ -4,6 +4,7 @@ import calls
 import time { Date }
 import server/backend { User }
 import server/private_rows { Private }
+import ../share/price { Quote }
 import ./state { Event, Herd, Paddock, State }
 import ./stay { Side, Stage, Stay }
 
@@ -21,9 +22,26 @@ pub fn own_paddock(db: State, user: User, id: Str) -> Paddock {
 
 // The board, which has other people's paddocks that are still open.
 pub fn paddocks_on_offer(db: State, user: User, today: Date) -> List<(Text, Paddock)> {
+  claim every (id, paddock) in result {
+    db.paddocks.row(id) == paddock and is_on_offer(db, user, today, id)
+  }
+
+  claim every id: Text {
+    if is_on_offer(db, user, today, id) {
+      any (found, _) in result { found == id }
+    }
+  }
+
   db.paddocks.all().to_list().filter(((_, paddock)) => {
     paddock.is_on_board and paddock.holder_id != user.id and paddock.listing.open.last >= today
   })
+}
+
+pub spec fn is_on_offer(db: State, user: User, today: Date, id: Str) -> Bool {
+  db.paddocks.row(id) is some(paddock)
+    and paddock.is_on_board
+    and paddock.holder_id != user.id
+    and paddock.listing.open.last >= today
 }
 
 // A paddock that's off the board stays visible to the owners who have asked for it.
@@ -62,8 +80,23 @@ pub fn open_herd(user: User, stored: Private<Herd>) -> Herd? {
   stored.read(private_rows.read_as(user.id))
 }
 
+pub spec fn saved_herd(db: State, user: User, id: Str) -> Herd? {
+  (try db.herds.row((user.id, id))).read(private_rows.read_as(user.id))
+}
+
+pub spec fn saved_quote(db: State, user: User, herd_id: Str, paddock_id: Str) -> Quote? {
+  (try saved_herd(db, user, herd_id)).quotes.get(paddock_id)
+}
+
 // The user's herds, each with its id.
 pub fn own_herds(db: State, user: User) -> List<(Text, Herd)> {
+  claim every (id, herd) in result { saved_herd(db, user, id) == herd }
+  claim every id: Text {
+    if saved_herd(db, user, id) is not none {
+      any (found, _) in result { found == id }
+    }
+  }
+
   rows = db.herds.all().under(user.id).to_list()
   rows.filter_map((((_, id), stored)) => (id, try open_herd(user, stored)))
 }

@@ -109,3 +109,27 @@ fn days_of(rows: [(Text, Stay)]) -> List<Span> {
 
   rows.filter_map(((_, stay)) => legs.whole_span(stay.agreed))
 }
+
+// The days that are shown as taken are the ones that a request is refused for.
+pub proof fn taken_days_are_refused(
+  taken: [Span],
+  db: State,
+  paddock_id: Str,
+  owner_id: Str,
+  span: Span,
+) {
+  require are_days_of_others(taken, db, paddock_id, owner_id)
+  claim db.has_other_owner(paddock_id, owner_id, span) == days.meets(taken, span)
+}
+
+pub proof fn booked_days_are_refused(
+  booked: [Span],
+  db: State,
+  owner_id: Str,
+  herd_id: Str,
+  new_id: Str,
+  span: Span,
+) {
+  require are_days_of_herd(booked, db, owner_id, herd_id, none), db.stays.row(new_id) is none
+  claim db.has_other_stay(owner_id, herd_id, new_id, span) == days.meets(booked, span)
+}

@@ -99,6 +99,9 @@ pub spec fn no_herd_turned_out(before: State, after: State, user_id: Str, today:
   }
 }
 
+// What the board's figures rest on.
+pub spec fn has_sound_figures(db: State) -> Bool { no_broken_stays(db) and no_wrong_totals(db) }
+
 pub proof fn a_new_server_is_harmless() {
   claim no_broken_stays(State {})
   claim no_mixed_herds(State {}) and no_herd_in_two_places(State {})

@@ -38,6 +38,12 @@ pub data ShownStay {
 
 // Newest first.
 export query mine(user: User, db: State, now: Now) -> List<ShownStay> {
+  claim if succeeds {
+    every row in result {
+      db.stays.row(row.version.id) is some(saved) and saved.has_side(user.id)
+    }
+  }
+
   today = days.day_at(now)
   access.own_stays(db, user)
     .reversed()
@@ -66,6 +72,17 @@ pub data StayDetail {
 }
 
 export query one(user: User, db: State, now: Now, id: Text) -> StayDetail {
+  // Only its two sides get a stay, and its bill is worked out from what's saved.
+  claim succeeds == (db.stays.row(id) is some(saved) and saved.has_side(user.id))
+  claim if succeeds and db.stays.row(id) is some(saved) {
+    result.stay.agreed == saved.agreed
+      and result.stay.price == saved.request.price
+      and result.stay.version.revision == saved.revision
+      and (result.stay.proposal is none or result.stay.proposal == saved.proposal)
+      and result.quote
+        == access.saved_quote(db, user, saved.request.herd_id, saved.request.paddock_id)
+  }
+
   (saved, side) = access.own_stay(db, user, id)
   (today, paddock, request) = (days.day_at(now), db.paddock_of(saved), saved.request)
   herd = access.find_own_herd(db, user, request.herd_id)
