@@ -58,6 +58,11 @@ pub fn Pasture.longest_stay(self, mob: Mob, earliest: Date, latest: Date?) -> Fo
     }
   }
 
+  // It isn't kept waiting past a day that's free.
+  claim every day: Date {
+    if result is some(stay) and earliest <= day < stay.span.first { not @is_free(day) }
+  }
+
   // It's only turned away if there's no day's feed, or no free day among those that it wants.
   claim every day: Date {
     if result is none and mob.daily_feed() <= @feed_left and earliest <= day <= (latest else day) {

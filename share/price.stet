@@ -42,6 +42,6 @@ pub fn Cost.per_day(self) -> Dollars {
 }
 
 // Whether `cents` is within half a cent of `numerator / denominator`.
-spec fn is_nearest(cents: Int, numerator: Int, denominator: Int) -> Bool {
+pub spec fn is_nearest(cents: Int, numerator: Int, denominator: Int) -> Bool {
   -denominator < 2 * (cents * denominator - numerator) <= denominator
 }
