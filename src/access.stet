@@ -127,6 +127,13 @@ pub fn own_stay(db: State, user: User, id: Str) -> (Stay, Side) {
 
 // Each stay that the user is on a side of, with its id and that side, oldest first.
 pub fn own_stays(db: State, user: User) -> List<(Text, Stay, Side)> {
+  claim every (id, saved, _) in result { db.stays.row(id) == saved and saved.has_side(user.id) }
+  claim every id: Text {
+    if db.stays.row(id)?.has_side(user.id) == true {
+      any (found, _, _) in result { found == id }
+    }
+  }
+
   rows = db.stays.all_with_key(it => it.person, user.id).to_list()
   rows.filter_map(((id, saved)) => (id, saved, try side_in(saved, user)))
 }

@@ -6,7 +6,7 @@ import ../share/days { between, on }
 import ../share/feed { mob_of }
 import ./account { joined, signed_in }
 import ./fixtures {
-  accept_stay, add_herd, ask_change, ask_for, offer_paddock, resize_herd, seen_by,
+  accept_stay, add_herd, ask_change, ask_for, offer_paddock, resize_herd, sample_listing, seen_by,
 }
 import ./main { play }
 import ./people { invited }
@@ -14,6 +14,7 @@ import ./moves
 import ./board
 import ./history
 import ./herds
+import ./paddocks
 
 // This fails if a user can see or change what's another's, or use what's only for staff. It finds
 // each export by itself, and this lists what the app is meant to share.
@@ -130,13 +131,20 @@ fn set_up_users(name: Str) -> Customer {
   }
 }
 
-// Makes each move once, and leaves one stay agreed and one waiting for an answer.
+// Makes each move once, edits a paddock and a herd, and leaves one stay agreed and one waiting for
+// an answer.
 fn set_up_stays(name: Str, owner: TestClient, holder: TestClient) {
   paddock = offer_paddock(holder, "{name}'s bore", 10_000)
+  (listed, lowered) =
+    (sample_listing("{name}'s bore", 10_000), sample_listing("{name}'s bore", 500))
+  _ = holder.send(Server.paddocks.update(paddock, calls.Edit.of(listed, lowered)))
   herd = add_herd(owner, "{name}'s breeders", mob_of(0, 10, 0))
   agreed = ask_for(owner, paddock, herd, between("03-05", "03-14"))
   accept_stay(holder, agreed)
   owner.send(Server.moves.leave_early(seen_by(owner, agreed), on("03-13")))
+  resize_herd(owner, herd, mob_of(0, 11, 0))
+  spare = owner.send(Server.herds.one(add_herd(owner, "{name}'s spare", mob_of(1, 0, 0))))
+  owner.send(Server.herds.remove(calls.Seen.of(spare)))
   ask_change(owner, agreed, between("03-14", "03-16"))
   _ = ask_for(owner, paddock, herd, between("04-05", "04-14"))
   id = ask_for(owner, paddock, herd, between("05-05", "05-14"))

@@ -6,7 +6,8 @@ import ../share/feed { mob_of }
 import ../share/legs { cows }
 import ./account { joined, signed_in }
 import ./fixtures {
-  accept_stay, add_herd, ask_for, feed_left, offer_paddock, sample_listing, seen_by, stay_of,
+  accept_stay, add_herd, ask_change, ask_for, feed_left, offer_paddock, sample_listing, seen_by,
+  stay_of,
 }
 import ./main { play }
 import ./paddocks
@@ -192,6 +193,29 @@ test "requests that are accepted at the same moment can't take the same days or 
       statuses = tasks.map_index(6, i => ann.post_call(Server.moves.accept(versions[i])).status())
       expect statuses[..3].sorted() == [200, 400, 400] and statuses[3..].sorted() == [200, 200, 400]
     })
+  })
+}
+
+test "of a cancellation and an acceptance at the same moment, only one is made" {
+  play(() => {
+    (ann, bo) = (joined("ann"), joined("bo"))
+    bore = offer_paddock(ann, "Bore", 1_000)
+    id = ask_for(bo, bore, add_herd(bo, "Cows", mob_of(0, 10, 0)), between("03-05", "03-14"))
+    accept_stay(ann, id)
+    ask_change(bo, id, between("03-15", "03-19"))
+    seen = seen_by(ann, id)
+    statuses = simulate(only: [], () => {
+      tasks.map_index(2, i => {
+        if i == 0 {
+          ann.post_call(Server.moves.accept(seen)).status()
+        } else {
+          bo.post_call(Server.moves.cancel(seen)).status()
+        }
+      })
+    })
+
+    expect statuses.sorted() == [200, 400]
+    expect feed_left(bo, bore) == if statuses[0] == 200 { 850 } else { 1_000 }
   })
 }
 

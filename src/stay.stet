@@ -85,6 +85,11 @@ pub fn Stay.latest_mob(self, today: Date) -> Mob? {
 pub type Stage = requested | offered | booked | grazing | finished | lapsed | ended(Ending)
 
 pub fn Stay.stage(self, today: Date) -> Stage {
+  claim if @ending is some(how) { result == :ended(how) }
+  claim if @ending is none and legs.run_on(@agreed) {
+    (result is :grazing) == any leg in @agreed { leg.span.first <= today <= leg.span.last }
+  }
+
   if @ending is some(how) { return :ended(how) }
   if legs.whole_span(@agreed) is some(span) {
     return if today < span.first {

@@ -38,9 +38,9 @@ pub data ShownStay {
 
 // Newest first.
 export query mine(user: User, db: State, now: Now) -> List<ShownStay> {
-  claim if succeeds {
-    every row in result {
-      db.stays.row(row.version.id) is some(saved) and saved.has_side(user.id)
+  claim every id: Text {
+    if succeeds {
+      (any row in result { row.version.id == id }) == (db.stays.row(id)?.has_side(user.id) == true)
     }
   }
 
