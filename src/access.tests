@@ -32,9 +32,9 @@ test "each route keeps users apart" with scenarios {
 
 // This sends generated requests, moves the clock and restarts the server. It fails on a panic, or
 // if a rule has to stop something that a mutation should have refused in words.
-// It has one seed, since each takes half a minute to find its requests.
+// It has one seed, since each takes a minute or two to find its requests.
 test "no request breaks a rule" with scenarios {
-  set_time_limit(5m)
+  set_time_limit(15m)
   request_search.run(play, 1, set_up_users)
 }
 
@@ -135,9 +135,12 @@ fn set_up_users(name: Str) -> Customer {
 // an answer.
 fn set_up_stays(name: Str, owner: TestClient, holder: TestClient) {
   paddock = offer_paddock(holder, "{name}'s bore", 10_000)
-  (listed, lowered) =
-    (sample_listing("{name}'s bore", 10_000), sample_listing("{name}'s bore", 500))
-  _ = holder.send(Server.paddocks.update(paddock, calls.Edit.of(listed, lowered)))
+  listed = sample_listing("{name}'s bore", 10_000)
+  var repriced = copy listed
+  repriced.price.basis = :grazing_day
+  lowered = sample_listing("{name}'s bore", 500)
+  _ = holder.send(Server.paddocks.update(paddock, calls.Edit.of(listed, repriced)))
+  _ = holder.send(Server.paddocks.update(paddock, calls.Edit.of(repriced, lowered)))
   herd = add_herd(owner, "{name}'s breeders", mob_of(0, 10, 0))
   agreed = ask_for(owner, paddock, herd, between("03-05", "03-14"))
   accept_stay(holder, agreed)
@@ -146,6 +149,9 @@ fn set_up_stays(name: Str, owner: TestClient, holder: TestClient) {
   spare = owner.send(Server.herds.one(add_herd(owner, "{name}'s spare", mob_of(1, 0, 0))))
   owner.send(Server.herds.remove(calls.Seen.of(spare)))
   ask_change(owner, agreed, between("03-14", "03-16"))
+  called_off = ask_for(owner, paddock, herd, between("06-01", "06-02"))
+  accept_stay(holder, called_off)
+  holder.send(Server.moves.cancel(seen_by(holder, called_off)))
   _ = ask_for(owner, paddock, herd, between("04-05", "04-14"))
   id = ask_for(owner, paddock, herd, between("05-05", "05-14"))
   holder.send(Server.moves.offer_shorter(seen_by(holder, id), between("05-05", "05-06")))
