@@ -27,13 +27,17 @@ Anyone can join, and the same person can be both a landholder and a cattle owner
 - Accepted stays never use more feed than was offered, even if the landholder later lowers the estimate.
 - Two owners' herds never share a paddock on the same day. A stay includes both its first and its last day.
 - A herd is never booked into two places on the same day.
+- A stay is one unbroken run of days, with no day counted twice.
+- A day is only booked while the paddock is open on it. A stay keeps its days if the open dates change later.
 
 ### Agreement
 - Nothing is booked until one side has proposed it and the other has accepted exactly that.
 - Enlarging a herd needs the landholder's fresh agreement. Until they give it, the stay covers only the herd that they agreed to.
 - A stay keeps the price at which it was requested.
 - Days that have passed can't be booked, changed or given back.
-- Nobody books their own paddock.
+- Either side can cancel until the day before a stay begins. After that only the owner can end it early, and today is the earliest last day. Any other change needs both sides.
+- Nobody books their own paddock, or requests one for someone else's herd.
+- Every change to a stay is in its history. Nobody writes there in the other side's name, or edits what's there.
 
 ## Other rules that a user would notice
 - The board shows the first free run of days from the chosen date, even if a later one is longer. It leaves out the days on which the herd is already booked.
@@ -44,9 +48,8 @@ Anyone can join, and the same person can be both a landholder and a cattle owner
 - A request whose first day has passed can't be accepted, but a shorter stay can still be offered. It lapses after its last day.
 - A shorter stay is any part of the days that were proposed, so it may start later as well as end sooner.
 - Declining or withdrawing ends a request. For a change, it leaves the agreement as it was.
-- A change replaces the stay from its first day on, and can't leave a gap.
+- A change replaces the stay from its first day on, and can't leave a gap. Its days have to be all open, or all in the stay already.
 - Editing a herd changes none of its stays or requests. Its owner is warned while it has more of any kind of animal, or eats more, than the landholder was told.
-- Either side can cancel until the day before a stay begins. After that only the owner can end it early, and today is the earliest last day.
 - A herd can't be removed while it has a waiting request or a stay that isn't over.
 - A paddock is never deleted. Off the board it gets no new requests, and its stays and waiting requests go on.
 - A landholder can't list two paddocks with the same name and location.

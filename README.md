@@ -9,31 +9,53 @@ A grazing board for the outback. Landholders offer paddocks with their feed in g
 It starts with no settings and no data. Create an account, and the code that it would mail you is printed. You need a second account to request the first one's paddock.
 
 ## What's proved
+### Of every change to the saved data
 No mutation, including one that's added later, can break these. They're also checked on every save.
-- Accepted stays never use more feed than was offered.
+- Accepted stays never use more feed than was offered, and a paddock's running total is always the sum of its stays.
 - Two owners' herds never share a paddock on a day, and a herd is never booked into two places on one.
-- No day is booked, and no booked herd is changed, except to what one side proposed and the other accepted.
-- Only a stay's two sides change it, its price never changes, and nobody books their own paddock.
-- Days that have passed can't be booked or given back. Which day it is in central Australia is only tested.
-- Only its landholder edits a paddock, though staff can take it off the board. Only its owner edits a herd, and nobody edits a stay's history.
+- A stay is one unbroken run of days, with no day in it twice. One that's marked as ended has no days.
+- No day is booked, and no booked herd is changed, except to what one side proposed and the other accepted. A landholder can only propose part of the days that were proposed, for the same herd.
+- Agreed days are given up in only three ways: a change that both sides agree to, a cancellation before the first day, or the owner cutting the end short, no earlier than today. So a landholder can't turn out a herd that has arrived.
+- A request is for one of the owner's own herds, and for someone else's paddock that's on the board. A day is only booked if the paddock is open on it at that time.
+- Only a stay's two sides change it, and its price never changes. A request is withdrawn only by the side whose proposal is waiting, and declined only by the other.
+- Days that have passed can't be booked or given back.
+- Each step and message in a stay's history is in the name of whoever added it, with the time at which they did, and nobody edits it. A stay changes only with a step, and a step is only added with a change.
+- Only its landholder edits a paddock, though staff can take it off the board. Only its owner edits a herd.
 
-These are proved of the functions that work them out. Gathering a paddock's bookings for them, and drawing their answers, is only tested.
+A new release checks the first three on the rows that it finds, and doesn't start if they fail. It's proved that this check is enough for the first and the third, but not for the second.
+
+### Of the board
+The server's half and the page's half are proved separately.
+- The server sends just the paddocks that are on offer to the user. Each has its saved listing, the feed that its stays leave, exactly the days that other owners have, and the user's quote for that herd and that paddock. The herd is the one that was asked for, as it's saved, with exactly the days on which it's booked.
+- From those figures, each row's stay begins on the first day that's wanted, open and free. It's wanted, open, free and fed on every day, and couldn't run a day longer. A row has no stay only if there's no such day, or less than a day's feed.
 - The days that feed lasts are rounded down, by less than a day.
-- The stay that the board suggests is open, free and fed on every day, and couldn't run a day longer within the dates asked for.
-- The agistment for a run of days, and the cost of a day with trucking, are right to the nearest cent.
-- The check on a new request's dates passes exactly when they haven't passed, they're open and free, and there's feed for them.
+- A row's agistment is for those days, and its cost a day is that plus the quote, spread over them. Each is right to the nearest cent. No paddock with a quote costs less a day than the cheapest that's picked.
+- Dates fit the board's figures exactly when they pass the server's check on a new request's days and feed.
 
-Only two functions can look inside a saved herd (with its quotes) or a stay's messages, and they're proved to do so only for its owner, or for the stay's two sides. The proofs take Stet's store on trust.
+### Of a stay
+- That check passes a request or a change exactly when its days haven't passed, they're free, they leave no gap, there's feed for them, and they're all open or all in the stay already.
+- Accepting books the proposal in the revision that the person was looking at.
+- The list of stays and a stay's own screen are sent only to its two sides. That screen gets the saved legs and price, and the user's own quote.
+- Only two functions can look inside a saved herd (with its quotes) or a stay's messages, and they do so only for its owner, or for the stay's two sides. The rules on a save read the history too, but reply to nobody.
+
+The proofs take Stet's store and its sign-in on trust. They say nothing of a call that panics, which saves nothing.
+
+## What's only checked at run time
+- That only staff set someone else's name.
+- That a stay's saved feed is the sum of its legs, and that each number is within its limits.
 
 ## What's only tested
-- Who may decline, withdraw, cancel or leave early, and that a shorter offer is shorter.
-- That no reply shows a stranger a stay, or shows anyone else a quote.
-- That the server books all that it should, which is compared with a plain day-by-day diary over random seasons.
-- Two acceptances at once, old screens, lost replies, crashes, mail, accounts, and everything about the page.
+- Which day it is in central Australia.
+- That a move which ought to be allowed goes through. That's compared with a plain day-by-day diary over random seasons, and tried in scenes.
+- That the herd in a proposal is the herd as its owner has it, that a step in the history describes the move that was made, and that a herd with a stay can't be removed.
+- That no other reply gives away a stay, a herd or a quote, even through a count or a refusal.
+- The shorter stay that's suggested to a landholder, the warning that a herd has outgrown its stay, and the sums on the screens for a request and a stay.
+- That the page passes the board's figures to the proved sums and draws their answers, and everything else about the page.
+- Two moves at once, old screens, lost replies, crashes, mail and accounts.
 
 ## Finding your way
 - share/ has the sums that the server and the page both use. Start with feed.stet and forecast.stet.
-- src/ is the server. state.stet and stay.stet are what's saved, rules.stet is what every change has to keep, access.stet says who may do what, and moves.stet is the bargaining.
+- src/ is the server. state.stet and stay.stet are what's saved, rules.stet is what every change has to keep, harms.stet is what must never happen, access.stet says who may do what, and moves.stet is the bargaining. If a rule's proof is lost for `accept` or `leave_early`, add the fact that it needs to lemmas.stet.
 - site/ is the page, which starts in site/src/app.stet. It uses Stet's look, data table, dialogs, tooltips and icons. It leaves out the range slider, since trucks are booked for exact dates, the combobox, since an owner has only a few herds, tabs, since all of a person's stays should show at once, and toasts, since each move changes the screen that it's made on. Stet has no part for a timeline, so that's drawn here.
 - Anyone can join, with a code that's mailed to them. Admins give roles, and can demote or disable each other. Staff can invite members and disable them.
 

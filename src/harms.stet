@@ -10,6 +10,8 @@ pub spec fn has_day(agreed: [Leg], day: Date) -> Bool {
   any leg in agreed { leg.span.first <= day <= leg.span.last }
 }
 
+// Nobody is billed twice for a day, finds a day missing from their stay, or is told that it has
+// ended while it holds days.
 pub spec fn is_whole(row: Stay) -> Bool {
   legs.run_on(row.agreed) and (row.ending is none or row.agreed.is_empty() and row.proposal is none)
 }
@@ -67,6 +69,7 @@ pub spec fn no_wrong_totals(db: State) -> Bool {
   }
 }
 
+// This is a step toward `no_wrong_totals`.
 pub spec fn totals_follow_stays(before: State, after: State) -> Bool {
   every id: Text {
     (after.feed_booked.row(id)?.units else 0) - (before.feed_booked.row(id)?.units else 0)

@@ -160,7 +160,7 @@ pub State is saved_state.Stored {
 
   // These run after every change too, and a new release tests them on all the rows that it finds.
   // The lines with `have_passed` show that a harm is absent from all the rows, even after a start.
-  // Those that don't name a harm are steps, which the proof of a start needs.
+  // Those that don't begin with a harm are steps. The proof of a start needs them, in this order.
   fn invariants(before: State, after: State, edit checks: saved_state.Checks) {
     are_whole = rules.stays_are_whole(before, after)
     kept_whole =
