@@ -5,6 +5,7 @@ import server/scenarios { TestClient, wait }
 import ../share/days { between, on }
 import ../share/feed { mob_of }
 import ../share/legs { cows }
+import ../share/listing { Listing }
 import ./account { joined }
 import ./fixtures {
   accept_stay, add_herd, ask_change, ask_for, feed_left, offer_paddock, resize_herd, seen_by,
@@ -137,6 +138,35 @@ test "a new price or new dates on the listing don't alter a stay" {
     ask_change(bo, id, between("03-11", "03-20"))
     accept_stay(ann, id)
     expect stay_of(bo, id).price.amount == 7
+  })
+}
+
+fn reopen(holder: TestClient, paddock_id: Str, open: Span) {
+  was = holder.send(Server.paddocks.one(paddock_id)).listing
+  _ = holder.send(Server.paddocks.update(paddock_id, Edit.of(was, Listing { ..was, open })))
+}
+
+test "a change can run from the days that a stay holds into the new open dates" {
+  play(() => {
+    Agreed { ann, bo, bore, herd, id } = agreed_stay()
+    resize_herd(bo, herd, mob_of(0, 20, 0))
+    reopen(ann, bore, between("03-22", "06-30"))
+    expect ask_change(bo, id, between("03-11", "03-30")) fails e and e.message.contains("only open")
+
+    reopen(ann, bore, between("03-21", "06-30"))
+    ask_change(bo, id, between("03-11", "03-30"))
+    accept_stay(ann, id)
+    expect stay_of(bo, id).agreed == [cows(10, "03-01", "03-10"), cows(20, "03-11", "03-30")]
+  })
+}
+
+test "the shorter stay that's suggested counts the days that the stay holds as open" {
+  play(() => {
+    Agreed { ann, bo, bore, herd, id } = agreed_stay()
+    resize_herd(bo, herd, mob_of(0, 20, 0))
+    ask_change(bo, id, between("03-11", "03-30"))
+    reopen(ann, bore, between("06-01", "06-30"))
+    expect ann.send(Server.stays.one(id)).what_fits == between("03-11", "03-20")
   })
 }
 
