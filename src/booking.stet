@@ -25,8 +25,7 @@ pub fn obstacle_to(
   spec is_free = leg.span.first >= today
     and not db.has_other_owner(asked.paddock_id, asked.owner_id, leg.span)
     and not db.has_other_stay(asked.owner_id, asked.herd_id, id, leg.span)
-  spec is_offered =
-    paddock.listing.open.contains(leg.span) or rules.is_within(leg.span, current.agreed)
+  spec is_offered = rules.is_open_or_held(leg.span, paddock.listing.open, current.agreed)
   spec feed_needed = legs.feed_units_before(current.agreed, leg.span.first) + leg.feed().units
   spec feed_for_others = db.booked_in(asked.paddock_id).units - current.feed_used.units
 

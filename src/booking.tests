@@ -8,13 +8,14 @@ import ../share/legs { cows }
 import ../share/listing { Listing }
 import ./account { joined }
 import ./fixtures {
-  accept_stay, add_herd, ask_change, ask_for, feed_left, offer_paddock, resize_herd, seen_by,
-  stay_of,
+  accept_stay, add_herd, ask_change, ask_for, feed_left, offer_paddock, resize_herd, sample_listing,
+  seen_by, stay_of,
 }
 import ./main { play }
 import ./moves
 import ./herds
 import ./paddocks
+import ./stay { Request }
 import ./stays
 
 with scenarios
@@ -168,6 +169,55 @@ test "the shorter stay that's suggested counts the days that the stay holds as o
     reopen(ann, bore, between("06-01", "06-30"))
     expect ann.send(Server.stays.one(id)).what_fits == between("03-11", "03-20")
   })
+}
+
+// Counts from 1 March.
+fn days_from(first: Int, last: Int) -> Span {
+  Span {
+    first: on("03-01").plus_days(first) else never,
+    last: on("03-01").plus_days(last) else never,
+  }
+}
+
+// One cow holds days 3 and 4, and its owner has asked to bring two. This tries every such change,
+// with every run of open days, against a model that goes a day at a time.
+test "the shorter stay that's suggested is the longest run from the first day that could be had" {
+  (today, feed) = (each(0, 4), each(5, 99))
+  held = Leg { span: days_from(3, 4), mob: mob_of(0, 1, 0) }
+  request = Request {
+    paddock_id: "bore",
+    holder_id: "ann",
+    owner_id: "bo",
+    herd_id: "cows",
+    herd_name: "Cows",
+    price: sample_listing("Bore", feed).price,
+    leg: held,
+  }
+
+  runs = List.filled_by(64, i => (i / 8, i % 8)).filter(((first, last)) => first <= last)
+  for (opens, closes) in runs {
+    var db = State {}
+    listed = Listing { ..sample_listing("Bore", feed), open: days_from(opens, closes) }
+    db.paddocks.insert("bore", Paddock { holder_id: "ann", listing: listed })
+    db.feed_booked.put("bore", 2)
+    for (first, last) in runs.filter(((first, _)) => first <= 5) {
+      var fitting = List<Int>()
+      for day in max(first, today)..=last {
+        begins = fitting.first() else day
+        eaten = (begins - 3).clamp(0, 2) + 2 * (fitting.size + 1)
+        if (opens <= day <= closes or 3 <= day <= 4) and begins <= 5 and eaten <= feed {
+          fitting.push(day)
+        } else if not fitting.is_empty() {
+          break
+        }
+      }
+
+      asked = Leg { span: days_from(first, last), mob: mob_of(0, 2, 0) }
+      current = Stay { request }.settled_on([held]).proposing(:owner, asked)
+      expect part_that_fits(db, "stay", current, days_from(today, today).first)
+        == fitting.first().map(day => days_from(day, day + fitting.size - 1))
+    }
+  }
 }
 
 test "an owner who leaves early gives back the rest, but not what's been eaten" with test_tabs {

@@ -198,7 +198,17 @@ pub fn new_days_are_open(before: State, after: State) -> Bool {
   })
 }
 
-pub fn is_within(span: Span, legs: [Leg]) -> Bool {
+// Each day is open, or is between the first and the last that the stay holds.
+pub spec fn is_open_or_held(span: Span, open: Span, held: [Leg]) -> Bool {
+  every day: Date {
+    if span.first <= day <= span.last {
+      open.first <= day <= open.last
+        or (any leg in held { leg.span.first <= day }) and any leg in held { day <= leg.span.last }
+    }
+  }
+}
+
+fn is_within(span: Span, legs: [Leg]) -> Bool {
   legs.any(leg => leg.span.first <= span.first) and legs.any(leg => span.last <= leg.span.last)
 }
 
