@@ -48,7 +48,7 @@ Anyone can join, and the same person can be both a landholder and a cattle owner
 - A request whose first day has passed can't be accepted, but a shorter stay can still be offered. It lapses after its last day.
 - A shorter stay is any part of the days that were proposed, so it may start later as well as end sooner.
 - Declining or withdrawing ends a request. For a change, it leaves the agreement as it was.
-- A change replaces the stay from its first day on, and can't leave a gap. Its days have to be all open, or all in the stay already.
+- A change replaces the stay from its first day on, and can't leave a gap. Each of its days has to be open, or in the stay already.
 - Editing a herd changes none of its stays or requests. Its owner is warned while it has more of any kind of animal, or eats more, than the landholder was told.
 - A herd can't be removed while it has a waiting request or a stay that isn't over.
 - A paddock is never deleted. Off the board it gets no new requests, and its stays and waiting requests go on.

@@ -33,7 +33,7 @@ The server's half and the page's half are proved separately.
 - Dates fit the board's figures exactly when they pass the server's check on a new request's days and feed.
 
 ### Of a stay
-- That check passes a request or a change exactly when its days haven't passed, they're free, they leave no gap, there's feed for them, and they're all open or all in the stay already.
+- That check passes a request or a change exactly when its days haven't passed, they're free, they leave no gap, there's feed for them, and each is open or in the stay already.
 - Accepting books the proposal in the revision that the person was looking at.
 - The list of stays and a stay's own screen are sent only to its two sides. That screen gets the saved legs and price, and the user's own quote.
 - Only two functions can look inside a saved herd (with its quotes) or a stay's messages, and they do so only for its owner, or for the stay's two sides. The rules on a save read the history too, but reply to nobody.

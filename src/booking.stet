@@ -41,15 +41,29 @@ pub fn obstacle_to(
   agreed = legs.whole_span(current.agreed)
   if agreed is some(held) and time.days_between(held.last, span.first) > 1 { return :gap }
 
-  // Days that are already agreed stay open to this herd, whatever the listing says now.
-  is_open = paddock.listing.open.contains(span) or agreed?.contains(span) == true
-  if not is_open { return :closed(paddock.listing.open) }
+  open = paddock.listing.open
+  if not is_open_to(current.agreed, open, span) { return :closed(open) }
   if db.has_other_owner(request.paddock_id, request.owner_id, span) { return :taken }
   if db.has_other_stay(request.owner_id, request.herd_id, id, span) { return :herd_elsewhere }
 
   spare = spare_feed(db, current, paddock, span.first)
   if leg.feed() > spare { return :short_of_feed(leg.mob.days_on(spare)) }
   none
+}
+
+fn is_open_to(agreed: [Leg], open: Span, span: Span) -> Bool {
+  claim result == rules.is_open_or_held(span, open, agreed)
+
+  open_runs(open, legs.whole_span(agreed)).any(run => run.contains(span))
+}
+
+// The runs of days that are open to a stay, earliest first. Those that it holds stay open to it,
+// whatever the listing says now.
+fn open_runs(open: Span, agreed: Span?) -> List<Span> {
+  held = agreed else return [open]
+  if time.days_between(held.last, open.first) > 1 { return [held, open] }
+  if time.days_between(open.last, held.first) > 1 { return [open, held] }
+  [Span { first: min(open.first, held.first), last: max(open.last, held.last) }]
 }
 
 // The feed that a stay could have from `day` on, including what it already holds for those days.
@@ -63,15 +77,20 @@ pub fn part_that_fits(db: State, id: Str, current: Stay, today: Date) -> Span? {
   (request, paddock, leg) =
     (current.request, db.paddock_of(current), (try current.open_proposal(today)).leg)
   first = max(leg.span.first, today)
-  pasture = Pasture {
+  var pasture = Pasture {
     feed_left: spare_feed(db, current, paddock, first),
     open: paddock.listing.open,
     taken: availability.taken_by_others(db, request.paddock_id, request.owner_id)
       + availability.herd_bookings(db, request.owner_id, request.herd_id, apart_from: id),
   }
 
-  // A change that has to start later may leave a gap, or less feed.
-  span = (try pasture.longest_stay(leg.mob, first, leg.span.last)).span
+  fitting = open_runs(paddock.listing.open, legs.whole_span(current.agreed)).filter_map(run => {
+    pasture.open = run
+    pasture.longest_stay(leg.mob, first, leg.span.last)
+  })
+
+  // A change that has to start later may leave a gap.
+  span = (try fitting.first()).span
   if obstacle_to(db, id, current, paddock, Leg { span, mob: leg.mob }, today) is none {
     span
   } else {

@@ -192,20 +192,34 @@ pub fn new_days_are_open(before: State, after: State) -> Bool {
   after.stays.all_changes(before.stays, (_, was, now) => {
     (some(previous), some(changed)) = (was, now) else return true
     open = after.paddocks.get(changed.request.paddock_id)?.listing.open
-    changed.agreed.all(
-      leg => open?.contains(leg.span) == true or is_within(leg.span, previous.agreed)
-    )
+    changed.agreed.all(leg => {
+      is_within(leg.span, previous.agreed)
+        or open is some(dates) and has_no_closed_day(leg.span, dates, previous.agreed)
+    })
   })
 }
 
 // Each day is open, or is between the first and the last that the stay holds.
 pub spec fn is_open_or_held(span: Span, open: Span, held: [Leg]) -> Bool {
-  every day: Date {
-    if span.first <= day <= span.last {
-      open.first <= day <= open.last
-        or (any leg in held { leg.span.first <= day }) and any leg in held { day <= leg.span.last }
-    }
+  opaque
+  every day in span.first.day_number()..=span.last.day_number() {
+    open.first.day_number() <= day <= open.last.day_number()
+      or (any leg in held { leg.span.first.day_number() <= day })
+        and any leg in held { day <= leg.span.last.day_number() }
   }
+}
+
+// The span begins and ends on days that are open or held, with no closed day between the two kinds.
+fn has_no_closed_day(span: Span, open: Span, held: [Leg]) -> Bool {
+  claim result == is_open_or_held(span, open, held)
+
+  runs_into_open = held.any(leg => leg.span.first <= span.first)
+    and held.any(leg => time.days_between(leg.span.last, open.first) <= 1)
+    and span.last <= open.last
+  runs_into_held = open.first <= span.first
+    and held.any(leg => time.days_between(open.last, leg.span.first) <= 1)
+    and held.any(leg => span.last <= leg.span.last)
+  open.contains(span) or is_within(span, held) or runs_into_open or runs_into_held
 }
 
 fn is_within(span: Span, legs: [Leg]) -> Bool {

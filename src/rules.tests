@@ -309,6 +309,21 @@ test "days that a stay holds can be changed after the paddock has closed for the
   expect if last == "09-10" { broken == "" } else { broken.contains("open dates") }
 }
 
+test "a change may run between held days and open ones, but not over a closed day" {
+  (held, longer, is_fair) = each(
+    (cows(10, "09-01", "09-10"), cows(11, "08-30", "09-10"), true),
+    (cows(10, "09-02", "09-10"), cows(11, "08-30", "09-10"), false),
+    (cows(10, "09-01", "09-10"), cows(11, "08-30", "09-11"), false),
+  )
+  asking = bos_stay(none).settled_on([held]).proposing(:owner, longer)
+  broken = broken_rule("ann", asking, db => agree(edit db, "bo", [longer]))
+  expect if is_fair { broken == "" } else { broken.contains("open dates") }
+
+  (open, span) = (between("04-11", "04-30"), between("04-05", "04-15"))
+  expect has_no_closed_day(span, open, [cows(10, "04-01", "04-10")])
+  expect not has_no_closed_day(span, open, [cows(10, "04-01", "04-09")])
+}
+
 test "only its two sides add to a stay's history, and nobody edits it" {
   (user_id, side) = each(("ann", Side.holder), ("bo", Side.owner))
   expect broken_rule(user_id, db => tell(edit db, "bo", "2", side, :wrote("More"))) == ""
