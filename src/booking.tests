@@ -142,6 +142,21 @@ test "a new price or new dates on the listing don't alter a stay" {
   })
 }
 
+test "an extension lapses once it's too late to join on, and the rest can be requested afresh" {
+  play(() => {
+    Agreed { ann, bo, bore, herd, id } = agreed_stay()
+    bo.send(Server.moves.leave_early(seen_by(bo, id), on("03-02")))
+    ask_change(bo, id, between("03-03", "03-20"))
+    wait(48h)
+    expect stay_of(ann, id).moves.has(:accept) and stay_of(ann, id).obstacle is none
+
+    wait(24h)
+    expect stay_of(ann, id).moves.is_empty() and ann.send(Server.stays.waiting_count()) == 0
+    expect stay_of(bo, id).proposal is none and stay_of(bo, id).stage is :finished
+    accept_stay(ann, ask_for(bo, bore, herd, between("03-04", "03-20")))
+  })
+}
+
 fn reopen(holder: TestClient, paddock_id: Str, open: Span) {
   was = holder.send(Server.paddocks.one(paddock_id)).listing
   _ = holder.send(Server.paddocks.update(paddock_id, Edit.of(was, Listing { ..was, open })))
