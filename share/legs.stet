@@ -158,11 +158,11 @@ spec fn eaten_before(leg: Leg, day: Date) -> Int {
   leg.mob.daily_feed().units * max(end - leg.span.first.day_number(), 0)
 }
 
-pub spec fn leaves_no_gap(legs: [Leg], next: Leg) -> Bool {
-  legs.is_empty() or any leg in legs {
-    next.span.first.day_number() <= leg.span.last.day_number() + 1
-  }
+pub spec fn can_go_on_from(legs: [Leg], day: Date) -> Bool {
+  legs.is_empty() or any leg in legs { day.day_number() <= leg.span.last.day_number() + 1 }
 }
+
+pub spec fn leaves_no_gap(legs: [Leg], next: Leg) -> Bool { can_go_on_from(legs, next.span.first) }
 
 // The legs once `next` has taken the place of everything from its first day on.
 pub fn followed_by(legs: [Leg], next: Leg) -> List<Leg> {

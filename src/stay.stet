@@ -73,6 +73,15 @@ pub fn Stay.without_proposal(self, ending: Ending) -> Stay {
 
 // A proposal lapses once all of its days have passed.
 pub fn Stay.open_proposal(self, today: Date) -> Proposal? {
+  claim result is none or result == @proposal
+
+  // Nobody is asked to answer what's too late to agree, or loses a proposal that isn't.
+  claim if @proposal is some(made) and legs.leaves_no_gap(@agreed, made.leg) {
+    (result is not none) == any day: Date {
+      today <= day and made.leg.span.has(day) and legs.can_go_on_from(@agreed, day)
+    }
+  }
+
   if @proposal is some(made) and made.leg.span.last >= today { made } else { none }
 }
 
