@@ -45,7 +45,7 @@ Anyone can join, and the same person can be both a landholder and a cattle owner
 - "Cheapest" compares only the paddocks that have a quote, once there are two.
 - A request holds no days and no feed. An owner can ask several landholders for the same days, and the first to accept gets the herd.
 - A herd can't have two waiting requests for the same days in one paddock.
-- A request whose first day has passed can't be accepted, but a shorter stay can still be offered. It lapses after its last day.
+- A request whose first day has passed can't be accepted, but a shorter stay can still be offered. It lapses after its last day. So does a change, which also lapses if it isn't accepted by the day after the stay ends.
 - A shorter stay is any part of the days that were proposed, so it may start later as well as end sooner.
 - Declining or withdrawing ends a request. For a change, it leaves the agreement as it was.
 - A change replaces the stay from its first day on, and can't leave a gap. Each of its days has to be open, or in the stay already.

@@ -51,7 +51,7 @@ export mutation request(
   added = Stay { request: asked, proposal: Proposal { by: :owner, leg } }
   id = tx.new_id()
   check_possible(db, tx, id, added, leg)
-  check_not_asked_twice(db, asked)
+  check_not_asked_twice(db, asked, days.day_at(tx.now))
   db.stays.insert(id, added)
   history.record(edit db, edit tx, id, :owner, :requested(leg))
   id
@@ -211,9 +211,9 @@ fn check_possible(db: State, tx: Tx, id: Str, current: Stay, leg: Leg) {
   }
 }
 
-fn check_not_asked_twice(db: State, asked: Request) {
+fn check_not_asked_twice(db: State, asked: Request, today: Date) {
   for other in db.stays.all_with_key(it => it.herd, (asked.owner_id, asked.herd_id)).values() {
-    proposal = other.proposal else continue
+    proposal = other.open_proposal(today) else continue
     if other.request.paddock_id == asked.paddock_id and proposal.leg.span.overlaps(asked.leg.span) {
       fail calls.invalid(
         "You've already asked for some of those days. You'll find it in your stays."

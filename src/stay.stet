@@ -71,7 +71,7 @@ pub fn Stay.without_proposal(self, ending: Ending) -> Stay {
   Stay { ..self, proposal: none, ending: if @agreed.is_empty() { ending } else { none } }
 }
 
-// A proposal lapses once all of its days have passed.
+// A proposal lapses once all of its days have passed, or it's too late to join on to the stay.
 pub fn Stay.open_proposal(self, today: Date) -> Proposal? {
   claim result is none or result == @proposal
 
@@ -82,7 +82,10 @@ pub fn Stay.open_proposal(self, today: Date) -> Proposal? {
     }
   }
 
-  if @proposal is some(made) and made.leg.span.last >= today { made } else { none }
+  made = try @proposal
+  earliest = max(today, made.leg.span.first)
+  joins_on = @agreed.is_empty() or @agreed.any(leg => time.days_between(leg.span.last, earliest) <= 1)
+  if earliest <= made.leg.span.last and joins_on { made } else { none }
 }
 
 // The mob that the landholder was last told about, unless the stay is over.
