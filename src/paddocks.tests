@@ -1,11 +1,12 @@
 import test_tabs { BrowserTab, css }
-import server/scenarios { anonymous }
+import server/scenarios { TestClient, anonymous, wait }
 import ../share/days { between }
 import ../share/feed { mob_of }
 import ./account { joined, signed_in }
 import ./fixtures { accept_stay, add_herd, ask_for, offer_paddock, sample_listing }
 import ./main { play }
 import ./people { invited }
+import ./stays
 
 with scenarios
 
@@ -26,7 +27,7 @@ test "a landholder offers a paddock, once, whatever the network does" with test_
     fill_in_paddock(tab)
     tab.set_network(each(:ok, :lost_reply(1)))
     tab.click("Put it on the board")
-    scenarios.wait(45s)
+    wait(45s)
     tab.visit("/paddocks")
     expect tab.texts(css(".card h2")) == ["Bore Paddock"]
     expect tab.is_visible("10 Mar to 31 Aug 2027") and tab.is_visible("$6.50 per head per week")
@@ -56,6 +57,57 @@ test "a landholder can't list the same ground twice, but a neighbour can use its
     _ = offer_paddock(bo, "Bore", 100)
     expect ann.send(Server.paddocks.mine()).size == 1
     expect anonymous().send(Server.paddocks.mine()) fails e and e.kind is :signed_out
+  })
+}
+
+test "extra spaces, which a page doesn't show, don't make it different ground" {
+  play(() => {
+    ann = joined("ann")
+    _ = offer_paddock(ann, "Top Bore", 100)
+    expect offer_paddock(ann, each("Top  Bore", "Top\tBore"), 100) fails e
+      and e.message.contains("already have")
+  })
+}
+
+fn relist(holder: TestClient, id: Str, name: Str, location: Str = "Boulia, Qld") {
+  was = holder.send(Server.paddocks.one(id)).listing
+  _ = holder.send(Server.paddocks.update(id, Edit.of(was, Listing { ..was, name, location })))
+}
+
+test "a listing isn't turned into other ground while a request is waiting or a stay isn't over" {
+  play(() => {
+    (ann, bo) = (joined("ann"), joined("bo"))
+    bore = offer_paddock(ann, "Bore", 100)
+    id = ask_for(bo, bore, add_herd(bo, "Cows", mob_of(0, 1, 0)), between("03-01", "03-02"))
+    if each(false, true) { accept_stay(ann, id) }
+    wait(24h)
+    expect relist(ann, bore, "Creek") fails e and e.message.contains("isn't over")
+    expect relist(ann, bore, "Bore", "Winton, Qld") fails e and e.message.contains("isn't over")
+    expect offer_paddock(ann, "Bore", 100) fails e and e.message.contains("already have")
+    _ = ann.send(
+      Server.paddocks.update(
+        bore,
+        Edit.of(sample_listing("Bore", 100), sample_listing("Bore", 200)),
+      )
+    )
+
+    wait(24h)
+    relist(ann, bore, "Creek", "Winton, Qld")
+  })
+}
+
+test "a request is stopped once if the listing became other ground under the owner's eyes"
+    with test_tabs {
+  play(() => {
+    (ann, bo) = (joined("ann"), joined("bo"))
+    bore = offer_paddock(ann, "Bore", 100)
+    tab = bo.open_tab("/grass/{bore}?herd={add_herd(bo, "Cows", mob_of(0, 1, 0))}")
+    relist(ann, bore, "Bore", "Winton, Qld")
+    wait(15s)
+    tab.click("Request these dates")
+    expect bo.send(Server.stays.mine()).is_empty()
+    tab.click("Request these dates")
+    expect bo.send(Server.stays.mine()).map(stay => stay.location) == ["Winton, Qld"]
   })
 }
 
