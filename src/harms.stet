@@ -102,6 +102,19 @@ pub spec fn no_herd_turned_out(before: State, after: State, user_id: Str, today:
   }
 }
 
+// No owner finds that the days they still have to come are now in some other paddock.
+pub spec fn no_herd_sent_elsewhere(before: State, after: State, today: Date) -> Bool {
+  every id: Text {
+    if after.stays.row(id) is some(row)
+        and (any leg in row.agreed { today <= leg.span.last })
+        and before.paddocks.row(row.request.paddock_id) is some(was) {
+      after.paddocks.row(row.request.paddock_id) is some(now)
+        and now.listing.name == was.listing.name
+        and now.listing.location == was.listing.location
+    }
+  }
+}
+
 // What the board's figures rest on.
 pub spec fn has_sound_figures(db: State) -> Bool { no_broken_stays(db) and no_wrong_totals(db) }
 

@@ -187,6 +187,15 @@ fn is_start_of(part: Leg, leg: Leg) -> Bool {
   part.mob == leg.mob and part.span.first == leg.span.first and part.span.last <= leg.span.last
 }
 
+// A stay shows its listing's name and location, so new ones would send its herd somewhere else.
+pub fn ground_stays_put(before: State, after: State, today: Date) -> Bool {
+  after.paddocks.all_changes(before.paddocks, (id, was, now) => {
+    (some(previous), some(changed)) = (was?.listing, now?.listing) else return true
+    changed.name == previous.name and changed.location == previous.location
+      or not after.is_spoken_for(id, today)
+  })
+}
+
 // Days that a stay already holds are its own, whatever the listing says now.
 pub fn new_days_are_open(before: State, after: State) -> Bool {
   after.stays.all_changes(before.stays, (_, was, now) => {

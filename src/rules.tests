@@ -5,6 +5,7 @@ import server/saved_state
 import ../share/days { between, on }
 import ../share/feed { mob_of }
 import ../share/legs { cows }
+import ../share/listing { Listing }
 import ../share/price { Price }
 import ../share/steps { Step }
 import ./fixtures { sample_listing }
@@ -322,6 +323,17 @@ test "a change may run between held days and open ones, but not over a closed da
   (open, span) = (between("04-11", "04-30"), between("04-05", "04-15"))
   expect has_no_closed_day(span, open, [cows(10, "04-01", "04-10")])
   expect not has_no_closed_day(span, open, [cows(10, "04-01", "04-09")])
+}
+
+test "a listing keeps its name and location while a herd is there, or is coming" {
+  (name, location) = each(("Creek", "Boulia, Qld"), ("Bore", "Winton, Qld"))
+  moved = Paddock { holder_id: "ann", listing: Listing { ..sample_listing(name, 1_000), location } }
+  expect broken_rule("ann", db => db.paddocks.put("bore", moved)).contains("same ground")
+
+  over = bos_stay(none).settled_on([cows(10, "03-01", "03-04")])
+  expect broken_rule("ann", over, db => db.paddocks.put("bore", moved)) == ""
+  asking = over.proposing(:owner, cows(10, "03-05", "03-06"))
+  expect broken_rule("ann", asking, db => db.paddocks.put("bore", moved)).contains("same ground")
 }
 
 test "only its two sides add to a stay's history, and nobody edits it" {

@@ -1,5 +1,6 @@
 // What the server saves, and the rules that it follows. Rows are held in memory, and each change is
 // synced to a log on disk before the reply is sent.
+import time { Date }
 import server/members
 import server/private_rows { Private }
 import server/saved_state
@@ -144,6 +145,12 @@ pub State is saved_state.Stored {
     )
     proved require kept_open
 
+    kept_ground = tx.keeps_rule(
+      "a listing stays on the same ground until its requests and stays are over",
+      rules.ground_stays_put(before, after, days.day_at(tx.now)),
+    )
+    proved require kept_ground
+
     kept_record = tx.keeps_rule(
       "a step is recorded when a stay changes, and only then",
       rules.moves_are_recorded(before, after),
@@ -155,6 +162,7 @@ pub State is saved_state.Stored {
       proved require if harms.no_mixed_herds(before) { harms.no_mixed_herds(after) }
       proved require if harms.no_herd_in_two_places(before) { harms.no_herd_in_two_places(after) }
       proved require harms.no_herd_turned_out(before, after, tx.user_id, days.day_at(tx.now))
+      proved require harms.no_herd_sent_elsewhere(before, after, days.day_at(tx.now))
     }
   }
 
@@ -207,6 +215,19 @@ pub fn State.paddock_of(self, row: Stay) -> Paddock {
 }
 
 pub fn State.booked_in(self, paddock_id: Str) -> Feed { @feed_booked.get(paddock_id) else 0 }
+
+// Whether the paddock has a request that's waiting, or a stay that isn't over.
+pub fn State.is_spoken_for(self, paddock_id: Str, today: Date) -> Bool {
+  claim result == any id: Text {
+    @stays.row(id) is some(row) and row.request.paddock_id == paddock_id and row.is_ongoing(today)
+  }
+
+  for row in @stays.all_with_key(it => it.paddock, paddock_id) {
+    if row.value().is_ongoing(today) { return true }
+  }
+
+  false
+}
 
 // Whether someone other than this owner has the paddock on any of these days.
 pub fn State.has_other_owner(self, paddock_id: Str, owner_id: Str, span: Span) -> Bool {

@@ -84,8 +84,14 @@ pub fn Stay.open_proposal(self, today: Date) -> Proposal? {
 
   made = try @proposal
   earliest = max(today, made.leg.span.first)
-  joins_on = @agreed.is_empty() or @agreed.any(leg => time.days_between(leg.span.last, earliest) <= 1)
+  joins_on =
+    @agreed.is_empty() or @agreed.any(leg => time.days_between(leg.span.last, earliest) <= 1)
   if earliest <= made.leg.span.last and joins_on { made } else { none }
+}
+
+// Whether it has a proposal that's waiting, or agreed days that haven't passed.
+pub fn Stay.is_ongoing(self, today: Date) -> Bool {
+  @open_proposal(today) is not none or @agreed.any(leg => leg.span.last >= today)
 }
 
 // The mob that the landholder was last told about, unless the stay is over.
