@@ -8,6 +8,7 @@ The brief leaves these open. Each says what the app does until the owner decides
 - **May one owner's two herds share a paddock?** Yes, since the brief only keeps two owners apart. Both herds' feed is counted.
 - **Does a smaller herd need agreement too?** Yes. It changes what the landholder is paid, so every change to an agreed herd goes to them.
 - **Does grass grow back?** Not by itself. A paddock's feed is one total, which past stays count against, so after rain its landholder raises the figure.
+- **May a landholder correct a paddock's name or location during a stay?** No, since the app can't tell a correction from a move to other ground. The alternative is to allow it, and tell each owner.
 - **When does a day begin?** At midnight in central Australia (UTC+9:30, all year), for everyone.
 
 ## Rules that must always hold
@@ -34,6 +35,7 @@ Anyone can join, and the same person can be both a landholder and a cattle owner
 - Nothing is booked until one side has proposed it and the other has accepted exactly that.
 - Enlarging a herd needs the landholder's fresh agreement. Until they give it, the stay covers only the herd that they agreed to.
 - A stay keeps the price at which it was requested.
+- A paddock's name and location can't be changed while it has a waiting request or a stay that isn't over.
 - Days that have passed can't be booked, changed or given back.
 - Either side can cancel until the day before a stay begins. After that only the owner can end it early, and today is the earliest last day. Any other change needs both sides.
 - Nobody books their own paddock, or requests one for someone else's herd.

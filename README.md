@@ -20,6 +20,7 @@ No mutation, including one that's added later, can break these. They're also che
 - Only a stay's two sides change it, and its price never changes. A request is withdrawn only by the side whose proposal is waiting, and declined only by the other.
 - Days that have passed can't be booked or given back.
 - Each step and message in a stay's history is in the name of whoever added it, with the time at which they did, and nobody edits it. A stay changes only with a step, and a step is only added with a change.
+- A paddock keeps its name and location while it has a waiting request or a stay that isn't over.
 - Only its landholder edits a paddock, though staff can take it off the board. Only its owner edits a herd.
 
 A new release checks the first three on the rows that it finds, and doesn't start if they fail. It's proved that this check is enough for the first and the third, but not for the second.

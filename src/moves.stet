@@ -17,7 +17,9 @@ import ./state { State }
 import ./stay { Proposal, Request, Side, Stay }
 
 pub data Version { id: Text, revision: Int }
-pub data Asking { paddock_id: Text, price: Price }
+
+// What an owner goes by when they request a paddock.
+pub data Asking { paddock_id: Text, name: Text, location: Text, price: Price }
 
 // Returns the new stay's id.
 export mutation request(
@@ -30,10 +32,10 @@ export mutation request(
 ) -> Text {
   paddock_id = asking.value.paddock_id
   paddock = access.paddock_to_request(db, user, paddock_id)
-  price = paddock.listing.price
+  (name, location, price) = (paddock.listing.name, paddock.listing.location, paddock.listing.price)
   asking.check_unchanged(
-    Asking { paddock_id, price },
-    "The price has changed. Check it, and ask again.",
+    Asking { paddock_id, name, location, price },
+    "The paddock's name, location or price has changed. Check it, and ask again.",
   )
   OwnHerd { id: herd_id, details } = herd_as_seen(db, user, herd)
 

@@ -6,8 +6,8 @@ import ../share/feed { mob_of }
 import ../share/legs { cows }
 import ./account { joined, signed_in }
 import ./fixtures {
-  accept_stay, add_herd, ask_change, ask_for, feed_left, offer_paddock, sample_listing, seen_by,
-  stay_of,
+  accept_stay, add_herd, ask_change, ask_for, asking_for, feed_left, offer_paddock, sample_listing,
+  seen_by, stay_of,
 }
 import ./main { play }
 import ./paddocks
@@ -58,8 +58,8 @@ test "a request isn't made at a price, or for a herd, that the owner didn't see"
     (ann, bo) = (joined("ann"), joined("bo"))
     paddock_id = offer_paddock(ann, "Bore", 1_000)
     herd = bo.send(Server.herds.one(add_herd(bo, "Cows", mob_of(0, 10, 0))))
-    (span, asking) = (between("03-05", "03-06"), Asking { paddock_id, price: Price { amount: 7 } })
-    cheaper = Asking { paddock_id, price: Price { amount: 1 } }
+    (span, asking) = (between("03-05", "03-06"), asking_for(bo, paddock_id))
+    cheaper = Asking { ..asking, price: Price { amount: 1 } }
     expect bo.send(Server.moves.request(Seen.of(cheaper), Seen.of(herd), span)) fails e
       and e.message.contains("price has changed")
     var fewer = copy herd

@@ -48,7 +48,11 @@ export mutation update(
   saved = access.own_paddock(db, user, id)
   offered = change.over(saved.listing)
   if offered.open != saved.listing.open { check_not_over(offered, tx.now) }
-  check_not_listed_twice(db, user, id, offered)
+  if offered.name != saved.listing.name or offered.location != saved.listing.location {
+    check_not_spoken_for(db, id, tx.now)
+    check_not_listed_twice(db, user, id, offered)
+  }
+
   check_covers_stays(db, id, offered)
   db.paddocks.put(id, Paddock { ..saved, listing: offered })
   offered
@@ -81,6 +85,15 @@ fn check_not_over(offered: Listing, now: Moment) {
   }
 }
 
+// Owners know a paddock only by its name and location, so those are part of what they asked for.
+fn check_not_spoken_for(db: State, id: Str, now: Moment) {
+  if db.is_spoken_for(id, days.day_at(now)) {
+    fail calls.invalid(
+      "This paddock has a request or a stay that isn't over, so its name and location can't be changed yet."
+    )
+  }
+}
+
 // Each listing has a calendar of its own, so two for the same ground could put two owners on it.
 fn check_not_listed_twice(db: State, user: User, id: Str, offered: Listing) {
   for (other_id, other) in access.own_paddocks(db, user) {
@@ -91,5 +104,8 @@ fn check_not_listed_twice(db: State, user: User, id: Str, offered: Listing) {
 }
 
 fn ground_of(offered: Listing) -> (Text, Text) {
-  (unicode.name_key(offered.name), unicode.name_key(offered.location))
+  (as_read(offered.name), as_read(offered.location))
 }
+
+// A page shows a run of spaces as one.
+fn as_read(name: Str) -> Text { unicode.name_key(unicode.words(name).join(" ")) }
