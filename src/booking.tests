@@ -194,21 +194,25 @@ fn days_from(first: Int, last: Int) -> Span {
   }
 }
 
+fn requested(leg: Leg, owner_id: Str = "bo") -> Stay {
+  request = Request {
+    paddock_id: "bore",
+    holder_id: "ann",
+    owner_id,
+    herd_id: "cows",
+    herd_name: "Cows",
+    price: sample_listing("Bore", 1).price,
+    leg,
+  }
+
+  Stay { request }.proposing(:owner, leg)
+}
+
 // One cow holds days 3 and 4, and its owner has asked to bring two. This tries every such change,
 // with every run of open days, against a model that goes a day at a time.
 test "the shorter stay that's suggested is the longest run from the first day that could be had" {
   (today, feed) = (each(0, 4), each(5, 99))
   held = Leg { span: days_from(3, 4), mob: mob_of(0, 1, 0) }
-  request = Request {
-    paddock_id: "bore",
-    holder_id: "ann",
-    owner_id: "bo",
-    herd_id: "cows",
-    herd_name: "Cows",
-    price: sample_listing("Bore", feed).price,
-    leg: held,
-  }
-
   runs = List.filled_by(64, i => (i / 8, i % 8)).filter(((first, last)) => first <= last)
   for (opens, closes) in runs {
     var db = State {}
@@ -228,10 +232,24 @@ test "the shorter stay that's suggested is the longest run from the first day th
       }
 
       asked = Leg { span: days_from(first, last), mob: mob_of(0, 2, 0) }
-      current = Stay { request }.settled_on([held]).proposing(:owner, asked)
+      current = requested(held).settled_on([held]).proposing(:owner, asked)
       expect part_that_fits(db, "stay", current, days_from(today, today).first)
         == fitting.first().map(day => days_from(day, day + fitting.size - 1))
     }
+  }
+}
+
+// The list of stays checks each waiting request. If each check read them all, this would reach a
+// test's time limit, so don't give it a longer one.
+test "thousands of waiting requests don't slow the check on each of them" {
+  paddock = Paddock { holder_id: "ann", listing: sample_listing("Bore", 1_000) }
+  leg = cows(1, "03-05", "03-06")
+  var db = State {}
+  db.paddocks.insert("bore", paddock)
+  waiting = requested(leg)
+  for number in 0..20_000 { db.stays.insert("{number}", waiting) }
+  for number in 0..20_000 {
+    expect obstacle_to(db, "{number}", waiting, paddock, leg, on("03-01")) is none
   }
 }
 

@@ -100,7 +100,13 @@ view Outlook(offer: Offer, herd: OwnHerd) {
 
 view RequestForm(offer: Offer, shopper: Shopper, herd: OwnHerd, suggested: Span?) {
   var draft = Draft<Span>.blank().preset((edit new) => if suggested is some(span) { new.set(span) })
-  live asking = calls.deciding_on(Asking { paddock_id: offer.id, name: offer.listing.name, location: offer.listing.location, price: offer.listing.price })
+  live asking = calls.deciding_on(Asking {
+    paddock_id: offer.id,
+    name: offer.listing.name,
+    location: offer.listing.location,
+    price: offer.listing.price,
+  })
+
   live sending = calls.deciding_on(herd)
   live mob = herd.details.mob
 
