@@ -239,17 +239,19 @@ test "the shorter stay that's suggested is the longest run from the first day th
   }
 }
 
-// The list of stays checks each waiting request. If each check read them all, this would reach a
-// test's time limit, so don't give it a longer one.
-test "thousands of waiting requests don't slow the check on each of them" {
+// Anyone can pile up stays that hold no days, and the list of stays checks each one that's waiting.
+// If each check read them all, this would reach a test's time limit, so don't give it a longer one.
+test "stays that hold no days don't slow anything that works out which days are free" {
   paddock = Paddock { holder_id: "ann", listing: sample_listing("Bore", 1_000) }
-  leg = cows(1, "03-05", "03-06")
+  (leg, today) = (cows(1, "03-05", "03-06"), on("03-01"))
+  (asked, other) = (requested(leg), requested(leg, each("bo", "cy")))
+  piled = each(other, other.without_proposal(:withdrawn))
   var db = State {}
   db.paddocks.insert("bore", paddock)
-  waiting = requested(leg)
-  for number in 0..20_000 { db.stays.insert("{number}", waiting) }
-  for number in 0..20_000 {
-    expect obstacle_to(db, "{number}", waiting, paddock, leg, on("03-01")) is none
+  for number in 0..20_000 { db.stays.insert("{number}", piled) }
+  for _ in 0..20_000 {
+    expect obstacle_to(db, "new", asked, paddock, leg, today) is none
+    expect part_that_fits(db, "new", asked, today) == leg.span
   }
 }
 
