@@ -20,7 +20,7 @@ pub fn feed_left(db: State, paddock_id: Str, paddock: Paddock) -> Feed {
 pub fn taken_by_others(db: State, paddock_id: Str, owner_id: Str) -> List<Span> {
   claim if harms.no_broken_stays(db) { are_days_of_others(result, db, paddock_id, owner_id) }
 
-  rows = db.stays.all_with_key(it => it.paddock, paddock_id).to_list()
+  rows = db.stays.all_with_key(it => it.booked_paddock, paddock_id).to_list()
   others = rows.filter(((_, stay)) => stay.request.owner_id != owner_id)
   prove every (id, stay) in others {
     db.stays.row(id) == stay
@@ -30,6 +30,7 @@ pub fn taken_by_others(db: State, paddock_id: Str, owner_id: Str) -> List<Span> 
 
   prove every id: Text {
     if db.stays.row(id) is some(stay)
+        and not stay.agreed.is_empty()
         and stay.request.paddock_id == paddock_id
         and stay.request.owner_id != owner_id {
       any (found, _) in others { found == id }
@@ -60,7 +61,7 @@ pub fn herd_bookings(
 ) -> List<Span> {
   claim if harms.no_broken_stays(db) { are_days_of_herd(result, db, owner_id, herd_id, apart_from) }
 
-  rows = db.stays.all_with_key(it => it.herd, (owner_id, herd_id)).to_list()
+  rows = db.stays.all_with_key(it => it.booked_herd, (owner_id, herd_id)).to_list()
   others = rows.filter(((id, _)) => apart_from != id)
   prove every (id, stay) in others {
     db.stays.row(id) == stay
@@ -71,6 +72,7 @@ pub fn herd_bookings(
 
   prove every id: Text {
     if db.stays.row(id) is some(stay)
+        and not stay.agreed.is_empty()
         and stay.request.owner_id == owner_id
         and stay.request.herd_id == herd_id
         and apart_from != id {

@@ -30,10 +30,13 @@ pub PaddockIndexes is store.Indexes<Text, Paddock> {
 // `quotes` has what its owner was quoted to truck it there and back, by paddock id.
 pub data Herd { name: Name, mob: Mob, quotes: Map<Text, Quote> = Map() }
 
+// `booked_paddock` and `booked_herd` leave out the stays that hold no days, which anyone can pile up.
 pub data StayIndexes {
   paddock: store.Index<Text>,
   herd: store.Index<(Text, Text)>,  // by owner and id, since an id is only unique for its owner
   person: store.Index<Text>,
+  booked_paddock: store.Index<Text>,
+  booked_herd: store.Index<(Text, Text)>,
 }
 
 pub StayIndexes is store.Indexes<Text, Stay> {
@@ -42,6 +45,9 @@ pub StayIndexes is store.Indexes<Text, Stay> {
     @herd.add((row.request.owner_id, row.request.herd_id))
     @person.add(row.request.owner_id)
     @person.add(row.request.holder_id)
+    if row.agreed.is_empty() { return }
+    @booked_paddock.add(row.request.paddock_id)
+    @booked_herd.add((row.request.owner_id, row.request.herd_id))
   }
 }
 
@@ -238,7 +244,7 @@ pub fn State.has_other_owner(self, paddock_id: Str, owner_id: Str, span: Span) -
       and other.holds_any(span)
   }
 
-  for row in @stays.all_with_key(it => it.paddock, paddock_id) {
+  for row in @stays.all_with_key(it => it.booked_paddock, paddock_id) {
     other = row.value()
     if other.request.owner_id != owner_id and other.holds_any(span) { return true }
   }
@@ -256,7 +262,7 @@ pub fn State.has_other_stay(self, owner_id: Str, herd_id: Str, stay_id: Str, spa
       and other.holds_any(span)
   }
 
-  for row in @stays.all_with_key(it => it.herd, (owner_id, herd_id)) {
+  for row in @stays.all_with_key(it => it.booked_herd, (owner_id, herd_id)) {
     if row.key() != stay_id and row.value().holds_any(span) { return true }
   }
 
