@@ -6,6 +6,7 @@ import server/private_rows
 import ../share/days { Span }
 import ../share/feed { Feed }
 import ../share/legs { Leg }
+import ./allowance
 import ./harms
 import ./state { Paddock, State }
 import ./stay { Proposal, Stay }
@@ -77,6 +78,26 @@ pub fn moves_are_recorded(before: State, after: State) -> Bool {
   })
 
   are_told and were_taken
+}
+
+// An answer needn't be counted, since there's only one for each proposal or agreement. This reads
+// private rows too.
+pub fn additions_are_counted(before: State, after: State, user_id: Str, today: Date) -> Bool {
+  adds_nothing = after.paddocks.all_changes(before.paddocks, (_, was, _) => was is not none)
+    and after.herds.all_changes(before.herds, (_, was, _) => was is not none)
+    and after.history.all_changes(before.history, ((stay_id, _), _, added) => {
+      stored = added else return true
+      stored.read(private_rows.read_as(stay_id))?.step
+        is some(:accepted(_) | :declined | :withdrew | :cancelled)
+    })
+
+  used = allowance.used(before, user_id, today)
+  counts_go_up = after.additions.all_changes(before.additions, (id, _, now) => {
+    latest = now else return false
+    id == user_id and latest.day == today and used < latest.count <= allowance.most_in_a_day
+  })
+
+  counts_go_up and (adds_nothing or allowance.used(after, user_id, today) > used)
 }
 
 // ## Agreement

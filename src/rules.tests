@@ -9,7 +9,7 @@ import ../share/listing { Listing }
 import ../share/price { Price }
 import ../share/steps { Step }
 import ./fixtures { sample_listing }
-import ./state { Event, Herd }
+import ./state { Additions, Event, Herd }
 import ./stay { Proposal, Request, Side }
 
 fn asked_by(owner_id: Str, leg: Leg, herd_id: Str = "") -> Stay {
@@ -58,6 +58,7 @@ fn broken_by_bare_edit(user_id: Str, pending: Stay? = none, make_edit: fn(edit S
   }
 
   var after = copy before, tx = saved_state.fake_tx(user_id, this_moment())
+  after.additions.put(user_id, Additions { day: on("03-05"), count: 1 })
   make_edit(edit after)
   saved_state.run_rules(before, after, edit tx)
   tx.broken_rule.map(error => "{error.text()}") else ""
@@ -334,6 +335,39 @@ test "a listing keeps its name and location while a herd is there, or is coming"
   expect broken_rule("ann", over, db => db.paddocks.put("bore", moved)) == ""
   asking = over.proposing(:owner, cows(10, "03-05", "03-06"))
   expect broken_rule("ann", asking, db => db.paddocks.put("bore", moved)).contains("same ground")
+}
+
+test "each paddock, herd and step that's added is counted, apart from an answer" {
+  (before, today) = (State {}, on("03-05"))
+  var after = State {}
+  tell(edit after, "bo", "1", :owner, each(Step.declined, Step.withdrew, Step.cancelled))
+  expect additions_are_counted(before, after, "bo", today)
+
+  match each(0..4) {
+    0 => after.paddocks.put("new", Paddock { holder_id: "bo", listing: sample_listing("Bore", 1) })
+    1 => after.herds.put(("bo", "new"), Private("bo", Herd { name: "Cows", mob: mob_of(0, 1, 0) }))
+    2 => tell(edit after, "bo", "2", :owner, :wrote("Hello"))
+    else => tell(edit after, "bo", "2", :owner, :left_early(today))
+  }
+
+  expect not additions_are_counted(before, after, "bo", today)
+  after.additions.put("bo", Additions { day: today, count: 1 })
+  expect additions_are_counted(before, after, "bo", today)
+}
+
+test "nobody goes over their allowance, resets it or uses someone else's" {
+  (user_id, day, count) = each(("bo", "03-05", 501), ("bo", "03-04", 1), ("ann", "03-05", 1))
+  expect broken_rule("bo", db => db.additions.put(user_id, Additions { day: on(day), count }))
+    .contains("allowance")
+
+  var before = State {}
+  before.additions.put("bo", Additions { day: on("03-05"), count: 9 })
+  var after = State {}
+  if each(true, false) {
+    after.additions.put("bo", Additions { day: on("03-05"), count: 1 })
+  }
+
+  expect not additions_are_counted(before, after, "bo", on("03-05"))
 }
 
 test "only its two sides add to a stay's history, and nobody edits it" {

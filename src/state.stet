@@ -30,7 +30,8 @@ pub PaddockIndexes is store.Indexes<Text, Paddock> {
 // `quotes` has what its owner was quoted to truck it there and back, by paddock id.
 pub data Herd { name: Name, mob: Mob, quotes: Map<Text, Quote> = Map() }
 
-// `booked_paddock` and `booked_herd` leave out the stays that hold no days, which anyone can pile up.
+// `booked_paddock` and `booked_herd` leave out the stays that hold no days, which anyone can pile
+// up.
 pub data StayIndexes {
   paddock: store.Index<Text>,
   herd: store.Index<(Text, Text)>,  // by owner and id, since an id is only unique for its owner
@@ -53,6 +54,8 @@ pub StayIndexes is store.Indexes<Text, Stay> {
 
 pub data Event { at: Moment, by: Side, step: Step }
 
+pub data Additions { day: Date, count: Int }
+
 pub type State {
   // By user id. Show these to others, and not email addresses.
   pub names: store.Table<Text, UserName> = store.Table(),
@@ -65,6 +68,9 @@ pub type State {
 
   // By stay id and then in order. Each row's owner is its stay.
   pub history: store.Table<(Text, Text), Private<Event>> = store.Table(),
+
+  // By user id. It's how much they added on the last day that they added anything.
+  pub additions: store.Table<Text, Additions> = store.Table(),
 }
 
 pub State is store.Tables
@@ -91,7 +97,8 @@ pub State is saved_state.Stored {
   // nothing is saved.
   fn rules(before: State, after: State, edit tx: saved_state.Tx) {
     // A new table won't compile until it's listed here, as a reminder to give it a rule.
-    State { names, paddocks: _, herds: _, stays: _, feed_booked: _, history: _ } = after
+    State { names, paddocks: _, herds: _, stays: _, feed_booked: _, history: _, additions: _ } =
+      after
     is_staff = tx.role >= Role.staff.rank()
 
     only_own_name = names.all_changes(before.names, (member_id, _, _) => member_id == tx.user_id)
@@ -162,6 +169,12 @@ pub State is saved_state.Stored {
       rules.moves_are_recorded(before, after),
     )
     proved require kept_record
+
+    kept_allowance = tx.keeps_rule(
+      "whatever a member adds is counted, and stays within their allowance for the day",
+      rules.additions_are_counted(before, after, tx.user_id, days.day_at(tx.now)),
+    )
+    proved require kept_allowance
 
     // The `if` leaves out the tests that break a rule on purpose.
     if not tx.skips_proof {

@@ -9,6 +9,7 @@ fn is_allowed(user_id: Str, role: Int = 0, make_edit: fn(edit State)) -> Bool {
   var before = State {}
   before.paddocks.insert("bore", paddock_of("ann"))
   var after = copy before, tx = saved_state.fake_tx(user_id, Moment.epoch(), role)
+  after.additions.put(user_id, Additions { day: days.day_at(Moment.epoch()), count: 1 })
   make_edit(edit after)
   saved_state.run_rules(before, after, edit tx)
   tx.broken_rule is none  // It's an Error, whose text() is the rule's message, or else its name.
