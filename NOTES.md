@@ -9,6 +9,7 @@ The brief leaves these open. Each says what the app does until the owner decides
 - **Does a smaller herd need agreement too?** Yes. It changes what the landholder is paid, so every change to an agreed herd goes to them.
 - **Does grass grow back?** Not by itself. A paddock's feed is one total, which past stays count against, so after rain its landholder raises the figure.
 - **May a landholder correct a paddock's name or location during a stay?** No, since the app can't tell a correction from a move to other ground. The alternative is to allow it, and tell each owner.
+- **How much may one account add?** 500 paddocks, herds, proposals, messages and early ends in a day, all told, so that one stranger can't fill the board or an inbox. Accepting, declining, withdrawing, cancelling and editing don't count. Nobody can block another member, so beyond that it's for staff to disable them.
 - **When does a day begin?** At midnight in central Australia (UTC+9:30, all year), for everyone.
 
 ## Rules that must always hold

@@ -22,6 +22,7 @@ No mutation, including one that's added later, can break these. They're also che
 - Each step and message in a stay's history is in the name of whoever added it, with the time at which they did, and nobody edits it. A stay changes only with a step, and a step is only added with a change.
 - A paddock keeps its name and location while it has a waiting request or a stay that isn't over.
 - Only its landholder edits a paddock, though staff can take it off the board. Only its owner edits a herd.
+- No account adds paddocks, herds, proposals or messages in more than 500 saves in a day.
 
 A new release checks the first three on the rows that it finds, and doesn't start if they fail. It's proved that this check is enough for the first and the third, but not for the second.
 

@@ -1,10 +1,13 @@
-import server/scenarios { TestClient, wait }
+import tasks
+import server/scenarios { wait }
 import ../share/days { between }
 import ../share/feed { mob_of }
 import ./account { joined }
-import ./fixtures { add_herd, ask_for, offer_paddock }
+import ./fixtures { accept_stay, add_herd, ask_for, offer_paddock, seen_by }
 import ./history
 import ./main { play }
+import ./moves
+import ./paddocks
 
 with scenarios
 
@@ -29,5 +32,28 @@ test "nobody sends a landholder requests without end" {
     for _ in 3..=500 { bo.send(Server.history.write(id, "Hello")) }
     expect ask_for(bo, bore, herd, between("04-05", "04-06")) fails e
       and e.message.contains("tomorrow")
+  })
+}
+
+test "someone who has used the day's allowance can still answer, cancel and edit" {
+  set_time_limit(2m)
+  play(() => {
+    (ann, bo) = (joined("ann"), joined("bo"))
+    (bore, herd) = (offer_paddock(ann, "Bore", 100), add_herd(bo, "Cows", mob_of(0, 1, 0)))
+    ids = ["04", "05", "06"].map(
+      month => ask_for(bo, bore, herd, between("{month}-01", "{month}-02"))
+    )
+    ann.send(Server.moves.offer_shorter(seen_by(ann, ids[2]), between("06-01", "06-01")))
+    for _ in 3..=499 { _ = add_herd(ann, "Steers", mob_of(0, 1, 0)) }
+
+    // One is left, however many ask for it at once.
+    writing = Server.history.write(ids[0], "Hello")
+    expect tasks.map_index(3, _ => ann.post_call(writing).status()).sorted() == [200, 400, 400]
+
+    accept_stay(ann, ids[0])
+    ann.send(Server.moves.cancel(seen_by(ann, ids[0])))
+    ann.send(Server.moves.decline(seen_by(ann, ids[1])))
+    ann.send(Server.moves.withdraw(seen_by(ann, ids[2])))
+    ann.send(Server.paddocks.set_on_board(bore, false))
   })
 }

@@ -6,6 +6,7 @@ import ../share/days
 import ../share/feed { Mob }
 import ../share/listing { Name }
 import ./access
+import ./allowance
 import ./state { Herd, State }
 
 pub data HerdDetails { name: Name, mob: Mob }
@@ -25,6 +26,7 @@ export query one(user: User, db: State, id: Text) -> OwnHerd {
 
 // Returns the new herd's id.
 export mutation add(edit db: State, edit tx: Tx, details: HerdDetails) -> Text {
+  allowance.spend(edit db, tx)
   id = tx.new_id()
   save(edit db, tx, id, Herd { name: details.name, mob: details.mob })
   id

@@ -3,6 +3,7 @@ import server/backend { Tx, User }
 import server/private_rows { Private }
 import ../share/steps { Message, Step }
 import ./access
+import ./allowance
 import ./state { Event, State }
 import ./stay { Side }
 import ./stay_mail
@@ -36,5 +37,8 @@ pub fn record(edit db: State, edit tx: Tx, stay_id: Str, by: Side, step: Step) {
 }
 
 fn append(edit db: State, edit tx: Tx, stay_id: Str, by: Side, step: Step) {
+  // Someone who is sent a flood of requests can still answer them all, and cancel in time.
+  is_answer = step is :accepted(_) | :declined | :withdrew | :cancelled
+  if not is_answer { allowance.spend(edit db, tx) }
   db.history.insert((stay_id, tx.new_id()), Private(stay_id, Event { at: tx.now, by, step }))
 }

@@ -7,6 +7,7 @@ import ../share/feed { Feed }
 import ../share/listing { Listing }
 import ../share/wording
 import ./access
+import ./allowance
 import ./availability
 import ./state { Paddock, State }
 
@@ -32,6 +33,7 @@ export query one(user: User, db: State, id: Text) -> OwnPaddock {
 // Returns the new paddock's id.
 export mutation offer(user: User, edit db: State, edit tx: Tx, offered: Listing) -> Text {
   check_not_over(offered, tx.now)
+  allowance.spend(edit db, tx)
   id = tx.new_id()
   check_not_listed_twice(db, user, id, offered)
   db.paddocks.insert(id, Paddock { holder_id: tx.user_id, listing: offered })
