@@ -88,6 +88,21 @@ test "Accept is stopped once if the offer changed under the owner's eyes" {
   })
 }
 
+test "the days that another owner has can be read with only a keyboard" {
+  play(() => {
+    (ann, bo, cy) = (joined("ann"), joined("bo"), joined("cy"))
+    bore = offer_paddock(ann, "Bore", 1_000)
+    accept_stay(
+      ann,
+      ask_for(cy, bore, add_herd(cy, "Steers", mob_of(0, 1, 0)), between("04-03", "04-17")),
+    )
+    tab = bo.open_tab("/grass/{bore}?herd={add_herd(bo, "Cows", mob_of(0, 1, 0))}")
+    tab.press_in("Trucking quote", "tab")
+    wait(1s)
+    expect tab.texts(css("[role=tooltip]")) == ["Another owner: 3 Apr to 17 Apr 2027"]
+  })
+}
+
 test "stays are listed by whose turn it is, and can be declined or withdrawn" {
   play(() => {
     (ann, bo) = (joined("ann"), joined("bo"))
