@@ -165,6 +165,17 @@ test "every screen fits a phone, even with long names and the largest numbers" {
   })
 }
 
+test "the keyboard can reach every tooltip on every screen" {
+  play(() => {
+    (ann, bo) = (joined("ann"), joined("bo"))
+    tab = bo.open_tab("/account")
+    for address in bos_screens(ann, bo) {
+      tab.visit(address)
+      expect tab.count(css("main [data-tip]:not(a, button, input, [tabindex='0'])")) == 0
+    }
+  })
+}
+
 test "clicking and typing at random breaks no screen" {
   set_time_limit(2m)
   play(() => {
