@@ -1,6 +1,7 @@
 .timeline { display: grid; gap: 0.25rem; margin: 0 }
 .track { position: relative; height: 2.25rem; border-radius: 0.4rem; background: var(--straw); overflow: hidden }
 .band { position: absolute; inset-block: 0; min-width: 3px; box-shadow: 1px 0 var(--card) }
+.band:focus-visible { outline: 3px solid var(--foreground); outline-offset: -3px }
 .taken { background: repeating-linear-gradient(135deg, #8a8075 0 5px, #a39a8f 5px 10px) }
 .elsewhere { background: #5d86a3 }
 .agreed { background: var(--grass) }

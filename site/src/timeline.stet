@@ -38,6 +38,7 @@ pub view Timeline(window: Span, bands: List<Band>) {
         <div
           class="band {band.shade.name}"
           role="img"
+          tabindex="0"
           aria-label={words}
           data-tip={words}
           style.left="{left}%"
