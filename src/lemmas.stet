@@ -27,6 +27,13 @@ pub proof fn leaving_early(was: [Leg], now: [Leg], today: Date, day_after: Date)
   claim rules.loses_only_its_end(was, now, today)
 }
 
+// A stay with no hole has the day that its owner picked, so that's now its last.
+pub proof fn ending_on(was: [Leg], now: [Leg], last_day: Date, day_after: Date) {
+  require legs.is_all_before(now, was, day_after)
+  require day_after.day_number() == last_day.day_number() + 1
+  claim if harms.has_day(was, last_day) { rules.has_last_day(now, last_day) }
+}
+
 spec fn was_agreed(leg: Leg, was: [Leg]) -> Bool {
   any earlier in was { earlier.mob == leg.mob and earlier.span.contains(leg.span) }
 }

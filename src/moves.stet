@@ -13,6 +13,7 @@ import ./booking
 import ./herds { OwnHerd }
 import ./history
 import ./lemmas
+import ./rules
 import ./state { State }
 import ./stay { Proposal, Request, Side, Stay }
 
@@ -167,13 +168,11 @@ export mutation leave_early(
     )
   }
 
-  kept = legs.before(current.agreed, last_day.plus_days(1) else never)
-  proof lemmas.leaving_early(
-    current.agreed,
-    kept,
-    days.day_at(tx.now),
-    last_day.plus_days(1) else never,
-  )
+  day_after = last_day.plus_days(1) else never
+  kept = legs.before(current.agreed, day_after)
+  proof lemmas.leaving_early(current.agreed, kept, days.day_at(tx.now), day_after)
+  proof lemmas.ending_on(current.agreed, kept, last_day, day_after)
+  prove if legs.run_on(current.agreed) { rules.has_last_day(kept, last_day) }
   finish(edit db, edit tx, turn, :left_early(last_day), current.settled_on(kept))
 }
 

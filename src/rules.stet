@@ -6,10 +6,11 @@ import server/private_rows
 import ../share/days { Span }
 import ../share/feed { Feed }
 import ../share/legs { Leg }
+import ../share/steps { Step }
 import ./allowance
 import ./harms
 import ./state { Paddock, State }
-import ./stay { Proposal, Stay }
+import ./stay { Ending, Proposal, Side, Stay }
 
 // ## Who may change what
 
@@ -78,6 +79,54 @@ pub fn moves_are_recorded(before: State, after: State) -> Bool {
   })
 
   are_told and were_taken
+}
+
+// The history and the mail say what really happened, so nobody is told "declined" of a stay that
+// was booked, or just "sent a message" of one that was cancelled. This reads private rows too.
+pub fn steps_are_true(before: State, after: State) -> Bool {
+  after.history.all_changes(before.history, ((stay_id, _), _, added) => {
+    (some(stored), some(now)) = (added, after.stays.get(stay_id)) else return true
+    event = stored.read(private_rows.read_as(stay_id)) else return true
+    was = before.stays.get(stay_id)
+      else return event.step == :requested(now.request.leg)
+        and now.proposal == Proposal { by: :owner, leg: now.request.leg }
+    is_true_step(event.step, event.by, was, now)
+  })
+}
+
+fn is_true_step(step: Step, by: Side, was: Stay, now: Stay) -> Bool {
+  match step {
+    :requested(_) => false
+    :offered(leg) => by is :holder and is_proposing(was, now, Proposal { by, leg })
+    :asked_change(leg) => by is :owner and is_proposing(was, now, Proposal { by, leg })
+    :accepted(leg) => was.proposal == Proposal { by: by.other(), leg } and now.agreed.last() == leg
+    :declined => was.proposal?.by == by.other() and is_turned_down(was, now, :declined)
+    :withdrew => was.proposal?.by == by and is_turned_down(was, now, :withdrawn)
+    :cancelled => not was.agreed.is_empty() and now.ending == :cancelled
+    :left_early(last) => by is :owner and (ends_on(now.agreed, last) or not is_whole(was))
+    :wrote(_) => now == was
+  }
+}
+
+fn is_proposing(was: Stay, now: Stay, proposal: Proposal) -> Bool {
+  now.proposal == proposal and now.agreed == was.agreed and now.ending == was.ending
+}
+
+fn is_turned_down(was: Stay, now: Stay, ending: Ending) -> Bool {
+  now.agreed == was.agreed
+    and if was.agreed.is_empty() { now.ending == ending } else { now.proposal is none }
+}
+
+fn ends_on(agreed: [Leg], day: Date) -> Bool {
+  claim result == has_last_day(agreed, day)
+
+  agreed.any(leg => leg.span.last == day) and agreed.all(leg => leg.span.last <= day)
+}
+
+// What `ends_on` tests, kept opaque for the proofs of the moves.
+pub spec fn has_last_day(agreed: [Leg], day: Date) -> Bool {
+  opaque
+  (any leg in agreed { leg.span.last == day }) and every leg in agreed { leg.span.last <= day }
 }
 
 // An answer needn't be counted, since there's only one for each proposal or agreement. This reads

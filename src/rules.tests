@@ -72,9 +72,26 @@ fn broken_rule(user_id: Str, pending: Stay? = none, make_edit: fn(edit State)) -
     for (id, row) in db.stays.all().to_list() {
       if was.get(id) == row { continue }
       db.stays.put(id, Stay { ..row, revision: row.revision + 1 })
-      tell(edit db, id, "2", if user_id == "ann" { :holder } else { :owner }, :declined)
+      by: Side = if user_id == "ann" { :holder } else { :owner }
+      tell(edit db, id, "2", by, step_between(was.get(id), row, by))
     }
   })
+}
+
+// The step that comes nearest to describing an edit.
+fn step_between(earlier: Stay?, now: Stay, by: Side) -> Step {
+  was = earlier else return :requested(now.request.leg)
+  if now.ending == :cancelled { return :cancelled }
+  if now.proposal is some(made) and was.proposal != made {
+    return if by is :holder { :offered(made.leg) } else { :asked_change(made.leg) }
+  }
+
+  if now.agreed == was.agreed {
+    return if was.proposal?.by == by { :withdrew } else { :declined }
+  }
+
+  if was.proposal is some(made) { return :accepted(made.leg) }
+  :left_early(now.agreed.map(leg => leg.span.last).max() else on("03-05"))
 }
 
 fn this_moment() -> Moment { on("03-05").start_of_day() }
@@ -215,7 +232,9 @@ test "only its owner ends a stay that has begun, and today is the earliest last 
 
 // Has this person change the legs of a stay of Bo's.
 fn replacing(user_id: Str, was: [Leg], now: [Leg]) -> Text {
-  broken_rule(user_id, bos_stay(none).settled_on(was), db => agree(edit db, "bo", now))
+  ending: Ending? = if now.is_empty() { :cancelled } else { none }
+  replaced = Stay { ..bos_stay(none).settled_on(now), ending }
+  broken_rule(user_id, bos_stay(none).settled_on(was), db => force(edit db, "bo", replaced))
 }
 
 test "either side cancels a whole stay until the day before it begins" {
@@ -335,6 +354,45 @@ test "a listing keeps its name and location while a herd is there, or is coming"
   expect broken_rule("ann", over, db => db.paddocks.put("bore", moved)) == ""
   asking = over.proposing(:owner, cows(10, "03-05", "03-06"))
   expect broken_rule("ann", asking, db => db.paddocks.put("bore", moved)).contains("same ground")
+}
+
+test "a move is told by its own step, and by no other" {
+  (leg, shorter) = (cows(11, "04-03", "04-10"), cows(11, "04-03", "04-05"))
+  agreed = bos_stay(none).settled_on([cows(10, "04-01", "04-10")])
+  asking = agreed.proposing(:owner, leg)
+  kept = cows(10, "04-01", "04-02")
+  moves: List<(Side, Step, Stay, Stay)> = [
+    (:owner, :asked_change(leg), agreed, asking),
+    (:holder, :offered(shorter), asking, asking.proposing(:holder, shorter)),
+    (:holder, :accepted(leg), asking, asking.settled_on([kept, leg])),
+    (:holder, :declined, asking, agreed),
+    (:owner, :withdrew, asking, agreed),
+    (:holder, :cancelled, agreed, Stay { ..agreed.settled_on([]), ending: :cancelled }),
+    (:owner, :left_early(on("04-02")), agreed, agreed.settled_on([kept])),
+  ]
+
+  (by, step, was, now) = copy moves[each(0..7)]
+  wrong: List<Step> = [
+    :wrote("Hello"),
+    :requested(leg),
+    :accepted(shorter),
+    :left_early(on("04-03")),
+  ]
+  for told in moves.map(move => move.1) + wrong {
+    broken = broken_by_bare_edit(if by is :owner { "bo" } else { "ann" }, was, db => {
+      force(edit db, "bo", Stay { ..now, revision: 2 })
+      tell(edit db, "bo", "2", by, told)
+    })
+
+    expect if told == step { broken == "" } else { broken.contains("describes the move") }
+  }
+}
+
+test "a request doesn't just vanish, or end as though it had been booked" {
+  asked = asked_by("cy", cows(1, "04-01", "04-10"))
+  gone = Stay { ..asked, proposal: none, ending: each(none, some(Ending.cancelled)) }
+  expect broken_rule(each("ann", "cy"), asked, db => force(edit db, "new", gone))
+    .contains("describes the move")
 }
 
 test "each paddock, herd and step that's added is counted, apart from an answer" {

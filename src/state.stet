@@ -170,6 +170,12 @@ pub State is saved_state.Stored {
     )
     proved require kept_record
 
+    kept_steps = tx.keeps_rule(
+      "each step in the history describes the move that was made",
+      rules.steps_are_true(before, after),
+    )
+    proved require kept_steps
+
     kept_allowance = tx.keeps_rule(
       "whatever a member adds is counted, and stays within their allowance for the day",
       rules.additions_are_counted(before, after, tx.user_id, days.day_at(tx.now)),
