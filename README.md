@@ -20,6 +20,7 @@ No mutation, including one that's added later, can break these. They're also che
 - Only a stay's two sides change it, and its price never changes. A proposal is withdrawn only by the side that made it, and declined only by the other.
 - Days that have passed can't be booked or given back.
 - Each step and message in a stay's history is in the name of whoever added it, with the time at which they did, and nobody edits it. A stay changes only with a step, which describes the move that was made, and a step is only added with a change.
+- What an owner proposes is their herd as it's saved at the time. A herd isn't removed while it has a waiting request or a stay that isn't over.
 - A paddock keeps its name and location while it has a waiting request or a stay that isn't over.
 - Only its landholder edits a paddock, though staff can take it off the board. Only its owner edits a herd.
 - No account adds paddocks, herds, proposals or messages in more than 500 saves in a day.
@@ -49,7 +50,6 @@ The proofs take Stet's store and its sign-in on trust. They say nothing of a cal
 ## What's only tested
 - Which day it is in central Australia.
 - That a move which ought to be allowed goes through. That's compared with a plain day-by-day diary over random seasons, and tried in scenes.
-- That the herd in a proposal is the herd as its owner has it, and that a herd with a stay can't be removed.
 - That no other reply gives away a stay, a herd or a quote, even through a count or a refusal.
 - The shorter stay that's suggested to a landholder, the warning that a herd has outgrown its stay, and the sums on the screens for a request and a stay.
 - That the page passes the board's figures to the proved sums and draws their answers, and everything else about the page.

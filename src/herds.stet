@@ -48,11 +48,7 @@ export mutation update(
 export mutation remove(user: User, edit db: State, edit tx: Tx, seen: Seen<OwnHerd>) {
   id = seen.value.id
   seen.check_unchanged(shown(id, access.own_herd(db, user, id)))
-  today = days.day_at(tx.now)
-  if db.stays
-      .all_with_key(it => it.herd, (user.id, id))
-      .values()
-      .any(stay => stay.latest_mob(today) is not none) {
+  if db.has_ongoing_stay(tx.user_id, id, days.day_at(tx.now)) {
     fail calls.invalid(
       "This herd has a request or a stay that isn't over, so it can't be removed yet."
     )

@@ -31,6 +31,26 @@ pub fn only_own_herds(before: State, after: State, user_id: Str) -> Bool {
   })
 }
 
+// What's put to a landholder is the herd as its owner has it, and the herd isn't removed while
+// that's waiting or booked, or its owner could no longer be warned of outgrowing it. This reads
+// private rows, so main.stet lets nothing but `State.rules` call it.
+pub fn stays_have_their_herds(before: State, after: State, today: Date) -> Bool {
+  are_as_entered = after.stays.all_changes(before.stays, (_, was, now) => {
+    changed = now else return true
+    proposal = changed.proposal else return true
+    if proposal.by is :holder or was?.proposal == proposal { return true }
+    (owner_id, herd_id) = (changed.request.owner_id, changed.request.herd_id)
+    stored = after.herds.get((owner_id, herd_id)) else return false
+    stored.read(private_rows.read_as(owner_id))?.mob == proposal.leg.mob
+  })
+
+  are_kept = after.herds.all_changes(before.herds, ((owner_id, herd_id), _, now) => {
+    now is not none or not after.has_ongoing_stay(owner_id, herd_id, today)
+  })
+
+  are_as_entered and are_kept
+}
+
 pub fn only_own_stays(before: State, after: State, user_id: Str) -> Bool {
   after.stays.all_changes(before.stays, (_, was, now) => {
     changed = now else return false
@@ -54,7 +74,7 @@ fn is_fair_request(db: State, added: Stay, user_id: Str) -> Bool {
 }
 
 // Each event is in the name of whoever added it, and has the time at which they did. This reads
-// private rows, so main.stet lets nothing but `State.rules` call it.
+// private rows too.
 pub fn history_only_grows(before: State, after: State, user_id: Str, now: Moment) -> Bool {
   after.history.all_changes(before.history, ((stay_id, _), was, added) => {
     (none, some(stored), some(row)) = (was, added, after.stays.get(stay_id)) else return false

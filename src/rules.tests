@@ -275,7 +275,7 @@ test "days that have passed can't be booked or given back" {
 }
 
 test "only its two sides change a stay, and never its price" {
-  asked = asked_by("cy", cows(1, "04-01", "04-10"))
+  asked = asked_by("cy", cows(10, "04-01", "04-10"))
   cheaper = Stay { ..asked, request: Request { ..asked.request, price: Price { amount: 1 } } }
   expect broken_rule("cy", db => force(edit db, "new", asked)) == ""
   expect broken_rule("cy", each(none, some(asked)), db => force(edit db, "new", cheaper))
@@ -357,7 +357,7 @@ test "a listing keeps its name and location while a herd is there, or is coming"
 }
 
 test "a move is told by its own step, and by no other" {
-  (leg, shorter) = (cows(11, "04-03", "04-10"), cows(11, "04-03", "04-05"))
+  (leg, shorter) = (cows(10, "04-03", "04-12"), cows(10, "04-03", "04-05"))
   agreed = bos_stay(none).settled_on([cows(10, "04-01", "04-10")])
   asking = agreed.proposing(:owner, leg)
   kept = cows(10, "04-01", "04-02")
@@ -393,6 +393,22 @@ test "a request doesn't just vanish, or end as though it had been booked" {
   gone = Stay { ..asked, proposal: none, ending: each(none, some(Ending.cancelled)) }
   expect broken_rule(each("ann", "cy"), asked, db => force(edit db, "new", gone))
     .contains("describes the move")
+}
+
+test "an owner proposes their herd as it's saved, and keeps it until its stay is over" {
+  head = each(9, 10, 11)
+  asked = asked_by("cy", cows(head, "04-01", "04-10"))
+  changing = bos_stay(Proposal { by: :owner, leg: cows(head, "03-06", "03-12") })
+  for broken in [
+    broken_rule("cy", db => force(edit db, "new", asked)),
+    broken_rule("bo", db => force(edit db, "bo", changing)),
+  ] {
+    expect if head == 10 { broken == "" } else { broken.contains("herd as it's saved") }
+  }
+
+  expect broken_rule("bo", db => db.herds.remove(("bo", "bo"))).contains("is kept until")
+  expect broken_rule("cy", asked, db => db.herds.remove(("cy", "cy"))).contains("is kept until")
+  expect broken_rule("cy", db => db.herds.remove(("cy", "cy"))) == ""
 }
 
 test "each paddock, herd and step that's added is counted, apart from an answer" {
@@ -451,12 +467,12 @@ test "nobody adds to the history in the other side's name, or backdates what the
 }
 
 test "a stay changes only with a step and a new revision, and a step only with a change" {
-  asking = bos_stay(Proposal { by: :owner, leg: cows(11, "03-06", "03-10") })
+  asking = bos_stay(Proposal { by: :owner, leg: cows(10, "03-06", "03-12") })
   (is_saved, revision, is_told) = (each(true, false), each(1, 2), each(true, false))
   broken = broken_by_bare_edit("bo", db => {
     if is_saved { force(edit db, "bo", Stay { ..asking, revision }) }
     if is_told {
-      tell(edit db, "bo", "2", :owner, :asked_change(cows(11, "03-06", "03-10")))
+      tell(edit db, "bo", "2", :owner, :asked_change(cows(10, "03-06", "03-12")))
     }
   })
 

@@ -176,6 +176,12 @@ pub State is saved_state.Stored {
     )
     proved require kept_steps
 
+    kept_mobs = tx.keeps_rule(
+      "a proposal is for the herd as it's saved, which is kept until its stays are over",
+      rules.stays_have_their_herds(before, after, days.day_at(tx.now)),
+    )
+    proved require kept_mobs
+
     kept_allowance = tx.keeps_rule(
       "whatever a member adds is counted, and stays within their allowance for the day",
       rules.additions_are_counted(before, after, tx.user_id, days.day_at(tx.now)),
@@ -248,6 +254,22 @@ pub fn State.is_spoken_for(self, paddock_id: Str, today: Date) -> Bool {
   }
 
   for row in @stays.all_with_key(it => it.paddock, paddock_id) {
+    if row.value().is_ongoing(today) { return true }
+  }
+
+  false
+}
+
+// The same for a herd.
+pub fn State.has_ongoing_stay(self, owner_id: Str, herd_id: Str, today: Date) -> Bool {
+  claim result == any id: Text {
+    @stays.row(id) is some(row)
+      and row.request.owner_id == owner_id
+      and row.request.herd_id == herd_id
+      and row.is_ongoing(today)
+  }
+
+  for row in @stays.all_with_key(it => it.herd, (owner_id, herd_id)) {
     if row.value().is_ongoing(today) { return true }
   }
 
