@@ -25,7 +25,7 @@ No mutation, including one that's added later, can break these. They're also che
 - Only its landholder edits a paddock, though staff can take it off the board. Only its owner edits a herd.
 - No account adds paddocks, herds, proposals or messages in more than 500 saves in a day.
 
-A new release checks the first three on the rows that it finds, and doesn't start if they fail. It's proved that this check is enough for the first and the third, but not for the second.
+A new release checks the first three on the rows that it finds, and doesn't start if they fail. It's proved that this check is enough.
 
 ### Of the board
 The server's half and the page's half are proved separately.

@@ -441,3 +441,45 @@ fn was_held(was: Stay?, now: Stay, span: Span) -> Bool {
     and previous.request == now.request
     and previous.agreed.any(leg => leg.span.contains(span))
 }
+
+// The two rules above, for all the rows at once. A proof can't get from those to the harms at a
+// start, so it goes by this.
+pub fn has_no_clashes(db: State) -> Bool {
+  claim if result { harms.no_mixed_herds(db) and harms.no_herd_in_two_places(db) }
+
+  rows = db.stays.all().to_list()
+  for done, (id, row) in rows {
+    invariant every (checked_id, checked) in rows[..done] { is_alone(db, checked_id, checked) }
+
+    if not meets_no_other(db, id, row) { return false }
+  }
+
+  true
+}
+
+fn meets_no_other(db: State, id: Str, row: Stay) -> Bool {
+  claim if result { is_alone(db, id, row) }
+
+  request = row.request
+  row.agreed.all(leg => {
+    not db.has_other_owner(request.paddock_id, request.owner_id, leg.span)
+      and not db.has_other_stay(request.owner_id, request.herd_id, id, leg.span)
+  })
+}
+
+// On each of its days, no other owner is in its paddock, and its herd has no other stay.
+spec fn is_alone(db: State, id: Str, row: Stay) -> Bool {
+  every other_id: Text {
+    every day: Date {
+      if db.stays.row(other_id) is some(other)
+          and harms.has_day(row.agreed, day)
+          and harms.has_day(other.agreed, day) {
+        if other.request.owner_id == row.request.owner_id {
+          other_id == id or other.request.herd_id != row.request.herd_id
+        } else {
+          other.request.paddock_id != row.request.paddock_id
+        }
+      }
+    }
+  }
+}

@@ -126,6 +126,15 @@ test "two owners never share a day, but one owner's two herds may" {
   expect accepting("bo", cows(1, "03-10", "03-20")).contains("two places")
 }
 
+test "a start refuses saved stays that clash, and no others" {
+  (owner_id, herd_id, first) = (each("bo", "cy"), each("", "weaners"), each("03-10", "03-11"))
+  leg = cows(1, first, "03-20")
+  var db = State {}
+  force(edit db, "bo", bos_stay(none))
+  force(edit db, "new", asked_by(owner_id, leg, herd_id).settled_on([leg]))
+  expect has_no_clashes(db) == (first == "03-11" or owner_id == "bo" and herd_id == "weaners")
+}
+
 test "nobody accepts their own proposal, or anything but what was proposed" {
   leg = cows(1, "04-01", "04-10")
   asked = asked_by("cy", leg)

@@ -238,6 +238,15 @@ pub State is saved_state.Stored {
       rules.herds_are_in_one_place(before, after),
     )
     proved require kept_in_one_place
+
+    // A start has an empty `before`, so a later change doesn't walk the table.
+    if before.stays.size() == 0 {
+      is_clear = rules.has_no_clashes(after)
+      checks.guard_rule("no two saved stays clash", is_clear)
+      proved require if checks.have_passed() {
+        harms.no_mixed_herds(after) and harms.no_herd_in_two_places(after)
+      }
+    }
   }
 }
 
