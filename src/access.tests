@@ -6,7 +6,7 @@ import ../share/days { between, on }
 import ../share/feed { mob_of }
 import ./account { joined, signed_in }
 import ./fixtures {
-  accept_stay, add_herd, ask_change, ask_for, offer_paddock, resize_herd, sample_listing, seen_by,
+  accept_stay, add_herd, ask_change, ask_for, asking_for, offer_paddock, resize_herd, sample_listing, seen_by, send_request,
 }
 import ./main { play }
 import ./people { invited }
@@ -141,22 +141,25 @@ fn set_up_stays(name: Str, owner: TestClient, holder: TestClient) {
   lowered = sample_listing("{name}'s bore", 500)
   _ = holder.send(Server.paddocks.update(paddock, calls.Edit.of(listed, repriced)))
   _ = holder.send(Server.paddocks.update(paddock, calls.Edit.of(repriced, lowered)))
+
+  // The search can't replay a request whose paddock was read from the board, as `ask_for` does.
+  asking = asking_for(paddock, lowered)
   herd = add_herd(owner, "{name}'s breeders", mob_of(0, 10, 0))
-  agreed = ask_for(owner, paddock, herd, between("03-05", "03-14"))
+  agreed = send_request(owner, asking, herd, between("03-05", "03-14"))
   accept_stay(holder, agreed)
   owner.send(Server.moves.leave_early(seen_by(owner, agreed), on("03-13")))
   resize_herd(owner, herd, mob_of(0, 11, 0))
   spare = owner.send(Server.herds.one(add_herd(owner, "{name}'s spare", mob_of(1, 0, 0))))
   owner.send(Server.herds.remove(calls.Seen.of(spare)))
   ask_change(owner, agreed, between("03-14", "03-16"))
-  called_off = ask_for(owner, paddock, herd, between("06-01", "06-02"))
+  called_off = send_request(owner, asking, herd, between("06-01", "06-02"))
   accept_stay(holder, called_off)
   holder.send(Server.moves.cancel(seen_by(holder, called_off)))
-  _ = ask_for(owner, paddock, herd, between("04-05", "04-14"))
-  id = ask_for(owner, paddock, herd, between("05-05", "05-14"))
+  _ = send_request(owner, asking, herd, between("04-05", "04-14"))
+  id = send_request(owner, asking, herd, between("05-05", "05-14"))
   holder.send(Server.moves.offer_shorter(seen_by(holder, id), between("05-05", "05-06")))
   holder.send(Server.moves.withdraw(seen_by(holder, id)))
   holder.send(
-    Server.moves.decline(seen_by(holder, ask_for(owner, paddock, herd, between("05-05", "05-14"))))
+    Server.moves.decline(seen_by(holder, send_request(owner, asking, herd, between("05-05", "05-14"))))
   )
 }

@@ -32,16 +32,19 @@ pub fn add_herd(owner: TestClient, name: Str, mob: Mob) -> Text {
   owner.send(Server.herds.add(HerdDetails { name, mob }))
 }
 
-// The paddock as this owner is shown it.
-pub fn asking_for(owner: TestClient, paddock_id: Str) -> Asking {
-  shown = owner.send(Server.board.one(paddock_id, none)).offer.listing
+pub fn asking_for(paddock_id: Str, shown: Listing) -> Asking {
   Asking { paddock_id, name: shown.name, location: shown.location, price: shown.price }
 }
 
 // Returns the stay's id.
 pub fn ask_for(owner: TestClient, paddock_id: Str, herd_id: Str, span: Span) -> Text {
+  shown = owner.send(Server.board.one(paddock_id, none)).offer.listing
+  send_request(owner, asking_for(paddock_id, shown), herd_id, span)
+}
+
+pub fn send_request(owner: TestClient, asking: Asking, herd_id: Str, span: Span) -> Text {
   herd = owner.send(Server.herds.one(herd_id))
-  owner.send(Server.moves.request(Seen.of(asking_for(owner, paddock_id)), Seen.of(herd), span))
+  owner.send(Server.moves.request(Seen.of(asking), Seen.of(herd), span))
 }
 
 pub fn stay_of(person: TestClient, id: Str) -> ShownStay { person.send(Server.stays.one(id)).stay }

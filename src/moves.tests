@@ -58,7 +58,8 @@ test "a request isn't made at a price, or for a herd, that the owner didn't see"
     (ann, bo) = (joined("ann"), joined("bo"))
     paddock_id = offer_paddock(ann, "Bore", 1_000)
     herd = bo.send(Server.herds.one(add_herd(bo, "Cows", mob_of(0, 10, 0))))
-    (span, asking) = (between("03-05", "03-06"), asking_for(bo, paddock_id))
+    (span, asking) =
+      (between("03-05", "03-06"), asking_for(paddock_id, sample_listing("Bore", 1_000)))
     cheaper = Asking { ..asking, price: Price { amount: 1 } }
     expect bo.send(Server.moves.request(Seen.of(cheaper), Seen.of(herd), span)) fails e
       and e.message.contains("price has changed")
