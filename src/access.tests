@@ -6,7 +6,8 @@ import ../share/days { between, on }
 import ../share/feed { mob_of }
 import ./account { joined, signed_in }
 import ./fixtures {
-  accept_stay, add_herd, ask_change, ask_for, asking_for, offer_paddock, resize_herd, sample_listing, seen_by, send_request,
+  accept_stay, add_herd, ask_change, ask_for, asking_for, offer_paddock, resize_herd,
+  sample_listing, seen_by, send_request,
 }
 import ./main { play }
 import ./people { invited }
@@ -50,7 +51,7 @@ test "only staff can tell what a member's email address is" with scenarios {
       () => admin.post_call(Server.people.invite("Ann", "ann@example.com", :member)),
       () => admin.post_call(Server.people.invite("Ann", "amy@example.com", :member)),
     )
-    use_herd_routes(bo, admin)
+    use_remaining_routes(bo, admin)
   })
 }
 
@@ -65,7 +66,7 @@ test "nobody else can tell what an owner was quoted, or that their herd has grow
       bo.post_call(Server.board.set_quote(herd, bore, 4_200))
     })
 
-    use_herd_routes(ann, bo)
+    use_remaining_routes(ann, bo)
   })
 }
 
@@ -81,7 +82,7 @@ test "a third owner can't tell whose herd has the paddock, or what's said about 
       () => book_and_write(ann, ask_for(bo, bore, bos, between("03-05", "03-14")), "Hello, Bo"),
       () => book_and_write(ann, ask_for(cy, bore, cys, between("03-05", "03-14")), "Hello, Cy"),
     )
-    use_herd_routes(di, ann)
+    use_remaining_routes(di, ann)
   })
 }
 
@@ -90,8 +91,8 @@ fn book_and_write(holder: TestClient, id: Str, message: Str) -> Reply {
   holder.post_call(Server.history.write(id, message))
 }
 
-// two_worlds can't make up a valid herd, so an outsider calls the exports that take one here.
-fn use_herd_routes(outsider: TestClient, holder: TestClient) {
+// two_worlds can't make up a valid herd or a mailed code, so this calls the exports that take one.
+fn use_remaining_routes(outsider: TestClient, holder: TestClient) {
   herd = add_herd(outsider, "Steers", mob_of(0, 1, 0))
   id = ask_for(outsider, offer_paddock(holder, "Creek", 99), herd, between("04-01", "04-02"))
   accept_stay(holder, id)
@@ -104,6 +105,7 @@ fn use_herd_routes(outsider: TestClient, holder: TestClient) {
   _ = outsider.post_call(Server.moves.decline(seen_by(outsider, id)))
   spare = outsider.send(Server.herds.one(add_herd(outsider, "Spare", mob_of(1, 0, 0))))
   outsider.send(Server.herds.remove(calls.Seen.of(spare)))
+  _ = invited("guest")
 }
 
 // List what a lower role may use after `except`, so that a route that's added later is refused too.
@@ -122,6 +124,9 @@ fn set_up_users(name: Str) -> Customer {
   neighbour = joined("near-{name}")
   set_up_stays(name, user, neighbour)
   set_up_stays(name, neighbour, user)
+  (_, temp_id) = invited("temp-{name}")
+  admin.send(Server.people.set_role(temp_id, :staff))
+  for is_disabled in [true, false] { admin.send(Server.people.set_disabled(temp_id, is_disabled)) }
   Customer {
     people: [user, neighbour],
     staff: [copy admin, copy clerk],  // They may see every user's data.
@@ -160,6 +165,8 @@ fn set_up_stays(name: Str, owner: TestClient, holder: TestClient) {
   holder.send(Server.moves.offer_shorter(seen_by(holder, id), between("05-05", "05-06")))
   holder.send(Server.moves.withdraw(seen_by(holder, id)))
   holder.send(
-    Server.moves.decline(seen_by(holder, send_request(owner, asking, herd, between("05-05", "05-14"))))
+    Server.moves.decline(
+      seen_by(holder, send_request(owner, asking, herd, between("05-05", "05-14")))
+    )
   )
 }
