@@ -37,9 +37,10 @@ The server's half and the page's half are proved separately.
 
 ### Of a stay
 - That check passes a request or a change exactly when its days haven't passed, they're free, they leave no gap, there's feed for them, and each is open or in the stay already.
+- A proposal counts as waiting exactly while it has a day, from today on, that would leave no gap in the stay.
 - Accepting books the proposal in the revision that the person was looking at.
 - The list of stays and a stay's own screen are sent only to its two sides. That screen gets the saved legs and price, and the user's own quote.
-- Only two functions can look inside a saved herd (with its quotes) or a stay's messages, and they do so only for its owner, or for the stay's two sides. The rules on a save read the history too, but reply to nobody.
+- Only two functions can look inside a saved herd (with its quotes) or a stay's messages, and they do so only for its owner, or for the stay's two sides. The rules on a save read them too, but reply to nobody.
 
 The proofs take Stet's store and its sign-in on trust. They say nothing of a call that panics, which saves nothing.
 
@@ -50,6 +51,8 @@ The proofs take Stet's store and its sign-in on trust. They say nothing of a cal
 ## What's only tested
 - Which day it is in central Australia.
 - That a move which ought to be allowed goes through. That's compared with a plain day-by-day diary over random seasons, and tried in scenes.
+- That a landholder doesn't list the same name and location twice. Everything that's proved of a paddock is about one listing.
+- That requests which hold no days don't slow the check on others.
 - That no other reply gives away a stay, a herd or a quote, even through a count or a refusal.
 - The shorter stay that's suggested to a landholder, the warning that a herd has outgrown its stay, and the sums on the screens for a request and a stay.
 - That the page passes the board's figures to the proved sums and draws their answers, and everything else about the page.
@@ -57,7 +60,7 @@ The proofs take Stet's store and its sign-in on trust. They say nothing of a cal
 
 ## Finding your way
 - share/ has the sums that the server and the page both use. Start with feed.stet and forecast.stet.
-- src/ is the server. state.stet and stay.stet are what's saved, rules.stet is what every change has to keep, harms.stet is what must never happen, access.stet says who may do what, and moves.stet is the bargaining. If a rule's proof is lost for `accept` or `leave_early`, add the fact that it needs to lemmas.stet.
+- src/ is the server. state.stet and stay.stet are what's saved, rules.stet is what every change has to keep, harms.stet is what must never happen, access.stet says who may do what, allowance.stet how much they may add, and moves.stet is the bargaining. If a rule's proof is lost for `accept` or `leave_early`, add the fact that it needs to lemmas.stet.
 - site/ is the page, which starts in site/src/app.stet. It uses Stet's look, data table, dialogs, tooltips and icons. It leaves out the range slider, since trucks are booked for exact dates, the combobox, since an owner has only a few herds, tabs, since all of a person's stays should show at once, and toasts, since each move changes the screen that it's made on. Stet has no part for a timeline, so that's drawn here.
 - Anyone can join, with a code that's mailed to them. Admins give roles, and can demote or disable each other. Staff can invite members and disable them.
 
