@@ -1,10 +1,11 @@
 // Sample data for the tests. A scene starts on 1 March 2027.
 import calls { Edit, Seen }
-import server/scenarios { TestClient }
-import ../share/days { Span, between }
-import ../share/feed { Feed, Mob }
+import server/scenarios { TestClient, wait }
+import ../share/days { Span, between, on }
+import ../share/feed { Feed, Mob, mob_of }
 import ../share/listing { Listing }
 import ../share/price { Price }
+import ./account { joined }
 import ./board
 import ./herds { HerdDetails }
 import ./moves { Asking, Version }
@@ -72,4 +73,24 @@ pub fn resize_herd(owner: TestClient, id: Str, mob: Mob) {
 pub fn ask_change(owner: TestClient, id: Str, span: Span) {
   herd = owner.send(Server.herds.one(stay_of(owner, id).herd_id))
   owner.send(Server.moves.ask_change(seen_by(owner, id), Seen.of(herd), span))
+}
+
+pub data Deal { ann: TestClient, bo: TestClient, bore: Text, herd: Text, id: Text }
+
+// Bo has asked for Ann's paddock, whose 18,000 grazing days would last Bo's 100 cows 180 days.
+pub fn requested_deal(span: Span) -> Deal {
+  (ann, bo) = (joined("ann"), joined("bo"))
+  (bore, herd) = (offer_paddock(ann, "Bore", 18_000), add_herd(bo, "Cows", mob_of(0, 100, 0)))
+  Deal { id: ask_for(bo, bore, herd, span), ann, bo, bore, herd }
+}
+
+pub fn agreed_deal(span: Span) -> Deal {
+  deal = requested_deal(span)
+  accept_stay(deal.ann, deal.id)
+  deal
+}
+
+// Waits until this long after a day begins in central Australia.
+pub fn wait_until(month_and_day: Str, after_midnight: Duration = 0s) {
+  wait(on(month_and_day).start_of_day() - 570m + after_midnight - Clock.now())
 }
