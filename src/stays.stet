@@ -12,7 +12,7 @@ import ./moves { Version }
 import ./state { State }
 import ./stay { Proposal, Side, Stage, Stay }
 import ../share/days { Span }
-import ../share/feed { Feed }
+import ../share/feed { Feed, Mob }
 
 // - `side` is the user's.
 // - `obstacle` says why the proposal can't be accepted as it stands.
@@ -42,6 +42,10 @@ export query mine(user: User, db: State, now: Now) -> List<ShownStay> {
     if succeeds {
       (any row in result { row.version.id == id }) == (db.stays.row(id)?.has_side(user.id) == true)
     }
+  }
+
+  claim if succeeds {
+    every row in result { has_true_warning(row, db, user, days.day_at(now)) }
   }
 
   today = days.day_at(now)
@@ -83,6 +87,10 @@ export query one(user: User, db: State, now: Now, id: Text) -> StayDetail {
         == access.saved_quote(db, user, saved.request.herd_id, saved.request.paddock_id)
   }
 
+  claim if succeeds {
+    result.stay.version.id == id and has_true_warning(result.stay, db, user, days.day_at(now))
+  }
+
   (saved, side) = access.own_stay(db, user, id)
   (today, paddock, request) = (days.day_at(now), db.paddock_of(saved), saved.request)
   herd = access.find_own_herd(db, user, request.herd_id)
@@ -99,6 +107,8 @@ export query one(user: User, db: State, now: Now, id: Text) -> StayDetail {
 }
 
 fn shown(db: State, user: User, id: Str, saved: Stay, side: Side, today: Date) -> ShownStay {
+  claim if succeeds and db.stays.row(id) == saved { has_true_warning(result, db, user, today) }
+
   (paddock, proposal) = (db.paddock_of(saved), saved.open_proposal(today))
   obstacle = if proposal is some(open) {
     booking.obstacle_to(db, id, saved, paddock, open.leg, today)
@@ -129,4 +139,23 @@ fn shown(db: State, user: User, id: Str, saved: Stay, side: Side, today: Date) -
 fn is_outgrown(db: State, user: User, saved: Stay, today: Date) -> Bool {
   herd = access.find_own_herd(db, user, saved.request.herd_id) else return false
   saved.latest_mob(today) is some(known) and herd.mob.is_larger_than(known)
+}
+
+// ## What the screens are told, in terms of the saved rows
+
+// The herd's owner is warned exactly while a day to come is agreed for a smaller herd than they
+// have, or a proposal for one is waiting. Nobody else is.
+spec fn has_true_warning(row: ShownStay, db: State, user: User, today: Date) -> Bool {
+  opaque
+  saved = db.stays.row(row.version.id) else return false
+  herd = access.saved_herd(db, user, saved.request.herd_id) else return not row.is_outgrown
+  row.is_outgrown
+    == ((any day: Date { today <= day and is_agreed_for_less(saved, herd.mob, day) })
+      or saved.open_proposal(today) is some(open) and herd.mob.is_larger_than(open.leg.mob))
+}
+
+spec fn is_agreed_for_less(saved: Stay, mob: Mob, day: Date) -> Bool {
+  any leg in saved.agreed {
+    leg.span.first <= day <= leg.span.last and mob.is_larger_than(leg.mob)
+  }
 }
