@@ -7,7 +7,6 @@ The brief leaves these open. Each says what the app does until the owner decides
 - **Should disabling someone end their waiting proposals?** It doesn't, so the other side can still accept one, and isn't told that nobody is there.
 - **How late may a stay be cancelled?** Until the midnight before it begins, even if the trucks have left. The alternative is some days' notice.
 - **Who checks that two listings aren't the same ground?** Nobody, if they're from two accounts or have different names. Each has its own calendar, so two owners could then meet there.
-- **Should an owner be warned about cattle that aren't covered yet?** The warning that a herd has outgrown its stay stops once the landholder has been asked, even if the change is still waiting or begins later. The alternative is to warn while any day to come is agreed for a smaller herd.
 - **Who sets the feed weightings?** The cattle owner does, from 0.1 to 3, starting from 0.5 for a calf, 1 for a cow and 1.5 for a bull. The landholder sees them before agreeing, and nothing else stops an owner from understating them.
 - **How is a paddock priced?** The landholder chooses between a price per head per week and a price per grazing day, in Australian dollars. The app takes no payments.
 - **May one owner's two herds share a paddock?** Yes, since the brief only keeps two owners apart. Both herds' feed is counted.
@@ -40,6 +39,7 @@ Anyone can join, and the same person can be both a landholder and a cattle owner
 ### Agreement
 - Nothing is booked until one side has proposed it and the other has accepted exactly that.
 - Enlarging a herd needs the landholder's fresh agreement. Until they give it, the stay covers only the herd that they agreed to.
+- An owner is warned for as long as any day to come is agreed for a smaller herd than they have.
 - A stay keeps the price at which it was requested.
 - A paddock's name and location can't be changed while it has a waiting request or a stay that isn't over.
 - Days that have passed can't be booked, changed or given back.
@@ -59,7 +59,7 @@ Anyone can join, and the same person can be both a landholder and a cattle owner
 - A change replaces the stay from its first day on, and can't leave a gap. Each of its days has to be open, or in the stay already.
 - Leaving early or cancelling drops any change that's waiting.
 - A stay that has been changed is billed in parts, each rounded to the cent.
-- Editing a herd changes none of its stays or requests. Its owner is warned while it has more of any kind of animal, or eats more, than the landholder was told.
+- Editing a herd changes none of its stays or requests. A smaller herd is one that has fewer of any kind of animal, or eats less. The stay's screen names the days from today on that are agreed for one, whatever change has been asked for. A waiting proposal for one warns too. The landholder sees no warning.
 - A herd can't be removed while it has a waiting request or a stay that isn't over.
 - A paddock is never deleted. Off the board it gets no new requests, and its stays and waiting requests go on.
 - A landholder can't list two paddocks with the same name and location, whatever their capitals and spacing.

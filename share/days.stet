@@ -39,6 +39,25 @@ pub fn Span.from(self, day: Date) -> Span? {
   if day > @last { none } else { Span { first: max(@first, day), last: @last } }
 }
 
+// The same days, with each span joined to the one before it if it begins the next day.
+pub fn joined(spans: [Span]) -> List<Span> {
+  claim result.is_empty() == spans.is_empty()
+  claim every day: Date { covers(result, day) == covers(spans, day) }
+
+  var runs = List<Span>()
+  for done, span in spans {
+    invariant every day: Date { covers(runs, day) == covers(spans[..done], day) }
+
+    if runs.last() is some(run) and time.days_between(run.last, span.first) == 1 {
+      runs[runs.size - 1] = Span { first: run.first, last: span.last }
+    } else {
+      runs.push(span)
+    }
+  }
+
+  runs
+}
+
 pub spec fn covers(spans: [Span], day: Date) -> Bool {
   any span in spans { span.first <= day <= span.last }
 }

@@ -62,7 +62,8 @@ test "a larger herd isn't covered until the landholder accepts it" with test_tab
     expect holder.texts(css("li small")) == ["1 Mar to 20 Mar 2027 · 30 head · bo's cattle"]
     owner.visit("/herds")
     expect owner.texts(css(".has-grass")) == ["Bore, 1 Mar to 20 Mar 2027"]
-    expect feed_left(bo, bore) == 600 and not stay_of(bo, id).is_outgrown
+    expect feed_left(bo, bore) == 600
+    expect stay_of(bo, id).outgrown_days == [between("03-01", "03-10")]
   })
 }
 

@@ -94,10 +94,25 @@ pub fn Stay.is_ongoing(self, today: Date) -> Bool {
   @open_proposal(today) is not none or @agreed.any(leg => leg.span.last >= today)
 }
 
-// The mob that the landholder was last told about, unless the stay is over.
-pub fn Stay.latest_mob(self, today: Date) -> Mob? {
-  if @open_proposal(today) is some(open) { return open.leg.mob }
-  if @agreed.last() is some(leg) and leg.span.last >= today { leg.mob } else { none }
+// The days from today on that are agreed for a smaller herd than `mob`.
+pub fn Stay.outgrown_days(self, mob: Mob, today: Date) -> List<Span> {
+  claim result.is_empty()
+    != any leg in @agreed { today <= leg.span.last and mob.is_larger_than(leg.mob) }
+  claim every day: Date {
+    days.covers(result, day) == (today <= day and @is_agreed_for_less(mob, day))
+  }
+
+  days.joined(@agreed.filter_map(leg => if mob.is_larger_than(leg.mob) {
+    leg.span.from(today)
+  } else {
+    none
+  }))
+}
+
+pub spec fn Stay.is_agreed_for_less(self, mob: Mob, day: Date) -> Bool {
+  any leg in @agreed {
+    leg.span.first <= day <= leg.span.last and mob.is_larger_than(leg.mob)
+  }
 }
 
 pub type Stage = requested | offered | booked | grazing | finished | lapsed | ended(Ending)

@@ -12,11 +12,12 @@ import ./moves { Version }
 import ./state { State }
 import ./stay { Proposal, Side, Stage, Stay }
 import ../share/days { Span }
-import ../share/feed { Feed, Mob }
+import ../share/feed { Feed }
 
 // - `side` is the user's.
 // - `obstacle` says why the proposal can't be accepted as it stands.
-// - `is_outgrown` tells the owner that their herd is now larger than the landholder knows.
+// - `is_outgrown` tells the owner that their herd is now larger than the one in the proposal, or
+//   the one that's agreed for `outgrown_days`.
 pub data ShownStay {
   version: Version,
   side: Side,
@@ -33,6 +34,7 @@ pub data ShownStay {
   proposal: Proposal?,
   obstacle: Text?,
   is_outgrown: Bool,
+  outgrown_days: List<Span>,
   moves: List<Move>,
 }
 
@@ -116,6 +118,7 @@ fn shown(db: State, user: User, id: Str, saved: Stay, side: Side, today: Date) -
     none
   }
 
+  (is_outgrown, outgrown_days) = outgrowth(db, user, saved, today)
   ShownStay {
     version: Version { id, revision: saved.revision },
     side,
@@ -131,31 +134,34 @@ fn shown(db: State, user: User, id: Str, saved: Stay, side: Side, today: Date) -
     agreed: saved.agreed,
     proposal,
     obstacle: obstacle.map(it => it.explained()),
-    is_outgrown: is_outgrown(db, user, saved, today),
+    is_outgrown,
+    outgrown_days,
     moves: Move.all.filter(move => access.move_refusal(saved, side, move, today) is none),
   }
 }
 
-fn is_outgrown(db: State, user: User, saved: Stay, today: Date) -> Bool {
-  herd = access.find_own_herd(db, user, saved.request.herd_id) else return false
-  saved.latest_mob(today) is some(known) and herd.mob.is_larger_than(known)
+fn outgrowth(db: State, user: User, saved: Stay, today: Date) -> (Bool, List<Span>) {
+  herd = access.find_own_herd(db, user, saved.request.herd_id) else return (false, [])
+  spans = saved.outgrown_days(herd.mob, today)
+  is_proposal_smaller =
+    saved.open_proposal(today) is some(open) and herd.mob.is_larger_than(open.leg.mob)
+  (is_proposal_smaller or not spans.is_empty(), spans)
 }
 
 // ## What the screens are told, in terms of the saved rows
 
 // The herd's owner is warned exactly while a day to come is agreed for a smaller herd than they
-// have, or a proposal for one is waiting. Nobody else is.
+// have, or a proposal for one is waiting, and is told just those days. Nobody else is warned.
 spec fn has_true_warning(row: ShownStay, db: State, user: User, today: Date) -> Bool {
   opaque
   saved = db.stays.row(row.version.id) else return false
-  herd = access.saved_herd(db, user, saved.request.herd_id) else return not row.is_outgrown
+  herd = access.saved_herd(db, user, saved.request.herd_id)
+    else return not row.is_outgrown and row.outgrown_days.is_empty()
   row.is_outgrown
-    == ((any day: Date { today <= day and is_agreed_for_less(saved, herd.mob, day) })
-      or saved.open_proposal(today) is some(open) and herd.mob.is_larger_than(open.leg.mob))
-}
-
-spec fn is_agreed_for_less(saved: Stay, mob: Mob, day: Date) -> Bool {
-  any leg in saved.agreed {
-    leg.span.first <= day <= leg.span.last and mob.is_larger_than(leg.mob)
-  }
+      == ((any leg in saved.agreed { today <= leg.span.last and herd.mob.is_larger_than(leg.mob) })
+        or saved.open_proposal(today) is some(open) and herd.mob.is_larger_than(open.leg.mob))
+    and every day: Date {
+      days.covers(row.outgrown_days, day)
+        == (today <= day and saved.is_agreed_for_less(herd.mob, day))
+    }
 }

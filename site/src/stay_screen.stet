@@ -1,10 +1,11 @@
 // One stay, as either of its sides sees it.
 import calls
 import ../../share/days { Span }
+import ../../share/feed { Mob }
 import ../../share/legs
 import ../../share/wording
 import ../../src/history
-import ../../src/stays { StayDetail }
+import ../../src/stays { ShownStay, StayDetail }
 import ./agreement_card { AgreementCard }
 import ./history_card { HistoryCard }
 import ./layout { Fact, Shell }
@@ -29,11 +30,7 @@ view StayScreen(id: Text) at "/stays/{id}" in Shell {
     </hgroup>
     <StageBadges row={@row}/>
   </header>
-  if @row.is_outgrown {
-    <p class="alert warning">
-      "Your herd is now larger than the one below. The extra cattle aren't covered unless you ask again and {@row.other_person} agrees."
-    </p>
-  }
+  if @detail.herd is some(herd) { <OutgrownWarnings row={@row} mob={herd.details.mob}/> }
   <div class="beside">
     <div class="stack">
       if @row.proposal is some(proposal) {
@@ -53,6 +50,20 @@ view StayScreen(id: Text) at "/stays/{id}" in Shell {
       <HistoryCard stay_id={id} other_person={@row.other_person} events={@events}/>
     </div>
   </div>
+}
+
+view OutgrownWarnings(row: ShownStay, mob: Mob) {
+  if not row.outgrown_days.is_empty() {
+    dates = row.outgrown_days.map(span => wording.span(span)).join(" and ")
+    <p class="alert warning">
+      "Your herd is now larger than the one agreed for {dates}. The extra cattle aren't covered then, unless {row.other_person} agrees to a change for that time."
+    </p>
+  }
+  if row.proposal is some(proposal) and mob.is_larger_than(proposal.leg.mob) {
+    <p class="alert warning">
+      "Your herd is now larger than the one that's proposed below. The extra cattle aren't covered unless you ask again and {row.other_person} agrees."
+    </p>
+  }
 }
 
 view PaddockCard(detail: StayDetail) {
