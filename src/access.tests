@@ -7,10 +7,10 @@ import ../share/feed { mob_of }
 import ./account { joined, signed_in }
 import ./fixtures {
   accept_stay, add_herd, ask_change, ask_for, asking_for, offer_paddock, resize_herd,
-  sample_listing, seen_by, send_request,
+  sample_listing, seen_by, send_request, wait_until,
 }
 import ./main { play }
-import ./people { invited }
+import ./people { id_of, invited }
 import ./moves
 import ./board
 import ./history
@@ -83,6 +83,25 @@ test "a third owner can't tell whose herd has the paddock, or what's said about 
       () => book_and_write(ann, ask_for(cy, bore, cys, between("03-05", "03-14")), "Hello, Cy"),
     )
     use_remaining_routes(di, ann)
+  })
+}
+
+test "nobody can tell that an owner is disabled, unless they have a stay that isn't over"
+    with scenarios {
+  set_time_limit(5m)
+  two_worlds.run(play, worlds => {
+    (ann, bo, cy, di, admin) =
+      (joined("ann"), joined("bo"), joined("cy"), joined("di"), signed_in("admin"))
+    (bore, herd) = (offer_paddock(ann, "Bore", 1_000), add_herd(bo, "Cows", mob_of(0, 10, 0)))
+    accept_stay(ann, ask_for(bo, bore, herd, between("03-05", "03-14")))
+    accept_stay(cy, ask_for(bo, offer_paddock(cy, "Flat", 1_000), herd, between("03-01", "03-01")))
+    wait_until("03-02")
+    bo_id = id_of(admin, "bo")
+    _ = worlds.secretly(owner: admin, outsiders: [cy, di], () => {
+      admin.post_call(Server.people.set_disabled(bo_id, true))
+    })
+
+    use_remaining_routes(di, cy)
   })
 }
 

@@ -1,5 +1,6 @@
 // Sample data for the tests. A scene starts on 1 March 2027.
 import calls { Edit, Seen }
+import test_tabs { css }
 import server/scenarios { TestClient, wait }
 import ../share/days { Span, between, on }
 import ../share/feed { Feed, Mob, mob_of }
@@ -93,4 +94,12 @@ pub fn agreed_deal(span: Span) -> Deal {
 // Waits until this long after a day begins in central Australia.
 pub fn wait_until(month_and_day: Str, after_midnight: Duration = 0s) {
   wait(on(month_and_day).start_of_day() - 570m + after_midnight - Clock.now())
+}
+
+// What the stay's screen warns this person of, above its cards.
+pub fn warnings(person: TestClient, id: Str) -> List<Text> {
+  tab = person.open_tab("/stays/{id}")
+  shown = tab.texts(css("main > .alert"))
+  tab.close()
+  shown
 }

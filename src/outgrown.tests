@@ -1,22 +1,15 @@
 // The warning that a herd has outgrown its stay.
-import test_tabs { css }
-import server/scenarios { TestClient }
+import test_tabs
+import server/scenarios
 import ../share/days { between }
 import ../share/feed { mob_of }
 import ./fixtures {
   Deal, accept_stay, agreed_deal, ask_change, requested_deal, resize_herd, stay_of, wait_until,
+  warnings,
 }
 import ./main { play }
 
 with scenarios, test_tabs
-
-// What the stay's screen warns this person of, above its cards.
-fn warnings(person: TestClient, id: Str) -> List<Text> {
-  tab = person.open_tab("/stays/{id}")
-  shown = tab.texts(css("main > .alert"))
-  tab.close()
-  shown
-}
 
 fn warning_for(days: Str) -> Text {
   "Your herd is now larger than the one agreed for {days}. The extra cattle aren't covered then, unless ann agrees to a change for that time."
