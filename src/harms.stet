@@ -1,6 +1,7 @@
 // What must never happen to the people who use the board, said of all the saved rows at once. A
 // new server starts out free of these harms, and state.stet proves that no change brings one about.
 import time { Date }
+import server/members { Members }
 import ../share/feed { Feed }
 import ../share/legs { Leg }
 import ./state { State }
@@ -97,6 +98,22 @@ pub spec fn no_herd_turned_out(before: State, after: State, user_id: Str, today:
             and asked.leg.span.first <= day)
           and has_day(was.agreed, day) {
         after.stays.row(id) is some(now) and has_day(now.agreed, day)
+      }
+    }
+  }
+}
+
+// Nobody's paddock or herd is tied up for someone who can't sign in: their stays gain no day, and
+// no day gets another herd.
+pub spec fn no_booking_with_the_disabled(before: State, after: State, accounts: Members) -> Bool {
+  every id: Text {
+    if after.stays.row(id) is some(now)
+        and (accounts.get(now.request.owner_id)?.disabled == true
+          or accounts.get(now.request.holder_id)?.disabled == true) {
+      every leg in now.agreed {
+        before.stays.row(id) is some(was) and any earlier in was.agreed {
+          earlier.mob == leg.mob and earlier.span.contains(leg.span)
+        }
       }
     }
   }

@@ -2,6 +2,7 @@
 // state.stet applies each of these. They're written apart from the mutations, so that one slip
 // can't alter both.
 import time { Date }
+import server/members { Members }
 import server/private_rows
 import ../share/days { Span }
 import ../share/feed { Feed }
@@ -199,6 +200,23 @@ fn is_accepting(was: Stay, leg: Leg, user_id: Str) -> Bool {
   proposal = was.proposal else return false
   answerer = if proposal.by is :owner { was.request.holder_id } else { was.request.owner_id }
   proposal.leg == leg and answerer == user_id
+}
+
+// Someone who can't sign in can't turn up, answer or back out, so nothing is proposed or accepted
+// on their stays. This reads private rows too.
+pub fn nobody_deals_with_the_disabled(before: State, after: State, accounts: Members) -> Bool {
+  after.history.all_changes(before.history, ((stay_id, _), _, added) => {
+    (some(stored), some(row)) = (added, after.stays.get(stay_id)) else return true
+    is_dealing = stored.read(private_rows.read_as(stay_id))?.step
+      is some(:requested(_) | :offered(_) | :asked_change(_) | :accepted(_))
+    not is_dealing
+      or not is_disabled(accounts, row.request.owner_id)
+        and not is_disabled(accounts, row.request.holder_id)
+  })
+}
+
+pub fn is_disabled(accounts: Members, user_id: Str) -> Bool {
+  accounts.get(user_id)?.disabled == true
 }
 
 // A landholder proposes nothing but a shorter stay for the same herd. A request is withdrawn only

@@ -134,6 +134,12 @@ pub State is saved_state.Stored {
     )
     proved require kept_agreement
 
+    kept_out = tx.keeps_rule(
+      "nothing is proposed or accepted while either side's account is disabled",
+      rules.nobody_deals_with_the_disabled(before, after, tx.members),
+    )
+    proved require kept_out
+
     kept_past = tx.keeps_rule(
       "days that have passed can't be changed",
       rules.past_is_fixed(before, after, days.day_at(tx.now)),
@@ -193,6 +199,7 @@ pub State is saved_state.Stored {
       proved require if harms.no_mixed_herds(before) { harms.no_mixed_herds(after) }
       proved require if harms.no_herd_in_two_places(before) { harms.no_herd_in_two_places(after) }
       proved require harms.no_herd_turned_out(before, after, tx.user_id, days.day_at(tx.now))
+      proved require harms.no_booking_with_the_disabled(before, after, tx.members)
       proved require harms.no_herd_sent_elsewhere(before, after, days.day_at(tx.now))
     }
   }
