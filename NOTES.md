@@ -4,7 +4,6 @@
 The brief leaves these open. Each says what the app does until the owner decides otherwise.
 
 - **Can a landholder get their paddock back from an owner who never arrives, or is disabled?** No. From its first day only the owner can end a stay, so it keeps its days and its feed. The alternative is to let staff end it.
-- **Should disabling someone end their waiting proposals?** It doesn't, so the other side can still accept one, and isn't told that nobody is there.
 - **How late may a stay be cancelled?** Until the midnight before it begins, even if the trucks have left. The alternative is some days' notice.
 - **Who checks that two listings aren't the same ground?** Nobody, if they're from two accounts or have different names. Each has its own calendar, so two owners could then meet there.
 - **Who sets the feed weightings?** The cattle owner does, from 0.1 to 3, starting from 0.5 for a calf, 1 for a cow and 1.5 for a bull. The landholder sees them before agreeing, and nothing else stops an owner from understating them.
@@ -38,6 +37,7 @@ Anyone can join, and the same person can be both a landholder and a cattle owner
 
 ### Agreement
 - Nothing is booked until one side has proposed it and the other has accepted exactly that.
+- Nothing is booked with someone whose account is disabled.
 - Enlarging a herd needs the landholder's fresh agreement. Until they give it, the stay covers only the herd that they agreed to.
 - An owner is warned for as long as any day to come is agreed for a smaller herd than they have.
 - A stay keeps the price at which it was requested.
@@ -61,6 +61,8 @@ Anyone can join, and the same person can be both a landholder and a cattle owner
 - A stay that has been changed is billed in parts, each rounded to the cent.
 - Editing a herd changes none of its stays or requests. A smaller herd is one that has fewer of any kind of animal, or eats less. The stay's screen names the days from today on that are agreed for one, whatever change has been asked for. A waiting proposal for one warns too. The landholder sees no warning.
 - A herd can't be removed while it has a waiting request or a stay that isn't over.
+- While someone's account is disabled, the other side is told so on each of their stays that's waiting or isn't over, and no other member learns of it. Nothing can be accepted or newly proposed on those stays. Declining, withdrawing, cancelling, leaving early and messages still work.
+- Disabling by itself changes no stay, and mails nobody. Enabling the account lifts all of this, but doesn't bring back days that were given up, or put paddocks back on the board.
 - A paddock is never deleted. Off the board it gets no new requests, and its stays and waiting requests go on.
 - A landholder can't list two paddocks with the same name and location, whatever their capitals and spacing.
 - A stay that's over shows its paddock's name and location as they are now.

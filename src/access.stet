@@ -3,6 +3,7 @@
 import calls
 import time { Date }
 import server/backend { User }
+import server/members { Members }
 import server/private_rows { Private }
 import ../share/price { Quote }
 import ./state { Event, Herd, Paddock, State }
@@ -53,9 +54,11 @@ pub fn offered_paddock(db: State, user: User, id: Str) -> Paddock {
   fail calls.not_found("That paddock isn't on the board.")
 }
 
+pub const off_the_board: Str = "That paddock has been taken off the board."
+
 pub fn request_refusal(user: User, paddock: Paddock) -> Str? {
   if paddock.holder_id == user.id { return "That's your own paddock." }
-  if paddock.is_on_board { none } else { "That paddock has been taken off the board." }
+  if paddock.is_on_board { none } else { off_the_board }
 }
 
 pub fn paddock_to_request(db: State, user: User, id: Str) -> Paddock {
@@ -128,6 +131,7 @@ pub fn own_stay(db: State, user: User, id: Str) -> (Stay, Side) {
 // Each stay that the user is on a side of, with its id and that side, oldest first.
 pub fn own_stays(db: State, user: User) -> List<(Text, Stay, Side)> {
   claim every (id, saved, _) in result { db.stays.row(id) == saved and saved.has_side(user.id) }
+  claim every (_, saved, side) in result { (side is :owner) == (user.id == saved.request.owner_id) }
   claim every id: Text {
     if db.stays.row(id)?.has_side(user.id) == true {
       any (found, _, _) in result { found == id }
@@ -150,11 +154,33 @@ pub fn open_history(db: State, user: User, stay_id: Str) -> List<(Text, Event)> 
   rows.filter_map((((_, id), stored)) => (id, try stored.read(reader)))
 }
 
+// Which of a stay's two sides have had their accounts disabled.
+pub data Disabled { owner: Bool = false, holder: Bool = false }
+
+pub fn Disabled.has(self, side: Side) -> Bool {
+  if side is :owner { @owner } else { @holder }
+}
+
+pub fn Disabled.has_either(self) -> Bool { @owner or @holder }
+
+// It's neither once the stay is over, so that no screen or refusal then gives it away.
+pub fn disabled_in(accounts: Members, saved: Stay, today: Date) -> Disabled {
+  if not saved.is_ongoing(today) { return Disabled {} }
+  Disabled {
+    owner: accounts.get(saved.request.owner_id)?.disabled == true,
+    holder: accounts.get(saved.request.holder_id)?.disabled == true,
+  }
+}
+
 pub type Move = accept | decline | withdraw | offer_shorter | ask_change | cancel | leave_early
 
 // Returns why this side can't make a move now, or none if they can. The screens ask this too, so
 // they offer only what the server would allow.
-pub fn move_refusal(saved: Stay, side: Side, move: Move, today: Date) -> Str? {
+pub fn move_refusal(saved: Stay, side: Side, move: Move, today: Date, disabled: Disabled) -> Str? {
+  if move is :accept | :offer_shorter | :ask_change and disabled.has_either() {
+    return "The other side's account is disabled, so nothing can be accepted or proposed."
+  }
+
   proposer = saved.open_proposal(today)?.by
   match move {
     :accept | :decline | :withdraw | :offer_shorter => if proposer is none {

@@ -55,6 +55,7 @@ export mutation request(
   id = tx.new_id()
   check_possible(db, tx, id, added, leg)
   check_not_asked_twice(db, asked, days.day_at(tx.now))
+  check_neither_disabled(tx, added)
   db.stays.insert(id, added)
   history.record(edit db, edit tx, id, :owner, :requested(leg))
   id
@@ -183,7 +184,9 @@ fn begin(db: State, user: User, tx: Tx, seen: Seen<Version>, move: Move) -> Turn
   id = seen.value.id
   (current, side) = access.own_stay(db, user, id)
   seen.check_unchanged(Version { id, revision: current.revision })
-  if access.move_refusal(current, side, move, days.day_at(tx.now)) is some(reason) {
+  today = days.day_at(tx.now)
+  disabled = access.disabled_in(tx.members, current, today)
+  if access.move_refusal(current, side, move, today, disabled) is some(reason) {
     fail calls.forbidden(reason)
   }
 
@@ -209,6 +212,14 @@ fn check_possible(db: State, tx: Tx, id: Str, current: Stay, leg: Leg) {
   paddock = db.paddock_of(current)
   if booking.obstacle_to(db, id, current, paddock, leg, days.day_at(tx.now)) is some(obstacle) {
     fail calls.invalid(obstacle.explained())
+  }
+}
+
+// Disabling a landholder takes their paddocks off the board, so this is only a second lock. Its
+// words are the same, since a stranger mustn't learn who is disabled.
+fn check_neither_disabled(tx: Tx, added: Stay) {
+  if access.disabled_in(tx.members, added, days.day_at(tx.now)).has_either() {
+    fail calls.forbidden(access.off_the_board)
   }
 }
 

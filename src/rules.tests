@@ -9,7 +9,7 @@ import ../share/listing { Listing }
 import ../share/price { Price }
 import ../share/steps { Step }
 import ./fixtures { sample_listing }
-import ./state { Additions, Event, Herd }
+import ./state { database, Additions, Event, Herd }
 import ./stay { Proposal, Request, Side }
 
 fn asked_by(owner_id: Str, leg: Leg, herd_id: Str = "") -> Stay {
@@ -39,7 +39,12 @@ fn agree(edit db: State, id: Str, take agreed: List<Leg>) {
 // It's 5 March. Ann has offered 1,000 grazing days, and Bo's 10 cows have the first ten days of the
 // month. Everyone has a herd whose id is their name. `pending` is saved as the stay "new", or in
 // place of Bo's if it has agreed days.
-fn broken_by_bare_edit(user_id: Str, pending: Stay? = none, make_edit: fn(edit State)) -> Text {
+fn broken_by_bare_edit(
+  user_id: Str,
+  pending: Stay? = none,
+  accounts: Members? = none,
+  make_edit: fn(edit State),
+) -> Text {
   var before = State {}
   before.paddocks.insert("bore", Paddock {
     holder_id: "ann",
@@ -58,6 +63,7 @@ fn broken_by_bare_edit(user_id: Str, pending: Stay? = none, make_edit: fn(edit S
   }
 
   var after = copy before, tx = saved_state.fake_tx(user_id, this_moment())
+  if accounts is some(given) { tx.members = copy given }
   after.additions.put(user_id, Additions { day: on("03-05"), count: 1 })
   make_edit(edit after)
   saved_state.run_rules(before, after, edit tx)
@@ -65,8 +71,13 @@ fn broken_by_bare_edit(user_id: Str, pending: Stay? = none, make_edit: fn(edit S
 }
 
 // The same, but an edit of a stay gets a new revision and a step in the history, as a move's does.
-fn broken_rule(user_id: Str, pending: Stay? = none, make_edit: fn(edit State)) -> Text {
-  broken_by_bare_edit(user_id, pending, db => {
+fn broken_rule(
+  user_id: Str,
+  pending: Stay? = none,
+  accounts: Members? = none,
+  make_edit: fn(edit State),
+) -> Text {
+  broken_by_bare_edit(user_id, pending, accounts, db => {
     was = copy db.stays
     make_edit(edit db)
     for (id, row) in db.stays.all().to_list() {
@@ -145,6 +156,37 @@ test "nobody accepts their own proposal, or anything but what was proposed" {
   forged = Stay { ..asked, proposal: Proposal { by: :holder, leg } }
   expect broken_rule("cy", each(none, some(asked)), db => force(edit db, "new", forged))
     .contains("both sides agree")
+}
+
+// Returns the accounts, which have just this one, and its id.
+fn one_account(is_disabled: Bool) -> (Members, Text) {
+  var tx = saved_state.fake_tx("", this_moment())
+  id = members.add_account(edit tx, "someone", members.no_password(), database).id
+  if is_disabled {
+    members.disable(edit tx, id, members.allowed_by_app(), database)
+  }
+
+  (copy tx.members, id)
+}
+
+test "nothing is proposed or accepted while either side is disabled, but the rest goes on" {
+  is_off = each(true, false)
+  (accounts, id) = one_account(is_off)
+  leg = cows(10, "04-01", "04-10")
+  var row = asked_by("cy", leg)
+  if each(true, false) { row.request.owner_id = id } else { row.request.holder_id = id }
+  dealing: List<Step> = [:requested(leg), :offered(leg), :asked_change(leg), :accepted(leg)]
+  others: List<Step> = [:declined, :withdrew, :cancelled, :left_early(on("04-02")), :wrote("Hi")]
+  for step in dealing + others {
+    var after = State {}
+    force(edit after, "new", row)
+    tell(edit after, "new", "1", :owner, step)
+    expect nobody_deals_with_the_disabled(State {}, after, accounts)
+      != (is_off and dealing.has(step))
+  }
+
+  broken = broken_rule("ann", asked_by(id, leg), accounts, db => agree(edit db, "new", [leg]))
+  expect if is_off { broken.contains("is disabled") } else { broken == "" }
 }
 
 test "a landholder offers only part of the days that were proposed, for the same herd" {

@@ -2,9 +2,10 @@ import server/scenarios { Checkpoint, checkpoint, last_as_reply, wait }
 import ../share/days { between }
 import ../share/feed { mob_of }
 import ./account { joined, signed_in }
-import ./fixtures { accept_stay, add_herd, ask_for, offer_paddock }
+import ./fixtures { accept_stay, add_herd, ask_for, offer_paddock, seen_by }
 import ./history
 import ./main { play }
+import ./moves
 import ./people { invited }
 
 with scenarios
@@ -69,7 +70,7 @@ test "someone whose account is disabled gets no more mail" {
     )
     signed_in("admin").send(Server.people.set_disabled(bo_id, true))
     since = checkpoint()
-    accept_stay(ann, id)
+    ann.send(Server.moves.decline(seen_by(ann, id)))
     wait(30s)
     expect mails_to("bo", since) == 0
   })

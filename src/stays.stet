@@ -1,6 +1,7 @@
 // The stays that someone is on one side of, as their screens show them.
 import time { Date }
-import server/backend { Now, User }
+import server/backend { Now, Request, User }
+import server/members { Members }
 import ../share/legs { Leg }
 import ../share/price { Price, Quote }
 import ./access { Move }
@@ -9,12 +10,13 @@ import ./availability
 import ./booking
 import ./herds { OwnHerd }
 import ./moves { Version }
-import ./state { State }
+import ./state { database, State }
 import ./stay { Proposal, Side, Stage, Stay }
 import ../share/days { Span }
 import ../share/feed { Feed }
 
 // - `side` is the user's.
+// - `is_other_disabled` is about the other person's account, and is false once the stay is over.
 // - `obstacle` says why the proposal can't be accepted as it stands.
 // - `is_outgrown` tells the owner that their herd is now larger than the one in the proposal, or
 //   the one that's agreed for `outgrown_days`.
@@ -22,6 +24,7 @@ pub data ShownStay {
   version: Version,
   side: Side,
   other_person: Text,
+  is_other_disabled: Bool,
   paddock_id: Text,
   paddock_name: Text,
   location: Text,
@@ -38,8 +41,14 @@ pub data ShownStay {
   moves: List<Move>,
 }
 
+// A query that takes `db` can't read the accounts, so this and `one` take the request.
+export query mine(user: User, request: Request, now: Now) -> List<ShownStay> {
+  accounts = database.members()
+  database.read(request, db => list_for(user, db, accounts, now))
+}
+
 // Newest first.
-export query mine(user: User, db: State, now: Now) -> List<ShownStay> {
+fn list_for(user: User, db: State, accounts: Members, now: Moment) -> List<ShownStay> {
   claim every id: Text {
     if succeeds {
       (any row in result { row.version.id == id }) == (db.stays.row(id)?.has_side(user.id) == true)
@@ -47,13 +56,16 @@ export query mine(user: User, db: State, now: Now) -> List<ShownStay> {
   }
 
   claim if succeeds {
-    every row in result { has_true_warning(row, db, user, days.day_at(now)) }
+    every row in result {
+      has_true_warning(row, db, user, days.day_at(now))
+        and has_true_notice(row, db, accounts, user, days.day_at(now))
+    }
   }
 
   today = days.day_at(now)
   access.own_stays(db, user)
     .reversed()
-    .map(((id, saved, side)) => shown(db, user, id, saved, side, today))
+    .map(((id, saved, side)) => shown(db, accounts, user, id, saved, side, today))
 }
 
 export query waiting_count(user: User, db: State, now: Now) -> Int {
@@ -77,7 +89,12 @@ pub data StayDetail {
   quote: Quote?,
 }
 
-export query one(user: User, db: State, now: Now, id: Text) -> StayDetail {
+export query one(user: User, request: Request, now: Now, id: Text) -> StayDetail {
+  accounts = database.members()
+  database.read(request, db => detail_for(user, db, accounts, now, id))
+}
+
+fn detail_for(user: User, db: State, accounts: Members, now: Moment, id: Str) -> StayDetail {
   // Only its two sides get a stay, and its bill is worked out from what's saved.
   claim succeeds == (db.stays.row(id) is some(saved) and saved.has_side(user.id))
   claim if succeeds and db.stays.row(id) is some(saved) {
@@ -90,14 +107,16 @@ export query one(user: User, db: State, now: Now, id: Text) -> StayDetail {
   }
 
   claim if succeeds {
-    result.stay.version.id == id and has_true_warning(result.stay, db, user, days.day_at(now))
+    result.stay.version.id == id
+      and has_true_warning(result.stay, db, user, days.day_at(now))
+      and has_true_notice(result.stay, db, accounts, user, days.day_at(now))
   }
 
   (saved, side) = access.own_stay(db, user, id)
   (today, paddock, request) = (days.day_at(now), db.paddock_of(saved), saved.request)
   herd = access.find_own_herd(db, user, request.herd_id)
   StayDetail {
-    stay: shown(db, user, id, saved, side, today),
+    stay: shown(db, accounts, user, id, saved, side, today),
     today,
     open: paddock.listing.open,
     taken: availability.taken_by_others(db, request.paddock_id, request.owner_id),
@@ -108,8 +127,21 @@ export query one(user: User, db: State, now: Now, id: Text) -> StayDetail {
   }
 }
 
-fn shown(db: State, user: User, id: Str, saved: Stay, side: Side, today: Date) -> ShownStay {
+fn shown(
+  db: State,
+  accounts: Members,
+  user: User,
+  id: Str,
+  saved: Stay,
+  side: Side,
+  today: Date,
+) -> ShownStay {
   claim if succeeds and db.stays.row(id) == saved { has_true_warning(result, db, user, today) }
+  claim if succeeds
+      and db.stays.row(id) == saved
+      and (side is :owner) == (user.id == saved.request.owner_id) {
+    has_true_notice(result, db, accounts, user, today)
+  }
 
   (paddock, proposal) = (db.paddock_of(saved), saved.open_proposal(today))
   obstacle = if proposal is some(open) {
@@ -118,11 +150,13 @@ fn shown(db: State, user: User, id: Str, saved: Stay, side: Side, today: Date) -
     none
   }
 
+  disabled = access.disabled_in(accounts, saved, today)
   (is_outgrown, outgrown_days) = outgrowth(db, user, saved, today)
   ShownStay {
     version: Version { id, revision: saved.revision },
     side,
     other_person: account.name_of(db, saved.person_on(side.other())),
+    is_other_disabled: disabled.has(side.other()),
     paddock_id: saved.request.paddock_id,
     paddock_name: paddock.listing.name,
     location: paddock.listing.location,
@@ -136,7 +170,7 @@ fn shown(db: State, user: User, id: Str, saved: Stay, side: Side, today: Date) -
     obstacle: obstacle.map(it => it.explained()),
     is_outgrown,
     outgrown_days,
-    moves: Move.all.filter(move => access.move_refusal(saved, side, move, today) is none),
+    moves: Move.all.filter(move => access.move_refusal(saved, side, move, today, disabled) is none),
   }
 }
 
@@ -164,4 +198,24 @@ spec fn has_true_warning(row: ShownStay, db: State, user: User, today: Date) -> 
       days.covers(row.outgrown_days, day)
         == (today <= day and saved.is_agreed_for_less(herd.mob, day))
     }
+}
+
+// The user is told that the other person is disabled exactly while that's so and the stay isn't
+// over.
+spec fn has_true_notice(
+  row: ShownStay,
+  db: State,
+  accounts: Members,
+  user: User,
+  today: Date,
+) -> Bool {
+  opaque
+  saved = db.stays.row(row.version.id) else return false
+  other_id = if user.id == saved.request.owner_id {
+    saved.request.holder_id
+  } else {
+    saved.request.owner_id
+  }
+
+  row.is_other_disabled == (saved.is_ongoing(today) and accounts.get(other_id)?.disabled == true)
 }

@@ -45,6 +45,9 @@ view StayRow(row: ShownStay) {
       <small>
         "{wording.span(span)} · {latest.mob.head().with_commas()} head · {counterpart(row)}"
       </small>
+      if row.is_other_disabled {
+        <small class="warning">"{row.other_person}'s account is disabled."</small>
+      }
       if row.is_outgrown {
         <small class="warning">"Your herd has outgrown this stay."</small>
       }

@@ -30,6 +30,11 @@ view StayScreen(id: Text) at "/stays/{id}" in Shell {
     </hgroup>
     <StageBadges row={@row}/>
   </header>
+  if @row.is_other_disabled {
+    <p class="alert warning">
+      "{@row.other_person}'s account is disabled. Nothing can be accepted or proposed here unless staff enable it again."
+    </p>
+  }
   if @detail.herd is some(herd) { <OutgrownWarnings row={@row} mob={herd.details.mob}/> }
   <div class="beside">
     <div class="stack">
