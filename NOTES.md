@@ -3,7 +3,6 @@
 ## Open questions about the spec
 The brief leaves these open. Each says what the app does until the owner decides otherwise.
 
-- **Can a landholder get their paddock back from an owner who never arrives, or is disabled?** No. From its first day only the owner can end a stay, so it keeps its days and its feed. The alternative is to let staff end it.
 - **How late may a stay be cancelled?** Until the midnight before it begins, even if the trucks have left. The alternative is some days' notice.
 - **Who checks that two listings aren't the same ground?** Nobody, if they're from two accounts or have different names. Each has its own calendar, so two owners could then meet there.
 - **Who sets the feed weightings?** The cattle owner does, from 0.1 to 3, starting from 0.5 for a calf, 1 for a cow and 1.5 for a bull. The landholder sees them before agreeing, and nothing else stops an owner from understating them.
@@ -43,7 +42,8 @@ Anyone can join, and the same person can be both a landholder and a cattle owner
 - A stay keeps the price at which it was requested.
 - A paddock's name and location can't be changed while it has a waiting request or a stay that isn't over.
 - Days that have passed can't be booked, changed or given back.
-- Either side can cancel until the day before a stay begins. After that only the owner can end it early, and today is the earliest last day. Any other change needs both sides.
+- Either side can cancel until the day before a stay begins.
+- Only its owner can end a stay early, or its landholder while that owner is disabled. Today is the earliest last day. Any other change needs both sides.
 - Nobody books their own paddock, or requests one for someone else's herd.
 - Every change to a stay is in its history. Nobody writes there in the other side's name, or edits what's there.
 
@@ -57,11 +57,12 @@ Anyone can join, and the same person can be both a landholder and a cattle owner
 - A shorter stay is any part of the days that were proposed, so it may start later as well as end sooner.
 - Declining or withdrawing ends a request. For a change, it leaves the agreement as it was.
 - A change replaces the stay from its first day on, and can't leave a gap. Each of its days has to be open, or in the stay already.
-- Leaving early or cancelling drops any change that's waiting.
+- Ending a stay early or cancelling it drops any change that's waiting.
 - A stay that has been changed is billed in parts, each rounded to the cent.
 - Editing a herd changes none of its stays or requests. A smaller herd is one that has fewer of any kind of animal, or eats less. The stay's screen names the days from today on that are agreed for one, whatever change has been asked for. A waiting proposal for one warns too. The landholder sees no warning.
 - A herd can't be removed while it has a waiting request or a stay that isn't over.
 - While someone's account is disabled, the other side is told so on each of their stays that's waiting or isn't over, and no other member learns of it. Nothing can be accepted or newly proposed on those stays. Declining, withdrawing, cancelling, leaving early and messages still work.
+- A landholder whose herd never arrives, and whose owner doesn't answer, asks staff to disable that owner, and can then end the stay. The history shows that the landholder did it.
 - Disabling by itself changes no stay, and mails nobody. Enabling the account lifts all of this, but doesn't bring back days that were given up, or put paddocks back on the board.
 - A paddock is never deleted. Off the board it gets no new requests, and its stays and waiting requests go on.
 - A landholder can't list two paddocks with the same name and location, whatever their capitals and spacing.

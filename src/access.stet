@@ -188,8 +188,13 @@ pub fn move_refusal(saved: Stay, side: Side, move: Move, today: Date, disabled: 
     } else {
       answer_refusal(move, side, is_own: proposer == side)
     }
-    :ask_change | :cancel | :leave_early =>
-      agreement_refusal(move, side, saved.stage(today), has_proposal: proposer is not none)
+    :ask_change | :cancel | :leave_early => agreement_refusal(
+      move,
+      side,
+      saved.stage(today),
+      has_proposal: proposer is not none,
+      is_owner_disabled: disabled.owner,
+    )
   }
 }
 
@@ -201,11 +206,26 @@ table answer_refusal(move: Move, side: Side, is_own: Bool) -> Str? {
   _                   | _      | _     => none
 }
 
-table agreement_refusal(move: Move, side: Side, stage: Stage, has_proposal: Bool) -> Str? {
-  :ask_change  | :holder | _                   | _    => "Only the herd's owner can ask for a change."
-  :ask_change  | _       | _                   | true => "There's already something waiting for an answer."
-  :leave_early | :holder | _                   | _    => "Only the herd's owner can end a stay early."
-  :cancel      | _       | :grazing            | _    => "The stay has begun, so it can't be cancelled."
-  _            | _       | :booked or :grazing | _    => none
-  _            | _       | _                   | _    => "This stay isn't booked, or is over."
+table agreement_refusal(
+  move: Move,
+  side: Side,
+  stage: Stage,
+  has_proposal: Bool,
+  is_owner_disabled: Bool,
+) -> Str? {
+  :ask_change  | :holder | _                   | _    | _     => "Only the herd's owner can ask for a change."
+  :ask_change  | _       | _                   | true | _     => "There's already something waiting for an answer."
+  :leave_early | :holder | _                   | _    | false => "Only the herd's owner can end a stay early."
+  :cancel      | _       | :grazing            | _    | _     => "The stay has begun, so it can't be cancelled."
+  _            | _       | :booked or :grazing | _    | _     => none
+  _            | _       | _                   | _    | _     => "This stay isn't booked, or is over."
+}
+
+// An owner who can't sign in doesn't tie up a paddock: while their stay has a day to come, its
+// landholder may end it.
+pub proof fn a_disabled_owner_ties_up_nothing(accounts: Members, saved: Stay, today: Date) {
+  require accounts.get(saved.request.owner_id)?.disabled == true
+  require saved.ending is none, any leg in saved.agreed { today <= leg.span.last }
+  claim move_refusal(saved, :holder, :leave_early, today, disabled_in(accounts, saved, today))
+    is none
 }

@@ -86,23 +86,28 @@ test "a third owner can't tell whose herd has the paddock, or what's said about 
   })
 }
 
+// Signing in is left out, since the outsiders would try the disabled owner's own password.
+// disabled.tests tries a wrong one.
 test "nobody can tell that an owner is disabled, unless they have a stay that isn't over"
     with scenarios {
   set_time_limit(5m)
-  two_worlds.run(play, worlds => {
-    (ann, bo, cy, di, admin) =
-      (joined("ann"), joined("bo"), joined("cy"), joined("di"), signed_in("admin"))
-    (bore, herd) = (offer_paddock(ann, "Bore", 1_000), add_herd(bo, "Cows", mob_of(0, 10, 0)))
-    accept_stay(ann, ask_for(bo, bore, herd, between("03-05", "03-14")))
-    accept_stay(cy, ask_for(bo, offer_paddock(cy, "Flat", 1_000), herd, between("03-01", "03-01")))
-    wait_until("03-02")
-    bo_id = id_of(admin, "bo")
-    _ = worlds.secretly(owner: admin, outsiders: [cy, di], () => {
-      admin.post_call(Server.people.set_disabled(bo_id, true))
-    })
+  two_worlds.run(play, worlds => disable_an_owner(edit worlds), except: [
+    "POST /_calls/account/sign_in",
+  ])
+}
 
-    use_remaining_routes(di, cy)
-  })
+fn disable_an_owner(edit worlds: two_worlds.Worlds) {
+  (ann, bo, cy, di) = (joined("ann"), joined("bo"), joined("cy"), joined("di"))
+  (bore, herd) = (offer_paddock(ann, "Bore", 1_000), add_herd(bo, "Cows", mob_of(0, 10, 0)))
+  accept_stay(ann, ask_for(bo, bore, herd, between("03-05", "03-14")))
+  over = ask_for(bo, offer_paddock(cy, "Flat", 1_000), herd, between("03-01", "03-01"))
+  accept_stay(cy, over)
+  wait_until("03-02")
+  admin = signed_in("admin")
+  disabling = Server.people.set_disabled(id_of(admin, "bo"), true)
+  _ = worlds.secretly(owner: admin, outsiders: [cy, di], () => admin.post_call(disabling))
+  _ = cy.post_call(Server.moves.offer_shorter(seen_by(cy, over), between("03-02", "03-02")))
+  use_remaining_routes(di, cy)
 }
 
 fn book_and_write(holder: TestClient, id: Str, message: Str) -> Reply {

@@ -1,7 +1,7 @@
 // Stays on which one side's account is disabled.
 import tasks
 import test_tabs { css }
-import server/scenarios { becomes_true, kill, start }
+import server/scenarios { anonymous, becomes_true, kill, start }
 import ../share/days { between, on }
 import ../share/feed { mob_of }
 import ../share/legs { cows }
@@ -138,6 +138,16 @@ test "once a stay is over, neither its screen nor a refusal tells that its owner
     refusals = tries.map(call => ann.post_call(call).body)
     mark_disabled("bo")
     expect tries.map(call => ann.post_call(call).body) == refusals and warnings(ann, id).is_empty()
+  })
+}
+
+test "signing in with a wrong password doesn't tell that an account is disabled" {
+  play(() => {
+    _ = joined("bo")
+    guessing = Server.account.sign_in("bo@example.com", "a-wrong-one")
+    refusal = anonymous().post_call(guessing).body
+    mark_disabled("bo")
+    expect anonymous().post_call(guessing).body == refusal
   })
 }
 

@@ -86,12 +86,13 @@ pub spec fn no_overgrazing(db: State) -> Bool {
 }
 
 // Once a herd has arrived, it loses none of its days unless its owner acts, or has asked for a
-// change that begins by that day.
-pub spec fn no_herd_turned_out(before: State, after: State, user_id: Str, today: Date) -> Bool {
+// change that begins by that day. If its owner is disabled, it still keeps today and the past.
+pub spec fn no_herd_turned_out(before: State, after: State, accounts: Members, user_id: Str, today: Date) -> Bool {
   every id: Text {
     every day: Date {
       if before.stays.row(id) is some(was)
           and user_id != was.request.owner_id
+          and not (accounts.get(was.request.owner_id)?.disabled == true and today < day)
           and (any leg in was.agreed { leg.span.first <= today })
           and not (was.proposal is some(asked)
             and asked.by is :owner

@@ -104,18 +104,18 @@ pub fn moves_are_recorded(before: State, after: State) -> Bool {
 
 // The history and the mail say what really happened, so nobody is told "declined" of a stay that
 // was booked, or just "sent a message" of one that was cancelled. This reads private rows too.
-pub fn steps_are_true(before: State, after: State) -> Bool {
+pub fn steps_are_true(before: State, after: State, accounts: Members) -> Bool {
   after.history.all_changes(before.history, ((stay_id, _), _, added) => {
     (some(stored), some(now)) = (added, after.stays.get(stay_id)) else return true
     event = stored.read(private_rows.read_as(stay_id)) else return true
     was = before.stays.get(stay_id)
       else return event.step == :requested(now.request.leg)
         and now.proposal == Proposal { by: :owner, leg: now.request.leg }
-    is_true_step(event.step, event.by, was, now)
+    is_true_step(event.step, event.by, was, now, accounts)
   })
 }
 
-fn is_true_step(step: Step, by: Side, was: Stay, now: Stay) -> Bool {
+fn is_true_step(step: Step, by: Side, was: Stay, now: Stay, accounts: Members) -> Bool {
   match step {
     :requested(_) => false
     :offered(leg) => by is :holder and is_proposing(was, now, Proposal { by, leg })
@@ -124,7 +124,8 @@ fn is_true_step(step: Step, by: Side, was: Stay, now: Stay) -> Bool {
     :declined => was.proposal?.by == by.other() and is_turned_down(was, now, :declined)
     :withdrew => was.proposal?.by == by and is_turned_down(was, now, :withdrawn)
     :cancelled => not was.agreed.is_empty() and now.ending == :cancelled
-    :left_early(last) => by is :owner and (ends_on(now.agreed, last) or not is_whole(was))
+    :left_early(last) => (by is :owner or is_disabled(accounts, was.request.owner_id))
+      and (ends_on(now.agreed, last) or not is_whole(was))
     :wrote(_) => now == was
   }
 }
@@ -215,9 +216,7 @@ pub fn nobody_deals_with_the_disabled(before: State, after: State, accounts: Mem
   })
 }
 
-pub fn is_disabled(accounts: Members, user_id: Str) -> Bool {
-  accounts.get(user_id)?.disabled == true
-}
+fn is_disabled(accounts: Members, user_id: Str) -> Bool { accounts.get(user_id)?.disabled == true }
 
 // A landholder proposes nothing but a shorter stay for the same herd. A request is withdrawn only
 // by the side whose proposal is waiting, and declined only by the other.
@@ -246,15 +245,23 @@ fn is_fair_ending(waiting: Proposal?, now: Stay, user_id: Str) -> Bool {
   user_id == if is_owners_turn { now.request.owner_id } else { now.request.holder_id }
 }
 
-// What's agreed changes in only three ways, so a landholder can't turn out a herd that's grazing.
-pub fn agreements_stand(before: State, after: State, user_id: Str, today: Date) -> Bool {
+// What's agreed changes in only three ways, so a landholder can't turn out a herd that's grazing,
+// unless its owner is disabled.
+pub fn agreements_stand(
+  before: State,
+  after: State,
+  accounts: Members,
+  user_id: Str,
+  today: Date,
+) -> Bool {
   after.stays.all_changes(before.stays, (_, was, now) => {
     (some(previous), some(changed)) = (was, now) else return true
+    owner_id = previous.request.owner_id
+    has_owners_rights = user_id == owner_id or is_disabled(accounts, owner_id)
     changed.agreed == previous.agreed
       or is_replaced_as_proposed(previous, changed, user_id)
       or is_cancelled_in_time(previous.agreed, changed.agreed, today)
-      or user_id == previous.request.owner_id
-        and is_cut_short(previous.agreed, changed.agreed, today)
+      or has_owners_rights and is_cut_short(previous.agreed, changed.agreed, today)
   })
 }
 

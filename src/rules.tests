@@ -281,6 +281,20 @@ test "only its owner ends a stay that has begun, and today is the earliest last 
     .contains("given up")
 }
 
+test "a landholder ends a stay only if its owner is disabled, and nobody else does" {
+  is_off = each(true, false)
+  (accounts, id) = one_account(is_off)
+  var theirs = bos_stay(none)
+  theirs.request.owner_id = id
+  (today, yesterday) = (cows(10, "03-01", "03-05"), cows(10, "03-01", "03-04"))
+  broken = broken_rule("ann", theirs, copy accounts, db => agree(edit db, "bo", [today]))
+  expect if is_off { broken == "" } else { broken.contains("given up") }
+  expect broken_rule("ann", theirs, copy accounts, db => agree(edit db, "bo", [yesterday]))
+    .contains("given up")
+  expect broken_rule("cy", theirs, copy accounts, db => agree(edit db, "bo", [today]))
+    .contains("two sides")
+}
+
 // Has this person change the legs of a stay of Bo's.
 fn replacing(user_id: Str, was: [Leg], now: [Leg]) -> Text {
   ending: Ending? = if now.is_empty() { :cancelled } else { none }

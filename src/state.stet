@@ -148,7 +148,7 @@ pub State is saved_state.Stored {
 
     kept_days = tx.keeps_rule(
       "agreed days are only given up by agreement, by cancelling in time or by leaving early",
-      rules.agreements_stand(before, after, tx.user_id, days.day_at(tx.now)),
+      rules.agreements_stand(before, after, tx.members, tx.user_id, days.day_at(tx.now)),
     )
     proved require kept_days
 
@@ -178,7 +178,7 @@ pub State is saved_state.Stored {
 
     kept_steps = tx.keeps_rule(
       "each step in the history describes the move that was made",
-      rules.steps_are_true(before, after),
+      rules.steps_are_true(before, after, tx.members),
     )
     proved require kept_steps
 
@@ -198,7 +198,7 @@ pub State is saved_state.Stored {
     if not tx.skips_proof {
       proved require if harms.no_mixed_herds(before) { harms.no_mixed_herds(after) }
       proved require if harms.no_herd_in_two_places(before) { harms.no_herd_in_two_places(after) }
-      proved require harms.no_herd_turned_out(before, after, tx.user_id, days.day_at(tx.now))
+      proved require harms.no_herd_turned_out(before, after, tx.members, tx.user_id, days.day_at(tx.now))
       proved require harms.no_booking_with_the_disabled(before, after, tx.members)
       proved require harms.no_herd_sent_elsewhere(before, after, days.day_at(tx.now))
     }

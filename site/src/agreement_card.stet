@@ -7,6 +7,7 @@ import ../../share/legs { Leg }
 import ../../share/wording
 import ../../src/herds { OwnHerd }
 import ../../src/moves { Version }
+import ../../src/stay { Side }
 import ../../src/stays { StayDetail }
 import ./layout { Field, SpanFields }
 import ./terms { Terms }
@@ -26,7 +27,7 @@ pub view AgreementCard(detail: StayDetail, agreed: Span, seen: Seen<Version>) {
         </button>
       }
       if @row.moves.has(:leave_early) and agreed.last > max(agreed.first, detail.today) {
-        <button on.click={@is_leaving = true}>"Leave early"</button>
+        <button on.click={@is_leaving = true}>{early_end_label(@row.side)}</button>
       }
       if @row.moves.has(:cancel) {
         <button
@@ -50,7 +51,7 @@ pub view AgreementCard(detail: StayDetail, agreed: Span, seen: Seen<Version>) {
       }
     </footer>
     if @is_leaving {
-      <LeavingEarly agreed={agreed} seen={seen} on.close={@is_leaving = false}/>
+      <LeavingEarly side={@row.side} agreed={agreed} seen={seen} on.close={@is_leaving = false}/>
     }
     if @is_changing and detail.herd is some(herd) {
       <ChangeRequest
@@ -111,7 +112,12 @@ view ChangeRequest(detail: StayDetail, herd: OwnHerd, agreed: Span, seen: Seen<V
   </dialog.Dialog>
 }
 
-view LeavingEarly(agreed: Span, seen: Seen<Version>, on.close) {
+table early_end_label(side: Side) -> Str {
+  :owner => "Leave early"
+  :holder => "End the stay early"
+}
+
+view LeavingEarly(side: Side, agreed: Span, seen: Seen<Version>, on.close) {
   <dialog.Dialog aria-label="Leaving early" on.close={on.close()}>
     <form
       on.submit={
@@ -120,14 +126,14 @@ view LeavingEarly(agreed: Span, seen: Seen<Version>, on.close) {
       }
     >
       <hgroup>
-        <h2>"Leave early"</h2>
+        <h2>{early_end_label(side)}</h2>
         <p>
-          "The stay runs to {wording.day(agreed.last)}. The days that you give up go back on the board, with their feed."
+          "The stay runs to {wording.day(agreed.last)}. The days that {if side is :owner { "you give up" } else { "you take off" }} go back on the board, with their feed."
         </p>
       </hgroup>
       <Field label="New last day" name="last_day" type="date" required/>
       <footer>
-        <button class="primary">"Give up the rest"</button>
+        <button class="primary">{if side is :owner { "Give up the rest" } else { "End the stay" }}</button>
         <button type="button" on.click={on.close()}>"Close"</button>
       </footer>
     </form>
