@@ -85,18 +85,20 @@ pub spec fn no_overgrazing(db: State) -> Bool {
   }
 }
 
-// Once a herd has arrived, it loses none of its days unless its owner acts, or has asked for a
-// change that begins by that day. If its owner is disabled, it still keeps today and the past.
+// Once its first day is less than 7 days away, the trucks may be on the road. So a stay then loses
+// none of its days unless its owner acts, or gets a change that they asked for from that day or
+// before. If its owner is disabled, it still keeps today and the past.
 pub spec fn no_herd_turned_out(before: State, after: State, accounts: Members, user_id: Str, today: Date) -> Bool {
   every id: Text {
     every day: Date {
       if before.stays.row(id) is some(was)
           and user_id != was.request.owner_id
           and not (accounts.get(was.request.owner_id)?.disabled == true and today < day)
-          and (any leg in was.agreed { leg.span.first <= today })
+          and (any leg in was.agreed { leg.span.first.day_number() - today.day_number() < 7 })
           and not (was.proposal is some(asked)
             and asked.by is :owner
-            and asked.leg.span.first <= day)
+            and asked.leg.span.first <= day
+            and after.stays.row(id)?.agreed.last() == asked.leg)
           and has_day(was.agreed, day) {
         after.stays.row(id) is some(now) and has_day(now.agreed, day)
       }

@@ -245,8 +245,8 @@ fn is_fair_ending(waiting: Proposal?, now: Stay, user_id: Str) -> Bool {
   user_id == if is_owners_turn { now.request.owner_id } else { now.request.holder_id }
 }
 
-// What's agreed changes in only three ways, so a landholder can't turn out a herd that's grazing,
-// unless its owner is disabled.
+// What's agreed changes in only three ways, so a landholder can't turn out a herd that's grazing
+// or about to arrive, unless its owner is disabled.
 pub fn agreements_stand(
   before: State,
   after: State,
@@ -258,9 +258,10 @@ pub fn agreements_stand(
     (some(previous), some(changed)) = (was, now) else return true
     owner_id = previous.request.owner_id
     has_owners_rights = user_id == owner_id or is_disabled(accounts, owner_id)
+    days_of_notice = if has_owners_rights { 1 } else { 7 }
     changed.agreed == previous.agreed
       or is_replaced_as_proposed(previous, changed, user_id)
-      or is_cancelled_in_time(previous.agreed, changed.agreed, today)
+      or is_cancelled_in_time(previous.agreed, changed.agreed, today, days_of_notice)
       or has_owners_rights and is_cut_short(previous.agreed, changed.agreed, today)
   })
 }
@@ -273,8 +274,8 @@ fn is_replaced_as_proposed(was: Stay, now: Stay, user_id: Str) -> Bool {
     and past_is_in(was.agreed, now.agreed, leg.span.first)
 }
 
-fn is_cancelled_in_time(was: [Leg], now: [Leg], today: Date) -> Bool {
-  now.is_empty() and was.all(leg => leg.span.first > today)
+fn is_cancelled_in_time(was: [Leg], now: [Leg], today: Date, days_of_notice: Int) -> Bool {
+  now.is_empty() and was.all(leg => time.days_between(today, leg.span.first) >= days_of_notice)
 }
 
 // Only the end has gone. The stay keeps its first day, and today if it had that.

@@ -302,11 +302,23 @@ fn replacing(user_id: Str, was: [Leg], now: [Leg]) -> Text {
   broken_rule(user_id, bos_stay(none).settled_on(was), db => force(edit db, "bo", replaced))
 }
 
-test "either side cancels a whole stay until the day before it begins" {
-  expect replacing(each("ann", "bo"), [cows(10, "03-06", "03-10")], []) == ""
+test "an owner cancels a whole stay until the day before it begins, and a landholder 7 days before" {
+  expect replacing("bo", [cows(10, "03-06", "03-10")], []) == ""
+  expect replacing("ann", [cows(10, "03-12", "03-20")], []) == ""
+  expect replacing("ann", [cows(10, each("03-06", "03-11"), "03-20")], []).contains("given up")
   expect replacing(each("ann", "bo"), [cows(10, "03-05", "03-10")], []).contains("given up")
   expect replacing("ann", [cows(10, "03-06", "03-10")], [cows(10, "03-06", "03-09")])
     .contains("given up")
+}
+
+test "a landholder has until the day before to cancel on an owner who is disabled" {
+  (is_off, first) = (each(true, false), each("03-05", "03-06"))
+  (accounts, id) = one_account(is_off)
+  var theirs = bos_stay(none).settled_on([cows(10, first, "03-10")])
+  theirs.request.owner_id = id
+  cancelled = Stay { ..theirs.settled_on([]), ending: :cancelled }
+  broken = broken_rule("ann", theirs, accounts, db => force(edit db, "bo", cancelled))
+  expect if is_off and first == "03-06" { broken == "" } else { broken.contains("given up") }
 }
 
 test "an owner can't arrive late, or split a leg so that its bill is rounded twice" {
