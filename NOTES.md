@@ -3,7 +3,6 @@
 ## Open questions about the spec
 The brief leaves these open. Each says what the app does until the owner decides otherwise.
 
-- **How late may a stay be cancelled?** Until the midnight before it begins, even if the trucks have left. The alternative is some days' notice.
 - **Who checks that two listings aren't the same ground?** Nobody, if they're from two accounts or have different names. Each has its own calendar, so two owners could then meet there.
 - **Who sets the feed weightings?** The cattle owner does, from 0.1 to 3, starting from 0.5 for a calf, 1 for a cow and 1.5 for a bull. The landholder sees them before agreeing, and nothing else stops an owner from understating them.
 - **How is a paddock priced?** The landholder chooses between a price per head per week and a price per grazing day, in Australian dollars. The app takes no payments.
@@ -42,7 +41,8 @@ Anyone can join, and the same person can be both a landholder and a cattle owner
 - A stay keeps the price at which it was requested.
 - A paddock's name and location can't be changed while it has a waiting request or a stay that isn't over.
 - Days that have passed can't be booked, changed or given back.
-- Either side can cancel until the day before a stay begins.
+- Once a stay's first day is less than 7 days away, it loses no day without its owner's say, unless that owner is disabled.
+- An owner can cancel until the day before a stay begins. A landholder can while its first day is at least 7 days away, or until the day before if the owner is disabled.
 - Only its owner can end a stay early, or its landholder while that owner is disabled. Today is the earliest last day. Any other change needs both sides.
 - Nobody books their own paddock, or requests one for someone else's herd.
 - Every change to a stay is in its history. Nobody writes there in the other side's name, or edits what's there.
@@ -57,6 +57,7 @@ Anyone can join, and the same person can be both a landholder and a cattle owner
 - A shorter stay is any part of the days that were proposed, so it may start later as well as end sooner.
 - Declining or withdrawing ends a request. For a change, it leaves the agreement as it was.
 - A change replaces the stay from its first day on, and can't leave a gap. Each of its days has to be open, or in the stay already.
+- Until a stay begins, its screen tells both sides the landholder's last day to cancel, or that it has gone. A proposal that could be accepted says what that day would be, and a landholder who is about to accept or offer a stay that's too soon to cancel is told so first. For a change, that goes by the first day of the whole stay.
 - Ending a stay early or cancelling it drops any change that's waiting.
 - A stay that has been changed is billed in parts, each rounded to the cent.
 - Editing a herd changes none of its stays or requests. A smaller herd is one that has fewer of any kind of animal, or eats less. The stay's screen names the days from today on that are agreed for one, whatever change has been asked for. A waiting proposal for one warns too. The landholder sees no warning.

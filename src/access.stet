@@ -5,6 +5,8 @@ import time { Date }
 import server/backend { User }
 import server/members { Members }
 import server/private_rows { Private }
+import ../share/cancelling
+import ../share/legs
 import ../share/price { Quote }
 import ./state { Event, Herd, Paddock, State }
 import ./stay { Side, Stage, Stay }
@@ -181,6 +183,10 @@ pub fn move_refusal(saved: Stay, side: Side, move: Move, today: Date, disabled: 
     return "The other side's account is disabled, so nothing can be accepted or proposed."
   }
 
+  if move is :cancel and side is :holder and is_short_notice(saved, today, disabled) {
+    return too_late_to_cancel
+  }
+
   proposer = saved.open_proposal(today)?.by
   match move {
     :accept | :decline | :withdraw | :offer_shorter => if proposer is none {
@@ -196,6 +202,14 @@ pub fn move_refusal(saved: Stay, side: Side, move: Move, today: Date, disabled: 
       is_owner_disabled: disabled.owner,
     )
   }
+}
+
+const too_late_to_cancel: Text = "The stay begins in less than {cancelling.days_of_notice} days, so only the herd's owner can cancel it."
+
+// Whether the stay is still to begin, and the landholder's last day to cancel it has gone.
+fn is_short_notice(saved: Stay, today: Date, disabled: Disabled) -> Bool {
+  first = legs.whole_span(saved.agreed)?.first else return false
+  today < first and cancelling.holders_last_day(first, today, disabled.owner) is none
 }
 
 // The first row that matches wins.
@@ -228,4 +242,14 @@ pub proof fn a_disabled_owner_ties_up_nothing(accounts: Members, saved: Stay, to
   require saved.ending is none, any leg in saved.agreed { today <= leg.span.last }
   claim move_refusal(saved, :holder, :leave_early, today, disabled_in(accounts, saved, today))
     is none
+}
+
+// The rules would hold if every cancellation were refused, so this also says when none is.
+pub proof fn each_side_cancels_in_time(accounts: Members, saved: Stay, side: Side, today: Date) {
+  require saved.ending is none, not saved.agreed.is_empty()
+
+  spec is_owner_disabled = accounts.get(saved.request.owner_id)?.disabled == true
+  spec notice = if side is :owner or is_owner_disabled { 1 } else { 7 }
+  claim (move_refusal(saved, side, :cancel, today, disabled_in(accounts, saved, today)) is none)
+    == every leg in saved.agreed { leg.span.first.day_number() - today.day_number() >= notice }
 }

@@ -287,7 +287,7 @@ test "an owner who leaves early gives back the rest, but not what's been eaten" 
   })
 }
 
-test "either side can cancel before the first day, which frees the days and the feed"
+test "either side can cancel well before the first day, which frees the days and the feed"
     with test_tabs {
   play(() => {
     Agreed { ann, bo, bore, herd, .. } = agreed_stay()

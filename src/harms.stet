@@ -88,7 +88,13 @@ pub spec fn no_overgrazing(db: State) -> Bool {
 // Once its first day is less than 7 days away, the trucks may be on the road. So a stay then loses
 // none of its days unless its owner acts, or gets a change that they asked for from that day or
 // before. If its owner is disabled, it still keeps today and the past.
-pub spec fn no_herd_turned_out(before: State, after: State, accounts: Members, user_id: Str, today: Date) -> Bool {
+pub spec fn no_herd_turned_out(
+  before: State,
+  after: State,
+  accounts: Members,
+  user_id: Str,
+  today: Date,
+) -> Bool {
   every id: Text {
     every day: Date {
       if before.stays.row(id) is some(was)

@@ -198,7 +198,13 @@ pub State is saved_state.Stored {
     if not tx.skips_proof {
       proved require if harms.no_mixed_herds(before) { harms.no_mixed_herds(after) }
       proved require if harms.no_herd_in_two_places(before) { harms.no_herd_in_two_places(after) }
-      proved require harms.no_herd_turned_out(before, after, tx.members, tx.user_id, days.day_at(tx.now))
+      proved require harms.no_herd_turned_out(
+        before,
+        after,
+        tx.members,
+        tx.user_id,
+        days.day_at(tx.now),
+      )
       proved require harms.no_booking_with_the_disabled(before, after, tx.members)
       proved require harms.no_herd_sent_elsewhere(before, after, days.day_at(tx.now))
     }

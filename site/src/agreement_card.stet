@@ -9,6 +9,7 @@ import ../../src/herds { OwnHerd }
 import ../../src/moves { Version }
 import ../../src/stay { Side }
 import ../../src/stays { StayDetail }
+import ./cancel_notes { CancelNote }
 import ./layout { Field, SpanFields }
 import ./terms { Terms }
 
@@ -20,6 +21,7 @@ pub view AgreementCard(detail: StayDetail, agreed: Span, seen: Seen<Version>) {
   <article class="card stack" aria-label="Agreement">
     <h2>"What's agreed"</h2>
     <Terms detail={detail} terms={@row.agreed}/>
+    <CancelNote detail={detail} first={agreed.first}/>
     <footer class="row">
       if @row.moves.has(:ask_change) {
         <button class.primary={@row.is_outgrown} on.click={@is_changing = true}>
@@ -113,7 +115,7 @@ view ChangeRequest(detail: StayDetail, herd: OwnHerd, agreed: Span, seen: Seen<V
 }
 
 table early_end_label(side: Side) -> Str {
-  :owner => "Leave early"
+  :owner  => "Leave early"
   :holder => "End the stay early"
 }
 
@@ -133,7 +135,9 @@ view LeavingEarly(side: Side, agreed: Span, seen: Seen<Version>, on.close) {
       </hgroup>
       <Field label="New last day" name="last_day" type="date" required/>
       <footer>
-        <button class="primary">{if side is :owner { "Give up the rest" } else { "End the stay" }}</button>
+        <button class="primary">
+          {if side is :owner { "Give up the rest" } else { "End the stay" }}
+        </button>
         <button type="button" on.click={on.close()}>"Close"</button>
       </footer>
     </form>

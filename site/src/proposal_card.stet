@@ -8,6 +8,7 @@ import ../../share/wording
 import ../../src/moves { Version }
 import ../../src/stay { Proposal }
 import ../../src/stays { ShownStay, StayDetail }
+import ./cancel_notes { ProposedCancelNote }
 import ./layout { SpanFields }
 import ./terms { Terms }
 
@@ -23,6 +24,8 @@ pub view ProposalCard(detail: StayDetail, proposal: Proposal, seen: Seen<Version
     <Terms detail={detail} terms={legs.followed_by(@row.agreed, proposal.leg)}/>
     if @row.obstacle is some(reason) {
       <p class="alert warning">"This can't be accepted as it stands. {reason}"</p>
+    } else if not @row.is_other_disabled {
+      <ProposedCancelNote detail={detail} proposed={proposal.leg.span}/>
     }
     <footer class="row">
       if @row.moves.has(:accept) and @row.obstacle is none {
@@ -129,6 +132,7 @@ view ShorterOffer(detail: StayDetail, proposal: Proposal, seen: Seen<Version>, o
         <output class="tally">
           "{wording.day_count(span.days())}, using {wording.grazing_days(mob.feed_for(span))}, for {wording.dollars(detail.stay.price.agistment(mob, span))}"
         </output>
+        <ProposedCancelNote detail={detail} proposed={span}/>
       }
       <footer>
         <button class="primary">"Send the offer"</button>
