@@ -6,7 +6,6 @@ import server/backend { User }
 import server/members { Members }
 import server/private_rows { Private }
 import ../share/cancelling
-import ../share/legs
 import ../share/price { Quote }
 import ./state { Event, Herd, Paddock, State }
 import ./stay { Side, Stage, Stay }
@@ -159,19 +158,18 @@ pub fn open_history(db: State, user: User, stay_id: Str) -> List<(Text, Event)> 
 // Which of a stay's two sides have had their accounts disabled.
 pub data Disabled { owner: Bool = false, holder: Bool = false }
 
-pub fn Disabled.has(self, side: Side) -> Bool {
-  if side is :owner { @owner } else { @holder }
-}
-
 pub fn Disabled.has_either(self) -> Bool { @owner or @holder }
 
-// It's neither once the stay is over, so that no screen or refusal then gives it away.
-pub fn disabled_in(accounts: Members, saved: Stay, today: Date) -> Disabled {
-  if not saved.is_ongoing(today) { return Disabled {} }
+pub fn disabled_in(accounts: Members, saved: Stay) -> Disabled {
   Disabled {
     owner: accounts.get(saved.request.owner_id)?.disabled == true,
     holder: accounts.get(saved.request.holder_id)?.disabled == true,
   }
+}
+
+// The other side is told so only until the stay is over.
+pub fn is_other_disabled(saved: Stay, side: Side, today: Date, disabled: Disabled) -> Bool {
+  (if side is :owner { disabled.holder } else { disabled.owner }) and saved.is_ongoing(today)
 }
 
 pub type Move = accept | decline | withdraw | offer_shorter | ask_change | cancel | leave_early
@@ -179,16 +177,8 @@ pub type Move = accept | decline | withdraw | offer_shorter | ask_change | cance
 // Returns why this side can't make a move now, or none if they can. The screens ask this too, so
 // they offer only what the server would allow.
 pub fn move_refusal(saved: Stay, side: Side, move: Move, today: Date, disabled: Disabled) -> Str? {
-  if move is :accept | :offer_shorter | :ask_change and disabled.has_either() {
-    return "The other side's account is disabled, so nothing can be accepted or proposed."
-  }
-
-  if move is :cancel and side is :holder and is_short_notice(saved, today, disabled) {
-    return too_late_to_cancel
-  }
-
   proposer = saved.open_proposal(today)?.by
-  match move {
+  refusal: Str? = match move {
     :accept | :decline | :withdraw | :offer_shorter => if proposer is none {
       "There's nothing waiting for an answer."
     } else {
@@ -202,14 +192,26 @@ pub fn move_refusal(saved: Stay, side: Side, move: Move, today: Date, disabled: 
       is_owner_disabled: disabled.owner,
     )
   }
+
+  // The rest come last, so that a stay that's over doesn't give away who is disabled.
+  if refusal is not none { return refusal }
+  if move is :accept | :offer_shorter | :ask_change and disabled.has_either() {
+    return "The other side's account is disabled, so nothing can be accepted or proposed."
+  }
+
+  if move is :cancel and side is :holder and is_short_notice(saved, today, disabled) {
+    return too_late_to_cancel
+  }
+
+  none
 }
 
 const too_late_to_cancel: Text = "The stay begins in less than {cancelling.days_of_notice} days, so only the herd's owner can cancel it."
 
-// Whether the stay is still to begin, and the landholder's last day to cancel it has gone.
 fn is_short_notice(saved: Stay, today: Date, disabled: Disabled) -> Bool {
-  first = legs.whole_span(saved.agreed)?.first else return false
-  today < first and cancelling.holders_last_day(first, today, disabled.owner) is none
+  saved.agreed.any(
+    leg => cancelling.holders_last_day(leg.span.first, today, disabled.owner) is none
+  )
 }
 
 // The first row that matches wins.
@@ -227,12 +229,13 @@ table agreement_refusal(
   has_proposal: Bool,
   is_owner_disabled: Bool,
 ) -> Str? {
-  :ask_change  | :holder | _                   | _    | _     => "Only the herd's owner can ask for a change."
-  :ask_change  | _       | _                   | true | _     => "There's already something waiting for an answer."
-  :leave_early | :holder | _                   | _    | false => "Only the herd's owner can end a stay early."
-  :cancel      | _       | :grazing            | _    | _     => "The stay has begun, so it can't be cancelled."
-  _            | _       | :booked or :grazing | _    | _     => none
-  _            | _       | _                   | _    | _     => "This stay isn't booked, or is over."
+  :ask_change  | :holder | _                   | _    | _    => "Only the herd's owner can ask for a change."
+  :ask_change  | _       | _                   | true | _    => "There's already something waiting for an answer."
+  :leave_early | :holder | :booked or :grazing | _    | true => none
+  :leave_early | :holder | _                   | _    | _    => "Only the herd's owner can end a stay early."
+  :cancel      | _       | :grazing            | _    | _    => "The stay has begun, so it can't be cancelled."
+  _            | _       | :booked or :grazing | _    | _    => none
+  _            | _       | _                   | _    | _    => "This stay isn't booked, or is over."
 }
 
 // An owner who can't sign in doesn't tie up a paddock: while their stay has a day to come, its
@@ -240,8 +243,7 @@ table agreement_refusal(
 pub proof fn a_disabled_owner_ties_up_nothing(accounts: Members, saved: Stay, today: Date) {
   require accounts.get(saved.request.owner_id)?.disabled == true
   require saved.ending is none, any leg in saved.agreed { today <= leg.span.last }
-  claim move_refusal(saved, :holder, :leave_early, today, disabled_in(accounts, saved, today))
-    is none
+  claim move_refusal(saved, :holder, :leave_early, today, disabled_in(accounts, saved)) is none
 }
 
 // The rules would hold if every cancellation were refused, so this also says when none is.
@@ -250,6 +252,19 @@ pub proof fn each_side_cancels_in_time(accounts: Members, saved: Stay, side: Sid
 
   spec is_owner_disabled = accounts.get(saved.request.owner_id)?.disabled == true
   spec notice = if side is :owner or is_owner_disabled { 1 } else { 7 }
-  claim (move_refusal(saved, side, :cancel, today, disabled_in(accounts, saved, today)) is none)
+  claim (move_refusal(saved, side, :cancel, today, disabled_in(accounts, saved)) is none)
     == every leg in saved.agreed { leg.span.first.day_number() - today.day_number() >= notice }
+}
+
+// No refusal tells someone whose stay is over that the other side has since been disabled.
+pub proof fn a_stay_that_is_over_tells_nothing(
+  saved: Stay,
+  side: Side,
+  move: Move,
+  today: Date,
+  disabled: Disabled,
+) {
+  require not saved.is_ongoing(today)
+  claim move_refusal(saved, side, move, today, disabled)
+    == move_refusal(saved, side, move, today, Disabled {})
 }

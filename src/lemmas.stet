@@ -25,6 +25,9 @@ pub proof fn leaving_early(was: [Leg], now: [Leg], today: Date, day_after: Date)
   claim every leg in now { was_agreed(leg, was) }
   claim rules.keeps_days_before(was, now, today) and rules.keeps_days_before(now, was, today)
   claim rules.loses_only_its_end(was, now, today)
+  claim every day: Date {
+    if harms.has_day(now, day) { harms.has_day(was, day) }
+  }
 }
 
 // A stay with no hole has the day that its owner picked, so that's now its last.

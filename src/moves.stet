@@ -184,9 +184,8 @@ fn begin(db: State, user: User, tx: Tx, seen: Seen<Version>, move: Move) -> Turn
   id = seen.value.id
   (current, side) = access.own_stay(db, user, id)
   seen.check_unchanged(Version { id, revision: current.revision })
-  today = days.day_at(tx.now)
-  disabled = access.disabled_in(tx.members, current, today)
-  if access.move_refusal(current, side, move, today, disabled) is some(reason) {
+  disabled = access.disabled_in(tx.members, current)
+  if access.move_refusal(current, side, move, days.day_at(tx.now), disabled) is some(reason) {
     fail calls.forbidden(reason)
   }
 
@@ -218,7 +217,7 @@ fn check_possible(db: State, tx: Tx, id: Str, current: Stay, leg: Leg) {
 // Disabling a landholder takes their paddocks off the board, so this is only a second lock. Its
 // words are the same, since a stranger mustn't learn who is disabled.
 fn check_neither_disabled(tx: Tx, added: Stay) {
-  if access.disabled_in(tx.members, added, days.day_at(tx.now)).has_either() {
+  if access.disabled_in(tx.members, added).has_either() {
     fail calls.forbidden(access.off_the_board)
   }
 }

@@ -104,18 +104,18 @@ pub fn moves_are_recorded(before: State, after: State) -> Bool {
 
 // The history and the mail say what really happened, so nobody is told "declined" of a stay that
 // was booked, or just "sent a message" of one that was cancelled. This reads private rows too.
-pub fn steps_are_true(before: State, after: State, accounts: Members) -> Bool {
+pub fn steps_are_true(before: State, after: State) -> Bool {
   after.history.all_changes(before.history, ((stay_id, _), _, added) => {
     (some(stored), some(now)) = (added, after.stays.get(stay_id)) else return true
     event = stored.read(private_rows.read_as(stay_id)) else return true
     was = before.stays.get(stay_id)
       else return event.step == :requested(now.request.leg)
         and now.proposal == Proposal { by: :owner, leg: now.request.leg }
-    is_true_step(event.step, event.by, was, now, accounts)
+    is_true_step(event.step, event.by, was, now)
   })
 }
 
-fn is_true_step(step: Step, by: Side, was: Stay, now: Stay, accounts: Members) -> Bool {
+fn is_true_step(step: Step, by: Side, was: Stay, now: Stay) -> Bool {
   match step {
     :requested(_) => false
     :offered(leg) => by is :holder and is_proposing(was, now, Proposal { by, leg })
@@ -124,8 +124,7 @@ fn is_true_step(step: Step, by: Side, was: Stay, now: Stay, accounts: Members) -
     :declined => was.proposal?.by == by.other() and is_turned_down(was, now, :declined)
     :withdrew => was.proposal?.by == by and is_turned_down(was, now, :withdrawn)
     :cancelled => not was.agreed.is_empty() and now.ending == :cancelled
-    :left_early(last) => (by is :owner or is_disabled(accounts, was.request.owner_id))
-      and (ends_on(now.agreed, last) or not is_whole(was))
+    :left_early(last) => ends_on(now.agreed, last) or not is_whole(was)
     :wrote(_) => now == was
   }
 }
@@ -213,6 +212,18 @@ pub fn nobody_deals_with_the_disabled(before: State, after: State, accounts: Mem
     not is_dealing
       or not is_disabled(accounts, row.request.owner_id)
         and not is_disabled(accounts, row.request.holder_id)
+  })
+}
+
+// A landholder is recorded as ending a stay early only while its owner is disabled. This reads
+// private rows too.
+pub fn early_ends_are_allowed(before: State, after: State, accounts: Members) -> Bool {
+  after.history.all_changes(before.history, ((stay_id, _), _, added) => {
+    (some(stored), some(row)) = (added, after.stays.get(stay_id)) else return true
+    event = stored.read(private_rows.read_as(stay_id)) else return true
+    event.step is not :left_early(_)
+      or event.by is :owner
+      or is_disabled(accounts, row.request.owner_id)
   })
 }
 

@@ -295,6 +295,21 @@ test "a landholder ends a stay only if its owner is disabled, and nobody else do
     .contains("two sides")
 }
 
+test "a landholder's acceptance of a shorter stay isn't told as their ending it" {
+  shorter = cows(10, "04-06", "04-08")
+  asking = bos_stay(none).settled_on([cows(10, "04-01", "04-10")]).proposing(:owner, shorter)
+  broken = broken_by_bare_edit("ann", asking, db => {
+    force(edit db, "bo", Stay {
+      ..asking.settled_on([cows(10, "04-01", "04-05"), shorter]),
+      revision: 2,
+    })
+
+    tell(edit db, "bo", "2", :holder, :left_early(on("04-08")))
+  })
+
+  expect broken.contains("only while its owner is disabled")
+}
+
 // Has this person change the legs of a stay of Bo's.
 fn replacing(user_id: Str, was: [Leg], now: [Leg]) -> Text {
   ending: Ending? = if now.is_empty() { :cancelled } else { none }

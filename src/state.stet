@@ -178,9 +178,15 @@ pub State is saved_state.Stored {
 
     kept_steps = tx.keeps_rule(
       "each step in the history describes the move that was made",
-      rules.steps_are_true(before, after, tx.members),
+      rules.steps_are_true(before, after),
     )
     proved require kept_steps
+
+    kept_ends = tx.keeps_rule(
+      "a landholder ends a stay early only while its owner is disabled",
+      rules.early_ends_are_allowed(before, after, tx.members),
+    )
+    proved require kept_ends
 
     kept_mobs = tx.keeps_rule(
       "a proposal is for the herd as it's saved, which is kept until its stays are over",

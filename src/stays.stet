@@ -150,13 +150,13 @@ fn shown(
     none
   }
 
-  disabled = access.disabled_in(accounts, saved, today)
+  disabled = access.disabled_in(accounts, saved)
   (is_outgrown, outgrown_days) = outgrowth(db, user, saved, today)
   ShownStay {
     version: Version { id, revision: saved.revision },
     side,
     other_person: account.name_of(db, saved.person_on(side.other())),
-    is_other_disabled: disabled.has(side.other()),
+    is_other_disabled: access.is_other_disabled(saved, side, today, disabled),
     paddock_id: saved.request.paddock_id,
     paddock_name: paddock.listing.name,
     location: paddock.listing.location,
