@@ -53,7 +53,11 @@ test "a disabled landholder's stays can be declined or cancelled, but not agreed
     for id in [march, april] { expect warnings(bo, id) == [notice_about("ann")] }
 
     bo.send(Server.moves.decline(seen_by(bo, april)))
-    bo.send(Server.moves.cancel(seen_by(bo, march)))
+    tab = bo.open_tab("/stays/{march}")
+    tab.click("Cancel the stay")
+    expect tab.is_visible("ann won't be mailed, since their account is disabled.")
+    tab.click("Yes, cancel it")
+    expect tab.is_visible("Cancelled")
     for id in [march, april] { expect warnings(bo, id).is_empty() }
   })
 }

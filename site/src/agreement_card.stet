@@ -35,8 +35,11 @@ pub view AgreementCard(detail: StayDetail, agreed: Span, seen: Seen<Version>) {
         <button
           class="ghost"
           on.click={
-            warning: Text =
+            warning: Text = if @row.is_other_disabled {
+              "{@row.other_person} won't be mailed, since their account is disabled."
+            } else {
               "{@row.other_person} will be told, and the days and the feed go back on the board."
+            }
             if await dialog.confirm(
               "Cancel this stay?",
               warning,
