@@ -6,20 +6,21 @@ import time
 import server/scenarios { TestClient, wait }
 import ../share/days { on }
 import ../share/feed { mob_of }
-import ./account { joined }
+import ./account { joined, signed_in }
 import ./fixtures {
   accept_stay, add_herd, ask_change, ask_for, offer_paddock, resize_herd, seen_by, stay_of,
 }
 import ./main { play }
 import ./moves
 import ./paddocks
+import ./people { mark_disabled }
 
 const offered = 60
 
 // Days count from 1 March. Herds 0 and 1 are one owner's, and herd 2 is another's.
 data Plan { stay: Int, herd: Int, first: Int, last: Int, cows: Int }
 data Line { stay: Int, herd: Int, day: Int, cows: Int }
-data Diary { today: Int = 0, lines: List<Line> = [] }
+data Diary { today: Int = 0, lines: List<Line> = [], cows: List<Int> = [1, 1, 1] }
 
 // The lines if the plan were agreed, or none if the brief forbids it.
 fn Diary.lines_with(self, plan: Plan) -> List<Line>? {
@@ -52,10 +53,15 @@ fn date(day: Int) -> time.Date { on("03-01").plus_days(day) else never }
 
 fn span_of(plan: Plan) -> Span { Span { first: date(plan.first), last: date(plan.last) } }
 
+fn Season.resize(edit self, herd: Int, cows: Int) {
+  resize_herd(@owners[herd / 2], @herds[herd], mob_of(0, cows, 0))
+  @diary.cows[herd] = cows
+}
+
 // Each request has its own herd size, and is left waiting so that others can get in first.
 fn Season.request(edit self, plan: Plan) {
   owner = copy @owners[plan.herd / 2]
-  resize_herd(owner, @herds[plan.herd], mob_of(0, plan.cows, 0))
+  @resize(plan.herd, plan.cows)
   id = ask_for(owner, @paddock, @herds[plan.herd], span_of(plan)) catch refusal {
     expect @diary.lines_with(plan) is none or refusal.message.contains("already asked")
     return
@@ -79,7 +85,7 @@ fn Season.accept(edit self, id: Str, plan: Plan) {
 fn Season.enlarge(edit self, id: Str, was: Plan, first: Int) {
   cows = (@diary.days_of(was.stay).last() else never).1 + 1
   (plan, owner) = (Plan { ..was, first, last: first + 2, cows }, copy @owners[was.herd / 2])
-  resize_herd(owner, @herds[plan.herd], mob_of(0, cows, 0))
+  @resize(plan.herd, cows)
   is_refused = ask_change(owner, id, span_of(plan)) fails _
   expect is_refused == (@diary.lines_with(plan) is none)
   if not is_refused { @accept(id, plan) }
@@ -103,6 +109,36 @@ fn Season.act_on(edit self, id: Str, plan: Plan, edit dice: random.Rng) {
   }
 }
 
+// The landholder tries to cancel, or to make `last` the last day.
+fn Season.take_back(edit self, id: Str, plan: Plan, last: Int?, is_owner_disabled: Bool) {
+  booked = @diary.days_of(plan.stay).map(((day, _)) => day)
+  seen = seen_by(@holder, id)
+  if last is some(day) {
+    is_allowed =
+      is_owner_disabled and day >= @diary.today and booked.has(day) and booked.has(day + 1)
+    expect (@holder.send(Server.moves.leave_early(seen, date(day))) fails _) != is_allowed
+    if is_allowed {
+      @diary.lines.retain(line => line.stay != plan.stay or line.day <= day)
+    }
+  } else {
+    notice = if is_owner_disabled { 1 } else { 7 }
+    is_allowed = booked.first() is some(first) and first - @diary.today >= notice
+    expect (@holder.send(Server.moves.cancel(seen)) fails _) != is_allowed
+    if is_allowed { @diary.lines.retain(line => line.stay != plan.stay) }
+  }
+}
+
+fn Season.try_taking_back(edit self, id: Str, plan: Plan, edit dice: random.Rng) {
+  last: Int? = if dice.below(2) == 0 { none } else { plan.first - 1 + dice.below(4) }
+  if dice.below(2) == 0 { return @take_back(id, plan, last, is_owner_disabled: false) }
+  name = if plan.herd < 2 { "bo" } else { "cy" }
+  mark_disabled(name)
+  expect accept_stay(@holder, id) fails e and e.kind is :forbidden
+  @take_back(id, plan, last, is_owner_disabled: true)
+  mark_disabled(name, false)
+  @owners[plan.herd / 2] = signed_in(name)
+}
+
 fn Season.check(self) {
   expect @holder.send(Server.paddocks.one(@paddock)).feed_left
     == Feed(offered - @diary.lines.sum(line => line.cows))
@@ -113,6 +149,11 @@ fn Season.check(self) {
     })
 
     expect on_server == @diary.days_of(plan.stay)
+    outgrown =
+      on_server.filter(((day, cows)) => day >= @diary.today and cows < @diary.cows[plan.herd])
+    expect stay_of(@owners[plan.herd / 2], id).outgrown_days
+        .flat_map(span => span.first.through(span.last))
+      == outgrown.map(((day, _)) => date(day))
   }
 }
 
@@ -128,8 +169,8 @@ test "the server books exactly what a day-by-day diary allows" (seed: sim.Seed) 
     }
 
     var dice = random.new(seed)
-    for _ in 0..40 {
-      roll = dice.below(10)
+    for _ in 0..48 {
+      roll = dice.below(12)
       if roll == 0 {
         wait(24h)
         season.diary.today += 1
@@ -144,7 +185,11 @@ test "the server books exactly what a day-by-day diary allows" (seed: sim.Seed) 
         })
       } else {
         (id, plan) = copy season.stays[dice.below(season.stays.size)]
-        season.act_on(id, plan, edit dice)
+        if roll < 10 {
+          season.act_on(id, plan, edit dice)
+        } else {
+          season.try_taking_back(id, plan, edit dice)
+        }
       }
     }
 
