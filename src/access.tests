@@ -148,9 +148,12 @@ fn set_up_users(name: Str) -> Customer {
   neighbour = joined("near-{name}")
   set_up_stays(name, user, neighbour)
   set_up_stays(name, neighbour, user)
-  (_, temp_id) = invited("temp-{name}")
+  (temp, temp_id) = invited("temp-{name}")
   admin.send(Server.people.set_role(temp_id, :staff))
-  for is_disabled in [true, false] { admin.send(Server.people.set_disabled(temp_id, is_disabled)) }
+  ending = agreed_soon(name, temp, user)
+  admin.send(Server.people.set_disabled(temp_id, true))
+  user.send(Server.moves.leave_early(seen_by(user, ending), on("03-04")))
+  admin.send(Server.people.set_disabled(temp_id, false))
   Customer {
     people: [user, neighbour],
     staff: [copy admin, copy clerk],  // They may see every user's data.
@@ -158,6 +161,18 @@ fn set_up_users(name: Str) -> Customer {
     refused: [(signed_out, "/_calls/account/my_name"), (clerk, only_for_admins)],
     leavers: [(leaver, admin.new_call(Server.people.set_disabled(leaver_id, true)))],
   }
+}
+
+// Returns a stay that's too soon for its landholder to cancel, and has a change waiting.
+fn agreed_soon(name: Str, owner: TestClient, holder: TestClient) -> Text {
+  listed = sample_listing("{name}'s flat", 100)
+  asking = asking_for(holder.send(Server.paddocks.offer(listed)), listed)
+  herd = add_herd(owner, "{name}'s steers", mob_of(0, 1, 0))
+  id = send_request(owner, asking, herd, between("03-03", "03-09"))
+  accept_stay(holder, id)
+  ask_change(owner, id, between("03-10", "03-11"))
+  holder.send(Server.history.write(id, "Are you still coming?"))
+  id
 }
 
 // Makes each move once, edits a paddock and a herd, and leaves one stay agreed and one waiting for
@@ -174,6 +189,7 @@ fn set_up_stays(name: Str, owner: TestClient, holder: TestClient) {
   // The search can't replay a request whose paddock was read from the board, as `ask_for` does.
   asking = asking_for(paddock, lowered)
   herd = add_herd(owner, "{name}'s breeders", mob_of(0, 10, 0))
+  owner.send(Server.board.set_quote(herd, paddock, 555))
   agreed = send_request(owner, asking, herd, between("03-05", "03-14"))
   accept_stay(holder, agreed)
   owner.send(Server.moves.leave_early(seen_by(owner, agreed), on("03-13")))
