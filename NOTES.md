@@ -1,17 +1,7 @@
 # Notes
 
 ## Open questions about the spec
-The brief leaves these open. Each says what the app does until the owner decides otherwise.
-
-- **Who checks that two listings aren't the same ground?** Nobody, if they're from two accounts or have different names. Each has its own calendar, so two owners could then meet there.
-- **Who sets the feed weightings?** The cattle owner does, from 0.1 to 3, starting from 0.5 for a calf, 1 for a cow and 1.5 for a bull. The landholder sees them before agreeing, and nothing else stops an owner from understating them.
-- **How is a paddock priced?** The landholder chooses between a price per head per week and a price per grazing day, in Australian dollars. The app takes no payments.
-- **May one owner's two herds share a paddock?** Yes, since the brief only keeps two owners apart. Both herds' feed is counted.
-- **Does a smaller herd need agreement too?** Yes. It changes what the landholder is paid, so every change to an agreed herd goes to them.
-- **Does grass grow back?** Not by itself. A paddock's feed is one total, which past stays count against, so after rain its landholder raises the figure.
-- **May a landholder correct a paddock's name or location during a stay?** No, since the app can't tell a correction from a move to other ground. The alternative is to allow it, and tell each owner.
-- **How much may one account add?** 500 paddocks, herds, proposals, messages and early ends in a day, all told, so that one stranger can't fill the board or an inbox. Accepting, declining, withdrawing, cancelling and editing don't count. Nobody can block another member, so beyond that it's for staff to disable them.
-- **When does a day begin?** At midnight in central Australia (UTC+9:30, all year), for everyone.
+- **May staff disable an owner who has a stay on their own land?** They can, as they can any member, and may then cancel that stay late or end it.
 
 ## Rules that must always hold
 
@@ -24,11 +14,13 @@ Anyone can join, and the same person can be both a landholder and a cattle owner
 - **A cattle owner** enters herds and trucking quotes, which nobody else can see or change. They request dates, answer a shorter offer, ask to change a stay, and can leave early.
 - **A stay** and its messages are seen only by its landholder and its cattle owner.
 - **Staff and admins** manage accounts, and disabling someone takes their paddocks off the board. They see no more of herds, quotes or stays than any other member does.
+- **One account adds at most 500** paddocks, herds, proposals, messages and early ends in a day, all told. Accepting, declining, withdrawing, cancelling and editing don't count.
 
 ### Feed and days
+- A day begins at midnight in central Australia (UTC+9:30, all year), for everyone.
 - A herd's stay is rounded down to whole days.
 - Accepted stays never use more feed than was offered, even if the landholder later lowers the estimate.
-- Two owners' herds never share a paddock on the same day. A stay includes both its first and its last day.
+- Two owners' herds never share a paddock on the same day. A stay includes both its first and its last day. One owner's two herds may share, and both herds' feed is counted.
 - A herd is never booked into two places on the same day.
 - A stay is one unbroken run of days, with no day counted twice.
 - A day is only booked while the paddock is open on it. A stay keeps its days if the open dates change later.
@@ -36,10 +28,10 @@ Anyone can join, and the same person can be both a landholder and a cattle owner
 ### Agreement
 - Nothing is booked until one side has proposed it and the other has accepted exactly that.
 - Nothing is booked with someone whose account is disabled.
-- Enlarging a herd needs the landholder's fresh agreement. Until they give it, the stay covers only the herd that they agreed to.
+- Enlarging a herd needs the landholder's fresh agreement. Until they give it, the stay covers only the herd that they agreed to. A smaller herd needs their agreement too.
 - An owner is warned for as long as any day to come is agreed for a smaller herd than they have.
 - A stay keeps the price at which it was requested.
-- A paddock's name and location can't be changed while it has a waiting request or a stay that isn't over.
+- A paddock's name and location can't be changed, even to correct them, while it has a waiting request or a stay that isn't over.
 - Days that have passed can't be booked, changed or given back.
 - Once a stay's first day is less than 7 days away, it loses no day without its owner's say, unless that owner is disabled.
 - An owner can cancel until the day before a stay begins. A landholder can while its first day is at least 7 days away, or until the day before if the owner is disabled.
@@ -48,6 +40,9 @@ Anyone can join, and the same person can be both a landholder and a cattle owner
 - Every change to a stay is in its history. Nobody writes there in the other side's name, or edits what's there.
 
 ## Other rules that a user would notice
+- The cattle owner sets the feed weightings, from 0.1 to 3, starting from 0.5 for a calf, 1 for a cow and 1.5 for a bull. The landholder sees them before agreeing, and nothing else stops an owner from understating them.
+- The landholder chooses between a price per head per week and a price per grazing day, in Australian dollars. The app takes no payments.
+- Grass doesn't grow back by itself. A paddock's feed is one total, which past stays count against, so after rain its landholder raises the figure.
 - The board shows the first free run of days from the chosen date, even if a later one is longer. It leaves out the days on which the herd is already booked.
 - A trucking quote is the total there and back, for one herd and one paddock. A stay shows the quote as it is now.
 - "Cheapest" compares only the paddocks that have a quote, once there are two.
@@ -64,8 +59,9 @@ Anyone can join, and the same person can be both a landholder and a cattle owner
 - A herd can't be removed while it has a waiting request or a stay that isn't over.
 - While someone's account is disabled, the other side is told so on each of their stays that's waiting or isn't over, and no other member learns of it. Nothing can be accepted or newly proposed on those stays. Declining, withdrawing, cancelling, leaving early and messages still work.
 - A landholder whose herd never arrives, and whose owner doesn't answer, asks staff to disable that owner, and can then end the stay. The history shows that the landholder did it.
-- Disabling by itself changes no stay, and mails nobody. Enabling the account lifts all of this, but doesn't bring back days that were given up, or put paddocks back on the board.
+- Disabling by itself changes no stay, and mails nobody. Enabling the account lifts the notice, the refusals and the landholder's extra rights, but doesn't bring back days that were given up, or put paddocks back on the board.
 - A paddock is never deleted. Off the board it gets no new requests, and its stays and waiting requests go on.
-- A landholder can't list two paddocks with the same name and location, whatever their capitals and spacing.
+- A landholder can't list two paddocks with the same name and location, whatever their capitals and spacing. Nobody checks that listings from two accounts, or with different names, aren't the same ground.
 - A stay that's over shows its paddock's name and location as they are now.
-- Each move is mailed to the other side. So is a message, without its text, unless its writer was the last to act in that stay, within the hour.
+- Nobody can block another member. That's for staff, who disable them.
+- Each move is mailed to the other side, unless they're disabled. So is a message, without its text, unless its writer was the last to act in that stay, within the hour.
