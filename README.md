@@ -1,6 +1,8 @@
 # Grass Until When
 
-A grazing board for the outback. Landholders offer paddocks with their feed in grazing days. Cattle owners enter a herd and a trucking quote, and see how long each paddock would last it and what a day there costs. Owners request dates, landholders accept or offer a shorter stay, and each is mailed when the other moves. NOTES.md has the rules, and the questions that the brief leaves open.
+A grazing board for the outback. Landholders offer paddocks with their feed in grazing days. Cattle owners enter a herd and a trucking quote, and see how long each paddock would last it and what a day there costs. Owners request dates, landholders accept or offer a shorter stay, and each is mailed when the other moves. NOTES.md has the rules.
+
+**The app can't tell that two listings are the same ground.** If two accounts list one paddock, or one account lists it under two names, each listing has its own calendar and its own feed. Two owners' herds could then meet there. Wherever this page says "paddock", it means one listing.
 
     stet run --watch    # serves it at http://127.0.0.1:8081, and needs Node 22.15 or later
     stet test           # checks the code and runs its tests
@@ -15,7 +17,9 @@ No mutation, including one that's added later, can break these. They're also che
 - Two owners' herds never share a paddock on a day, and a herd is never booked into two places on one.
 - A stay is one unbroken run of days, with no day in it twice. One that's marked as ended has no days.
 - No day is booked, and no booked herd is changed, except to what one side proposed and the other accepted. A landholder can only propose part of the days that were proposed, for the same herd.
-- Agreed days are given up in only three ways: a change that both sides agree to, a cancellation before the first day, or the owner cutting the end short, no earlier than today. So a landholder can't turn out a herd that has arrived.
+- Agreed days are given up in only three ways: a change that both sides agree to, a cancellation in time, or the owner cutting the end short, no earlier than today. In time is before the first day for the owner, and at least 7 days before it for the landholder. While the owner is disabled, the landholder may cancel or cut short just as the owner could.
+- So once a stay's first day is less than 7 days away, it loses no day unless its owner acts, gets a change that they asked for, or is disabled.
+- Nothing is proposed, accepted or booked on a stay while either side's account is disabled.
 - A request is for one of the owner's own herds, and for someone else's paddock that's on the board. A day is only booked if the paddock is open on it at that time.
 - Only a stay's two sides change it, and its price never changes. A proposal is withdrawn only by the side that made it, and declined only by the other.
 - Days that have passed can't be booked or given back.
@@ -38,6 +42,10 @@ The server's half and the page's half are proved separately.
 ### Of a stay
 - That check passes a request or a change exactly when its days haven't passed, they're free, they leave no gap, there's feed for them, and each is open or in the stay already.
 - A proposal counts as waiting exactly while it has a day, from today on, that would leave no gap in the stay.
+- The check on a move lets each side cancel exactly when that's in time, and lets a landholder end any stay of a disabled owner's that has a day to come. Once a stay is over, its answers don't depend on who is disabled.
+- The landholder's last day to cancel is worked out as 7 days before the first day, or the day before if the owner is disabled.
+- A stay is sent with a warning exactly while a day from today on is agreed for a smaller herd than the user's own, or a proposal for one is waiting. The days that it names are exactly those. Which herds count as smaller is only tested.
+- A stay is sent with a notice that the other side is disabled exactly while they are, and it's waiting or isn't over.
 - Accepting books the proposal in the revision that the person was looking at.
 - The list of stays and a stay's own screen are sent only to its two sides. That screen gets the saved legs and price, and the user's own quote.
 - Only two functions can look inside a saved herd (with its quotes) or a stay's messages, and they do so only for its owner, or for the stay's two sides. The rules on a save read them too, but reply to nobody.
@@ -51,10 +59,13 @@ The proofs take Stet's store and its sign-in on trust. They say nothing of a cal
 ## What's only tested
 - Which day it is in central Australia.
 - That a move which ought to be allowed goes through. That's compared with a plain day-by-day diary over random seasons, and tried in scenes.
-- That a landholder doesn't list the same name and location twice. Everything that's proved of a paddock is about one listing.
+- That a landholder doesn't list the same name and location twice.
 - That requests which hold no days don't slow the check on others.
-- That no other reply gives away a stay, a herd or a quote, even through a count or a refusal.
-- The shorter stay that's suggested to a landholder, the warning that a herd has outgrown its stay, and the sums on the screens for a request and a stay.
+- That no other reply gives away a stay, a herd, a quote or who is disabled, even through a count or a refusal.
+- That the two queries for stays pass the user, the time and the current accounts to the functions that are proved.
+- That disabling or enabling someone changes no stay, and that a landholder gets no warning about a herd's size.
+- The shorter stay that's suggested to a landholder, and the sums on the screens for a request and a stay.
+- That a stay's screen shows its warnings and the last day to cancel, and tells a landholder before they accept or offer a stay that's too soon to cancel. The page does that by the server's date, so a screen that loses its connection over midnight can be a day behind.
 - That the page passes the board's figures to the proved sums and draws their answers, and everything else about the page.
 - Two moves at once, old screens, lost replies, crashes, mail and accounts.
 

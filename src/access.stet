@@ -208,6 +208,7 @@ pub fn move_refusal(saved: Stay, side: Side, move: Move, today: Date, disabled: 
 
 const too_late_to_cancel: Text = "The stay begins in less than {cancelling.days_of_notice} days, so only the herd's owner can cancel it."
 
+// Whether the landholder's last day to cancel has gone.
 fn is_short_notice(saved: Stay, today: Date, disabled: Disabled) -> Bool {
   saved.agreed.any(
     leg => cancelling.holders_last_day(leg.span.first, today, disabled.owner) is none

@@ -30,7 +30,7 @@ pub proof fn leaving_early(was: [Leg], now: [Leg], today: Date, day_after: Date)
   }
 }
 
-// A stay with no hole has the day that its owner picked, so that's now its last.
+// A stay with no hole has the day that was picked, so that's now its last.
 pub proof fn ending_on(was: [Leg], now: [Leg], last_day: Date, day_after: Date) {
   require legs.is_all_before(now, was, day_after)
   require day_after.day_number() == last_day.day_number() + 1
