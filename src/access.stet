@@ -177,6 +177,26 @@ pub type Move = accept | decline | withdraw | offer_shorter | ask_change | cance
 // Returns why this side can't make a move now, or none if they can. The screens ask this too, so
 // they offer only what the server would allow.
 pub fn move_refusal(saved: Stay, side: Side, move: Move, today: Date, disabled: Disabled) -> Str? {
+  // The proofs of the rules go by these claims alone, so they say all that a move relies on.
+  claim if result is none {
+    match move {
+      :accept | :decline => saved.proposal?.by == side.other()
+      :withdraw => saved.proposal?.by == side
+      :offer_shorter => side is :holder and saved.proposal is not none
+      :ask_change => side is :owner and saved.ending is none
+      :cancel => saved.ending is none and not saved.agreed.is_empty()
+      :leave_early => saved.ending is none and (side is :owner or disabled.owner)
+    }
+  }
+
+  claim if result is none and move is :accept | :offer_shorter | :ask_change {
+    not disabled.owner and not disabled.holder
+  }
+
+  claim if result is none and move is :cancel {
+    is_days_away(saved, today, if side is :owner or disabled.owner { 1 } else { 7 })
+  }
+
   proposer = saved.open_proposal(today)?.by
   refusal: Str? = match move {
     :accept | :decline | :withdraw | :offer_shorter => if proposer is none {
@@ -204,6 +224,12 @@ pub fn move_refusal(saved: Stay, side: Side, move: Move, today: Date, disabled: 
   }
 
   none
+}
+
+// Whether its first day is at least this many days away. It's opaque for the proofs of the moves.
+pub spec fn is_days_away(saved: Stay, today: Date, count: Int) -> Bool {
+  opaque
+  every leg in saved.agreed { leg.span.first.day_number() - today.day_number() >= count }
 }
 
 const too_late_to_cancel: Text = "The stay begins in less than {cancelling.days_of_notice} days, so only the herd's owner can cancel it."
@@ -254,7 +280,7 @@ pub proof fn each_side_cancels_in_time(accounts: Members, saved: Stay, side: Sid
   spec is_owner_disabled = accounts.get(saved.request.owner_id)?.disabled == true
   spec notice = if side is :owner or is_owner_disabled { 1 } else { 7 }
   claim (move_refusal(saved, side, :cancel, today, disabled_in(accounts, saved)) is none)
-    == every leg in saved.agreed { leg.span.first.day_number() - today.day_number() >= notice }
+    == is_days_away(saved, today, notice)
 }
 
 // No refusal tells someone whose stay is over that the other side has since been disabled.
