@@ -1,7 +1,7 @@
 # Notes
 
 ## Open questions about the spec
-- **May staff disable an owner who has a stay on their own land?** They can, as they can any member, and may then cancel that stay late or end it.
+None.
 
 ## Rules that must always hold
 
@@ -11,10 +11,10 @@ Anyone can join, and the same person can be both a landholder and a cattle owner
 - **A visitor** sees nothing but the welcome page.
 - **Every member** sees the paddocks on the board, who offers them, how much feed is left and which days are taken. They don't see who took those days.
 - **A landholder** offers paddocks, and only they can change their own. They accept a request, decline it or offer a shorter stay. They see a herd only as it was put to them in a request, and whether it's booked on the days that were asked for.
-- **A cattle owner** enters herds and trucking quotes, which nobody else can see or change. They request dates, answer a shorter offer, ask to change a stay, and can leave early.
+- **A cattle owner** enters herds, seasons and trucking quotes. Nobody else can see or change those, or a season's plan. They request dates, answer a shorter offer, ask to change a stay, and can leave early.
 - **A stay** and its messages are seen only by its landholder and its cattle owner.
-- **Staff and admins** manage accounts, and disabling someone takes their paddocks off the board. They see no more of herds, quotes or stays than any other member does.
-- **One account adds at most 500** paddocks, herds, proposals, messages and early ends in a day, all told. Accepting, declining, withdrawing, cancelling and editing don't count.
+- **Staff and admins** manage accounts, and disabling someone takes their paddocks off the board. They may disable an owner who has a stay on their own land, and then cancel that stay late or end it. They see no more of herds, seasons, quotes or stays than any other member does.
+- **One account adds at most 500** paddocks, herds, proposals, messages and early ends in a day, all told. Each of a plan's requests counts. Accepting, declining, withdrawing, cancelling and editing don't count.
 
 ### Feed and days
 - A day begins at midnight in central Australia (UTC+9:30, all year), for everyone.
@@ -39,12 +39,18 @@ Anyone can join, and the same person can be both a landholder and a cattle owner
 - Nobody books their own paddock, or requests one for someone else's herd.
 - Every change to a stay is in its history. Nobody writes there in the other side's name, or edits what's there.
 
+### A season's plan
+- Each day of a plan is in exactly one stay, or is named as without grass.
+- Each of a plan's new stays passes the check on a request's days and feed.
+- A plan's requests are all sent, exactly as they were shown, or none is.
+- Changing or clearing a season changes no stay or request.
+
 ## Other rules that a user would notice
 - The cattle owner sets the feed weightings, from 0.1 to 3, starting from 0.5 for a calf, 1 for a cow and 1.5 for a bull. The landholder sees them before agreeing, and nothing else stops an owner from understating them.
 - The landholder chooses between a price per head per week and a price per grazing day, in Australian dollars. The app takes no payments.
 - Grass doesn't grow back by itself. A paddock's feed is one total, which past stays count against, so after rain its landholder raises the figure.
 - The board shows the first free run of days from the chosen date, even if a later one is longer. It leaves out the days on which the herd is already booked.
-- A trucking quote is the total there and back, for one herd and one paddock. A stay shows the quote as it is now.
+- A trucking quote is for one herd. It's the total there and back for one paddock, or one way between two paddocks in either direction. The board and a stay's screen use only the first kind, as it is now.
 - "Cheapest" compares only the paddocks that have a quote, once there are two.
 - A request holds no days and no feed. An owner can ask several landholders for the same days, and the first to accept gets the herd.
 - A herd can't have two waiting requests for the same days in one paddock.
@@ -65,3 +71,13 @@ Anyone can join, and the same person can be both a landholder and a cattle owner
 - A stay that's over shows its paddock's name and location as they are now.
 - Nobody can block another member. That's for staff, who disable them.
 - Each move is mailed to the other side, unless they're disabled. So is a message, without its text, unless its writer was the last to act in that stay, within the hour.
+- A herd has at most one season: up to 366 days, up to six paddocks from the board, and a shortest stay of at least 1 day, which starts at 7. Saving one doesn't count toward the 500 a day.
+- A herd's card names its season's days, from today on, that have no agreed stay. A waiting request isn't grass.
+- A plan is for the season's days from today on, and the herd as it's saved. It keeps the agreed stays, with any warning that they're outgrown, and gives each ticked paddock at most one new stay, never under the shortest.
+- The plan that's chosen has the fewest days without grass, then the fewest moves, the fewest moves without a quote and the lowest total, and then grass on the first day that only one of two plans feeds. After that, at the first place where they differ, the paddock that was listed earlier wins, and then the longer stay.
+- On a day with no stay the herd is at home. A move is any change of place, from the plan's first day to the day after its last, so an agreed stay on the day before or after the plan counts as where the herd is.
+- A move to or from home costs half of the there-and-back quote, with any odd cent on the way out. A move with no quote isn't counted, and the plan says how many there are.
+- A plan's total is its moves and the agistment for its own days. Agreed days go by their agreed price and herd, and a stay that's already requested by the price at which it was.
+- A ticked paddock that has left the board, or whose open dates have passed, gets no new stay. The owner is told, by the name that it had when they last saved the season. It stays ticked, and is used again if it comes back.
+- A new stay is marked as requested, and isn't sent again, while either side's proposal is waiting in that paddock for the same days and herd. One for only some of those days doesn't change the plan, but the plan can't be requested until it's answered or withdrawn.
+- If any of a plan's requests would be refused, the owner is told each paddock and why. Landholders answer separately, and the owner is told that beforehand.
