@@ -39,6 +39,13 @@ pub fn Span.from(self, day: Date) -> Span? {
   if day > @last { none } else { Span { first: max(@first, day), last: @last } }
 }
 
+// The runs of its days that are in none of `spans`, earliest first.
+pub fn Span.apart_from(self, spans: [Span]) -> List<Span> {
+  near = spans.filter(span => span.overlaps(self))
+  left = @first.through(@last).filter(day => not near.any(span => span.has(day)))
+  joined(left.map(day => Span { first: day, last: day }))
+}
+
 // The same days, with each span joined to the one before it if it begins the next day.
 pub fn joined(spans: [Span]) -> List<Span> {
   claim result.is_empty() == spans.is_empty()

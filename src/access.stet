@@ -34,9 +34,19 @@ pub fn paddocks_on_offer(db: State, user: User, today: Date) -> List<(Text, Padd
     }
   }
 
-  db.paddocks.all().to_list().filter(((_, paddock)) => {
-    paddock.is_on_board and paddock.holder_id != user.id and paddock.listing.open.last >= today
-  })
+  db.paddocks.all().to_list().filter(((_, paddock)) => is_offered_to(user, paddock, today))
+}
+
+// One of those, or none if it isn't on the board.
+pub fn paddock_on_offer(db: State, user: User, today: Date, id: Str) -> Paddock? {
+  claim result == if is_on_offer(db, user, today, id) { db.paddocks.row(id) } else { none }
+
+  paddock = try db.paddocks.get(id)
+  if is_offered_to(user, paddock, today) { paddock } else { none }
+}
+
+fn is_offered_to(user: User, paddock: Paddock, today: Date) -> Bool {
+  paddock.is_on_board and paddock.holder_id != user.id and paddock.listing.open.last >= today
 }
 
 pub spec fn is_on_offer(db: State, user: User, today: Date, id: Str) -> Bool {

@@ -5,12 +5,14 @@ import server/scenarios { TestClient, wait }
 import ../share/days { Span, between, on }
 import ../share/feed { Feed, Mob, mob_of }
 import ../share/listing { Listing }
-import ../share/price { Price }
+import ../share/price { Price, UnitPrice }
+import ../share/season { Season }
 import ./account { joined }
 import ./board
 import ./herds { HerdDetails }
 import ./moves { Asking, Version }
 import ./paddocks
+import ./seasons
 import ./stays { ShownStay }
 
 // It's open from March to August, at $7 per head per week, which is $1 per head per day.
@@ -89,6 +91,52 @@ pub fn agreed_deal(span: Span) -> Deal {
   deal = requested_deal(span)
   accept_stay(deal.ann, deal.id)
   deal
+}
+
+pub fn season_of(owner: TestClient, herd_id: Str) -> Season? {
+  owner.send(Server.seasons.mine()).first_where(row => row.herd_id == herd_id)?.season
+}
+
+pub fn save_season(owner: TestClient, herd_id: Str, season: Season) {
+  _ = owner.send(Server.seasons.save(herd_id, Edit.of(season_of(owner, herd_id), some(season))))
+}
+
+// Bo owns the herd. Ann offers Bore, Cy offers River and Di offers Ridge.
+pub data District {
+  bo: TestClient,
+  ann: TestClient,
+  cy: TestClient,
+  di: TestClient,
+  herd: Text,
+  bore: Text,
+  river: Text,
+  ridge: Text,
+  season: Season,
+}
+
+pub fn river_listing(price: UnitPrice = 14) -> Listing {
+  Listing {
+    ..sample_listing("River", 4_000),
+    open: between("04-01", "08-31"),
+    price: Price { amount: price },
+  }
+}
+
+// Bo's 100 cows want grass from March to May, with Bore and River ticked. Bore would feed them for
+// 60 days at $100 a day, River for 40 from April at $200, and Ridge for all of March at $100.
+// Trucking there and back is $4,000 to Bore and $6,000 to River.
+pub fn three_paddocks() -> District {
+  (bo, ann, cy, di) = (joined("bo"), joined("ann"), joined("cy"), joined("di"))
+  herd = add_herd(bo, "Cows", mob_of(0, 100, 0))
+  bore = offer_paddock(ann, "Bore", 6_000)
+  river = cy.send(Server.paddocks.offer(river_listing()))
+  in_march = Listing { ..sample_listing("Ridge", 3_100), open: between("03-01", "03-31") }
+  ridge = di.send(Server.paddocks.offer(in_march))
+  bo.send(Server.board.set_quote(herd, bore, 4_000))
+  bo.send(Server.board.set_quote(herd, river, 6_000))
+  season = Season { span: between("03-01", "05-31"), paddock_ids: [bore, river] }
+  save_season(bo, herd, season)
+  District { bo, ann, cy, di, herd, bore, river, ridge, season }
 }
 
 // Waits until this long after a day begins in central Australia.

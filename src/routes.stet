@@ -10,6 +10,7 @@ import ./moves
 import ./paddocks
 import ./people
 import ./reset
+import ./seasons
 import ./state { database }
 import ./stay_mail
 import ./stays
@@ -31,6 +32,7 @@ pub fn add(edit router: backend.Router) {
   paddocks.add_routes(edit router)
   people.add_routes(edit router)
   reset.add_routes(edit router)
+  seasons.add_routes(edit router)
   stays.add_routes(edit router)
   backend.add_sign_out(edit router, database)
   router.background(() => account_mail.send_codes(database))

@@ -9,6 +9,7 @@ import ../share/days { Span }
 import ../share/feed { Feed, Mob }
 import ../share/listing { Listing, Name }
 import ../share/price { Quote }
+import ../share/season { Season }
 import ../share/steps { Step }
 import ./harms
 import ./roles { Role }
@@ -28,7 +29,11 @@ pub PaddockIndexes is store.Indexes<Text, Paddock> {
 }
 
 // `quotes` has what its owner was quoted to truck it there and back, by paddock id.
-pub data Herd { name: Name, mob: Mob, quotes: Map<Text, Quote> = Map() }
+pub data Herd { name: Name, mob: Mob, quotes: Map<Text, Quote> = Map(), season: SavedSeason? = none }
+
+// `names` has each ticked paddock's name as it was on the board, by id. The owner is told that name
+// if the paddock leaves, since its listing is then no longer theirs to see.
+pub data SavedSeason { details: Season, names: Map<Text, Name> }
 
 // `booked_paddock` and `booked_herd` leave out the stays that hold no days, which anyone can pile
 // up.

@@ -1,0 +1,68 @@
+// Each herd's season, which nobody but its owner can see.
+import calls { Edit, Seen }
+import time { Date }
+import server/backend { Now, Tx, User }
+import ../share/days { Span }
+import ../share/listing { Name }
+import ../share/season { Season }
+import ./access
+import ./availability
+import ./herds
+import ./state { Herd, SavedSeason, State }
+
+// `without_grass` is the season's days, from today on, that have no agreed stay.
+pub data SeasonSummary {
+  key herd_id: Text,
+  season: Season,
+  is_over: Bool,
+  without_grass: List<Span>,
+}
+
+// There's one for each of the user's herds that has a season.
+export query mine(user: User, db: State, now: Now) -> List<SeasonSummary> {
+  access.own_herds(db, user).filter_map(((id, herd)) => {
+    summary_of(db, user, id, (try herd.season).details, days.day_at(now))
+  })
+}
+
+fn summary_of(db: State, user: User, herd_id: Str, season: Season, today: Date) -> SeasonSummary {
+  to_come = season.span.from(today)
+    else return SeasonSummary { herd_id, season, is_over: true, without_grass: [] }
+  without_grass = to_come.apart_from(availability.herd_bookings(db, user.id, herd_id))
+  SeasonSummary { herd_id, season, is_over: false, without_grass }
+}
+
+// The season that's being edited is none if the herd has none yet.
+export mutation save(
+  user: User,
+  edit db: State,
+  edit tx: Tx,
+  herd_id: Text,
+  change: Edit<Season?>,
+) -> Season? {
+  herd = access.own_herd(db, user, herd_id)
+  details = change.over(herd.season?.details) else fail calls.invalid("Enter the season's days.")
+  var names = Map<Text, Name>()
+  for id in details.paddock_ids {
+    names[id] = name_to_keep(db, user, herd, id, days.day_at(tx.now))
+  }
+
+  herds.save(edit db, tx, herd_id, Herd { ..herd, season: SavedSeason { details, names } })
+  details
+}
+
+// A paddock is only ticked from the board, but may stay ticked once it has left.
+fn name_to_keep(db: State, user: User, herd: Herd, paddock_id: Str, today: Date) -> Name {
+  if access.paddock_on_offer(db, user, today, paddock_id) is some(paddock) {
+    return paddock.listing.name
+  }
+
+  if herd.season is some(saved) and saved.names.get(paddock_id) is some(name) { return name }
+  fail calls.invalid("One of those paddocks isn't on the board.", field: "paddock_ids")
+}
+
+export mutation clear(user: User, edit db: State, edit tx: Tx, herd_id: Text, seen: Seen<Season?>) {
+  herd = access.own_herd(db, user, herd_id)
+  seen.check_unchanged(herd.season?.details)
+  herds.save(edit db, tx, herd_id, Herd { ..herd, season: none })
+}

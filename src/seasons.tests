@@ -1,0 +1,106 @@
+import server/scenarios { TestClient }
+import ../share/days { between }
+import ../share/feed { mob_of }
+import ./account { joined, signed_in }
+import ./fixtures {
+  accept_stay, add_herd, ask_for, offer_paddock, resize_herd, save_season, season_of, seen_by,
+  three_paddocks, wait_until,
+}
+import ./main { play }
+import ./moves
+import ./paddocks
+import ./stays
+
+with scenarios
+
+test "the days without grass are those from today on that have no agreed stay" {
+  play(() => {
+    farm = three_paddocks()
+    (bo, herd) = (farm.bo, farm.herd)
+    without_grass = bo.send(Server.seasons.mine())[0].without_grass
+    expect without_grass == [between("03-01", "05-31")]
+
+    // Neither a waiting request nor another herd's stay is grass.
+    id = ask_for(bo, farm.ridge, herd, between("03-10", "03-20"))
+    steers = add_herd(bo, "Steers", mob_of(0, 1, 0))
+    accept_stay(farm.ann, ask_for(bo, farm.bore, steers, between("04-01", "04-05")))
+    expect bo.send(Server.seasons.mine()).map(row => row.without_grass) == [without_grass]
+
+    accept_stay(farm.di, id)
+    accept_stay(farm.ann, ask_for(bo, farm.bore, herd, between("05-30", "06-05")))
+    wait_until("03-09")
+    expect bo.send(Server.seasons.mine())[0].without_grass
+      == [between("03-09", "03-09"), between("03-21", "05-29")]
+  })
+}
+
+// Sends a season from 1 March as a browser could, whether or not it fits the type.
+fn post_season(owner: TestClient, herd_id: Str, last: Str, ids: [Text], shortest: Int) -> Int {
+  span = `{"first":"2027-03-01","last":"LAST"}`.replace("LAST", last)
+  season = "\{\"span\":{span},\"paddock_ids\":[{ids.join(",")}],\"shortest\":{shortest}}"
+  body = "\{\"herd_id\":\"{herd_id}\",\"change\":\{\"now\":{season}}}"
+  owner.post("/_calls/seasons/save", body).status()
+}
+
+test "a season has up to six paddocks and 366 days, and a shortest stay of a day at least" {
+  play(() => {
+    (ann, bo) = (joined("ann"), joined("bo"))
+    ids = List.filled_by(7, i => "\"{offer_paddock(ann, "Paddock {i}", 100)}\"")
+    herd = add_herd(bo, "Cows", mob_of(0, 100, 0))
+    expect post_season(bo, herd, "2028-02-29", ids, 1) == 400
+    expect post_season(bo, herd, "2028-03-01", ids[..6], 1) == 400
+    expect post_season(bo, herd, "2027-02-28", ids[..6], 1) == 400
+    expect post_season(bo, herd, "2028-02-29", ids[..6], 0) == 400
+    expect season_of(bo, herd) is none
+    expect post_season(bo, herd, "2028-02-29", ids[..6], 1) == 200
+    expect season_of(bo, herd)?.span.days() == 366
+  })
+}
+
+test "only a paddock that's on the board can be ticked, but it can stay ticked once it has left" {
+  play(() => {
+    farm = three_paddocks()
+    (bo, herd, season) = (farm.bo, farm.herd, farm.season)
+    farm.cy.send(Server.paddocks.set_on_board(farm.river, false))
+    farm.di.send(Server.paddocks.set_on_board(farm.ridge, false))
+    for id in [copy farm.ridge, offer_paddock(bo, "Home", 100), "nowhere"] {
+      expect save_season(bo, herd, Season { ..season, paddock_ids: [id] }) fails e
+        and e.message == "One of those paddocks isn't on the board."
+    }
+
+    save_season(bo, herd, Season { ..season, shortest: 3 })
+    expect season_of(bo, herd) == Season { ..season, shortest: 3 }
+  })
+}
+
+test "a season outlasts an edit of its herd, and changing or clearing it changes no stay" {
+  play(() => {
+    farm = three_paddocks()
+    (bo, herd) = (farm.bo, farm.herd)
+    resize_herd(bo, herd, mob_of(0, 90, 0))
+    expect season_of(bo, herd) == farm.season
+    accept_stay(farm.ann, ask_for(bo, farm.bore, herd, between("03-01", "03-31")))
+    _ = ask_for(bo, farm.river, herd, between("04-01", "04-30"))
+    before = bo.send(Server.stays.mine())
+
+    later = Season { span: between("07-01", "07-31"), paddock_ids: [] }
+    save_season(bo, herd, later)
+    expect bo.send(Server.seasons.clear(herd, Seen.of(some(farm.season)))) fails _
+    bo.send(Server.seasons.clear(herd, Seen.of(some(later))))
+    expect season_of(bo, herd) is none and bo.send(Server.stays.mine()) == before
+  })
+}
+
+test "neither a landholder nor an admin can read or change an owner's season" {
+  play(() => {
+    farm = three_paddocks()
+    saved = some(farm.season)
+    for other in [copy farm.ann, signed_in("admin")] {
+      expect other.send(Server.seasons.mine()).is_empty()
+      expect other.send(Server.seasons.save(farm.herd, Edit.of(saved, saved))) fails e
+        and e.kind is :not_found
+      expect other.send(Server.seasons.clear(farm.herd, Seen.of(saved))) fails e
+        and e.kind is :not_found
+    }
+  })
+}
