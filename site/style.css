@@ -83,6 +83,11 @@ main.flow > section { border: 0; padding-block-start: 0 }
 .legs li { display: grid; gap: 0.15rem; margin: 0 }
 .legs strong { font-family: var(--font-heading); font-size: 1.25rem }
 
+/* Seasons */
+.season-form { max-width: 56rem }
+.season-form fieldset { min-width: 0 }
+.tick { display: flex; align-items: center; gap: 0.75rem }
+
 /* Forms */
 .short-form { max-width: 28rem }
 .long-form { max-width: 44rem }

@@ -139,6 +139,14 @@ pub fn three_paddocks() -> District {
   District { bo, ann, cy, di, herd, bore, river, ridge, season }
 }
 
+// What the herd's card says of its season.
+pub fn season_note(owner: TestClient) -> List<Text> {
+  tab = owner.open_tab("/herds")
+  shown = tab.texts(css(".season > span"))
+  tab.close()
+  shown
+}
+
 // Waits until this long after a day begins in central Australia.
 pub fn wait_until(month_and_day: Str, after_midnight: Duration = 0s) {
   wait(on(month_and_day).start_of_day() - 570m + after_midnight - Clock.now())

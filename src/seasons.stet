@@ -3,33 +3,50 @@ import calls { Edit, Seen }
 import time { Date }
 import server/backend { Now, Tx, User }
 import ../share/days { Span }
-import ../share/listing { Name }
 import ../share/season { Season }
 import ./access
 import ./availability
 import ./herds
 import ./state { Herd, SavedSeason, State }
 
-// `without_grass` is the season's days, from today on, that have no agreed stay.
+// - `names` has each ticked paddock's name, by id, as it was when the season was saved.
+// - `without_grass` is the season's days, from today on, that have no agreed stay.
 pub data SeasonSummary {
   key herd_id: Text,
   season: Season,
+  names: Map<Text, Text>,
   is_over: Bool,
   without_grass: List<Span>,
 }
 
 // There's one for each of the user's herds that has a season.
 export query mine(user: User, db: State, now: Now) -> List<SeasonSummary> {
-  access.own_herds(db, user).filter_map(((id, herd)) => {
-    summary_of(db, user, id, (try herd.season).details, days.day_at(now))
-  })
+  today = days.day_at(now)
+  access.own_herds(db, user)
+    .filter_map(((id, herd)) => summary_of(db, user, id, try herd.season, today))
 }
 
-fn summary_of(db: State, user: User, herd_id: Str, season: Season, today: Date) -> SeasonSummary {
-  to_come = season.span.from(today)
-    else return SeasonSummary { herd_id, season, is_over: true, without_grass: [] }
-  without_grass = to_come.apart_from(availability.herd_bookings(db, user.id, herd_id))
-  SeasonSummary { herd_id, season, is_over: false, without_grass }
+fn summary_of(
+  db: State,
+  user: User,
+  herd_id: Str,
+  saved: SavedSeason,
+  today: Date,
+) -> SeasonSummary {
+  to_come = saved.details.span.from(today)
+  without_grass = if to_come is some(span) {
+    span.apart_from(availability.herd_bookings(db, user.id, herd_id))
+  } else {
+    []
+  }
+
+  SeasonSummary {
+    herd_id,
+    season: saved.details,
+    names: saved.names,
+    is_over: to_come is none,
+    without_grass,
+  }
 }
 
 // The season that's being edited is none if the herd has none yet.
@@ -42,7 +59,7 @@ export mutation save(
 ) -> Season? {
   herd = access.own_herd(db, user, herd_id)
   details = change.over(herd.season?.details) else fail calls.invalid("Enter the season's days.")
-  var names = Map<Text, Name>()
+  var names = Map<Text, Text>()
   for id in details.paddock_ids {
     names[id] = name_to_keep(db, user, herd, id, days.day_at(tx.now))
   }
@@ -52,7 +69,7 @@ export mutation save(
 }
 
 // A paddock is only ticked from the board, but may stay ticked once it has left.
-fn name_to_keep(db: State, user: User, herd: Herd, paddock_id: Str, today: Date) -> Name {
+fn name_to_keep(db: State, user: User, herd: Herd, paddock_id: Str, today: Date) -> Text {
   if access.paddock_on_offer(db, user, today, paddock_id) is some(paddock) {
     return paddock.listing.name
   }

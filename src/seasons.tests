@@ -1,13 +1,13 @@
+import test_tabs { css }
 import server/scenarios { TestClient }
 import ../share/days { between }
 import ../share/feed { mob_of }
 import ./account { joined, signed_in }
 import ./fixtures {
-  accept_stay, add_herd, ask_for, offer_paddock, resize_herd, save_season, season_of, seen_by,
-  three_paddocks, wait_until,
+  accept_stay, add_herd, ask_for, offer_paddock, resize_herd, sample_listing, save_season,
+  season_note, season_of, seen_by, three_paddocks, wait_until,
 }
 import ./main { play }
-import ./moves
 import ./paddocks
 import ./stays
 
@@ -102,5 +102,71 @@ test "neither a landholder nor an admin can read or change an owner's season" {
       expect other.send(Server.seasons.clear(farm.herd, Seen.of(saved))) fails e
         and e.kind is :not_found
     }
+  })
+}
+
+test "an owner enters a season, changes it and clears it" with test_tabs {
+  play(() => {
+    (ann, bo) = (joined("ann"), joined("bo"))
+    (bore, creek) = (offer_paddock(ann, "Bore", 6_000), offer_paddock(ann, "Creek", 900))
+    herd = add_herd(bo, "Cows", mob_of(0, 100, 0))
+    expect season_note(bo).is_empty()
+    tab = bo.open_tab("/herds")
+    tab.click("Season for Cows")
+    expect tab.value("Shortest stay worth trucking to") == "7"
+    tab.type("First day", "2027-03-01")
+    tab.type("Last day", "2027-05-31")
+    tab.click("Tick Bore")
+    tab.click("Tick Creek")
+    tab.click("Save season")
+    expect season_of(bo, herd)
+      == Season { span: between("03-01", "05-31"), paddock_ids: [bore, creek], shortest: 7 }
+    expect season_note(bo) == ["No grass is agreed for 1 Mar to 31 May 2027."]
+
+    // The owner doesn't learn what a paddock is called once it's off the board.
+    ann.send(Server.paddocks.set_on_board(creek, false))
+    renaming = Edit.of(sample_listing("Creek", 900), sample_listing("Secret", 900))
+    _ = ann.send(Server.paddocks.update(creek, renaming))
+    accept_stay(ann, ask_for(bo, bore, herd, between("03-01", "03-10")))
+    tab.visit("/herds/{herd}/season")
+    tab.click("Creek has left the board")
+    tab.type("Last day", "2027-03-10")
+    tab.click("Save season")
+    expect season_of(bo, herd) == Season { span: between("03-01", "03-10"), paddock_ids: [bore] }
+    expect season_note(bo) == ["Every day to come has an agreed stay."]
+    wait_until("03-11")
+    expect season_note(bo) == ["It's over."]
+
+    tab.visit("/herds/{herd}/season")
+    tab.click("Clear season")
+    tab.click("Yes, clear it")
+    expect season_note(bo).is_empty()
+  })
+}
+
+test "the form says why a season is refused" with test_tabs {
+  play(() => {
+    (ann, bo) = (joined("ann"), joined("bo"))
+    for number in 1..=7 { _ = offer_paddock(ann, "Paddock {number}", 100) }
+    herd = add_herd(bo, "Cows", mob_of(0, 100, 0))
+    tab = bo.open_tab("/herds/{herd}/season")
+    tab.type("First day", "2027-03-01")
+    tab.type("Last day", "2028-03-01")
+    tab.click("Save season")
+    expect tab.has_text(css("form"), "A season can have 366 days at most.")
+    tab.type("Last day", "2027-02-28")
+    tab.click("Save season")
+    expect tab.has_text(css("form"), "The last day can't be before the first.")
+    tab.type("Last day", "2028-02-29")
+    tab.type("Shortest stay worth trucking to", "0")
+    tab.click("Save season")
+    expect tab.has_text(css("form"), "Enter a whole number of days, 1 at least.")
+    tab.type("Shortest stay worth trucking to", "1")
+    for number in 1..=7 { tab.click("Tick Paddock {number}") }
+    tab.click("Save season")
+    expect tab.has_text(css("form"), "Tick up to six paddocks.") and season_of(bo, herd) is none
+    tab.click("Tick Paddock 3")
+    tab.click("Save season")
+    expect season_of(bo, herd)?.paddock_ids.size == 6
   })
 }

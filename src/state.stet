@@ -29,11 +29,16 @@ pub PaddockIndexes is store.Indexes<Text, Paddock> {
 }
 
 // `quotes` has what its owner was quoted to truck it there and back, by paddock id.
-pub data Herd { name: Name, mob: Mob, quotes: Map<Text, Quote> = Map(), season: SavedSeason? = none }
+pub data Herd {
+  name: Name,
+  mob: Mob,
+  quotes: Map<Text, Quote> = Map(),
+  season: SavedSeason? = none,
+}
 
 // `names` has each ticked paddock's name as it was on the board, by id. The owner is told that name
 // if the paddock leaves, since its listing is then no longer theirs to see.
-pub data SavedSeason { details: Season, names: Map<Text, Name> }
+pub data SavedSeason { details: Season, names: Map<Text, Text> }
 
 // `booked_paddock` and `booked_herd` leave out the stays that hold no days, which anyone can pile
 // up.

@@ -13,6 +13,7 @@ import ./paddock_form
 import ./paddock_screen
 import ./people_screen
 import ./reset_screens
+import ./season_form
 import ./stay_screen
 import ./stays_screen
 import ./welcome { Welcome }

@@ -6,12 +6,14 @@ import ../../share/feed { Group }
 import ../../share/legs
 import ../../share/wording
 import ../../src/herds { OwnHerd }
+import ../../src/seasons { SeasonSummary }
 import ../../src/stays { ShownStay }
 import ./layout { Fact, Shell }
 
 view MyHerds() at "/herds" in Shell {
   live mine = await Server.herds.mine()
   live all_stays = await Server.stays.mine()
+  live summaries = await Server.seasons.mine()
 
   <title>"My herds"</title>
   <header>
@@ -32,12 +34,16 @@ view MyHerds() at "/herds" in Shell {
   }
   <div class="cards">
     for herd in @mine {
-      <HerdCard herd={herd} its_stays={@all_stays.filter(row => row.herd_id == herd.id)}/>
+      <HerdCard
+        herd={herd}
+        its_stays={@all_stays.filter(row => row.herd_id == herd.id)}
+        summary={@summaries.first_where(row => row.herd_id == herd.id)}
+      />
     }
   </div>
 }
 
-view HerdCard(herd: OwnHerd, its_stays: List<ShownStay>) {
+view HerdCard(herd: OwnHerd, its_stays: List<ShownStay>, summary: SeasonSummary?) {
   live decision = calls.deciding_on(herd)
 
   (name, mob) = (herd.details.name, herd.details.mob)
@@ -63,8 +69,10 @@ view HerdCard(herd: OwnHerd, its_stays: List<ShownStay>) {
         <a href="/stays/{row.version.id}">"See the stay"</a>
       </div>
     }
+    if summary is some(known) { <SeasonNote summary={known}/> }
     <footer class="row">
       <a class="button" href="/?herd={herd.id}" aria-label="Find grass for {name}">"Find grass"</a>
+      <a class="button" href="/herds/{herd.id}/season" aria-label="Season for {name}">"Season"</a>
       <a class="button ghost" href="/herds/{herd.id}" aria-label="Edit {name}">"Edit"</a>
       <button
         class="ghost"
@@ -79,6 +87,21 @@ view HerdCard(herd: OwnHerd, its_stays: List<ShownStay>) {
       </button>
     </footer>
   </article>
+}
+
+view SeasonNote(summary: SeasonSummary) {
+  <div class="alert two-lines season" class.warning={not summary.without_grass.is_empty()}>
+    <strong>"Season: {wording.span(summary.season.span)}"</strong>
+    <span>
+      if summary.is_over {
+        "It's over."
+      } else if summary.without_grass.is_empty() {
+        "Every day to come has an agreed stay."
+      } else {
+        "No grass is agreed for {summary.without_grass.map(wording.span).join(" and ")}."
+      }
+    </span>
+  </div>
 }
 
 view GroupFact(label: Str, group: Group) {
