@@ -1,4 +1,5 @@
 // The paddocks on offer, as they stand for one of the user's herds.
+import calls
 import time { Date }
 import server/backend { Now, Tx, User }
 import ../share/days { Span }
@@ -13,6 +14,7 @@ import ./harms
 import ./herds { OwnHerd }
 import ./state { Paddock, State }
 import ./stay { Stay }
+import ./trucking
 
 // `taken` is the days that other owners have, and `quote` is the user's own, for the chosen herd.
 pub data Offer {
@@ -96,6 +98,33 @@ export mutation set_quote(
     herd.quotes[paddock_id] = amount
   } else {
     _ = herd.quotes.swap_remove(paddock_id)
+  }
+
+  herds.save(edit db, tx, herd_id, herd)
+}
+
+// The same for a move between two paddocks, in either direction.
+export mutation set_one_way_quote(
+  user: User,
+  edit db: State,
+  edit tx: Tx,
+  herd_id: Text,
+  one_id: Text,
+  other_id: Text,
+  quote: Quote?,
+) {
+  var herd = access.own_herd(db, user, herd_id)
+  _ = access.offered_paddock(db, user, one_id)
+  _ = access.offered_paddock(db, user, other_id)
+  if one_id == other_id {
+    fail calls.invalid("A move is between two different paddocks.")
+  }
+
+  pair = trucking.pair_of(one_id, other_id)
+  if quote is some(amount) {
+    herd.one_way_quotes[pair] = amount
+  } else {
+    _ = herd.one_way_quotes.swap_remove(pair)
   }
 
   herds.save(edit db, tx, herd_id, herd)

@@ -3,6 +3,7 @@ import server/scenarios { TestClient }
 import ../share/days { between }
 import ../share/feed { mob_of }
 import ./account { joined, signed_in }
+import ./board
 import ./fixtures {
   accept_stay, add_herd, ask_for, offer_paddock, resize_herd, sample_listing, save_season,
   season_note, season_of, seen_by, three_paddocks, wait_until,
@@ -91,12 +92,26 @@ test "a season outlasts an edit of its herd, and changing or clearing it changes
   })
 }
 
-test "neither a landholder nor an admin can read or change an owner's season" {
+test "a one-way quote is for two different paddocks that its owner can see" {
+  play(() => {
+    farm = three_paddocks()
+    farm.di.send(Server.paddocks.set_on_board(farm.ridge, false))
+    farm.bo.send(Server.board.set_one_way_quote(farm.herd, farm.bore, farm.river, 1_500))
+    for id in [copy farm.bore, copy farm.ridge, "nowhere"] {
+      expect farm.bo.send(Server.board.set_one_way_quote(farm.herd, farm.bore, id, 1)) fails _
+      expect farm.bo.send(Server.board.set_one_way_quote(farm.herd, id, farm.bore, 1)) fails _
+    }
+  })
+}
+
+test "neither a landholder nor an admin can read or change an owner's season or quotes" {
   play(() => {
     farm = three_paddocks()
     saved = some(farm.season)
     for other in [copy farm.ann, signed_in("admin")] {
       expect other.send(Server.seasons.mine()).is_empty()
+      expect other.send(Server.board.set_one_way_quote(farm.herd, farm.bore, farm.river, 1)) fails e
+        and e.kind is :not_found
       expect other.send(Server.seasons.save(farm.herd, Edit.of(saved, saved))) fails e
         and e.kind is :not_found
       expect other.send(Server.seasons.clear(farm.herd, Seen.of(saved))) fails e

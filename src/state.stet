@@ -15,6 +15,7 @@ import ./harms
 import ./roles { Role }
 import ./rules
 import ./stay { Side, Stay }
+import ./trucking { Pair }
 
 // A form shows the message that follows each `where`.
 pub type UserName = Text
@@ -28,11 +29,13 @@ pub PaddockIndexes is store.Indexes<Text, Paddock> {
   fn add_keys(edit self, _id: Text, paddock: Paddock) { @holder.add(paddock.holder_id) }
 }
 
-// `quotes` has what its owner was quoted to truck it there and back, by paddock id.
+// `quotes` has what its owner was quoted to truck it there and back, by paddock id, and
+// `one_way_quotes` what they were between two paddocks.
 pub data Herd {
   name: Name,
   mob: Mob,
   quotes: Map<Text, Quote> = Map(),
+  one_way_quotes: Map<Pair, Quote> = Map(),
   season: SavedSeason? = none,
 }
 
