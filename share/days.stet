@@ -39,6 +39,12 @@ pub fn Span.from(self, day: Date) -> Span? {
   if day > @last { none } else { Span { first: max(@first, day), last: @last } }
 }
 
+// The part that's in `other` too, if there's any.
+pub fn Span.within(self, other: Span) -> Span? {
+  if not @overlaps(other) { return none }
+  Span { first: max(@first, other.first), last: min(@last, other.last) }
+}
+
 // The runs of its days that are in none of `spans`, earliest first.
 pub fn Span.apart_from(self, spans: [Span]) -> List<Span> {
   near = spans.filter(span => span.overlaps(self))
