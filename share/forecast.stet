@@ -13,7 +13,7 @@ pub type Limit = wanted | feed | closing | booking
 
 pub data Forecast { span: Span, limit: Limit }
 
-fn Pasture.is_free(self, day: Date) -> Bool {
+pub fn Pasture.is_free(self, day: Date) -> Bool {
   @open.has(day) and not @taken.any(span => span.has(day))
 }
 
