@@ -181,6 +181,27 @@ test "it does so with six paddocks too" {
   for seed in 0..60 { expect_the_best(some_situation(seed, 6, 4 + seed % 4)) }
 }
 
+test "and when nothing costs anything, so that the days which are fed have to decide" {
+  set_time_limit(2m)
+  for seed in 0..3_000 {
+    var given = Situation {
+      ..some_situation(seed, 3, 11),
+      bookings: [],
+      shortest: 1,
+      quotes: Quotes {},
+    }
+
+    for edit choice in given.choices {
+      (choice.price.amount, choice.waiting) = (0, [])
+      choice.pasture.feed_left = 3
+      choice.pasture.taken.push(between("03-01", "03-01"))
+      choice.pasture.taken.push(between("03-03", "03-04"))
+    }
+
+    expect_the_best(given)
+  }
+}
+
 // Each is open for the whole window, which is as long as a season can be.
 fn six_paddocks(days_of_feed: Int, shortest: Int = 1, first: Date = on("03-01")) -> Situation {
   window = Span.lasting(first, 366) else never
