@@ -153,6 +153,11 @@ pub fn own_stays(db: State, user: User) -> List<(Text, Stay, Side)> {
   rows.filter_map(((id, saved)) => (id, saved, try side_in(saved, user)))
 }
 
+// The stays that the user has requested for one of their herds, each with its id.
+pub fn stays_of_herd(db: State, user: User, herd_id: Str) -> List<(Text, Stay)> {
+  db.stays.all_with_key(it => it.herd, (user.id, herd_id)).to_list()
+}
+
 // This is the only way to look inside a stay's history. Each event comes with its id.
 pub fn open_history(db: State, user: User, stay_id: Str) -> List<(Text, Event)> {
   claim if succeeds {

@@ -12,6 +12,7 @@ import ./board
 import ./herds { HerdDetails }
 import ./moves { Asking, Version }
 import ./paddocks
+import ./plans { ShownPlan }
 import ./seasons
 import ./stays { ShownStay }
 
@@ -137,6 +138,10 @@ pub fn three_paddocks() -> District {
   season = Season { span: between("03-01", "05-31"), paddock_ids: [bore, river] }
   save_season(bo, herd, season)
   District { bo, ann, cy, di, herd, bore, river, ridge, season }
+}
+
+pub fn plan_of(farm: District) -> ShownPlan {
+  farm.bo.send(Server.plans.of_herd(farm.herd)).planned else panic("there's no day to plan")
 }
 
 // What the herd's card says of its season.

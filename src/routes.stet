@@ -9,6 +9,7 @@ import ./history
 import ./moves
 import ./paddocks
 import ./people
+import ./plans
 import ./reset
 import ./seasons
 import ./state { database }
@@ -31,6 +32,7 @@ pub fn add(edit router: backend.Router) {
   moves.add_routes(edit router)
   paddocks.add_routes(edit router)
   people.add_routes(edit router)
+  plans.add_routes(edit router)
   reset.add_routes(edit router)
   seasons.add_routes(edit router)
   stays.add_routes(edit router)

@@ -89,6 +89,11 @@ pub fn Stay.open_proposal(self, today: Date) -> Proposal? {
   if earliest <= made.leg.span.last and joins_on { made } else { none }
 }
 
+// What either side has proposed, if that's waiting and is for this paddock.
+pub fn Stay.waiting_in(self, paddock_id: Str, today: Date) -> Leg? {
+  if @request.paddock_id == paddock_id { @open_proposal(today)?.leg } else { none }
+}
+
 // Whether it has a proposal that's waiting, or agreed days that haven't passed.
 pub fn Stay.is_ongoing(self, today: Date) -> Bool {
   @open_proposal(today) is not none or @agreed.any(leg => leg.span.last >= today)
