@@ -127,7 +127,7 @@ test "an owner enters a season, changes it and clears it" with test_tabs {
     herd = add_herd(bo, "Cows", mob_of(0, 100, 0))
     expect season_note(bo).is_empty()
     tab = bo.open_tab("/herds")
-    tab.click("Season for Cows")
+    tab.click("Plan a season for Cows")
     expect tab.value("Shortest stay worth trucking to") == "7"
     tab.type("First day", "2027-03-01")
     tab.type("Last day", "2027-05-31")
@@ -143,7 +143,7 @@ test "an owner enters a season, changes it and clears it" with test_tabs {
     renaming = Edit.of(sample_listing("Creek", 900), sample_listing("Secret", 900))
     _ = ann.send(Server.paddocks.update(creek, renaming))
     accept_stay(ann, ask_for(bo, bore, herd, between("03-01", "03-10")))
-    tab.visit("/herds/{herd}/season")
+    tab.click("Change season")
     tab.click("Creek has left the board")
     tab.type("Last day", "2027-03-10")
     tab.click("Save season")

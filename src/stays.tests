@@ -3,8 +3,11 @@ import test_tabs { css }
 import server/scenarios { TestClient, becomes_true, wait }
 import ../share/days { between }
 import ../share/feed { mob_of }
+import ../share/season { Season }
 import ./account { joined }
-import ./fixtures { accept_stay, add_herd, ask_for, feed_left, offer_paddock, seen_by, stay_of }
+import ./fixtures {
+  accept_stay, add_herd, ask_for, feed_left, offer_paddock, save_season, seen_by, stay_of,
+}
 import ./main { play }
 import ./board
 
@@ -138,6 +141,14 @@ fn bos_screens(ann: TestClient, bo: TestClient) -> List<Text> {
     (offer_paddock(ann, name, 100_000_000), add_herd(bo, name, mob_of(50_000, 50_000, 50_000)))
   id = ask_for(bo, bore, herd, between("03-05", "08-31"))
   accept_stay(ann, id)
+  creek = offer_paddock(ann, "{name}s", 100_000_000)
+  bo.send(Server.board.set_quote(herd, bore, 10_000_000))
+  save_season(bo, herd, Season {
+    span: between("03-01", "09-30"),
+    paddock_ids: [bore, creek],
+    shortest: 1,
+  })
+
   [
     "/",
     "/grass/{bore}",
@@ -148,6 +159,8 @@ fn bos_screens(ann: TestClient, bo: TestClient) -> List<Text> {
     "/paddocks",
     "/paddocks/{offer_paddock(bo, name, 5)}",
     "/paddocks/new",
+    "/herds/{herd}/season",
+    "/herds/{herd}/plan",
   ]
 }
 
@@ -180,6 +193,6 @@ test "clicking and typing at random breaks no screen" {
   set_time_limit(2m)
   play(() => {
     (ann, bo) = (joined("ann"), joined("bo"))
-    bo.open_tab(bos_screens(ann, bo)[each(0..9)]).run_random_steps(30)
+    bo.open_tab(bos_screens(ann, bo)[each(0..11)]).run_random_steps(30)
   })
 }

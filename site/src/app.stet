@@ -12,6 +12,7 @@ import ./offer_screen
 import ./paddock_form
 import ./paddock_screen
 import ./people_screen
+import ./plan_screen
 import ./reset_screens
 import ./season_form
 import ./stay_screen

@@ -69,10 +69,14 @@ view HerdCard(herd: OwnHerd, its_stays: List<ShownStay>, summary: SeasonSummary?
         <a href="/stays/{row.version.id}">"See the stay"</a>
       </div>
     }
-    if summary is some(known) { <SeasonNote summary={known}/> }
+    if summary is some(known) { <SeasonNote name={name} summary={known}/> }
     <footer class="row">
       <a class="button" href="/?herd={herd.id}" aria-label="Find grass for {name}">"Find grass"</a>
-      <a class="button" href="/herds/{herd.id}/season" aria-label="Season for {name}">"Season"</a>
+      if summary is none {
+        <a class="button" href="/herds/{herd.id}/season" aria-label="Plan a season for {name}">
+          "Plan a season"
+        </a>
+      }
       <a class="button ghost" href="/herds/{herd.id}" aria-label="Edit {name}">"Edit"</a>
       <button
         class="ghost"
@@ -89,7 +93,7 @@ view HerdCard(herd: OwnHerd, its_stays: List<ShownStay>, summary: SeasonSummary?
   </article>
 }
 
-view SeasonNote(summary: SeasonSummary) {
+view SeasonNote(name: Str, summary: SeasonSummary) {
   <div class="alert two-lines season" class.warning={not summary.without_grass.is_empty()}>
     <strong>"Season: {wording.span(summary.season.span)}"</strong>
     <span>
@@ -101,6 +105,7 @@ view SeasonNote(summary: SeasonSummary) {
         "No grass is agreed for {summary.without_grass.map(wording.span).join(" and ")}."
       }
     </span>
+    <a href="/herds/{summary.herd_id}/plan" aria-label="See the plan for {name}">"See the plan"</a>
   </div>
 }
 

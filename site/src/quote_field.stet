@@ -2,7 +2,14 @@
 import ../../share/price { Dollars, Quote }
 import ../../src/board
 
-pub view QuoteField(herd_id: Str, paddock_id: Str, label: Str, saved: Quote?) {
+// It's there and back, or else one way between this paddock and `other_id`.
+pub view QuoteField(
+  herd_id: Str,
+  paddock_id: Str,
+  other_id: Text? = none,
+  label: Str,
+  saved: Quote?,
+) {
   var is_unreadable = false
 
   action save(typed: Text) {
@@ -10,7 +17,12 @@ pub view QuoteField(herd_id: Str, paddock_id: Str, label: Str, saved: Quote?) {
 
     quote = read_quote(typed)
     @is_unreadable = quote is none and not typed.is_blank()
-    if not @is_unreadable { await Server.board.set_quote(herd_id, paddock_id, quote) }
+    if @is_unreadable { return }
+    if other_id is some(other) {
+      await Server.board.set_one_way_quote(herd_id, paddock_id, other, quote)
+    } else {
+      await Server.board.set_quote(herd_id, paddock_id, quote)
+    }
   }
 
   <div class="quote">

@@ -36,7 +36,7 @@ view SeasonForm(id: Text) at "/herds/{id}/season" in Shell {
     key={id}
     on.submit={
       await Server.seasons.save(id, form)
-      router.push("/herds")
+      router.push("/herds/{id}/plan")
     }
   >
     <SpanFields span={edit @draft.span}/>
@@ -55,7 +55,12 @@ view SeasonForm(id: Text) at "/herds/{id}/season" in Shell {
     />
     <footer>
       <button class="primary">"Save season"</button>
-      <button type="button" on.click={router.push("/herds")}>"Cancel"</button>
+      <button
+        type="button"
+        on.click={router.push(if @saved is none { "/herds" } else { "/herds/{id}/plan" })}
+      >
+        "Cancel"
+      </button>
       if @saved is not none {
         <button
           type="button"

@@ -7,6 +7,10 @@
 .agreed { background: var(--grass) }
 .proposed { background: repeating-linear-gradient(135deg, #c2602f 0 5px, #d98450 5px 10px) }
 .band.proposed { inset-block: 22%; border-radius: 0.25rem; box-shadow: none }
+.requested { background: light-dark(#a8431f, #d98450) }
+.planned { background: light-dark(#456c88, #8fb3cc) }
+.bare { background: repeating-linear-gradient(135deg, var(--straw) 0 5px, #a39a8f 5px 7px) }
+.band > span { display: block; margin-inline: 0.35rem; overflow: hidden; text-overflow: ellipsis; white-space: nowrap; font-size: 0.8rem; line-height: 2.25rem; color: var(--card) }
 .months { position: relative; height: 1.3rem; font-size: 0.8rem; color: var(--muted-foreground) }
 .months span { position: absolute; padding-inline-start: 0.3rem; border-inline-start: 1px solid; white-space: nowrap }
 figcaption { display: flex; flex-wrap: wrap; gap: 0.25rem 1rem; font-size: 0.85rem; color: var(--muted-foreground) }

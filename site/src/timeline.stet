@@ -8,10 +8,13 @@ pub table Shade | legend: Str {
   elsewhere     | "Your herd is booked"
   agreed        | "Agreed"
   proposed      | "Not agreed yet"
+  requested     | "Requested"
+  planned       | "Not yet requested"
+  bare          | "No grass"
 }
 
-// Later bands are drawn over earlier ones.
-pub data Band { span: Span, shade: Shade }
+// Later bands are drawn over earlier ones. A `name` is written on its band, as far as it fits.
+pub data Band { span: Span, shade: Shade, name: Text? = none }
 
 pub fn shaded(spans: List<Span>, shade: Shade) -> List<Band> {
   spans.map(span => Band { span, shade })
@@ -34,7 +37,8 @@ pub view Timeline(window: Span, bands: List<Band>) {
     <div class="track">
       for i, band in @visible key i {
         (left, width) = placement(window, band.span)
-        words = "{band.shade.legend}: {wording.span(band.span)}"
+        place = band.name.map(name => " at {name}") else ""
+        words = "{band.shade.legend}{place}: {wording.span(band.span)}"
         <div
           class="band {band.shade.name}"
           role="img"
@@ -43,7 +47,9 @@ pub view Timeline(window: Span, bands: List<Band>) {
           data-tip={words}
           style.left="{left}%"
           style.width="{width}%"
-        ></div>
+        >
+          if band.name is some(name) { <span>{name}</span> }
+        </div>
       }
     </div>
     <div class="months" aria-hidden="true">

@@ -1,0 +1,101 @@
+// A plan's stays, moves and days without grass, in order.
+import icons { Icon }
+import time { Date }
+import ../../share/days { Span }
+import ../../share/wording
+import ../../src/plan { PlannedStay, Standing }
+import ../../src/plans { ShownPlan }
+import ../../src/stays { ShownStay }
+import ../../src/trucking { Move, Place }
+
+pub fn name_of(shown: ShownPlan, place: Place) -> Text {
+  id = place else return "home"
+  shown.paddocks.first_where(paddock => paddock.id == id)?.name
+    else panic("a plan comes with each of its paddocks")
+}
+
+pub view Itinerary(shown: ShownPlan, its_stays: List<ShownStay>) {
+  (parts, moves) = (shown.plan.parts, shown.plan.moves)
+
+  <ol class="itinerary">
+    for i, part in parts key i {
+      if moves[i] is some(move) {
+        <MoveRow shown={shown} move={move} day={part.span.first}/>
+      }
+      if part.stay is some(stay) {
+        <StayRow
+          name={name_of(shown, stay.paddock_id)}
+          span={part.span}
+          stay={stay}
+          its_stays={its_stays}
+        />
+      } else {
+        <li class="no-grass">
+          <Icon name={icons.triangle_alert}/>
+          <div><strong>"No grass"</strong><span>{dates(part.span)}</span></div>
+        </li>
+      }
+    }
+    if moves[parts.size] is some(move) {
+      <MoveRow shown={shown} move={move} day={shown.window.last.plus_days(1)}/>
+    }
+  </ol>
+}
+
+fn dates(span: Span) -> Text { "{wording.span(span)} · {wording.day_count(span.days())}" }
+
+// `day` is none if it's off the calendar.
+view MoveRow(shown: ShownPlan, move: Move, day: Date?) {
+  <li class="move">
+    <Icon name={icons.truck}/>
+    <div>
+      <span>"Truck from {name_of(shown, move.from)} to {name_of(shown, move.to)}"</span>
+      <span>{day.map(wording.day) else "The next day"}</span>
+    </div>
+    <span class="cost" class.warning={move.cost is none}>
+      {move.cost.map(wording.dollars) else "No quote"}
+    </span>
+  </li>
+}
+
+view StayRow(name: Str, span: Span, stay: PlannedStay, its_stays: List<ShownStay>) {
+  saved: read ShownStay? = its_stays.first_where(row => row.version.id == saved_id(stay.standing))
+
+  <li class="stay">
+    <Icon name={icons.sprout}/>
+    <div>
+      <strong>
+        if saved_id(stay.standing) is some(id) {
+          <a href="/stays/{id}">{name}</a>
+        } else {
+          "{name}"
+        }
+      </strong>
+      <span>{dates(span)}</span>
+      <span class="badge {tone(stay.standing)}">{label(stay.standing)}</span>
+      if saved is some(row) and row.is_outgrown {
+        <span class="warning">"Your herd has outgrown this stay."</span>
+      }
+      if saved is some(row) and row.is_other_disabled {
+        <span class="warning">"{row.other_person}'s account is disabled."</span>
+      }
+    </div>
+    <span class="cost">{wording.dollars(stay.agistment)}</span>
+  </li>
+}
+
+fn saved_id(standing: Standing) -> Text? {
+  if standing is :agreed(id) | :requested(id) { id } else { none }
+}
+
+table label(standing: Standing) -> Str {
+  :agreed(_)     => "Agreed"
+  :requested(_)  => "Requested"
+  :not_requested => "Not yet requested"
+}
+
+table tone(standing: Standing) -> Literal {
+  :agreed(_)     => "success"
+  :requested(_)  => "warning"
+  :not_requested => ""
+}
