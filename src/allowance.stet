@@ -13,6 +13,13 @@ pub fn used(db: State, user_id: Str, today: Date) -> Int {
   if db.additions.get(user_id) is some(latest) and latest.day == today { latest.count } else { 0 }
 }
 
+// For one of several things that are only added together. `count` includes those before it.
+pub fn check_has_room(db: State, tx: Tx, count: Int) {
+  if used(db, tx.user_id, days.day_at(tx.now)) + count > most_in_a_day {
+    fail calls.invalid("It would be more than one account can add in a day. Try again tomorrow.")
+  }
+}
+
 // Counts one more paddock, herd or step, and refuses it if that's too many.
 pub fn spend(edit db: State, tx: Tx) {
   day = days.day_at(tx.now)

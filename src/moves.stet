@@ -9,6 +9,7 @@ import ../share/price { Price }
 import ../share/steps { Step }
 import ../share/wording
 import ./access { Move }
+import ./allowance
 import ./booking
 import ./herds { OwnHerd }
 import ./history
@@ -31,6 +32,73 @@ export mutation request(
   herd: Seen<OwnHerd>,
   span: Span,
 ) -> Text {
+  id = tx.new_id()
+  send(edit db, edit tx, id, checked_request(db, user, tx, id, asking, herd, span))
+  id
+}
+
+// One of a plan's new stays, as it was shown.
+pub data PlannedRequest { asking: Asking, span: Span }
+
+pub type PlannedRequests = List<PlannedRequest> where it.size <= 6
+
+// Sends each that isn't waiting already. It's one change, so a refusal or a crash saves and mails
+// none of them.
+export mutation request_plan(
+  user: User,
+  edit db: State,
+  edit tx: Tx,
+  herd: Seen<OwnHerd>,
+  shown: Seen<PlannedRequests>,
+) {
+  own = herd_as_seen(db, user, herd)
+  unsent =
+    shown.value.filter(planned => not is_waiting(db, user, own, planned, days.day_at(tx.now)))
+  check_none_refused(db, user, tx, herd, unsent)
+  for planned in unsent {
+    id = tx.new_id()
+    added = checked_request(db, user, tx, id, Seen.of(planned.asking), herd, planned.span)
+    send(edit db, edit tx, id, added)
+  }
+}
+
+fn is_waiting(db: State, user: User, herd: OwnHerd, planned: PlannedRequest, today: Date) -> Bool {
+  leg = Leg { span: planned.span, mob: herd.details.mob }
+  access.stays_of_herd(db, user, herd.id)
+    .any(((_, saved)) => saved.waiting_in(planned.asking.paddock_id, today) == leg)
+}
+
+// This names every paddock that would be refused, and not only the first.
+fn check_none_refused(
+  db: State,
+  user: User,
+  tx: Tx,
+  herd: Seen<OwnHerd>,
+  unsent: [PlannedRequest],
+) {
+  var refusals = List<Text>()
+  for earlier, planned in unsent {
+    {
+      _ = checked_request(db, user, tx, "", Seen.of(planned.asking), herd, planned.span)
+      allowance.check_has_room(db, tx, earlier + 1)
+    } catch e {
+      refusals.push("{planned.asking.name}: {e.message}")
+    }
+  }
+
+  if not refusals.is_empty() { fail calls.invalid("Nothing was sent. {refusals.join(" ")}") }
+}
+
+// Returns the stay that a request would add under this id, unless it's refused.
+fn checked_request(
+  db: State,
+  user: User,
+  tx: Tx,
+  id: Str,
+  asking: Seen<Asking>,
+  herd: Seen<OwnHerd>,
+  span: Span,
+) -> Stay {
   paddock_id = asking.value.paddock_id
   paddock = access.paddock_to_request(db, user, paddock_id)
   (name, location, price) = (paddock.listing.name, paddock.listing.location, paddock.listing.price)
@@ -52,13 +120,15 @@ export mutation request(
   }
 
   added = Stay { request: asked, proposal: Proposal { by: :owner, leg } }
-  id = tx.new_id()
   check_possible(db, tx, id, added, leg)
   check_not_asked_twice(db, asked, days.day_at(tx.now))
   check_neither_disabled(tx, added)
+  added
+}
+
+fn send(edit db: State, edit tx: Tx, id: Str, added: Stay) {
   db.stays.insert(id, added)
-  history.record(edit db, edit tx, id, :owner, :requested(leg))
-  id
+  history.record(edit db, edit tx, id, :owner, :requested(added.request.leg))
 }
 
 export mutation accept(user: User, edit db: State, edit tx: Tx, seen: Seen<Version>) {

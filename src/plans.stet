@@ -5,31 +5,35 @@ import ../share/days { Span }
 import ../share/feed { Mob }
 import ../share/forecast { Pasture }
 import ../share/legs
+import ../share/listing { Listing }
 import ../share/price { Quote }
 import ../share/season { Season }
 import ./access
 import ./availability
 import ./herds { OwnHerd }
-import ./plan { Booking, Choice, Plan, Situation, Waiting }
+import ./moves { Asking, PlannedRequest, PlannedRequests }
+import ./plan { Booking, Choice, Part, Plan, Situation, Waiting }
 import ./plan_search
 import ./state { Herd, Paddock, State }
 import ./stay { Stay }
 import ./trucking { Pair, Quotes }
 
 // `quote` is there and back.
-pub data PlanPaddock { key id: Text, name: Text, location: Text, quote: Quote? }
+pub data PlanPaddock { key id: Text, name: Text, quote: Quote? }
 
 pub data OneWay { one_id: Text, other_id: Text, quote: Quote? }
 
 // - `paddocks` is those that the herd is booked into, or could be.
 // - `one_ways` is the moves between them whose quotes the owner may want to type or to change.
 // - `left_out` names the ticked paddocks that have left the board.
+// - `to_request` is the new stays that aren't waiting yet.
 pub data ShownPlan {
   window: Span,
   plan: Plan,
   paddocks: List<PlanPaddock>,
   one_ways: List<OneWay>,
   left_out: List<Text>,
+  to_request: PlannedRequests,
 }
 
 // `planned` is none if there's no season, or it's over.
@@ -61,6 +65,7 @@ export query of_herd(user: User, db: State, now: Now, herd_id: Text) -> HerdPlan
     paddocks: ids.map(id => plan_paddock(db, herd, id)),
     one_ways: one_ways(herd, best, offered, ids),
     left_out: ticked.filter(id => not offered.has(id)).filter_map(id => saved.names.get(id)),
+    to_request: best.parts.filter_map(part => request_for(db, part)),
     plan: best,
   }
 
@@ -109,9 +114,21 @@ fn choice_of(
   Choice { paddock_id: id, pasture, price: paddock.listing.price, waiting }
 }
 
+fn listing_of(db: State, id: Str) -> Listing {
+  db.paddocks.get(id)?.listing else panic("a paddock is never removed")
+}
+
+fn request_for(db: State, part: Part) -> PlannedRequest? {
+  stay = try part.stay
+  if stay.standing is not :not_requested { return none }
+  (paddock_id, listed) = (stay.paddock_id, listing_of(db, stay.paddock_id))
+  asking = Asking { paddock_id, name: listed.name, location: listed.location, price: listed.price }
+  PlannedRequest { asking, span: part.span }
+}
+
 fn plan_paddock(db: State, herd: Herd, id: Str) -> PlanPaddock {
-  listed = db.paddocks.get(id)?.listing else panic("a paddock is never removed")
-  PlanPaddock { id, name: listed.name, location: listed.location, quote: herd.quotes.get(id) }
+  listed = listing_of(db, id)
+  PlanPaddock { id, name: listed.name, quote: herd.quotes.get(id) }
 }
 
 // A quote can change which plan is best, so these aren't just the plan's own moves.

@@ -79,6 +79,16 @@ view StayRow(name: Str, span: Span, stay: PlannedStay, its_stays: List<ShownStay
       if saved is some(row) and row.is_other_disabled {
         <span class="warning">"{row.other_person}'s account is disabled."</span>
       }
+      if stay.standing is :not_requested {
+        for row in its_stays if row.paddock_id == stay.paddock_id key row.version.id {
+          asked = row.proposal?.leg.span else continue
+          if asked.overlaps(span) {
+            <a class="warning" href="/stays/{row.version.id}">
+              "This can't be requested while {wording.span(asked)} is waiting for an answer here."
+            </a>
+          }
+        }
+      }
     </div>
     <span class="cost">{wording.dollars(stay.agistment)}</span>
   </li>

@@ -7,6 +7,7 @@ import ../../src/stays
 import ./itinerary { Itinerary }
 import ./layout { Fact, Shell }
 import ./plan_quotes { PlanQuotes }
+import ./plan_request { RequestPlan }
 import ./timeline { Band, Timeline }
 
 view PlanScreen(id: Text) at "/herds/{id}/plan" in Shell {
@@ -34,6 +35,7 @@ view PlanScreen(id: Text) at "/herds/{id}/plan" in Shell {
         <Timeline window={shown.window} bands={shown.plan.parts.map(part => band_of(shown, part))}/>
         <Itinerary shown={shown} its_stays={@all_stays.filter(row => row.herd_id == id)}/>
         <Totals best={shown.plan}/>
+        <RequestPlan herd={@found.herd} requests={shown.to_request}/>
       </article>
       <PlanQuotes herd_id={id} shown={shown}/>
     </div>

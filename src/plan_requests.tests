@@ -1,0 +1,218 @@
+// Requesting all of a plan's new stays at once.
+import calls { Edit, ExportCall, Seen }
+import tasks
+import test_tabs { css }
+import server/scenarios { Checkpoint, checkpoint, kill, start, wait }
+import ../share/days { between }
+import ../share/feed { mob_of }
+import ../share/season { Season }
+import ./account { joined, signed_in }
+import ./fixtures {
+  District, accept_stay, add_herd, ask_for, plan_of, resize_herd, river_listing, save_season,
+  season_note, seen_by, three_paddocks, wait_until,
+}
+import ./herds
+import ./main { play }
+import ./moves
+import ./paddocks
+import ./people { id_of }
+import ./stays
+
+with scenarios
+
+// The call that the button would make, as the plan is now.
+fn as_shown(farm: District) -> ExportCall<()> {
+  herd = farm.bo.send(Server.herds.one(farm.herd))
+  Server.moves.request_plan(Seen.of(herd), Seen.of(plan_of(farm).to_request))
+}
+
+// To Bore's landholder, and to River's.
+fn mails_since(since: Checkpoint) -> List<Int> {
+  wait(30s)
+  ["ann", "cy"].map(name => since.outgoing_calls("MAIL {name}@example.com").size)
+}
+
+// Returns why the call was refused, once it has seen that nothing was sent or mailed.
+fn refusal_of(farm: District, call: ExportCall<()>) -> Text {
+  wait(30s)
+  (since, before) = (checkpoint(), farm.bo.send(Server.stays.mine()))
+  farm.bo.send(call) catch e {
+    expect mails_since(since) == [0, 0] and farm.bo.send(Server.stays.mine()) == before
+    return e.message
+  }
+
+  panic("it wasn't refused")
+}
+
+fn raise_rivers_price(farm: District) {
+  _ = farm.cy.send(Server.paddocks.update(farm.river, Edit.of(river_listing(), river_listing(15))))
+}
+
+test "one button sends each landholder their own request, and isn't offered again" with test_tabs {
+  play(() => {
+    farm = three_paddocks()
+    (tab, since) = (farm.bo.open_tab("/herds/{farm.herd}/plan"), checkpoint())
+    expect tab.has_text(css(".request-plan"), "some may accept and others not")
+    tab.click("Request 2 stays")
+    expect tab.texts(css(".stay .badge")) == ["Requested", "Requested"]
+    expect mails_since(since) == [1, 1]
+    (anns, cys) = (farm.ann.send(Server.stays.mine()), farm.cy.send(Server.stays.mine()))
+    expect anns.map(row => (row.paddock_name, row.requested.span))
+      == [("Bore", between("03-01", "04-29"))]
+    expect cys.map(row => (row.paddock_name, row.requested.span))
+      == [("River", between("04-30", "05-31"))]
+    expect season_note(farm.bo) == ["No grass is agreed for 1 Mar to 31 May 2027."]
+
+    accept_stay(farm.ann, anns[0].version.id)
+    expect season_note(farm.bo) == ["No grass is agreed for 30 Apr to 31 May 2027."]
+    tab.reload()
+    expect tab.texts(css(".stay .badge")) == ["Agreed", "Requested"]
+    expect tab.is_visible("There's nothing to request.")
+      and tab.count(css(".request-plan button")) == 0
+
+    farm.cy.send(Server.moves.decline(seen_by(farm.cy, cys[0].version.id)))
+    tab.reload()
+    expect tab.is_visible("Request 1 stay")
+  })
+}
+
+test "a stay that's already waiting isn't sent again, even from an old screen" {
+  play(() => {
+    farm = three_paddocks()
+    from_old_screen = as_shown(farm)
+    _ = ask_for(farm.bo, farm.river, farm.herd, between("04-30", "05-31"))
+    wait(30s)
+    since = checkpoint()
+    farm.bo.send(if each(true, false) { from_old_screen } else { as_shown(farm) })
+    expect mails_since(since) == [1, 0] and farm.bo.send(Server.stays.mine()).size == 2
+  })
+}
+
+test "nothing is sent if a price has been raised since the plan was shown" {
+  play(() => {
+    farm = three_paddocks()
+    shown = as_shown(farm)
+    raise_rivers_price(farm)
+    expect refusal_of(farm, shown)
+      == "Nothing was sent. River: The paddock's name, location or price has changed. Check it, and ask again."
+  })
+}
+
+test "nor if the screen has changed while its owner looked at it, until they press again"
+    with test_tabs {
+  play(() => {
+    farm = three_paddocks()
+    (tab, since) = (farm.bo.open_tab("/herds/{farm.herd}/plan"), checkpoint())
+    wait(5s)
+    raise_rivers_price(farm)
+    wait(5s)
+    tab.click("Request 2 stays")
+    expect tab.has_text(
+      css(".request-plan"),
+      "Nothing was sent. River: Its price is now $15.00 per head per week. Check the plan",
+    )
+    expect mails_since(since) == [0, 0]
+    tab.click("Request 2 stays")
+    expect mails_since(since) == [1, 1]
+  })
+}
+
+test "a change that the owner makes on the screen doesn't stop their press" with test_tabs {
+  play(() => {
+    farm = three_paddocks()
+    ticked = [farm.bore, farm.river, farm.ridge]
+    save_season(farm.bo, farm.herd, Season { span: between("03-01", "05-30"), paddock_ids: ticked })
+    tab = farm.bo.open_tab("/herds/{farm.herd}/plan")
+    tab.type("Trucking to Ridge", "2,000.01")
+    tab.press("enter")
+    tab.click("Request 2 stays")
+    expect farm.bo.send(Server.stays.mine()).map(row => row.paddock_name) == ["Bore", "Ridge"]
+  })
+}
+
+test "each request counts toward the day's 500, and none is sent unless all fit" {
+  set_time_limit(2m)
+  play(() => {
+    farm = three_paddocks()
+    for _ in 2..=498 { _ = add_herd(farm.bo, "Steers", mob_of(0, 1, 0)) }
+    if each(true, false) {
+      farm.bo.send(as_shown(farm))
+    } else {
+      _ = add_herd(farm.bo, "The 499th", mob_of(0, 1, 0))
+      expect refusal_of(farm, as_shown(farm))
+        == "Nothing was sent. River: It would be more than one account can add in a day. Try again tomorrow."
+      _ = add_herd(farm.bo, "The 500th", mob_of(0, 1, 0))
+    }
+
+    expect add_herd(farm.bo, "One more", mob_of(0, 1, 0)) fails e and e.message.contains("tomorrow")
+  })
+}
+
+test "nothing is sent if some of the days have been asked for, and the screen warns of that"
+    with test_tabs {
+  play(() => {
+    farm = three_paddocks()
+    _ = ask_for(farm.bo, farm.river, farm.herd, between("05-01", "05-10"))
+    expect refusal_of(farm, as_shown(farm))
+      == "Nothing was sent. River: You've already asked for some of those days. You'll find it in your stays."
+    expect farm.bo.open_tab("/herds/{farm.herd}/plan").texts(css(".stay .warning"))
+      == ["This can't be requested while 1 May to 10 May 2027 is waiting for an answer here."]
+  })
+}
+
+test "the owner is told of each stay that would be refused, and why" {
+  play(() => {
+    (farm, admin) = (three_paddocks(), signed_in("admin"))
+    shown = as_shown(farm)
+    wait_until("03-02")
+    admin.send(Server.people.set_disabled(id_of(admin, "cy"), true))
+    expect refusal_of(farm, shown)
+      == "Nothing was sent. Bore: The first day has already passed. River: That paddock isn't on the board."
+  })
+}
+
+test "nothing is sent if another owner has taken a day, or the herd has changed" {
+  play(() => {
+    (farm, ed) = (three_paddocks(), joined("ed"))
+    shown = as_shown(farm)
+    daisy = add_herd(ed, "Daisy", mob_of(0, 1, 0))
+    accept_stay(farm.cy, ask_for(ed, farm.river, daisy, between("05-31", "05-31")))
+    expect refusal_of(farm, shown)
+      == "Nothing was sent. River: Another owner's herd has the paddock on some of those days."
+    resize_herd(farm.bo, farm.herd, mob_of(0, 99, 0))
+    expect refusal_of(farm, shown).contains("Your herd has changed.")
+  })
+}
+
+test "a list that no plan would give can't get round the checks on a request" {
+  play(() => {
+    farm = three_paddocks()
+    (herd, planned) = (Seen.of(farm.bo.send(Server.herds.one(farm.herd))), plan_of(farm).to_request)
+    twice = Server.moves.request_plan(herd, Seen.of([planned[0], planned[1], planned[0]]))
+    expect refusal_of(farm, twice).contains("You've already asked for some of those days.")
+    expect farm.di.send(as_shown(farm)) fails e and e.kind is :not_found
+  })
+}
+
+test "presses at the same moment send each request once" {
+  play(() => {
+    farm = three_paddocks()
+    (shown, since) = (as_shown(farm), checkpoint())
+    statuses = simulate(only: [], () => tasks.map_index(3, _ => farm.bo.post_call(shown).status()))
+    expect statuses == [200, 200, 200]
+    expect mails_since(since) == [1, 1] and farm.bo.send(Server.stays.mine()).size == 2
+  })
+}
+
+test "all are sent or none is, even if the server crashes or its disk fails" {
+  play(() => {
+    farm = three_paddocks()
+    shown = as_shown(farm)
+    _ = simulate(() => farm.bo.post_call(shown))
+    kill()
+    start([])
+    expect farm.bo.send(Server.stays.mine()).size is 0 | 2
+    farm.bo.send(shown)
+    expect farm.bo.send(Server.stays.mine()).size == 2
+  })
+}
