@@ -4,18 +4,20 @@ import server/scenarios { Reply, TestClient, anonymous }
 import server/two_worlds
 import ../share/days { between, on }
 import ../share/feed { mob_of }
+import ../share/season { Season }
 import ./account { joined, signed_in }
 import ./fixtures {
   accept_stay, add_herd, ask_change, ask_for, asking_for, offer_paddock, resize_herd,
-  sample_listing, seen_by, send_request, wait_until,
+  sample_listing, save_season, seen_by, send_request, wait_until,
 }
 import ./main { play }
 import ./people { id_of, invited }
-import ./moves
+import ./moves { PlannedRequest, PlannedRequests }
 import ./board
 import ./history
 import ./herds
 import ./paddocks
+import ./seasons
 
 // This fails if a user can see or change what's another's, or use what's only for staff. It finds
 // each export by itself, and this lists what the app is meant to share.
@@ -27,7 +29,11 @@ test "each route keeps users apart" with scenarios {
     :shared_reply("/_calls/board/all /_calls/board/one"),
     :shared_input("/_calls/board/one", "id"),
     :shared_input("/_calls/board/set_quote", "paddock_id"),
+    :shared_input("/_calls/board/set_one_way_quote", "one_id"),
+    :shared_input("/_calls/board/set_one_way_quote", "other_id"),
     :shared_input("/_calls/moves/request", "paddock_id"),
+    :shared_input("/_calls/moves/request_plan", "paddock_id"),
+    :shared_input("/_calls/seasons/save", "paddock_ids"),
   ])
 }
 
@@ -64,6 +70,22 @@ test "nobody else can tell what an owner was quoted, or that their herd has grow
     _ = worlds.secretly(owner: bo, outsiders: [ann], () => {
       resize_herd(bo, herd, mob_of(0, 20, 0))
       bo.post_call(Server.board.set_quote(herd, bore, 4_200))
+    })
+
+    use_remaining_routes(ann, bo)
+  })
+}
+
+test "a landholder can't tell that their paddock is in a plan, or what a move from it was quoted"
+    with scenarios {
+  set_time_limit(5m)
+  two_worlds.run(play, worlds => {
+    (ann, bo) = (joined("ann"), joined("bo"))
+    (bore, creek) = (offer_paddock(ann, "Bore", 100), offer_paddock(ann, "Flat", 100))
+    herd = add_herd(bo, "Cows", mob_of(0, 10, 0))
+    _ = worlds.secretly(owner: bo, outsiders: [ann], () => {
+      save_season(bo, herd, Season { span: between("03-05", "03-24"), paddock_ids: [bore, creek] })
+      bo.post_call(Server.board.set_one_way_quote(herd, bore, creek, 1_500))
     })
 
     use_remaining_routes(ann, bo)
@@ -127,8 +149,11 @@ fn use_remaining_routes(outsider: TestClient, holder: TestClient) {
     Server.moves.offer_shorter(seen_by(outsider, id), between("04-01", "04-01"))
   )
   _ = outsider.post_call(Server.moves.decline(seen_by(outsider, id)))
+  _ = outsider.post_call(Server.moves.withdraw(seen_by(outsider, id)))
+  _ = outsider.post_call(Server.moves.cancel(seen_by(outsider, id)))
   spare = outsider.send(Server.herds.one(add_herd(outsider, "Spare", mob_of(1, 0, 0))))
   outsider.send(Server.herds.remove(calls.Seen.of(spare)))
+  plan_a_season("Outer", outsider, holder)
   _ = invited("guest")
 }
 
@@ -148,12 +173,14 @@ fn set_up_users(name: Str) -> Customer {
   neighbour = joined("near-{name}")
   set_up_stays(name, user, neighbour)
   set_up_stays(name, neighbour, user)
+  plan_a_season(name, user, neighbour)
   (temp, temp_id) = invited("temp-{name}")
   admin.send(Server.people.set_role(temp_id, :staff))
   ending = agreed_soon(name, temp, user)
   admin.send(Server.people.set_disabled(temp_id, true))
   user.send(Server.moves.leave_early(seen_by(user, ending), on("03-04")))
   admin.send(Server.people.set_disabled(temp_id, false))
+  admin.send(Server.people.set_role(temp_id, :member))
   Customer {
     people: [user, neighbour],
     staff: [copy admin, copy clerk],  // They may see every user's data.
@@ -175,6 +202,25 @@ fn agreed_soon(name: Str, owner: TestClient, holder: TestClient) -> Text {
   id
 }
 
+// Clears one season, saves another with a quote between its two paddocks, and requests both.
+fn plan_a_season(name: Str, owner: TestClient, holder: TestClient) {
+  (hill, gully) = (sample_listing("{name}'s hill", 20), sample_listing("{name}'s gully", 20))
+  (hill_id, gully_id) =
+    (holder.send(Server.paddocks.offer(hill)), holder.send(Server.paddocks.offer(gully)))
+  herd = add_herd(owner, "{name}'s heifers", mob_of(0, 2, 0))
+  season = some(Season { span: between("07-01", "07-20"), paddock_ids: [hill_id, gully_id] })
+  _ = owner.send(Server.seasons.save(herd, calls.Edit.of(none, season)))
+  owner.send(Server.seasons.clear(herd, calls.Seen.of(season)))
+  _ = owner.send(Server.seasons.save(herd, calls.Edit.of(none, season)))
+  owner.send(Server.board.set_one_way_quote(herd, hill_id, gully_id, 777))
+  planned: PlannedRequests = [
+    PlannedRequest { asking: asking_for(hill_id, hill), span: between("07-01", "07-10") },
+    PlannedRequest { asking: asking_for(gully_id, gully), span: between("07-11", "07-20") },
+  ]
+  seen = calls.Seen.of(owner.send(Server.herds.one(herd)))
+  owner.send(Server.moves.request_plan(seen, calls.Seen.of(planned)))
+}
+
 // Makes each move once, edits a paddock and a herd, and leaves one stay agreed and one waiting for
 // an answer.
 fn set_up_stays(name: Str, owner: TestClient, holder: TestClient) {
@@ -185,6 +231,9 @@ fn set_up_stays(name: Str, owner: TestClient, holder: TestClient) {
   lowered = sample_listing("{name}'s bore", 500)
   _ = holder.send(Server.paddocks.update(paddock, calls.Edit.of(listed, repriced)))
   _ = holder.send(Server.paddocks.update(paddock, calls.Edit.of(repriced, lowered)))
+
+  holder.send(Server.paddocks.set_on_board(paddock, false))
+  holder.send(Server.paddocks.set_on_board(paddock, true))
 
   // The search can't replay a request whose paddock was read from the board, as `ask_for` does.
   asking = asking_for(paddock, lowered)
