@@ -87,7 +87,7 @@ main.flow > section { border: 0; padding-block-start: 0 }
 .season-form { max-width: 56rem }
 .season-form fieldset { min-width: 0 }
 .quote-row { display: grid; grid-template-columns: minmax(0, 1fr) auto; align-items: center; gap: 0.75rem; overflow-wrap: anywhere }
-.request-plan p { margin: 0 }
+.uncounted, .request-plan p { margin: 0 }
 .tick { display: flex; align-items: center; gap: 0.75rem }
 
 /* Forms */

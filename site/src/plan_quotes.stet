@@ -42,7 +42,7 @@ view QuoteRow(words: Str, is_used: Bool, children: view()) {
   <div class="quote-row">
     <div class="field">
       <span>{words}</span>
-      if is_used { <small class="muted">"In the plan"</small> }
+      if is_used { <small class="muted">"The plan has this move"</small> }
     </div>
     children()
   </div>

@@ -10,7 +10,9 @@
 .requested { background: light-dark(#a8431f, #d98450) }
 .planned { background: light-dark(#456c88, #8fb3cc) }
 .bare { background: repeating-linear-gradient(135deg, var(--straw) 0 5px, #a39a8f 5px 7px) }
+.band:has(> span) { container-type: inline-size; box-shadow: inset 1px 0 var(--card), inset -1px 0 var(--card) }
 .band > span { display: block; margin-inline: 0.35rem; overflow: hidden; text-overflow: ellipsis; white-space: nowrap; font-size: 0.8rem; line-height: 2.25rem; color: var(--card) }
+@container (width < 2.5rem) { .band > span { display: none } }
 .months { position: relative; height: 1.3rem; font-size: 0.8rem; color: var(--muted-foreground) }
 .months span { position: absolute; padding-inline-start: 0.3rem; border-inline-start: 1px solid; white-space: nowrap }
 figcaption { display: flex; flex-wrap: wrap; gap: 0.25rem 1rem; font-size: 0.85rem; color: var(--muted-foreground) }
