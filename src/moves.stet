@@ -15,7 +15,7 @@ import ./herds { OwnHerd }
 import ./history
 import ./lemmas
 import ./rules
-import ./state { State }
+import ./state { Event, State }
 import ./stay { Proposal, Request, Side, Stay }
 
 pub data Version { id: Text, revision: Int }
@@ -56,9 +56,16 @@ export mutation request_plan(
     shown.value.filter(planned => not is_waiting(db, user, own, planned, days.day_at(tx.now)))
   check_none_refused(db, user, tx, herd, unsent)
   for planned in unsent {
+    invariant lemmas.only_adds_requests(old db, db, user, tx.members)
+    invariant lemmas.only_tells_of_requests(old db, db, tx.now)
+    invariant lemmas.counts_what_it_adds(old db, db, tx.user_id, days.day_at(tx.now))
+
     id = tx.new_id()
     added = checked_request(db, user, tx, id, Seen.of(planned.asking), herd, planned.span)
+    spec so_far = db
     send(edit db, edit tx, id, added)
+    proof lemmas.requesting(old db, so_far, db, user, tx.members, id, added)
+    proof lemmas.telling(old db, so_far, db, user, tx.members, tx.now, id, added)
   }
 }
 
@@ -99,6 +106,8 @@ fn checked_request(
   herd: Seen<OwnHerd>,
   span: Span,
 ) -> Stay {
+  claim if succeeds { lemmas.is_new_request(db, result, user, tx.members) }
+
   paddock_id = asking.value.paddock_id
   paddock = access.paddock_to_request(db, user, paddock_id)
   (name, location, price) = (paddock.listing.name, paddock.listing.location, paddock.listing.price)
@@ -127,6 +136,15 @@ fn checked_request(
 }
 
 fn send(edit db: State, edit tx: Tx, id: Str, added: Stay) {
+  claim if succeeds { lemmas.adds_stay(old db, db, id, added) }
+  claim if succeeds {
+    lemmas.adds_step(old db, db, id, Event {
+      at: old tx.now,
+      by: :owner,
+      step: :requested(added.request.leg),
+    })
+  }
+
   db.stays.insert(id, added)
   history.record(edit db, edit tx, id, :owner, :requested(added.request.leg))
 }
