@@ -47,6 +47,10 @@ pub fn Span.within(self, other: Span) -> Span? {
 
 // The runs of its days that are in none of `spans`, earliest first.
 pub fn Span.apart_from(self, spans: [Span]) -> List<Span> {
+  claim every day: Date {
+    covers(result, day) == (@has(day) and not covers(spans, day))
+  }
+
   near = spans.filter(span => span.overlaps(self))
   left = @first.through(@last).filter(day => not near.any(span => span.has(day)))
   joined(left.map(day => Span { first: day, last: day }))

@@ -155,6 +155,20 @@ pub fn own_stays(db: State, user: User) -> List<(Text, Stay, Side)> {
 
 // The stays that the user has requested for one of their herds, each with its id.
 pub fn stays_of_herd(db: State, user: User, herd_id: Str) -> List<(Text, Stay)> {
+  claim every (id, saved) in result {
+    db.stays.row(id) == saved
+      and saved.request.owner_id == user.id
+      and saved.request.herd_id == herd_id
+  }
+
+  claim every id: Text {
+    if db.stays.row(id) is some(saved)
+        and saved.request.owner_id == user.id
+        and saved.request.herd_id == herd_id {
+      any (found, _) in result { found == id }
+    }
+  }
+
   db.stays.all_with_key(it => it.herd, (user.id, herd_id)).to_list()
 }
 

@@ -107,12 +107,16 @@ pub spec fn only_tells_of_requests(before: State, after: State, now: Moment) -> 
 // Either nothing has been added yet, or the user's count for the day has gone up.
 pub spec fn counts_what_it_adds(before: State, after: State, user_id: Str, today: Date) -> Bool {
   identical(after.history, before.history) and identical(after.additions, before.additions)
-    or (every id: Text {
-      id == user_id or after.additions.row(id) == before.additions.row(id)
-    })
-      and after.additions.row(user_id) is some(latest)
-      and latest.day == today
-      and allowance.used(before, user_id, today) < latest.count <= allowance.most_in_a_day
+    or counts_more(before, after, user_id, today)
+}
+
+pub spec fn counts_more(before: State, after: State, user_id: Str, today: Date) -> Bool {
+  (every id: Text {
+    id == user_id or after.additions.row(id) == before.additions.row(id)
+  })
+    and after.additions.row(user_id) is some(latest)
+    and latest.day == today
+    and allowance.used(before, user_id, today) < latest.count <= allowance.most_in_a_day
 }
 
 // This and `adds_step` are what sending one request does.

@@ -51,11 +51,21 @@ export mutation request_plan(
   herd: Seen<OwnHerd>,
   shown: Seen<PlannedRequests>,
 ) {
+  // Afterwards every one of them is waiting, and nothing has been sent that wasn't shown.
+  spec today = days.day_at((old tx).now)
+  claim if succeeds {
+    every planned in shown.value { has_waiting(db, user, herd.value, planned, today) }
+  }
+
+  claim if succeeds { adds_only(shown.value, old db, db, user, herd.value, today) }
+
   own = herd_as_seen(db, user, herd)
   unsent =
     shown.value.filter(planned => not is_waiting(db, user, own, planned, days.day_at(tx.now)))
   check_none_refused(db, user, tx, herd, unsent)
-  for planned in unsent {
+  for done, planned in unsent {
+    invariant tx.now == old tx.now and adds_only(shown.value, old db, db, user, own, today)
+    invariant every sent in unsent[..done] { has_waiting(db, user, own, sent, today) }
     invariant lemmas.only_adds_requests(old db, db, user, tx.members)
     invariant lemmas.only_tells_of_requests(old db, db, tx.now)
     invariant lemmas.counts_what_it_adds(old db, db, tx.user_id, days.day_at(tx.now))
@@ -70,9 +80,57 @@ export mutation request_plan(
 }
 
 fn is_waiting(db: State, user: User, herd: OwnHerd, planned: PlannedRequest, today: Date) -> Bool {
+  claim result == has_waiting(db, user, herd, planned, today)
+
   leg = Leg { span: planned.span, mob: herd.details.mob }
   access.stays_of_herd(db, user, herd.id)
     .any(((_, saved)) => saved.waiting_in(planned.asking.paddock_id, today) == leg)
+}
+
+spec fn has_waiting(
+  db: State,
+  user: User,
+  herd: OwnHerd,
+  planned: PlannedRequest,
+  today: Date,
+) -> Bool {
+  any id: Text {
+    db.stays.row(id) is some(row) and waits_for(row, user, herd, planned, today)
+  }
+}
+
+spec fn waits_for(
+  row: Stay,
+  user: User,
+  herd: OwnHerd,
+  planned: PlannedRequest,
+  today: Date,
+) -> Bool {
+  opaque
+  row.request.owner_id == user.id
+    and row.request.herd_id == herd.id
+    and row.waiting_in(planned.asking.paddock_id, today)
+      == Leg { span: planned.span, mob: herd.details.mob }
+}
+
+// No stay has changed, and each new one is for a shown paddock, days and price.
+spec fn adds_only(
+  shown: [PlannedRequest],
+  before: State,
+  after: State,
+  user: User,
+  herd: OwnHerd,
+  today: Date,
+) -> Bool {
+  every id: Text {
+    if before.stays.row(id) is some(was) {
+      after.stays.row(id) is some(now) and identical(now, was)
+    } else if after.stays.row(id) is some(added) {
+      any planned in shown {
+        waits_for(added, user, herd, planned, today) and added.request.price == planned.asking.price
+      }
+    }
+  }
 }
 
 // This names every paddock that would be refused, and not only the first.
@@ -107,6 +165,15 @@ fn checked_request(
   span: Span,
 ) -> Stay {
   claim if succeeds { lemmas.is_new_request(db, result, user, tx.members) }
+  claim if succeeds {
+    waits_for(
+      result,
+      user,
+      herd.value,
+      PlannedRequest { asking: asking.value, span },
+      days.day_at(tx.now),
+    ) and result.request.price == asking.value.price
+  }
 
   paddock_id = asking.value.paddock_id
   paddock = access.paddock_to_request(db, user, paddock_id)
@@ -143,6 +210,10 @@ fn send(edit db: State, edit tx: Tx, id: Str, added: Stay) {
       by: :owner,
       step: :requested(added.request.leg),
     })
+  }
+
+  claim if succeeds {
+    lemmas.counts_more(old db, db, old tx.user_id, days.day_at(old tx.now))
   }
 
   db.stays.insert(id, added)

@@ -84,6 +84,21 @@ pub data Plan {
 }
 
 pub fn Situation.plan_with(self, picks: [Pick]) -> Plan {
+  claim has_each_day_once(result.parts, @window)
+  claim every part in result.parts { @is_true_part(part) }
+
+  // There's a move wherever the place changes, and nowhere else.
+  spec count = result.parts.size
+  claim result.moves.size == count + 1
+  claim result.moves[0]
+    == @quotes.move(@agreed_place(@window.first.plus_days(-1)), result.parts[0].place())
+  claim every i in 1..count {
+    result.moves[i] == @quotes.move(result.parts[i - 1].place(), result.parts[i].place())
+  }
+
+  claim result.moves[count]
+    == @quotes.move(result.parts[count - 1].place(), @agreed_place(@window.last.plus_days(1)))
+
   parts = @parts_with(picks)
   moves = @moves_around(parts)
   total = parts.sum(part => part.stay?.agistment else 0) + moves.sum(move => move?.cost else 0)
@@ -91,16 +106,39 @@ pub fn Situation.plan_with(self, picks: [Pick]) -> Plan {
   Plan {
     total,
     days_of_grass,
-    per_day: if days_of_grass > 0 { total.div(days_of_grass, :half_up) } else { none },
+    per_day: cost_a_day(total, days_of_grass),
     unquoted_moves: moves.count(move => move is some(made) and made.cost is none),
     parts,
     moves,
   }
 }
 
+fn cost_a_day(total: Dollars, days_of_grass: Int) -> Dollars? {
+  claim (result is none) == (days_of_grass <= 0)
+  claim if result is some(amount) and total >= 0 {
+    price.is_nearest(amount.units, total.units, days_of_grass)
+  }
+
+  if days_of_grass > 0 { total.div(days_of_grass, :half_up) } else { none }
+}
+
 fn Situation.parts_with(self, picks: [Pick]) -> List<Part> {
+  claim has_each_day_once(result, @window) and not result.is_empty()
+  claim every part in result { @is_true_part(part) }
+
   var parts = List<Part>(), day = @window.first
   loop {
+    invariant @window.has(day) and are_in_order(parts)
+    invariant every part in parts {
+      @is_true_part(part) and @window.first <= part.span.first and part.span.last < day
+    }
+
+    invariant every earlier: Date {
+      if @window.first <= earlier < day {
+        any part in parts { part.span.has(earlier) }
+      }
+    }
+
     part = @part_from(day, picks)
     parts.push(part)
     if part.span.last == @window.last { return parts }
@@ -110,6 +148,7 @@ fn Situation.parts_with(self, picks: [Pick]) -> List<Part> {
 
 fn Situation.part_from(self, day: Date, picks: [Pick]) -> Part {
   require @window.has(day)
+  claim result.span.first == day and result.span.last <= @window.last and @is_true_part(result)
 
   if @booking_on(day) is some(booking) {
     span = Span { first: day, last: min(booking.span.last, @window.last) }
@@ -144,4 +183,36 @@ fn Situation.moves_around(self, parts: [Part]) -> List<Move?> {
     to = if i == parts.size { @agreed_place(@window.last.plus_days(1)) } else { parts[i].place() }
     @quotes.move(from, to)
   })
+}
+
+// ## What's true of every plan
+
+// Each day of the window is in exactly one part, and no other day is in any.
+pub spec fn has_each_day_once(parts: [Part], window: Span) -> Bool {
+  are_in_order(parts) and (every part in parts { window.contains(part.span) }) and every day: Date {
+    window.has(day) == any part in parts { part.span.has(day) }
+  }
+}
+
+spec fn are_in_order(parts: [Part]) -> Bool {
+  every later in 0..parts.size {
+    every earlier in 0..later { parts[earlier].span.last < parts[later].span.first }
+  }
+}
+
+// Days without grass have no agreed stay, an agreed stay has all of its days, and a new one fits.
+pub spec fn Situation.is_true_part(self, part: Part) -> Bool {
+  opaque
+  stay = part.stay else return every booking in @bookings { not booking.span.overlaps(part.span) }
+  if stay.standing is :agreed(id) {
+    any booking in @bookings {
+      booking.stay_id == id
+        and booking.paddock_id == stay.paddock_id
+        and booking.span.contains(part.span)
+    }
+  } else {
+    any choice in @choices {
+      choice.paddock_id == stay.paddock_id and @can_add(choice, part.span)
+    }
+  }
 }

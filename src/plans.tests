@@ -235,6 +235,10 @@ test "the screen follows changes, and names the days without grass and what's ou
     wait(5s)
     expect tab.texts(css(".stay .warning")) == ["Your herd has outgrown this stay."]
     expect tab.texts(css(".stay .cost")) == ["$1,100.00", "$6,000.00"]
+
+    // Nothing is saved at midnight.
+    wait_until("03-02", 2m)
+    expect tab.texts(css(".no-grass span"))[0] == "2 Mar to 9 Mar 2027 · 8 days"
   })
 }
 
