@@ -1,6 +1,6 @@
 # Grass Until When
 
-A grazing board for the outback. Landholders offer paddocks with their feed in grazing days. Cattle owners enter a herd and a trucking quote, and see how long each paddock would last it and what a day there costs. Owners request dates, landholders accept or offer a shorter stay, and each is mailed when the other moves. NOTES.md has the rules.
+A grazing board for the outback. Landholders offer paddocks with their feed in grazing days. Cattle owners enter a herd and a trucking quote, and see how long each paddock would last it and what a day there costs. Owners request dates, landholders accept or offer a shorter stay, and each is mailed when the other moves. An owner can also give a herd a season, see it planned across up to six paddocks, and request the whole plan at once. NOTES.md has the rules.
 
 **The app can't tell that two listings are the same ground.** If two accounts list one paddock, or one account lists it under two names, each listing has its own calendar and its own feed. Two owners' herds could then meet there. Wherever this page says "paddock", it means one listing.
 
@@ -26,7 +26,7 @@ No mutation, including one that's added later, can break these. They're also che
 - Each step and message in a stay's history is in the name of whoever added it, with the time at which they did, and nobody edits it. A stay changes only with a step, which describes the move that was made, and a step is only added with a change.
 - What an owner proposes is their herd as it's saved at the time. A herd isn't removed while it has a waiting request or a stay that isn't over.
 - A paddock keeps its name and location while it has a waiting request or a stay that isn't over.
-- Only its landholder edits a paddock, though staff can take it off the board. Only its owner edits a herd.
+- Only its landholder edits a paddock, though staff can take it off the board. Only its owner edits a herd, with its season and its quotes.
 - No account adds paddocks, herds, proposals or messages in more than 500 saves in a day.
 
 A new release checks the first three on the rows that it finds, and doesn't start if they fail. It's proved that this check is enough.
@@ -48,7 +48,16 @@ The server's half and the page's half are proved separately.
 - A stay is sent with a notice that the other side is disabled exactly while they are, and it's waiting or isn't over.
 - Accepting books the proposal in the revision that the person was looking at.
 - The list of stays and a stay's own screen are sent only to its two sides. That screen gets the saved legs and price, and the user's own quote.
-- Only two functions can look inside a saved herd (with its quotes) or a stay's messages, and they do so only for its owner, or for the stay's two sides. The rules on a save read them too, but reply to nobody.
+- Only two functions can look inside a saved herd (with its season and quotes) or a stay's messages, and they do so only for its owner, or for the stay's two sides. The rules on a save read them too, but reply to nobody.
+
+### Of a season and its plan
+- The server names exactly the season's days, from today on, that have no agreed stay, for each of the user's herds that has a season.
+- A plan is sent only to its herd's owner, and is for the saved season's days from today on.
+- Each of those days is in exactly one stay or one run without grass. A run without grass has no agreed day, and a stay that's shown as agreed has every day that's shown.
+- Each new stay is in a ticked paddock that's on the board, isn't under the shortest, and passes the check on a request's days and feed for the herd as it's saved. The search itself isn't proved. Each stay that it picks is checked on every call, and no plan is sent if one doesn't fit.
+- As a plan is laid out, it gets a move wherever the place changes and nowhere else. The moves from and to home add up to the quote, with any odd cent on the way out, and a move between two paddocks goes by their one-way quote in either direction. Dividing the total by the days of grass is right to the nearest cent.
+- If requesting a plan succeeds, every stay that the page sent is then waiting, with those days and that herd. Nothing else is requested, each new request is at the price that was sent, and no other stay changes. If it fails, the store saves none of it.
+- Saving or clearing a season changes no stay or request.
 
 The proofs take Stet's store and its sign-in on trust. They say nothing of a call that panics, which saves nothing.
 
@@ -59,9 +68,12 @@ The proofs take Stet's store and its sign-in on trust. They say nothing of a cal
 ## What's only tested
 - Which day it is in central Australia.
 - That a move which ought to be allowed goes through. That's compared with a plain day-by-day diary over random seasons, and tried in scenes.
+- That a plan is the best by the five tests in NOTES.md, gives a paddock one new stay at most, and has the right total. That's compared with trying every plan, for 6,000 random seasons of up to 11 days, and tried in scenes. Six paddocks and 366 days take the server up to 40 ms, and the page does none of the search.
+- Which of a plan's stays are marked as requested, that those aren't sent again, and that the button sends just the rest. Also that a refusal names its paddocks and mails nobody, and that each request counts toward the 500.
+- That a plan goes by the herd's saved quotes and by the stays on the days before and after it, and says which paddocks have left the board.
 - That a landholder doesn't list the same name and location twice.
 - That requests which hold no days don't slow the check on others.
-- That no other reply gives away a stay, a herd, a quote or who is disabled, even through a count or a refusal.
+- That no other reply gives away a stay, a herd, a season, a quote or who is disabled, even through a count or a refusal.
 - That the two queries for stays pass the user, the time and the current accounts to the functions that are proved.
 - That disabling or enabling someone changes no stay, and that a landholder gets no warning about a herd's size.
 - The shorter stay that's suggested to a landholder, and the sums on the screens for a request and a stay.
@@ -71,12 +83,12 @@ The proofs take Stet's store and its sign-in on trust. They say nothing of a cal
 
 ## Finding your way
 - share/ has the sums that the server and the page both use. Start with feed.stet and forecast.stet.
-- src/ is the server. state.stet and stay.stet are what's saved, rules.stet is what every change has to keep, harms.stet is what must never happen, access.stet says who may do what, allowance.stet how much they may add, and moves.stet is the bargaining. If a rule's proof is lost for `accept` or `leave_early`, add the fact that it needs to lemmas.stet, or to the claims of `move_refusal` if it's about who may move.
-- site/ is the page, which starts in site/src/app.stet. It uses Stet's look, data table, dialogs, tooltips and icons. It leaves out the range slider, since trucks are booked for exact dates, the combobox, since an owner has only a few herds, tabs, since all of a person's stays should show at once, and toasts, since each move changes the screen that it's made on. Stet has no part for a timeline, so that's drawn here.
+- src/ is the server. state.stet and stay.stet are what's saved, rules.stet is what every change has to keep, harms.stet is what must never happen, access.stet says who may do what, allowance.stet how much they may add, and moves.stet is the bargaining. plans.stet gathers what a season's plan goes by, plan_search.stet picks its new stays, and plan.stet lays it out. If a rule's proof is lost for `accept`, `leave_early` or `request_plan`, add the fact that it needs to lemmas.stet, or to the claims of `move_refusal` if it's about who may move.
+- site/ is the page, which starts in site/src/app.stet. It uses Stet's look, data table, dialogs, tooltips and icons. It leaves out the range slider, since trucks are booked for exact dates, the combobox, since an owner has only a few herds and ticks a season's paddocks in a table that compares them, tabs, since all of a person's stays should show at once, and toasts, since each move changes the screen that it's made on. Stet has no part for a timeline, so that's drawn here.
 - Anyone can join, with a code that's mailed to them. Admins give roles, and can demote or disable each other. Staff can invite members and disable them.
 
 ## Putting it online
-Stet's pages are experimental. After changing a saved type, run `stet accept`.
+Stet's pages are experimental. After changing a saved type, run `stet accept`. A release from before seasons can't read a herd that this one has saved, so going back to one takes a backup.
 
 For a hosting service, run `stet release --verify --target x86_64-linux-gnu` and then `stet deploy docker`, which adds a Dockerfile and out/backup. Ship everything in out/, and give it these settings. `stet doc DEPLOY BACKUPS` has the rest.
 - HOST=0.0.0.0 serves other machines, and PORT is 8080 by default. HOSTS lists the names that people call it by, separated by commas, such as notes.example.com or a router's nas.lan or nas.fritz.box. The server refuses any other, apart from an address or a local name such as localhost.

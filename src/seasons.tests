@@ -185,3 +185,17 @@ test "the form says why a season is refused" with test_tabs {
     expect season_of(bo, herd)?.paddock_ids.size == 6
   })
 }
+
+test "a herd has no season to begin with, and keeps its quotes whatever happens to one" {
+  play(() => {
+    bo = joined("bo")
+    (bore, herd) =
+      (offer_paddock(joined("ann"), "Bore", 100), add_herd(bo, "Cows", mob_of(0, 1, 0)))
+    bo.send(Server.board.set_quote(herd, bore, 4_000))
+    expect season_of(bo, herd) is none
+    season = Season { span: between("03-01", "03-31"), paddock_ids: [bore] }
+    save_season(bo, herd, season)
+    bo.send(Server.seasons.clear(herd, Seen.of(some(season))))
+    expect bo.send(Server.board.one(bore, herd)).offer.quote == 4_000
+  })
+}
