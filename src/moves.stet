@@ -63,9 +63,24 @@ export mutation request_plan(
   unsent =
     shown.value.filter(planned => not is_waiting(db, user, own, planned, days.day_at(tx.now)))
   check_none_refused(db, user, tx, herd, unsent)
+  send_all(edit db, edit tx, user, herd, unsent)
+}
+
+// This has no claims, so that the proofs of the rules follow its loop.
+fn send_all(
+  edit db: State,
+  edit tx: Tx,
+  user: User,
+  herd: Seen<OwnHerd>,
+  unsent: [PlannedRequest],
+) {
   for done, planned in unsent {
-    invariant tx.now == old tx.now and adds_only(shown.value, old db, db, user, own, today)
-    invariant every sent in unsent[..done] { has_waiting(db, user, own, sent, today) }
+    invariant tx.now == old tx.now
+      and adds_only(unsent, old db, db, user, herd.value, days.day_at(tx.now))
+    invariant every sent in unsent[..done] {
+      has_waiting(db, user, herd.value, sent, days.day_at(tx.now))
+    }
+
     invariant lemmas.only_adds_requests(old db, db, user, tx.members)
     invariant lemmas.only_tells_of_requests(old db, db, tx.now)
     invariant lemmas.counts_what_it_adds(old db, db, tx.user_id, days.day_at(tx.now))
