@@ -242,6 +242,23 @@ test "the screen follows changes, and names the days without grass and what's ou
   })
 }
 
+test "an agreed stay that runs past the plan is billed for the plan's days, and shows all of its own"
+    with test_tabs {
+  play(() => {
+    farm = three_paddocks()
+    accept_stay(farm.ann, ask_for(farm.bo, farm.bore, farm.herd, between("03-01", "03-31")))
+    end_season(farm, "03-10")
+    tab = farm.bo.open_tab("/herds/{farm.herd}/plan")
+    expect tab.texts(css(".stay > div > *")) == [
+      "Bore",
+      "1 Mar to 10 Mar 2027 · 10 days",
+      "The whole stay is 1 Mar to 31 Mar 2027.",
+      "Agreed",
+    ]
+    expect tab.texts(css(".cost")) == ["$2,000.00", "$1,000.00"]
+  })
+}
+
 test "a plan with no grass has no cost a day, and a season that's over has no plan" with test_tabs {
   play(() => {
     farm = three_paddocks()

@@ -2,6 +2,7 @@
 import icons { Icon }
 import time { Date }
 import ../../share/days { Span }
+import ../../share/legs
 import ../../share/wording
 import ../../src/plan { PlannedStay, Standing }
 import ../../src/plans { ShownPlan }
@@ -72,6 +73,12 @@ view StayRow(name: Str, span: Span, stay: PlannedStay, its_stays: List<ShownStay
         }
       </strong>
       <span>{dates(span)}</span>
+      if stay.standing is :agreed(_)
+          and saved is some(row)
+          and legs.whole_span(row.agreed) is some(whole)
+          and whole != span {
+        <small class="muted">"The whole stay is {wording.span(whole)}."</small>
+      }
       <span class="badge {tone(stay.standing)}">{label(stay.standing)}</span>
       if saved is some(row) and row.is_outgrown {
         <span class="warning">"Your herd has outgrown this stay."</span>
