@@ -1,7 +1,7 @@
 # Notes
 
 ## Open questions about the spec
-None.
+- **Should a landholder be able to save a figure that's less than what's agreed from today on?** "Feed standing now" is to take any number from 0, and to change no stay. But accepted stays must never use more feed than was offered, and that rule comes first. So such a figure is refused, and the landholder is told the lowest that they can give. After a dry spell they can save that one, which stops further bookings, and ask the owner to leave early.
 
 ## Rules that must always hold
 
@@ -10,16 +10,18 @@ Anyone can join, and the same person can be both a landholder and a cattle owner
 
 - **A visitor** sees nothing but the welcome page.
 - **Every member** sees the paddocks on the board, who offers them, how much feed is left and which days are taken. They don't see who took those days.
-- **A landholder** offers paddocks, and only they can change their own. They accept a request, decline it or offer a shorter stay. They see a herd only as it was put to them in a request, and whether it's booked on the days that were asked for.
+- **A landholder** offers paddocks, and only they can change their own or give its figure. They accept a request, decline it or offer a shorter stay. They see a herd only as it was put to them in a request, and whether it's booked on the days that were asked for.
 - **A cattle owner** enters herds, seasons and trucking quotes. Nobody else can see or change those, or a season's plan. They request dates, answer a shorter offer, ask to change a stay, and can leave early.
 - **A stay** and its messages are seen only by its landholder and its cattle owner.
 - **Staff and admins** manage accounts, and disabling someone takes their paddocks off the board. They may disable an owner who has a stay on their own land, and then cancel that stay late or end it. They see no more of herds, seasons, quotes or stays than any other member does.
-- **One account adds at most 500** paddocks, herds, proposals, messages and early ends in a day, all told. Each of a plan's requests counts. Accepting, declining, withdrawing, cancelling and editing don't count.
+- **One account adds at most 500** paddocks, herds, proposals, messages and early ends in a day, all told. Each of a plan's requests counts. Accepting, declining, withdrawing, cancelling, editing and saving a figure don't count.
 
 ### Feed and days
 - A day begins at midnight in central Australia (UTC+9:30, all year), for everyone.
 - A herd's stay is rounded down to whole days.
-- Accepted stays never use more feed than was offered, even if the landholder later lowers the estimate.
+- Accepted stays never use more feed than was offered, even if the landholder later lowers the estimate. So a figure is never less than what's agreed from its day on.
+- Once a figure is saved, the feed left is exactly that figure, less what's agreed from that day on.
+- Saving a figure changes no stay or request.
 - Two owners' herds never share a paddock on the same day. A stay includes both its first and its last day. One owner's two herds may share, and both herds' feed is counted.
 - A herd is never booked into two places on the same day.
 - A stay is one unbroken run of days, with no day counted twice.
@@ -48,7 +50,10 @@ Anyone can join, and the same person can be both a landholder and a cattle owner
 ## Other rules that a user would notice
 - The cattle owner sets the feed weightings, from 0.1 to 3, starting from 0.5 for a calf, 1 for a cow and 1.5 for a bull. The landholder sees them before agreeing, and nothing else stops an owner from understating them.
 - The landholder chooses between a price per head per week and a price per grazing day, in Australian dollars. The app takes no payments.
-- Grass doesn't grow back by itself. A paddock's feed is one total, which past stays count against, so after rain its landholder raises the figure.
+- Grass doesn't grow back by itself. A paddock's first figure is the feed that it's offered with. Its landholder gives a later one as "Feed standing now", on or off the board: a whole number of grazing days from 0 to 100,000,000, for the start of the day on which it's saved. It replaces the one before, even on the same day, and mails nobody.
+- Editing a paddock leaves its feed as it is.
+- In "14,000 of 18,000 grazing days left", the second number is the latest figure. For a paddock from before there were figures, that's the total that its landholder last entered, and all of its stays count against it until they give a new one.
+- A waiting request that a new figure can't feed goes on waiting, but can't be accepted.
 - The board shows the first free run of days from the chosen date, even if a later one is longer. It leaves out the days on which the herd is already booked.
 - A trucking quote is for one herd. It's the total there and back for one paddock, or one way between two paddocks in either direction. The board and a stay's screen use only the first kind, as it is now.
 - "Cheapest" compares only the paddocks that have a quote, once there are two.
