@@ -1,7 +1,7 @@
 # Notes
 
 ## Open questions about the spec
-- **Should a landholder be able to save a figure that's less than what's agreed from today on?** "Feed standing now" is to take any number from 0, and to change no stay. But accepted stays must never use more feed than was offered, and that rule comes first. So such a figure is refused, and the landholder is told the lowest that they can give. After a dry spell they can save that one, which stops further bookings, and ask the owner to leave early.
+- **Should a landholder be able to save a figure that's less than what's agreed from today on?** "Feed standing now" is to take any number from 0, and to change no stay. But accepted stays must never use more feed than was offered, and that rule comes first. So such a figure is refused, and the landholder is told how much is agreed. After a dry spell they can save that amount, which stops further bookings, and ask the owner to leave early.
 
 ## Rules that must always hold
 

@@ -14,6 +14,10 @@ pub type Note = Text where it.char_count() <= 1_000, "Keep this to 1,000 charact
 pub type OfferedFeed = Int
   where 1 <= it <= 100_000_000, "Enter a whole number of grazing days, from 1 to 100,000,000."
 
+pub type StandingFeed = Int
+  where 0 <= it <= 100_000_000, "Enter a whole number of grazing days, from 0 to 100,000,000."
+
+// `feed` is only the paddock's first figure.
 pub data Listing {
   name: Name,
   location: Location,

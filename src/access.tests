@@ -7,7 +7,7 @@ import ../share/feed { mob_of }
 import ../share/season { Season }
 import ./account { joined, signed_in }
 import ./fixtures {
-  accept_stay, add_herd, ask_change, ask_for, asking_for, offer_paddock, resize_herd,
+  accept_stay, add_herd, ask_change, ask_for, asking_for, give_figure, offer_paddock, resize_herd,
   sample_listing, save_season, seen_by, send_request, wait_until,
 }
 import ./main { play }
@@ -232,6 +232,7 @@ fn set_up_stays(name: Str, owner: TestClient, holder: TestClient) {
   _ = holder.send(Server.paddocks.update(paddock, calls.Edit.of(listed, repriced)))
   _ = holder.send(Server.paddocks.update(paddock, calls.Edit.of(repriced, lowered)))
 
+  give_figure(holder, paddock, 500)
   holder.send(Server.paddocks.set_on_board(paddock, false))
   holder.send(Server.paddocks.set_on_board(paddock, true))
 

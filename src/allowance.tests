@@ -3,7 +3,7 @@ import server/scenarios { wait }
 import ../share/days { between }
 import ../share/feed { mob_of }
 import ./account { joined }
-import ./fixtures { accept_stay, add_herd, ask_for, offer_paddock, seen_by }
+import ./fixtures { accept_stay, add_herd, ask_for, give_figure, offer_paddock, seen_by }
 import ./history
 import ./main { play }
 import ./moves
@@ -35,7 +35,7 @@ test "nobody sends a landholder requests without end" {
   })
 }
 
-test "someone who has used the day's allowance can still answer, cancel and edit" {
+test "someone who has used the day's allowance can still answer, cancel, edit and give a figure" {
   set_time_limit(2m)
   play(() => {
     (ann, bo) = (joined("ann"), joined("bo"))
@@ -45,6 +45,7 @@ test "someone who has used the day's allowance can still answer, cancel and edit
     )
     ann.send(Server.moves.offer_shorter(seen_by(ann, ids[2]), between("06-01", "06-01")))
     for _ in 3..=499 { _ = add_herd(ann, "Steers", mob_of(0, 1, 0)) }
+    give_figure(ann, bore, 90)
 
     // One is left, however many ask for it at once.
     writing = Server.history.write(ids[0], "Hello")
@@ -55,5 +56,6 @@ test "someone who has used the day's allowance can still answer, cancel and edit
     ann.send(Server.moves.decline(seen_by(ann, ids[1])))
     ann.send(Server.moves.withdraw(seen_by(ann, ids[2])))
     ann.send(Server.paddocks.set_on_board(bore, false))
+    give_figure(ann, bore, 50)
   })
 }

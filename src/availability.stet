@@ -10,10 +10,10 @@ import ./stay { Stay }
 
 pub fn feed_left(db: State, paddock_id: Str, paddock: Paddock) -> Feed {
   claim if harms.no_wrong_totals(db) {
-    result.units == paddock.listing.feed * 100 - harms.feed_promised(db, paddock_id)
+    result.units == paddock.total_feed().units - harms.feed_promised(db, paddock_id)
   }
 
-  Feed(paddock.listing.feed) - db.booked_in(paddock_id)
+  paddock.total_feed() - db.booked_in(paddock_id)
 }
 
 // The days on which other owners have the paddock.

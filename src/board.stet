@@ -189,8 +189,9 @@ spec fn is_true_shopper(
 
 spec fn is_true_offer(offer: Offer, db: State, user: User, herd: OwnHerd?) -> Bool {
   opaque
-  db.paddocks.row(offer.id)?.listing == offer.listing
-    and offer.feed_left.units == offer.listing.feed * 100 - harms.feed_promised(db, offer.id)
+  db.paddocks.row(offer.id) is some(paddock)
+    and offer.listing == paddock.listing
+    and offer.feed_left.units == paddock.total_feed().units - harms.feed_promised(db, offer.id)
     and availability.are_days_of_others(offer.taken, db, offer.id, user.id)
     and offer.quote == quote_for(db, user, herd, offer.id)
 }

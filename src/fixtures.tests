@@ -32,6 +32,10 @@ pub fn offer_paddock(holder: TestClient, name: Str, feed: Int) -> Text {
   holder.send(Server.paddocks.offer(sample_listing(name, feed)))
 }
 
+pub fn give_figure(holder: TestClient, paddock_id: Str, standing: Int) {
+  holder.send(Server.paddocks.give_figure(paddock_id, standing))
+}
+
 // Returns the herd's id.
 pub fn add_herd(owner: TestClient, name: Str, mob: Mob) -> Text {
   owner.send(Server.herds.add(HerdDetails { name, mob }))

@@ -2,7 +2,6 @@
 // new server starts out free of these harms, and state.stet proves that no change brings one about.
 import time { Date }
 import server/members { Members }
-import ../share/feed { Feed }
 import ../share/legs { Leg }
 import ./state { State }
 import ./stay { Stay }
@@ -81,7 +80,7 @@ pub spec fn totals_follow_stays(before: State, after: State) -> Bool {
 // No paddock has promised feed that it doesn't have.
 pub spec fn no_overgrazing(db: State) -> Bool {
   every id: Text {
-    (db.feed_booked.row(id) else 0) <= Feed(db.paddocks.row(id)?.listing.feed else 0)
+    (db.feed_booked.row(id) else 0) <= (db.paddocks.row(id)?.total_feed() else 0)
   }
 }
 

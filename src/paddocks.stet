@@ -4,12 +4,12 @@ import unicode
 import server/backend { Tx, User }
 import ../share/days
 import ../share/feed { Feed }
-import ../share/listing { Listing }
+import ../share/listing { Listing, StandingFeed }
 import ../share/wording
 import ./access
 import ./allowance
 import ./availability
-import ./state { Paddock, State }
+import ./state { Figure, Paddock, State }
 
 pub data OwnPaddock { key id: Text, listing: Listing, is_on_board: Bool, feed_left: Feed }
 
@@ -55,9 +55,26 @@ export mutation update(
     check_not_listed_twice(db, user, id, offered)
   }
 
-  check_covers_stays(db, id, offered)
-  db.paddocks.put(id, Paddock { ..saved, listing: offered })
+  edited = Paddock { ..saved, listing: offered }
+  check_covers_stays(db, id, edited)
+  db.paddocks.put(id, edited)
   offered
+}
+
+// Saves how much feed was standing at the start of today, in place of any earlier figure.
+export mutation give_figure(user: User, edit db: State, edit tx: Tx, id: Text, feed: StandingFeed) {
+  saved = access.own_paddock(db, user, id)
+  today = days.day_at(tx.now)
+  figure = Figure { standing: feed, day: today, eaten_before: db.eaten_in(id, today) }
+  to_come = db.booked_in(id) - figure.eaten_before
+  if Feed(feed) < to_come {
+    fail calls.invalid(
+      "Agreed stays use {wording.grazing_days(to_come)} from today on, so the figure can't be less.",
+      field: "feed",
+    )
+  }
+
+  db.paddocks.put(id, Paddock { ..saved, figure })
 }
 
 export mutation set_on_board(user: User, edit db: State, id: Text, is_on_board: Bool) {
@@ -71,9 +88,9 @@ pub fn take_all_off_board(edit db: State, holder_id: Str) {
   }
 }
 
-fn check_covers_stays(db: State, id: Str, offered: Listing) {
+fn check_covers_stays(db: State, id: Str, edited: Paddock) {
   booked = db.booked_in(id)
-  if Feed(offered.feed) < booked {
+  if edited.total_feed() < booked {
     fail calls.invalid(
       "Accepted stays use {wording.grazing_days(booked)}, so you can't offer less.",
       field: "feed",

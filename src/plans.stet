@@ -254,7 +254,7 @@ spec fn fits(db: State, user: User, herd_id: Str, paddock_id: Str, leg: Leg, tod
     and paddock.listing.open.contains(leg.span)
     and not db.has_other_owner(paddock_id, user.id, leg.span)
     and is_unbooked(db, user, herd_id, leg.span)
-    and harms.feed_promised(db, paddock_id) + leg.feed().units <= paddock.listing.feed * 100
+    and harms.feed_promised(db, paddock_id) + leg.feed().units <= paddock.total_feed().units
 }
 
 // A request for a plan's new stay passes the check on its days and feed.
@@ -329,7 +329,7 @@ spec fn is_true_choice(choice: Choice, db: State, user: User, today: Date) -> Bo
     and access.is_on_offer(db, user, today, choice.paddock_id)
     and choice.pasture.open == paddock.listing.open
     and choice.pasture.feed_left.units
-      == paddock.listing.feed * 100 - harms.feed_promised(db, choice.paddock_id)
+      == paddock.total_feed().units - harms.feed_promised(db, choice.paddock_id)
     and availability.are_days_of_others(choice.pasture.taken, db, choice.paddock_id, user.id)
 }
 

@@ -5,7 +5,6 @@ import time { Date }
 import server/members { Members }
 import server/private_rows
 import ../share/days { Span }
-import ../share/feed { Feed }
 import ../share/legs { Leg }
 import ../share/steps { Step }
 import ./allowance
@@ -421,14 +420,14 @@ pub fn feed_is_enough(before: State, after: State) -> Bool {
   })
 
   estimates_cover = after.paddocks.all_changes(before.paddocks, (id, was, now) => {
-    (now?.listing.feed else 0) >= (was?.listing.feed else 0) or is_within_feed(after, id)
+    (now?.total_feed() else 0) >= (was?.total_feed() else 0) or is_within_feed(after, id)
   })
 
   bookings_fit and estimates_cover
 }
 
 fn is_within_feed(db: State, paddock_id: Str) -> Bool {
-  (db.feed_booked.get(paddock_id) else 0) <= Feed(db.paddocks.get(paddock_id)?.listing.feed else 0)
+  (db.feed_booked.get(paddock_id) else 0) <= (db.paddocks.get(paddock_id)?.total_feed() else 0)
 }
 
 // ## Days

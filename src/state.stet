@@ -7,7 +7,8 @@ import server/saved_state
 import server/store
 import ../share/days { Span }
 import ../share/feed { Feed, Mob }
-import ../share/listing { Listing, Name }
+import ../share/legs
+import ../share/listing { Listing, Name, StandingFeed }
 import ../share/price { Quote }
 import ../share/season { Season }
 import ../share/steps { Step }
@@ -21,7 +22,22 @@ import ./trucking { Pair }
 pub type UserName = Text
   where not it.is_blank() and it.char_count() <= 100, "Enter a name of up to 100 characters."
 
-pub data Paddock { holder_id: Text, listing: Listing, is_on_board: Bool = true }
+// `figure` is none while the paddock still goes by the feed that it was offered with.
+pub data Paddock {
+  holder_id: Text,
+  listing: Listing,
+  is_on_board: Bool = true,
+  figure: Figure? = none,
+}
+
+// What a landholder says was standing at the start of `day`. `eaten_before` is what the paddock's
+// stays had used by then, which can be saved since days that have passed never change.
+pub data Figure { standing: StandingFeed, day: Date, eaten_before: Feed }
+
+pub fn Paddock.latest_figure(self) -> StandingFeed { @figure?.standing else @listing.feed }
+
+// The most that all of its stays may use, whether they're past or still to come.
+pub fn Paddock.total_feed(self) -> Feed { Feed(@latest_figure()) + (@figure?.eaten_before else 0) }
 
 pub data PaddockIndexes { holder: store.Index<Text> }
 
@@ -287,6 +303,12 @@ pub fn State.paddock_of(self, row: Stay) -> Paddock {
 }
 
 pub fn State.booked_in(self, paddock_id: Str) -> Feed { @feed_booked.get(paddock_id) else 0 }
+
+// What the paddock's stays use on the days before `day`.
+pub fn State.eaten_in(self, paddock_id: Str, day: Date) -> Feed {
+  rows = @stays.all_with_key(it => it.booked_paddock, paddock_id).to_list()
+  rows.sum(((_, row)) => legs.total_feed(legs.before(row.agreed, day)))
+}
 
 // Whether the paddock has a request that's waiting, or a stay that isn't over.
 pub fn State.is_spoken_for(self, paddock_id: Str, today: Date) -> Bool {
