@@ -16,11 +16,13 @@ import ./state { Paddock, State }
 import ./stay { Stay }
 import ./trucking
 
-// `taken` is the days that other owners have, and `quote` is the user's own, for the chosen herd.
+// `figure` is the landholder's latest, `taken` is the days that other owners have, and `quote` is
+// the user's own, for the chosen herd.
 pub data Offer {
   key id: Text,
   listing: Listing,
   holder: Text,
+  figure: Int,
   feed_left: FeedLeft,
   taken: List<Span>,
   quote: Quote?,
@@ -160,6 +162,7 @@ fn offer_of(db: State, user: User, id: Str, paddock: Paddock, quote: Quote?) -> 
     id,
     listing: paddock.listing,
     holder: account.name_of(db, paddock.holder_id),
+    figure: paddock.latest_figure(),
     feed_left: availability.feed_left(db, id, paddock),
     taken: availability.taken_by_others(db, id, user.id),
     quote,
@@ -191,6 +194,7 @@ spec fn is_true_offer(offer: Offer, db: State, user: User, herd: OwnHerd?) -> Bo
   opaque
   db.paddocks.row(offer.id) is some(paddock)
     and offer.listing == paddock.listing
+    and offer.figure == (paddock.figure?.standing else paddock.listing.feed)
     and offer.feed_left.units == paddock.total_feed().units - harms.feed_promised(db, offer.id)
     and availability.are_days_of_others(offer.taken, db, offer.id, user.id)
     and offer.quote == quote_for(db, user, herd, offer.id)

@@ -1,6 +1,7 @@
 // A landholder says how much feed is standing now.
 import calls { Edit }
 import tasks
+import test_tabs { BrowserTab, css }
 import server/scenarios { TestClient, anonymous, checkpoint, kill, start, wait }
 import ../share/days { between, on }
 import ../share/feed { Group, Mob, mob_of }
@@ -202,5 +203,79 @@ test "of a low figure and an acceptance at the same moment, only one is saved" {
 
     expect statuses.sorted() == [200, 400]
     expect feed_left(bo, bore) == if statuses[0] == 200 { 12_000 } else { 5_000 }
+  })
+}
+
+// ## The screens
+
+fn save_figure(tab: BrowserTab, typed: Str) {
+  tab.type("Feed standing now", typed)
+  tab.click("Save the figure")
+}
+
+fn gauge(tab: BrowserTab) -> Text { tab.texts(css(".feed p")).join(", ") }
+
+test "the board shows the latest figure, and the stay that it would feed" with test_tabs {
+  play(() => {
+    bore = agreed_deal(between("03-01", "03-20")).bore
+    wait_until("04-01")
+    (own, board) = (signed_in("ann").open_tab("/paddocks/{bore}"), signed_in("bo").open_tab("/"))
+    browsing = joined("cy").open_tab("/")
+    expect gauge(browsing) == "16,000 of 18,000 grazing days left"
+
+    save_figure(own, "5,000")
+    expect gauge(own) == "5,000 of 5,000 grazing days left" and own.value("Feed standing now") == ""
+    own.click("My paddocks")
+    wait(15s)
+    expect gauge(own) == "5,000 of 5,000 grazing days left" and gauge(browsing) == gauge(own)
+    expect board.texts(css(".length span")) == ["50 days from 1 Apr"]
+    expect board.texts(css(".until strong")) == ["20 May 2027"]
+    board.visit("/grass/{bore}")
+    expect gauge(board) == "5,000 of 5,000 grazing days left"
+  })
+}
+
+test "a landholder gives figures part way through a stay, on or off the board" with test_tabs {
+  play(() => {
+    Deal { ann, bore, .. } = agreed_deal(between("03-01", "04-09"))
+    ann.send(Server.paddocks.set_on_board(bore, each(true, false)))
+    wait_until("03-21")
+    tab = ann.open_tab("/paddocks/{bore}")
+    save_figure(tab, "5000")
+    expect gauge(tab) == "3,000 of 5,000 grazing days left"
+    expect tab.attribute(css(".gauge div"), "style") == "width: 60%;"
+
+    // The same number on a later day is a new figure.
+    wait(24h)
+    save_figure(tab, "5000")
+    expect gauge(tab) == "3,100 of 5,000 grazing days left"
+
+    save_figure(tab, "1899")
+    expect tab.has_text(css(".field-error"), "Agreed stays use 1,900 grazing days from today on")
+    expect tab.value("Feed standing now") == "1899"
+    expect gauge(tab) == "3,100 of 5,000 grazing days left"
+  })
+}
+
+test "a mistyped figure is explained, and 0 leaves a paddock on the board with no stay"
+    with test_tabs {
+  play(() => {
+    (ann, bo) = (joined("ann"), joined("bo"))
+    bore = offer_paddock(ann, "Bore", 18_000)
+    tab = ann.open_tab("/paddocks/{bore}")
+    for typed in ["-1", "12.5", "100,000,001", ""] {
+      save_figure(tab, typed)
+      expect tab.count(css(".field-error")) == 1
+      expect gauge(tab) == "18,000 of 18,000 grazing days left"
+    }
+
+    save_figure(tab, "0")
+    expect gauge(tab) == "0 of 0 grazing days left" and tab.count(css(".gauge div")) == 0
+    _ = add_herd(bo, "Cows", mob_of(0, 100, 0))
+    board = bo.open_tab("/")
+    expect board.texts(css(".paddock strong")) == ["Bore"]
+    expect board.is_visible("Less than a day's feed") and board.count(css(".until strong")) == 0
+    board.visit("/grass/{bore}")
+    expect gauge(board) == "0 of 0 grazing days left" and not board.is_visible("Feed standing now")
   })
 }

@@ -11,13 +11,21 @@ import ./allowance
 import ./availability
 import ./state { Figure, Paddock, State }
 
-pub data OwnPaddock { key id: Text, listing: Listing, is_on_board: Bool, feed_left: Feed }
+// `figure` is the landholder's latest.
+pub data OwnPaddock {
+  key id: Text,
+  listing: Listing,
+  is_on_board: Bool,
+  figure: Int,
+  feed_left: Feed,
+}
 
 fn shown(db: State, id: Str, paddock: Paddock) -> OwnPaddock {
   OwnPaddock {
     id,
     listing: paddock.listing,
     is_on_board: paddock.is_on_board,
+    figure: paddock.latest_figure(),
     feed_left: availability.feed_left(db, id, paddock),
   }
 }

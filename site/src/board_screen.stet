@@ -97,7 +97,7 @@ view OfferCard(offer: Offer) {
     <hgroup>
       <h2><a href="/grass/{offer.id}">{offer.listing.name}</a></h2><p>{offer.listing.location}</p>
     </hgroup>
-    <FeedGauge offered={offer.listing.feed} left={offer.feed_left}/>
+    <FeedGauge figure={offer.figure} left={offer.feed_left}/>
     <dl class="facts">
       <Fact label="Open">{wording.span(offer.listing.open)}</Fact>
       <Fact label="Price">{wording.rate(offer.listing.price)}</Fact>

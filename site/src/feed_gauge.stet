@@ -2,14 +2,14 @@
 import ../../share/feed { Feed }
 import ../../share/wording
 
-pub view FeedGauge(offered: Int, left: Feed) {
+pub view FeedGauge(figure: Int, left: Feed) {
   <div class="two-lines feed">
     <p>
       <strong class="figure">{wording.amount(left)}</strong>
-      " of {wording.grazing_days(Feed(offered))} left"
+      " of {wording.grazing_days(Feed(figure))} left"
     </p>
     <div class="gauge" aria-hidden="true">
-      <div style.width="{100.0 * F64(left) / F64(offered)}%"></div>
+      if figure > 0 { <div style.width="{100.0 * F64(left) / F64(figure)}%"></div> }
     </div>
   </div>
 }

@@ -47,7 +47,7 @@ view PaddockCard(paddock: OwnPaddock, waiting: Int) {
         <span class="badge">"Off the board"</span>
       }
     </header>
-    <FeedGauge offered={offered.feed} left={paddock.feed_left}/>
+    <FeedGauge figure={paddock.figure} left={paddock.feed_left}/>
     <dl class="facts">
       <Fact label="Open">{wording.span(offered.open)}</Fact>
       <Fact label="Price">{wording.rate(offered.price)}</Fact>

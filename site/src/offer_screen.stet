@@ -62,7 +62,7 @@ view OfferScreen(
 view About(offer: Offer) {
   <aside class="card stack">
     <h2>"About the paddock"</h2>
-    <FeedGauge offered={offer.listing.feed} left={offer.feed_left}/>
+    <FeedGauge figure={offer.figure} left={offer.feed_left}/>
     <dl class="facts">
       <Fact label="Open">{wording.span(offer.listing.open)}</Fact>
       <Fact label="Price">{wording.rate(offer.listing.price)}</Fact>

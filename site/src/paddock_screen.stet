@@ -4,7 +4,7 @@ import ../../share/wording
 import ../../src/paddocks { OwnPaddock }
 import ../../src/stays { ShownStay }
 import ./feed_gauge { FeedGauge }
-import ./layout { Fact, Shell }
+import ./layout { Fact, Field, Shell }
 import ./stay_list { StaySections }
 import ./timeline { Timeline, shaded }
 
@@ -32,6 +32,7 @@ view PaddockScreen(id: Text) at "/paddocks/{id}" in Shell {
   <div class="beside">
     <div class="stack">
       <Season paddock={@paddock} its_stays={@its_stays}/>
+      <FigureForm id={id}/>
       if @its_stays.is_empty() {
         <p class="empty">"Nobody has asked for this paddock yet."</p>
       }
@@ -58,10 +59,30 @@ view Season(paddock: OwnPaddock, its_stays: List<ShownStay>) {
   proposed = its_stays.filter_map(row => row.proposal?.leg.span)
 
   <div class="card stack">
-    <FeedGauge offered={paddock.listing.feed} left={paddock.feed_left}/>
+    <FeedGauge figure={paddock.figure} left={paddock.feed_left}/>
     <Timeline
       window={paddock.listing.open}
       bands={shaded(agreed, :agreed) + shaded(proposed, :proposed)}
     />
   </div>
+}
+
+// It starts blank, since each figure is a fresh look at the paddock and not an edit of the last.
+view FigureForm(id: Str) {
+  <form
+    class="card"
+    on.submit={
+      await Server.paddocks.give_figure(id, form)
+      form.reset()
+    }
+  >
+    <Field
+      label="Feed standing now"
+      hint="Count all that was standing at the start of today, in grazing days. Agreed days from today on are taken off for you."
+      name="feed"
+      inputmode="numeric"
+      required
+    />
+    <footer><button class="primary">"Save the figure"</button></footer>
+  </form>
 }
