@@ -17,7 +17,7 @@ pub type OfferedFeed = Int
 pub type StandingFeed = Int
   where 0 <= it <= 100_000_000, "Enter a whole number of grazing days, from 0 to 100,000,000."
 
-// `feed` is only the paddock's first figure.
+// `feed` is only the paddock's first figure, and isn't edited.
 pub data Listing {
   name: Name,
   location: Location,

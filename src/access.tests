@@ -228,16 +228,15 @@ fn set_up_stays(name: Str, owner: TestClient, holder: TestClient) {
   listed = sample_listing("{name}'s bore", 10_000)
   var repriced = copy listed
   repriced.price.basis = :grazing_day
-  lowered = sample_listing("{name}'s bore", 500)
   _ = holder.send(Server.paddocks.update(paddock, calls.Edit.of(listed, repriced)))
-  _ = holder.send(Server.paddocks.update(paddock, calls.Edit.of(repriced, lowered)))
+  _ = holder.send(Server.paddocks.update(paddock, calls.Edit.of(repriced, listed)))
 
   give_figure(holder, paddock, 500)
   holder.send(Server.paddocks.set_on_board(paddock, false))
   holder.send(Server.paddocks.set_on_board(paddock, true))
 
   // The search can't replay a request whose paddock was read from the board, as `ask_for` does.
-  asking = asking_for(paddock, lowered)
+  asking = asking_for(paddock, listed)
   herd = add_herd(owner, "{name}'s breeders", mob_of(0, 10, 0))
   owner.send(Server.board.set_quote(herd, paddock, 555))
   agreed = send_request(owner, asking, herd, between("03-05", "03-14"))

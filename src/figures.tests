@@ -187,6 +187,16 @@ test "a figure is for one paddock, and outlasts a restart and a spell off the bo
   })
 }
 
+test "an edit can't change the feed, before a figure or after one" {
+  play(() => {
+    Deal { ann, bo, bore, .. } = agreed_deal(between("03-01", "03-10"))
+    if each(false, true) { give_figure(ann, bore, 18_000) }
+    was = sample_listing("Bore", 18_000)
+    change = Edit.of(was, sample_listing("Bore", each(1, 99_000)))
+    expect ann.send(Server.paddocks.update(bore, change)) == was and feed_left(bo, bore) == 17_000
+  })
+}
+
 test "of a low figure and an acceptance at the same moment, only one is saved" {
   play(() => {
     Deal { ann, bo, bore, id, .. } = requested_deal(between("04-01", "05-30"))
@@ -254,6 +264,22 @@ test "a landholder gives figures part way through a stay, on or off the board" w
     expect tab.has_text(css(".field-error"), "Agreed stays use 1,900 grazing days from today on")
     expect tab.value("Feed standing now") == "1899"
     expect gauge(tab) == "3,100 of 5,000 grazing days left"
+  })
+}
+
+test "the form for editing has no feed, and doesn't undo a figure that's saved while it's open"
+    with test_tabs {
+  play(() => {
+    Deal { ann, bore, .. } = agreed_deal(between("03-01", "04-09"))
+    wait_until("03-21")
+    tab = ann.open_tab("/paddocks/{bore}/edit")
+    expect not tab.screen().contains("Feed")
+    tab.type("Price ($)", "8")
+    give_figure(ann, bore, 5_000)
+    wait(15s)
+    tab.click("Save")
+    expect tab.is_visible("$8.00 per head per week")
+    expect gauge(tab) == "3,000 of 5,000 grazing days left"
   })
 }
 

@@ -6,8 +6,8 @@ import ../share/feed { mob_of }
 import ../share/legs { cows }
 import ./account { joined, signed_in }
 import ./fixtures {
-  accept_stay, add_herd, ask_change, ask_for, asking_for, feed_left, offer_paddock, sample_listing,
-  seen_by, stay_of,
+  accept_stay, add_herd, ask_change, ask_for, asking_for, feed_left, give_figure, offer_paddock,
+  sample_listing, seen_by, stay_of,
 }
 import ./main { play }
 import ./paddocks
@@ -147,11 +147,10 @@ test "a landholder can lower the estimate to what's booked, and no further" {
     (bore, herd) = (offer_paddock(ann, "Bore", 1_000), add_herd(bo, "Cows", mob_of(0, 10, 0)))
     accept_stay(ann, ask_for(bo, bore, herd, between("03-05", "03-14")))
     waiting = ask_for(bo, bore, herd, between("04-01", "04-01"))
-    was = sample_listing("Bore", 1_000)
-    expect ann.send(
-      Server.paddocks.update(bore, calls.Edit.of(was, sample_listing("Bore", 99)))
-    ) fails e and e.message == "Accepted stays use 100 grazing days, so you can't offer less."
-    _ = ann.send(Server.paddocks.update(bore, calls.Edit.of(was, sample_listing("Bore", 100))))
+    expect give_figure(ann, bore, 99) fails e
+      and e.message
+        == "Agreed stays use 100 grazing days from today on, so the figure can't be less."
+    give_figure(ann, bore, 100)
     expect accept_stay(ann, waiting) fails e and e.message.contains("less than a day's feed")
   })
 }

@@ -48,6 +48,7 @@ export mutation offer(user: User, edit db: State, edit tx: Tx, offered: Listing)
   id
 }
 
+// This leaves the feed as it is, whatever is sent for it.
 export mutation update(
   user: User,
   edit db: State,
@@ -56,16 +57,14 @@ export mutation update(
   change: Edit<Listing>,
 ) -> Listing {
   saved = access.own_paddock(db, user, id)
-  offered = change.over(saved.listing)
+  offered = Listing { ..change.over(saved.listing), feed: saved.listing.feed }
   if offered.open != saved.listing.open { check_not_over(offered, tx.now) }
   if offered.name != saved.listing.name or offered.location != saved.listing.location {
     check_not_spoken_for(db, id, tx.now)
     check_not_listed_twice(db, user, id, offered)
   }
 
-  edited = Paddock { ..saved, listing: offered }
-  check_covers_stays(db, id, edited)
-  db.paddocks.put(id, edited)
+  db.paddocks.put(id, Paddock { ..saved, listing: offered })
   offered
 }
 
@@ -93,16 +92,6 @@ export mutation set_on_board(user: User, edit db: State, id: Text, is_on_board: 
 pub fn take_all_off_board(edit db: State, holder_id: Str) {
   for id in db.paddocks.all_with_key(it => it.holder, holder_id).keys() {
     _ = db.paddocks.update(id, paddock => { paddock.is_on_board = false })
-  }
-}
-
-fn check_covers_stays(db: State, id: Str, edited: Paddock) {
-  booked = db.booked_in(id)
-  if edited.total_feed() < booked {
-    fail calls.invalid(
-      "Accepted stays use {wording.grazing_days(booked)}, so you can't offer less.",
-      field: "feed",
-    )
   }
 }
 

@@ -74,6 +74,11 @@ fn relist(holder: TestClient, id: Str, name: Str, location: Str = "Boulia, Qld")
   _ = holder.send(Server.paddocks.update(id, Edit.of(was, Listing { ..was, name, location })))
 }
 
+fn describing(description: Str) -> Edit<Listing> {
+  was = sample_listing("Bore", 100)
+  Edit.of(was, Listing { ..was, description })
+}
+
 test "a listing isn't turned into other ground while a request is waiting or a stay isn't over" {
   play(() => {
     (ann, bo) = (joined("ann"), joined("bo"))
@@ -84,12 +89,7 @@ test "a listing isn't turned into other ground while a request is waiting or a s
     expect relist(ann, bore, "Creek") fails e and e.message.contains("isn't over")
     expect relist(ann, bore, "Bore", "Winton, Qld") fails e and e.message.contains("isn't over")
     expect offer_paddock(ann, "Bore", 100) fails e and e.message.contains("already have")
-    _ = ann.send(
-      Server.paddocks.update(
-        bore,
-        Edit.of(sample_listing("Bore", 100), sample_listing("Bore", 200)),
-      )
-    )
+    _ = ann.send(Server.paddocks.update(bore, describing("New yards")))
 
     wait(24h)
     relist(ann, bore, "Creek", "Winton, Qld")
@@ -136,14 +136,12 @@ test "an edit from an old screen, or from someone else, saves nothing" {
   play(() => {
     (ann, bo) = (joined("ann"), joined("bo"))
     id = offer_paddock(ann, "Bore", 100)
-    change = Edit.of(sample_listing("Bore", 100), sample_listing("Bore", 300))
+    change = describing("Old yards")
     expect bo.send(Server.paddocks.update(id, change)) fails e and e.kind is :not_found
     expect bo.send(Server.paddocks.set_on_board(id, false)) fails e and e.kind is :not_found
-    _ = ann.send(
-      Server.paddocks.update(id, Edit.of(sample_listing("Bore", 100), sample_listing("Bore", 200)))
-    )
+    _ = ann.send(Server.paddocks.update(id, describing("New yards")))
     expect ann.send(Server.paddocks.update(id, change)) fails e and e.code == "changed_elsewhere"
-    expect ann.send(Server.paddocks.one(id)).listing.feed == 200
+    expect ann.send(Server.paddocks.one(id)).listing.description == "New yards"
   })
 }
 
@@ -179,7 +177,5 @@ test "a landholder sees the feed that's left, the calendar and the income of eac
     expect tab.attribute(css(".gauge div"), "style") == "width: 75%;"
     expect tab.attribute(css(".band.agreed"), "style") == "left: 25%; width: 25%;"
     expect tab.attribute(css(".band.proposed"), "style") == "left: 75%; width: 5%;"
-    tab.click("Edit")
-    expect tab.has_text(css(".tally"), "use 250 grazing days")
   })
 }

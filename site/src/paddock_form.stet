@@ -1,10 +1,8 @@
 // Offering a paddock, and editing the offer.
 import editing { Draft }
 import router
-import ../../share/feed { Feed }
 import ../../share/listing { Listing }
 import ../../share/price { Basis }
-import ../../share/wording
 import ../../src/paddocks
 import ./layout { Field, Shell }
 
@@ -22,7 +20,7 @@ view NewPaddock() at "/paddocks/new" in Shell {
       router.push("/paddocks/{id}")
     }
   >
-    <ListingFields draft={edit @draft}/>
+    <ListingFields draft={edit @draft} asks_for_feed={true}/>
     <footer>
       <button class="primary">"Put it on the board"</button>
       <button type="button" on.click={router.push("/paddocks")}>"Cancel"</button>
@@ -50,7 +48,7 @@ view EditPaddock(id: Text) at "/paddocks/{id}/edit" in Shell {
       router.push("/paddocks/{id}")
     }
   >
-    <ListingFields draft={edit @draft} booked={Feed(@paddock.listing.feed) - @paddock.feed_left}/>
+    <ListingFields draft={edit @draft} asks_for_feed={false}/>
     <footer>
       <button class="primary">"Save"</button>
       <button type="button" on.click={router.push("/paddocks/{id}")}>"Cancel"</button>
@@ -58,7 +56,7 @@ view EditPaddock(id: Text) at "/paddocks/{id}/edit" in Shell {
   </form>
 }
 
-view ListingFields(edit draft: Draft<Listing>, booked: Feed = 0) {
+view ListingFields(edit draft: Draft<Listing>, asks_for_feed: Bool) {
   <div class="field-row">
     <Field label="Paddock name" value={edit @draft.name} placeholder="Bore Paddock" required/>
     <Field
@@ -68,17 +66,14 @@ view ListingFields(edit draft: Draft<Listing>, booked: Feed = 0) {
       required
     />
   </div>
-  <Field
-    label="Feed, in grazing days"
-    hint="One grazing day is a day's feed for a standard adult animal. Grass that would carry 200 cows for 60 days is 12,000."
-    inputmode="numeric"
-    value={edit @draft.feed}
-    required
-  />
-  if booked > 0 {
-    <p class="tally">
-      "Accepted stays, past and to come, use {wording.grazing_days(booked)}. Include those in your figure."
-    </p>
+  if asks_for_feed {
+    <Field
+      label="Feed, in grazing days"
+      hint="One grazing day is a day's feed for a standard adult animal. Grass that would carry 200 cows for 60 days is 12,000."
+      inputmode="numeric"
+      value={edit @draft.feed}
+      required
+    />
   }
   <div class="field-row">
     <Field label="Open from" type="date" value={edit @draft.open.first} required/>
