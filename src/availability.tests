@@ -8,7 +8,8 @@ import ../share/days { on }
 import ../share/feed { mob_of }
 import ./account { joined, signed_in }
 import ./fixtures {
-  accept_stay, add_herd, ask_change, ask_for, offer_paddock, resize_herd, seen_by, stay_of,
+  accept_stay, add_herd, ask_change, ask_for, give_figure, offer_paddock, resize_herd, seen_by,
+  stay_of,
 }
 import ./main { play }
 import ./moves
@@ -20,7 +21,18 @@ const offered = 60
 // Days count from 1 March. Herds 0 and 1 are one owner's, and herd 2 is another's.
 data Plan { stay: Int, herd: Int, first: Int, last: Int, cows: Int }
 data Line { stay: Int, herd: Int, day: Int, cows: Int }
-data Diary { today: Int = 0, lines: List<Line> = [], cows: List<Int> = [1, 1, 1] }
+
+data Diary {
+  today: Int = 0,
+  lines: List<Line> = [],
+  cows: List<Int> = [1, 1, 1],
+  figure: Int = offered,
+  figure_day: Int = 0,
+}
+
+fn eaten_from(lines: [Line], day: Int) -> Int {
+  lines.filter(line => line.day >= day).sum(line => line.cows)
+}
 
 // The lines if the plan were agreed, or none if the brief forbids it.
 fn Diary.lines_with(self, plan: Plan) -> List<Line>? {
@@ -33,7 +45,7 @@ fn Diary.lines_with(self, plan: Plan) -> List<Line>? {
     lines.push(Line { stay: plan.stay, herd: plan.herd, day, cows: plan.cows })
   }
 
-  if plan.first < @today or lines.sum(line => line.cows) > offered { none } else { lines }
+  if plan.first < @today or eaten_from(lines, @figure_day) > @figure { none } else { lines }
 }
 
 fn Diary.days_of(self, stay: Int) -> List<(Int, Int)> {
@@ -139,9 +151,21 @@ fn Season.try_taking_back(edit self, id: Str, plan: Plan, edit dice: random.Rng)
   @owners[plan.herd / 2] = signed_in(name)
 }
 
+// The landholder says that this much is standing, over what's still to be eaten.
+fn Season.ride_round(edit self, spare: Int) {
+  figure = max(0, eaten_from(@diary.lines, @diary.today) + spare)
+  is_refused = give_figure(@holder, @paddock, figure) fails _
+  expect is_refused == (figure < eaten_from(@diary.lines, @diary.today))
+  if not is_refused { (@diary.figure, @diary.figure_day) = (figure, @diary.today) }
+}
+
+fn Season.check_feed(self) {
+  shown = @holder.send(Server.paddocks.one(@paddock))
+  expect shown.figure == @diary.figure
+  expect shown.feed_left == Feed(@diary.figure - eaten_from(@diary.lines, @diary.figure_day))
+}
+
 fn Season.check(self) {
-  expect @holder.send(Server.paddocks.one(@paddock)).feed_left
-    == Feed(offered - @diary.lines.sum(line => line.cows))
   for (id, plan) in @stays {
     on_server = stay_of(@holder, id).agreed.flat_map(leg => {
       leg.span.first.through(leg.span.last)
@@ -170,6 +194,7 @@ test "the server books exactly what a day-by-day diary allows" (seed: sim.Seed) 
 
     var dice = random.new(seed)
     for _ in 0..48 {
+      if dice.below(12) == 0 { season.ride_round(dice.below(40) - 8) }
       roll = dice.below(12)
       if roll == 0 {
         wait(24h)
@@ -191,6 +216,8 @@ test "the server books exactly what a day-by-day diary allows" (seed: sim.Seed) 
           season.try_taking_back(id, plan, edit dice)
         }
       }
+
+      season.check_feed()
     }
 
     season.check()
