@@ -76,6 +76,7 @@ proof fn no_day_is_missed(legs: [Leg], day: Date) {
 pub fn before(legs: [Leg], day: Date) -> List<Leg> {
   claim is_all_before(result, legs, day)
   claim feed_units(result) == feed_units_before(legs, day) <= feed_units(legs)
+  claim eat_the_same_before(result, legs, day)
   claim if run_on(legs) { run_on(result) }
   claim if run_on(legs) and result.last() is some(part) {
     part.span.last.day_number() + 1 == day.day_number()
@@ -95,6 +96,12 @@ pub fn before(legs: [Leg], day: Date) -> List<Leg> {
     }
 
     invariant feed_units(kept) == feed_units_before(legs[..done], day) <= feed_units(legs[..done])
+    invariant every earlier: Date {
+      if earlier <= day {
+        feed_units_before(kept, earlier) == feed_units_before(legs[..done], earlier)
+      }
+    }
+
     invariant if run_on(legs) {
       run_on(kept)
         and (done == 0
@@ -135,6 +142,13 @@ fn Leg.before(self, day: Date) -> Leg? {
     @span.first >= day and eaten_before(self, day) == 0
   }
 
+  claim every earlier: Date {
+    if earlier <= day {
+      eaten_before(self, earlier)
+        == if result is some(part) { eaten_before(part, earlier) } else { 0 }
+    }
+  }
+
   Leg { span: try @span.before(day), mob: @mob }
 }
 
@@ -150,6 +164,16 @@ spec fn feed_units(legs: [Leg]) -> Int { legs.sum(leg => leg.feed().units) }
 // What the legs use before `day`, in hundredths of a grazing day.
 pub spec fn feed_units_before(legs: [Leg], day: Date) -> Int {
   legs.sum(leg => eaten_before(leg, day))
+}
+
+// They've used the same feed by the start of `day`, and of each day before it.
+pub spec fn eat_the_same_before(legs: [Leg], others: [Leg], day: Date) -> Bool {
+  opaque
+  every earlier: Date {
+    if earlier <= day {
+      feed_units_before(legs, earlier) == feed_units_before(others, earlier)
+    }
+  }
 }
 
 spec fn eaten_before(leg: Leg, day: Date) -> Int {
@@ -168,6 +192,7 @@ pub spec fn leaves_no_gap(legs: [Leg], next: Leg) -> Bool { can_go_on_from(legs,
 pub fn followed_by(legs: [Leg], next: Leg) -> List<Leg> {
   claim result.last() == next and is_all_before(result[..result.size - 1], legs, next.span.first)
   claim feed_units(result) == feed_units_before(legs, next.span.first) + next.feed().units
+  claim eat_the_same_before(result, legs, next.span.first)
   claim if run_on(legs) and leaves_no_gap(legs, next) { run_on(result) }
 
   var joined = before(legs, next.span.first)

@@ -13,6 +13,18 @@ pub fn feed_left(db: State, paddock_id: Str, paddock: Paddock) -> Feed {
     result.units == paddock.total_feed().units - harms.feed_promised(db, paddock_id)
   }
 
+  // It's the latest figure, less what's agreed from its day on.
+  claim if harms.no_wrong_totals(db)
+      and harms.no_wrong_figures(db)
+      and db.paddocks.row(paddock_id) == paddock {
+    result.units
+      == if paddock.figure is some(figure) {
+        figure.standing * 100 - harms.feed_promised_from(db, paddock_id, figure.day)
+      } else {
+        paddock.listing.feed * 100 - harms.feed_promised(db, paddock_id)
+      }
+  }
+
   paddock.total_feed() - db.booked_in(paddock_id)
 }
 

@@ -77,10 +77,60 @@ pub spec fn totals_follow_stays(before: State, after: State) -> Bool {
   }
 }
 
+// The part of `feed_promised` that's for the days before `day`.
+pub spec fn feed_eaten(db: State, paddock_id: Str, day: Date) -> Int {
+  db.stays.sum(row => eaten_by(row, paddock_id, day))
+}
+
+pub spec fn eaten_by(row: Stay, paddock_id: Str, day: Date) -> Int {
+  if row.request.paddock_id == paddock_id { legs.feed_units_before(row.agreed, day) } else { 0 }
+}
+
+pub spec fn feed_promised_from(db: State, paddock_id: Str, day: Date) -> Int {
+  feed_promised(db, paddock_id) - feed_eaten(db, paddock_id, day)
+}
+
+// No landholder's figure is charged for a day before it, or let off a day that came after.
+pub spec fn no_wrong_figures(db: State) -> Bool {
+  every id: Text {
+    if db.paddocks.row(id)?.figure is some(figure) {
+      figure.total.units == figure.standing * 100 + feed_eaten(db, id, figure.day)
+    }
+  }
+}
+
+// This is only false if the server's clock has been set back past a figure's day.
+pub spec fn no_figure_is_after(db: State, today: Date) -> Bool {
+  every id: Text {
+    if db.paddocks.row(id)?.figure is some(figure) { figure.day <= today }
+  }
+}
+
+// This is a step toward `no_wrong_figures`.
+pub spec fn eaten_feed_stays_eaten(before: State, after: State, today: Date) -> Bool {
+  every id: Text {
+    every day: Date {
+      if day <= today { feed_eaten(after, id, day) == feed_eaten(before, id, day) }
+    }
+  }
+}
+
 // No paddock has promised feed that it doesn't have.
 pub spec fn no_overgrazing(db: State) -> Bool {
   every id: Text {
     (db.feed_booked.row(id) else 0) <= (db.paddocks.row(id)?.total_feed() else 0)
+  }
+}
+
+// So no herd is counting on grass that its landholder has said isn't there.
+pub proof fn agreed_days_have_standing_feed(db: State, id: Text) {
+  require no_overgrazing(db), no_wrong_totals(db), no_wrong_figures(db)
+  claim if db.paddocks.row(id) is some(paddock) {
+    if paddock.figure is some(figure) {
+      feed_promised_from(db, id, figure.day) <= figure.standing * 100
+    } else {
+      feed_promised(db, id) <= paddock.listing.feed * 100
+    }
   }
 }
 
@@ -147,4 +197,5 @@ pub proof fn a_new_server_is_harmless() {
   claim no_broken_stays(State {})
   claim no_mixed_herds(State {}) and no_herd_in_two_places(State {})
   claim no_wrong_totals(State {}) and no_overgrazing(State {})
+  claim no_wrong_figures(State {})
 }

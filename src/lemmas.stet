@@ -49,6 +49,52 @@ spec fn was_agreed(leg: Leg, was: [Leg]) -> Bool {
   any earlier in was { earlier.mob == leg.mob and earlier.span.contains(leg.span) }
 }
 
+// ## What a figure rests on
+
+// Rewriting a stay from some day on leaves what was eaten before today as it was.
+pub proof fn eating_the_same(was: [Leg], now: [Leg], today: Date, from: Date) {
+  require legs.eat_the_same_before(now, was, from), today <= from
+  claim every day: Date {
+    if day <= today {
+      legs.feed_units_before(now, day) == legs.feed_units_before(was, day)
+    }
+  }
+}
+
+// A stay that can still be cancelled has eaten nothing.
+pub proof fn cancelling(was: Stay, today: Date) {
+  require access.is_days_away(was, today, 1) or access.is_days_away(was, today, 7)
+  claim every day: Date {
+    if day <= today { legs.feed_units_before(was.agreed, day) == 0 }
+  }
+}
+
+// A list that has each stay that has eaten in the paddock, once, adds up as the whole table does.
+pub proof fn adding_up(
+  stays: SpecMap<Text, Stay>,
+  rows: [(Text, Stay)],
+  paddock_id: Str,
+  day: Date,
+) {
+  require every i in 0..rows.size {
+    every j in 0..i { rows[i].0 != rows[j].0 }
+  }
+
+  require every (id, row) in rows { identical(stays.get(id), some(row)) }
+  require every id: Text {
+    if stays.get(id) is some(row) and harms.eaten_by(row, paddock_id, day) != 0 {
+      any (found, _) in rows { found == id }
+    }
+  }
+
+  claim stays.entry_list().sum(entry => harms.eaten_by(entry.value, paddock_id, day))
+    == rows.sum(((_, row)) => harms.eaten_by(row, paddock_id, day))
+
+  if rows.last() is some((id, _)) {
+    adding_up(stays.without(id), rows[..rows.size - 1], paddock_id, day)
+  }
+}
+
 // ## What's true part way through sending a plan's requests
 
 // The stays that were there are as they were, and each new one is an ordinary request.
@@ -61,8 +107,13 @@ pub spec fn only_adds_requests(before: State, after: State, user: User, accounts
       is_new_request(before, added, user, accounts)
     }
   })
-    and every id: Text {
+    and (every id: Text {
       harms.feed_promised(after, id) == harms.feed_promised(before, id)
+    })
+    and every id: Text {
+      every day: Date {
+        harms.feed_eaten(after, id, day) == harms.feed_eaten(before, id, day)
+      }
     }
 }
 

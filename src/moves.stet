@@ -253,6 +253,7 @@ export mutation accept(user: User, edit db: State, edit tx: Tx, seen: Seen<Versi
   check_possible(db, tx, turn.id, current, leg)
   agreed = legs.followed_by(current.agreed, leg)
   proof lemmas.accepting(current.agreed, agreed, days.day_at(tx.now), leg)
+  proof lemmas.eating_the_same(current.agreed, agreed, days.day_at(tx.now), leg.span.first)
   finish(edit db, edit tx, turn, :accepted(leg), current.settled_on(agreed))
 }
 
@@ -318,6 +319,7 @@ export mutation ask_change(
 export mutation cancel(user: User, edit db: State, edit tx: Tx, seen: Seen<Version>) {
   turn = begin(db, user, tx, seen, :cancel)
   current = turn.current
+  proof lemmas.cancelling(current, days.day_at(tx.now))
   finish(edit db, edit tx, turn, :cancelled, Stay { ..current.settled_on([]), ending: :cancelled })
 }
 
@@ -346,6 +348,7 @@ export mutation leave_early(
   day_after = last_day.plus_days(1) else never
   kept = legs.before(current.agreed, day_after)
   proof lemmas.leaving_early(current.agreed, kept, days.day_at(tx.now), day_after)
+  proof lemmas.eating_the_same(current.agreed, kept, days.day_at(tx.now), day_after)
   proof lemmas.ending_on(current.agreed, kept, last_day, day_after)
   prove if legs.run_on(current.agreed) { rules.has_last_day(kept, last_day) }
   finish(edit db, edit tx, turn, :left_early(last_day), current.settled_on(kept))

@@ -9,6 +9,7 @@ import ../share/wording
 import ./access
 import ./allowance
 import ./availability
+import ./harms
 import ./state { Figure, Paddock, State }
 
 // `figure` is the landholder's latest.
@@ -56,6 +57,9 @@ export mutation update(
   id: Text,
   change: Edit<Listing>,
 ) -> Listing {
+  claim db.paddocks.row(id)?.figure == (old db).paddocks.row(id)?.figure
+  claim db.paddocks.row(id)?.listing.feed == (old db).paddocks.row(id)?.listing.feed
+
   saved = access.own_paddock(db, user, id)
   offered = Listing { ..change.over(saved.listing), feed: saved.listing.feed }
   if offered.open != saved.listing.open { check_not_over(offered, tx.now) }
@@ -70,10 +74,27 @@ export mutation update(
 
 // Saves how much feed was standing at the start of today, in place of any earlier figure.
 export mutation give_figure(user: User, edit db: State, edit tx: Tx, id: Text, feed: StandingFeed) {
+  spec day = days.day_at((old tx).now)
+  claim if succeeds {
+    db.paddocks.row(id)?.figure is some(given) and given.standing == feed and given.day == day
+  }
+
+  // The rules would all hold if every figure were refused, so this also says when none is.
+  claim if harms.no_wrong_totals(old db) {
+    succeeds
+      == ((old db).paddocks.row(id)?.holder_id == user.id
+        and harms.feed_promised_from(old db, id, day) <= feed * 100)
+  }
+
+  // Nothing else is saved, such as a step in a stay's history or a count toward the day's
+  // allowance.
+  claim identical(db, State { ..old db, paddocks: db.paddocks })
+  claim db.paddocks.differs_only_at((old db).paddocks, id)
+
   saved = access.own_paddock(db, user, id)
   today = days.day_at(tx.now)
-  figure = Figure { standing: feed, day: today, eaten_before: db.eaten_in(id, today) }
-  to_come = db.booked_in(id) - figure.eaten_before
+  eaten = db.eaten_in(id, today)
+  to_come = db.booked_in(id) - eaten
   if Feed(feed) < to_come {
     fail calls.invalid(
       "Agreed stays use {wording.grazing_days(to_come)} from today on, so the figure can't be less.",
@@ -81,6 +102,7 @@ export mutation give_figure(user: User, edit db: State, edit tx: Tx, id: Text, f
     )
   }
 
+  figure = Figure { standing: feed, day: today, total: Feed(feed) + eaten }
   db.paddocks.put(id, Paddock { ..saved, figure })
 }
 

@@ -5,6 +5,7 @@ import time { Date }
 import server/members { Members }
 import server/private_rows
 import ../share/days { Span }
+import ../share/feed { Feed }
 import ../share/legs { Leg }
 import ../share/steps { Step }
 import ./allowance
@@ -411,6 +412,18 @@ pub fn feed_adds_up(before: State, after: State) -> Bool {
     totals_before: before.feed_booked,
     total: total => total.units,
   )
+}
+
+// A new figure is for today, and lets off just what was eaten before today. No stay changes with
+// it.
+pub fn figures_are_true(before: State, after: State, today: Date) -> Bool {
+  after.paddocks.all_changes(before.paddocks, (id, was, now) => {
+    if now?.figure == was?.figure { return true }
+    figure = now?.figure else return false
+    figure.day == today
+      and figure.total == Feed(figure.standing) + after.eaten_in(id, today)
+      and after.stays.all_changes(before.stays, (_, _, _) => false)
+  })
 }
 
 // Either a stay or a lower estimate could break this, so it looks at both tables.

@@ -3,13 +3,13 @@
 import server/private_rows { Private }
 import server/saved_state
 import ../share/days { between, on }
-import ../share/feed { mob_of }
+import ../share/feed { Feed, mob_of }
 import ../share/legs { cows }
 import ../share/listing { Listing }
 import ../share/price { Price }
 import ../share/steps { Step }
 import ./fixtures { sample_listing }
-import ./state { database, Additions, Event, Herd }
+import ./state { database, Additions, Event, Figure, Herd }
 import ./stay { Proposal, Request, Side }
 
 fn asked_by(owner_id: Str, leg: Leg, herd_id: Str = "") -> Stay {
@@ -128,6 +128,47 @@ test "accepted stays never use more feed than was offered" {
   lowered = Paddock { holder_id: "ann", listing: sample_listing("Bore", 99) }
   expect broken_rule("ann", db => db.paddocks.put("bore", lowered)).contains("more feed")
   expect broken_rule("ann", db => db.feed_booked.put("bore", 0)).contains("sum of its stays")
+}
+
+// Bo's cows had eaten 40 by the start of 5 March, and have 60 to come.
+fn giving(user_id: Str, standing: Int, day: Str = "03-05", eaten: Feed = 40) -> Text {
+  broken_rule(user_id, db => set_figure(edit db, Figure {
+    standing,
+    day: on(day),
+    total: Feed(standing) + eaten,
+  }))
+}
+
+fn set_figure(edit db: State, figure: Figure?) {
+  _ = db.paddocks.update("bore", paddock => { paddock.figure = figure })
+}
+
+test "a figure is its landholder's, is for the start of today, and covers what's agreed" {
+  expect giving("ann", 60) == ""
+  expect giving("ann", 59).contains("more feed")
+  expect giving("bo", 500).contains("only its landholder")
+  expect giving("ann", 500, eaten: each(39.99, 40.01)).contains("start of today")
+  expect giving("ann", 500, each("03-04", "03-06")).contains("start of today")
+}
+
+test "no stay changes with a figure, and a figure isn't dropped" {
+  asked = asked_by("cy", cows(1, "04-01", "04-10"))
+  figure = Figure { standing: 500, day: on("03-05"), total: 540 }
+  expect broken_rule("ann", asked, db => {
+    set_figure(edit db, figure)
+    force(edit db, "new", asked.without_proposal(:declined))
+  }).contains("changes no stay")
+
+  var db = State {}
+  db.paddocks.insert("bore", Paddock {
+    holder_id: "ann",
+    listing: sample_listing("Bore", 9),
+    figure,
+  })
+
+  var dropped = copy db
+  set_figure(edit dropped, none)
+  expect not figures_are_true(db, dropped, on("03-05"))
 }
 
 test "two owners never share a day, but one owner's two herds may" {

@@ -13,6 +13,7 @@ import ../share/price { Quote }
 import ../share/season { Season }
 import ../share/steps { Step }
 import ./harms
+import ./lemmas
 import ./roles { Role }
 import ./rules
 import ./stay { Side, Stay }
@@ -30,14 +31,14 @@ pub data Paddock {
   figure: Figure? = none,
 }
 
-// What a landholder says was standing at the start of `day`. `eaten_before` is what the paddock's
-// stays had used by then, which can be saved since days that have passed never change.
-pub data Figure { standing: StandingFeed, day: Date, eaten_before: Feed }
+// What a landholder says was standing at the start of `day`. `total` adds what the paddock's stays
+// had used by then, which can be saved since days that have passed never change.
+pub data Figure { standing: StandingFeed, day: Date, total: Feed }
 
 pub fn Paddock.latest_figure(self) -> StandingFeed { @figure?.standing else @listing.feed }
 
 // The most that all of its stays may use, whether they're past or still to come.
-pub fn Paddock.total_feed(self) -> Feed { Feed(@latest_figure()) + (@figure?.eaten_before else 0) }
+pub fn Paddock.total_feed(self) -> Feed { @figure?.total else Feed(@listing.feed) }
 
 pub data PaddockIndexes { holder: store.Index<Text> }
 
@@ -199,6 +200,12 @@ pub State is saved_state.Stored {
     )
     proved require kept_ground
 
+    kept_figures = tx.keeps_rule(
+      "a figure is for the start of today, and changes no stay",
+      rules.figures_are_true(before, after, days.day_at(tx.now)),
+    )
+    proved require kept_figures
+
     kept_record = tx.keeps_rule(
       "a step is recorded when a stay changes, and only then",
       rules.moves_are_recorded(before, after),
@@ -242,6 +249,11 @@ pub State is saved_state.Stored {
       )
       proved require harms.no_booking_with_the_disabled(before, after, tx.members)
       proved require harms.no_herd_sent_elsewhere(before, after, days.day_at(tx.now))
+      proved require harms.eaten_feed_stays_eaten(before, after, days.day_at(tx.now))
+      proved require if harms.no_wrong_figures(before)
+          and harms.no_figure_is_after(before, days.day_at(tx.now)) {
+        harms.no_wrong_figures(after)
+      }
     }
   }
 
@@ -306,8 +318,23 @@ pub fn State.booked_in(self, paddock_id: Str) -> Feed { @feed_booked.get(paddock
 
 // What the paddock's stays use on the days before `day`.
 pub fn State.eaten_in(self, paddock_id: Str, day: Date) -> Feed {
+  claim result.units == harms.feed_eaten(self, paddock_id, day)
+
   rows = @stays.all_with_key(it => it.booked_paddock, paddock_id).to_list()
-  rows.sum(((_, row)) => legs.total_feed(legs.before(row.agreed, day)))
+  proof lemmas.adding_up(@stays.contents(), rows, paddock_id, day)
+  proof {
+    unfold @stays.sum(row => harms.eaten_by(row, paddock_id, day))
+  }
+
+  var eaten: Feed = 0
+  for done, (_, row) in rows {
+    invariant eaten.units
+      == rows[..done].sum(((_, counted)) => harms.eaten_by(counted, paddock_id, day))
+
+    eaten += legs.total_feed(legs.before(row.agreed, day))
+  }
+
+  eaten
 }
 
 // Whether the paddock has a request that's waiting, or a stay that isn't over.

@@ -44,6 +44,11 @@ test "all that staff can do to a paddock is take it off the board" {
   expect is_allowed("bo", staff, current => current.paddocks.put("bore", taken_off))
   expect not is_allowed("bo", current => current.paddocks.put("bore", taken_off))
   expect not is_allowed("bo", staff, current => current.paddocks.put("bore", paddock_of("ann", 5)))
+
+  figure = Figure { standing: 5, day: days.day_at(Moment.epoch()), total: 5 }
+  with_figure = Paddock { ..taken_off, figure }
+  expect is_allowed("ann", current => current.paddocks.put("bore", with_figure))
+  expect not is_allowed("bo", staff, current => current.paddocks.put("bore", with_figure))
 }
 
 test "only its owner enters or edits a herd" {
