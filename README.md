@@ -1,6 +1,6 @@
 # Grass Until When
 
-A grazing board for the outback. Landholders offer paddocks with their feed in grazing days. Cattle owners enter a herd and a trucking quote, and see how long each paddock would last it and what a day there costs. Owners request dates, landholders accept or offer a shorter stay, and each is mailed when the other moves. An owner can also give a herd a season, see it planned across up to six paddocks, and request the whole plan at once. NOTES.md has the rules.
+A grazing board for the outback. Landholders offer paddocks with their feed in grazing days, and later say how much is standing. Cattle owners enter a herd and a trucking quote, and see how long each paddock would last it and what a day there costs. Owners request dates, landholders accept or offer a shorter stay, and each is mailed when the other moves. An owner can also give a herd a season, see it planned across up to six paddocks, and request the whole plan at once. NOTES.md has the rules.
 
 **The app can't tell that two listings are the same ground.** If two accounts list one paddock, or one account lists it under two names, each listing has its own calendar and its own feed. Two owners' herds could then meet there. Wherever this page says "paddock", it means one listing.
 
@@ -26,14 +26,20 @@ No mutation, including one that's added later, can break these. They're also che
 - Each step and message in a stay's history is in the name of whoever added it, with the time at which they did, and nobody edits it. A stay changes only with a step, which describes the move that was made, and a step is only added with a change.
 - What an owner proposes is their herd as it's saved at the time. A herd isn't removed while it has a waiting request or a stay that isn't over.
 - A paddock keeps its name and location while it has a waiting request or a stay that isn't over.
-- Only its landholder edits a paddock, though staff can take it off the board. Only its owner edits a herd, with its season and its quotes.
+- A new figure is for the day on which it's saved, and lets off exactly what the paddock's stays used before that day. No stay or request changes with it.
+- Only its landholder edits a paddock or gives its figure, though staff can take it off the board. Only its owner edits a herd, with its season and its quotes.
 - No account adds paddocks, herds, proposals or messages in more than 500 saves in a day.
 
 A new release checks the first three on the rows that it finds, and doesn't start if they fail. It's proved that this check is enough.
 
+### Of a paddock's feed
+- The feed left is exactly the latest figure, less what's agreed from its day on, whatever is agreed or given back later. What's agreed from that day on is never more than the figure. Both rest on the server's clock: if that's set back past the figure's day, days that are then booked or given back before it count too, until the next figure.
+- A figure is accepted exactly when it's from the paddock's landholder and covers what's agreed from today on. It's saved as it was sent, and nothing but that paddock is changed, so it doesn't count toward the 500.
+- Editing a paddock leaves its figure, and the feed that it was offered with, as they are.
+
 ### Of the board
 The server's half and the page's half are proved separately.
-- The server sends just the paddocks that are on offer to the user. Each has its saved listing, the feed that its stays leave, exactly the days that other owners have, and the user's quote for that herd and that paddock. The herd is the one that was asked for, as it's saved, with exactly the days on which it's booked.
+- The server sends just the paddocks that are on offer to the user. Each has its saved listing, its latest figure, the feed that its stays leave, exactly the days that other owners have, and the user's quote for that herd and that paddock. The herd is the one that was asked for, as it's saved, with exactly the days on which it's booked.
 - From those figures, each row's stay begins on the first day that's wanted, open and free. It's wanted, open, free and fed on every day, and couldn't run a day longer. A row has no stay only if there's no such day, or less than a day's feed.
 - The days that feed lasts are rounded down, by less than a day.
 - A row's agistment is for those days, and its cost a day is that plus the quote, spread over them. Each is right to the nearest cent. No paddock with a quote costs less a day than the cheapest that's picked.
@@ -71,6 +77,7 @@ The proofs take Stet's store and its sign-in on trust. They say nothing of a cal
 - That a plan is the best by the five tests in NOTES.md, gives a paddock one new stay at most, and has the right total. That's compared with trying every plan, for 6,000 random seasons of up to 11 days, and tried in scenes. Six paddocks and 366 days take the server up to 40 ms, and the page does none of the search.
 - Which of a plan's stays are marked as requested, that those aren't sent again, and that the button sends just the rest. Also that a refusal names its paddocks and mails nobody, and that each request counts toward the 500.
 - That a plan goes by the herd's saved quotes and by the stays on the days before and after it, and says which paddocks have left the board.
+- That a figure mails nobody, and that a landholder's own screens are sent the latest one and the feed that's left.
 - That a landholder doesn't list the same name and location twice.
 - That requests which hold no days don't slow the check on others.
 - That no other reply gives away a stay, a herd, a season, a quote or who is disabled, even through a count or a refusal.
@@ -83,12 +90,12 @@ The proofs take Stet's store and its sign-in on trust. They say nothing of a cal
 
 ## Finding your way
 - share/ has the sums that the server and the page both use. Start with feed.stet and forecast.stet.
-- src/ is the server. state.stet and stay.stet are what's saved, rules.stet is what every change has to keep, harms.stet is what must never happen, access.stet says who may do what, allowance.stet how much they may add, and moves.stet is the bargaining. plans.stet gathers what a season's plan goes by, plan_search.stet picks its new stays, and plan.stet lays it out. If a rule's proof is lost for `accept`, `leave_early` or `request_plan`, add the fact that it needs to lemmas.stet, or to the claims of `move_refusal` if it's about who may move. The loop in `send_all` has to stay in a function with no claims, or the proof of the feed totals is lost.
+- src/ is the server. state.stet and stay.stet are what's saved, rules.stet is what every change has to keep, harms.stet is what must never happen, access.stet says who may do what, allowance.stet how much they may add, and moves.stet is the bargaining. plans.stet gathers what a season's plan goes by, plan_search.stet picks its new stays, and plan.stet lays it out. If a rule's proof is lost for `accept`, `leave_early` or `request_plan`, add the fact that it needs to lemmas.stet, or to the claims of `move_refusal` if it's about who may move. The feed that's left is a paddock's `total_feed`, less its running total, and a listing's `feed` is only its first figure. The loop in `send_all` has to stay in a function with no claims, or the proof of the feed totals is lost.
 - site/ is the page, which starts in site/src/app.stet. It uses Stet's look, data table, dialogs, tooltips and icons. It leaves out the range slider, since trucks are booked for exact dates, the combobox, since an owner has only a few herds and ticks a season's paddocks in a table that compares them, tabs, since all of a person's stays should show at once, and toasts, since each move changes the screen that it's made on. Stet has no part for a timeline, so that's drawn here.
 - Anyone can join, with a code that's mailed to them. Admins give roles, and can demote or disable each other. Staff can invite members and disable them.
 
 ## Putting it online
-Stet's pages are experimental. After changing a saved type, run `stet accept`. A release from before seasons can't read a herd that this one has saved, so going back to one takes a backup.
+Stet's pages are experimental. After changing a saved type, run `stet accept`. A release from before seasons can't read a herd that this one has saved, and one from before "Feed standing now" can't read a paddock that has a figure, so going back to either takes a backup.
 
 For a hosting service, run `stet release --verify --target x86_64-linux-gnu` and then `stet deploy docker`, which adds a Dockerfile and out/backup. Ship everything in out/, and give it these settings. `stet doc DEPLOY BACKUPS` has the rest.
 - HOST=0.0.0.0 serves other machines, and PORT is 8080 by default. HOSTS lists the names that people call it by, separated by commas, such as notes.example.com or a router's nas.lan or nas.fritz.box. The server refuses any other, apart from an address or a local name such as localhost.
