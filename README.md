@@ -11,13 +11,15 @@ A grazing board for the outback. Landholders offer paddocks with their feed in g
 It starts with no settings and no data. Create an account, and the code that it would mail you is printed. You need a second account to request the first one's paddock.
 
 ## What's proved
+A paddock's *figure* is the feed that its landholder last said was standing, or else the feed that it was offered with. A *proposal* is a request, a shorter offer or a change that needs the other side's answer.
+
 ### Of every change to the saved data
 No mutation, including one that's added later, can break these. They're also checked on every save.
-- Accepted stays never use more feed than was offered, and a paddock's running total is always the sum of its stays.
+- Accepted stays never use more feed than the landholder has said is there, and the feed that's counted as booked in a paddock is always the sum of its stays.
 - Two owners' herds never share a paddock on a day, and a herd is never booked into two places on one.
 - A stay is one unbroken run of days, with no day in it twice. One that's marked as ended has no days.
-- No day is booked, and no booked herd is changed, except to what one side proposed and the other accepted. A landholder can only propose part of the days that were proposed, for the same herd.
-- Agreed days are given up in only three ways: a change that both sides agree to, a cancellation in time, or the owner cutting the end short, no earlier than today. In time is before the first day for the owner, and at least 7 days before it for the landholder. While the owner is disabled, the landholder may cancel or cut short just as the owner could.
+- A stay gains days, or changes its numbers of cattle, only to what one side proposed and the other accepted. A landholder can only propose part of the days that were proposed, for the same herd.
+- Agreed days are given up in only three ways: a change that both sides agree to, a cancellation in time, or the owner cutting the end short, no earlier than today. In time is before the first day for the owner, and at least 7 days before it for the landholder. While the owner is disabled, the landholder may cancel or cut short just as the owner could. A change replaces the stay from its first day on, so accepting one gives up any agreed days after its last.
 - So once a stay's first day is less than 7 days away, it loses no day unless its owner acts, gets a change that they asked for, or is disabled.
 - Nothing is proposed, accepted or booked on a stay while either side's account is disabled.
 - A request is for one of the owner's own herds, and for someone else's paddock that's on the board. A day is only booked if the paddock is open on it at that time.
@@ -26,34 +28,34 @@ No mutation, including one that's added later, can break these. They're also che
 - Each step and message in a stay's history is in the name of whoever added it, with the time at which they did, and nobody edits it. A stay changes only with a step, which describes the move that was made, and a step is only added with a change.
 - What an owner proposes is their herd as it's saved at the time. A herd isn't removed while it has a waiting request or a stay that isn't over.
 - A paddock keeps its name and location while it has a waiting request or a stay that isn't over.
-- A new figure is for the day on which it's saved, and lets off exactly what the paddock's stays used before that day. No stay or request changes with it.
+- A new figure is for the day on which it's saved, and what was eaten before that day doesn't count against it. No stay or request changes with it.
 - Only its landholder edits a paddock or gives its figure, though staff can take it off the board. Only its owner edits a herd, with its season and its quotes.
 - No account adds paddocks, herds, proposals or messages in more than 500 saves in a day.
 
-A new release checks the first three on the rows that it finds, and doesn't start if they fail. It's proved that this check is enough.
+A new release also checks the first three on all the data that it finds, and doesn't start if they fail.
 
 ### Of a paddock's feed
-- The feed left is exactly the latest figure, less what's agreed from its day on, whatever is agreed or given back later. What's agreed from that day on is never more than the figure. Both rest on the server's clock: if that's set back past the figure's day, days that are then booked or given back before it count too, until the next figure.
+- The feed left is exactly the latest figure, less what's agreed from its day on, whatever is agreed or given back later. What's agreed from that day on is never more than the figure.
 - A figure is accepted exactly when it's from the paddock's landholder and covers what's agreed from today on. It's saved as it was sent, and nothing but that paddock is changed, so it doesn't count toward the 500.
 - Editing a paddock leaves its figure, and the feed that it was offered with, as they are.
 
 ### Of the board
 The server's half and the page's half are proved separately.
-- The server sends just the paddocks that are on offer to the user. Each has its saved listing, its latest figure, the feed that its stays leave, exactly the days that other owners have, and the user's quote for that herd and that paddock. The herd is the one that was asked for, as it's saved, with exactly the days on which it's booked.
-- From those figures, each row's stay begins on the first day that's wanted, open and free. It's wanted, open, free and fed on every day, and couldn't run a day longer. A row has no stay only if there's no such day, or less than a day's feed.
+- The server sends exactly the paddocks that are on the board, belong to someone else, and still have an open day to come. Each has its saved listing, its latest figure, the feed that its stays leave, exactly the days that other owners have, and the user's quote for that herd and that paddock. The herd is the one that was asked for, as it's saved, with exactly the days on which it's booked.
+- From what's sent, the page begins each row's stay on the first day that's wanted, open and free. Every day of it is wanted, open, free and has feed, and it couldn't run a day longer. A row has no stay only if there's no such day, or less than a day's feed.
 - The days that feed lasts are rounded down, by less than a day.
-- A row's agistment is for those days, and its cost a day is that plus the quote, spread over them. Each is right to the nearest cent. No paddock with a quote costs less a day than the cheapest that's picked.
-- Dates fit the board's figures exactly when they pass the server's check on a new request's days and feed.
+- A row's agistment is for those days, and its cost a day is that plus the quote, spread over them. Each is right to the nearest cent. No paddock with a quote costs less a day than the one that's picked as cheapest.
+- Dates fit the days and feed that the board is sent exactly when they pass the server's check on a new request's days and feed.
 
 ### Of a stay
-- That check passes a request or a change exactly when its days haven't passed, they're free, they leave no gap, there's feed for them, and each is open or in the stay already.
+- The check on days and feed passes a proposal exactly when its days haven't passed, they're free, they leave no gap, there's feed for them, and each is open or in the stay already. That each proposal is put through this check when it's made is only tested. What's booked has to keep the rules above either way.
 - A proposal counts as waiting exactly while it has a day, from today on, that would leave no gap in the stay.
 - The check on a move lets each side cancel exactly when that's in time, and lets a landholder end any stay of a disabled owner's that has a day to come. Once a stay is over, its answers don't depend on who is disabled.
 - The landholder's last day to cancel is worked out as 7 days before the first day, or the day before if the owner is disabled.
 - A stay is sent with a warning exactly while a day from today on is agreed for a smaller herd than the user's own, or a proposal for one is waiting. The days that it names are exactly those. Which herds count as smaller is only tested.
 - A stay is sent with a notice that the other side is disabled exactly while they are, and it's waiting or isn't over.
-- Accepting books the proposal in the revision that the person was looking at.
-- The list of stays and a stay's own screen are sent only to its two sides. That screen gets the saved legs and price, and the user's own quote.
+- Accepting books the proposal in the very version of the stay that the page says it showed. If the stay has changed since, nothing is booked.
+- The list of stays and a stay's own screen are sent only to its two sides. That screen gets the agreed days, cattle and price as they're saved, and the user's own quote.
 - Only two functions can look inside a saved herd (with its season and quotes) or a stay's messages, and they do so only for its owner, or for the stay's two sides. The rules on a save read them too, but reply to nobody.
 
 ### Of a season and its plan
@@ -61,15 +63,18 @@ The server's half and the page's half are proved separately.
 - A plan is sent only to its herd's owner, and is for the saved season's days from today on.
 - Each of those days is in exactly one stay or one run without grass. A run without grass has no agreed day, and a stay that's shown as agreed has every day that's shown.
 - Each new stay is in a ticked paddock that's on the board, isn't under the shortest, and passes the check on a request's days and feed for the herd as it's saved. The search itself isn't proved. Each stay that it picks is checked on every call, and no plan is sent if one doesn't fit.
-- As a plan is laid out, it gets a move wherever the place changes and nowhere else. The moves from and to home add up to the quote, with any odd cent on the way out, and a move between two paddocks goes by their one-way quote in either direction. Dividing the total by the days of grass is right to the nearest cent.
-- If requesting a plan succeeds, every stay that the page sent is then waiting, with those days and that herd. Nothing else is requested, each new request is at the price that was sent, and no other stay changes. If it fails, the store saves none of it.
+- As a plan is laid out, it gets a truck move wherever the herd's place changes and nowhere else. The moves from and to home add up to the quote, with any odd cent on the way out, and a move between two paddocks goes by their one-way quote in either direction. The cost a day is rounded to the nearest cent, but the total and the count of days that it comes from are only tested.
+- If requesting a plan succeeds, each stay that the page sent then has a proposal waiting in that paddock, for those days and that herd. Nothing else is requested, each new request is at the price that was sent, and no other stay changes. If it fails, none of it is saved.
+- It isn't proved that a herd can have all of a plan's stays together. One that's shown as requested may be a change that would replace one that's shown as agreed (bug 1 in REVIEWS.md).
 - Saving or clearing a season changes no stay or request.
 
-The proofs take Stet's store and its sign-in on trust. They say nothing of a call that panics, which saves nothing.
+### What the proofs take on trust
+- Stet's store and its sign-in. The proofs say nothing of a call that panics, which saves nothing.
+- The server's clock. If it's set back, days that had passed can be booked or given back again. Any of those from before a figure's day then change the feed that's left, until the next figure.
 
 ## What's only checked at run time
 - That only staff set someone else's name.
-- That a stay's saved feed is the sum of its legs, and that each number is within its limits.
+- That the feed that's saved with a stay is what its agreed days and cattle use, and that each number is within its limits.
 
 ## What's only tested
 - Which day it is in central Australia.
