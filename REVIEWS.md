@@ -32,3 +32,50 @@ Each of these was seen, and may be what's wanted.
 - **In scenes:** figures that were mistyped, saved over midnight with a lost reply, or overtaken by a later one. A quote typed offline or just before leaving the screen. Ticking a season's paddocks across searches of 60. Dates from year 1 to 9999 on the board, a stay, a herd's card and a plan. Control characters and emoji in a name that's mailed. Inviting someone who has joined. A stay's screen left open over midnight. The paddock's screen on a phone.
 - **On the built server:** 500 paddocks with the longest descriptions, 490 stays in one paddock, and a plan for the largest herd over six paddocks and 366 days. No query or figure that was timed took over 30 ms. A figure still saved once the day's 500 were used up. Two acceptances raced a low figure 200 times, and never overbooked. A stranger was refused a figure, a stay, its history and a plan. After a kill and a restart, the landholder's paddocks and stays were the same.
 - **Not tried:** a real mail relay, or data saved by an older release.
+
+## 9 January 2027, second review, at 7f193e3
+This looked where the review above didn't, and found five more bugs. None loses saved data. The first goes against "A plan's requests are all sent, exactly as they were shown". The code hasn't changed since that review, so its two bugs are still open.
+
+The cases start as above, unless they say otherwise. River and Ridge are as in the season ticket (`git show 559cf9d:TICKET.md`).
+
+### Bugs, worst first
+**1. A plan's button can request a different plan from the one on which it was pressed.**
+- **Input.** Take the season ticket's case 4, with Bore, River and Ridge ticked and the season ending on 30 May. The plan shows Bore for 1 March to 29 April, and River for 30 April to 30 May. Type `2,000.01` as Ridge's quote. Without leaving that field, click "Request 2 stays", holding the mouse button for a tenth of a second as a person does. In a scene that's `hover`, `pointer_down`, `wait(100ms)` and `pointer_up`.
+- **Right answer.** Either Bore and River are requested as shown, or nothing is sent and the owner is told that the plan has changed.
+- **What it did.** It requested Ridge for 1 to 31 March and Bore for 1 April to 30 May, with no message. Neither stay was on the screen when the button went down. This was seen with presses of 60, 100 and 150 ms, and in Chromium. If the click ends before the quote's reply comes, it requests Bore and River.
+
+**2. After the mail relay has been down, the last mail about a cancelled stay can say that it's accepted.**
+- **Input.** The owner requests 20 March to 10 April, and the relay goes down. The landholder accepts, and cancels 30 minutes later. The relay is back 3 hours after that.
+- **Right answer.** The owner's newest mail shouldn't tell them that they have grass. They go by the mail to book trucks.
+- **What it did.** It sent "Bore: ann cancelled the stay.", and 5 minutes later "Bore: ann accepted 20 Mar to 10 Apr 2027 for 100 head." The built server did the same after an outage of 70 seconds. Each mail is dated when it's sent, and doesn't say when the move was made. The stay's own screen is right.
+
+**3. The lists of stays give the wrong number of cattle for a stay that has been changed.**
+- **Input.** The herd has Bore agreed for 1 March to 30 April. The owner edits it to 10 cows, and a change for 1 to 10 May is accepted. On 1 March, open "Stays" or the landholder's screen for Bore.
+- **Right answer.** 100 head are there now, and for 61 of the 71 days. The row should say so, or say that the number changes.
+- **What it did.** "1 Mar to 10 May 2027 · 10 head", with "Grazing now". With 150 cows and a change for 1 May alone, both sides see "1 Mar to 1 May 2027 · 150 head", though 61 of those days are agreed for only 100. The stay's own screen lists each part.
+
+**4. A landholder can list one paddock twice by changing only its spacing.**
+- **Input.** Offer "No. 1 Bore" at "Boulia, Qld". Then offer "No. 1 Bore" at "Boulia,Qld", or "No.1 Bore" at "Boulia, Qld".
+- **Right answer.** "You already have this paddock." NOTES.md rules out the same name and location, "whatever their capitals and spacing".
+- **What it did.** It listed all three, and two owners' herds were then both booked into "No. 1 Bore" for 10 to 19 March. A doubled space is refused, but a missing one isn't.
+
+**5. A herd can have two proposals waiting for the same days in one paddock.** This one is small, since only one of them can be accepted.
+- **Input.** The herd has Bore agreed for 10 to 20 March. The owner requests Bore for 21 to 31 March, and then asks for a change to the first stay for those same days.
+- **Right answer.** "You've already asked for some of those days.", which is what they get if they do the two in the other order. NOTES.md says that a herd can't have two waiting requests for the same days in one paddock.
+- **What it did.** Both waited for the landholder's answer.
+
+### For the owner to decide
+Each of these was seen, and may be what's wanted.
+- **A plan names a paddock with no location, landholder or link.** With two landholders' "Bore" ticked, one at Boulia and one at Katherine, it says "Truck from Bore to Bore", and has two quote fields that are both called "Bore". Nothing says which is which.
+- **A listing that moves keeps its ticks and quotes.** With no request waiting, Bore's landholder changed its location from Boulia to Katherine. The owner's plan still went by the $4,000 quote for Boulia, said nothing of the change, and requested the paddock at Katherine.
+- **Anyone who once asked for a paddock can still watch it when it's off the board.** An owner whose request was declined saw a later price, a later description with a gate code, and the feed that a later booking left. A test shows that this is meant, but NOTES.md doesn't tell a landholder.
+- **One of a plan's one-way quotes can have no field.** Ridge is agreed for March and isn't ticked, and Bore and River are ticked for April. The plan picks Bore, and has no field for Ridge to River, though that quote would change the plan.
+- **A paddock's calendar leaves out agreed days that are outside its open dates.** With 10 March to 30 April agreed and the opening put off to 1 May, the landholder's calendar is empty. The stay is still in the list below it.
+
+### What else was tried, with nothing found
+- **Older data:** stays, offers, quotes, a season and unsent mail, saved by the builds at 99d19b8, 9c14696, 559cf9d and e15bd64 as far as each had them. This build gave the same answers, kept the sessions, refused a clash, took a figure and sent the mail.
+- **Mail, through a small SMTP server on the same machine:** a refused address among good ones, and a long subject with emoji.
+- **Accounts:** joining at an invited address, an address in capitals, signing in as the other side over a half-typed message, and ADMIN_EMAIL set to a member's address. A wrong password, a reset and a request to join answer alike for a disabled, an unknown and a working address. Disabling a landholder with 495 paddocks took 4 ms.
+- **At the same time:** two landholders accepting one herd while its owner withdraws, 100 times, and one herd edited in two browsers.
+- **The page:** the board's sorting, typing a quote as its rows change order, misplaced commas and points in the herd and paddock forms, and a figure left unsaved on another paddock's screen. On a phone, a name of 60 letters with no space makes four screens scroll sideways, which isn't counted as a bug.
+- **Not tried:** a relay with TLS or a login, and restoring a backup.
