@@ -1,0 +1,77 @@
+// Pressing a plan's button while a quote is being saved.
+import test_tabs { BrowserTab, css }
+import server/scenarios { checkpoint, wait }
+import ../share/days { between }
+import ../share/season { Season }
+import ../share/wording
+import ./fixtures { District, plan_of, save_season, three_paddocks }
+import ./main { play }
+import ./stays
+
+with scenarios, test_tabs
+
+// The plan is Bore and then River, until Ridge has a quote.
+fn all_ticked() -> (District, BrowserTab) {
+  farm = three_paddocks()
+  ticked = [farm.bore, farm.river, farm.ridge]
+  save_season(farm.bo, farm.herd, Season { span: between("03-01", "05-30"), paddock_ids: ticked })
+  tab = farm.bo.open_tab("/herds/{farm.herd}/plan")
+  (farm, tab)
+}
+
+fn click_slowly(tab: BrowserTab, held_for: Duration) {
+  tab.hover("Request 2 stays")
+  tab.pointer_down()
+  wait(held_for)
+  tab.pointer_up()
+}
+
+// Oldest first.
+fn requested(farm: District) -> List<Text> {
+  farm.bo.send(Server.stays.mine())
+    .reversed()
+    .map(row => "{row.paddock_name}: {wording.span(row.requested.span)}")
+}
+
+fn quote_for(farm: District, paddock_id: Str) -> Text {
+  quote = plan_of(farm).paddocks.first_where(paddock => paddock.id == paddock_id)?.quote
+  quote.map(amount => wording.dollars(amount)) else "No quote"
+}
+
+test "a quote that changes the plan during a press stops it, and the owner is told what changed" {
+  play(() => {
+    ((farm, tab), since) = (all_ticked(), checkpoint())
+    tab.type("Trucking to Ridge", "2,000.01")
+    click_slowly(tab, each(60ms, 100ms, 150ms, 2s))
+    wait(30s)
+    expect requested(farm).is_empty() and since.outgoing_calls("MAIL").is_empty()
+    expect tab.has_text(
+      css(".request-plan"),
+      "Nothing was sent. River: It's no longer to be requested. Ridge: It's newly to be requested. Bore: Its days are now 1 Apr to 30 May 2027.",
+    )
+    expect quote_for(farm, farm.ridge) == "$2,000.01"
+
+    click_slowly(tab, 100ms)
+    expect requested(farm) == ["Ridge: 1 Mar to 31 Mar 2027", "Bore: 1 Apr to 30 May 2027"]
+  })
+}
+
+test "a quote that changes none of the stays doesn't stop the press" {
+  play(() => {
+    (farm, tab) = all_ticked()
+    tab.type("Trucking to Bore", "4,100")
+    click_slowly(tab, each(60ms, 100ms, 150ms, 2s))
+    expect requested(farm) == ["Bore: 1 Mar to 29 Apr 2027", "River: 30 Apr to 30 May 2027"]
+    expect quote_for(farm, farm.bore) == "$4,100.00"
+  })
+}
+
+test "nor does one whose plan was showing before the press began" {
+  play(() => {
+    (farm, tab) = all_ticked()
+    tab.type("Trucking to Ridge", "2,000.01")
+    tab.press("enter")
+    click_slowly(tab, 100ms)
+    expect requested(farm) == ["Ridge: 1 Mar to 31 Mar 2027", "Bore: 1 Apr to 30 May 2027"]
+  })
+}
