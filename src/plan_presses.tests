@@ -75,3 +75,84 @@ test "nor does one whose plan was showing before the press began" {
     expect requested(farm) == ["Ridge: 1 Mar to 31 Mar 2027", "Bore: 1 Apr to 30 May 2027"]
   })
 }
+
+// ## Any quote, and any way of pressing
+
+// Some change the stays, some add or remove a line above the button, and some do neither.
+const quotes: List<(Text, Text)> = [
+  ("Trucking to Ridge", "2,000.01"),
+  ("Trucking to River", ""),
+  ("Trucking to Bore", "4,100"),
+  ("Trucking between Bore and River", "1,500"),
+  ("Trucking between Bore and Ridge", "0"),
+]
+
+type Pressing = mouse | finger | space_bar
+type Arrival = before_the_press | during_it | after_it
+
+fn hold(tab: BrowserTab, button: Str, how: Pressing) {
+  match how {
+    :mouse => {
+      tab.hover(button)
+      tab.pointer_down()
+    }
+    :finger => tab.finger_down(button, 20.0, 10.0)
+    :space_bar => tab.key_down("space")
+  }
+}
+
+fn let_go(tab: BrowserTab, how: Pressing) {
+  match how {
+    :mouse => tab.pointer_up()
+    :finger => tab.finger_up()
+    :space_bar => tab.key_up("space")
+  }
+}
+
+fn on_screen(tab: BrowserTab) -> List<Text> {
+  (names, dates) = (tab.texts(css(".stay strong")), tab.texts(css(".stay strong + span")))
+  List.filled_by(names.size, i => "{names[i]}: {dates[i].cut_text(" · ").0}")
+}
+
+fn expect_a_true_press(farm: District, tab: BrowserTab, how: Pressing, arrival: Arrival) {
+  (field, amount) = quotes[each(0..quotes.size)]
+  tab.set_network(:late_request(5s), only: "quote")
+  tab.type(field, amount)
+  tab.focus("Request 2 stays")
+  if arrival is :before_the_press { wait(10s) }
+
+  (shown, at_first) = (on_screen(tab), plan_of(farm).to_request)
+  hold(tab, "Request 2 stays", how)
+  wait(if arrival is :during_it { 10s } else { 100ms })
+  has_changed = plan_of(farm).to_request != at_first
+  let_go(tab, how)
+  wait(10s)
+  if has_changed and requested(farm).is_empty() {
+    expect tab.has_text(css(".request-plan"), "Nothing was sent. River: It's no longer")
+  } else {
+    expect requested(farm) == shown
+  }
+
+  // The screen has caught up.
+  expect tab.texts(css("dd"))[1] == wording.dollars(plan_of(farm).plan.total)
+}
+
+test "a press requests what was on the screen as it began, or else says what has changed" {
+  set_time_limit(2m)
+  play(() => {
+    (farm, tab) = all_ticked()
+    expect_a_true_press(farm, tab, each(Pressing.all), each(Arrival.all))
+  })
+}
+
+// Asking about the layout has this run in Chromium, where a button that moves loses its click. The
+// window is tall, since scrolling could hide the move.
+test "it does so when a quote would move the button from under the mouse" {
+  set_time_limit(2m)
+  play(() => {
+    (farm, tab) = all_ticked()
+    tab.resize(1280, 1600)
+    expect not tab.overflows_horizontally(css("html"))
+    expect_a_true_press(farm, tab, :mouse, :during_it)
+  })
+}
