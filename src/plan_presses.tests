@@ -2,9 +2,10 @@
 import test_tabs { BrowserTab, css }
 import server/scenarios { checkpoint, wait }
 import ../share/days { between }
+import ../share/feed { mob_of }
 import ../share/season { Season }
 import ../share/wording
-import ./fixtures { District, plan_of, save_season, three_paddocks }
+import ./fixtures { District, plan_of, resize_herd, save_season, three_paddocks }
 import ./main { play }
 import ./stays
 
@@ -73,6 +74,53 @@ test "nor does one whose plan was showing before the press began" {
     tab.press("enter")
     click_slowly(tab, 100ms)
     expect requested(farm) == ["Ridge: 1 Mar to 31 Mar 2027", "Bore: 1 Apr to 30 May 2027"]
+  })
+}
+
+test "the screen catches up after a press that's let go elsewhere, and the next one isn't stopped" {
+  play(() => {
+    (farm, tab) = all_ticked()
+    tab.type("Trucking to Ridge", "2,000.01")
+    tab.hover("Request 2 stays")
+    tab.pointer_down()
+    wait(2s)
+    expect tab.texts(css(".stay strong")) == ["Bore", "River"]
+    expect tab.value("Trucking to Ridge") == "2,000.01"
+    tab.hover(css("h1"))
+    tab.pointer_up()
+    wait(1s)
+    expect tab.texts(css(".stay strong")) == ["Ridge", "Bore"] and requested(farm).is_empty()
+    tab.press_in("Request 2 stays", "enter")
+    expect requested(farm) == ["Ridge: 1 Mar to 31 Mar 2027", "Bore: 1 Apr to 30 May 2027"]
+  })
+}
+
+test "the rest of a double click doesn't request the plan that stopped its first half" {
+  play(() => {
+    (farm, tab) = all_ticked()
+    tab.set_network(:late_request(5s), only: "quote")
+    tab.type("Trucking to Ridge", "2,000.01")
+
+    // A scene's double click takes no time, so a key keeps the old plan on the screen for it.
+    tab.focus("Request 2 stays")
+    tab.key_down("space")
+    wait(10s)
+    tab.double_click("Request 2 stays")
+    wait(2s)
+    expect tab.has_text(css(".request-plan"), "Nothing was sent.") and requested(farm).is_empty()
+  })
+}
+
+test "a press is stopped if the herd is edited during it, though the stays have the same days" {
+  play(() => {
+    (farm, tab) = all_ticked()
+    tab.hover("Request 2 stays")
+    tab.pointer_down()
+    resize_herd(farm.bo, farm.herd, mob_of(2, 99, 0))
+    wait(5s)
+    tab.pointer_up()
+    expect tab.has_text(css(".request-plan"), "Nothing was sent. Your herd has changed.")
+    expect requested(farm).is_empty()
   })
 }
 

@@ -2,8 +2,8 @@
 import icons { Icon }
 import ../../share/wording
 import ../../src/plan { Part, Plan }
-import ../../src/plans { ShownPlan }
-import ../../src/stays
+import ../../src/plans { HerdPlan, ShownPlan }
+import ../../src/stays { ShownStay }
 import ./itinerary { Itinerary }
 import ./layout { Fact, Shell }
 import ./plan_quotes { PlanQuotes }
@@ -11,9 +11,23 @@ import ./plan_request { RequestPlan }
 import ./timeline { Band, Timeline }
 
 view PlanScreen(id: Text) at "/herds/{id}/plan" in Shell {
-  live found = await Server.plans.of_herd(id)
-  live all_stays = await Server.stays.mine()
+  live latest = await Server.plans.of_herd(id)
+  live latest_stays = await Server.stays.mine()
+
+  // The plan holds still during a press, since a button that moves or goes would lose its click.
+  var held: (HerdPlan, List<ShownStay>)? = none
+  live found = @held?.0 else @latest
+  live all_stays = @held?.1 else @latest_stays
   live details = @found.herd.details
+
+  action hold(ended_by: List<Text>) {
+    restart if running
+
+    @held = (@found, @all_stays)
+    await Window.wait_for(ended_by.map(name => name[..]))
+    await sleep(500ms)  // A tap's click comes a little after the finger lifts.
+    @held = none
+  }
 
   <title>"Plan for {@details.name}"</title>
   <header>
@@ -35,9 +49,9 @@ view PlanScreen(id: Text) at "/herds/{id}/plan" in Shell {
         <Timeline window={shown.window} bands={shown.plan.parts.map(part => band_of(shown, part))}/>
         <Itinerary shown={shown} its_stays={@all_stays.filter(row => row.herd_id == id)}/>
         <Totals best={shown.plan}/>
-        <RequestPlan herd={@found.herd} requests={shown.to_request}/>
+        <RequestPlan shown={@found} latest={@latest} on.hold={hold(value)} on.release={@held = none}/>
       </article>
-      <PlanQuotes herd_id={id} shown={shown}/>
+      if @latest.planned is some(quoted) { <PlanQuotes herd_id={id} shown={quoted}/> }
     </div>
   } else {
     <div class="empty">
