@@ -14,8 +14,8 @@ pub view RequestPlan(shown: HerdPlan, latest: HerdPlan, on.hold: List<Text>, on.
   // If a press is stopped because the plan has changed on the screen, this tells what has.
   var earlier: List<PlannedRequest> = requests_of(latest)
 
-  // A decision lets the owner's own changes pass, and a press saves any quote that's being typed. So
-  // this is the plan as the press began.
+  // A decision lets the owner's own changes pass, and a press saves any quote that's being typed.
+  // So this is the plan as the press began.
   var pressed: HerdPlan? = none
 
   fn begin(ended_by: List<Text>) {

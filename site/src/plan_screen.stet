@@ -49,7 +49,12 @@ view PlanScreen(id: Text) at "/herds/{id}/plan" in Shell {
         <Timeline window={shown.window} bands={shown.plan.parts.map(part => band_of(shown, part))}/>
         <Itinerary shown={shown} its_stays={@all_stays.filter(row => row.herd_id == id)}/>
         <Totals best={shown.plan}/>
-        <RequestPlan shown={@found} latest={@latest} on.hold={hold(value)} on.release={@held = none}/>
+        <RequestPlan
+          shown={@found}
+          latest={@latest}
+          on.hold={hold(value)}
+          on.release={@held = none}
+        />
       </article>
       if @latest.planned is some(quoted) { <PlanQuotes herd_id={id} shown={quoted}/> }
     </div>
