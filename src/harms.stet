@@ -190,6 +190,14 @@ pub spec fn no_herd_sent_elsewhere(before: State, after: State, today: Date) -> 
   }
 }
 
+// Each agreed day is in the proposal or before it, so accepting it takes none away.
+pub spec fn is_safe_to_accept(row: Stay) -> Bool {
+  opaque
+  row.proposal is some(made) and every day: Date {
+    if has_day(row.agreed, day) { day < made.leg.span.first or made.leg.span.has(day) }
+  }
+}
+
 // What the board's figures rest on.
 pub spec fn has_sound_figures(db: State) -> Bool { no_broken_stays(db) and no_wrong_totals(db) }
 

@@ -11,6 +11,7 @@ import ../share/wording
 import ./access { Move }
 import ./allowance
 import ./booking
+import ./harms
 import ./herds { OwnHerd }
 import ./history
 import ./lemmas
@@ -126,6 +127,7 @@ spec fn waits_for(
     and row.request.herd_id == herd.id
     and row.waiting_in(planned.asking.paddock_id, today)
       == Leg { span: planned.span, mob: herd.details.mob }
+    and harms.is_safe_to_accept(row)
 }
 
 // No stay has changed, and each new one is for a shown paddock, days and price.
@@ -243,6 +245,14 @@ export mutation accept(user: User, edit db: State, edit tx: Tx, seen: Seen<Versi
       and was.proposal is some(shown)
       and db.stays.row(seen.value.id) is some(now)
       and now.agreed.last() == shown.leg
+  }
+
+  claim if succeeds
+      and (old db).stays.row(seen.value.id) is some(was)
+      and harms.is_safe_to_accept(was) {
+    db.stays.row(seen.value.id) is some(now) and every day: Date {
+      if harms.has_day(was.agreed, day) { harms.has_day(now.agreed, day) }
+    }
   }
 
   turn = begin(db, user, tx, seen, :accept)

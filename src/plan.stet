@@ -201,6 +201,7 @@ spec fn are_in_order(parts: [Part]) -> Bool {
 }
 
 // Days without grass have no agreed stay, an agreed stay has all of its days, and a new one fits.
+// One that's marked as requested is waiting for just those days.
 pub spec fn Situation.is_true_part(self, part: Part) -> Bool {
   opaque
   stay = part.stay else return every booking in @bookings { not booking.span.overlaps(part.span) }
@@ -212,7 +213,11 @@ pub spec fn Situation.is_true_part(self, part: Part) -> Bool {
     }
   } else {
     any choice in @choices {
-      choice.paddock_id == stay.paddock_id and @can_add(choice, part.span)
+      choice.paddock_id == stay.paddock_id
+        and @can_add(choice, part.span)
+        and if stay.standing is :requested(id) {
+          any asked in choice.waiting { asked.stay_id == id and asked.span == part.span }
+        }
     }
   }
 }

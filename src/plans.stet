@@ -154,6 +154,7 @@ fn choice_of(
   rows: [(Text, Stay)],
   mob: Mob,
 ) -> Choice? {
+  proved require every (stay_id, saved) in rows { db.stays.row(stay_id) == saved }
   claim if harms.has_sound_figures(db) and result is some(choice) {
     choice.paddock_id == id and is_true_choice(choice, db, user, today)
   }
@@ -218,6 +219,7 @@ fn one_ways(herd: Herd, best: Plan, offered: [Text], ids: Set<Text>) -> List<One
 
 // Days without grass have no agreed stay, and an agreed stay has each of its days. A new one is for
 // the herd as it's saved, in a ticked paddock that's on the board, and isn't under the shortest.
+// If it's marked as requested, it's waiting there, and accepting it would take no agreed day away.
 spec fn is_true_part(part: Part, db: State, user: User, herd_id: Str, today: Date) -> Bool {
   opaque
   herd = access.saved_herd(db, user, herd_id) else return false
@@ -235,7 +237,16 @@ spec fn is_true_part(part: Part, db: State, user: User, herd_id: Str, today: Dat
       and access.is_on_offer(db, user, today, stay.paddock_id)
       and part.span.days() >= season.shortest
       and fits(db, user, herd_id, stay.paddock_id, Leg { span: part.span, mob: herd.mob }, today)
+      and if stay.standing is :requested(id) { is_safe_request(db, id, stay.paddock_id, part.span) }
   }
+}
+
+spec fn is_safe_request(db: State, stay_id: Str, paddock_id: Str, span: Span) -> Bool {
+  opaque
+  db.stays.row(stay_id) is some(row)
+    and row.request.paddock_id == paddock_id
+    and row.proposal?.leg.span == span
+    and harms.is_safe_to_accept(row)
 }
 
 spec fn is_of_herd(row: Stay, user: User, herd_id: Str) -> Bool {
@@ -331,6 +342,9 @@ spec fn is_true_choice(choice: Choice, db: State, user: User, today: Date) -> Bo
     and choice.pasture.feed_left.units
       == paddock.total_feed().units - harms.feed_promised(db, choice.paddock_id)
     and availability.are_days_of_others(choice.pasture.taken, db, choice.paddock_id, user.id)
+    and every asked in choice.waiting {
+      is_safe_request(db, asked.stay_id, choice.paddock_id, asked.span)
+    }
 }
 
 proof fn true_in_the_rows(
