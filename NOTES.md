@@ -45,6 +45,7 @@ Anyone can join, and the same person can be both a landholder and a cattle owner
 - Each day of a plan is in exactly one stay, or is named as without grass.
 - Each of a plan's new stays passes the check on a request's days and feed.
 - A plan's requests are all sent, exactly as they were shown when the press began, or none is.
+- Accepting the stays that a plan shows as requested takes away no day that it shows as agreed.
 - Changing or clearing a season changes no stay or request.
 
 ## Other rules that a user would notice
@@ -84,6 +85,7 @@ Anyone can join, and the same person can be both a landholder and a cattle owner
 - A move to or from home costs half of the there-and-back quote, with any odd cent on the way out. A move with no quote isn't counted, and the plan says how many there are.
 - A plan's total is its moves and the agistment for its own days. Agreed days go by their agreed price and herd, and a stay that's already requested by the price at which it was.
 - A ticked paddock that has left the board, or whose open dates have passed, gets no new stay. The owner is told, by the name that it had when they last saved the season. It stays ticked, and is used again if it comes back.
-- A new stay is marked as requested, and isn't sent again, while either side's proposal is waiting in that paddock for the same days and herd. One for only some of those days doesn't change the plan, but the plan can't be requested until it's answered or withdrawn.
+- A new stay is marked as requested, and isn't sent again, while either side's proposal is waiting in that paddock for the same days and herd. One for only some of those days doesn't change the plan, but the plan can't be requested until it's answered or withdrawn. The same goes for a waiting change that would give up any agreed day, even one outside the season.
+- Beside an agreed stay, a plan names all the days that a waiting change would give up.
 - If any of a plan's requests would be refused, the owner is told each paddock and why. Landholders answer separately, and the owner is told that beforehand.
 - A plan holds still on the screen while its button is held down. If the stays to request or the herd change meanwhile, as they may by a quote that the press itself saves, nothing is sent and the owner is told what has changed. The quote is saved either way.

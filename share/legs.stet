@@ -203,3 +203,16 @@ pub fn followed_by(legs: [Leg], next: Leg) -> List<Leg> {
   joined.push(next)
   joined
 }
+
+// The days that the legs would lose if they were followed by `next`.
+pub fn given_up_for(legs: [Leg], next: Leg) -> Span? {
+  claim (result is none) == every leg in legs { leg.span.last <= next.span.last }
+  claim every day: Date {
+    if run_on(legs) {
+      (result is some(lost) and lost.has(day))
+        == (next.span.last < day and any leg in legs { leg.span.has(day) })
+    }
+  }
+
+  (try whole_span(legs)).from(try next.span.last.plus_days(1))
+}

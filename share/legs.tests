@@ -17,3 +17,11 @@ test "nothing comes before the first day, and everything before the day after th
   expect before([cows(10, "03-05", "03-09")], on("03-05")).is_empty()
   expect before([cows(10, "03-05", "03-09")], on("03-10")) == [cows(10, "03-05", "03-09")]
 }
+
+test "a change gives up the days after its last, wherever it begins" {
+  agreed = [cows(10, "03-10", "03-14"), cows(30, "03-15", "03-20")]
+  expect given_up_for(agreed, cows(10, "03-01", "03-02")) == between("03-10", "03-20")
+  expect given_up_for(agreed, cows(10, "03-12", "03-19")) == between("03-20", "03-20")
+  expect given_up_for(agreed, cows(10, "03-01", "03-20")) is none
+  expect given_up_for([], cows(10, "03-01", "03-02")) is none
+}

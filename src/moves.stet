@@ -100,7 +100,7 @@ fn is_waiting(db: State, user: User, herd: OwnHerd, planned: PlannedRequest, tod
 
   leg = Leg { span: planned.span, mob: herd.details.mob }
   access.stays_of_herd(db, user, herd.id)
-    .any(((_, saved)) => saved.waiting_in(planned.asking.paddock_id, today) == leg)
+    .any(((_, saved)) => saved.planned_in(planned.asking.paddock_id, today) == leg)
 }
 
 spec fn has_waiting(
@@ -125,7 +125,7 @@ spec fn waits_for(
   opaque
   row.request.owner_id == user.id
     and row.request.herd_id == herd.id
-    and row.waiting_in(planned.asking.paddock_id, today)
+    and row.planned_in(planned.asking.paddock_id, today)
       == Leg { span: planned.span, mob: herd.details.mob }
     and harms.is_safe_to_accept(row)
 }

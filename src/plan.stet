@@ -14,7 +14,7 @@ import ./trucking { Move, Place, Quotes }
 // One of the herd's agreed stays. `span` is all of its days.
 pub data Booking { stay_id: Text, paddock_id: Text, price: Price, legs: List<Leg>, span: Span }
 
-// A proposal that's waiting, for the herd as it's saved.
+// A proposal that's waiting, for the herd as it's saved, and would give up no agreed day.
 pub data Waiting { stay_id: Text, span: Span, price: Price }
 
 // A paddock that may get a new stay. The pasture's `taken` is the days that other owners have.

@@ -167,7 +167,7 @@ fn choice_of(
   }
 
   waiting = rows.filter_map(((stay_id, saved)) => {
-    leg = try saved.waiting_in(id, today)
+    leg = try saved.planned_in(id, today)
     if leg.mob == mob {
       Waiting { stay_id, span: leg.span, price: saved.request.price }
     } else {

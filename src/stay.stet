@@ -5,6 +5,7 @@ import ../share/feed { Feed, Mob }
 import ../share/legs { Leg }
 import ../share/listing { Name }
 import ../share/price { Price }
+import ./harms
 
 pub type Side = owner | holder
 
@@ -89,9 +90,14 @@ pub fn Stay.open_proposal(self, today: Date) -> Proposal? {
   if earliest <= made.leg.span.last and joins_on { made } else { none }
 }
 
-// What either side has proposed, if that's waiting and is for this paddock.
-pub fn Stay.waiting_in(self, paddock_id: Str, today: Date) -> Leg? {
-  if @request.paddock_id == paddock_id { @open_proposal(today)?.leg } else { none }
+// The waiting proposal, from either side, that a plan may count on in this paddock. A change that
+// would give up agreed days isn't one, since the plan counts on those too.
+pub fn Stay.planned_in(self, paddock_id: Str, today: Date) -> Leg? {
+  claim if result is not none { harms.is_safe_to_accept(self) }
+
+  if @request.paddock_id != paddock_id { return none }
+  leg = (try @open_proposal(today)).leg
+  if legs.given_up_for(@agreed, leg) is none { leg } else { none }
 }
 
 // Whether it has a proposal that's waiting, or agreed days that haven't passed.

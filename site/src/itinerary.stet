@@ -80,6 +80,14 @@ view StayRow(name: Str, span: Span, stay: PlannedStay, its_stays: List<ShownStay
         <small class="muted">"The whole stay is {wording.span(whole)}."</small>
       }
       <span class="badge {tone(stay.standing)}">{label(stay.standing)}</span>
+      if stay.standing is :agreed(id)
+          and saved is some(row)
+          and row.proposal is some(change)
+          and legs.given_up_for(row.agreed, change.leg) is some(lost) {
+        <a class="warning" href="/stays/{id}">
+          "The waiting change would give up {wording.span(lost)}."
+        </a>
+      }
       if saved is some(row) and row.is_outgrown {
         <span class="warning">"Your herd has outgrown this stay."</span>
       }
