@@ -41,6 +41,9 @@ Anyone can join, and the same person can be both a landholder and a cattle owner
 - Nobody books their own paddock, or requests one for someone else's herd.
 - Every change to a stay is in its history. Nobody writes there in the other side's name, or edits what's there.
 
+### Mail
+- Nobody is mailed about a move after being mailed about a later one in that stay.
+
 ### A season's plan
 - Each day of a plan is in exactly one stay, or is named as without grass.
 - Each of a plan's new stays passes the check on a request's days and feed.
@@ -77,6 +80,7 @@ Anyone can join, and the same person can be both a landholder and a cattle owner
 - A stay that's over shows its paddock's name and location as they are now.
 - Nobody can block another member. That's for staff, who disable them.
 - Each move is mailed to the other side, unless they're disabled. So is a message, without its text, unless its writer was the last to act in that stay, within the hour.
+- A person's mails about one stay go one at a time, in the order of the moves, so one that the relay puts off holds up the later ones about that stay, and no others. It's given up on if the relay refuses it for good, or after three days of tries, and the next then goes.
 - A herd has at most one season: up to 366 days, up to six paddocks from the board, and a shortest stay of at least 1 day, which starts at 7. Saving one doesn't count toward the 500 a day.
 - A herd's card names its season's days, from today on, that have no agreed stay. A waiting request isn't grass.
 - A plan is for the season's days from today on, and the herd as it's saved. It keeps the agreed stays, with any warning that they're outgrown, and gives each ticked paddock at most one new stay, never under the shortest.

@@ -27,13 +27,13 @@ export mutation write(user: User, edit db: State, edit tx: Tx, id: Text, message
     and last.by == side
     and tx.now - last.at < 1h
   append(edit db, edit tx, id, side, :wrote(message))
-  if not is_follow_up { stay_mail.queue(db, edit tx, id, side, :wrote(message)) }
+  if not is_follow_up { stay_mail.queue(edit db, edit tx, id, side, :wrote(message)) }
 }
 
 // Adds a move to the history, and tells the other side.
 pub fn record(edit db: State, edit tx: Tx, stay_id: Str, by: Side, step: Step) {
   append(edit db, edit tx, stay_id, by, step)
-  stay_mail.queue(db, edit tx, stay_id, by, step)
+  stay_mail.queue(edit db, edit tx, stay_id, by, step)
 }
 
 fn append(edit db: State, edit tx: Tx, stay_id: Str, by: Side, step: Step) {

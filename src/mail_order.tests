@@ -1,6 +1,7 @@
 // The order of a stay's mails, when the relay doesn't take them at once.
 import server/scenarios {
-  Behavior, Checkpoint, checkpoint, kill, set_peer, set_peer_behavior, start, wait,
+  Behavior, Checkpoint, checkpoint, kill, listen_at, mail_relay_address, set_peer,
+  set_peer_behavior, start, wait,
 }
 import ../share/days { between }
 import ../share/feed { mob_of }
@@ -32,9 +33,9 @@ fn cancel_stay(deal: Deal) {
   deal.ann.send(Server.moves.cancel(seen_by(deal.ann, deal.id)))
 }
 
-fn restart() {
+fn restart(settings: [Text] = []) {
   kill()
-  start([])
+  start(settings)
 }
 
 // With 450 the relay says to try later, and with 550 never to.
@@ -69,6 +70,87 @@ test "while the relay refuses an owner's address, the landholder still gets mail
     wait(30s)
     expect subjects_to("ann", since) == ["Bore: cy requested 1 May to 2 May 2027 for 9 head"]
     expect subjects_to("bo", since).is_empty()
+  })
+}
+
+test "a mail that's given up on doesn't stop the next, and doesn't follow it" {
+  set_time_limit(2m)
+  play(() => {
+    (deal, since) = quiet_deal()
+    set_peer("smtp", each(:down, :status(450)))
+    accept_stay(deal.ann, deal.id)
+    wait(1h)
+    cancel_stay(deal)
+    wait(74h)
+    expect since.was_logged("gave up on a mail about stay")
+    set_peer("smtp", :ok)
+    wait(1h)
+    expect subjects_to("bo", since) == [cancelled]
+  })
+}
+
+test "nor does one whose try is still hanging when its three days are up" {
+  play(() => {
+    (deal, since) = quiet_deal()
+    set_peer("smtp", :down)
+    accept_stay(deal.ann, deal.id)
+    cancel_stay(deal)
+    wait(10s)
+    kill()
+    wait(72h - 30s)
+    listen_at("a silent relay", 2525)
+    start(["SMTP=127.0.0.1:2525"])
+    wait(9m)
+    set_peer("smtp", :ok)
+    restart(["SMTP={mail_relay_address("smtp")}"])
+    wait(11m)
+    expect subjects_to("bo", since) == [cancelled]
+  })
+}
+
+test "nor does one that the relay refuses for good" {
+  play(() => {
+    (deal, since) = quiet_deal()
+    refuse_bos_address(550)
+    accept_stay(deal.ann, deal.id)
+    wait(30s)
+    set_peer("smtp", :ok)
+    cancel_stay(deal)
+    wait(30s)
+    expect subjects_to("bo", since) == [cancelled]
+  })
+}
+
+test "a mail that's put off holds up none about another stay" {
+  play(() => {
+    (deal, since) = quiet_deal()
+    other_id = ask_for(deal.bo, deal.bore, deal.herd, between("05-01", "05-02"))
+    refuse_bos_address(450)
+    accept_stay(deal.ann, deal.id)
+    wait(30s)
+    set_peer("smtp", :ok)
+    deal.ann.send(Server.moves.decline(seen_by(deal.ann, other_id)))
+    wait(30s)
+    expect subjects_to("bo", since) == ["Bore: ann declined"]
+  })
+}
+
+test "a pile of mail for an address that's put off holds up nobody else's" {
+  play(() => {
+    ((deal, _), cy) = (quiet_deal(), joined("cy"))
+    ids = List.filled_by(20, i => {
+      day = "05-{(i + 1).zero_pad(2)}"
+      ask_for(deal.bo, deal.bore, deal.herd, between(day, day))
+    })
+
+    wait(30s)
+    since = checkpoint()
+    refuse_bos_address(450)
+    for id in ids { deal.ann.send(Server.moves.decline(seen_by(deal.ann, id))) }
+    wait(each(0s, 5m))
+    _ = ask_for(cy, deal.bore, add_herd(cy, "Steers", mob_of(0, 9, 0)), between("06-01", "06-02"))
+    wait(5s)
+    expect subjects_to("ann", since).size == 1
   })
 }
 

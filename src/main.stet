@@ -16,6 +16,7 @@ import ./access
 import ./people
 import ./routes
 import ./state { database }
+import ./stay_mail
 
 // Only these can look inside a saved herd or a stay's history, and the rules reply to nobody.
 // This doesn't cover the numbers that an owner puts in a request.
@@ -35,6 +36,7 @@ fn main() {
     // After a deploy, a returning visitor then downloads only what has changed in the scripts.
     earlier_pages.remember(edit page, database.upload_folder().path)
     people.add_first_admin()
+    stay_mail.line_up_older_mail()
 
     // Up to four cores serve requests. They share what's provided above, and each has its own
     // copy of anything that's created inside this call (stet doc SERVICE.cores).

@@ -170,6 +170,15 @@ pub fn additions_are_counted(before: State, after: State, user_id: Str, today: D
   counts_go_up and (adds_nothing or allowance.used(after, user_id, today) > used)
 }
 
+// A mail isn't edited, and isn't done with while an earlier one in its line is still to be sent.
+pub fn mail_keeps_its_turn(before: State, after: State) -> Bool {
+  after.unsent_mail.all_changes(before.unsent_mail, ((stay_id, to_id, id), was, now) => {
+    if was is none { return true }
+    front = after.unsent_mail.all().under((stay_id, to_id)).limit(1).keys()
+    now is none and front.all(((_, _, next_id)) => id < next_id)
+  })
+}
+
 // ## Agreement
 
 pub fn both_sides_agree(before: State, after: State, user_id: Str) -> Bool {

@@ -99,6 +99,9 @@ pub type State {
   // By stay id and then in order. Each row's owner is its stay.
   pub history: store.Table<(Text, Text), Private<Event>> = store.Table(),
 
+  // By stay id, then the id of the person that it's for, and then in order. Each row is a subject.
+  pub unsent_mail: store.Table<(Text, Text, Text), Text> = store.Table(),
+
   // By user id. It's how much they added on the last day that they added anything.
   pub additions: store.Table<Text, Additions> = store.Table(),
 }
@@ -127,12 +130,25 @@ pub State is saved_state.Stored {
   // nothing is saved.
   fn rules(before: State, after: State, edit tx: saved_state.Tx) {
     // A new table won't compile until it's listed here, as a reminder to give it a rule.
-    State { names, paddocks: _, herds: _, stays: _, feed_booked: _, history: _, additions: _ } =
-      after
+    State {
+      names,
+      paddocks: _,
+      herds: _,
+      stays: _,
+      feed_booked: _,
+      history: _,
+      unsent_mail: _,
+      additions: _,
+    } = after
+
     is_staff = tx.role >= Role.staff.rank()
 
     only_own_name = names.all_changes(before.names, (member_id, _, _) => member_id == tx.user_id)
     tx.guard_rule("only staff can set someone else's name", only_own_name or is_staff)
+    tx.guard_rule(
+      "a mail leaves its line only from the front",
+      rules.mail_keeps_its_turn(before, after),
+    )
 
     kept_paddocks = tx.keeps_rule(
       "only its landholder offers or edits a paddock",

@@ -4,10 +4,11 @@ import ../share/feed { mob_of }
 import ./fixtures
 
 // Returns whether the rules let `user_id` make this edit, starting from a State in which Ann has
-// one paddock.
+// one paddock, and Bo has two mails waiting.
 fn is_allowed(user_id: Str, role: Int = 0, make_edit: fn(edit State)) -> Bool {
   var before = State {}
   before.paddocks.insert("bore", paddock_of("ann"))
+  for id in ["1", "2"] { before.unsent_mail.insert(("stay", "bo", id), "Mail {id}") }
   var after = copy before, tx = saved_state.fake_tx(user_id, Moment.epoch(), role)
   after.additions.put(user_id, Additions { day: days.day_at(Moment.epoch()), count: 1 })
   make_edit(edit after)
@@ -59,4 +60,10 @@ test "only its owner enters or edits a herd" {
     current => current.herds.put(("bo", "1"), Private(each("bo", "cy"), herd)),
   )
   expect not is_allowed("cy", current => current.herds.put(("cy", "1"), Private("bo", herd)))
+}
+
+test "a mail leaves its line only from the front, and isn't edited" {
+  expect is_allowed("", current => current.unsent_mail.remove(("stay", "bo", "1")))
+  expect not is_allowed("", current => current.unsent_mail.remove(("stay", "bo", "2")))
+  expect not is_allowed("", current => current.unsent_mail.put(("stay", "bo", "1"), "Other"))
 }

@@ -1,16 +1,94 @@
 // Mails one side of a stay when the other has done something, since neither is often at a screen.
+// A queue runs its jobs in any order, so each person's mails about a stay wait in a line, and only
+// the one at the front has a job.
 import json { Json }
+import logging
 import smtp
 import server/backend { Tx }
 import server/jobs
 import server/mail
+import server/rules as callers
 import ../share/steps { Step }
 import ./account
 import ./mail_settings { Mailer }
 import ./state { database, State }
 import ./stay { Side }
 
-// A notice never has the text of a message, which stays behind the sign-in.
+data Line { stay_id: Text, to_id: Text }
+
+Line is Json { is_saved = true }
+
+// A job's owner is the person that it's for, so that people take turns.
+data Lines {}
+
+Lines is jobs.Queue {
+  name = "stay_mail"
+  Value = Line
+}
+
+// The mail is queued in the same change as the step, so a crash can't lose one without the other.
+// It never has the text of a message, which stays behind the sign-in.
+pub fn queue(edit db: State, edit tx: Tx, stay_id: Str, by: Side, step: Step) {
+  saved = db.stays.get(stay_id) else panic("a step is only recorded for a stay that's saved")
+  (to_id, name) = (saved.person_on(by.other()), account.name_of(db, saved.person_on(by)))
+  subject: Text = "{db.paddock_of(saved).listing.name}: {name} {step.told()}"
+
+  // A name may have a line break in it, and a subject can't.
+  join(edit db, edit tx, Line { stay_id, to_id }, subject.words().list().join(" "))
+}
+
+fn join(edit db: State, edit tx: Tx, line: Line, subject: Str) {
+  if front_of(db, line) is none { Lines {}.add(edit tx, line.to_id, line) }
+  db.unsent_mail.insert((line.stay_id, line.to_id, tx.new_id()), subject)
+}
+
+// The oldest mail's id and subject.
+fn front_of(db: State, line: Line) -> (Text, Text)? {
+  rows = db.unsent_mail.all().under((line.stay_id, line.to_id)).limit(1).to_list()
+  ((_, _, id), subject) = try rows.first()
+  (id, subject)
+}
+
+// Sends the mail until the server stops. account_mail logs what's wrong with the settings.
+pub fn send_all() {
+  (mailer, site_url) = (mail_settings.mailer(), mail_settings.site_url()) catch _ { return }
+  Lines {}.run(database, :one_peer, job => send_front(mailer, site_url, job), move_up)
+}
+
+// Returns the id of the mail that has been sent, or never will be.
+fn send_front(mailer: Mailer, site_url: Href, job: jobs.Job<Line>) -> Text {
+  line = job.value
+  (id, subject) = front_of(database.state(), line) else panic("an empty line has no job")
+  member = database.members().get(line.to_id) else return id
+  if member.disabled { return id }
+  address = smtp.Address.parse_international(member.name) else return id
+  link: Href = "{site_url}/stays/{line.stay_id}"
+  email = smtp.Mail {
+    sender: smtp.Mailbox { name: "Grass Until When", address: mailer.sender },
+    to: [smtp.Mailbox { name: "", address }],
+    subject,
+    text: "{subject}.\n\nSee the stay at {link}\n",
+  }
+
+  with mail.Transport = mailer.relay {
+    verdict = mail.try_send(job.idempotency_key, email)
+    jobs.require_sent(verdict) catch e {
+      // If the queue gave up on the job, the line would never move again.
+      if verdict is not :give_up(_, _) and not job.is_last_try { fail e }
+      logging.error("gave up on a mail about stay {line.stay_id}: {e}")
+    }
+  }
+
+  id
+}
+
+fn move_up(edit db: State, edit tx: Tx, line: Line, done_id: Text) {
+  db.unsent_mail.remove((line.stay_id, line.to_id, done_id))
+  if front_of(db, line) is not none { Lines {}.add(edit tx, line.to_id, line) }
+}
+
+// ## Mail from a release that had no lines
+
 data Notice { to_id: Text, stay_id: Text, subject: Text }
 
 Notice is Json { is_saved = true }
@@ -22,40 +100,17 @@ Notices is jobs.Queue {
   Value = Notice
 }
 
-// The mail is queued in the same change as the step, so a crash can't lose one without the other.
-pub fn queue(db: State, edit tx: Tx, stay_id: Str, by: Side, step: Step) {
-  saved = db.stays.get(stay_id) else panic("a step is only recorded for a stay that's saved")
-  (to_id, name) = (saved.person_on(by.other()), account.name_of(db, saved.person_on(by)))
-  subject: Text = "{db.paddock_of(saved).listing.name}: {name} {step.told()}"
+// Call this before any move can be made, so that the older mail is in front.
+pub fn line_up_older_mail() {
+  if database.jobs().count(Notices {}) + database.jobs().count_given_up(Notices {}) == 0 { return }
+  database.change(callers.no_caller(), (db, tx) => {
+    for to_id in db.names.all().keys() {
+      while Notices {}.first_for(tx, to_id) is some(job) {
+        join(edit db, edit tx, Line { stay_id: job.value.stay_id, to_id }, job.value.subject)
+        Notices {}.cancel(edit tx, job)
+      }
 
-  // A name may have a line break in it, and a subject can't.
-  Notices {}.add(edit tx, to_id, Notice {
-    to_id,
-    stay_id,
-    subject: subject.words().list().join(" "),
+      Notices {}.remove_for(edit tx, to_id)  // Any that are left were given up on.
+    }
   })
-}
-
-// Sends the notices until the server stops. account_mail logs what's wrong with the settings.
-pub fn send_all() {
-  (mailer, site_url) = (mail_settings.mailer(), mail_settings.site_url()) catch _ { return }
-  Notices {}.run_calls(database, :one_peer, job => send(mailer, site_url, job))
-}
-
-fn send(mailer: Mailer, site_url: Href, job: jobs.Job<Notice>) {
-  notice = job.value
-  member = database.members().get(notice.to_id) else return
-  if member.disabled { return }
-  address = smtp.Address.parse_international(member.name) else return
-  link: Href = "{site_url}/stays/{notice.stay_id}"
-  email = smtp.Mail {
-    sender: smtp.Mailbox { name: "Grass Until When", address: mailer.sender },
-    to: [smtp.Mailbox { name: "", address }],
-    subject: notice.subject,
-    text: "{notice.subject}.\n\nSee the stay at {link}\n",
-  }
-
-  with mail.Transport = mailer.relay {
-    jobs.require_sent(mail.try_send(job.idempotency_key, email))
-  }
 }

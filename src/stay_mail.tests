@@ -1,8 +1,11 @@
-import server/scenarios { Checkpoint, checkpoint, last_as_reply, wait }
+import server/saved_state
+import server/scenarios {
+  Checkpoint, checkpoint, kill, last_as_reply, main_host, set_peer, start, wait,
+}
 import ../share/days { between }
 import ../share/feed { mob_of }
 import ./account { joined, signed_in }
-import ./fixtures { accept_stay, add_herd, ask_for, offer_paddock, seen_by }
+import ./fixtures { accept_stay, add_herd, ask_for, offer_paddock, requested_deal, seen_by }
 import ./history
 import ./main { play }
 import ./moves
@@ -73,5 +76,38 @@ test "someone whose account is disabled gets no more mail" {
     ann.send(Server.moves.decline(seen_by(ann, id)))
     wait(30s)
     expect mails_to("bo", since) == 0
+  })
+}
+
+// Queues these for the stay's owner, as a release that had no lines did.
+fn leave_older_mail(stay_id: Str, subjects: [Text]) {
+  with saved_state.Store = database.open_in("data", state.store_options) {
+    database.change(callers.no_caller(), (db, tx) => {
+      to_id = db.stays.get(stay_id)?.request.owner_id else never
+      for subject in subjects {
+        Notices {}.add(edit tx, to_id, Notice { to_id, stay_id, subject })
+      }
+    })
+  }
+}
+
+test "mail that an older release left waiting goes once, in order and before any newer" {
+  play(() => {
+    deal = requested_deal(between("03-20", "04-10"))
+    wait(30s)
+    kill()
+    older = List.filled_by(12, i => Text("Older mail {i}"))
+    main_host().run_function(() => leave_older_mail(deal.id, older))
+    set_peer("smtp", :down)
+    since = checkpoint()
+    start([])
+    deal.ann.send(Server.moves.decline(seen_by(deal.ann, deal.id)))
+    wait(1m)
+    kill()
+    start([])
+    set_peer("smtp", :ok)
+    wait(11m)
+    expect since.outgoing_calls("MAIL").map(sent => sent.header("subject"))
+      == older + ["Bore: ann declined"]
   })
 }
