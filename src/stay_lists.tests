@@ -39,3 +39,50 @@ test "a stay whose numbers change is listed with the smallest, the largest and t
     expect_every_list_to_say(later, "10 to 100 head")
   })
 }
+
+// ## Any changes, on any day
+
+table Numbers | calves: Int | cows: Int {
+  few         | 0           | 10
+  as_agreed   | 0           | 100
+  as_many     | 40          | 60
+  many        | 200         | 1_000
+}
+
+type Offset = Int where 0 <= it <= 3
+data Change { numbers: Numbers, kept_days: Offset, extra_days: Offset }
+type Changes = List<Change> where it.size <= 4
+
+fn in_march(day: Int) -> Text { "03-{day.zero_pad(2)}" }
+
+test "the lists agree with a diary of each day's head count" (changes: Changes) {
+  set_time_limit(2m)
+  play(() => {
+    deal = agreed_deal(between("03-02", "03-04"))
+    var diary: List<Int> = [100, 100, 100]  // from 2 March
+    for change in changes {
+      (numbers, kept) = (change.numbers, min(change.kept_days, diary.size))
+      resize_herd(deal.bo, deal.herd, mob_of(numbers.calves, numbers.cows, 0))
+      span = between(in_march(2 + kept), in_march(2 + kept + change.extra_days))
+      ask_change(deal.bo, deal.id, span) catch e {
+        expect e.message.contains("already agreed")
+        continue
+      }
+
+      accept_stay(deal.ann, deal.id)
+      diary = diary[..kept] + List.filled(change.extra_days + 1, numbers.calves + numbers.cows)
+    }
+
+    (least, most) = (diary.min() else never, diary.max() else never)
+    for day in 1..=diary.size + 2 {
+      if day > 1 { wait_until(in_march(day)) }
+      var expected = "{most.with_commas()} head"
+      if least < most {
+        expected = "{least.with_commas()} to {expected}"
+        if diary.get(day - 2) is some(now) { expected += ", {now.with_commas()} now" }
+      }
+
+      expect_every_list_to_say(deal, expected)
+    }
+  })
+}
