@@ -70,6 +70,7 @@ Anyone can join, and the same person can be both a landholder and a cattle owner
 - Until a stay begins, its screen tells both sides the landholder's last day to cancel, or that it has gone. A proposal that could be accepted says what that day would be, and a landholder who is about to accept or offer a stay that's too soon to cancel is told so first. For a change, that goes by the first day of the whole stay.
 - Ending a stay early or cancelling it drops any change that's waiting.
 - A stay that has been changed is billed in parts, each rounded to the cent.
+- Where a stay's agreed days aren't all for the same number, the lists give the smallest and the largest, and today's while it's grazing, as in "10 to 100 head, 100 now". Days that have passed count, and a waiting change doesn't.
 - Editing a herd changes none of its stays or requests. A smaller herd is one that has fewer of any kind of animal, or eats less. The stay's screen names the days from today on that are agreed for one, whatever change has been asked for. A waiting proposal for one warns too. The landholder sees no warning.
 - A herd can't be removed while it has a waiting request or a stay that isn't over.
 - While someone's account is disabled, the other side is told so on each of their stays that's waiting or isn't over, and no other member learns of it. Nothing can be accepted or newly proposed on those stays. Declining, withdrawing, cancelling, leaving early and messages still work.

@@ -59,7 +59,8 @@ test "a larger herd isn't covered until the landholder accepts it" with test_tab
     expect holder.texts(css(".tally dd"))
       == ["20 days, using 400 grazing days", "$7.00 per head per week", "$400.00"]
     holder.visit("/stays")
-    expect holder.texts(css("li small")) == ["1 Mar to 20 Mar 2027 · 30 head · bo's cattle"]
+    expect holder.texts(css("li small"))
+      == ["1 Mar to 20 Mar 2027 · 10 to 30 head, 10 now · bo's cattle"]
     owner.visit("/herds")
     expect owner.texts(css(".has-grass")) == ["Bore, 1 Mar to 20 Mar 2027"]
     expect feed_left(bo, bore) == 600

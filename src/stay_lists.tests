@@ -40,6 +40,19 @@ test "a stay whose numbers change is listed with the smallest, the largest and t
   })
 }
 
+test "a list that's left open changes today's number at midnight" {
+  play(() => {
+    deal = agreed_deal(between("03-01", "03-01"))
+    resize_herd(deal.bo, deal.herd, mob_of(0, 150, 0))
+    ask_change(deal.bo, deal.id, between("03-02", "03-02"))
+    accept_stay(deal.ann, deal.id)
+    tab = deal.ann.open_tab("/stays")
+    expect tab.has_text(css(".stay-list"), "100 to 150 head, 100 now")
+    wait_until("03-02", 2m)
+    expect tab.has_text(css(".stay-list"), "100 to 150 head, 150 now")
+  })
+}
+
 // ## Any changes, on any day
 
 table Numbers | calves: Int | cows: Int {

@@ -17,6 +17,7 @@ import ../share/feed { Feed }
 
 // - `side` is the user's.
 // - `is_other_disabled` is about the other person's account, and is false once the stay is over.
+// - `head_today` is the number of cattle that's agreed for today, if the stay has today.
 // - `obstacle` says why the proposal can't be accepted as it stands.
 // - `is_outgrown` tells the owner that their herd is now larger than the one in the proposal, or
 //   the one that's agreed for `outgrown_days`.
@@ -34,6 +35,7 @@ pub data ShownStay {
   stage: Stage,
   requested: Leg,
   agreed: List<Leg>,
+  head_today: Int?,
   proposal: Proposal?,
   obstacle: Text?,
   is_outgrown: Bool,
@@ -166,6 +168,7 @@ fn shown(
     stage: saved.stage(today),
     requested: saved.request.leg,
     agreed: saved.agreed,
+    head_today: saved.agreed.first_where(leg => leg.span.has(today))?.mob.head(),
     proposal,
     obstacle: obstacle.map(it => it.explained()),
     is_outgrown,

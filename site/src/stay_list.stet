@@ -36,14 +36,13 @@ view StaySection(title: Str, rows: List<ShownStay>) {
 }
 
 view StayRow(row: ShownStay) {
-  terms = terms_of(row)
-  (span, latest) = (legs.whole_span(terms) else row.requested.span, terms.last() else row.requested)
+  span = legs.whole_span(terms_of(row)) else row.requested.span
 
   <li>
     <div>
       <a href="/stays/{row.version.id}"><strong>{title_of(row)}</strong></a>
       <small>
-        "{wording.span(span)} · {latest.mob.head().with_commas()} head · {counterpart(row)}"
+        "{wording.span(span)} · {head_count(row)} · {counterpart(row)}"
       </small>
       if row.is_other_disabled {
         <small class="warning">"{row.other_person}'s account is disabled."</small>
@@ -70,6 +69,14 @@ pub fn title_of(row: ShownStay) -> Text { "{row.herd_name} at {row.paddock_name}
 
 pub fn counterpart(row: ShownStay) -> Text {
   if row.side is :owner { "on {row.other_person}'s land" } else { "{row.other_person}'s cattle" }
+}
+
+fn head_count(row: ShownStay) -> Text {
+  heads = terms_of(row).map(leg => leg.mob.head())
+  (some(least), some(most)) = (heads.min(), heads.max()) else panic("a stay always has terms")
+  if least == most { return "{most.with_commas()} head" }
+  range = "{least.with_commas()} to {most.with_commas()} head"
+  if row.head_today is some(head) { "{range}, {head.with_commas()} now" } else { range }
 }
 
 // What's agreed, or else what's proposed, or else what was first requested.
