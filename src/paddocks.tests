@@ -74,6 +74,23 @@ fn relist(holder: TestClient, id: Str, name: Str, location: Str = "Boulia, Qld")
   _ = holder.send(Server.paddocks.update(id, Edit.of(was, Listing { ..was, name, location })))
 }
 
+fn offer_at(holder: TestClient, name: Str, location: Str) -> Text {
+  holder.send(Server.paddocks.offer(Listing { ..sample_listing(name, 100), location }))
+}
+
+test "nor does a space that's left out, in an offer or an edit" {
+  play(() => {
+    (ann, bo) = (joined("ann"), joined("bo"))
+    _ = offer_at(ann, "No. 1 Bore", "Boulia, Qld")
+    refusal = "You already have this paddock. Edit that one instead."
+    expect offer_at(ann, "No. 1 Bore", "Boulia,Qld") fails e and e.message == refusal
+    expect offer_at(ann, "no.1bore", "Boulia, Qld") fails e and e.message == refusal
+    other = offer_at(ann, "No. 11 Bore", "Boulia, Qld")
+    expect relist(ann, other, "No.1 Bore") fails e and e.message == refusal
+    _ = offer_at(bo, "No. 1 Bore", "Boulia, Qld")
+  })
+}
+
 fn describing(description: Str) -> Edit<Listing> {
   was = sample_listing("Bore", 100)
   Edit.of(was, Listing { ..was, description })
