@@ -1,0 +1,80 @@
+// Which listings are the same paddock. These call the mutations directly, with no server.
+import calls { Edit }
+import server/backend { fake_user }
+import server/saved_state { fake_tx }
+import ../share/days { on }
+import ../share/listing { Listing }
+import ./fixtures { sample_listing }
+import ./paddocks
+import ./state { Paddock, State }
+
+fn listed(name: Str, location: Str = "Boulia, Qld") -> Listing {
+  Listing { ..sample_listing(name, 100), location }
+}
+
+// Ann has these, whose ids are their positions.
+fn saved(listings: [Listing]) -> State {
+  var db = State {}
+  for i, listing in listings {
+    db.paddocks.insert("{i}", Paddock { holder_id: "ann", listing })
+  }
+
+  db
+}
+
+fn is_offer_refused(take db: State, offered: Listing) -> Bool {
+  var after = db, tx = fake_tx("ann", on("03-01").start_of_day())
+  _ = paddocks.offer(fake_user("ann"), edit after, edit tx, offered) catch e {
+    expect e is calls.CallError(refusal) and refusal.message.contains("already have")
+    return true
+  }
+
+  false
+}
+
+fn is_edit_refused(take db: State, id: Str, edited: Listing) -> Bool {
+  var after = db, tx = fake_tx("ann", on("03-01").start_of_day())
+  change = Edit.of(after.paddocks.get(id)?.listing else never, edited)
+  _ = paddocks.update(fake_user("ann"), edit after, edit tx, id, change) catch e {
+    expect e is calls.CallError(refusal) and refusal.message.contains("already have")
+    return true
+  }
+
+  false
+}
+
+table Gap  | typed: Str {
+  left_out | ""
+  space    | " "
+  doubled  | "  "
+  tab      | "\t"
+  no_break | "\u{a0}"
+}
+
+// For each of a word's characters, whether it's a capital, and what follows it.
+type Typing = [(Bool, Gap); 3]
+
+table Word | small: Str | capitals: Str {
+  one      | "n.1"      | "N.1"
+  eleven   | "n11"      | "N11"
+  accented | "né1"      | "NÉ1"
+}
+
+fn typed(word: Word, typing: Typing) -> Text {
+  (small, capitals) = (word.small.chars.list(), word.capitals.chars.list())
+  List
+    .filled_by(3, i => "{if typing[i].0 { capitals[i] } else { small[i] }}{typing[i].1.typed}")
+    .join("")
+}
+
+test "a listing is refused exactly when it's one of the landholder's own, however either is typed" (
+  typings: [Typing; 4],
+) {
+  first = listed(typed(:one, typings[0]), typed(:accented, typings[1]))
+  (name, location) = (each(Word.all), each(Word.all))
+  second = listed(typed(name, typings[2]), typed(location, typings[3]))
+  is_same = name is :one and location is :accented
+  expect is_offer_refused(saved([first]), second) == is_same
+  expect is_edit_refused(saved([first, listed("Creek")]), "1", second) == is_same
+  expect not is_edit_refused(saved([first]), "0", second)
+}
