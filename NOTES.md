@@ -77,7 +77,7 @@ Anyone can join, and the same person can be both a landholder and a cattle owner
 - A landholder whose herd never arrives, and whose owner doesn't answer, asks staff to disable that owner, and can then end the stay. The history shows that the landholder did it.
 - Disabling by itself changes no stay, and mails nobody. Enabling the account lifts the notice, the refusals and the landholder's extra rights, but doesn't bring back days that were given up, or put paddocks back on the board.
 - A paddock is never deleted. Off the board it gets no new requests, and its stays and waiting requests go on.
-- A landholder can't list two paddocks with the same name and location, whatever their capitals and spacing. Nobody checks that listings from two accounts, or with different names, aren't the same ground.
+- A landholder can't list two paddocks with the same name and location, by an offer or an edit. Names, and locations, are the same if they differ only in capitals or in spaces, whether added or left out. A pair that was saved before spaces were ignored stays, and either can be edited, even respelled, unless the two would then read alike. Nobody checks that listings from two accounts, or with different names, aren't the same ground.
 - A stay that's over shows its paddock's name and location as they are now.
 - Nobody can block another member. That's for staff, who disable them.
 - Each move is mailed to the other side, unless they're disabled. So is a message, without its text, unless its writer was the last to act in that stay, within the hour.

@@ -4,6 +4,7 @@ import server/backend { fake_user }
 import server/saved_state { fake_tx }
 import ../share/days { on }
 import ../share/listing { Listing }
+import ../share/price { Price }
 import ./fixtures { sample_listing }
 import ./paddocks
 import ./state { Paddock, State }
@@ -77,4 +78,22 @@ test "a listing is refused exactly when it's one of the landholder's own, howeve
   expect is_offer_refused(saved([first]), second) == is_same
   expect is_edit_refused(saved([first, listed("Creek")]), "1", second) == is_same
   expect not is_edit_refused(saved([first]), "0", second)
+}
+
+test "a pair that's saved already can be edited, but not added to or made to look alike" {
+  pair = [listed("No. 1 Bore"), listed("No.1 Bore")]
+  for id, listing in pair {
+    expect not is_edit_refused(saved(pair), "{id}", Listing {
+      ..listing,
+      price: Price { amount: 9 },
+    })
+  }
+
+  expect not is_edit_refused(saved(pair), "1", listed(each("NO.1 Bore", "No. 2 Bore")))
+  expect is_edit_refused(saved(pair), "1", listed("no. 1  bore"))
+  expect is_offer_refused(saved(pair), listed("No.1Bore"))
+}
+
+test "a name doesn't run into its location" {
+  expect not is_offer_refused(saved([listed("Top Bore", "Boulia")]), listed("Top", "Bore Boulia"))
 }

@@ -134,16 +134,18 @@ fn check_not_spoken_for(db: State, id: Str, now: Moment) {
 
 // Each listing has a calendar of its own, so two for the same ground could put two owners on it.
 fn check_not_listed_twice(db: State, user: User, id: Str, offered: Listing) {
+  // One of a pair that's saved already may be respelled, so long as a page tells the two apart.
+  is_respelled =
+    db.paddocks.get(id) is some(saved) and ground_of(saved.listing) == ground_of(offered)
+  space = if is_respelled { " " } else { "" }
   for (other_id, other) in access.own_paddocks(db, user) {
-    if other_id != id and ground_of(other.listing) == ground_of(offered) {
+    if other_id != id and ground_of(other.listing, space) == ground_of(offered, space) {
       fail calls.invalid("You already have this paddock. Edit that one instead.", field: "name")
     }
   }
 }
 
-fn ground_of(offered: Listing) -> (Text, Text) {
-  (as_read(offered.name), as_read(offered.location))
+// The name and the location without capitals, and with `space` for each run of spaces.
+fn ground_of(offered: Listing, space: Str = "") -> List<Text> {
+  [offered.name, offered.location].map(text => unicode.name_key(unicode.words(text).join(space)))
 }
-
-// A page shows a run of spaces as one.
-fn as_read(name: Str) -> Text { unicode.name_key(unicode.words(name).join(" ")) }
