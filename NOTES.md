@@ -1,7 +1,7 @@
 # Notes
 
 ## Open questions about the spec
-- **Should a landholder be able to save a figure that's less than what's agreed from today on?** "Feed standing now" is to take any number from 0, and to change no stay. But accepted stays must never use more feed than was offered, and that rule comes first. So such a figure is refused, and the landholder is told how much is agreed. After a dry spell they can save that amount, which stops further bookings, and ask the owner to leave early.
+None.
 
 ## Rules that must always hold
 
@@ -55,6 +55,7 @@ Anyone can join, and the same person can be both a landholder and a cattle owner
 - The cattle owner sets the feed weightings, from 0.1 to 3, starting from 0.5 for a calf, 1 for a cow and 1.5 for a bull. The landholder sees them before agreeing, and nothing else stops an owner from understating them.
 - The landholder chooses between a price per head per week and a price per grazing day, in Australian dollars. The app takes no payments.
 - Grass doesn't grow back by itself. A paddock's first figure is the feed that it's offered with. Its landholder gives a later one as "Feed standing now", on or off the board: a whole number of grazing days from 0 to 100,000,000, for the start of the day on which it's saved. It replaces the one before, even on the same day, and mails nobody.
+- A figure that's less than what's agreed from today on is refused, and the landholder is told how much is agreed. After a dry spell they can save that amount, which stops further bookings, and ask the owner to leave early.
 - Editing a paddock leaves its feed as it is.
 - In "14,000 of 18,000 grazing days left", the second number is the latest figure. For a paddock from before there were figures, that's the total that its landholder last entered, and all of its stays count against it until they give a new one.
 - A waiting request that a new figure can't feed goes on waiting, but can't be accepted.
