@@ -65,7 +65,8 @@ The server's half and the page's half are proved separately.
 - Each new stay is in a ticked paddock that's on the board, isn't under the shortest, and passes the check on a request's days and feed for the herd as it's saved. The search itself isn't proved. Each stay that it picks is checked on every call, and no plan is sent if one doesn't fit.
 - As a plan is laid out, it gets a truck move wherever the herd's place changes and nowhere else. The moves from and to home add up to the quote, with any odd cent on the way out, and a move between two paddocks goes by their one-way quote in either direction. The cost a day is rounded to the nearest cent, but the total and the count of days that it comes from are only tested.
 - If requesting a plan succeeds, each stay that the page sent then has a proposal waiting in that paddock, for those days and that herd. Nothing else is requested, each new request is at the price that was sent, and no other stay changes. If it fails, none of it is saved.
-- It isn't proved that a herd can have all of a plan's stays together. One that's shown as requested may be a change that would replace one that's shown as agreed (bug 1 in REVIEWS.md).
+- A stay that's sent as requested has a proposal in that paddock for just those days, and accepting that proposal takes no agreed day away. The same goes for one that isn't sent again because it's waiting.
+- The days that a change would give up are worked out as exactly the agreed days after its last. That the plan's screen names them is only tested.
 - Saving or clearing a season changes no stay or request.
 
 ### What the proofs take on trust
@@ -74,16 +75,20 @@ The server's half and the page's half are proved separately.
 
 ## What's only checked at run time
 - That only staff set someone else's name.
+- That a waiting mail isn't edited, or done with before an earlier one to that person about that stay.
 - That the feed that's saved with a stay is what its agreed days and cattle use, and that each number is within its limits.
 
 ## What's only tested
 - Which day it is in central Australia.
 - That a move which ought to be allowed goes through. That's compared with a plain day-by-day diary over random seasons, and tried in scenes.
 - That a plan is the best by the five tests in NOTES.md, gives a paddock one new stay at most, and has the right total. That's compared with trying every plan, for 6,000 random seasons of up to 11 days, and tried in scenes. Six paddocks and 366 days take the server up to 40 ms, and the page does none of the search.
-- Which of a plan's stays are marked as requested, that those aren't sent again, and that the button sends just the rest. Also that a refusal names its paddocks and mails nobody, and that each request counts toward the 500.
+- That each of a plan's stays which ought to be marked as requested is, that those aren't sent again, and that the button sends just the rest. Also that a refusal names its paddocks and mails nobody, and that each request counts toward the 500.
+- That a press requests the stays that were on the screen as it began, or sends nothing and says what has changed. That's tried with a mouse, a finger and the space bar, and with a quote's reply before, during and after the press.
+- That each person gets every mail about a stay in order, over random moves, outages and crashes. Also that a mail that's given up on stops no other, and that mail from an older release still goes. The order is the one in which the relay is given them.
+- The number of cattle in the lists of stays, which is compared with a day-by-day diary.
 - That a plan goes by the herd's saved quotes and by the stays on the days before and after it, and says which paddocks have left the board.
 - That a figure mails nobody, and that a landholder's own screens are sent the latest one and the feed that's left.
-- That a landholder doesn't list the same name and location twice.
+- That a landholder doesn't list the same name and location twice, whatever their capitals and spaces.
 - That requests which hold no days don't slow the check on others.
 - That no other reply gives away a stay, a herd, a season, a quote or who is disabled, even through a count or a refusal.
 - That the two queries for stays pass the user, the time and the current accounts to the functions that are proved.
@@ -95,12 +100,12 @@ The server's half and the page's half are proved separately.
 
 ## Finding your way
 - share/ has the sums that the server and the page both use. Start with feed.stet and forecast.stet.
-- src/ is the server. state.stet and stay.stet are what's saved, rules.stet is what every change has to keep, harms.stet is what must never happen, access.stet says who may do what, allowance.stet how much they may add, and moves.stet is the bargaining. plans.stet gathers what a season's plan goes by, plan_search.stet picks its new stays, and plan.stet lays it out. If a rule's proof is lost for `accept`, `leave_early` or `request_plan`, add the fact that it needs to lemmas.stet, or to the claims of `move_refusal` if it's about who may move. The feed that's left is a paddock's `total_feed`, less its running total, and a listing's `feed` is only its first figure. The loop in `send_all` has to stay in a function with no claims, or the proof of the feed totals is lost.
+- src/ is the server. state.stet and stay.stet are what's saved, rules.stet is what every change has to keep, harms.stet is what must never happen, access.stet says who may do what, allowance.stet how much they may add, moves.stet is the bargaining, and stay_mail.stet mails each move in its turn. plans.stet gathers what a season's plan goes by, plan_search.stet picks its new stays, and plan.stet lays it out. If a rule's proof is lost for `accept`, `leave_early` or `request_plan`, add the fact that it needs to lemmas.stet, or to the claims of `move_refusal` if it's about who may move. The feed that's left is a paddock's `total_feed`, less its running total, and a listing's `feed` is only its first figure. The loop in `send_all` has to stay in a function with no claims, or the proof of the feed totals is lost.
 - site/ is the page, which starts in site/src/app.stet. It uses Stet's look, data table, dialogs, tooltips and icons. It leaves out the range slider, since trucks are booked for exact dates, the combobox, since an owner has only a few herds and ticks a season's paddocks in a table that compares them, tabs, since all of a person's stays should show at once, and toasts, since each move changes the screen that it's made on. Stet has no part for a timeline, so that's drawn here.
 - Anyone can join, with a code that's mailed to them. Admins give roles, and can demote or disable each other. Staff can invite members and disable them.
 
 ## Putting it online
-Stet's pages are experimental. After changing a saved type, run `stet accept`. A release from before seasons can't read a herd that this one has saved, and one from before "Feed standing now" can't read a paddock that has a figure, so going back to either takes a backup.
+Stet's pages are experimental. After changing a saved type, run `stet accept`. A release from before a stay's mails were kept in order refuses this one's data, so going back to one takes a backup. Mail that such a release left waiting is sent in order, even if it had already sent a later one.
 
 For a hosting service, run `stet release --verify --target x86_64-linux-gnu` and then `stet deploy docker`, which adds a Dockerfile and out/backup. Ship everything in out/, and give it these settings. `stet doc DEPLOY BACKUPS` has the rest.
 - HOST=0.0.0.0 serves other machines, and PORT is 8080 by default. HOSTS lists the names that people call it by, separated by commas, such as notes.example.com or a router's nas.lan or nas.fritz.box. The server refuses any other, apart from an address or a local name such as localhost.
