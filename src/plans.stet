@@ -175,6 +175,7 @@ fn choice_of(
     }
   })
 
+  prove every asked in waiting { is_safe_request(db, asked.stay_id, id, asked.span) }
   Choice { paddock_id: id, pasture, price: paddock.listing.price, waiting }
 }
 
