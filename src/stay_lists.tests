@@ -1,6 +1,6 @@
 // The number of cattle that the lists give for a stay that has been changed.
 import test_tabs { css }
-import server/scenarios { TestClient }
+import server/scenarios
 import ../share/days { between }
 import ../share/feed { mob_of }
 import ./account { signed_in }
@@ -9,18 +9,22 @@ import ./main { play }
 
 with scenarios, test_tabs
 
-fn heads_at(person: TestClient, address: Str) -> Text {
-  tab = person.open_tab(address)
+type Listed = owners_stays | holders_stays | paddock
+
+fn heads_in(deal: Deal, list: Listed) -> Text {
+  tab = match list {
+    :owners_stays => deal.bo.open_tab("/stays")
+    :holders_stays => deal.ann.open_tab("/stays")
+    :paddock => deal.ann.open_tab("/paddocks/{deal.bore}")
+  }
+
   line = tab.texts(css(".stay-list small"))[0]
   tab.close()
   line.split_text(" · ")[1]
 }
 
-// Both sides' "Stays", and the landholder's screen for the paddock.
 fn expect_every_list_to_say(deal: Deal, heads: Str) {
-  expect heads_at(deal.bo, "/stays") == heads
-  expect heads_at(deal.ann, "/stays") == heads
-  expect heads_at(deal.ann, "/paddocks/{deal.bore}") == heads
+  for list in Listed.all { expect heads_in(deal, list) == heads }
 }
 
 test "a stay whose numbers change is listed with the smallest, the largest and today's" {
@@ -68,7 +72,7 @@ type Changes = List<Change> where it.size <= 4
 
 fn in_march(day: Int) -> Text { "03-{day.zero_pad(2)}" }
 
-test "the lists agree with a diary of each day's head count" (changes: Changes) {
+test "the lists agree with a diary of each day's head count" (changes: Changes, list: Listed) {
   set_time_limit(2m)
   play(() => {
     deal = agreed_deal(between("03-02", "03-04"))
@@ -95,7 +99,7 @@ test "the lists agree with a diary of each day's head count" (changes: Changes) 
         if diary.get(day - 2) is some(now) { expected += ", {now.with_commas()} now" }
       }
 
-      expect_every_list_to_say(deal, expected)
+      expect heads_in(deal, list) == expected
     }
   })
 }
