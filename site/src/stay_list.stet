@@ -41,9 +41,7 @@ view StayRow(row: ShownStay) {
   <li>
     <div>
       <a href="/stays/{row.version.id}"><strong>{title_of(row)}</strong></a>
-      <small>
-        "{wording.span(span)} · {head_count(row)} · {counterpart(row)}"
-      </small>
+      <small>"{wording.span(span)} · {head_count(row)} · {counterpart(row)}"</small>
       if row.is_other_disabled {
         <small class="warning">"{row.other_person}'s account is disabled."</small>
       }
