@@ -105,12 +105,21 @@ pub fn line_up_older_mail() {
   if database.jobs().count(Notices {}) + database.jobs().count_given_up(Notices {}) == 0 { return }
   database.change(callers.no_caller(), (db, tx) => {
     for to_id in db.names.all().keys() {
-      while Notices {}.first_for(tx, to_id) is some(job) {
-        join(edit db, edit tx, Line { stay_id: job.value.stay_id, to_id }, job.value.subject)
-        Notices {}.cancel(edit tx, job)
+      for notice in take_notices(edit tx, to_id) {
+        join(edit db, edit tx, Line { stay_id: notice.stay_id, to_id }, notice.subject)
       }
-
-      Notices {}.remove_for(edit tx, to_id)  // Any that are left were given up on.
     }
   })
+}
+
+// Oldest first, though the queue has them in the order of their next tries.
+fn take_notices(edit tx: Tx, to_id: Str) -> List<Notice> {
+  var waiting = List<(Moment, Notice)>()
+  while Notices {}.first_for(tx, to_id) is some(job) {
+    waiting.push((job.added_at, job.value))
+    Notices {}.cancel(edit tx, job)
+  }
+
+  Notices {}.remove_for(edit tx, to_id)  // Any that are left were given up on.
+  waiting.sorted_by(((added_at, _)) => added_at).map(((_, notice)) => notice)
 }

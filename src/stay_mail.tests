@@ -1,3 +1,5 @@
+import error
+import tasks
 import server/saved_state
 import server/scenarios {
   Checkpoint, checkpoint, kill, last_as_reply, main_host, set_peer, start, wait,
@@ -79,15 +81,21 @@ test "someone whose account is disabled gets no more mail" {
   })
 }
 
-// Queues these for the stay's owner, as a release that had no lines did.
+// Queues these for the stay's owner, as a release that had no lines did in an outage. Each fails
+// once or more, so the order of their next tries isn't the one in which they were added.
 fn leave_older_mail(stay_id: Str, subjects: [Text]) {
   with saved_state.Store = database.open_in("data", state.store_options) {
-    database.change(callers.no_caller(), (db, tx) => {
-      to_id = db.stays.get(stay_id)?.request.owner_id else never
-      for subject in subjects {
+    for subject in subjects {
+      database.change(callers.no_caller(), (db, tx) => {
+        to_id = db.stays.get(stay_id)?.request.owner_id else never
         Notices {}.add(edit tx, to_id, Notice { to_id, stay_id, subject })
-      }
-    })
+      })
+
+      _ = tasks.within(
+        5s,
+        () => Notices {}.run_calls(database, :exact, _ => fail error.other("down")),
+      )
+    }
   }
 }
 
