@@ -73,6 +73,7 @@ p.alert { max-width: none }
 main.flow > section { border: 0; padding-block-start: 0 }
 .stay-list { padding-block: 0.25rem }
 .stay-list li { position: relative; padding-block: 0.8rem }
+.stay-list li small { white-space: normal; overflow-wrap: anywhere }
 .stay-list a { color: inherit; text-decoration: none }
 .stay-list a::after { content: ""; position: absolute; inset: 0 }
 .stay-list li:hover a { color: var(--primary-text); text-decoration: underline }

@@ -103,3 +103,15 @@ test "the lists agree with a diary of each day's head count" (changes: Changes, 
     }
   })
 }
+
+test "a phone shows the whole of the count" {
+  play(() => {
+    deal = agreed_deal(between("03-01", "04-30"))
+    resize_herd(deal.bo, deal.herd, mob_of(0, 1_000, 0))
+    ask_change(deal.bo, deal.id, between("05-01", "05-10"))
+    accept_stay(deal.ann, deal.id)
+    tab = deal.ann.open_tab("/stays")
+    tab.resize(360, 740)
+    expect not tab.overflows_horizontally(css(".stay-list small"))
+  })
+}
