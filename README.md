@@ -105,7 +105,7 @@ The server's half and the page's half are proved separately.
 - Anyone can join, with a code that's mailed to them. Admins give roles, and can demote or disable each other. Staff can invite members and disable them.
 
 ## Putting it online
-Stet's pages are experimental. After changing a saved type, run `stet accept`. A release from before a stay's mails were kept in order refuses this one's data, so going back to one takes a backup. Mail that such a release left waiting is sent in order, even if it had already sent a later one.
+Stet's pages are experimental. After changing a saved type, run `stet accept`. A release from before a stay's mails were kept in order refuses this one's data, so going back to one takes a backup. Mail that such a release left waiting is sent in the order of the milliseconds in which it was queued, even if that release had already sent a later one.
 
 For a hosting service, run `stet release --verify --target x86_64-linux-gnu` and then `stet deploy docker`, which adds a Dockerfile and out/backup. Ship everything in out/, and give it these settings. `stet doc DEPLOY BACKUPS` has the rest.
 - HOST=0.0.0.0 serves other machines, and PORT is 8080 by default. HOSTS lists the names that people call it by, separated by commas, such as notes.example.com or a router's nas.lan or nas.fritz.box. The server refuses any other, apart from an address or a local name such as localhost.
