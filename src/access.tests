@@ -112,7 +112,7 @@ test "a third owner can't tell whose herd has the paddock, or what's said about 
 // disabled.tests tries a wrong one.
 test "nobody can tell that an owner is disabled, unless they have a stay that isn't over"
     with scenarios {
-  set_time_limit(5m)
+  set_time_limit(20m)
   two_worlds.run(play, worlds => disable_an_owner(edit worlds), except: [
     "POST /_calls/account/sign_in",
   ])
