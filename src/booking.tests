@@ -8,32 +8,24 @@ import ../share/legs { cows }
 import ../share/listing { Listing }
 import ./account { joined }
 import ./fixtures {
-  accept_stay, add_herd, ask_change, ask_for, feed_left, offer_paddock, resize_herd, sample_listing,
-  seen_by, stay_of,
+  Deal, accept_stay, add_herd, agreed_deal, ask_change, ask_for, asked_by, edit_listing, feed_left,
+  offer_paddock, resize_herd, sample_listing, seen_by, stay_of,
 }
 import ./main { play }
 import ./moves
 import ./herds
-import ./paddocks
-import ./stay { Request }
 import ./stays
 
 with scenarios
 
 // Bo's 10 cows have Ann's paddock from 1 to 20 March, which leaves 800 of its 1,000 grazing days.
-data Agreed { ann: TestClient, bo: TestClient, bore: Text, herd: Text, id: Text }
-
-fn agreed_stay() -> Agreed {
-  (ann, bo) = (joined("ann"), joined("bo"))
-  (bore, herd) = (offer_paddock(ann, "Bore", 1_000), add_herd(bo, "Cows", mob_of(0, 10, 0)))
-  id = ask_for(bo, bore, herd, between("03-01", "03-20"))
-  accept_stay(ann, id)
-  Agreed { ann, bo, bore, herd, id }
+fn small_deal() -> Deal {
+  agreed_deal(between("03-01", "03-20"), feed: 1_000, cows: 10)
 }
 
 test "a larger herd isn't covered until the landholder accepts it" with test_tabs {
   play(() => {
-    Agreed { ann, bo, bore, herd, id } = agreed_stay()
+    Deal { ann, bo, bore, herd, id } = small_deal()
     owner = bo.open_tab("/herds/{herd}")
     owner.type("Cows", "30")
     owner.click("Save herd")
@@ -70,7 +62,7 @@ test "a larger herd isn't covered until the landholder accepts it" with test_tab
 
 test "enlarging a herd doesn't enlarge a request that's waiting" {
   play(() => {
-    Agreed { ann, bo, bore, herd, .. } = agreed_stay()
+    Deal { ann, bo, bore, herd, .. } = small_deal()
     waiting = ask_for(bo, bore, herd, between("04-01", "04-02"))
     resize_herd(bo, herd, mob_of(0, 11, 0))
     accept_stay(ann, waiting)
@@ -81,7 +73,7 @@ test "enlarging a herd doesn't enlarge a request that's waiting" {
 
 test "a larger herd can use the feed that its stay already holds, and no more" {
   play(() => {
-    Agreed { ann, bo, bore, herd, id } = agreed_stay()
+    Deal { ann, bo, bore, herd, id } = small_deal()
     resize_herd(bo, herd, mob_of(0, 100, 0))
     expect ask_change(bo, id, between("03-11", "03-20")) fails e
       and e.message.contains("last this herd 9 days")
@@ -96,7 +88,7 @@ test "a larger herd can use the feed that its stay already holds, and no more" {
 
 test "a change that's declined leaves the agreement as it was" {
   play(() => {
-    Agreed { ann, bo, bore, id, .. } = agreed_stay()
+    Deal { ann, bo, bore, id, .. } = small_deal()
     ask_change(bo, id, between("03-21", "03-25"))
     expect ask_change(bo, id, between("03-21", "03-26")) fails e and e.kind is :forbidden
     ann.send(Server.moves.decline(seen_by(ann, id)))
@@ -106,7 +98,7 @@ test "a change that's declined leaves the agreement as it was" {
 
 test "a change can't leave a gap, reach into the past or take another owner's days" {
   play(() => {
-    Agreed { ann, bo, bore, id, .. } = agreed_stay()
+    Deal { ann, bo, bore, id, .. } = small_deal()
     cy = joined("cy")
     accept_stay(
       ann,
@@ -131,12 +123,12 @@ test "a change can't leave a gap, reach into the past or take another owner's da
 
 test "a new price or new dates on the listing don't alter a stay" {
   play(() => {
-    Agreed { ann, bo, bore, herd, id } = agreed_stay()
-    was = ann.send(Server.paddocks.one(bore)).listing
-    var edited = copy was
-    edited.price.amount = 70
-    edited.open = between("06-01", "06-30")
-    _ = ann.send(Server.paddocks.update(bore, Edit.of(was, edited)))
+    Deal { ann, bo, bore, herd, id } = small_deal()
+    edit_listing(ann, bore, listed => {
+      listed.price.amount = 70
+      listed.open = between("06-01", "06-30")
+    })
+
     resize_herd(bo, herd, mob_of(0, 11, 0))
     ask_change(bo, id, between("03-11", "03-20"))
     accept_stay(ann, id)
@@ -146,7 +138,7 @@ test "a new price or new dates on the listing don't alter a stay" {
 
 test "an extension lapses once it's too late to join on, and the rest can be requested afresh" {
   play(() => {
-    Agreed { ann, bo, bore, herd, id } = agreed_stay()
+    Deal { ann, bo, bore, herd, id } = small_deal()
     bo.send(Server.moves.leave_early(seen_by(bo, id), on("03-02")))
     ask_change(bo, id, between("03-03", "03-20"))
     wait(48h)
@@ -159,19 +151,14 @@ test "an extension lapses once it's too late to join on, and the rest can be req
   })
 }
 
-fn reopen(holder: TestClient, paddock_id: Str, open: Span) {
-  was = holder.send(Server.paddocks.one(paddock_id)).listing
-  _ = holder.send(Server.paddocks.update(paddock_id, Edit.of(was, Listing { ..was, open })))
-}
-
 test "a change can run from the days that a stay holds into the new open dates" {
   play(() => {
-    Agreed { ann, bo, bore, herd, id } = agreed_stay()
+    Deal { ann, bo, bore, herd, id } = small_deal()
     resize_herd(bo, herd, mob_of(0, 20, 0))
-    reopen(ann, bore, between("03-22", "06-30"))
+    edit_listing(ann, bore, listed => { listed.open = between("03-22", "06-30") })
     expect ask_change(bo, id, between("03-11", "03-30")) fails e and e.message.contains("only open")
 
-    reopen(ann, bore, between("03-21", "06-30"))
+    edit_listing(ann, bore, listed => { listed.open = between("03-21", "06-30") })
     ask_change(bo, id, between("03-11", "03-30"))
     accept_stay(ann, id)
     expect stay_of(bo, id).agreed == [cows(10, "03-01", "03-10"), cows(20, "03-11", "03-30")]
@@ -180,10 +167,10 @@ test "a change can run from the days that a stay holds into the new open dates" 
 
 test "the shorter stay that's suggested counts the days that the stay holds as open" {
   play(() => {
-    Agreed { ann, bo, bore, herd, id } = agreed_stay()
+    Deal { ann, bo, bore, herd, id } = small_deal()
     resize_herd(bo, herd, mob_of(0, 20, 0))
     ask_change(bo, id, between("03-11", "03-30"))
-    reopen(ann, bore, between("06-01", "06-30"))
+    edit_listing(ann, bore, listed => { listed.open = between("06-01", "06-30") })
     expect ann.send(Server.stays.one(id)).what_fits == between("03-11", "03-20")
   })
 }
@@ -194,20 +181,6 @@ fn days_from(first: Int, last: Int) -> Span {
     first: on("03-01").plus_days(first) else never,
     last: on("03-01").plus_days(last) else never,
   }
-}
-
-fn requested(leg: Leg, owner_id: Str = "bo") -> Stay {
-  request = Request {
-    paddock_id: "bore",
-    holder_id: "ann",
-    owner_id,
-    herd_id: "cows",
-    herd_name: "Cows",
-    price: sample_listing("Bore", 1).price,
-    leg,
-  }
-
-  Stay { request }.proposing(:owner, leg)
 }
 
 // One cow holds days 3 and 4, and its owner has asked to bring two. This tries every such change,
@@ -234,7 +207,7 @@ test "the shorter stay that's suggested is the longest run from the first day th
       }
 
       asked = Leg { span: days_from(first, last), mob: mob_of(0, 2, 0) }
-      current = requested(held).settled_on([held]).proposing(:owner, asked)
+      current = asked_by("bo", held).settled_on([held]).proposing(:owner, asked)
       expect part_that_fits(db, "stay", current, days_from(today, today).first)
         == fitting.first().map(day => days_from(day, day + fitting.size - 1))
     }
@@ -246,7 +219,7 @@ test "the shorter stay that's suggested is the longest run from the first day th
 test "stays that hold no days don't slow anything that works out which days are free" {
   paddock = Paddock { holder_id: "ann", listing: sample_listing("Bore", 1_000) }
   (leg, today) = (cows(1, "03-05", "03-06"), on("03-01"))
-  (asked, other) = (requested(leg), requested(leg, each("bo", "cy")))
+  (asked, other) = (asked_by("bo", leg, "cows"), asked_by(each("bo", "cy"), leg, "cows"))
   piled = each(other, other.without_proposal(:withdrawn))
   var db = State {}
   db.paddocks.insert("bore", paddock)
@@ -259,7 +232,7 @@ test "stays that hold no days don't slow anything that works out which days are 
 
 test "an owner who leaves early gives back the rest, but not what's been eaten" with test_tabs {
   play(() => {
-    Agreed { ann, bo, bore, id, .. } = agreed_stay()
+    Deal { ann, bo, bore, id, .. } = small_deal()
     wait(96h)
     expect ann.send(Server.moves.leave_early(seen_by(ann, id), on("03-10"))) fails e
       and e.kind is :forbidden
@@ -291,7 +264,7 @@ test "an owner who leaves early gives back the rest, but not what's been eaten" 
 test "either side can cancel well before the first day, which frees the days and the feed"
     with test_tabs {
   play(() => {
-    Agreed { ann, bo, bore, herd, .. } = agreed_stay()
+    Deal { ann, bo, bore, herd, .. } = small_deal()
     id = ask_for(bo, bore, herd, between("04-01", "04-10"))
     accept_stay(ann, id)
     ask_change(bo, id, between("04-11", "04-12"))
@@ -311,7 +284,7 @@ test "either side can cancel well before the first day, which frees the days and
 
 test "a herd can't be removed until its stay is over, and the stay outlives it" {
   play(() => {
-    Agreed { bo, herd, id, .. } = agreed_stay()
+    Deal { bo, herd, id, .. } = small_deal()
     removing = Server.herds.remove(Seen.of(bo.send(Server.herds.one(herd))))
     bo.send(Server.moves.leave_early(seen_by(bo, id), on("03-01")))
     expect bo.send(removing) fails e and e.message.contains("isn't over")

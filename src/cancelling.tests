@@ -3,8 +3,8 @@ import test_tabs { css }
 import server/scenarios { TestClient, becomes_true, wait }
 import ../share/days { between }
 import ./fixtures {
-  Deal, accept_stay, agreed_deal, ask_change, feed_left, requested_deal, seen_by, stay_of,
-  wait_until,
+  Deal, accept_stay, agreed_deal, ask_change, cancel_stay, feed_left, requested_deal, seen_by,
+  stay_of, texts_at, wait_until,
 }
 import ./main { play }
 import ./moves
@@ -16,24 +16,19 @@ const too_soon: Text =
   "This stay begins in less than 7 days, so once it's accepted you won't be able to cancel it."
 
 // What the stay's screen tells this person about the landholder's cancelling.
-fn told(person: TestClient, id: Str) -> List<Text> {
-  tab = person.open_tab("/stays/{id}")
-  lines = tab.texts(css(".cancelling"))
-  tab.close()
-  lines
+fn cancel_notes(person: TestClient, id: Str) -> List<Text> {
+  texts_at(person, "/stays/{id}", css(".cancelling"))
 }
-
-fn cancel(person: TestClient, id: Str) { person.send(Server.moves.cancel(seen_by(person, id))) }
 
 test "a landholder can cancel until the end of the seventh day before the stay" {
   play(() => {
     Deal { ann, bo, bore, id, .. } = agreed_deal(between("03-10", "03-20"))
-    expect told(ann, id) == ["Your last day to cancel is 3 Mar 2027."]
-    expect told(bo, id) == ["ann's last day to cancel is 3 Mar 2027."]
+    expect cancel_notes(ann, id) == ["Your last day to cancel is 3 Mar 2027."]
+    expect cancel_notes(bo, id) == ["ann's last day to cancel is 3 Mar 2027."]
     wait_until("03-03", 24h - 1m)
-    expect told(bo, id) == ["ann's last day to cancel is 3 Mar 2027."]
-    cancel(ann, id)
-    expect feed_left(bo, bore) == 18_000 and told(bo, id).is_empty()
+    expect cancel_notes(bo, id) == ["ann's last day to cancel is 3 Mar 2027."]
+    cancel_stay(ann, id)
+    expect feed_left(bo, bore) == 18_000 and cancel_notes(bo, id).is_empty()
   })
 }
 
@@ -50,8 +45,8 @@ test "after that they're refused, even from a screen that was opened the day bef
       and e.message
         == "The stay begins in less than 7 days, so only the herd's owner can cancel it."
     expect not stay_of(ann, id).moves.has(:cancel)
-    expect told(ann, id) == ["Your last day to cancel has gone."]
-    expect told(bo, id) == ["ann's last day to cancel has gone."]
+    expect cancel_notes(ann, id) == ["Your last day to cancel has gone."]
+    expect cancel_notes(bo, id) == ["ann's last day to cancel has gone."]
   })
 }
 
@@ -62,16 +57,16 @@ test "the owner has until the day before, and so has the landholder if the owner
     wait_until("03-09")
     if is_disabled {
       mark_disabled("bo")
-      expect told(ann, id) == ["Your last day to cancel is 9 Mar 2027."]
+      expect cancel_notes(ann, id) == ["Your last day to cancel is 9 Mar 2027."]
     }
 
     person = if is_disabled { copy ann } else { copy bo }
     if day == "03-10" {
       wait_until(day)
-      expect cancel(person, id) fails e and e.message.contains("has begun")
-      expect told(person, id).is_empty()
+      expect cancel_stay(person, id) fails e and e.message.contains("has begun")
+      expect cancel_notes(person, id).is_empty()
     } else {
-      cancel(person, id)
+      cancel_stay(person, id)
       expect stay_of(ann, id).stage == :ended(:cancelled)
     }
   })
@@ -81,7 +76,7 @@ test "enabling the owner takes back the landholder's extra days to cancel" {
   play(() => {
     Deal { ann, id, .. } = agreed_deal(between("03-05", "03-20"))
     for is_disabled in [true, false] { mark_disabled("bo", is_disabled) }
-    expect cancel(ann, id) fails e and e.kind is :forbidden
+    expect cancel_stay(ann, id) fails e and e.kind is :forbidden
   })
 }
 
@@ -92,17 +87,17 @@ test "a landholder is told before accepting a stay that's too soon to cancel" {
     expect tab.texts(css(".cancelling")) == [too_soon]
     tab.click("Accept")
     expect tab.is_visible("Booked") and not tab.is_visible("Cancel the stay")
-    expect cancel(ann, id) fails e and e.kind is :forbidden
+    expect cancel_stay(ann, id) fails e and e.kind is :forbidden
   })
 }
 
 test "a stay that's just 7 days away has no such warning, and can be cancelled that day" {
   play(() => {
     Deal { ann, bo, id, .. } = requested_deal(between("03-08", "03-20"))
-    expect told(ann, id) == ["If this is accepted, your last day to cancel is 1 Mar 2027."]
-    expect told(bo, id) == ["If this is accepted, ann's last day to cancel is 1 Mar 2027."]
+    expect cancel_notes(ann, id) == ["If this is accepted, your last day to cancel is 1 Mar 2027."]
+    expect cancel_notes(bo, id) == ["If this is accepted, ann's last day to cancel is 1 Mar 2027."]
     accept_stay(ann, id)
-    cancel(ann, id)
+    cancel_stay(ann, id)
   })
 }
 
@@ -141,8 +136,8 @@ test "a change is too soon by the first day of the whole stay, and not once that
     (first, from, lines) = copy changes[each(0..3)]
     Deal { ann, bo, id, .. } = agreed_deal(between(first, "03-30"))
     ask_change(bo, id, between(from, "03-31"))
-    expect told(ann, id) == lines
+    expect cancel_notes(ann, id) == lines
     accept_stay(ann, id)
-    expect cancel(ann, id) fails e and e.kind is :forbidden
+    expect cancel_stay(ann, id) fails e and e.kind is :forbidden
   })
 }

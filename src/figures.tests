@@ -5,14 +5,12 @@ import test_tabs { BrowserTab, css }
 import server/scenarios { TestClient, anonymous, checkpoint, kill, start, wait }
 import ../share/days { between, on }
 import ../share/feed { Group, Mob, mob_of }
-import ../share/listing { Listing }
-import ../share/price { Price }
 import ../share/season { Season }
 import ./account { joined, signed_in }
 import ./fixtures {
-  Deal, accept_stay, add_herd, agreed_deal, ask_change, ask_for, feed_left, give_figure,
-  offer_paddock, requested_deal, resize_herd, sample_listing, save_season, seen_by, stay_of,
-  wait_until,
+  Deal, accept_stay, add_herd, agreed_deal, ask_change, ask_for, edit_listing, feed_left,
+  give_figure, offer_paddock, requested_deal, resize_herd, sample_listing, save_season, seen_by,
+  stay_of, subjects_to, wait_until,
 }
 import ./history
 import ./main { play }
@@ -46,9 +44,7 @@ test "the rest of a stay counts against a figure, and days that are given back r
 
     wait_until("03-31")
     expect feed_left(bo, bore) == 3_000
-    was = ann.send(Server.paddocks.one(bore)).listing
-    dearer = Listing { ..was, price: Price { amount: 8 } }
-    _ = ann.send(Server.paddocks.update(bore, Edit.of(was, dearer)))
+    edit_listing(ann, bore, listed => { listed.price.amount = 8 })
     expect feed_left(bo, bore) == 3_000
 
     bo.send(Server.moves.leave_early(seen_by(bo, id), on("04-04")))
@@ -70,7 +66,7 @@ test "a later figure replaces an earlier one, and neither changes a stay or mail
 
     wait(1h)
     expect stay_of(bo, id) == stay and bo.send(Server.history.of_stay(id)) == told
-    expect since.outgoing_calls("MAIL {each("ann", "bo")}@example.com").is_empty()
+    expect subjects_to(each("ann", "bo"), since).is_empty()
   })
 }
 

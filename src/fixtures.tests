@@ -1,11 +1,12 @@
 // Sample data for the tests. A scene starts on 1 March 2027.
 import calls { Edit, Seen }
 import test_tabs { css }
-import server/scenarios { TestClient, wait }
+import server/scenarios { Checkpoint, TestClient, wait }
 import ../share/days { Span, between, on }
 import ../share/feed { Feed, Mob, mob_of }
+import ../share/legs { Leg }
 import ../share/listing { Listing }
-import ../share/price { Price, UnitPrice }
+import ../share/price { Price }
 import ../share/season { Season }
 import ./account { joined }
 import ./board
@@ -14,6 +15,7 @@ import ./moves { Asking, Version }
 import ./paddocks
 import ./plans { ShownPlan }
 import ./seasons
+import ./stay { Proposal, Request, Stay }
 import ./stays { ShownStay }
 
 // It's open from March to August, at $7 per head per week, which is $1 per head per day.
@@ -30,6 +32,14 @@ pub fn sample_listing(name: Str, feed: Int) -> Listing {
 // Returns the paddock's id.
 pub fn offer_paddock(holder: TestClient, name: Str, feed: Int) -> Text {
   holder.send(Server.paddocks.offer(sample_listing(name, feed)))
+}
+
+// Edits the listing as it's saved now.
+pub fn edit_listing(holder: TestClient, id: Str, change: fn(edit Listing)) {
+  was = holder.send(Server.paddocks.one(id)).listing
+  var edited = copy was
+  change(edit edited)
+  _ = holder.send(Server.paddocks.update(id, Edit.of(was, edited)))
 }
 
 pub fn give_figure(holder: TestClient, paddock_id: Str, standing: Int) {
@@ -66,6 +76,10 @@ pub fn accept_stay(person: TestClient, id: Str) {
   person.send(Server.moves.accept(seen_by(person, id)))
 }
 
+pub fn cancel_stay(person: TestClient, id: Str) {
+  person.send(Server.moves.cancel(seen_by(person, id)))
+}
+
 // As it's shown on this owner's board.
 pub fn feed_left(owner: TestClient, paddock_id: Str) -> Feed {
   offers = owner.send(Server.board.all(none)).offers
@@ -85,17 +99,33 @@ pub fn ask_change(owner: TestClient, id: Str, span: Span) {
 
 pub data Deal { ann: TestClient, bo: TestClient, bore: Text, herd: Text, id: Text }
 
-// Bo has asked for Ann's paddock, whose 18,000 grazing days would last Bo's 100 cows 180 days.
-pub fn requested_deal(span: Span) -> Deal {
+// Bo has asked for Ann's paddock. With the default numbers, it would last Bo's cows 180 days.
+pub fn requested_deal(span: Span, feed: Int = 18_000, cows: Int = 100) -> Deal {
   (ann, bo) = (joined("ann"), joined("bo"))
-  (bore, herd) = (offer_paddock(ann, "Bore", 18_000), add_herd(bo, "Cows", mob_of(0, 100, 0)))
+  (bore, herd) = (offer_paddock(ann, "Bore", feed), add_herd(bo, "Cows", mob_of(0, cows, 0)))
   Deal { id: ask_for(bo, bore, herd, span), ann, bo, bore, herd }
 }
 
-pub fn agreed_deal(span: Span) -> Deal {
-  deal = requested_deal(span)
+pub fn agreed_deal(span: Span, feed: Int = 18_000, cows: Int = 100) -> Deal {
+  deal = requested_deal(span, feed, cows)
   accept_stay(deal.ann, deal.id)
   deal
+}
+
+// A request for Ann's paddock "bore" as it would be saved, for a test that has no server. The
+// herd's id is its owner's, unless another is given.
+pub fn asked_by(owner_id: Str, leg: Leg, herd_id: Text? = none) -> Stay {
+  request = Request {
+    paddock_id: "bore",
+    holder_id: "ann",
+    owner_id,
+    herd_id: herd_id else owner_id,
+    herd_name: "Breeders",
+    price: Price { amount: 7 },
+    leg,
+  }
+
+  Stay { request, proposal: Proposal { by: :owner, leg } }
 }
 
 pub fn season_of(owner: TestClient, herd_id: Str) -> Season? {
@@ -119,14 +149,6 @@ pub data District {
   season: Season,
 }
 
-pub fn river_listing(price: UnitPrice = 14) -> Listing {
-  Listing {
-    ..sample_listing("River", 4_000),
-    open: between("04-01", "08-31"),
-    price: Price { amount: price },
-  }
-}
-
 // Bo's 100 cows want grass from March to May, with Bore and River ticked. Bore would feed them for
 // 60 days at $100 a day, River for 40 from April at $200, and Ridge for all of March at $100.
 // Trucking there and back is $4,000 to Bore and $6,000 to River.
@@ -134,7 +156,12 @@ pub fn three_paddocks() -> District {
   (bo, ann, cy, di) = (joined("bo"), joined("ann"), joined("cy"), joined("di"))
   herd = add_herd(bo, "Cows", mob_of(0, 100, 0))
   bore = offer_paddock(ann, "Bore", 6_000)
-  river = cy.send(Server.paddocks.offer(river_listing()))
+  river = cy.send(Server.paddocks.offer(Listing {
+    ..sample_listing("River", 4_000),
+    open: between("04-01", "08-31"),
+    price: Price { amount: 14 },
+  }))
+
   in_march = Listing { ..sample_listing("Ridge", 3_100), open: between("03-01", "03-31") }
   ridge = di.send(Server.paddocks.offer(in_march))
   bo.send(Server.board.set_quote(herd, bore, 4_000))
@@ -148,23 +175,36 @@ pub fn plan_of(farm: District) -> ShownPlan {
   farm.bo.send(Server.plans.of_herd(farm.herd)).planned else panic("there's no day to plan")
 }
 
-// What the herd's card says of its season.
-pub fn season_note(owner: TestClient) -> List<Text> {
-  tab = owner.open_tab("/herds")
-  shown = tab.texts(css(".season > span"))
-  tab.close()
-  shown
-}
-
 // Waits until this long after a day begins in central Australia.
 pub fn wait_until(month_and_day: Str, after_midnight: Duration = 0s) {
   wait(on(month_and_day).start_of_day() - 570m + after_midnight - Clock.now())
 }
 
-// What the stay's screen warns this person of, above its cards.
-pub fn warnings(person: TestClient, id: Str) -> List<Text> {
-  tab = person.open_tab("/stays/{id}")
-  shown = tab.texts(css("main > .alert"))
+// What this person sees of `target` on a screen that they open and close again.
+pub fn texts_at(person: TestClient, address: Str, target: Str) -> List<Text> {
+  tab = person.open_tab(address)
+  shown = tab.texts(target)
   tab.close()
   shown
+}
+
+// What the herd's card says of its season.
+pub fn season_note(owner: TestClient) -> List<Text> {
+  texts_at(owner, "/herds", css(".season > span"))
+}
+
+// What the stay's screen warns this person of, above its cards.
+pub fn warnings(person: TestClient, id: Str) -> List<Text> {
+  texts_at(person, "/stays/{id}", css("main > .alert"))
+}
+
+// The subjects of the mails that the relay has taken for this person, oldest first.
+pub fn subjects_to(name: Str, since: Checkpoint) -> List<Text> {
+  since.outgoing_calls("MAIL {name}@example.com").map(sent => sent.header("subject"))
+}
+
+// How many mails each of these people has had, once there's been time to send them.
+pub fn mail_counts(names: [Str], since: Checkpoint) -> List<Int> {
+  wait(30s)
+  names.map(name => subjects_to(name, since).size)
 }

@@ -8,7 +8,8 @@ import ../share/feed { mob_of }
 import ../share/wording
 import ./account { joined }
 import ./fixtures {
-  Deal, accept_stay, add_herd, ask_change, ask_for, requested_deal, seen_by, stay_of,
+  Deal, accept_stay, add_herd, ask_change, ask_for, cancel_stay, requested_deal, seen_by, stay_of,
+  subjects_to,
 }
 import ./main { play }
 import ./moves
@@ -23,14 +24,6 @@ fn quiet_deal() -> (Deal, Checkpoint) {
   deal = requested_deal(between("03-20", "04-10"))
   wait(30s)
   (deal, checkpoint())
-}
-
-fn subjects_to(name: Str, since: Checkpoint) -> List<Text> {
-  since.outgoing_calls("MAIL {name}@example.com").map(sent => sent.header("subject"))
-}
-
-fn cancel_stay(deal: Deal) {
-  deal.ann.send(Server.moves.cancel(seen_by(deal.ann, deal.id)))
 }
 
 fn restart(settings: [Text] = []) {
@@ -50,7 +43,7 @@ test "an acceptance is mailed before its cancellation, after an outage and a res
     set_peer("smtp", :down)
     accept_stay(deal.ann, deal.id)
     wait(30m)
-    cancel_stay(deal)
+    cancel_stay(deal.ann, deal.id)
     if each(false, true) { restart() }
     wait(3h + 1m * each(0, 5))
     set_peer("smtp", :ok)
@@ -64,7 +57,7 @@ test "while the relay refuses an owner's address, the landholder still gets mail
     ((deal, since), cy) = (quiet_deal(), joined("cy"))
     refuse_bos_address(each(450, 550))
     accept_stay(deal.ann, deal.id)
-    cancel_stay(deal)
+    cancel_stay(deal.ann, deal.id)
     wait(30s)
     _ = ask_for(cy, deal.bore, add_herd(cy, "Steers", mob_of(0, 9, 0)), between("05-01", "05-02"))
     wait(30s)
@@ -80,7 +73,7 @@ test "a mail that's given up on doesn't stop the next, and doesn't follow it" {
     set_peer("smtp", each(:down, :status(450)))
     accept_stay(deal.ann, deal.id)
     wait(1h)
-    cancel_stay(deal)
+    cancel_stay(deal.ann, deal.id)
     wait(74h)
     expect since.was_logged("gave up on a mail about stay")
     set_peer("smtp", :ok)
@@ -94,7 +87,7 @@ test "nor does one whose try is still hanging when its three days are up" {
     (deal, since) = quiet_deal()
     set_peer("smtp", :down)
     accept_stay(deal.ann, deal.id)
-    cancel_stay(deal)
+    cancel_stay(deal.ann, deal.id)
     wait(10s)
     kill()
     wait(72h - 30s)
@@ -115,7 +108,7 @@ test "nor does one that the relay refuses for good" {
     accept_stay(deal.ann, deal.id)
     wait(30s)
     set_peer("smtp", :ok)
-    cancel_stay(deal)
+    cancel_stay(deal.ann, deal.id)
     wait(30s)
     expect subjects_to("bo", since) == [cancelled]
   })

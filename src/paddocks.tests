@@ -3,7 +3,7 @@ import server/scenarios { TestClient, anonymous, wait }
 import ../share/days { between }
 import ../share/feed { mob_of }
 import ./account { joined, signed_in }
-import ./fixtures { accept_stay, add_herd, ask_for, offer_paddock, sample_listing }
+import ./fixtures { accept_stay, add_herd, ask_for, edit_listing, offer_paddock, sample_listing }
 import ./main { play }
 import ./people { invited }
 import ./stays
@@ -69,11 +69,6 @@ test "extra spaces, which a page doesn't show, don't make it different ground" {
   })
 }
 
-fn relist(holder: TestClient, id: Str, name: Str, location: Str = "Boulia, Qld") {
-  was = holder.send(Server.paddocks.one(id)).listing
-  _ = holder.send(Server.paddocks.update(id, Edit.of(was, Listing { ..was, name, location })))
-}
-
 fn offer_at(holder: TestClient, name: Str, location: Str) -> Text {
   holder.send(Server.paddocks.offer(Listing { ..sample_listing(name, 100), location }))
 }
@@ -86,7 +81,8 @@ test "nor does a space that's left out, in an offer or an edit" {
     expect offer_at(ann, "No. 1 Bore", "Boulia,Qld") fails e and e.message == refusal
     expect offer_at(ann, "no.1bore", "Boulia, Qld") fails e and e.message == refusal
     other = offer_at(ann, "No. 11 Bore", "Boulia, Qld")
-    expect relist(ann, other, "No.1 Bore") fails e and e.message == refusal
+    expect edit_listing(ann, other, listed => { listed.name = "No.1 Bore" }) fails e
+      and e.message == refusal
     _ = offer_at(bo, "No. 1 Bore", "Boulia, Qld")
   })
 }
@@ -103,13 +99,15 @@ test "a listing isn't turned into other ground while a request is waiting or a s
     id = ask_for(bo, bore, add_herd(bo, "Cows", mob_of(0, 1, 0)), between("03-01", "03-02"))
     if each(false, true) { accept_stay(ann, id) }
     wait(24h)
-    expect relist(ann, bore, "Creek") fails e and e.message.contains("isn't over")
-    expect relist(ann, bore, "Bore", "Winton, Qld") fails e and e.message.contains("isn't over")
+    expect edit_listing(ann, bore, listed => { listed.name = "Creek" }) fails e
+      and e.message.contains("isn't over")
+    expect edit_listing(ann, bore, listed => { listed.location = "Winton, Qld" }) fails e
+      and e.message.contains("isn't over")
     expect offer_paddock(ann, "Bore", 100) fails e and e.message.contains("already have")
     _ = ann.send(Server.paddocks.update(bore, describing("New yards")))
 
     wait(24h)
-    relist(ann, bore, "Creek", "Winton, Qld")
+    edit_listing(ann, bore, listed => { (listed.name, listed.location) = ("Creek", "Winton, Qld") })
   })
 }
 
@@ -119,7 +117,7 @@ test "a request is stopped once if the listing became other ground under the own
     (ann, bo) = (joined("ann"), joined("bo"))
     bore = offer_paddock(ann, "Bore", 100)
     tab = bo.open_tab("/grass/{bore}?herd={add_herd(bo, "Cows", mob_of(0, 1, 0))}")
-    relist(ann, bore, "Bore", "Winton, Qld")
+    edit_listing(ann, bore, listed => { listed.location = "Winton, Qld" })
     wait(15s)
     tab.click("Request these dates")
     expect bo.send(Server.stays.mine()).is_empty()

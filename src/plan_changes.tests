@@ -4,17 +4,14 @@ import test_tabs { BrowserTab, css }
 import server/scenarios { checkpoint, wait }
 import ../share/days { Span, between }
 import ../share/feed { mob_of }
-import ../share/listing { Listing }
-import ../share/price { Price }
 import ../share/season { Season }
 import ./account { joined }
 import ./fixtures {
-  Deal, accept_stay, add_herd, agreed_deal, ask_change, ask_for, sample_listing, save_season,
-  seen_by,
+  Deal, accept_stay, add_herd, agreed_deal, ask_change, ask_for, edit_listing, sample_listing,
+  save_season, seen_by,
 }
 import ./main { play }
 import ./moves
-import ./paddocks
 import ./stays
 
 with scenarios, test_tabs
@@ -86,9 +83,7 @@ test "nor is one that would give up days outside the season, and the new stay is
   play(() => {
     deal = planned_deal(between("05-01", "05-31"), between("03-10", "03-19"))
     ask_change(deal.bo, deal.id, between("03-10", "03-19"))
-    listed = sample_listing("Bore", 18_000)
-    dearer = Listing { ..listed, price: Price { amount: 14 } }
-    _ = deal.ann.send(Server.paddocks.update(deal.bore, Edit.of(listed, dearer)))
+    edit_listing(deal.ann, deal.bore, listed => { listed.price.amount = 14 })
     tab = open_plan(deal)
     expect tab.texts(css(".stay .badge")) == ["Not yet requested"]
     expect tab.texts(css(".stay .cost")) == ["$2,000.00"]

@@ -8,13 +8,12 @@ import ../share/feed { mob_of }
 import ../share/season { Season }
 import ./account { joined, signed_in }
 import ./fixtures {
-  District, accept_stay, add_herd, ask_for, plan_of, resize_herd, river_listing, save_season,
-  season_note, seen_by, three_paddocks, wait_until,
+  District, accept_stay, add_herd, ask_for, edit_listing, mail_counts, plan_of, resize_herd,
+  save_season, season_note, seen_by, three_paddocks, wait_until,
 }
 import ./herds
 import ./main { play }
 import ./moves
-import ./paddocks
 import ./people { id_of }
 import ./stays
 
@@ -26,26 +25,17 @@ fn as_shown(farm: District) -> ExportCall<()> {
   Server.moves.request_plan(Seen.of(herd), Seen.of(plan_of(farm).to_request))
 }
 
-// To Bore's landholder, and to River's.
-fn mails_since(since: Checkpoint) -> List<Int> {
-  wait(30s)
-  ["ann", "cy"].map(name => since.outgoing_calls("MAIL {name}@example.com").size)
-}
-
 // Returns why the call was refused, once it has seen that nothing was sent or mailed.
 fn refusal_of(farm: District, call: ExportCall<()>) -> Text {
   wait(30s)
   (since, before) = (checkpoint(), farm.bo.send(Server.stays.mine()))
   farm.bo.send(call) catch e {
-    expect mails_since(since) == [0, 0] and farm.bo.send(Server.stays.mine()) == before
+    expect mail_counts(["ann", "cy"], since) == [0, 0]
+      and farm.bo.send(Server.stays.mine()) == before
     return e.message
   }
 
   panic("it wasn't refused")
-}
-
-fn raise_rivers_price(farm: District) {
-  _ = farm.cy.send(Server.paddocks.update(farm.river, Edit.of(river_listing(), river_listing(15))))
 }
 
 test "one button sends each landholder their own request, and isn't offered again" with test_tabs {
@@ -55,7 +45,7 @@ test "one button sends each landholder their own request, and isn't offered agai
     expect tab.has_text(css(".request-plan"), "some may accept and others not")
     tab.click("Request 2 stays")
     expect tab.texts(css(".stay .badge")) == ["Requested", "Requested"]
-    expect mails_since(since) == [1, 1]
+    expect mail_counts(["ann", "cy"], since) == [1, 1]
     (anns, cys) = (farm.ann.send(Server.stays.mine()), farm.cy.send(Server.stays.mine()))
     expect anns.map(row => (row.paddock_name, row.requested.span))
       == [("Bore", between("03-01", "04-29"))]
@@ -84,7 +74,8 @@ test "a stay that's already waiting isn't sent again, even from an old screen" {
     wait(30s)
     since = checkpoint()
     farm.bo.send(if each(true, false) { from_old_screen } else { as_shown(farm) })
-    expect mails_since(since) == [1, 0] and farm.bo.send(Server.stays.mine()).size == 2
+    expect mail_counts(["ann", "cy"], since) == [1, 0]
+      and farm.bo.send(Server.stays.mine()).size == 2
   })
 }
 
@@ -92,7 +83,7 @@ test "nothing is sent if a price has been raised since the plan was shown" {
   play(() => {
     farm = three_paddocks()
     shown = as_shown(farm)
-    raise_rivers_price(farm)
+    edit_listing(farm.cy, farm.river, listed => { listed.price.amount = 15 })
     expect refusal_of(farm, shown)
       == "Nothing was sent. River: The paddock's name, location or price has changed. Check it, and ask again."
   })
@@ -104,16 +95,16 @@ test "nor if the screen has changed while its owner looked at it, until they pre
     farm = three_paddocks()
     (tab, since) = (farm.bo.open_tab("/herds/{farm.herd}/plan"), checkpoint())
     wait(5s)
-    raise_rivers_price(farm)
+    edit_listing(farm.cy, farm.river, listed => { listed.price.amount = 15 })
     wait(5s)
     tab.click("Request 2 stays")
     expect tab.has_text(
       css(".request-plan"),
       "Nothing was sent. River: Its price is now $15.00 per head per week. Check the plan",
     )
-    expect mails_since(since) == [0, 0]
+    expect mail_counts(["ann", "cy"], since) == [0, 0]
     tab.click("Request 2 stays")
-    expect mails_since(since) == [1, 1]
+    expect mail_counts(["ann", "cy"], since) == [1, 1]
   })
 }
 
@@ -200,7 +191,8 @@ test "presses at the same moment send each request once" {
     (shown, since) = (as_shown(farm), checkpoint())
     statuses = simulate(only: [], () => tasks.map_index(3, _ => farm.bo.post_call(shown).status()))
     expect statuses == [200, 200, 200]
-    expect mails_since(since) == [1, 1] and farm.bo.send(Server.stays.mine()).size == 2
+    expect mail_counts(["ann", "cy"], since) == [1, 1]
+      and farm.bo.send(Server.stays.mine()).size == 2
   })
 }
 

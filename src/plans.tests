@@ -7,7 +7,7 @@ import ../share/wording
 import ./account { joined, signed_in }
 import ./board
 import ./fixtures {
-  District, accept_stay, add_herd, ask_for, plan_of, resize_herd, river_listing, save_season,
+  District, accept_stay, add_herd, ask_for, edit_listing, plan_of, resize_herd, save_season,
   season_note, seen_by, three_paddocks, wait_until,
 }
 import ./main { play }
@@ -142,9 +142,7 @@ test "a request keeps its price in the plan, and counts as requested only for th
   play(() => {
     farm = three_paddocks()
     id = ask_for(farm.bo, farm.river, farm.herd, between("04-30", "05-31"))
-    _ = farm.cy.send(
-      Server.paddocks.update(farm.river, calls.Edit.of(river_listing(), river_listing(21)))
-    )
+    edit_listing(farm.cy, farm.river, listed => { listed.price.amount = 21 })
     expect plan_of(farm).plan.parts[1].stay?.standing == :requested(id)
     expect plan_of(farm).plan.total == 17_400
 

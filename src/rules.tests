@@ -8,23 +8,9 @@ import ../share/legs { cows }
 import ../share/listing { Listing }
 import ../share/price { Price }
 import ../share/steps { Step }
-import ./fixtures { sample_listing }
+import ./fixtures { asked_by, sample_listing }
 import ./state { database, Additions, Event, Figure, Herd }
 import ./stay { Proposal, Request, Side }
-
-fn asked_by(owner_id: Str, leg: Leg, herd_id: Str = "") -> Stay {
-  request = Request {
-    paddock_id: "bore",
-    holder_id: "ann",
-    owner_id,
-    herd_id: "{owner_id}{herd_id}",
-    herd_name: "Breeders",
-    price: Price { amount: 7 },
-    leg,
-  }
-
-  Stay { request, proposal: Proposal { by: :owner, leg } }
-}
 
 // Saves a stay with none of the mutations' checks, but keeps the total right.
 fn force(edit db: State, id: Str, take forced: Stay) {
@@ -117,7 +103,7 @@ fn bos_stay(proposal: Proposal?) -> Stay {
 }
 
 // Has Ann accept this request.
-fn accepting(owner_id: Str, leg: Leg, herd_id: Str = "") -> Text {
+fn accepting(owner_id: Str, leg: Leg, herd_id: Text? = none) -> Text {
   broken_rule("ann", asked_by(owner_id, leg, herd_id), db => agree(edit db, "new", [leg]))
 }
 
@@ -179,7 +165,8 @@ test "two owners never share a day, but one owner's two herds may" {
 }
 
 test "a start refuses saved stays that clash, and no others" {
-  (owner_id, herd_id, first) = (each("bo", "cy"), each("", "weaners"), each("03-10", "03-11"))
+  (owner_id, herd_id, first) =
+    (each("bo", "cy"), each(none, some("weaners")), each("03-10", "03-11"))
   leg = cows(1, first, "03-20")
   var db = State {}
   force(edit db, "bo", bos_stay(none))

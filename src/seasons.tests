@@ -5,8 +5,8 @@ import ../share/feed { mob_of }
 import ./account { joined, signed_in }
 import ./board
 import ./fixtures {
-  accept_stay, add_herd, ask_for, offer_paddock, resize_herd, sample_listing, save_season,
-  season_note, season_of, seen_by, three_paddocks, wait_until,
+  accept_stay, add_herd, ask_for, edit_listing, offer_paddock, resize_herd, sample_listing,
+  save_season, season_note, season_of, seen_by, three_paddocks, wait_until,
 }
 import ./main { play }
 import ./paddocks
@@ -140,8 +140,7 @@ test "an owner enters a season, changes it and clears it" with test_tabs {
 
     // The owner doesn't learn what a paddock is called once it's off the board.
     ann.send(Server.paddocks.set_on_board(creek, false))
-    renaming = Edit.of(sample_listing("Creek", 900), sample_listing("Secret", 900))
-    _ = ann.send(Server.paddocks.update(creek, renaming))
+    edit_listing(ann, creek, listed => { listed.name = "Secret" })
     accept_stay(ann, ask_for(bo, bore, herd, between("03-01", "03-10")))
     tab.click("Change season")
     tab.click("Creek has left the board")

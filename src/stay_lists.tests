@@ -4,7 +4,7 @@ import server/scenarios
 import ../share/days { between }
 import ../share/feed { mob_of }
 import ./account { signed_in }
-import ./fixtures { Deal, accept_stay, agreed_deal, ask_change, resize_herd, wait_until }
+import ./fixtures { Deal, accept_stay, agreed_deal, ask_change, resize_herd, texts_at, wait_until }
 import ./main { play }
 
 with scenarios, test_tabs
@@ -12,15 +12,9 @@ with scenarios, test_tabs
 type Listed = owners_stays | holders_stays | paddock
 
 fn heads_in(deal: Deal, list: Listed) -> Text {
-  tab = match list {
-    :owners_stays => deal.bo.open_tab("/stays")
-    :holders_stays => deal.ann.open_tab("/stays")
-    :paddock => deal.ann.open_tab("/paddocks/{deal.bore}")
-  }
-
-  line = tab.texts(css(".stay-list small"))[0]
-  tab.close()
-  line.split_text(" · ")[1]
+  person = if list is :owners_stays { deal.bo } else { deal.ann }
+  address: Text = if list is :paddock { "/paddocks/{deal.bore}" } else { "/stays" }
+  texts_at(person, address, css(".stay-list small"))[0].split_text(" · ")[1]
 }
 
 fn expect_every_list_to_say(deal: Deal, heads: Str) {

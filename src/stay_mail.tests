@@ -7,17 +7,15 @@ import server/scenarios {
 import ../share/days { between }
 import ../share/feed { mob_of }
 import ./account { joined, signed_in }
-import ./fixtures { accept_stay, add_herd, ask_for, offer_paddock, requested_deal, seen_by }
+import ./fixtures {
+  accept_stay, add_herd, ask_for, mail_counts, offer_paddock, requested_deal, seen_by, subjects_to,
+}
 import ./history
 import ./main { play }
 import ./moves
 import ./people { invited }
 
 with scenarios
-
-fn mails_to(name: Str, since: Checkpoint) -> Int {
-  since.outgoing_calls("MAIL {name}@example.com").size
-}
 
 fn newest_mail(name: Str, since: Checkpoint) -> Text {
   last_as_reply(since.outgoing_calls("MAIL {name}@example.com")).body
@@ -33,15 +31,13 @@ test "each step is mailed to the other side, with a link to the stay" {
       add_herd(bo, "Cows", mob_of(0, 9, 0)),
       between("03-05", "03-06"),
     )
-    wait(30s)
-    expect (mails_to("ann", since), mails_to("bo", since)) == (1, 0)
+    expect mail_counts(["ann", "bo"], since) == [1, 0]
     expect newest_mail("ann", since).lines()[0]
       == "The Bore: bo requested 5 Mar to 6 Mar 2027 for 9 head."
     expect newest_mail("ann", since).contains("https://app.example/stays/{id}")
 
     accept_stay(ann, id)
-    wait(30s)
-    expect (mails_to("ann", since), mails_to("bo", since)) == (1, 1)
+    expect mail_counts(["ann", "bo"], since) == [1, 1]
   })
 }
 
@@ -57,10 +53,10 @@ test "a run of messages makes one mail, which doesn't quote them" {
     since = checkpoint()
     for _ in 0..3 { ann.send(Server.history.write(id, "The gate code is 4471")) }
     wait(2h)
-    expect mails_to("bo", since) == 1 and not newest_mail("bo", since).contains("gate code")
+    expect subjects_to("bo", since).size == 1 and not newest_mail("bo", since).contains("gate code")
     ann.send(Server.history.write(id, "Are you still coming?"))
     wait(30s)
-    expect mails_to("bo", since) == 2
+    expect subjects_to("bo", since).size == 2
   })
 }
 
@@ -77,7 +73,7 @@ test "someone whose account is disabled gets no more mail" {
     since = checkpoint()
     ann.send(Server.moves.decline(seen_by(ann, id)))
     wait(30s)
-    expect mails_to("bo", since) == 0
+    expect subjects_to("bo", since).is_empty()
   })
 }
 
