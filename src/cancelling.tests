@@ -32,7 +32,7 @@ test "a landholder can cancel until the end of the seventh day before the stay" 
   })
 }
 
-test "after that they're refused, even from a screen that was opened the day before" {
+test "a landholder can't cancel 6 days before the stay, even from a screen that was opened the day before" {
   play(() => {
     Deal { ann, bo, id, .. } = agreed_deal(between("03-10", "03-20"))
     wait_until("03-03", 24h - 10s)
@@ -50,7 +50,7 @@ test "after that they're refused, even from a screen that was opened the day bef
   })
 }
 
-test "the owner has until the day before, and so has the landholder if the owner is disabled" {
+test "an owner can cancel until the day before, and so can the landholder of a disabled owner" {
   play(() => {
     Deal { ann, bo, id, .. } = agreed_deal(between("03-10", "03-20"))
     (is_disabled, day) = (each(false, true), each("03-09", "03-10"))
@@ -91,7 +91,7 @@ test "a landholder is told before accepting a stay that's too soon to cancel" {
   })
 }
 
-test "a stay that's just 7 days away has no such warning, and can be cancelled that day" {
+test "a stay that's just 7 days away isn't too soon to cancel, and can be cancelled that day" {
   play(() => {
     Deal { ann, bo, id, .. } = requested_deal(between("03-08", "03-20"))
     expect cancel_notes(ann, id) == ["If this is accepted, your last day to cancel is 1 Mar 2027."]
@@ -101,7 +101,7 @@ test "a stay that's just 7 days away has no such warning, and can be cancelled t
   })
 }
 
-test "a screen that's open over midnight gains the warning" {
+test "a screen that's open over midnight gains the warning that it's too soon to cancel" {
   play(() => {
     Deal { ann, id, .. } = requested_deal(between("03-08", "03-20"))
     wait_until("03-01", 24h - 10s)

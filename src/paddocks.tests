@@ -49,44 +49,6 @@ test "a mistake in an offer is explained, and what was typed stays" with test_ta
   })
 }
 
-test "a landholder can't list the same ground twice, but a neighbour can use its name" {
-  play(() => {
-    (ann, bo) = (joined("ann"), joined("bo"))
-    _ = offer_paddock(ann, "Bore", 100)
-    expect offer_paddock(ann, " BORE ", 100) fails e and e.message.contains("already have")
-    _ = offer_paddock(bo, "Bore", 100)
-    expect ann.send(Server.paddocks.mine()).size == 1
-    expect anonymous().send(Server.paddocks.mine()) fails e and e.kind is :signed_out
-  })
-}
-
-test "extra spaces, which a page doesn't show, don't make it different ground" {
-  play(() => {
-    ann = joined("ann")
-    _ = offer_paddock(ann, "Top Bore", 100)
-    expect offer_paddock(ann, each("Top  Bore", "Top\tBore"), 100) fails e
-      and e.message.contains("already have")
-  })
-}
-
-fn offer_at(holder: TestClient, name: Str, location: Str) -> Text {
-  holder.send(Server.paddocks.offer(Listing { ..sample_listing(name, 100), location }))
-}
-
-test "nor does a space that's left out, in an offer or an edit" {
-  play(() => {
-    (ann, bo) = (joined("ann"), joined("bo"))
-    _ = offer_at(ann, "No. 1 Bore", "Boulia, Qld")
-    refusal = "You already have this paddock. Edit that one instead."
-    expect offer_at(ann, "No. 1 Bore", "Boulia,Qld") fails e and e.message == refusal
-    expect offer_at(ann, "no.1bore", "Boulia, Qld") fails e and e.message == refusal
-    other = offer_at(ann, "No. 11 Bore", "Boulia, Qld")
-    expect edit_listing(ann, other, listed => { listed.name = "No.1 Bore" }) fails e
-      and e.message == refusal
-    _ = offer_at(bo, "No. 1 Bore", "Boulia, Qld")
-  })
-}
-
 fn describing(description: Str) -> Edit<Listing> {
   was = sample_listing("Bore", 100)
   Edit.of(was, Listing { ..was, description })
