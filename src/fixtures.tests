@@ -1,6 +1,6 @@
 // Sample data for the tests. A scene starts on 1 March 2027.
 import calls { Edit, Seen }
-import test_tabs { css }
+import test_tabs { BrowserTab, css }
 import server/scenarios { Checkpoint, TestClient, wait }
 import ../share/days { Span, between, on }
 import ../share/feed { Feed, Mob, mob_of }
@@ -169,6 +169,14 @@ pub fn three_paddocks() -> District {
   season = Season { span: between("03-01", "05-31"), paddock_ids: [bore, river] }
   save_season(bo, herd, season)
   District { bo, ann, cy, di, herd, bore, river, ridge, season }
+}
+
+pub fn end_season(farm: District, last: Str, shortest: Int = 7) {
+  save_season(farm.bo, farm.herd, Season { ..farm.season, span: between("03-01", last), shortest })
+}
+
+pub fn open_plan(owner: TestClient, herd_id: Str) -> BrowserTab {
+  owner.open_tab("/herds/{herd_id}/plan")
 }
 
 pub fn plan_of(farm: District) -> ShownPlan {

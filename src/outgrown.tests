@@ -15,7 +15,7 @@ fn warning_for(days: Str) -> Text {
   "Your herd is now larger than the one agreed for {days}. The extra cattle aren't covered then, unless ann agrees to a change for that time."
 }
 
-test "a change for other days doesn't clear the warning, whether it's waiting or accepted" {
+test "a change for other days doesn't clear the outgrown warning, whether it's waiting or accepted" {
   play(() => {
     Deal { ann, bo, herd, id, .. } = agreed_deal(between("03-01", "04-30"))
     resize_herd(bo, herd, mob_of(0, 150, 0))
@@ -29,7 +29,7 @@ test "a change for other days doesn't clear the warning, whether it's waiting or
   })
 }
 
-test "the warning names the days before a change, until they've passed" {
+test "the outgrown warning names the days before a change, until they've passed" {
   play(() => {
     Deal { ann, bo, herd, id, .. } = agreed_deal(between("03-01", "04-30"))
     resize_herd(bo, herd, mob_of(0, 150, 0))
@@ -44,7 +44,7 @@ test "the warning names the days before a change, until they've passed" {
   })
 }
 
-test "days that run on are named together, and days that are covered are left out" {
+test "outgrown days that run on are named together, and days that are covered are left out" {
   play(() => {
     Deal { ann, bo, herd, id, .. } = agreed_deal(between("03-01", "04-30"))
     for (first, head) in [("03-11", 120), ("03-21", 200), ("04-01", 90)] {

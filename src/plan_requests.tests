@@ -1,15 +1,14 @@
-// Requesting all of a plan's new stays at once.
+// What the server does when all of a plan's new stays are requested at once.
 import calls { Edit, ExportCall, Seen }
 import tasks
 import test_tabs { css }
 import server/scenarios { Checkpoint, checkpoint, kill, start, wait }
 import ../share/days { between }
 import ../share/feed { mob_of }
-import ../share/season { Season }
 import ./account { joined, signed_in }
 import ./fixtures {
-  District, accept_stay, add_herd, ask_for, edit_listing, mail_counts, plan_of, resize_herd,
-  save_season, season_note, seen_by, three_paddocks, wait_until,
+  District, accept_stay, add_herd, ask_for, edit_listing, mail_counts, open_plan, plan_of,
+  resize_herd, save_season, season_note, seen_by, three_paddocks, wait_until,
 }
 import ./herds
 import ./main { play }
@@ -38,34 +37,6 @@ fn refusal_of(farm: District, call: ExportCall<()>) -> Text {
   panic("it wasn't refused")
 }
 
-test "one button sends each landholder their own request, and isn't offered again" with test_tabs {
-  play(() => {
-    farm = three_paddocks()
-    (tab, since) = (farm.bo.open_tab("/herds/{farm.herd}/plan"), checkpoint())
-    expect tab.has_text(css(".request-plan"), "some may accept and others not")
-    tab.click("Request 2 stays")
-    expect tab.texts(css(".stay .badge")) == ["Requested", "Requested"]
-    expect mail_counts(["ann", "cy"], since) == [1, 1]
-    (anns, cys) = (farm.ann.send(Server.stays.mine()), farm.cy.send(Server.stays.mine()))
-    expect anns.map(row => (row.paddock_name, row.requested.span))
-      == [("Bore", between("03-01", "04-29"))]
-    expect cys.map(row => (row.paddock_name, row.requested.span))
-      == [("River", between("04-30", "05-31"))]
-    expect season_note(farm.bo) == ["No grass is agreed for 1 Mar to 31 May 2027."]
-
-    accept_stay(farm.ann, anns[0].version.id)
-    expect season_note(farm.bo) == ["No grass is agreed for 30 Apr to 31 May 2027."]
-    tab.reload()
-    expect tab.texts(css(".stay .badge")) == ["Agreed", "Requested"]
-    expect tab.is_visible("There's nothing to request.")
-      and tab.count(css(".request-plan button")) == 0
-
-    farm.cy.send(Server.moves.decline(seen_by(farm.cy, cys[0].version.id)))
-    tab.reload()
-    expect tab.is_visible("Request 1 stay")
-  })
-}
-
 test "a stay that's already waiting isn't sent again, even from an old screen" {
   play(() => {
     farm = three_paddocks()
@@ -89,39 +60,7 @@ test "nothing is sent if a price has been raised since the plan was shown" {
   })
 }
 
-test "nor if the screen has changed while its owner looked at it, until they press again"
-    with test_tabs {
-  play(() => {
-    farm = three_paddocks()
-    (tab, since) = (farm.bo.open_tab("/herds/{farm.herd}/plan"), checkpoint())
-    wait(5s)
-    edit_listing(farm.cy, farm.river, listed => { listed.price.amount = 15 })
-    wait(5s)
-    tab.click("Request 2 stays")
-    expect tab.has_text(
-      css(".request-plan"),
-      "Nothing was sent. River: Its price is now $15.00 per head per week. Check the plan",
-    )
-    expect mail_counts(["ann", "cy"], since) == [0, 0]
-    tab.click("Request 2 stays")
-    expect mail_counts(["ann", "cy"], since) == [1, 1]
-  })
-}
-
-test "a change that the owner makes on the screen doesn't stop their press" with test_tabs {
-  play(() => {
-    farm = three_paddocks()
-    ticked = [farm.bore, farm.river, farm.ridge]
-    save_season(farm.bo, farm.herd, Season { span: between("03-01", "05-30"), paddock_ids: ticked })
-    tab = farm.bo.open_tab("/herds/{farm.herd}/plan")
-    tab.type("Trucking to Ridge", "2,000.01")
-    tab.press("enter")
-    tab.click("Request 2 stays")
-    expect farm.bo.send(Server.stays.mine()).map(row => row.paddock_name) == ["Bore", "Ridge"]
-  })
-}
-
-test "each request counts toward the day's 500, and none is sent unless all fit" {
+test "each of a plan's requests counts toward the day's 500, and none is sent unless all fit" {
   set_time_limit(2m)
   play(() => {
     farm = three_paddocks()
@@ -146,7 +85,7 @@ test "nothing is sent if some of the days have been asked for, and the screen wa
     _ = ask_for(farm.bo, farm.river, farm.herd, between("05-01", "05-10"))
     expect refusal_of(farm, as_shown(farm))
       == "Nothing was sent. River: You've already asked for some of those days. You'll find it in your stays."
-    expect farm.bo.open_tab("/herds/{farm.herd}/plan").texts(css(".stay .warning"))
+    expect open_plan(farm.bo, farm.herd).texts(css(".stay .warning"))
       == ["This can't be requested while 1 May to 10 May 2027 is waiting for an answer here."]
   })
 }
@@ -196,7 +135,7 @@ test "presses at the same moment send each request once" {
   })
 }
 
-test "all are sent or none is, even if the server crashes or its disk fails" {
+test "a plan's requests are all sent or none is, even if the server crashes or its disk fails" {
   play(() => {
     farm = three_paddocks()
     shown = as_shown(farm)

@@ -3,7 +3,7 @@
 // from the last day back, and then follows the best steps from the first.
 import time { Date }
 import ../share/days { Span }
-import ./plan { Choice, Pick, Situation }
+import ./plan_layout { Choice, Pick, Situation }
 import ./trucking { Move, Place }
 
 // How bad the rest of a plan is. Scores compare field by field, and the lowest wins.

@@ -5,7 +5,7 @@ import ../share/feed { Feed, mob_of }
 import ../share/forecast { Pasture }
 import ../share/legs { Leg }
 import ../share/price { Dollars, Price }
-import ./plan { Booking, Waiting }
+import ./plan_layout { Booking, Waiting }
 import ./trucking { Quotes }
 
 // Every way to add stays from this day on.
@@ -176,12 +176,12 @@ test "the search finds the best of all plans, and the first of those that tie" {
   }
 }
 
-test "it does so with six paddocks too" {
+test "the search finds the best of all plans for six paddocks" {
   set_time_limit(2m)
   for seed in 0..60 { expect_the_best(some_situation(seed, 6, 4 + seed % 4)) }
 }
 
-test "and when nothing costs anything, so that the days which are fed have to decide" {
+test "the search finds the best plan when nothing costs anything, so the days that are fed decide" {
   set_time_limit(2m)
   for seed in 0..3_000 {
     var given = Situation {

@@ -14,7 +14,7 @@ import ./booking
 import ./harms
 import ./herds { OwnHerd }
 import ./moves { Asking, PlannedRequest, PlannedRequests }
-import ./plan { Booking, Choice, Part, Plan, Situation, Waiting }
+import ./plan_layout { Booking, Choice, Part, Plan, Situation, Waiting }
 import ./plan_search
 import ./state { Herd, SavedSeason, State }
 import ./stay { Stay }
@@ -50,7 +50,7 @@ export query of_herd(user: User, db: State, now: Now, herd_id: Text) -> HerdPlan
   }
 
   claim if succeeds and harms.has_sound_figures(db) and result.planned is some(shown) {
-    plan.has_each_day_once(shown.plan.parts, shown.window)
+    plan_layout.has_each_day_once(shown.plan.parts, shown.window)
       and every part in shown.plan.parts { is_true_part(part, db, user, herd_id, days.day_at(now)) }
   }
 

@@ -1,3 +1,4 @@
+// The plan that the server sends for a saved season, as the stays, the board and the herd change.
 import calls
 import test_tabs { css }
 import server/scenarios { wait }
@@ -7,8 +8,8 @@ import ../share/wording
 import ./account { joined, signed_in }
 import ./board
 import ./fixtures {
-  District, accept_stay, add_herd, ask_for, edit_listing, plan_of, resize_herd, save_season,
-  season_note, seen_by, three_paddocks, wait_until,
+  District, accept_stay, add_herd, ask_for, edit_listing, end_season, plan_of, resize_herd,
+  save_season, season_note, seen_by, three_paddocks, wait_until,
 }
 import ./main { play }
 import ./moves
@@ -23,10 +24,6 @@ fn runs(farm: District) -> List<Text> {
     name = shown.paddocks.first_where(paddock => paddock.id == part.place())?.name else "No grass"
     "{name}: {wording.span(part.span)}"
   })
-}
-
-fn end_season(farm: District, last: Str, shortest: Int = 7) {
-  save_season(farm.bo, farm.herd, Season { ..farm.season, span: between("03-01", last), shortest })
 }
 
 test "two paddocks together cover a season that neither could" {
@@ -174,99 +171,5 @@ test "neither a landholder nor an admin can read an owner's plan" {
     for other in [copy farm.ann, signed_in("admin")] {
       expect other.send(Server.plans.of_herd(farm.herd)) fails e and e.kind is :not_found
     }
-  })
-}
-
-test "the screen lists each stay and move in order, and takes both kinds of quote" with test_tabs {
-  play(() => {
-    farm = three_paddocks()
-    tab = farm.bo.open_tab("/herds")
-    tab.click("See the plan for Cows")
-    expect tab.is_visible("Grass is planned for every day")
-    expect tab.texts(css(".itinerary li > div > *")) == [
-      "Truck from home to Bore", "1 Mar 2027",
-      "Bore", "1 Mar to 29 Apr 2027 · 60 days", "Not yet requested",
-      "Truck from Bore to River", "30 Apr 2027",
-      "River", "30 Apr to 31 May 2027 · 32 days", "Not yet requested",
-      "Truck from River to home", "1 Jun 2027",
-    ]
-    expect tab.texts(css(".cost"))
-      == ["$2,000.00", "$6,000.00", "No quote", "$6,400.00", "$3,000.00"]
-    expect tab.texts(css("dd")) == ["92 days", "$17,400.00", "$189.13"]
-    expect tab.texts(css(".uncounted")) == ["1 move has no quote, so it isn't counted."]
-    expect tab.is_visible("Not yet requested at River: 30 Apr to 31 May 2027")
-
-    tab.type("Trucking between Bore and River", "$1,500")
-    tab.press("enter")
-    expect tab.texts(css("dd")) == ["92 days", "$18,900.00", "$205.43"]
-    expect tab.count(css(".uncounted")) == 0
-    tab.type("Trucking to River", "6,000.03")
-    tab.press("enter")
-    expect tab.texts(css(".move .cost")) == ["$2,000.00", "$1,500.00", "$3,000.01"]
-
-    // The board keeps its own sums.
-    tab.visit("/")
-    expect tab.texts(css(".paddock strong"))[0] == "Bore"
-    expect tab.texts(css(".length strong"))[0] == "60 days"
-    expect tab.texts(css(".per-day strong"))[0] == "$166.67"
-  })
-}
-
-test "the screen follows changes, and names the days without grass and what's outgrown"
-    with test_tabs {
-  play(() => {
-    farm = three_paddocks()
-    tab = farm.bo.open_tab("/herds/{farm.herd}/plan")
-    accept_stay(farm.di, ask_for(farm.bo, farm.ridge, farm.herd, between("03-10", "03-20")))
-    farm.cy.send(Server.paddocks.set_on_board(farm.river, false))
-    wait(5s)
-    expect tab.is_visible("River has left the board, so the plan has no new stay there.")
-    expect tab.is_visible("21 days without grass")
-    expect tab.texts(css(".no-grass span"))
-      == ["1 Mar to 9 Mar 2027 · 9 days", "20 May to 31 May 2027 · 12 days"]
-    expect tab.texts(css(".stay .badge")) == ["Agreed", "Not yet requested"]
-    expect tab.texts(css(".uncounted")) == ["2 moves have no quote, so they aren't counted."]
-    expect tab.texts(css(".quote-row .field > span")) == ["Bore", "Ridge", "Bore and Ridge"]
-    expect tab.count(css(".stay .warning")) == 0
-
-    resize_herd(farm.bo, farm.herd, mob_of(0, 150, 0))
-    wait(5s)
-    expect tab.texts(css(".stay .warning")) == ["Your herd has outgrown this stay."]
-    expect tab.texts(css(".stay .cost")) == ["$1,100.00", "$6,000.00"]
-
-    // Nothing is saved at midnight.
-    wait_until("03-02", 2m)
-    expect tab.texts(css(".no-grass span"))[0] == "2 Mar to 9 Mar 2027 · 8 days"
-  })
-}
-
-test "an agreed stay that runs past the plan is billed for the plan's days, and shows all of its own"
-    with test_tabs {
-  play(() => {
-    farm = three_paddocks()
-    accept_stay(farm.ann, ask_for(farm.bo, farm.bore, farm.herd, between("03-01", "03-31")))
-    end_season(farm, "03-10")
-    tab = farm.bo.open_tab("/herds/{farm.herd}/plan")
-    expect tab.texts(css(".stay > div > *")) == [
-      "Bore",
-      "1 Mar to 10 Mar 2027 · 10 days",
-      "The whole stay is 1 Mar to 31 Mar 2027.",
-      "Agreed",
-    ]
-    expect tab.texts(css(".cost")) == ["$2,000.00", "$1,000.00"]
-  })
-}
-
-test "a plan with no grass has no cost a day, and a season that's over has no plan" with test_tabs {
-  play(() => {
-    farm = three_paddocks()
-    save_season(farm.bo, farm.herd, Season { span: between("03-01", "03-02"), paddock_ids: [] })
-    tab = farm.bo.open_tab("/herds/{farm.herd}/plan")
-    expect tab.texts(css("dd")) == ["0 days", "$0.00"] and tab.count(css(".itinerary li")) == 1
-    wait_until("03-03")
-    tab.reload()
-    expect tab.is_visible("This season is over")
-    tab.visit("/herds/{add_herd(farm.bo, "Steers", mob_of(0, 1, 0))}/plan")
-    expect tab.is_visible("No season yet")
   })
 }

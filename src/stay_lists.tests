@@ -98,7 +98,7 @@ test "the lists agree with a diary of each day's head count" (changes: Changes, 
   })
 }
 
-test "a phone shows the whole of the count" {
+test "a phone shows the whole of a listed stay's head count" {
   play(() => {
     deal = agreed_deal(between("03-01", "04-30"))
     resize_herd(deal.bo, deal.herd, mob_of(0, 1_000, 0))

@@ -4,7 +4,7 @@ import time { Date }
 import ../../share/days { Span }
 import ../../share/legs
 import ../../share/wording
-import ../../src/plan { PlannedStay, Standing }
+import ../../src/plan_layout { PlannedStay, Standing }
 import ../../src/plans { ShownPlan }
 import ../../src/stays { ShownStay }
 import ../../src/trucking { Move, Place }

@@ -1,7 +1,7 @@
 // The plan for a herd's season, with what it costs.
 import icons { Icon }
 import ../../share/wording
-import ../../src/plan { Part, Plan }
+import ../../src/plan_layout { Part, Plan }
 import ../../src/plans { HerdPlan, ShownPlan }
 import ../../src/stays { ShownStay }
 import ./itinerary { Itinerary }

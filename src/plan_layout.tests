@@ -1,3 +1,4 @@
+// Laying out given stays as a plan, with its truck moves and its cost. These have no server.
 import ../share/days { between }
 import ../share/feed { mob_of }
 import ../share/legs { cows }

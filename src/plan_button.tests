@@ -1,22 +1,74 @@
-// Pressing a plan's button while a quote is being saved.
+// Which presses of a plan's button send its requests, and what the owner is told of the others.
 import test_tabs { BrowserTab, css }
 import server/scenarios { checkpoint, wait }
 import ../share/days { between }
 import ../share/feed { mob_of }
 import ../share/season { Season }
 import ../share/wording
-import ./fixtures { District, plan_of, resize_herd, save_season, three_paddocks }
+import ./fixtures {
+  District, accept_stay, edit_listing, mail_counts, open_plan, plan_of, resize_herd, save_season,
+  season_note, seen_by, three_paddocks,
+}
 import ./main { play }
+import ./moves
 import ./stays
 
 with scenarios, test_tabs
+
+test "one button sends each landholder their own request, and isn't offered again" {
+  play(() => {
+    farm = three_paddocks()
+    (tab, since) = (open_plan(farm.bo, farm.herd), checkpoint())
+    expect tab.has_text(css(".request-plan"), "some may accept and others not")
+    tab.click("Request 2 stays")
+    expect tab.texts(css(".stay .badge")) == ["Requested", "Requested"]
+    expect mail_counts(["ann", "cy"], since) == [1, 1]
+    (anns, cys) = (farm.ann.send(Server.stays.mine()), farm.cy.send(Server.stays.mine()))
+    expect anns.map(row => (row.paddock_name, row.requested.span))
+      == [("Bore", between("03-01", "04-29"))]
+    expect cys.map(row => (row.paddock_name, row.requested.span))
+      == [("River", between("04-30", "05-31"))]
+    expect season_note(farm.bo) == ["No grass is agreed for 1 Mar to 31 May 2027."]
+
+    accept_stay(farm.ann, anns[0].version.id)
+    expect season_note(farm.bo) == ["No grass is agreed for 30 Apr to 31 May 2027."]
+    tab.reload()
+    expect tab.texts(css(".stay .badge")) == ["Agreed", "Requested"]
+    expect tab.is_visible("There's nothing to request.")
+      and tab.count(css(".request-plan button")) == 0
+
+    farm.cy.send(Server.moves.decline(seen_by(farm.cy, cys[0].version.id)))
+    tab.reload()
+    expect tab.is_visible("Request 1 stay")
+  })
+}
+
+test "a price that's raised while the owner looks at the plan stops one press" {
+  play(() => {
+    farm = three_paddocks()
+    (tab, since) = (open_plan(farm.bo, farm.herd), checkpoint())
+    wait(5s)
+    edit_listing(farm.cy, farm.river, listed => { listed.price.amount = 15 })
+    wait(5s)
+    tab.click("Request 2 stays")
+    expect tab.has_text(
+      css(".request-plan"),
+      "Nothing was sent. River: Its price is now $15.00 per head per week. Check the plan",
+    )
+    expect mail_counts(["ann", "cy"], since) == [0, 0]
+    tab.click("Request 2 stays")
+    expect mail_counts(["ann", "cy"], since) == [1, 1]
+  })
+}
+
+// ## While a quote is being saved
 
 // The plan is Bore and then River, until Ridge has a quote.
 fn all_ticked() -> (District, BrowserTab) {
   farm = three_paddocks()
   ticked = [farm.bore, farm.river, farm.ridge]
   save_season(farm.bo, farm.herd, Season { span: between("03-01", "05-30"), paddock_ids: ticked })
-  tab = farm.bo.open_tab("/herds/{farm.herd}/plan")
+  tab = open_plan(farm.bo, farm.herd)
   (farm, tab)
 }
 
@@ -67,12 +119,12 @@ test "a quote that changes none of the stays doesn't stop the press" {
   })
 }
 
-test "nor does one whose plan was showing before the press began" {
+test "a quote whose plan was showing before the press began doesn't stop it" {
   play(() => {
     (farm, tab) = all_ticked()
     tab.type("Trucking to Ridge", "2,000.01")
     tab.press("enter")
-    click_slowly(tab, 100ms)
+    click_slowly(tab, each(0ms, 100ms))
     expect requested(farm) == ["Ridge: 1 Mar to 31 Mar 2027", "Bore: 1 Apr to 30 May 2027"]
   })
 }
@@ -195,7 +247,7 @@ test "a press requests what was on the screen as it began, or else says what has
 
 // Asking about the layout has this run in Chromium, where a button that moves loses its click. The
 // window is tall, since scrolling could hide the move.
-test "it does so when a quote would move the button from under the mouse" {
+test "a press isn't lost when a quote would move the button from under the mouse" {
   set_time_limit(2m)
   play(() => {
     (farm, tab) = all_ticked()
