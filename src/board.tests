@@ -4,7 +4,7 @@ import ../share/days { between }
 import ../share/feed { mob_of }
 import ../share/price { Price }
 import ./account { joined }
-import ./fixtures { accept_stay, add_herd, ask_for, offer_paddock, sample_listing }
+import ./fixtures { accept_stay, add_herd, agreed_deal, ask_for, offer_paddock, sample_listing }
 import ./main { play }
 import ./paddocks
 import ./stays
@@ -77,6 +77,40 @@ test "the dates that an owner needs shorten the stay, and raise what trucking ad
     expect tab.texts(css(".length span")) == ["41 days from 1 Mar"]
     tab.type("Arriving from", "2027-09-01")
     expect tab.is_visible("Not free on those days")
+  })
+}
+
+test "the board says what ends a stay that the feed doesn't, and the form when there's no room"
+    with test_tabs {
+  play(() => {
+    (bore, cy) = (agreed_deal(between("03-21", "03-30"), cows: 50).bore, joined("cy"))
+    _ = add_herd(cy, "Cows", mob_of(0, 100, 0))
+    tab = cy.open_tab("/")
+    expect tab.texts(css(".until > *, .agistment"))
+      == ["20 Mar 2027", "Then booked, with feed for 175 days", "$2,000.00"]
+    tab.type("Needed until", "2027-03-10")
+    expect tab.texts(css(".until > *, .agistment"))
+      == ["10 Mar 2027", "As long as you need, with feed for 175 days", "$1,000.00"]
+
+    tab.visit("/grass/{bore}")
+    tab.type("First day", "2027-09-01")
+    tab.type("Last day", "2027-09-10")
+    expect tab.is_visible("Those dates don't fit, and there's no room for this herd after them.")
+  })
+}
+
+test "no paddock is the cheapest until two have quotes, and both are if they tie" with test_tabs {
+  play(() => {
+    (ann, bo) = (joined("ann"), joined("bo"))
+    bore = offer_paddock(ann, "Bore", 18_000)
+    _ = offer_paddock(ann, "Creek", 10_000)
+    bo.send(Server.board.set_quote(add_herd(bo, "Cows", mob_of(0, 100, 0)), bore, 1_800))
+    tab = bo.open_tab("/")
+    expect tab.texts(css(".per-day > *"))
+      == ["$110.00", "with trucking", "$100.00", "before trucking"]
+    tab.type("Trucking to Creek", "1,000")
+    tab.press("enter")
+    expect tab.texts(css(".per-day > *")) == ["$110.00", "Cheapest", "$110.00", "Cheapest"]
   })
 }
 

@@ -1,6 +1,6 @@
-import test_tabs { open_tab }
+import test_tabs { css, open_tab }
 import server/scenarios { TestClient, anonymous, checkpoint }
-import ./account { mailed_code, signed_in }
+import ./account { join_by_form, mailed_code, signed_in }
 import ./main { play }
 import ./people
 import ./reset
@@ -42,6 +42,22 @@ test "an admin invites someone as staff, demotes them, and disables them"
     expect ann.send(Server.people.list()) fails e and e.kind is :forbidden
     office.click("Disable ann@example.com")
     expect ann.send(Server.people.list()) fails e and e.kind is :signed_out
+  })
+}
+
+test "an invitation that's deleted before it's used frees its address" with scenarios, test_tabs {
+  play(() => {
+    office = signed_in("admin").open_tab("/people")
+    office.type("Their name", "ann")
+    office.type("Their email", "ann@example.com")
+    office.click("Invite")
+    expect office.texts(css("li small")).sorted() == ["admin", "member, invited"]
+    office.click("Delete ann@example.com")
+    expect office.texts(css("li small")) == ["admin"]
+
+    tab = open_tab("/", browser: "ann's")
+    join_by_form(tab, "ann")
+    expect tab.is_visible("Start with your herd")
   })
 }
 

@@ -1,4 +1,5 @@
 // Which presses of a plan's button send its requests, and what the owner is told of the others.
+import calls { Seen }
 import test_tabs { BrowserTab, css }
 import server/scenarios { checkpoint, wait }
 import ../share/days { between }
@@ -6,14 +7,24 @@ import ../share/feed { mob_of }
 import ../share/season { Season }
 import ../share/wording
 import ./fixtures {
-  District, accept_stay, edit_listing, mail_counts, open_plan, plan_of, resize_herd, save_season,
-  season_note, seen_by, three_paddocks,
+  District, accept_stay, edit_listing, give_figure, mail_counts, open_plan, plan_of, resize_herd,
+  save_season, season_note, seen_by, three_paddocks,
 }
 import ./main { play }
 import ./moves
 import ./stays
 
 with scenarios, test_tabs
+
+// Oldest first.
+fn requested(farm: District) -> List<Text> {
+  farm.bo.send(Server.stays.mine())
+    .reversed()
+    .map(row => "{row.paddock_name}: {wording.span(row.requested.span)}")
+}
+
+// What the button's form says, after a press that it stopped.
+fn refusal(tab: BrowserTab) -> Text { tab.texts(css(".request-plan [role=alert]")).join(" ") }
 
 test "one button sends each landholder their own request, and isn't offered again" {
   play(() => {
@@ -61,6 +72,72 @@ test "a price that's raised while the owner looks at the plan stops one press" {
   })
 }
 
+test "a figure that's saved while the owner looks at the plan stops one press" {
+  play(() => {
+    farm = three_paddocks()
+    tab = open_plan(farm.bo, farm.herd)
+    give_figure(farm.ann, farm.bore, 5_500)
+    wait(5s)
+    tab.click("Request 2 stays")
+    expect requested(farm).is_empty()
+    expect refusal(tab)
+      == "Nothing was sent. Bore: Its days are now 1 Mar to 24 Apr 2027. River: Its days are now 25 Apr to 31 May 2027. Check the plan, and ask again."
+    tab.click("Request 2 stays")
+    expect requested(farm) == ["Bore: 1 Mar to 24 Apr 2027", "River: 25 Apr to 31 May 2027"]
+    expect tab.texts(css(".stay .cost")) == ["$5,500.00", "$7,400.00"]
+  })
+}
+
+test "a location that's changed while the owner looks at the plan stops one press" {
+  play(() => {
+    farm = three_paddocks()
+    tab = open_plan(farm.bo, farm.herd)
+    edit_listing(farm.cy, farm.river, listed => { listed.location = "Winton, Qld" })
+    wait(5s)
+    tab.click("Request 2 stays")
+    expect requested(farm).is_empty()
+    expect refusal(tab)
+      == "Nothing was sent. River: Its name or location has changed. Check the plan, and ask again."
+    tab.click("Request 2 stays")
+    expect requested(farm).size == 2
+  })
+}
+
+test "a stopped press doesn't tell of the stays that the last press requested" {
+  play(() => {
+    farm = three_paddocks()
+    tab = open_plan(farm.bo, farm.herd)
+    tab.click("Request 2 stays")
+    farm.cy.send(Server.moves.decline(Seen.of(farm.cy.send(Server.stays.mine())[0].version)))
+    wait(5s)
+    edit_listing(farm.cy, farm.river, listed => { listed.price.amount = 15 })
+    wait(5s)
+    tab.click("Request 1 stay")
+    expect refusal(tab)
+      == "Nothing was sent. River: It's newly to be requested. Check the plan, and ask again."
+  })
+}
+
+test "a herd that's edited while the owner looks at the plan stops one press" {
+  play(() => {
+    farm = three_paddocks()
+    tab = open_plan(farm.bo, farm.herd)
+    has_same_days = each(true, false)
+    resize_herd(
+      farm.bo,
+      farm.herd,
+      if has_same_days { mob_of(2, 99, 0) } else { mob_of(0, 101, 0) },
+    )
+    wait(5s)
+    tab.click("Request 2 stays")
+    expect requested(farm).is_empty()
+    expect refusal(tab)
+      .contains(if has_same_days { "has changed since" } else { "Its days are now" })
+    tab.click("Request 2 stays")
+    expect requested(farm).size == 2
+  })
+}
+
 // ## While a quote is being saved
 
 // The plan is Bore and then River, until Ridge has a quote.
@@ -77,13 +154,6 @@ fn click_slowly(tab: BrowserTab, held_for: Duration) {
   tab.pointer_down()
   wait(held_for)
   tab.pointer_up()
-}
-
-// Oldest first.
-fn requested(farm: District) -> List<Text> {
-  farm.bo.send(Server.stays.mine())
-    .reversed()
-    .map(row => "{row.paddock_name}: {wording.span(row.requested.span)}")
 }
 
 fn quote_for(farm: District, paddock_id: Str) -> Text {

@@ -13,6 +13,7 @@ import ./fixtures {
 import ./main { play }
 import ./moves
 import ./paddocks
+import ./people { mark_disabled }
 import ./stays
 
 with scenarios, test_tabs
@@ -92,6 +93,21 @@ test "an agreed stay that runs past the plan is billed for the plan's days, and 
       "Agreed",
     ]
     expect tab.texts(css(".cost")) == ["$2,000.00", "$1,000.00"]
+  })
+}
+
+test "a plan keeps a disabled landholder's agreed stay, and says that they're disabled" {
+  play(() => {
+    farm = three_paddocks()
+    accept_stay(farm.ann, ask_for(farm.bo, farm.bore, farm.herd, between("03-01", "04-29")))
+    mark_disabled("ann")
+    tab = open_plan(farm.bo, farm.herd)
+    expect tab.is_visible("Bore has left the board, so the plan has no new stay there.")
+    expect tab.texts(css(".stay > div > *")) == [
+      "Bore", "1 Mar to 29 Apr 2027 · 60 days", "Agreed", "ann's account is disabled.",
+      "River", "30 Apr to 31 May 2027 · 32 days", "Not yet requested",
+    ]
+    expect tab.texts(css("dd"))[1] == "$17,400.00" and tab.is_visible("Request 1 stay")
   })
 }
 

@@ -6,7 +6,8 @@ import ../share/feed { mob_of }
 import ../share/season { Season }
 import ./account { joined }
 import ./fixtures {
-  accept_stay, add_herd, ask_for, feed_left, offer_paddock, save_season, seen_by, stay_of,
+  accept_stay, add_herd, ask_for, feed_left, offer_paddock, requested_deal, save_season, seen_by,
+  stay_of, texts_at, wait_until,
 }
 import ./main { play }
 import ./board
@@ -131,6 +132,23 @@ test "stays are listed by whose turn it is, and can be declined or withdrawn" {
       "Agreed", "A at Bore", "Grazing now",
       "Past", "D at Bore", "Withdrawn", "C at Bore", "Declined",
     ]
+  })
+}
+
+test "a request that nobody answers can't be accepted after its first day, and then lapses" {
+  play(() => {
+    ann = requested_deal(between("03-02", "03-05")).ann
+    wait_until("03-03")
+    tab = ann.open_tab("/stays")
+    expect tab.texts(css("section h2, li .warning:not(.badge)"))
+      == ["Waiting for your answer", "The first day has already passed."]
+    tab.click("Cows at Bore")
+    expect tab.has_text(css(".proposal"), "This can't be accepted as it stands.")
+    expect tab.texts(css(".proposal button")) == ["Offer a shorter stay", "Decline"]
+    tab.close()
+
+    wait_until("03-06")
+    expect texts_at(ann, "/stays", css("section h2, li .badge")) == ["Past", "Lapsed"]
   })
 }
 
