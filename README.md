@@ -37,7 +37,7 @@ A new release also checks the first three on all the data that it finds, and doe
 ### Of a paddock's feed
 - The feed left is exactly the latest figure, less what's agreed from its day on, whatever is agreed or given back later. What's agreed from that day on is never more than the figure.
 - A figure is accepted exactly when it's from the paddock's landholder and covers what's agreed from today on. It's saved as it was sent, and nothing but that paddock is changed, so it doesn't count toward the 500.
-- Editing a paddock leaves its figure, and the feed that it was offered with, as they are.
+- Editing a paddock leaves its figure as it is.
 
 ### Of the board
 The server's half and the page's half are proved separately.
@@ -100,12 +100,12 @@ The server's half and the page's half are proved separately.
 
 ## Finding your way
 - share/ has the sums that the server and the page both use. Start with feed.stet and forecast.stet.
-- src/ is the server. state.stet and stay.stet are what's saved, rules.stet is what every change has to keep, harms.stet is what must never happen, access.stet says who may do what, allowance.stet how much they may add, moves.stet is the bargaining, and stay_mail.stet mails each move in its turn. plans.stet gathers what a season's plan goes by, plan_search.stet picks its new stays, and plan_layout.stet lays it out. If a rule's proof is lost for `accept`, `leave_early` or `request_plan`, add the fact that it needs to lemmas.stet, or to the claims of `move_refusal` if it's about who may move. The feed that's left is a paddock's `total_feed`, less its running total, and a listing's `feed` is only its first figure. The loop in `send_all` has to stay in a function with no claims, or the proof of the feed totals is lost.
+- src/ is the server. state.stet and stay.stet are what's saved, rules.stet is what every change has to keep, harms.stet is what must never happen, access.stet says who may do what, allowance.stet how much they may add, moves.stet is the bargaining, and stay_mail.stet mails each move in its turn. plans.stet gathers what a season's plan goes by, plan_search.stet picks its new stays, and plan_layout.stet lays it out. If a rule's proof is lost for `accept`, `leave_early` or `request_plan`, add the fact that it needs to lemmas.stet, or to the claims of `move_refusal` if it's about who may move. The loop in `send_all` has to stay in a function with no claims, or the proof of the feed totals is lost.
 - site/ is the page, which starts in site/src/app.stet. It uses Stet's look, data table, dialogs, tooltips and icons. It leaves out the range slider, since trucks are booked for exact dates, the combobox, since an owner has only a few herds and ticks a season's paddocks in a table that compares them, tabs, since all of a person's stays should show at once, and toasts, since each move changes the screen that it's made on. Stet has no part for a timeline, so that's drawn here.
 - Anyone can join, with a code that's mailed to them. Admins give roles, and can demote or disable each other. Staff can invite members and disable them.
 
 ## Putting it online
-Stet's pages are experimental. After changing a saved type, run `stet accept`. A release from before a stay's mails were kept in order refuses this one's data, so going back to one takes a backup. Mail that such a release left waiting is sent in the order of the milliseconds in which it was queued, even if that release had already sent a later one.
+Stet's pages are experimental. After changing a saved type, run `stet accept`. This release saves paddocks in a new shape, so going back to an earlier one takes a backup. Mail that a release from before mail was kept in order left waiting is sent in the order of the milliseconds in which it was queued, even if that release had already sent a later one.
 
 For a hosting service, run `stet release --verify --target x86_64-linux-gnu` and then `stet deploy docker`, which adds a Dockerfile and out/backup. Ship everything in out/, and give it these settings. `stet doc DEPLOY BACKUPS` has the rest.
 - HOST=0.0.0.0 serves other machines, and PORT is 8080 by default. HOSTS lists the names that people call it by, separated by commas, such as notes.example.com or a router's nas.lan or nas.fritz.box. The server refuses any other, apart from an address or a local name such as localhost.

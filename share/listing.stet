@@ -17,11 +17,10 @@ pub type OfferedFeed = Int
 pub type StandingFeed = Int
   where 0 <= it <= 100_000_000, "Enter a whole number of grazing days, from 0 to 100,000,000."
 
-// `feed` is only the paddock's first figure, and isn't edited.
+// All that a landholder can edit. The feed isn't here, since each figure replaces the last.
 pub data Listing {
   name: Name,
   location: Location,
-  feed: OfferedFeed,
   open: Span,
   price: Price,
   description: Note = "",

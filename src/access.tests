@@ -192,8 +192,8 @@ fn set_up_users(name: Str) -> Customer {
 
 // Returns a stay that's too soon for its landholder to cancel, and has a change waiting.
 fn agreed_soon(name: Str, owner: TestClient, holder: TestClient) -> Text {
-  listed = sample_listing("{name}'s flat", 100)
-  asking = asking_for(holder.send(Server.paddocks.offer(listed)), listed)
+  listed = sample_listing("{name}'s flat")
+  asking = asking_for(holder.send(Server.paddocks.offer(listed, 100)), listed)
   herd = add_herd(owner, "{name}'s steers", mob_of(0, 1, 0))
   id = send_request(owner, asking, herd, between("03-03", "03-09"))
   accept_stay(holder, id)
@@ -204,9 +204,9 @@ fn agreed_soon(name: Str, owner: TestClient, holder: TestClient) -> Text {
 
 // Clears one season, saves another with a quote between its two paddocks, and requests both.
 fn plan_a_season(name: Str, owner: TestClient, holder: TestClient) {
-  (hill, gully) = (sample_listing("{name}'s hill", 20), sample_listing("{name}'s gully", 20))
+  (hill, gully) = (sample_listing("{name}'s hill"), sample_listing("{name}'s gully"))
   (hill_id, gully_id) =
-    (holder.send(Server.paddocks.offer(hill)), holder.send(Server.paddocks.offer(gully)))
+    (holder.send(Server.paddocks.offer(hill, 20)), holder.send(Server.paddocks.offer(gully, 20)))
   herd = add_herd(owner, "{name}'s heifers", mob_of(0, 2, 0))
   season = some(Season { span: between("07-01", "07-20"), paddock_ids: [hill_id, gully_id] })
   _ = owner.send(Server.seasons.save(herd, calls.Edit.of(none, season)))
@@ -225,7 +225,7 @@ fn plan_a_season(name: Str, owner: TestClient, holder: TestClient) {
 // an answer.
 fn set_up_stays(name: Str, owner: TestClient, holder: TestClient) {
   paddock = offer_paddock(holder, "{name}'s bore", 10_000)
-  listed = sample_listing("{name}'s bore", 10_000)
+  listed = sample_listing("{name}'s bore")
   var repriced = copy listed
   repriced.price.basis = :grazing_day
   _ = holder.send(Server.paddocks.update(paddock, calls.Edit.of(listed, repriced)))

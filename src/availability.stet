@@ -10,7 +10,7 @@ import ./stay { Stay }
 
 pub fn feed_left(db: State, paddock_id: Str, paddock: Paddock) -> Feed {
   claim if harms.no_wrong_totals(db) {
-    result.units == paddock.total_feed().units - harms.feed_promised(db, paddock_id)
+    result.units == paddock.figure.total.units - harms.feed_promised(db, paddock_id)
   }
 
   // It's the latest figure, less what's agreed from its day on.
@@ -18,14 +18,11 @@ pub fn feed_left(db: State, paddock_id: Str, paddock: Paddock) -> Feed {
       and harms.no_wrong_figures(db)
       and db.paddocks.row(paddock_id) == paddock {
     result.units
-      == if paddock.figure is some(figure) {
-        figure.standing * 100 - harms.feed_promised_from(db, paddock_id, figure.day)
-      } else {
-        paddock.listing.feed * 100 - harms.feed_promised(db, paddock_id)
-      }
+      == paddock.figure.standing * 100
+        - harms.feed_promised_from(db, paddock_id, paddock.figure.day)
   }
 
-  paddock.total_feed() - db.booked_in(paddock_id)
+  paddock.figure.total - db.booked_in(paddock_id)
 }
 
 // The days on which other owners have the paddock.

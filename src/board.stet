@@ -36,8 +36,8 @@ pub data Board { shopper: Shopper, offers: List<Offer> }
 // Without a herd of the user's, this goes by their first.
 export query all(user: User, db: State, now: Now, herd_id: Text?) -> Board {
   spec today = days.day_at(now)
-  claim if harms.has_sound_figures(db) { succeeds }
-  claim if succeeds and harms.has_sound_figures(db) {
+  claim if harms.has_sound_bookings(db) { succeeds }
+  claim if succeeds and harms.has_sound_bookings(db) {
     is_true_shopper(result.shopper, db, user, today, herd_id)
       and every offer in result.offers { is_true_offer(offer, db, user, result.shopper.herd) }
   }
@@ -60,7 +60,7 @@ export query all(user: User, db: State, now: Now, herd_id: Text?) -> Board {
 pub data ChosenOffer { shopper: Shopper, offer: Offer, refusal: Text? }
 
 export query one(user: User, db: State, now: Now, id: Text, herd_id: Text?) -> ChosenOffer {
-  claim if succeeds and harms.has_sound_figures(db) {
+  claim if succeeds and harms.has_sound_bookings(db) {
     result.offer.id == id
       and is_true_shopper(result.shopper, db, user, days.day_at(now), herd_id)
       and is_true_offer(result.offer, db, user, result.shopper.herd)
@@ -162,14 +162,14 @@ fn offer_of(db: State, user: User, id: Str, paddock: Paddock, quote: Quote?) -> 
     id,
     listing: paddock.listing,
     holder: account.name_of(db, paddock.holder_id),
-    figure: paddock.latest_figure(),
+    figure: paddock.figure.standing,
     feed_left: availability.feed_left(db, id, paddock),
     taken: availability.taken_by_others(db, id, user.id),
     quote,
   }
 }
 
-// ## What the board's figures mean, in terms of the saved rows
+// ## What the board's answers mean, in terms of the saved rows
 
 spec fn is_true_shopper(
   shopper: Shopper,
@@ -194,8 +194,8 @@ spec fn is_true_offer(offer: Offer, db: State, user: User, herd: OwnHerd?) -> Bo
   opaque
   db.paddocks.row(offer.id) is some(paddock)
     and offer.listing == paddock.listing
-    and offer.figure == (paddock.figure?.standing else paddock.listing.feed)
-    and offer.feed_left.units == paddock.total_feed().units - harms.feed_promised(db, offer.id)
+    and offer.figure == paddock.figure.standing
+    and offer.feed_left.units == paddock.figure.total.units - harms.feed_promised(db, offer.id)
     and availability.are_days_of_others(offer.taken, db, offer.id, user.id)
     and offer.quote == quote_for(db, user, herd, offer.id)
 }
@@ -204,8 +204,8 @@ spec fn quote_for(db: State, user: User, herd: OwnHerd?, paddock_id: Str) -> Quo
   access.saved_quote(db, user, (try herd).id, paddock_id)
 }
 
-// The board doesn't lead anyone on, or put them off: dates fit its figures exactly when they pass
-// the server's check on a new request.
+// The board doesn't lead anyone on, or put them off: dates fit what it's sent exactly when they
+// pass the server's check on a new request.
 pub proof fn the_board_agrees_with_the_check(
   db: State,
   user: User,
@@ -216,7 +216,7 @@ pub proof fn the_board_agrees_with_the_check(
 ) {
   spec leg = asked.request.leg
 
-  require harms.has_sound_figures(db), db.stays.row(new_id) is none, asked.agreed.is_empty()
+  require harms.has_sound_bookings(db), db.stays.row(new_id) is none, asked.agreed.is_empty()
   require asked.request.owner_id == user.id, asked.request.paddock_id == offer.id
   require shopper.herd?.id == asked.request.herd_id
   require is_true_shopper(shopper, db, user, shopper.today, none)

@@ -17,12 +17,8 @@ test "the board shows each paddock's last day and daily cost for the chosen herd
     _ = offer_paddock(ann, "Bore", 1_100)
     _ = offer_paddock(ann, "Yard", 124)
     price = Price { amount: 0.80, basis: :grazing_day }
-    _ = ann.send(Server.paddocks.offer(Listing {
-      ..sample_listing("Creek", 5_000),
-      open: between("03-10", "03-29"),
-      price,
-    }))
-
+    listed = Listing { ..sample_listing("Creek"), open: between("03-10", "03-29"), price }
+    _ = ann.send(Server.paddocks.offer(listed, 5_000))
     _ = add_herd(bo, "Breeders", mob_of(41, 100, 3))  // 144 head, which eat 125 a day
     weaners = add_herd(bo, "Weaners", mob_of(20, 0, 0))
 
@@ -120,11 +116,8 @@ test "the board leaves out your own paddocks, and those that are withdrawn or ov
     _ = offer_paddock(bo, "Home", 100)
     _ = offer_paddock(ann, "Bore", 100)
     ann.send(Server.paddocks.set_on_board(offer_paddock(ann, "Creek", 100), false))
-    _ = ann.send(Server.paddocks.offer(Listing {
-      ..sample_listing("Yard", 100),
-      open: between("03-01", "03-01"),
-    }))
-
+    listed = Listing { ..sample_listing("Yard"), open: between("03-01", "03-01") }
+    _ = ann.send(Server.paddocks.offer(listed, 100))
     tab = bo.open_tab("/")
     expect tab.is_visible("Start with your herd")
     expect tab.texts(css(".card h2")) == ["Bore", "Yard"]
@@ -209,11 +202,8 @@ test "a long board has pages, and can be searched by district" with test_tabs {
   play(() => {
     (ann, bo) = (joined("ann"), joined("bo"))
     for number in 1..=200 { _ = offer_paddock(ann, "Paddock {number}", 100 + number) }
-    _ = ann.send(Server.paddocks.offer(Listing {
-      ..sample_listing("Gidgee", 10),
-      location: "Winton, Qld",
-    }))
-
+    listed = Listing { ..sample_listing("Gidgee"), location: "Winton, Qld" }
+    _ = ann.send(Server.paddocks.offer(listed, 10))
     _ = add_herd(bo, "Cows", mob_of(0, 2, 0))
     tab = bo.open_tab("/")
     expect tab.count(css(".paddock")) < 200

@@ -34,7 +34,7 @@ pub fn obstacle_to(
     == (is_free
       and is_offered
       and legs.leaves_no_gap(current.agreed, leg)
-      and feed_for_others + feed_needed <= paddock.total_feed().units)
+      and feed_for_others + feed_needed <= paddock.figure.total.units)
 
   (request, span) = (current.request, leg.span)
   if span.first < today { return :passed }
@@ -69,7 +69,7 @@ fn open_runs(open: Span, agreed: Span?) -> List<Span> {
 // The feed that a stay could have from `day` on, including what it already holds for those days.
 fn spare_feed(db: State, current: Stay, paddock: Paddock, day: Date) -> Feed {
   given_back = current.feed_used - legs.total_feed(legs.before(current.agreed, day))
-  paddock.total_feed() - db.booked_in(current.request.paddock_id) + given_back
+  paddock.figure.total - db.booked_in(current.request.paddock_id) + given_back
 }
 
 // What a landholder could offer in place of the open proposal.

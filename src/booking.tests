@@ -5,11 +5,10 @@ import server/scenarios { TestClient, wait }
 import ../share/days { between, on }
 import ../share/feed { mob_of }
 import ../share/legs { cows }
-import ../share/listing { Listing }
 import ./account { joined }
 import ./fixtures {
   Deal, accept_stay, add_herd, agreed_deal, ask_change, ask_for, asked_by, edit_listing, feed_left,
-  offer_paddock, resize_herd, sample_listing, seen_by, stay_of,
+  offer_paddock, resize_herd, sample_listing, sample_paddock, seen_by, stay_of,
 }
 import ./main { play }
 import ./moves
@@ -191,8 +190,9 @@ test "the shorter stay that's suggested is the longest run from the first day th
   runs = List.filled_by(64, i => (i / 8, i % 8)).filter(((first, last)) => first <= last)
   for (opens, closes) in runs {
     var db = State {}
-    listed = Listing { ..sample_listing("Bore", feed), open: days_from(opens, closes) }
-    db.paddocks.insert("bore", Paddock { holder_id: "ann", listing: listed })
+    var paddock = sample_paddock("ann", feed)
+    paddock.listing.open = days_from(opens, closes)
+    db.paddocks.insert("bore", paddock)
     db.feed_booked.put("bore", 2)
     for (first, last) in runs.filter(((first, _)) => first <= 5) {
       var fitting = List<Int>()
@@ -217,7 +217,7 @@ test "the shorter stay that's suggested is the longest run from the first day th
 // Anyone can pile up stays that hold no days, and the list of stays checks each one that's waiting.
 // If each check read them all, this would reach a test's time limit, so don't give it a longer one.
 test "stays that hold no days don't slow anything that works out which days are free" {
-  paddock = Paddock { holder_id: "ann", listing: sample_listing("Bore", 1_000) }
+  paddock = sample_paddock("ann")
   (leg, today) = (cows(1, "03-05", "03-06"), on("03-01"))
   (asked, other) = (asked_by("bo", leg, "cows"), asked_by(each("bo", "cy"), leg, "cows"))
   piled = each(other, other.without_proposal(:withdrawn))

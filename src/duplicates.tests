@@ -7,17 +7,17 @@ import ../share/days { on }
 import ../share/listing { Listing }
 import ../share/price { Price }
 import ./account { joined }
-import ./fixtures { edit_listing, offer_paddock, sample_listing }
+import ./fixtures { edit_listing, offer_paddock, sample_listing, sample_paddock }
 import ./main { play }
 import ./paddocks
 import ./state { Paddock, State }
 
 fn listing_of(name: Str, location: Str = "Boulia, Qld") -> Listing {
-  Listing { ..sample_listing(name, 100), location }
+  Listing { ..sample_listing(name), location }
 }
 
 fn offer_at(holder: TestClient, name: Str, location: Str) -> Text {
-  holder.send(Server.paddocks.offer(listing_of(name, location)))
+  holder.send(Server.paddocks.offer(listing_of(name, location), 100))
 }
 
 test "a landholder can't list the same ground twice, but a neighbour can use its name"
@@ -61,7 +61,7 @@ test "leaving out a space doesn't make different ground, in an offer or an edit"
 fn saved(listings: [Listing]) -> State {
   var db = State {}
   for i, listing in listings {
-    db.paddocks.insert("{i}", Paddock { holder_id: "ann", listing })
+    db.paddocks.insert("{i}", Paddock { ..sample_paddock("ann"), listing })
   }
 
   db
@@ -69,7 +69,7 @@ fn saved(listings: [Listing]) -> State {
 
 fn is_offer_refused(take db: State, offered: Listing) -> Bool {
   var after = db, tx = fake_tx("ann", on("03-01").start_of_day())
-  _ = paddocks.offer(fake_user("ann"), edit after, edit tx, offered) catch e {
+  _ = paddocks.offer(fake_user("ann"), edit after, edit tx, offered, 100) catch e {
     expect e is calls.CallError(refusal) and refusal.message.contains("already have")
     return true
   }

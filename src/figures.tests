@@ -183,13 +183,12 @@ test "a figure is for one paddock, and outlasts a restart and a spell off the bo
   })
 }
 
-test "an edit can't change the feed, before a figure or after one" {
+test "an edit leaves the feed as it is, on a paddock's first figure or a later one" {
   play(() => {
     Deal { ann, bo, bore, .. } = agreed_deal(between("03-01", "03-10"))
     if each(false, true) { give_figure(ann, bore, 18_000) }
-    was = sample_listing("Bore", 18_000)
-    change = Edit.of(was, sample_listing("Bore", each(1, 99_000)))
-    expect ann.send(Server.paddocks.update(bore, change)) == was and feed_left(bo, bore) == 17_000
+    edit_listing(ann, bore, listed => { listed.description = "New yards" })
+    expect feed_left(bo, bore) == 17_000 and ann.send(Server.paddocks.one(bore)).figure == 18_000
   })
 }
 

@@ -15,23 +15,28 @@ import ./moves { Asking, Version }
 import ./paddocks
 import ./plans { ShownPlan }
 import ./seasons
+import ./state { Figure, Paddock }
 import ./stay { Proposal, Request, Stay }
 import ./stays { ShownStay }
 
 // It's open from March to August, at $7 per head per week, which is $1 per head per day.
-pub fn sample_listing(name: Str, feed: Int) -> Listing {
+pub fn sample_listing(name: Str) -> Listing {
   Listing {
     name,
     location: "Boulia, Qld",
-    feed,
     open: between("03-01", "08-31"),
     price: Price { amount: 7 },
   }
 }
 
+// "Bore" as it would be saved, for a test that has no server.
+pub fn sample_paddock(holder_id: Str, feed: Int = 1_000) -> Paddock {
+  Paddock { holder_id, listing: sample_listing("Bore"), figure: Figure.first(feed) }
+}
+
 // Returns the paddock's id.
 pub fn offer_paddock(holder: TestClient, name: Str, feed: Int) -> Text {
-  holder.send(Server.paddocks.offer(sample_listing(name, feed)))
+  holder.send(Server.paddocks.offer(sample_listing(name), feed))
 }
 
 // Edits the listing as it's saved now.
@@ -156,14 +161,15 @@ pub fn three_paddocks() -> District {
   (bo, ann, cy, di) = (joined("bo"), joined("ann"), joined("cy"), joined("di"))
   herd = add_herd(bo, "Cows", mob_of(0, 100, 0))
   bore = offer_paddock(ann, "Bore", 6_000)
-  river = cy.send(Server.paddocks.offer(Listing {
-    ..sample_listing("River", 4_000),
+  from_april = Listing {
+    ..sample_listing("River"),
     open: between("04-01", "08-31"),
     price: Price { amount: 14 },
-  }))
+  }
 
-  in_march = Listing { ..sample_listing("Ridge", 3_100), open: between("03-01", "03-31") }
-  ridge = di.send(Server.paddocks.offer(in_march))
+  river = cy.send(Server.paddocks.offer(from_april, 4_000))
+  in_march = Listing { ..sample_listing("Ridge"), open: between("03-01", "03-31") }
+  ridge = di.send(Server.paddocks.offer(in_march, 3_100))
   bo.send(Server.board.set_quote(herd, bore, 4_000))
   bo.send(Server.board.set_quote(herd, river, 6_000))
   season = Season { span: between("03-01", "05-31"), paddock_ids: [bore, river] }

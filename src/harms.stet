@@ -86,15 +86,17 @@ pub spec fn eaten_by(row: Stay, paddock_id: Str, day: Date) -> Int {
   if row.request.paddock_id == paddock_id { legs.feed_units_before(row.agreed, day) } else { 0 }
 }
 
-pub spec fn feed_promised_from(db: State, paddock_id: Str, day: Date) -> Int {
-  feed_promised(db, paddock_id) - feed_eaten(db, paddock_id, day)
+// The rest of it, which counts against a figure for that day. With no day, that's all of it.
+pub spec fn feed_promised_from(db: State, paddock_id: Str, day: Date?) -> Int {
+  feed_promised(db, paddock_id)
+    - if day is some(first) { feed_eaten(db, paddock_id, first) } else { 0 }
 }
 
 // No landholder's figure is charged for a day before it, or let off a day that came after.
 pub spec fn no_wrong_figures(db: State) -> Bool {
   every id: Text {
-    if db.paddocks.row(id)?.figure is some(figure) {
-      figure.total.units == figure.standing * 100 + feed_eaten(db, id, figure.day)
+    if db.paddocks.row(id)?.figure is some(figure) and figure.day is some(day) {
+      figure.total.units == figure.standing * 100 + feed_eaten(db, id, day)
     }
   }
 }
@@ -102,7 +104,7 @@ pub spec fn no_wrong_figures(db: State) -> Bool {
 // This is only false if the server's clock has been set back past a figure's day.
 pub spec fn no_figure_is_after(db: State, today: Date) -> Bool {
   every id: Text {
-    if db.paddocks.row(id)?.figure is some(figure) { figure.day <= today }
+    if db.paddocks.row(id)?.figure.day is some(day) { day <= today }
   }
 }
 
@@ -118,19 +120,15 @@ pub spec fn eaten_feed_stays_eaten(before: State, after: State, today: Date) -> 
 // No paddock has promised feed that it doesn't have.
 pub spec fn no_overgrazing(db: State) -> Bool {
   every id: Text {
-    (db.feed_booked.row(id) else 0) <= (db.paddocks.row(id)?.total_feed() else 0)
+    (db.feed_booked.row(id) else 0) <= (db.paddocks.row(id)?.figure.total else 0)
   }
 }
 
 // So no herd is counting on grass that its landholder has said isn't there.
 pub proof fn agreed_days_have_standing_feed(db: State, id: Text) {
   require no_overgrazing(db), no_wrong_totals(db), no_wrong_figures(db)
-  claim if db.paddocks.row(id) is some(paddock) {
-    if paddock.figure is some(figure) {
-      feed_promised_from(db, id, figure.day) <= figure.standing * 100
-    } else {
-      feed_promised(db, id) <= paddock.listing.feed * 100
-    }
+  claim if db.paddocks.row(id)?.figure is some(figure) {
+    feed_promised_from(db, id, figure.day) <= figure.standing * 100
   }
 }
 
@@ -198,8 +196,9 @@ pub spec fn is_safe_to_accept(row: Stay) -> Bool {
   }
 }
 
-// What the board's figures rest on.
-pub spec fn has_sound_figures(db: State) -> Bool { no_broken_stays(db) and no_wrong_totals(db) }
+// The days and the feed that are counted as booked are those of the stays. The claims about the
+// board and about plans rest on this.
+pub spec fn has_sound_bookings(db: State) -> Bool { no_broken_stays(db) and no_wrong_totals(db) }
 
 pub proof fn a_new_server_is_harmless() {
   claim no_broken_stays(State {})

@@ -58,8 +58,7 @@ test "a request isn't made at a price, or for a herd, that the owner didn't see"
     (ann, bo) = (joined("ann"), joined("bo"))
     paddock_id = offer_paddock(ann, "Bore", 1_000)
     herd = bo.send(Server.herds.one(add_herd(bo, "Cows", mob_of(0, 10, 0))))
-    (span, asking) =
-      (between("03-05", "03-06"), asking_for(paddock_id, sample_listing("Bore", 1_000)))
+    (span, asking) = (between("03-05", "03-06"), asking_for(paddock_id, sample_listing("Bore")))
     cheaper = Asking { ..asking, price: Price { amount: 1 } }
     expect bo.send(Server.moves.request(Seen.of(cheaper), Seen.of(herd), span)) fails e
       and e.message.contains("price has changed")
@@ -141,7 +140,7 @@ test "a request that's answered late can only be shortened, and then lapses" {
   })
 }
 
-test "a landholder can lower the estimate to what's booked, and no further" {
+test "a landholder can lower the figure to what's booked, and no further" {
   play(() => {
     (ann, bo) = (joined("ann"), joined("bo"))
     (bore, herd) = (offer_paddock(ann, "Bore", 1_000), add_herd(bo, "Cows", mob_of(0, 10, 0)))

@@ -4,7 +4,7 @@ import unicode
 import server/backend { Tx, User }
 import ../share/days
 import ../share/feed { Feed }
-import ../share/listing { Listing, StandingFeed }
+import ../share/listing { Listing, OfferedFeed, StandingFeed }
 import ../share/wording
 import ./access
 import ./allowance
@@ -26,7 +26,7 @@ fn shown(db: State, id: Str, paddock: Paddock) -> OwnPaddock {
     id,
     listing: paddock.listing,
     is_on_board: paddock.is_on_board,
-    figure: paddock.latest_figure(),
+    figure: paddock.figure.standing,
     feed_left: availability.feed_left(db, id, paddock),
   }
 }
@@ -40,16 +40,26 @@ export query one(user: User, db: State, id: Text) -> OwnPaddock {
 }
 
 // Returns the new paddock's id.
-export mutation offer(user: User, edit db: State, edit tx: Tx, offered: Listing) -> Text {
+export mutation offer(
+  user: User,
+  edit db: State,
+  edit tx: Tx,
+  offered: Listing,
+  feed: OfferedFeed,
+) -> Text {
   check_not_over(offered, tx.now)
   allowance.spend(edit db, tx)
   id = tx.new_id()
   check_not_listed_twice(db, user, id, offered)
-  db.paddocks.insert(id, Paddock { holder_id: tx.user_id, listing: offered })
+  db.paddocks.insert(id, Paddock {
+    holder_id: tx.user_id,
+    listing: offered,
+    figure: Figure.first(feed),
+  })
+
   id
 }
 
-// This leaves the feed as it is, whatever is sent for it.
 export mutation update(
   user: User,
   edit db: State,
@@ -58,10 +68,9 @@ export mutation update(
   change: Edit<Listing>,
 ) -> Listing {
   claim db.paddocks.row(id)?.figure == (old db).paddocks.row(id)?.figure
-  claim db.paddocks.row(id)?.listing.feed == (old db).paddocks.row(id)?.listing.feed
 
   saved = access.own_paddock(db, user, id)
-  offered = Listing { ..change.over(saved.listing), feed: saved.listing.feed }
+  offered = change.over(saved.listing)
   if offered.open != saved.listing.open { check_not_over(offered, tx.now) }
   if offered.name != saved.listing.name or offered.location != saved.listing.location {
     check_not_spoken_for(db, id, tx.now)

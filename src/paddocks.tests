@@ -50,7 +50,7 @@ test "a mistake in an offer is explained, and what was typed stays" with test_ta
 }
 
 fn describing(description: Str) -> Edit<Listing> {
-  was = sample_listing("Bore", 100)
+  was = sample_listing("Bore")
   Edit.of(was, Listing { ..was, description })
 }
 
@@ -135,11 +135,8 @@ test "a landholder sees the feed that's left, the calendar and the income of eac
     with test_tabs {
   play(() => {
     (ann, bo) = (joined("ann"), joined("bo"))
-    bore = ann.send(Server.paddocks.offer(Listing {
-      ..sample_listing("Bore", 1_000),
-      open: between("03-01", "04-09"),
-    }))
-
+    listed = Listing { ..sample_listing("Bore"), open: between("03-01", "04-09") }
+    bore = ann.send(Server.paddocks.offer(listed, 1_000))
     (creek, herd) = (offer_paddock(ann, "Creek", 500), add_herd(bo, "Cows", mob_of(10, 20, 0)))
     accept_stay(ann, ask_for(bo, bore, herd, between("03-11", "03-20")))
     accept_stay(ann, ask_for(bo, creek, herd, between("05-01", "05-01")))

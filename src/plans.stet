@@ -49,7 +49,7 @@ export query of_herd(user: User, db: State, now: Now, herd_id: Text) -> HerdPlan
       and result.planned?.window == saved_herd.season?.details.span.from(days.day_at(now))
   }
 
-  claim if succeeds and harms.has_sound_figures(db) and result.planned is some(shown) {
+  claim if succeeds and harms.has_sound_bookings(db) and result.planned is some(shown) {
     plan_layout.has_each_day_once(shown.plan.parts, shown.window)
       and every part in shown.plan.parts { is_true_part(part, db, user, herd_id, days.day_at(now)) }
   }
@@ -61,9 +61,9 @@ export query of_herd(user: User, db: State, now: Now, herd_id: Text) -> HerdPlan
   situation = situation_of(db, user, today, herd_id, herd, saved, window)
   best = situation.plan_with(plan_search.best_picks(situation))
   prove every part in best.parts {
-    if harms.has_sound_figures(db) { is_true_part(part, db, user, herd_id, today) }
+    if harms.has_sound_bookings(db) { is_true_part(part, db, user, herd_id, today) }
   } by {
-    if harms.has_sound_figures(db) { true_in_the_rows(part, situation, db, user, herd_id, today) }
+    if harms.has_sound_bookings(db) { true_in_the_rows(part, situation, db, user, herd_id, today) }
   }
 
   HerdPlan { ..bare, planned: shown_plan(db, herd, saved, situation, best) }
@@ -79,7 +79,7 @@ fn situation_of(
   window: Span,
 ) -> Situation {
   claim result.window == window
-  claim if harms.has_sound_figures(db)
+  claim if harms.has_sound_bookings(db)
       and access.saved_herd(db, user, herd_id) == herd
       and herd.season == saved
       and today <= window.first {
@@ -155,7 +155,7 @@ fn choice_of(
   mob: Mob,
 ) -> Choice? {
   proved require every (stay_id, saved) in rows { db.stays.row(stay_id) == saved }
-  claim if harms.has_sound_figures(db) and result is some(choice) {
+  claim if harms.has_sound_bookings(db) and result is some(choice) {
     choice.paddock_id == id and is_true_choice(choice, db, user, today)
   }
 
@@ -266,7 +266,7 @@ spec fn fits(db: State, user: User, herd_id: Str, paddock_id: Str, leg: Leg, tod
     and paddock.listing.open.contains(leg.span)
     and not db.has_other_owner(paddock_id, user.id, leg.span)
     and is_unbooked(db, user, herd_id, leg.span)
-    and harms.feed_promised(db, paddock_id) + leg.feed().units <= paddock.total_feed().units
+    and harms.feed_promised(db, paddock_id) + leg.feed().units <= paddock.figure.total.units
 }
 
 // A request for a plan's new stay passes the check on its days and feed.
@@ -279,7 +279,7 @@ pub proof fn a_new_stay_passes_the_check(
 ) {
   spec request = asked.request
 
-  require harms.has_sound_figures(db), asked.agreed.is_empty(), request.owner_id == user.id
+  require harms.has_sound_bookings(db), asked.agreed.is_empty(), request.owner_id == user.id
   require fits(db, user, request.herd_id, request.paddock_id, request.leg, today)
 
   claim if db.paddocks.row(request.paddock_id) is some(paddock)
@@ -341,7 +341,7 @@ spec fn is_true_choice(choice: Choice, db: State, user: User, today: Date) -> Bo
     and access.is_on_offer(db, user, today, choice.paddock_id)
     and choice.pasture.open == paddock.listing.open
     and choice.pasture.feed_left.units
-      == paddock.total_feed().units - harms.feed_promised(db, choice.paddock_id)
+      == paddock.figure.total.units - harms.feed_promised(db, choice.paddock_id)
     and availability.are_days_of_others(choice.pasture.taken, db, choice.paddock_id, user.id)
     and every asked in choice.waiting {
       is_safe_request(db, asked.stay_id, choice.paddock_id, asked.span)

@@ -423,11 +423,12 @@ pub fn feed_adds_up(before: State, after: State) -> Bool {
   )
 }
 
-// A new figure is for today, and lets off just what was eaten before today. No stay changes with
-// it.
+// Each figure after a paddock's first is for today, and lets off just what was eaten before today.
+// No stay changes with it.
 pub fn figures_are_true(before: State, after: State, today: Date) -> Bool {
   after.paddocks.all_changes(before.paddocks, (id, was, now) => {
-    if now?.figure == was?.figure { return true }
+    is_on_first_figure = was?.figure.day is none and now?.figure.day is none
+    if is_on_first_figure or now?.figure == was?.figure { return true }
     figure = now?.figure else return false
     figure.day == today
       and figure.total == Feed(figure.standing) + after.eaten_in(id, today)
@@ -435,21 +436,21 @@ pub fn figures_are_true(before: State, after: State, today: Date) -> Bool {
   })
 }
 
-// Either a stay or a lower estimate could break this, so it looks at both tables.
+// Either a stay or a lower figure could break this, so it looks at both tables.
 pub fn feed_is_enough(before: State, after: State) -> Bool {
   bookings_fit = after.feed_booked.all_changes(before.feed_booked, (id, was, now) => {
     (now else 0) <= (was else 0) or is_within_feed(after, id)
   })
 
-  estimates_cover = after.paddocks.all_changes(before.paddocks, (id, was, now) => {
-    (now?.total_feed() else 0) >= (was?.total_feed() else 0) or is_within_feed(after, id)
+  figures_cover = after.paddocks.all_changes(before.paddocks, (id, was, now) => {
+    (now?.figure.total else 0) >= (was?.figure.total else 0) or is_within_feed(after, id)
   })
 
-  bookings_fit and estimates_cover
+  bookings_fit and figures_cover
 }
 
 fn is_within_feed(db: State, paddock_id: Str) -> Bool {
-  (db.feed_booked.get(paddock_id) else 0) <= (db.paddocks.get(paddock_id)?.total_feed() else 0)
+  (db.feed_booked.get(paddock_id) else 0) <= (db.paddocks.get(paddock_id)?.figure.total else 0)
 }
 
 // ## Days

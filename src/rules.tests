@@ -8,7 +8,7 @@ import ../share/legs { cows }
 import ../share/listing { Listing }
 import ../share/price { Price }
 import ../share/steps { Step }
-import ./fixtures { asked_by, sample_listing }
+import ./fixtures { asked_by, sample_listing, sample_paddock }
 import ./state { database, Additions, Event, Figure, Herd }
 import ./stay { Proposal, Request, Side }
 
@@ -32,11 +32,7 @@ fn broken_by_bare_edit(
   make_edit: fn(edit State),
 ) -> Text {
   var before = State {}
-  before.paddocks.insert("bore", Paddock {
-    holder_id: "ann",
-    listing: sample_listing("Bore", 1_000),
-  })
-
+  before.paddocks.insert("bore", sample_paddock("ann"))
   for owner_id in ["ann", "bo", "cy"] {
     herd = Herd { name: "Breeders", mob: mob_of(0, 10, 0) }
     before.herds.insert((owner_id, owner_id), Private(owner_id, herd))
@@ -111,7 +107,7 @@ test "accepted stays never use more feed than was offered" {
   expect accepting("cy", cows(90, "04-01", "04-10")) == ""
   expect accepting("cy", cows(901, "04-01", "04-01")).contains("more feed")
 
-  lowered = Paddock { holder_id: "ann", listing: sample_listing("Bore", 99) }
+  lowered = sample_paddock("ann", 99)
   expect broken_rule("ann", db => db.paddocks.put("bore", lowered)).contains("more feed")
   expect broken_rule("ann", db => db.feed_booked.put("bore", 0)).contains("sum of its stays")
 }
@@ -125,7 +121,7 @@ fn giving(user_id: Str, standing: Int, day: Str = "03-05", eaten: Feed = 40) -> 
   }))
 }
 
-fn set_figure(edit db: State, figure: Figure?) {
+fn set_figure(edit db: State, figure: Figure) {
   _ = db.paddocks.update("bore", paddock => { paddock.figure = figure })
 }
 
@@ -137,7 +133,7 @@ test "a figure is its landholder's, is for the start of today, and covers what's
   expect giving("ann", 500, each("03-04", "03-06")).contains("start of today")
 }
 
-test "no stay changes with a figure, and a figure isn't dropped" {
+test "no stay changes with a figure, and a paddock doesn't go back to a first figure" {
   asked = asked_by("cy", cows(1, "04-01", "04-10"))
   figure = Figure { standing: 500, day: on("03-05"), total: 540 }
   expect broken_rule("ann", asked, db => {
@@ -146,14 +142,9 @@ test "no stay changes with a figure, and a figure isn't dropped" {
   }).contains("changes no stay")
 
   var db = State {}
-  db.paddocks.insert("bore", Paddock {
-    holder_id: "ann",
-    listing: sample_listing("Bore", 9),
-    figure,
-  })
-
+  db.paddocks.insert("bore", Paddock { ..sample_paddock("ann"), figure })
   var dropped = copy db
-  set_figure(edit dropped, none)
+  set_figure(edit dropped, Figure.first(500))
   expect not figures_are_true(db, dropped, on("03-05"))
 }
 
@@ -415,12 +406,7 @@ test "a request is for the owner's own herd, and for a paddock that's on the boa
   var before = State {}
   before.herds.insert(("cy", "cy"), Private("cy", Herd { name: "Cows", mob: mob_of(0, 1, 0) }))
   is_on_board = each(true, false)
-  before.paddocks.insert("bore", Paddock {
-    holder_id: "ann",
-    listing: sample_listing("Bore", 99),
-    is_on_board,
-  })
-
+  before.paddocks.insert("bore", Paddock { ..sample_paddock("ann"), is_on_board })
   var after = copy before
   force(edit after, "new", asked)
   expect only_own_stays(before, after, "cy") == is_on_board
@@ -467,7 +453,7 @@ test "a change may run between held days and open ones, but not over a closed da
 
 test "a listing keeps its name and location while a herd is there, or is coming" {
   (name, location) = each(("Creek", "Boulia, Qld"), ("Bore", "Winton, Qld"))
-  moved = Paddock { holder_id: "ann", listing: Listing { ..sample_listing(name, 1_000), location } }
+  moved = Paddock { ..sample_paddock("ann"), listing: Listing { ..sample_listing(name), location } }
   expect broken_rule("ann", db => db.paddocks.put("bore", moved)).contains("same ground")
 
   over = bos_stay(none).settled_on([cows(10, "03-01", "03-04")])
@@ -538,7 +524,7 @@ test "each paddock, herd and step that's added is counted, apart from an answer"
   expect additions_are_counted(before, after, "bo", today)
 
   match each(0..4) {
-    0 => after.paddocks.put("new", Paddock { holder_id: "bo", listing: sample_listing("Bore", 1) })
+    0 => after.paddocks.put("new", sample_paddock("bo"))
     1 => after.herds.put(("bo", "new"), Private("bo", Herd { name: "Cows", mob: mob_of(0, 1, 0) }))
     2 => tell(edit after, "bo", "2", :owner, :wrote("Hello"))
     else => tell(edit after, "bo", "2", :owner, :left_early(today))

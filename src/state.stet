@@ -8,12 +8,13 @@ import server/store
 import ../share/days { Span }
 import ../share/feed { Feed, Mob }
 import ../share/legs
-import ../share/listing { Listing, Name, StandingFeed }
+import ../share/listing { Listing, Name, OfferedFeed, StandingFeed }
 import ../share/price { Quote }
 import ../share/season { Season }
 import ../share/steps { Step }
 import ./harms
 import ./lemmas
+import ./older_rows { PaddockV1 }
 import ./roles { Role }
 import ./rules
 import ./stay { Side, Stay }
@@ -23,22 +24,25 @@ import ./trucking { Pair }
 pub type UserName = Text
   where not it.is_blank() and it.char_count() <= 100, "Enter a name of up to 100 characters."
 
-// `figure` is none while the paddock still goes by the feed that it was offered with.
-pub data Paddock {
-  holder_id: Text,
-  listing: Listing,
-  is_on_board: Bool = true,
-  figure: Figure? = none,
+// `figure` is its landholder's latest.
+pub data Paddock { holder_id: Text, listing: Listing, figure: Figure, is_on_board: Bool = true }
+
+pub Paddock is store.Row {
+  version = 2
+  fn upgrade(take old: PaddockV1) -> Paddock { old.upgraded() }
 }
 
-// What a landholder says was standing at the start of `day`. `total` adds what the paddock's stays
-// had used by then, which can be saved since days that have passed never change.
-pub data Figure { standing: StandingFeed, day: Date, total: Feed }
+// How much feed a landholder says was standing at the start of `day`. The figure that a paddock is
+// offered with has no day, since it comes before all of the stays.
+//
+// `total` is the most that the paddock's stays may use, whether they're past or still to come. It
+// adds what they had eaten by `day`, which can be saved since days that have passed never change.
+pub data Figure { standing: StandingFeed, day: Date?, total: Feed }
+  where day is not none or total == Feed(standing)
 
-pub fn Paddock.latest_figure(self) -> StandingFeed { @figure?.standing else @listing.feed }
-
-// The most that all of its stays may use, whether they're past or still to come.
-pub fn Paddock.total_feed(self) -> Feed { @figure?.total else Feed(@listing.feed) }
+pub fn Figure.first(offered: OfferedFeed) -> Figure {
+  Figure { standing: offered, day: none, total: Feed(offered) }
+}
 
 pub data PaddockIndexes { holder: store.Index<Text> }
 

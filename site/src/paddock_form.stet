@@ -20,7 +20,15 @@ view NewPaddock() at "/paddocks/new" in Shell {
       router.push("/paddocks/{id}")
     }
   >
-    <ListingFields draft={edit @draft} asks_for_feed={true}/>
+    <GroundFields draft={edit @draft}/>
+    <Field
+      label="Feed, in grazing days"
+      hint="One grazing day is a day's feed for a standard adult animal. Grass that would carry 200 cows for 60 days is 12,000."
+      inputmode="numeric"
+      name="feed"
+      required
+    />
+    <TermsFields draft={edit @draft}/>
     <footer>
       <button class="primary">"Put it on the board"</button>
       <button type="button" on.click={router.push("/paddocks")}>"Cancel"</button>
@@ -48,7 +56,8 @@ view EditPaddock(id: Text) at "/paddocks/{id}/edit" in Shell {
       router.push("/paddocks/{id}")
     }
   >
-    <ListingFields draft={edit @draft} asks_for_feed={false}/>
+    <GroundFields draft={edit @draft}/>
+    <TermsFields draft={edit @draft}/>
     <footer>
       <button class="primary">"Save"</button>
       <button type="button" on.click={router.push("/paddocks/{id}")}>"Cancel"</button>
@@ -56,7 +65,7 @@ view EditPaddock(id: Text) at "/paddocks/{id}/edit" in Shell {
   </form>
 }
 
-view ListingFields(edit draft: Draft<Listing>, asks_for_feed: Bool) {
+view GroundFields(edit draft: Draft<Listing>) {
   <div class="field-row">
     <Field label="Paddock name" value={edit @draft.name} placeholder="Bore Paddock" required/>
     <Field
@@ -66,15 +75,9 @@ view ListingFields(edit draft: Draft<Listing>, asks_for_feed: Bool) {
       required
     />
   </div>
-  if asks_for_feed {
-    <Field
-      label="Feed, in grazing days"
-      hint="One grazing day is a day's feed for a standard adult animal. Grass that would carry 200 cows for 60 days is 12,000."
-      inputmode="numeric"
-      value={edit @draft.feed}
-      required
-    />
-  }
+}
+
+view TermsFields(edit draft: Draft<Listing>) {
   <div class="field-row">
     <Field label="Open from" type="date" value={edit @draft.open.first} required/>
     <Field label="Open until" type="date" value={edit @draft.open.last} required/>
