@@ -103,6 +103,17 @@ test "a location that's changed while the owner looks at the plan stops one pres
   })
 }
 
+test "a change that has been showing for ten minutes doesn't stop a press" {
+  play(() => {
+    farm = three_paddocks()
+    tab = open_plan(farm.bo, farm.herd)
+    give_figure(farm.ann, farm.bore, 5_500)
+    wait(11m)
+    tab.click("Request 2 stays")
+    expect requested(farm) == ["Bore: 1 Mar to 24 Apr 2027", "River: 25 Apr to 31 May 2027"]
+  })
+}
+
 test "a stopped press doesn't tell of the stays that the last press requested" {
   play(() => {
     farm = three_paddocks()
@@ -214,6 +225,21 @@ test "the screen catches up after a press that's let go elsewhere, and the next 
     expect tab.texts(css(".stay strong")) == ["Ridge", "Bore"] and requested(farm).is_empty()
     tab.press_in("Request 2 stays", "enter")
     expect requested(farm) == ["Ridge: 1 Mar to 31 Mar 2027", "Bore: 1 Apr to 30 May 2027"]
+  })
+}
+
+test "a press is still stopped if another key has let the screen move on" {
+  play(() => {
+    (farm, tab) = all_ticked()
+    tab.set_network(:late_request(5s), only: "quote")
+    tab.type("Trucking to Ridge", "2,000.01")
+    tab.focus("Request 2 stays")
+    tab.key_down("space")
+    tab.press("shift")
+    wait(10s)
+    expect tab.texts(css(".stay strong")) == ["Ridge", "Bore"]
+    tab.key_up("space")
+    expect refusal(tab).starts_with("Nothing was sent. River:") and requested(farm).is_empty()
   })
 }
 

@@ -6,28 +6,17 @@ import ../../src/plans { HerdPlan, ShownPlan }
 import ../../src/stays { ShownStay }
 import ./itinerary { Itinerary }
 import ./layout { Fact, Shell }
+import ./plan_button { PlanButton }
+import ./plan_press { Picture, plan_press }
 import ./plan_quotes { PlanQuotes }
-import ./plan_request { RequestPlan }
 import ./timeline { Band, Timeline }
 
 view PlanScreen(id: Text) at "/herds/{id}/plan" in Shell {
   live latest = await Server.plans.of_herd(id)
   live latest_stays = await Server.stays.mine()
-
-  // The plan holds still during a press, since a button that moves or goes would lose its click.
-  var held: (HerdPlan, List<ShownStay>)? = none
-  live found = @held?.0 else @latest
-  live all_stays = @held?.1 else @latest_stays
+  live press = plan_press(Picture { found: @latest, all_stays: @latest_stays })
+  live found = @press.shown.found
   live details = @found.herd.details
-
-  action hold(ended_by: List<Text>) {
-    restart if running
-
-    @held = (@found, @all_stays)
-    await Window.wait_for(ended_by.map(name => name[..]))
-    await sleep(500ms)  // A tap's click comes a little after the finger lifts.
-    @held = none
-  }
 
   <title>"Plan for {@details.name}"</title>
   <header>
@@ -47,14 +36,12 @@ view PlanScreen(id: Text) at "/herds/{id}/plan" in Shell {
       <article class="card stack" aria-label="Plan">
         <h2>{headline(shown)}</h2>
         <Timeline window={shown.window} bands={shown.plan.parts.map(part => band_of(shown, part))}/>
-        <Itinerary shown={shown} its_stays={@all_stays.filter(row => row.herd_id == id)}/>
-        <Totals best={shown.plan}/>
-        <RequestPlan
-          shown={@found}
-          latest={@latest}
-          on.hold={hold(value)}
-          on.release={@held = none}
+        <Itinerary
+          shown={shown}
+          its_stays={@press.shown.all_stays.filter(row => row.herd_id == id)}
         />
+        <Totals best={shown.plan}/>
+        <PlanButton latest={@latest} press={@press}/>
       </article>
       if @latest.planned is some(quoted) { <PlanQuotes herd_id={id} shown={quoted}/> }
     </div>
