@@ -2,7 +2,7 @@
 import icons { Icon }
 import time { Date }
 import ../../share/days { Span }
-import ../../share/legs
+import ../../share/legs { Leg }
 import ../../share/wording
 import ../../src/plan_layout { PlannedStay, Standing }
 import ../../src/plans { ShownPlan }
@@ -60,53 +60,64 @@ view MoveRow(shown: ShownPlan, move: Move, day: Date?) {
 }
 
 view StayRow(name: Str, span: Span, stay: PlannedStay, its_stays: List<ShownStay>) {
-  saved: read ShownStay? = its_stays.first_where(row => row.version.id == saved_id(stay.standing))
+  stay_id = saved_id(stay.standing)
+  saved: read ShownStay? = its_stays.first_where(row => row.version.id == stay_id)
 
   <li class="stay">
     <Icon name={icons.sprout}/>
     <div>
       <strong>
-        if saved_id(stay.standing) is some(id) {
-          <a href="/stays/{id}">{name}</a>
-        } else {
-          "{name}"
-        }
+        if stay_id is some(id) { <a href="/stays/{id}">{name}</a> } else { "{name}" }
       </strong>
       <span>{dates(span)}</span>
-      if stay.standing is :agreed(_)
-          and saved is some(row)
-          and legs.whole_span(row.agreed) is some(whole)
-          and whole != span {
-        <small class="muted">"The whole stay is {wording.span(whole)}."</small>
-      }
+      if stay.standing is :agreed(_) { <WholeStay agreed={saved?.agreed else []} part={span}/> }
       <span class="badge {tone(stay.standing)}">{label(stay.standing)}</span>
-      if stay.standing is :agreed(id)
-          and saved is some(row)
-          and row.proposal is some(change)
-          and legs.given_up_for(row.agreed, change.leg) is some(lost) {
-        <a class="warning" href="/stays/{id}">
-          "The waiting change would give up {wording.span(lost)}."
-        </a>
-      }
-      if saved is some(row) and row.is_outgrown {
-        <span class="warning">"Your herd has outgrown this stay."</span>
-      }
-      if saved is some(row) and row.is_other_disabled {
-        <span class="warning">"{row.other_person}'s account is disabled."</span>
-      }
-      if stay.standing is :not_requested {
-        for row in its_stays if row.paddock_id == stay.paddock_id key row.version.id {
-          asked = row.proposal?.leg.span else continue
-          if asked.overlaps(span) {
-            <a class="warning" href="/stays/{row.version.id}">
-              "This can't be requested while {wording.span(asked)} is waiting for an answer here."
-            </a>
-          }
-        }
+      if saved is some(row) {
+        <SavedWarnings row={row}/>
+      } else if stay.standing is :not_requested {
+        <ProposalsInTheWay
+          span={span}
+          rows={its_stays.filter(row => row.paddock_id == stay.paddock_id)}
+        />
       }
     </div>
     <span class="cost">{wording.dollars(stay.agistment)}</span>
   </li>
+}
+
+// For an agreed stay that runs outside the plan.
+view WholeStay(agreed: List<Leg>, part: Span) {
+  if legs.whole_span(agreed) is some(whole) and whole != part {
+    <small class="muted">"The whole stay is {wording.span(whole)}."</small>
+  }
+}
+
+// For a stay that's agreed or requested. A plan never marks a change that gives up days as
+// requested, so the first warning is only beside an agreed one.
+view SavedWarnings(row: ShownStay) {
+  if row.proposal is some(change) and legs.given_up_for(row.agreed, change.leg) is some(lost) {
+    <a class="warning" href="/stays/{row.version.id}">
+      "The waiting change would give up {wording.span(lost)}."
+    </a>
+  }
+  if row.is_outgrown {
+    <span class="warning">"Your herd has outgrown this stay."</span>
+  }
+  if row.is_other_disabled {
+    <span class="warning">"{row.other_person}'s account is disabled."</span>
+  }
+}
+
+// For a new stay. `rows` is the herd's saved stays in the same paddock.
+view ProposalsInTheWay(span: Span, rows: List<ShownStay>) {
+  for row in rows key row.version.id {
+    asked = row.proposal?.leg.span else continue
+    if asked.overlaps(span) {
+      <a class="warning" href="/stays/{row.version.id}">
+        "This can't be requested while {wording.span(asked)} is waiting for an answer here."
+      </a>
+    }
+  }
 }
 
 fn saved_id(standing: Standing) -> Text? {
