@@ -1,4 +1,3 @@
-// Which listings are the same paddock.
 import calls { Edit }
 import server/backend { fake_user }
 import server/saved_state { fake_tx }

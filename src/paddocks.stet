@@ -1,6 +1,5 @@
 // A landholder's own paddocks.
 import calls { Edit }
-import unicode
 import server/backend { Tx, User }
 import ../share/days
 import ../share/feed { Feed }
@@ -9,6 +8,7 @@ import ../share/wording
 import ./access
 import ./allowance
 import ./availability
+import ./duplicates
 import ./harms
 import ./state { Figure, Paddock, State }
 
@@ -50,7 +50,7 @@ export mutation offer(
   check_not_over(offered, tx.now)
   allowance.spend(edit db, tx)
   id = tx.new_id()
-  check_not_listed_twice(db, user, id, offered)
+  duplicates.check_offer(offered, other_listings(db, user, id))
   db.paddocks.insert(id, Paddock {
     holder_id: tx.user_id,
     listing: offered,
@@ -74,7 +74,7 @@ export mutation update(
   if offered.open != saved.listing.open { check_not_over(offered, tx.now) }
   if offered.name != saved.listing.name or offered.location != saved.listing.location {
     check_not_spoken_for(db, id, tx.now)
-    check_not_listed_twice(db, user, id, offered)
+    duplicates.check_edit(saved.listing, offered, other_listings(db, user, id))
   }
 
   db.paddocks.put(id, Paddock { ..saved, listing: offered })
@@ -141,20 +141,7 @@ fn check_not_spoken_for(db: State, id: Str, now: Moment) {
   }
 }
 
-// Each listing has a calendar of its own, so two for the same ground could put two owners on it.
-fn check_not_listed_twice(db: State, user: User, id: Str, offered: Listing) {
-  // One of a pair that's saved already may be respelled, so long as a page tells the two apart.
-  is_respelled =
-    db.paddocks.get(id) is some(saved) and ground_of(saved.listing) == ground_of(offered)
-  space = if is_respelled { " " } else { "" }
-  for (other_id, other) in access.own_paddocks(db, user) {
-    if other_id != id and ground_of(other.listing, space) == ground_of(offered, space) {
-      fail calls.invalid("You already have this paddock. Edit that one instead.", field: "name")
-    }
-  }
-}
-
-// The name and the location without capitals, and with `space` for each run of spaces.
-fn ground_of(offered: Listing, space: Str = "") -> List<Text> {
-  [offered.name, offered.location].map(text => unicode.name_key(unicode.words(text).join(space)))
+fn other_listings(db: State, user: User, id: Str) -> List<Listing> {
+  access.own_paddocks(db, user)
+    .filter_map(((other_id, other)) => if other_id == id { none } else { other.listing })
 }
