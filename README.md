@@ -100,7 +100,7 @@ The server's half and the page's half are proved separately.
 
 ## Finding your way
 - share/ has the sums that the server and the page both use. Start with feed.stet and forecast.stet.
-- src/ is the server. state.stet and stay.stet are what's saved, rules.stet is what every change has to keep, harms.stet is what must never happen, access.stet says who may do what, allowance.stet how much they may add, moves.stet is the bargaining, and stay_mail.stet mails each move in its turn. plans.stet gathers what a season's plan goes by, plan_search.stet picks its new stays, and plan_layout.stet lays it out. If a rule's proof is lost for `accept`, `leave_early` or `request_plan`, add the fact that it needs to lemmas.stet, or to the claims of `move_refusal` if it's about who may move. The loop in `send_all` has to stay in a function with no claims, or the proof of the feed totals is lost.
+- src/ is the server. state.stet and stay.stet are what's saved, rules.stet is what every change has to keep, harms.stet is what must never happen, access.stet says who may do what, allowance.stet how much they may add, requests.stet begins a stay, moves.stet is the bargaining, and stay_mail.stet mails each move in its turn. plans.stet gathers what a season's plan goes by, plan_search.stet picks its new stays, and plan_layout.stet lays it out.
 - site/ is the page, which starts in site/src/app.stet. It uses Stet's look, data table, dialogs, tooltips and icons. It leaves out the range slider, since trucks are booked for exact dates, the combobox, since an owner has only a few herds and ticks a season's paddocks in a table that compares them, tabs, since all of a person's stays should show at once, and toasts, since each move changes the screen that it's made on. Stet has no part for a timeline, so that's drawn here.
 - Anyone can join, with a code that's mailed to them. Admins give roles, and can demote or disable each other. Staff can invite members and disable them.
 

@@ -12,7 +12,8 @@ import ./fixtures {
 }
 import ./main { play }
 import ./people { id_of, invited }
-import ./moves { PlannedRequest, PlannedRequests }
+import ./plan_requests { PlannedRequest, PlannedRequests }
+import ./moves
 import ./board
 import ./history
 import ./herds
@@ -31,8 +32,8 @@ test "each route keeps users apart" with scenarios {
     :shared_input("/_calls/board/set_quote", "paddock_id"),
     :shared_input("/_calls/board/set_one_way_quote", "one_id"),
     :shared_input("/_calls/board/set_one_way_quote", "other_id"),
-    :shared_input("/_calls/moves/request", "paddock_id"),
-    :shared_input("/_calls/moves/request_plan", "paddock_id"),
+    :shared_input("/_calls/requests/request", "paddock_id"),
+    :shared_input("/_calls/plan_requests/request_plan", "paddock_id"),
     :shared_input("/_calls/seasons/save", "paddock_ids"),
   ])
 }
@@ -218,7 +219,7 @@ fn plan_a_season(name: Str, owner: TestClient, holder: TestClient) {
     PlannedRequest { asking: asking_for(gully_id, gully), span: between("07-11", "07-20") },
   ]
   seen = calls.Seen.of(owner.send(Server.herds.one(herd)))
-  owner.send(Server.moves.request_plan(seen, calls.Seen.of(planned)))
+  owner.send(Server.plan_requests.request_plan(seen, calls.Seen.of(planned)))
 }
 
 // Makes each move once, edits a paddock and a herd, and leaves one stay agreed and one waiting for

@@ -1,5 +1,7 @@
 // Whether a stay's proposal could be agreed as things stand, and saving what has been.
+import calls
 import time { Date }
+import server/backend { Tx }
 import ../share/days { Span }
 import ../share/feed { Feed }
 import ../share/forecast { Pasture }
@@ -49,6 +51,14 @@ pub fn obstacle_to(
   spare = spare_feed(db, current, paddock, span.first)
   if leg.feed() > spare { return :short_of_feed(leg.mob.days_on(spare)) }
   none
+}
+
+// Refuses the call if there's an obstacle.
+pub fn check_possible(db: State, tx: Tx, id: Str, current: Stay, leg: Leg) {
+  paddock = db.paddock_of(current)
+  if obstacle_to(db, id, current, paddock, leg, days.day_at(tx.now)) is some(obstacle) {
+    fail calls.invalid(obstacle.explained())
+  }
 }
 
 fn is_open_to(agreed: [Leg], open: Span, span: Span) -> Bool {

@@ -11,9 +11,10 @@ import ../share/season { Season }
 import ./account { joined }
 import ./board
 import ./herds { HerdDetails }
-import ./moves { Asking, Version }
+import ./moves { Version }
 import ./paddocks
 import ./plans { ShownPlan }
+import ./requests { Asking }
 import ./seasons
 import ./state { Figure, Paddock }
 import ./stay { Proposal, Request, Stay }
@@ -68,7 +69,7 @@ pub fn ask_for(owner: TestClient, paddock_id: Str, herd_id: Str, span: Span) -> 
 
 pub fn send_request(owner: TestClient, asking: Asking, herd_id: Str, span: Span) -> Text {
   herd = owner.send(Server.herds.one(herd_id))
-  owner.send(Server.moves.request(Seen.of(asking), Seen.of(herd), span))
+  owner.send(Server.requests.request(Seen.of(asking), Seen.of(herd), span))
 }
 
 pub fn stay_of(person: TestClient, id: Str) -> ShownStay { person.send(Server.stays.one(id)).stay }

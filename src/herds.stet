@@ -60,3 +60,10 @@ export mutation remove(user: User, edit db: State, edit tx: Tx, seen: Seen<OwnHe
 pub fn save(edit db: State, tx: Tx, id: Str, take herd: Herd) {
   db.herds.put((tx.user_id, id), Private(tx.user_id, herd))
 }
+
+// The user's herd as it's saved, unless it has changed since they saw it.
+pub fn as_seen(db: State, user: User, seen: Seen<OwnHerd>) -> OwnHerd {
+  saved = shown(seen.value.id, access.own_herd(db, user, seen.value.id))
+  seen.check_unchanged(saved, "Your herd has changed. Check its numbers, and ask again.")
+  saved
+}

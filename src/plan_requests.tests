@@ -12,7 +12,6 @@ import ./fixtures {
 }
 import ./herds
 import ./main { play }
-import ./moves
 import ./people { id_of }
 import ./stays
 
@@ -21,7 +20,7 @@ with scenarios
 // The call that the button would make, as the plan is now.
 fn as_shown(farm: District) -> ExportCall<()> {
   herd = farm.bo.send(Server.herds.one(farm.herd))
-  Server.moves.request_plan(Seen.of(herd), Seen.of(plan_of(farm).to_request))
+  Server.plan_requests.request_plan(Seen.of(herd), Seen.of(plan_of(farm).to_request))
 }
 
 // Returns why the call was refused, once it has seen that nothing was sent or mailed.
@@ -118,7 +117,7 @@ test "a list that no plan would give can't get round the checks on a request" {
   play(() => {
     farm = three_paddocks()
     (herd, planned) = (Seen.of(farm.bo.send(Server.herds.one(farm.herd))), plan_of(farm).to_request)
-    twice = Server.moves.request_plan(herd, Seen.of([planned[0], planned[1], planned[0]]))
+    twice = Server.plan_requests.request_plan(herd, Seen.of([planned[0], planned[1], planned[0]]))
     expect refusal_of(farm, twice).contains("You've already asked for some of those days.")
     expect farm.di.send(as_shown(farm)) fails e and e.kind is :not_found
   })

@@ -13,9 +13,10 @@ import ./availability
 import ./booking
 import ./harms
 import ./herds { OwnHerd }
-import ./moves { Asking, PlannedRequest, PlannedRequests }
 import ./plan_layout { Booking, Choice, Part, Plan, Situation, Waiting }
+import ./plan_requests { PlannedRequest, PlannedRequests }
 import ./plan_search
+import ./requests { Asking }
 import ./state { Herd, SavedSeason, State }
 import ./stay { Stay }
 import ./trucking { Pair, Quotes }

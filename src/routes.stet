@@ -9,7 +9,9 @@ import ./history
 import ./moves
 import ./paddocks
 import ./people
+import ./plan_requests
 import ./plans
+import ./requests
 import ./reset
 import ./seasons
 import ./state { database }
@@ -32,7 +34,9 @@ pub fn add(edit router: backend.Router) {
   moves.add_routes(edit router)
   paddocks.add_routes(edit router)
   people.add_routes(edit router)
+  plan_requests.add_routes(edit router)
   plans.add_routes(edit router)
+  requests.add_routes(edit router)
   reset.add_routes(edit router)
   seasons.add_routes(edit router)
   stays.add_routes(edit router)

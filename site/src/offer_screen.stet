@@ -8,7 +8,7 @@ import ../../share/days { Span }
 import ../../share/wording
 import ../../src/board { Offer, Shopper }
 import ../../src/herds { OwnHerd }
-import ../../src/moves { Asking }
+import ../../src/requests { Asking }
 import ./cost_facts { CostFacts }
 import ./feed_gauge { FeedGauge }
 import ./layout { Fact, Shell, SpanFields }
@@ -114,7 +114,7 @@ view RequestForm(offer: Offer, shopper: Shopper, herd: OwnHerd, suggested: Span?
     edits={edit @draft}
     key={herd.id}
     on.submit={
-      id = await Server.moves.request(@asking.seen, @sending.seen, form)
+      id = await Server.requests.request(@asking.seen, @sending.seen, form)
       router.push("/stays/{id}")
     }
   >

@@ -5,7 +5,7 @@
 // - If the page hasn't heard of the change yet, it's the server.
 import calls { CallError }
 import ../../share/wording
-import ../../src/moves { PlannedRequest, PlannedRequests }
+import ../../src/plan_requests { PlannedRequest, PlannedRequests }
 import ../../src/plans { HerdPlan }
 import ./plan_press { plan_press }
 
@@ -26,7 +26,7 @@ pub view PlanButton(latest: HerdPlan, press: plan_press) {
     check_same_plan(press.finish(), latest)
     news = changes_between(@known, @requests)
     @known = @requests
-    await Server.moves.request_plan(@herd_decision.seen, @requests_decision.seen) catch e {
+    await Server.plan_requests.request_plan(@herd_decision.seen, @requests_decision.seen) catch e {
       if e.code == "changed_elsewhere" and news is some(changes) { fail refusal(changes) }
       fail e
     }
