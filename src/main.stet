@@ -13,10 +13,10 @@ import server/http
 import server/private_rows
 import server/saved_state
 import ./access
+import ./older_mail
 import ./people
 import ./routes
 import ./state { database }
-import ./stay_mail
 
 // Only these can look inside a saved herd or a stay's history, and the rules reply to nobody.
 // This doesn't cover the numbers that an owner puts in a request.
@@ -36,7 +36,7 @@ fn main() {
     // After a deploy, a returning visitor then downloads only what has changed in the scripts.
     earlier_pages.remember(edit page, database.upload_folder().path)
     people.add_first_admin()
-    stay_mail.line_up_older_mail()
+    older_mail.line_up()
 
     // Up to four cores serve requests. They share what's provided above, and each has its own
     // copy of anything that's created inside this call (stet doc SERVICE.cores).

@@ -7,7 +7,6 @@ import smtp
 import server/backend { Tx }
 import server/jobs
 import server/mail
-import server/rules as callers
 import ../share/steps { Step }
 import ./account
 import ./mail_settings { Mailer }
@@ -34,10 +33,11 @@ pub fn queue(edit db: State, edit tx: Tx, stay_id: Str, by: Side, step: Step) {
   subject: Text = "{db.paddock_of(saved).listing.name}: {name} {step.told()}"
 
   // A name may have a line break in it, and a subject can't.
-  join(edit db, edit tx, Line { stay_id, to_id }, subject.words().list().join(" "))
+  add_to_line(edit db, edit tx, stay_id, to_id, subject.words().list().join(" "))
 }
 
-fn join(edit db: State, edit tx: Tx, line: Line, subject: Str) {
+pub fn add_to_line(edit db: State, edit tx: Tx, stay_id: Str, to_id: Str, subject: Str) {
+  line = Line { stay_id, to_id }
   if front_of(db, line) is none { Lines {}.add(edit tx, line.to_id, line) }
   db.unsent_mail.insert((line.stay_id, line.to_id, tx.new_id()), subject)
 }
@@ -85,41 +85,4 @@ fn send_front(mailer: Mailer, site_url: Href, job: jobs.Job<Line>) -> Text {
 fn move_up(edit db: State, edit tx: Tx, line: Line, done_id: Text) {
   db.unsent_mail.remove((line.stay_id, line.to_id, done_id))
   if front_of(db, line) is not none { Lines {}.add(edit tx, line.to_id, line) }
-}
-
-// ## Mail from a release that had no lines
-
-data Notice { to_id: Text, stay_id: Text, subject: Text }
-
-Notice is Json { is_saved = true }
-
-data Notices {}
-
-Notices is jobs.Queue {
-  name = "stay_notices"
-  Value = Notice
-}
-
-// Call this before any move can be made, so that the older mail is in front.
-pub fn line_up_older_mail() {
-  if database.jobs().count(Notices {}) + database.jobs().count_given_up(Notices {}) == 0 { return }
-  database.change(callers.no_caller(), (db, tx) => {
-    for to_id in db.names.all().keys() {
-      for notice in take_notices(edit tx, to_id) {
-        join(edit db, edit tx, Line { stay_id: notice.stay_id, to_id }, notice.subject)
-      }
-    }
-  })
-}
-
-// Oldest first, though the queue has them in the order of their next tries.
-fn take_notices(edit tx: Tx, to_id: Str) -> List<Notice> {
-  var waiting = List<(Moment, Notice)>()
-  while Notices {}.first_for(tx, to_id) is some(job) {
-    waiting.push((job.added_at, job.value))
-    Notices {}.cancel(edit tx, job)
-  }
-
-  Notices {}.remove_for(edit tx, to_id)  // Any that are left were given up on.
-  waiting.sorted_by(((added_at, _)) => added_at).map(((_, notice)) => notice)
 }
