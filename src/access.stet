@@ -201,11 +201,18 @@ pub fn is_other_disabled(saved: Stay, side: Side, today: Date, disabled: Disable
   (if side is :owner { disabled.holder } else { disabled.owner }) and saved.is_ongoing(today)
 }
 
-pub type Move = accept | decline | withdraw | offer_shorter | ask_change | cancel | leave_early
+// What one side can do to a stay.
+pub type StayMove = accept | decline | withdraw | offer_shorter | ask_change | cancel | leave_early
 
 // Returns why this side can't make a move now, or none if they can. The screens ask this too, so
 // they offer only what the server would allow.
-pub fn move_refusal(saved: Stay, side: Side, move: Move, today: Date, disabled: Disabled) -> Str? {
+pub fn move_refusal(
+  saved: Stay,
+  side: Side,
+  move: StayMove,
+  today: Date,
+  disabled: Disabled,
+) -> Str? {
   // The proofs of the rules go by these claims alone, so they say all that a move relies on.
   claim if result is none {
     match move {
@@ -271,7 +278,7 @@ fn is_short_notice(saved: Stay, today: Date, disabled: Disabled) -> Bool {
 }
 
 // The first row that matches wins.
-table answer_refusal(move: Move, side: Side, is_own: Bool) -> Str? {
+table answer_refusal(move: StayMove, side: Side, is_own: Bool) -> Str? {
   :accept or :decline | _      | true  => "It's the other side's turn to answer."
   :withdraw           | _      | false => "You can only withdraw what you've proposed."
   :offer_shorter      | :owner | _     => "Only the landholder can offer a shorter stay."
@@ -279,7 +286,7 @@ table answer_refusal(move: Move, side: Side, is_own: Bool) -> Str? {
 }
 
 table agreement_refusal(
-  move: Move,
+  move: StayMove,
   side: Side,
   stage: Stage,
   has_proposal: Bool,
@@ -316,7 +323,7 @@ pub proof fn each_side_cancels_in_time(accounts: Members, saved: Stay, side: Sid
 pub proof fn a_stay_that_is_over_tells_nothing(
   saved: Stay,
   side: Side,
-  move: Move,
+  move: StayMove,
   today: Date,
   disabled: Disabled,
 ) {

@@ -7,7 +7,7 @@ import ../share/days { Span }
 import ../share/legs { Leg }
 import ../share/steps { Step }
 import ../share/wording
-import ./access { Move }
+import ./access { StayMove }
 import ./booking
 import ./harms
 import ./herds { OwnHerd }
@@ -149,7 +149,7 @@ export mutation leave_early(
 // A stay on which the user may make a move, and which side of it they're on.
 data Turn { id: Text, current: Stay, side: Side }
 
-fn begin(db: State, user: User, tx: Tx, seen: Seen<Version>, move: Move) -> Turn {
+fn begin(db: State, user: User, tx: Tx, seen: Seen<Version>, move: StayMove) -> Turn {
   id = seen.value.id
   (current, side) = access.own_stay(db, user, id)
   seen.check_unchanged(Version { id, revision: current.revision })

@@ -7,7 +7,7 @@ import ../share/forecast { Pasture }
 import ../share/legs { Leg }
 import ../share/price { Dollars, Price }
 import ../share/season { ShortestStay }
-import ./trucking { Move, Place, Quotes }
+import ./trucking { TruckMove, Place, Quotes }
 
 // ## What a plan goes by
 
@@ -76,7 +76,7 @@ pub fn Part.place(self) -> Place { @stay?.paddock_id }
 // the plan's last. `total` leaves out the moves that have no quote.
 pub data Plan {
   parts: List<Part>,
-  moves: List<Move?>,
+  moves: List<TruckMove?>,
   total: Dollars,
   days_of_grass: Int,
   per_day: Dollars?,
@@ -177,7 +177,7 @@ fn Booking.stay_within(self, span: Span) -> PlannedStay {
   }
 }
 
-fn Situation.moves_around(self, parts: [Part]) -> List<Move?> {
+fn Situation.moves_around(self, parts: [Part]) -> List<TruckMove?> {
   List.filled_by(parts.size + 1, i => {
     from = if i == 0 { @agreed_place(@window.first.plus_days(-1)) } else { parts[i - 1].place() }
     to = if i == parts.size { @agreed_place(@window.last.plus_days(1)) } else { parts[i].place() }

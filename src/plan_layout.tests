@@ -73,8 +73,10 @@ test "a stay on the day before the plan, or the day after, is where the herd is 
     booked("bore", [cows(10, "02-20", "02-28")]),
     booked("ridge", [cows(10, "04-01", "04-09")]),
   ]
-  expect march(around).plan_with([]).moves
-    == [Move { from: "bore", to: none, cost: 50.50 }, Move { from: none, to: "ridge", cost: none }]
+  expect march(around).plan_with([]).moves == [
+    TruckMove { from: "bore", to: none, cost: 50.50 },
+    TruckMove { from: none, to: "ridge", cost: none },
+  ]
 }
 
 test "a stay that's waiting for the very same days is requested, and keeps its price" {

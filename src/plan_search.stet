@@ -4,7 +4,7 @@
 import time { Date }
 import ../share/days { Span }
 import ./plan_layout { Choice, Pick, Situation }
-import ./trucking { Move, Place }
+import ./trucking { TruckMove, Place }
 
 // How bad the rest of a plan is. Scores compare field by field, and the lowest wins.
 // `early_hunger` orders the plans by the first day that only one of them feeds.
@@ -148,7 +148,7 @@ fn places_on(situation: Situation, day: Date?) -> List<Place> {
   places
 }
 
-fn score_of(move: Move?) -> Score {
+fn score_of(move: TruckMove?) -> Score {
   made = move else return Score {}
   if made.cost is some(cost) {
     Score { moves: 1, cents: cost.units }

@@ -74,6 +74,28 @@ fn is_fair_request(db: State, added: Stay, user_id: Str) -> Bool {
     and added.agreed.is_empty()
 }
 
+// An answer needn't be counted, since there's only one for each proposal or agreement. This reads
+// private rows too.
+pub fn additions_are_counted(before: State, after: State, user_id: Str, today: Date) -> Bool {
+  adds_nothing = after.paddocks.all_changes(before.paddocks, (_, was, _) => was is not none)
+    and after.herds.all_changes(before.herds, (_, was, _) => was is not none)
+    and after.history.all_changes(before.history, ((stay_id, _), _, added) => {
+      stored = added else return true
+      stored.read(private_rows.read_as(stay_id))?.step
+        is some(:accepted(_) | :declined | :withdrew | :cancelled)
+    })
+
+  used = allowance.used(before, user_id, today)
+  counts_go_up = after.additions.all_changes(before.additions, (id, _, now) => {
+    latest = now else return false
+    id == user_id and latest.day == today and used < latest.count <= allowance.most_in_a_day
+  })
+
+  counts_go_up and (adds_nothing or allowance.used(after, user_id, today) > used)
+}
+
+// ## A stay's history and its mail
+
 // Each event is in the name of whoever added it, and has the time at which they did. This reads
 // private rows too.
 pub fn history_only_grows(before: State, after: State, user_id: Str, now: Moment) -> Bool {
@@ -148,26 +170,6 @@ fn ends_on(agreed: [Leg], day: Date) -> Bool {
 pub spec fn has_last_day(agreed: [Leg], day: Date) -> Bool {
   opaque
   (any leg in agreed { leg.span.last == day }) and every leg in agreed { leg.span.last <= day }
-}
-
-// An answer needn't be counted, since there's only one for each proposal or agreement. This reads
-// private rows too.
-pub fn additions_are_counted(before: State, after: State, user_id: Str, today: Date) -> Bool {
-  adds_nothing = after.paddocks.all_changes(before.paddocks, (_, was, _) => was is not none)
-    and after.herds.all_changes(before.herds, (_, was, _) => was is not none)
-    and after.history.all_changes(before.history, ((stay_id, _), _, added) => {
-      stored = added else return true
-      stored.read(private_rows.read_as(stay_id))?.step
-        is some(:accepted(_) | :declined | :withdrew | :cancelled)
-    })
-
-  used = allowance.used(before, user_id, today)
-  counts_go_up = after.additions.all_changes(before.additions, (id, _, now) => {
-    latest = now else return false
-    id == user_id and latest.day == today and used < latest.count <= allowance.most_in_a_day
-  })
-
-  counts_go_up and (adds_nothing or allowance.used(after, user_id, today) > used)
 }
 
 // A mail isn't edited, and isn't done with while an earlier one in its line is still to be sent.

@@ -4,7 +4,7 @@ import server/backend { Now, Request, User }
 import server/members { Members }
 import ../share/legs { Leg }
 import ../share/price { Price, Quote }
-import ./access { Move }
+import ./access { StayMove }
 import ./account
 import ./availability
 import ./booking
@@ -40,7 +40,7 @@ pub data ShownStay {
   obstacle: Text?,
   is_outgrown: Bool,
   outgrown_days: List<Span>,
-  moves: List<Move>,
+  moves: List<StayMove>,
 }
 
 // A query that takes `db` can't read the accounts, so this and `one` take the request.
@@ -173,7 +173,9 @@ fn shown(
     obstacle: obstacle.map(it => it.explained()),
     is_outgrown,
     outgrown_days,
-    moves: Move.all.filter(move => access.move_refusal(saved, side, move, today, disabled) is none),
+    moves: StayMove.all.filter(
+      move => access.move_refusal(saved, side, move, today, disabled) is none
+    ),
   }
 }
 

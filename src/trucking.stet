@@ -14,10 +14,10 @@ pub fn pair_of(one: Str, other: Str) -> Pair {
 pub data Quotes { there_and_back: Map<Text, Quote> = Map(), one_way: Map<Pair, Quote> = Map() }
 
 // `cost` is none if it has no quote.
-pub data Move { from: Place, to: Place, cost: Dollars? }
+pub data TruckMove { from: Place, to: Place, cost: Dollars? }
 
 // There's no move if the herd stays where it is.
-pub fn Quotes.move(self, from: Place, to: Place) -> Move? {
+pub fn Quotes.move(self, from: Place, to: Place) -> TruckMove? {
   claim (result is none) == (from == to)
   claim if result is some(made) { made.from == from and made.to == to }
 
@@ -29,7 +29,7 @@ pub fn Quotes.move(self, from: Place, to: Place) -> Move? {
     (none, none) => never
   }
 
-  Move { from, to, cost }
+  TruckMove { from, to, cost }
 }
 
 // Any odd cent goes on the way out.

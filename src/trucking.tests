@@ -2,7 +2,7 @@ test "a move to or from home is half of the quote, with any odd cent on the way 
   var quotes = Quotes {}
   quotes.there_and_back["ridge"] = 2_000.01
   expect quotes.move(none, "ridge")?.cost == 1_000.01 and quotes.move("ridge", none)?.cost == 1_000
-  expect quotes.move(none, "bore") == Move { from: none, to: "bore", cost: none }
+  expect quotes.move(none, "bore") == TruckMove { from: none, to: "bore", cost: none }
   expect quotes.move(none, none) is none and quotes.move("ridge", "ridge") is none
 }
 

@@ -7,7 +7,7 @@ import ../../share/wording
 import ../../src/plan_layout { PlannedStay, Standing }
 import ../../src/plans { ShownPlan }
 import ../../src/stays { ShownStay }
-import ../../src/trucking { Move, Place }
+import ../../src/trucking { TruckMove, Place }
 
 pub fn name_of(shown: ShownPlan, place: Place) -> Text {
   id = place else return "home"
@@ -46,7 +46,7 @@ pub view Itinerary(shown: ShownPlan, its_stays: List<ShownStay>) {
 fn dates(span: Span) -> Text { "{wording.span(span)} · {wording.day_count(span.days())}" }
 
 // `day` is none if it's off the calendar.
-view MoveRow(shown: ShownPlan, move: Move, day: Date?) {
+view MoveRow(shown: ShownPlan, move: TruckMove, day: Date?) {
   <li class="move">
     <Icon name={icons.truck}/>
     <div>
