@@ -14,10 +14,10 @@ import ./main { play }
 import ./people { id_of, invited }
 import ./plan_requests { PlannedRequest, PlannedRequests }
 import ./moves
-import ./board
 import ./history
 import ./herds
 import ./paddocks
+import ./quotes
 import ./seasons
 
 // This fails if a user can see or change what's another's, or use what's only for staff. It finds
@@ -29,9 +29,9 @@ test "each route keeps users apart" with scenarios {
     :shared("/_calls/reset/*"),
     :shared_reply("/_calls/board/all /_calls/board/one"),
     :shared_input("/_calls/board/one", "id"),
-    :shared_input("/_calls/board/set_quote", "paddock_id"),
-    :shared_input("/_calls/board/set_one_way_quote", "one_id"),
-    :shared_input("/_calls/board/set_one_way_quote", "other_id"),
+    :shared_input("/_calls/quotes/set_quote", "paddock_id"),
+    :shared_input("/_calls/quotes/set_one_way_quote", "one_id"),
+    :shared_input("/_calls/quotes/set_one_way_quote", "other_id"),
     :shared_input("/_calls/requests/request", "paddock_id"),
     :shared_input("/_calls/plan_requests/request_plan", "paddock_id"),
     :shared_input("/_calls/seasons/save", "paddock_ids"),
@@ -70,7 +70,7 @@ test "nobody else can tell what an owner was quoted, or that their herd has grow
     accept_stay(ann, ask_for(bo, bore, herd, between("03-05", "03-14")))
     _ = worlds.secretly(owner: bo, outsiders: [ann], () => {
       resize_herd(bo, herd, mob_of(0, 20, 0))
-      bo.post_call(Server.board.set_quote(herd, bore, 4_200))
+      bo.post_call(Server.quotes.set_quote(herd, bore, 4_200))
     })
 
     use_remaining_routes(ann, bo)
@@ -86,7 +86,7 @@ test "a landholder can't tell that their paddock is in a plan, or what a move fr
     herd = add_herd(bo, "Cows", mob_of(0, 10, 0))
     _ = worlds.secretly(owner: bo, outsiders: [ann], () => {
       save_season(bo, herd, Season { span: between("03-05", "03-24"), paddock_ids: [bore, creek] })
-      bo.post_call(Server.board.set_one_way_quote(herd, bore, creek, 1_500))
+      bo.post_call(Server.quotes.set_one_way_quote(herd, bore, creek, 1_500))
     })
 
     use_remaining_routes(ann, bo)
@@ -213,7 +213,7 @@ fn plan_a_season(name: Str, owner: TestClient, holder: TestClient) {
   _ = owner.send(Server.seasons.save(herd, calls.Edit.of(none, season)))
   owner.send(Server.seasons.clear(herd, calls.Seen.of(season)))
   _ = owner.send(Server.seasons.save(herd, calls.Edit.of(none, season)))
-  owner.send(Server.board.set_one_way_quote(herd, hill_id, gully_id, 777))
+  owner.send(Server.quotes.set_one_way_quote(herd, hill_id, gully_id, 777))
   planned: PlannedRequests = [
     PlannedRequest { asking: asking_for(hill_id, hill), span: between("07-01", "07-10") },
     PlannedRequest { asking: asking_for(gully_id, gully), span: between("07-11", "07-20") },
@@ -239,7 +239,7 @@ fn set_up_stays(name: Str, owner: TestClient, holder: TestClient) {
   // The search can't replay a request whose paddock was read from the board, as `ask_for` does.
   asking = asking_for(paddock, listed)
   herd = add_herd(owner, "{name}'s breeders", mob_of(0, 10, 0))
-  owner.send(Server.board.set_quote(herd, paddock, 555))
+  owner.send(Server.quotes.set_quote(herd, paddock, 555))
   agreed = send_request(owner, asking, herd, between("03-05", "03-14"))
   accept_stay(holder, agreed)
   owner.send(Server.moves.leave_early(seen_by(owner, agreed), on("03-13")))

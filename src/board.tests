@@ -7,6 +7,7 @@ import ./account { joined }
 import ./fixtures { accept_stay, add_herd, agreed_deal, ask_for, offer_paddock, sample_listing }
 import ./main { play }
 import ./paddocks
+import ./quotes
 import ./stays
 
 with scenarios
@@ -53,7 +54,7 @@ test "the dates that an owner needs shorten the stay, and raise what trucking ad
   play(() => {
     bo = joined("bo")
     bore = offer_paddock(joined("ann"), "Bore", 10_000)
-    bo.send(Server.board.set_quote(add_herd(bo, "Cows", mob_of(0, 100, 0)), bore, 1_000))
+    bo.send(Server.quotes.set_quote(add_herd(bo, "Cows", mob_of(0, 100, 0)), bore, 1_000))
     tab = bo.open_tab("/")
     expect tab.texts(css(".per-day strong")) == ["$110.00"]
     tab.type("Arriving from", "2027-04-01")
@@ -100,7 +101,7 @@ test "no paddock is the cheapest until two have quotes, and both are if they tie
     (ann, bo) = (joined("ann"), joined("bo"))
     bore = offer_paddock(ann, "Bore", 18_000)
     _ = offer_paddock(ann, "Creek", 10_000)
-    bo.send(Server.board.set_quote(add_herd(bo, "Cows", mob_of(0, 100, 0)), bore, 1_800))
+    bo.send(Server.quotes.set_quote(add_herd(bo, "Cows", mob_of(0, 100, 0)), bore, 1_800))
     tab = bo.open_tab("/")
     expect tab.texts(css(".per-day > *"))
       == ["$110.00", "with trucking", "$100.00", "before trucking"]

@@ -14,6 +14,7 @@ import ./herds { HerdDetails }
 import ./moves { Version }
 import ./paddocks
 import ./plans { ShownPlan }
+import ./quotes
 import ./requests { Asking }
 import ./seasons
 import ./state { Figure, Paddock }
@@ -171,8 +172,8 @@ pub fn three_paddocks() -> District {
   river = cy.send(Server.paddocks.offer(from_april, 4_000))
   in_march = Listing { ..sample_listing("Ridge"), open: between("03-01", "03-31") }
   ridge = di.send(Server.paddocks.offer(in_march, 3_100))
-  bo.send(Server.board.set_quote(herd, bore, 4_000))
-  bo.send(Server.board.set_quote(herd, river, 6_000))
+  bo.send(Server.quotes.set_quote(herd, bore, 4_000))
+  bo.send(Server.quotes.set_quote(herd, river, 6_000))
   season = Season { span: between("03-01", "05-31"), paddock_ids: [bore, river] }
   save_season(bo, herd, season)
   District { bo, ann, cy, di, herd, bore, river, ridge, season }

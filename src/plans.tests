@@ -6,7 +6,6 @@ import ../share/days { between }
 import ../share/feed { mob_of }
 import ../share/wording
 import ./account { joined, signed_in }
-import ./board
 import ./fixtures {
   District, accept_stay, add_herd, ask_for, edit_listing, end_season, plan_of, resize_herd,
   save_season, season_note, seen_by, three_paddocks, wait_until,
@@ -14,6 +13,7 @@ import ./fixtures {
 import ./main { play }
 import ./moves
 import ./paddocks
+import ./quotes
 
 with scenarios
 
@@ -35,10 +35,10 @@ test "two paddocks together cover a season that neither could" {
     expect best.moves.map(move => move?.cost) == [2_000, none, 3_000]
     expect best.total == 17_400 and best.unquoted_moves == 1
 
-    farm.bo.send(Server.board.set_one_way_quote(farm.herd, farm.river, farm.bore, 1_500))
+    farm.bo.send(Server.quotes.set_one_way_quote(farm.herd, farm.river, farm.bore, 1_500))
     quoted = plan_of(farm).plan
     expect quoted.total == 18_900 and quoted.per_day == 205.43 and quoted.unquoted_moves == 0
-    farm.bo.send(Server.board.set_one_way_quote(farm.herd, farm.bore, farm.river, none))
+    farm.bo.send(Server.quotes.set_one_way_quote(farm.herd, farm.bore, farm.river, none))
     expect plan_of(farm).plan == best
   })
 }
@@ -78,7 +78,7 @@ test "a move with no quote doesn't pass for a free one" {
     expect runs(farm) == ["Bore: 1 Mar to 29 Apr 2027", "River: 30 Apr to 30 May 2027"]
     expect plan_of(farm).plan.total == 17_200
 
-    farm.bo.send(Server.board.set_quote(farm.herd, farm.ridge, 2_000.01))
+    farm.bo.send(Server.quotes.set_quote(farm.herd, farm.ridge, 2_000.01))
     expect runs(farm) == ["Ridge: 1 Mar to 31 Mar 2027", "Bore: 1 Apr to 30 May 2027"]
     best = plan_of(farm).plan
     expect best.moves[0]?.cost == 1_000.01 and best.total == 12_100.01
@@ -153,7 +153,7 @@ test "a request keeps its price in the plan, and counts as requested only for th
 test "the order in which paddocks are ticked doesn't settle a tie" {
   play(() => {
     farm = three_paddocks()
-    farm.bo.send(Server.board.set_quote(farm.herd, farm.ridge, 4_000))
+    farm.bo.send(Server.quotes.set_quote(farm.herd, farm.ridge, 4_000))
     for ticked in [[farm.bore, farm.ridge], [farm.ridge, farm.bore], [farm.ridge, farm.ridge]] {
       save_season(farm.bo, farm.herd, Season {
         span: between("03-01", "03-31"),

@@ -11,6 +11,7 @@ import ./paddocks
 import ./people
 import ./plan_requests
 import ./plans
+import ./quotes
 import ./requests
 import ./reset
 import ./seasons
@@ -36,6 +37,7 @@ pub fn add(edit router: backend.Router) {
   people.add_routes(edit router)
   plan_requests.add_routes(edit router)
   plans.add_routes(edit router)
+  quotes.add_routes(edit router)
   requests.add_routes(edit router)
   reset.add_routes(edit router)
   seasons.add_routes(edit router)

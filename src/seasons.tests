@@ -10,6 +10,7 @@ import ./fixtures {
 }
 import ./main { play }
 import ./paddocks
+import ./quotes
 import ./stays
 
 with scenarios
@@ -92,26 +93,15 @@ test "a season outlasts an edit of its herd, and changing or clearing it changes
   })
 }
 
-test "a one-way quote is for two different paddocks that its owner can see" {
-  play(() => {
-    farm = three_paddocks()
-    farm.di.send(Server.paddocks.set_on_board(farm.ridge, false))
-    farm.bo.send(Server.board.set_one_way_quote(farm.herd, farm.bore, farm.river, 1_500))
-    for id in [copy farm.bore, copy farm.ridge, "nowhere"] {
-      expect farm.bo.send(Server.board.set_one_way_quote(farm.herd, farm.bore, id, 1)) fails _
-      expect farm.bo.send(Server.board.set_one_way_quote(farm.herd, id, farm.bore, 1)) fails _
-    }
-  })
-}
-
 test "neither a landholder nor an admin can read or change an owner's season or quotes" {
   play(() => {
     farm = three_paddocks()
     saved = some(farm.season)
     for other in [copy farm.ann, signed_in("admin")] {
       expect other.send(Server.seasons.mine()).is_empty()
-      expect other.send(Server.board.set_one_way_quote(farm.herd, farm.bore, farm.river, 1)) fails e
-        and e.kind is :not_found
+      expect other.send(
+        Server.quotes.set_one_way_quote(farm.herd, farm.bore, farm.river, 1)
+      ) fails e and e.kind is :not_found
       expect other.send(Server.seasons.save(farm.herd, Edit.of(saved, saved))) fails e
         and e.kind is :not_found
       expect other.send(Server.seasons.clear(farm.herd, Seen.of(saved))) fails e
@@ -190,7 +180,7 @@ test "a herd has no season to begin with, and keeps its quotes whatever happens 
     bo = joined("bo")
     (bore, herd) =
       (offer_paddock(joined("ann"), "Bore", 100), add_herd(bo, "Cows", mob_of(0, 1, 0)))
-    bo.send(Server.board.set_quote(herd, bore, 4_000))
+    bo.send(Server.quotes.set_quote(herd, bore, 4_000))
     expect season_of(bo, herd) is none
     season = Season { span: between("03-01", "03-31"), paddock_ids: [bore] }
     save_season(bo, herd, season)

@@ -10,7 +10,7 @@ import ./fixtures {
   stay_of, texts_at, wait_until,
 }
 import ./main { play }
-import ./board
+import ./quotes
 
 with scenarios, test_tabs
 
@@ -18,7 +18,7 @@ test "a landholder accepts a request, and each side sees its own figures" {
   play(() => {
     (ann, bo) = (joined("ann"), joined("bo"))
     (bore, herd) = (offer_paddock(ann, "Bore", 2_000), add_herd(bo, "Breeders", mob_of(41, 100, 3)))
-    bo.send(Server.board.set_quote(herd, bore, 555))
+    bo.send(Server.quotes.set_quote(herd, bore, 555))
     holder = ann.open_tab("/stays")
     expect holder.is_visible("No stays yet")
     owner = bo.open_tab("/stays/{ask_for(bo, bore, herd, between("03-05", "03-14"))}")
@@ -160,7 +160,7 @@ fn bos_screens(ann: TestClient, bo: TestClient) -> List<Text> {
   id = ask_for(bo, bore, herd, between("03-05", "08-31"))
   accept_stay(ann, id)
   creek = offer_paddock(ann, "{name}s", 100_000_000)
-  bo.send(Server.board.set_quote(herd, bore, 10_000_000))
+  bo.send(Server.quotes.set_quote(herd, bore, 10_000_000))
   save_season(bo, herd, Season {
     span: between("03-01", "09-30"),
     paddock_ids: [bore, creek],

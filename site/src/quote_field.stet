@@ -1,6 +1,6 @@
 // The field for a trucking quote, which saves as the person leaves it.
 import ../../share/price { Dollars, Quote }
-import ../../src/board
+import ../../src/quotes
 
 // It's there and back, or else one way between this paddock and `other_id`.
 pub view QuoteField(
@@ -19,9 +19,9 @@ pub view QuoteField(
     @is_unreadable = quote is none and not typed.is_blank()
     if @is_unreadable { return }
     if other_id is some(other) {
-      await Server.board.set_one_way_quote(herd_id, paddock_id, other, quote)
+      await Server.quotes.set_one_way_quote(herd_id, paddock_id, other, quote)
     } else {
-      await Server.board.set_quote(herd_id, paddock_id, quote)
+      await Server.quotes.set_quote(herd_id, paddock_id, quote)
     }
   }
 
