@@ -103,7 +103,7 @@ test "a location that's changed while the owner looks at the plan stops one pres
   })
 }
 
-test "a change that has been showing for ten minutes doesn't stop a press" {
+test "stays that changed on the screen over ten minutes ago don't stop a press" {
   play(() => {
     farm = three_paddocks()
     tab = open_plan(farm.bo, farm.herd)

@@ -13,8 +13,8 @@ import ./plan_press { plan_press }
 pub view PlanButton(latest: HerdPlan, press: plan_press) {
   live requests = requests_of(latest)
 
-  // With two decisions, a change that has been showing for ten minutes stops no press. One decision
-  // on both would go on stopping for it (`stet doc FORMS.decisions`).
+  // With two decisions, requests that changed over ten minutes ago stop no press. One decision
+  // on both would still stop for them (`stet doc FORMS.decisions`).
   live herd_decision = calls.deciding_on(latest.herd)
   live requests_decision = calls.deciding_on(@requests)
 
