@@ -29,7 +29,7 @@ Anyone can join, and the same person can be both a landholder and a cattle owner
 - A larger or a smaller herd needs the landholder's fresh agreement. Until they give it, the stay covers only the herd that they agreed to, and its owner is warned for as long as any day to come is agreed for a smaller herd than they have.
 - A stay keeps the price at which it was requested.
 - A paddock's name and location can't be changed, even to correct them, while it has a waiting request or a stay that isn't over.
-- An owner can cancel until the day before a stay begins, or end it early, with today as the earliest last day. A landholder can cancel while its first day is at least 7 days away, and has both of the owner's rights while that owner is disabled. Any other change needs both sides. So once a stay is less than 7 days away, it loses no day without its owner's say, unless that owner is disabled.
+- An owner can cancel until the day before a stay begins, or end it early, with today as the earliest last day. A landholder can cancel while its first day is at least 7 days away, and has both of the owner's rights while that owner is disabled. Any other change needs both sides. So once a stay's first day is less than 7 days away, it loses no day without its owner's say, unless that owner is disabled.
 - Nobody is mailed about a move after being mailed about a later one in that stay.
 
 ### A season's plan

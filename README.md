@@ -1,111 +1,95 @@
 # Grass Until When
 
-A grazing board for the outback. Landholders offer paddocks with their feed in grazing days, and later say how much is standing. Cattle owners enter a herd and a trucking quote, and see how long each paddock would last it and what a day there costs. Owners request dates, landholders accept or offer a shorter stay, and each is mailed when the other moves. An owner can also give a herd a season, see it planned across up to six paddocks, and request the whole plan at once. NOTES.md has the rules.
+This is a web app for outback cattle owners who need grass, and for landholders who have some to spare. It tells an owner how long each paddock on offer would feed their herd, and what a day there would cost with trucking. The owner requests dates, the landholder accepts or offers a shorter stay, and each is mailed when the other answers. An owner can also have a whole season planned across up to six paddocks, and request all of its stays at once.
 
-**The app can't tell that two listings are the same ground.** If two accounts list one paddock, or one account lists it under two names, each listing has its own calendar and its own feed. Two owners' herds could then meet there. Wherever this page says "paddock", it means one listing.
+Feed is counted in *grazing days*, where one is a day's feed for a standard adult animal. Grass doesn't grow back in the app, so a landholder says from time to time how much is standing, which is called the paddock's *figure*. Prices are in Australian dollars, and the app takes no payments. SPEC.md is the owner's brief, and NOTES.md has the rules.
 
-    stet run --watch    # serves it at http://127.0.0.1:8081, and needs Node 22.15 or later
-    stet test           # checks the code and runs its tests
-    stet prove          # proves the claims
+## Trying it
+You need Stet, and Node 22.15 or later. Run this, and open http://127.0.0.1:8081.
 
-It starts with no settings and no data. Create an account, and the code that it would mail you is printed. You need a second account to request the first one's paddock.
+    stet run --watch
 
-## What's proved
-A paddock's *figure* is the feed that its landholder last said was standing, or else the feed that it was offered with. A *proposal* is a request, a shorter offer or a change that needs the other side's answer.
+It starts with no settings and no data, and prints each mail in the terminal instead of sending it. The dates below work until 1 March 2030.
 
-### Of every change to the saved data
-No mutation, including one that's added later, can break these. They're also checked on every save.
-- Accepted stays never use more feed than the landholder has said is there, and the feed that's counted as booked in a paddock is always the sum of its stays.
-- Two owners' herds never share a paddock on a day, and a herd is never booked into two places on one.
-- A stay is one unbroken run of days, with no day in it twice. One that's marked as ended has no days.
-- A stay gains days, or changes its numbers of cattle, only to what one side proposed and the other accepted. A landholder can only propose part of the days that were proposed, for the same herd.
-- Agreed days are given up in only three ways: a change that both sides agree to, a cancellation in time, or the owner cutting the end short, no earlier than today. In time is before the first day for the owner, and at least 7 days before it for the landholder. While the owner is disabled, the landholder may cancel or cut short just as the owner could. A change replaces the stay from its first day on, so accepting one gives up any agreed days after its last.
-- So once a stay's first day is less than 7 days away, it loses no day unless its owner acts, gets a change that they asked for, or is disabled.
-- Nothing is proposed, accepted or booked on a stay while either side's account is disabled.
-- A request is for one of the owner's own herds, and for someone else's paddock that's on the board. A day is only booked if the paddock is open on it at that time.
-- Only a stay's two sides change it, and its price never changes. A proposal is withdrawn only by the side that made it, and declined only by the other.
-- Days that have passed can't be booked or given back.
-- Each step and message in a stay's history is in the name of whoever added it, with the time at which they did, and nobody edits it. A stay changes only with a step, which describes the move that was made, and a step is only added with a change.
-- What an owner proposes is their herd as it's saved at the time. A herd isn't removed while it has a waiting request or a stay that isn't over.
-- A paddock keeps its name and location while it has a waiting request or a stay that isn't over.
-- A new figure is for the day on which it's saved, and what was eaten before that day doesn't count against it. No stay or request changes with it.
-- Only its landholder edits a paddock or gives its figure, though staff can take it off the board. Only its owner edits a herd, with its season and its quotes.
-- No account adds paddocks, herds, proposals or messages in more than 500 saves in a day.
+1. Press "Create an account", and join as Ann, with ann@example.com and a password of your own. Copy the code from the terminal, and press "Join" again.
+2. Under "My paddocks", press "Offer a paddock". Call it Bore, at "Boulia, Qld", with 12,000 grazing days of feed. Open it from 1 March to 31 August 2030, at $7 per head per week, and press "Put it on the board".
+3. In a private window, join in the same way as Bo, with bo@example.com.
+4. Press "Add a herd". Call it Breeders, with 40 calves, 100 cows and 4 bulls, and press "Save herd". With the weightings left as they are, it eats 126 grazing days each day.
+5. The board now says that Bore has grass until **3 Jun 2030**, which is 95 days, for $13,680.00 in agistment. Type 4,200 as its trucking quote and press Enter. The cost a day goes from $144.00 to **$188.21**.
+6. Click on Bore, and press "Request these dates".
+7. As Ann, go to "Stays", open "Breeders at Bore" and press "Accept". Both windows now say "Booked", and Bore has 30 of its 12,000 grazing days left.
 
-A new release also checks the first three on all the data that it finds, and doesn't start if they fail.
+## What's proved and what's tested
+`stet prove` proves the claims for every input, and `stet test` runs the tests. In this section a *paddock* is one listing, and a *proposal* is a request, a shorter offer or a change that's waiting for an answer.
 
-### Of a paddock's feed
-- The feed left is exactly the latest figure, less what's agreed from its day on, whatever is agreed or given back later. What's agreed from that day on is never more than the figure.
-- A figure is accepted exactly when it's from the paddock's landholder and covers what's agreed from today on. It's saved as it was sent, and nothing but that paddock is changed, so it doesn't count toward the 500.
-- Editing a paddock leaves its figure as it is.
+### What matters most
+These five are proved of every change to the saved data, even one that's programmed later, and are checked again on every save.
+- **No feed is promised twice.** Accepted stays never use more feed than the landholder has said is there.
+- **Herds don't clash.** Two owners' herds never share a paddock on a day, and a herd is never booked into two places on one.
+- **Both sides agree.** A stay gains days, or changes its numbers of cattle, only to what one side proposed and the other accepted. Its price never changes.
+- **A herd isn't turned out at short notice.** Once a stay's first day is less than 7 days away, it loses no day unless its owner acts, gets a change that they asked for, or has their account disabled.
+- **The past is fixed.** Days that have passed can't be booked or given back, and nobody edits a stay's history.
 
-### Of the board
-The server's half and the page's half are proved separately.
-- The server sends exactly the paddocks that are on the board, belong to someone else, and still have an open day to come. Each has its saved listing, its latest figure, the feed that its stays leave, exactly the days that other owners have, and the user's quote for that herd and that paddock. The herd is the one that was asked for, as it's saved, with exactly the days on which it's booked.
-- From what's sent, the page begins each row's stay on the first day that's wanted, open and free. Every day of it is wanted, open, free and has feed, and it couldn't run a day longer. A row has no stay only if there's no such day, or less than a day's feed.
-- The days that feed lasts are rounded down, by less than a day.
-- A row's agistment is for those days, and its cost a day is that plus the quote, spread over them. Each is right to the nearest cent. No paddock with a quote costs less a day than the one that's picked as cheapest.
-- Dates fit the days and feed that the board is sent exactly when they pass the server's check on a new request's days and feed.
+**The board's sums are proved too.** Every day of the stay that it works out is wanted, open, free and has feed, and the stay couldn't run a day longer. Its cost a day is the agistment plus the quote, spread over those days, to the nearest cent. The server is proved to send the right numbers and the page to do the right sums, but passing one to the other and drawing the answers are only tested.
 
-### Of a stay
-- The check on days and feed passes a proposal exactly when its days haven't passed, they're free, they leave no gap, there's feed for them, and each is open or in the stay already. That each proposal is put through this check when it's made is only tested. What's booked has to keep the rules above either way.
-- A proposal counts as waiting exactly while it has a day, from today on, that would leave no gap in the stay.
-- The check on a move lets each side cancel exactly when that's in time, and lets a landholder end any stay of a disabled owner's that has a day to come. Once a stay is over, its answers don't depend on who is disabled.
-- The landholder's last day to cancel is worked out as 7 days before the first day, or the day before if the owner is disabled.
-- A stay is sent with a warning exactly while a day from today on is agreed for a smaller herd than the user's own, or a proposal for one is waiting. The days that it names are exactly those. Which herds count as smaller is only tested.
-- A stay is sent with a notice that the other side is disabled exactly while they are, and it's waiting or isn't over.
-- Accepting books the proposal in the very version of the stay that the page says it showed. If the stay has changed since, nothing is booked.
-- The list of stays and a stay's own screen are sent only to its two sides. That screen gets the agreed days, cattle and price as they're saved, and the user's own quote.
-- Only two functions can look inside a saved herd (with its season and quotes) or a stay's messages, and they do so only for its owner, or for the stay's two sides. The rules on a save read them too, but reply to nobody.
+### What else is proved
+- **Who may change what.** Only its landholder edits a paddock, though staff can take it off the board. Only its owner edits a herd, and only its two sides change a stay. Nothing is proposed or accepted while either side is disabled. No account adds things in more than 500 saves a day.
+- **Who may see what.** The list of stays, a stay's screen and its messages are only made for its two sides. A saved herd, with its season, quotes and plan, is only opened for its owner. It's only tested that the two queries for stays pass on who is asking, and that no other reply gives any of this away or tells a stranger who is disabled.
+- **Stays.** A stay is one unbroken run of days, each of which was open when it was booked. Each change to it is in its history, under the name of whoever made it. Accepting books the very version that the page says it showed. While a stay isn't over, its paddock keeps its name and location, and its herd isn't removed.
+- **Cancelling.** The check on a move lets each side cancel exactly when that's in time, and lets a landholder end a disabled owner's stay. What the screens say about that is only tested.
+- **Figures.** The feed left is exactly the latest figure, less what's agreed from its day on. A figure is accepted exactly when it's from the landholder and covers what's agreed from today on. It changes no stay, and neither editing a paddock nor upgrading an earlier release's data changes it.
+- **Outgrown stays.** An owner is sent a warning exactly while a day to come is agreed for a smaller herd than they have, or a proposal for one is waiting. Which herds count as smaller is only tested.
+- **Plans.** Each day of a plan is in exactly one stay or one run without grass, and accepting a stay that's marked as requested takes no agreed day away. If requesting a plan succeeds, each stay that the page sent is then waiting, and nothing else has been requested. The search for a plan isn't proved. Each stay that it picks is checked on every call, and no plan is sent if one doesn't fit.
 
-### Of a season and its plan
-- The server names exactly the season's days, from today on, that have no agreed stay, for each of the user's herds that has a season.
-- A plan is sent only to its herd's owner, and is for the saved season's days from today on.
-- Each of those days is in exactly one stay or one run without grass. A run without grass has no agreed day, and a stay that's shown as agreed has every day that's shown.
-- Each new stay is in a ticked paddock that's on the board, isn't under the shortest, and passes the check on a request's days and feed for the herd as it's saved. The search itself isn't proved. Each stay that it picks is checked on every call, and no plan is sent if one doesn't fit.
-- As a plan is laid out, it gets a truck move wherever the herd's place changes and nowhere else. The moves from and to home add up to the quote, with any odd cent on the way out, and a move between two paddocks goes by their one-way quote in either direction. The cost a day is rounded to the nearest cent, but the total and the count of days that it comes from are only tested.
-- If requesting a plan succeeds, each stay that the page sent then has a proposal waiting in that paddock, for those days and that herd. Nothing else is requested, each new request is at the price that was sent, and no other stay changes. If it fails, none of it is saved.
-- A stay that's sent as requested has a proposal in that paddock for just those days, and accepting that proposal takes no agreed day away. The same goes for one that isn't sent again because it's waiting.
-- The days that a change would give up are worked out as exactly the agreed days after its last. That the plan's screen names them is only tested.
-- Saving or clearing a season changes no stay or request.
+The proofs take Stet's store, its sign-in and the server's clock on trust. They say nothing of a call that panics, which saves nothing. A new release checks the data that it finds for overbooked feed, clashes and broken stays, and doesn't start if there are any.
 
-### What the proofs take on trust
-- Stet's store and its sign-in. The proofs say nothing of a call that panics, which saves nothing.
-- The server's clock. If it's set back, days that had passed can be booked or given back again. Any of those from before a figure's day then change the feed that's left, until the next figure.
+### What's only checked on each save
+Only staff can set someone else's name. A waiting mail isn't edited, and doesn't leave its line out of turn. Each number is within its limits, and the feed that's saved with a stay is what its days and cattle use.
 
-## What's only checked at run time
-- That only staff set someone else's name.
-- That a waiting mail isn't edited, or done with before an earlier one to that person about that stay.
-- That the feed that's saved with a stay is what its agreed days and cattle use, and that each number is within its limits.
+### What's only tested
+- A move that ought to be allowed goes through, and a proposal that can't be met is refused when it's made. Both are compared with a plain day-by-day diary over random seasons.
+- A plan is the best one by the order in NOTES.md, and has the right total. That's compared with trying every plan, for 6,000 random seasons of up to 11 days.
+- A plan's button requests the stays that were on the screen as the press began, or else sends nothing and says what has changed.
+- Each person gets every mail about a stay, in order, through random outages and crashes.
+- A landholder can't list the same name and location twice.
+- Everything else is only tested too. That includes what the screens show, which day it is in central Australia, accounts, two moves at once, lost replies and crashes.
 
-## What's only tested
-- Which day it is in central Australia.
-- That a move which ought to be allowed goes through. That's compared with a plain day-by-day diary over random seasons, and tried in scenes.
-- That a plan is the best by the five tests in NOTES.md, gives a paddock one new stay at most, and has the right total. That's compared with trying every plan, for 6,000 random seasons of up to 11 days, and tried in scenes. Six paddocks and 366 days take the server up to 40 ms, and the page does none of the search.
-- That each of a plan's stays which ought to be marked as requested is, that those aren't sent again, and that the button sends just the rest. Also that a refusal names its paddocks and mails nobody, and that each request counts toward the 500.
-- That a press requests the stays that were on the screen as it began, or sends nothing and says what has changed. That's tried with a mouse, a finger and the space bar, and with a quote's reply before, during and after the press.
-- That each person gets every mail about a stay in order, over random moves, outages and crashes. Also that a mail that's given up on stops no other, and that mail from an older release still goes. The order is the one in which the relay is given them.
-- The number of cattle in the lists of stays, which is compared with a day-by-day diary.
-- That a plan goes by the herd's saved quotes and by the stays on the days before and after it, and says which paddocks have left the board.
-- That a figure mails nobody, and that a landholder's own screens are sent the latest one and the feed that's left.
-- That a landholder doesn't list the same name and location twice, whatever their capitals and spaces.
-- That requests which hold no days don't slow the check on others.
-- That no other reply gives away a stay, a herd, a season, a quote or who is disabled, even through a count or a refusal.
-- That the two queries for stays pass the user, the time and the current accounts to the functions that are proved.
-- That disabling or enabling someone changes no stay, and that a landholder gets no warning about a herd's size.
-- The shorter stay that's suggested to a landholder, and the sums on the screens for a request and a stay.
-- That a stay's screen shows its warnings and the last day to cancel, and tells a landholder before they accept or offer a stay that's too soon to cancel. The page does that by the server's date, so a screen that loses its connection over midnight can be a day behind.
-- That the page passes the board's figures to the proved sums and draws their answers, and everything else about the page.
-- Two moves at once, old screens, lost replies, crashes, mail and accounts.
+## Known limits
+The first two are bugs that haven't been fixed.
+- **A misplaced comma changes a trucking quote.** `4200,50` is saved as $420,050.00, with no warning, though the field then shows that.
+- **A change can wait beside a request for the same days** in the same paddock, if the request came first. Only one of them can be accepted.
+- **The app can't tell that two listings are the same ground.** If two accounts list one paddock, or one lists it under two names, two owners' herds could meet there. A zero-width space makes a different name, though nobody can see it.
+- **Anyone who once asked for a paddock still sees it off the board,** with its latest price, description and feed. So keep gate codes out of a description.
+- **After a dry spell, the board can offer feed that isn't there.** A figure can't be less than what's agreed, so a landholder can only save that amount and ask the owner to leave early. The days that are given back then return their feed to the board, until there's a new figure.
+- **The dates in a request form can move by themselves,** if another owner books some of them or the feed changes. A press then requests the new dates.
+- **A shorter offer can surprise the landholder who makes it.** It can be accepted after the last day to cancel that they were shown. On a change, its form doesn't say which agreed days it would drop.
+- **A listing can be renamed or moved while it has no request or stay to come.** It keeps its ticks and quotes, and old stays show the new name. A plan names paddocks without their locations, so it doesn't show the move, or tell two Bores apart.
+- **A plan that begins today moves on overnight.** If its requests are still unanswered, it can't be requested again until they're answered or withdrawn.
+- **Setting the server's clock back reopens days that have passed,** and can leave a paddock's feed wrong until its next figure.
 
-## Finding your way
-- share/ has the sums that the server and the page both use. Start with feed.stet and forecast.stet.
-- src/ is the server. state.stet and stay.stet are what's saved, rules.stet is what every change has to keep, harms.stet is what must never happen, access.stet says who may do what, allowance.stet how much they may add, requests.stet begins a stay, moves.stet is the bargaining, and stay_mail.stet mails each move in its turn. plans.stet gathers what a season's plan goes by, plan_search.stet picks its new stays, and plan_layout.stet lays it out.
-- site/ is the page, which starts in site/src/app.stet. It uses Stet's look, data table, dialogs, tooltips and icons. It leaves out the range slider, since trucks are booked for exact dates, the combobox, since an owner has only a few herds and ticks a season's paddocks in a table that compares them, tabs, since all of a person's stays should show at once, and toasts, since each move changes the screen that it's made on. Stet has no part for a timeline, so that's drawn here.
-- Anyone can join, with a code that's mailed to them. Admins give roles, and can demote or disable each other. Staff can invite members and disable them.
+## Where things are
+The folder share/ has the sums that the server and the page both use. Start there, with feed.stet and forecast.stet.
+
+The server is in src/, and starts in main.stet.
+
+| For | Read |
+|-|-|
+| What's saved | state.stet and stay.stet |
+| What every change has to keep, and what must never happen | rules.stet and harms.stet |
+| Who may do what, and how much | access.stet and allowance.stet |
+| Paddocks, herds and the board | paddocks.stet, duplicates.stet, herds.stet, quotes.stet and board.stet |
+| Asking for a stay, and answering or changing it | requests.stet, moves.stet and booking.stet |
+| Showing and mailing a stay | stays.stet, history.stet and stay_mail.stet |
+| A season's plan | plans.stet gathers its facts, plan_search.stet picks its stays, plan_layout.stet lays it out, and plan_requests.stet requests it |
+| Accounts | account.stet, people.stet and roles.stet |
+| Data from earlier releases | older_rows.stet and older_mail.stet |
+
+The tests are beside the code, in .tests files that are named for their subjects, and src/fixtures.tests has the helpers that they share. The tools write saved/ and proofs/, which are committed but never edited.
+
+The page is in site/, and starts in site/src/app.stet. It uses Stet's look, data table, dialogs, tooltips and icons, and draws its own timeline, since Stet has none. It leaves out the range slider, since trucks are booked for exact dates, and the combobox, since an owner has only a few herds and ticks paddocks in a table that compares them. It has no tabs, since all of a person's stays should show at once, and no toasts, since each move changes the screen that it's made on.
 
 ## Putting it online
-Stet's pages are experimental. After changing a saved type, run `stet accept`. This release saves paddocks in a new shape, so going back to an earlier one takes a backup. Mail that a release from before mail was kept in order left waiting is sent in the order of the milliseconds in which it was queued, even if that release had already sent a later one.
+Stet's pages are experimental. Anyone can join the app, with a code that's mailed to them. Staff can invite members and disable them. Admins give roles, and can demote or disable each other.
 
 For a hosting service, run `stet release --verify --target x86_64-linux-gnu` and then `stet deploy docker`, which adds a Dockerfile and out/backup. Ship everything in out/, and give it these settings. `stet doc DEPLOY BACKUPS` has the rest.
 - HOST=0.0.0.0 serves other machines, and PORT is 8080 by default. HOSTS lists the names that people call it by, separated by commas, such as notes.example.com or a router's nas.lan or nas.fritz.box. The server refuses any other, apart from an address or a local name such as localhost.
@@ -113,3 +97,5 @@ For a hosting service, run `stet release --verify --target x86_64-linux-gnu` and
 - DATA is the folder that it saves in, which has to be on a disk that lasts. After the first start, set DATA_THERE=1, so that it won't start empty if that disk is missing. Back it up with `out/backup --from FOLDER --to NEW_FOLDER`, and never with cp.
 - ADMIN_EMAIL and ADMIN_PASSWORD add an admin. Use an address that's yours, since its mail can reset the password. If no admin can sign in, a new address adds another.
 - SMTP is the mail relay's HOST:PORT, and SMTP_LOGIN is user:password@HOST if it needs a login. MAIL_FROM is the sender's address, and SITE_URL is where a mail's links lead.
+
+After changing a saved type, run `stet accept`. This release reads the data of every earlier one, but saves paddocks in a new shape, so going back takes a backup. Someone whose page was open before the upgrade may be asked to reload it. If a release from before mail was kept in order left some waiting, that's sent in the order of the milliseconds in which it was queued, even if a later mail has already gone.
