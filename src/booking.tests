@@ -1,14 +1,14 @@
 // Changing a stay after it has been agreed.
-import calls { Edit, Seen }
+import calls { Seen }
 import test_tabs { css }
-import server/scenarios { TestClient, wait }
+import server/scenarios { wait }
 import ../share/days { between, on }
 import ../share/feed { mob_of }
 import ../share/legs { cows }
 import ./account { joined }
 import ./fixtures {
   Deal, accept_stay, add_herd, agreed_deal, ask_change, ask_for, asked_by, edit_listing, feed_left,
-  offer_paddock, resize_herd, sample_listing, sample_paddock, seen_by, stay_of,
+  resize_herd, sample_paddock, seen_by, stay_of,
 }
 import ./main { play }
 import ./moves

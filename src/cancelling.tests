@@ -1,6 +1,6 @@
 // How late each side may cancel, and what they're told about it.
 import test_tabs { css }
-import server/scenarios { TestClient, becomes_true, wait }
+import server/scenarios { TestClient, becomes_true }
 import ../share/days { between }
 import ./fixtures {
   Deal, accept_stay, agreed_deal, ask_change, cancel_stay, feed_left, requested_deal, seen_by,

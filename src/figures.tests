@@ -1,5 +1,5 @@
 // A landholder says how much feed is standing now.
-import calls { Edit }
+import calls
 import tasks
 import test_tabs { BrowserTab, css }
 import server/scenarios { TestClient, anonymous, checkpoint, kill, start, wait }
@@ -9,8 +9,8 @@ import ../share/season { Season }
 import ./account { joined, signed_in }
 import ./fixtures {
   Deal, accept_stay, add_herd, agreed_deal, ask_change, ask_for, edit_listing, feed_left,
-  give_figure, offer_paddock, requested_deal, resize_herd, sample_listing, save_season, seen_by,
-  stay_of, subjects_to, wait_until,
+  give_figure, offer_paddock, requested_deal, resize_herd, save_season, seen_by, stay_of,
+  subjects_to, wait_until,
 }
 import ./history
 import ./main { play }

@@ -6,8 +6,8 @@ import ../share/feed { mob_of }
 import ../share/legs { cows }
 import ./account { joined, signed_in }
 import ./fixtures {
-  accept_stay, add_herd, ask_change, ask_for, asking_for, feed_left, give_figure, offer_paddock,
-  sample_listing, seen_by, stay_of,
+  accept_stay, add_herd, ask_change, ask_for, feed_left, give_figure, offer_paddock, seen_by,
+  stay_of,
 }
 import ./main { play }
 import ./stays

@@ -1,5 +1,5 @@
 import test_tabs { BrowserTab, css }
-import server/scenarios { TestClient, anonymous, wait }
+import server/scenarios { wait }
 import ../share/days { between }
 import ../share/feed { mob_of }
 import ./account { joined, signed_in }

@@ -1,14 +1,14 @@
 // What the server does when all of a plan's new stays are requested at once.
-import calls { Edit, ExportCall, Seen }
+import calls { ExportCall, Seen }
 import tasks
 import test_tabs { css }
-import server/scenarios { Checkpoint, checkpoint, kill, start, wait }
+import server/scenarios { checkpoint, kill, start, wait }
 import ../share/days { between }
 import ../share/feed { mob_of }
 import ./account { joined, signed_in }
 import ./fixtures {
   District, accept_stay, add_herd, ask_for, edit_listing, mail_counts, open_plan, plan_of,
-  resize_herd, save_season, season_note, seen_by, three_paddocks, wait_until,
+  resize_herd, three_paddocks, wait_until,
 }
 import ./herds
 import ./main { play }

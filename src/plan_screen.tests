@@ -1,5 +1,5 @@
 // What the plan's screen shows. plan_button.tests has the button that requests it.
-import calls { Edit }
+import calls
 import test_tabs { BrowserTab, css }
 import server/scenarios { checkpoint, wait }
 import ../share/days { Span, between }
@@ -8,7 +8,7 @@ import ../share/season { Season }
 import ./account { joined }
 import ./fixtures {
   Deal, accept_stay, add_herd, agreed_deal, ask_change, ask_for, edit_listing, end_season,
-  open_plan, resize_herd, sample_listing, save_season, seen_by, three_paddocks, wait_until,
+  open_plan, resize_herd, save_season, seen_by, three_paddocks, wait_until,
 }
 import ./main { play }
 import ./moves

@@ -1,7 +1,7 @@
 // The plan that the server sends for a saved season, as the stays, the board and the herd change.
 import calls
-import test_tabs { css }
-import server/scenarios { wait }
+import test_tabs
+import server/scenarios
 import ../share/days { between }
 import ../share/feed { mob_of }
 import ../share/wording

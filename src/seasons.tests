@@ -5,8 +5,8 @@ import ../share/feed { mob_of }
 import ./account { joined, signed_in }
 import ./board
 import ./fixtures {
-  accept_stay, add_herd, ask_for, edit_listing, offer_paddock, resize_herd, sample_listing,
-  save_season, season_note, season_of, seen_by, three_paddocks, wait_until,
+  accept_stay, add_herd, ask_for, edit_listing, offer_paddock, resize_herd, save_season,
+  season_note, season_of, three_paddocks, wait_until,
 }
 import ./main { play }
 import ./paddocks

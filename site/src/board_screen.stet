@@ -3,7 +3,7 @@ import icons { Icon }
 import time { Date }
 import ../../share/days { Span }
 import ../../share/wording
-import ../../src/board { Offer, Shopper }
+import ../../src/board { Offer }
 import ./comparison { Comparison }
 import ./feed_gauge { FeedGauge }
 import ./layout { Fact, Field, Shell }

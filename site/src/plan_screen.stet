@@ -2,8 +2,8 @@
 import icons { Icon }
 import ../../share/wording
 import ../../src/plan_layout { Part, Plan }
-import ../../src/plans { HerdPlan, ShownPlan }
-import ../../src/stays { ShownStay }
+import ../../src/plans { ShownPlan }
+import ../../src/stays
 import ./itinerary { Itinerary }
 import ./layout { Fact, Shell }
 import ./plan_button { PlanButton }
